@@ -1,0 +1,24 @@
+# Notes
+
+## Open questions about the spec
+
+- **Is it the spare current that's shared evenly, or the total?** We take the words as they stand:
+  each charging car gets its minimum, and what's left is split evenly. On 32 A, cars with minimums
+  of 6 A and 10 A get 14 A and 18 A, and not 16 A each. Evenness is in amps per phase, so a
+  three-phase car gets three times the power of a single-phase one.
+- **Does a departure free its current at once?** We say no. The charger still has its limit, so it's
+  sent 0 A, and counts until it acknowledges that.
+- **What if the next car plugs in before that, and uses other phases?** Nothing that we could send
+  would be in time. So each limit names its phases, and we assume that a charger offers current on
+  no others.
+
+## Rules that must always hold
+
+1. No phase is ever overcommitted, however late or seldom the chargers answer.
+2. A charger counts at its old, higher limit until it acknowledges a reduction. A late, repeated or
+   mistaken acknowledgment frees nothing that may still be in use.
+3. My car gets either nothing, or between its minimum and its maximum.
+4. My car gets as much spare current as the others, unless it's at its maximum or one of its phases
+   is full. No current that it could use is left idle.
+5. My car is paused only if there's no room for it, and it's never always the one waiting.
+6. A charger that has gone silent costs the others only the current that it may be using.
