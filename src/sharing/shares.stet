@@ -1,6 +1,8 @@
 // Works out what each car should get, once every charger has done as it's told.
 import ./current { Amps, Car, Currents, Phase }
 
+part shares_proofs
+
 // A car with 0 amps is paused.
 pub data Share { car: Car, amps: Amps }
 
@@ -28,6 +30,17 @@ pub spec fn pauses_are_needed(shares: [Share], room: Currents) -> Bool {
   }
 }
 
+pub spec fn spare(share: Share) -> Int {
+  if share.amps > 0 { share.amps - share.car.minimum } else { 0 }
+}
+
+// Nobody on this phase has more spare current than `share`, but for an amp that can't be split.
+pub spec fn has_the_most(share: Share, shares: [Share], phase: Phase) -> Bool {
+  share.car.wiring.has(phase) and every other in shares {
+    if other.car.wiring.has(phase) { spare(other) <= spare(share) + 1 }
+  }
+}
+
 // Returns a share of `room` for each car. Those earlier in `line` come first.
 pub fn divide(room: Currents, line: [Car]) -> List<Share> {
   claim result.size == line.size
@@ -35,8 +48,21 @@ pub fn divide(room: Currents, line: [Car]) -> List<Share> {
   claim every phase: Phase { load(result, phase) <= room.on(phase) }
   claim pauses_are_needed(result, room)
 
+  // A charging car that's below its maximum could only get more from a car that has no more.
+  claim every share in result {
+    if 0 < share.amps < share.car.maximum {
+      any phase: Phase {
+        load(result, phase) == room.on(phase) and has_the_most(share, result, phase)
+      }
+    }
+  }
+
   var left = room
-  give_minimums(edit left, line)
+  var shares = give_minimums(edit left, line)
+  spec minimums = shares
+  give_spare(edit left, edit shares)
+  proof same_pauses(minimums, shares, room)
+  shares
 }
 
 fn give_minimums(edit left: Currents, line: [Car]) -> List<Share> {
@@ -60,4 +86,94 @@ fn give_minimums(edit left: Currents, line: [Car]) -> List<Share> {
   }
 
   shares
+}
+
+// Raises all the cars together. Each one stops at its maximum, or when one of its phases is full.
+fn give_spare(edit left: Currents, edit shares: List<Share>) {
+  proved require every share in shares { share.amps == 0 or share.amps == share.car.minimum }
+  claim is_raised(old shares, shares)
+  claim every phase: Phase {
+    load(shares, phase) + left.on(phase) == load(old shares, phase) + (old left).on(phase)
+  }
+
+  claim every share in shares {
+    if 0 < share.amps < share.car.maximum { is_held_back(share, shares, left) }
+  }
+
+  spec var level = 0
+  while next_step(left, shares) is some(step) {
+    invariant is_raised(old shares, shares)
+    invariant every phase: Phase {
+      load(shares, phase) + left.on(phase) == load(old shares, phase) + (old left).on(phase)
+    }
+
+    invariant level >= 0
+    invariant every share in shares { spare(share) <= level }
+    invariant every share in shares {
+      if 0 < share.amps < share.car.maximum {
+        spare(share) == level or is_held_back(share, shares, left)
+      }
+    }
+
+    raise(edit left, edit shares, step)
+    spec level += step
+  }
+}
+
+fn Share.can_grow(self, left: Currents) -> Bool {
+  0 < @amps < @car.maximum and left.room_for(@car.wiring) > 0
+}
+
+// The most that all the cars that can grow could be raised by together, or 1 if there isn't an amp
+// for each. Returns none if no car can grow.
+fn next_step(left: Currents, shares: [Share]) -> Amps? {
+  claim (result is none) == shares.all(share => not share.can_grow(left))
+  claim if result is some(step) { step == 1 or (step > 1 and all_can_rise(shares, left, step)) }
+
+  if not shares.any(share => share.can_grow(left)) { return none }
+  step = min(
+    even_part(left, shares, :l1),
+    min(even_part(left, shares, :l2), even_part(left, shares, :l3)),
+  )
+  max(step, 1)
+}
+
+// What each car that can grow would get of one phase. A phase that has no such car sets no limit.
+fn even_part(left: Currents, shares: [Share], phase: Phase) -> Amps {
+  claim every step in 0..=result { step * growing(shares, left, phase) <= left.on(phase) }
+
+  cars = shares.count(share => share.can_grow(left) and share.car.wiring.has(phase))
+  if cars == 0 { Int.max_value() } else { left.on(phase) / cars }
+}
+
+// Gives up to `step` more to each car that can grow. If that runs out, the front of the line has
+// it.
+fn raise(edit left: Currents, edit shares: List<Share>, step: Amps) {
+  proved require step == 1 or (step > 1 and all_can_rise(shares, left, step))
+  proved require every share in shares { share.car.accepts(share.amps) }
+  claim is_raised(old shares, shares) and left.fits_in(old left)
+  claim every phase: Phase {
+    load(shares, phase) + left.on(phase) == load(old shares, phase) + (old left).on(phase)
+  }
+
+  claim every at, share in shares { took_step((old shares)[at], share, old left, left, step) }
+
+  for at in 0..shares.size {
+    invariant is_raised(old shares, shares) and left.fits_in(old left)
+    invariant every phase: Phase {
+      load(shares, phase) + left.on(phase) == load(old shares, phase) + (old left).on(phase)
+    }
+
+    invariant every i in 0..at { took_step((old shares)[i], shares[i], old left, left, step) }
+    invariant every i in at..shares.size { shares[i] == (old shares)[i] }
+    invariant step == 1 or every phase: Phase {
+      step * growing((old shares)[at..], old left, phase) <= left.on(phase)
+    }
+
+    Share { car, amps } = shares[at]
+    if amps == 0 { continue }
+    more = min(step, min(car.maximum - amps, left.room_for(car.wiring)))
+    left = left.minus(car.wiring.load(more))
+    shares[at] = Share { car, amps: amps + more }
+  }
 }

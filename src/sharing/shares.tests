@@ -22,3 +22,60 @@ test "a three-phase car needs its minimum on every phase" {
 }
 
 test "an empty garage has no shares" { expect amps_for([32, 32, 32], []).is_empty() }
+
+test "what's left after the minimums is split evenly" {
+  expect amps_for([32, 0, 0], [car(:l1, 6, 32), car(:l1, 6, 32)]) == [16, 16]
+  expect amps_for([32, 0, 0], [car(:l1, 6, 32), car(:l1, 10, 32)]) == [14, 18]
+}
+
+test "odd amps go to the front of the line" {
+  expect amps_for([32, 0, 0], [car(:l1, 6, 32), car(:l1, 6, 32), car(:l1, 6, 32)]) == [11, 11, 10]
+}
+
+test "what one car can't use goes to the others" {
+  expect amps_for([32, 0, 0], [car(:l1, 6, 8), car(:l1, 6, 32), car(:l1, 6, 32)]) == [8, 12, 12]
+}
+
+test "a three-phase car stops at its busiest phase, and leaves the rest of the others" {
+  line = [car(:three_phase, 6, 32), car(:l1, 6, 32), car(:l1, 6, 32), car(:l2, 6, 32)]
+  expect amps_for([30, 30, 30], line) == [10, 10, 10, 20]
+}
+
+test "the largest currents neither overflow nor take long" {
+  most = Int.max_value()
+  expect amps_for([most, most, most], [car(:three_phase, 1, most), car(:l3, 1, most)])
+    == [most / 2 + 1, most / 2]
+  expect amps_for([most, 0, 0], [car(:l1, most, most), car(:l1, most, most)]) == [most, 0]
+}
+
+type Small = Int where 0 <= it <= 60
+type Minimum = Int where 1 <= it <= 16
+data SmallCar { wiring: Wiring, minimum: Minimum, range: Small }
+
+// Deals out the minimums, and then goes round the line with one amp at a time.
+fn dealt(room: [Small; 3], cars: [SmallCar]) -> List<Int> {
+  var left: List<Int> = [room[0], room[1], room[2]], amps = List.filled(cars.size, 0)
+  for round in 0..=60 {
+    for at, each_car in cars {
+      phases: List<Int> = if each_car.wiring is :three_phase {
+        [0, 1, 2]
+      } else {
+        [Int(each_car.wiring)]
+      }
+
+      more = if round == 0 { Int(each_car.minimum) } else { 1 }
+      wants_more = round == 0 or (amps[at] > 0 and round <= each_car.range)
+      if wants_more and phases.all(phase => left[phase] >= more) {
+        for phase in phases { left[phase] -= more }
+        amps[at] += more
+      }
+    }
+  }
+
+  amps
+}
+
+test "matches dealing out one amp at a time" (room: [Small; 3], cars: List<SmallCar>) {
+  line = cars.map(small => car(small.wiring, small.minimum, small.minimum + small.range))
+  expect amps_for([room[0], room[1], room[2]], line) == dealt(room, cars)
+}

@@ -1,0 +1,58 @@
+// The terms and lemmas that the proofs in shares.stet use along the way.
+part of shares
+
+// The same cars are charging, and each has at least what it had, and no more than it can use.
+spec fn is_raised(before: [Share], after: [Share]) -> Bool {
+  before.size == after.size and every at, share in after {
+    share.car == before[at].car
+      and share.car.accepts(share.amps)
+      and share.amps >= before[at].amps
+      and (share.amps > 0) == (before[at].amps > 0)
+  }
+}
+
+spec fn is_held_back(share: Share, shares: [Share], left: Currents) -> Bool {
+  any phase: Phase { left.on(phase) == 0 and has_the_most(share, shares, phase) }
+}
+
+spec fn growing(shares: [Share], left: Currents, phase: Phase) -> Int {
+  shares.count(share => share.can_grow(left) and share.car.wiring.has(phase))
+}
+
+spec fn all_can_rise(shares: [Share], left: Currents, step: Int) -> Bool {
+  every phase: Phase { step * growing(shares, left, phase) <= left.on(phase) }
+}
+
+// What one round does to one car. It only misses out in a round of single amps that fills its
+// phase.
+spec fn took_step(
+  before: Share,
+  after: Share,
+  was_left: Currents,
+  left: Currents,
+  step: Int,
+) -> Bool {
+  if not before.can_grow(was_left) { return after.amps == before.amps }
+  after.amps == min(before.amps + step, before.car.maximum)
+    or (step == 1 and after.amps == before.amps and left.room_for(before.car.wiring) == 0)
+}
+
+proof fn same_least_load(before: [Share], after: [Share], count: Int, phase: Phase) {
+  require is_raised(before, after), 0 <= count <= after.size
+  claim least_load(before[..count], phase) == least_load(after[..count], phase)
+}
+
+proof fn same_pauses(before: [Share], after: [Share], room: Currents) {
+  require is_raised(before, after), pauses_are_needed(before, room)
+  claim pauses_are_needed(after, room)
+
+  prove every at in 0..after.size {
+    every phase: Phase {
+      least_load(before[..at], phase) == least_load(after[..at], phase)
+    }
+  } by {
+    same_least_load(before, after, at, :l1)
+    same_least_load(before, after, at, :l2)
+    same_least_load(before, after, at, :l3)
+  }
+}
