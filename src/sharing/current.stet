@@ -63,3 +63,16 @@ pub fn Currents.minus(self, other: Currents) -> Currents {
 
   Currents { l1: @l1 - other.l1, l2: @l2 - other.l2, l3: @l3 - other.l3 }
 }
+
+pub fn Currents.plus(self, other: Currents) -> Currents {
+  Currents { l1: @l1 + other.l1, l2: @l2 + other.l2, l3: @l3 + other.l3 }
+}
+
+// How far each phase is above `other`, which is 0 where it's not above it.
+pub fn Currents.above(self, other: Currents) -> Currents {
+  Currents { l1: max(@l1 - other.l1, 0), l2: max(@l2 - other.l2, 0), l3: max(@l3 - other.l3, 0) }
+}
+
+pub fn Currents.highest(self, other: Currents) -> Currents {
+  Currents { l1: max(@l1, other.l1), l2: max(@l2, other.l2), l3: max(@l3, other.l3) }
+}

@@ -1,0 +1,121 @@
+// Counts the current that has been promised to the chargers. Only this module can make a Command,
+// so no mistake elsewhere can overcommit a phase.
+import ./current { Amps, Currents, Phase, Wiring }
+
+// A limit to send to a charger. Later commands have higher numbers, and no number is used twice.
+pub type Command {
+  pub readonly charger: Text,
+  pub readonly number: Int,
+  pub readonly wiring: Wiring,
+  pub readonly amps: Amps,
+}
+
+Command is Equal
+
+pub fn Command.load(self) -> Currents { @wiring.load(@amps) }
+
+// A charger may be obeying the last command that it acknowledged, or any that was sent after it.
+type Account { commands: List<Command>, held: Currents }
+  claim is_peak(@held, @commands)
+
+// On each phase, `held` is the highest of the commands' limits, or 0 if none of them uses it.
+pub spec fn is_peak(held: Currents, commands: [Command]) -> Bool {
+  every phase: Phase {
+    (every command in commands { command.load().on(phase) <= held.on(phase) })
+      and (held.on(phase) == 0
+        or any command in commands { command.load().on(phase) == held.on(phase) })
+  }
+}
+
+fn Account.new(take commands: List<Command>) -> Account {
+  claim result.commands == old commands
+
+  var held = Currents {}
+  for done, command in commands {
+    invariant is_peak(held, commands[..done])
+
+    held = held.highest(command.load())
+  }
+
+  Account { commands, held }
+}
+
+pub type Ledger {
+  pub readonly supply: Currents,
+  pub readonly free: Currents,
+  accounts: Map<Text, Account>,
+  last_number: Int,
+}
+  // No phase is overcommitted, since `free` can't be negative, and no current goes missing.
+  claim every phase: Phase {
+    @accounts.values().sum(account => account.held.on(phase)) + @free.on(phase) == @supply.on(phase)
+  }
+  claim every _, account in @accounts {
+    every command in account.commands { command.number <= @last_number }
+  }
+
+pub fn Ledger.new(supply: Currents) -> Ledger {
+  claim result.supply == supply and result.free == supply
+
+  Ledger { supply, free: supply, accounts: Map(), last_number: 0 }
+}
+
+// The commands that the charger may be obeying, oldest first.
+pub fn Ledger.in_force(self, charger: Str) -> [Command] {
+  if @accounts.get(charger) is some(account) { account.commands } else { [] }
+}
+
+// What the charger counts as drawing.
+pub fn Ledger.held(self, charger: Str) -> Currents {
+  claim is_peak(result, @in_force(charger))
+
+  @accounts.get(charger)?.held else Currents {}
+}
+
+// How much free current it would take to send the charger this limit.
+pub fn Ledger.need(self, charger: Str, wiring: Wiring, amps: Amps) -> Currents {
+  wiring.load(amps).above(@held(charger))
+}
+
+// An increase counts from now on, since the charger may obey it before it answers.
+pub fn Ledger.issue(edit self, charger: Str, wiring: Wiring, amps: Amps) -> Command {
+  proved require @need(charger, wiring, amps).fits_in(@free)
+  claim result.charger == charger and result.wiring == wiring and result.amps == amps
+  claim every earlier in (old self).in_force(charger) { earlier.number < result.number }
+  claim @in_force(charger) == (old self).in_force(charger) + [result]
+  claim every other: Text {
+    other == charger or @in_force(other) == (old self).in_force(other)
+  }
+
+  claim @free == (old @free).minus((old self).need(charger, wiring, amps))
+  claim @supply == old @supply
+
+  command = Command { charger, number: @last_number + 1, wiring, amps }
+  commands = @in_force(charger) + [command]
+  held = @held(charger).highest(command.load())
+  @free = @free.minus(@need(charger, wiring, amps))
+  @accounts[charger] = Account { commands, held }
+  @last_number += 1
+  command
+}
+
+// Notes that the charger is done with the commands before this one. Returns false, and changes
+// nothing, if the command isn't one that this charger may be obeying.
+pub fn Ledger.acknowledge(edit self, charger: Str, number: Int) -> Bool {
+  spec before = (old self).in_force(charger)
+
+  claim result == before.any(command => command.number == number)
+  claim @in_force(charger)
+    == if result { before.filter(command => command.number >= number) } else { before }
+  claim every other: Text {
+    other == charger or @in_force(other) == (old self).in_force(other)
+  }
+
+  claim @supply == old @supply
+
+  if not @in_force(charger).any(command => command.number == number) { return false }
+  account = Account(@in_force(charger).filter(command => command.number >= number))
+  @free = @free.plus(@held(charger)).minus(account.held)
+  @accounts[charger] = account
+  true
+}
