@@ -1,0 +1,62 @@
+// One charger, the car at it, and what has become of the last command that it was given.
+import ./current { Amps, Car }
+import ./ledger { Command, Ledger }
+
+type Delivery = unsent | sent | acknowledged
+
+pub type Bay {
+  pub readonly charger: Text,
+  pub readonly car: Car?,
+  pub readonly latest: Command? = none,
+  delivery: Delivery = :acknowledged,
+}
+  claim if @latest is some(command) { command.charger == @charger and suits(command, @car) }
+
+// The command is for nothing, or for what the car can use on the phases that it has.
+pub spec fn suits(command: Command, car: Car?) -> Bool {
+  command.amps == 0
+    or (car is some(here)
+      and command.wiring == here.wiring
+      and here.minimum <= command.amps <= here.maximum)
+}
+
+pub fn Bay.new(charger: Str) -> Bay { Bay { charger, car: none } }
+
+pub fn Bay.limit(self) -> Amps { @latest?.amps else 0 }
+
+// The car has gone, and the charger holds no current.
+pub fn Bay.is_finished(self) -> Bool { @car is none and @delivery is :acknowledged }
+
+pub fn Bay.plug_in(edit self, car: Car) {
+  require @car is none
+
+  @car = car
+}
+
+pub fn Bay.unplug(edit self, edit ledger: Ledger) {
+  if @latest is some(command) and command.amps > 0 {
+    @latest = ledger.issue(@charger, command.wiring, 0)
+    @delivery = :unsent
+  }
+
+  @car = none
+}
+
+pub fn Bay.set_limit(edit self, edit ledger: Ledger, car: Car, amps: Amps) {
+  proved require @car == car and car.accepts(amps)
+  proved require ledger.need(@charger, car.wiring, amps).fits_in(ledger.free)
+
+  @latest = ledger.issue(@charger, car.wiring, amps)
+  @delivery = :unsent
+}
+
+pub fn Bay.note_answer(edit self, number: Int) {
+  if @latest?.number == number { @delivery = :acknowledged }
+}
+
+// Returns the command that's due to be sent, if there is one, and counts it as sent.
+pub fn Bay.dispatch(edit self) -> Command? {
+  if @delivery is not :unsent { return none }
+  @delivery = :sent
+  @latest
+}
