@@ -22,3 +22,10 @@
    is full. No current that it could use is left idle.
 5. My car is paused only if there's no room for it, and it's never always the one waiting.
 6. A charger that has gone silent costs the others only the current that it may be using.
+
+## Other rules that a user would notice
+
+- A turn's clock starts when a car first has to wait, and stops when none is waiting.
+- A call that comes several turns late ends just one turn.
+- A departure can pause another car in the middle of a turn, if it lets a car ahead of that one fit.
+- An increase is sent whole or not at all. While it waits, it keeps its room from those behind it.

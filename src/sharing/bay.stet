@@ -9,6 +9,7 @@ pub type Bay {
   pub readonly car: Car?,
   pub readonly latest: Command? = none,
   delivery: Delivery = :acknowledged,
+  charging_since: Duration? = none,
 }
   claim if @latest is some(command) { command.charger == @charger and suits(command, @car) }
 
@@ -27,6 +28,11 @@ pub fn Bay.limit(self) -> Amps { @latest?.amps else 0 }
 // The car has gone, and the charger holds no current.
 pub fn Bay.is_finished(self) -> Bool { @car is none and @delivery is :acknowledged }
 
+// A car that has only just started hasn't, or a turn could end before it got anything from it.
+pub fn Bay.has_had_turn(self, now: Duration, turn: Duration) -> Bool {
+  @charging_since is some(since) and now - since >= turn / 2
+}
+
 pub fn Bay.plug_in(edit self, car: Car) {
   require @car is none
 
@@ -40,14 +46,16 @@ pub fn Bay.unplug(edit self, edit ledger: Ledger) {
   }
 
   @car = none
+  @charging_since = none
 }
 
-pub fn Bay.set_limit(edit self, edit ledger: Ledger, car: Car, amps: Amps) {
+pub fn Bay.set_limit(edit self, edit ledger: Ledger, car: Car, amps: Amps, now: Duration) {
   proved require @car == car and car.accepts(amps)
   proved require ledger.need(@charger, car.wiring, amps).fits_in(ledger.free)
 
   @latest = ledger.issue(@charger, car.wiring, amps)
   @delivery = :unsent
+  @charging_since = if amps == 0 { none } else { @charging_since else now }
 }
 
 pub fn Bay.note_answer(edit self, number: Int) {

@@ -1,7 +1,8 @@
 // Shares a three-phase supply among charging cars.
 //
 // Tell a Garage what has happened, with `arrive`, `depart` and `acknowledge`. Then call `decide`,
-// and send the commands that it returns.
+// and send the commands that it returns. Call `decide` again at `next_deadline`, if nothing else
+// happens first. The library reads no clock: a time is the Duration since any start that you like.
 pub module
 
 import ./bay { Bay, suits }
@@ -21,18 +22,32 @@ pub type Command = ledger.Command
 pub table Refusal | message: Str {
   occupied        | "that charger already has a car"
   no_car          | "that charger has no car"
+  time_went_back  | "the time is before that of the last decision"
+}
+
+pub type Period = Duration where it > 0s
+
+pub data Timing {
+  // How long cars charge, while others wait, before they go to the back of the line.
+  turn: Period = 15m,
 }
 
 pub data Decision { commands: List<Command> }
 
 pub type Garage {
+  timing: Timing,
   ledger: Ledger,
   // Those at the front have the first call on the supply.
   line: List<Bay> = [],
+  // A turn only runs while some car is waiting.
+  turn_began: Duration? = none,
+  last_decided: Duration? = none,
 }
 
 // Every charger is taken to offer nothing until it's sent a limit.
-pub fn Garage.new(supply: Currents) -> Garage { Garage { ledger: Ledger(supply) } }
+pub fn Garage.new(supply: Currents, timing: Timing = Timing {}) -> Garage {
+  Garage { timing, ledger: Ledger(supply) }
+}
 
 // The car joins the back of the line.
 pub fn Garage.arrive(edit self, charger: Str, car: Car) fails Refusal {
@@ -57,12 +72,22 @@ pub fn Garage.acknowledge(edit self, charger: Str, number: Int) -> Bool {
   true
 }
 
-pub fn Garage.decide(edit self) -> Decision {
+pub fn Garage.decide(edit self, now: Duration) -> Decision fails Refusal {
   // Whatever is sent is nothing, or else within the range of the car that's there now.
-  claim all_suit(result.commands, @line)
+  claim if succeeds { all_suit(result.commands, @line) }
+  claim fails == (old @last_decided is some(last) and now < last)
+
+  if @last_decided is some(last) and now < last { fail Refusal.time_went_back }
+  @last_decided = now
 
   @line.retain(bay => not bay.is_finished())
-  @move_toward_shares()
+  if @turn_began is some(began) and now - began >= @timing.turn {
+    rotate(edit @line, now, @timing.turn)
+    @turn_began = none
+  }
+
+  @move_toward_shares(now)
+  @turn_began = if @is_anyone_waiting() { @turn_began else now } else { none }
   Decision { commands: dispatch(edit @line) }
 }
 
@@ -71,6 +96,9 @@ spec fn all_suit(commands: [Command], line: [Bay]) -> Bool {
     any bay in line { bay.charger == command.charger and suits(command, bay.car) }
   }
 }
+
+// When `decide` next has something to do, if nothing happens after its last call.
+pub fn Garage.next_deadline(self) -> Duration? { @turn_began.map(began => began + @timing.turn) }
 
 pub fn Garage.car_at(self, charger: Str) -> Car? { @line[try @place_of(charger)].car }
 
@@ -83,8 +111,44 @@ pub fn Garage.committed(self) -> Currents {
 
 fn Garage.place_of(self, charger: Str) -> Size? { @line.find_where(bay => bay.charger == charger) }
 
+// A car that needs more than the whole supply isn't waiting, since no turn could help it.
+fn Garage.is_anyone_waiting(self) -> Bool {
+  @line.any(bay => bay.limit() == 0 and bay.car is some(car) and @can_supply(car))
+}
+
+fn Garage.can_supply(self, car: Car) -> Bool { car.minimum <= @ledger.supply.room_for(car.wiring) }
+
+// Ends a turn. Arrivals join at the back and the front is served first, so every wait comes to an
+// end.
+fn rotate(edit line: List<Bay>, now: Duration, turn: Duration) {
+  claim line.size == (old line).size
+
+  // A car that's still owed its turn moves up past every car that has had one.
+  claim every place, bay in old line {
+    if not bay.has_had_turn(now, turn) {
+      identical(line[(old line)[..place].count(ahead => not ahead.has_had_turn(now, turn))], bay)
+    }
+  }
+
+  var owed = List<Bay>(), served = List<Bay>()
+  for done, bay in line {
+    invariant owed.size + served.size == done
+    invariant owed.size == line[..done].count(ahead => not ahead.has_had_turn(now, turn))
+    invariant every place in 0..done {
+      if not line[place].has_had_turn(now, turn) {
+        new_place = line[..place].count(ahead => not ahead.has_had_turn(now, turn))
+        new_place < owed.size and identical(owed[new_place], line[place])
+      }
+    }
+
+    if bay.has_had_turn(now, turn) { served.push(bay) } else { owed.push(bay) }
+  }
+
+  line = owed + served
+}
+
 // A reduction needs no room, so it always goes out at once. An increase goes out whole, or waits.
-fn Garage.move_toward_shares(edit self) {
+fn Garage.move_toward_shares(edit self, now: Duration) {
   var places = List<Size>(), cars = List<Car>()
   for place, bay in @line {
     invariant are_at(cars, places, @line)
@@ -103,7 +167,7 @@ fn Garage.move_toward_shares(edit self) {
     edit bay = @line[places[index]]
     need = @ledger.need(bay.charger, share.car.wiring, share.amps)
     if share.amps != bay.limit() and need.fits_in(open) {
-      bay.set_limit(edit @ledger, share.car, share.amps)
+      bay.set_limit(edit @ledger, share.car, share.amps, now)
     }
 
     // An increase that waits keeps its room too, or those behind it could keep taking that first.

@@ -5,8 +5,8 @@ fn car(wiring: Wiring, minimum: Amps = 6, maximum: Amps = 32) -> Car {
 }
 
 // Decides, and describes the commands, as in "A=16 B=0".
-fn Garage.sends(edit self) -> Text {
-  @decide().commands.map(command => "{command.charger}={command.amps}").join(" ")
+fn Garage.sends(edit self, now: Duration = 0s) -> Text {
+  @decide(now).commands.map(command => "{command.charger}={command.amps}").join(" ")
 }
 
 // Each of these chargers acknowledges its latest command.
@@ -91,4 +91,71 @@ test "a charger takes one car at a time" {
   expect garage.car_at("A") == car(:l1)
   garage.depart("A")
   expect garage.depart("A") fails :no_car
+}
+
+// Decides, with every charger answering at once, and returns the names of those that are charging.
+fn Garage.charging_at(edit self, now: Duration) -> Text {
+  loop {
+    commands = @decide(now).commands
+    if commands.is_empty() { break }
+    for command in commands { expect @acknowledge(command.charger, command.number) }
+  }
+
+  @line.filter(bay => bay.limit() > 0).map(bay => bay.charger).sorted().join("")
+}
+
+test "the pause moves to another car at the end of each turn" {
+  var garage = garage_with(12)
+  for charger in ["A", "B", "C"] { garage.arrive(charger, car(:l1)) }
+  expect garage.charging_at(0s) == "AB"
+  expect garage.next_deadline() == 15m
+  expect garage.charging_at(15m - 1us) == "AB"
+  expect garage.charging_at(15m) == "AC"
+  expect garage.charging_at(30m) == "BC"
+  expect garage.charging_at(45m) == "AB"
+}
+
+test "single-phase cars can't keep a three-phase car waiting" {
+  var garage = garage_with(6)
+  garage.arrive("A", car(:l1))
+  garage.arrive("B", car(:l2))
+  garage.arrive("T", car(:three_phase))
+  garage.arrive("C", car(:l3))
+  expect garage.charging_at(0s) == "ABC"
+  expect garage.charging_at(15m) == "T"
+  expect garage.charging_at(30m) == "ABC"
+}
+
+test "a car that starts just before a turn ends has the next one too" {
+  var garage = garage_with(6)
+  for charger in ["A", "B", "C"] { garage.arrive(charger, car(:l1)) }
+  expect garage.charging_at(0s) == "A"
+  garage.depart("A")
+  expect garage.charging_at(14m) == "B"
+  expect garage.charging_at(15m) == "B"
+  expect garage.charging_at(30m) == "C"
+}
+
+test "a call that comes days late ends just one turn" {
+  var garage = garage_with(6)
+  for charger in ["A", "B", "C"] { garage.arrive(charger, car(:l1)) }
+  expect garage.charging_at(0s) == "A"
+  expect garage.charging_at(72h) == "B"
+  expect garage.next_deadline() == 72h + 15m
+}
+
+test "a car that needs more than the supply holds nobody up" {
+  var garage = garage_with(16)
+  garage.arrive("A", car(:l1, 20))
+  garage.arrive("B", car(:l1))
+  expect garage.charging_at(0s) == "B"
+  expect garage.next_deadline() is none
+}
+
+test "time can't go back" {
+  var garage = garage_with(16)
+  expect garage.sends(10s) == ""
+  garage.arrive("A", car(:l1))
+  expect garage.decide(9s) fails :time_went_back
+  expect garage.sends(10s) == "A=16"
 }
