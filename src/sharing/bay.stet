@@ -2,7 +2,7 @@
 import ./current { Amps, Car }
 import ./ledger { Command, Ledger }
 
-type Delivery = unsent | sent | acknowledged
+type Delivery = unsent | sent(at: Duration) | acknowledged
 
 pub type Bay {
   pub readonly charger: Text,
@@ -10,6 +10,10 @@ pub type Bay {
   pub readonly latest: Command? = none,
   delivery: Delivery = :acknowledged,
   charging_since: Duration? = none,
+  last_answered: Int = 0,
+  // While an answer is owed, this is when it was first owed or the charger last answered.
+  quiet_since: Duration? = none,
+  pub readonly is_silent: Bool = false,
 }
   claim if @latest is some(command) { command.charger == @charger and suits(command, @car) }
 
@@ -59,12 +63,35 @@ pub fn Bay.set_limit(edit self, edit ledger: Ledger, car: Car, amps: Amps, now: 
 }
 
 pub fn Bay.note_answer(edit self, number: Int) {
+  // A charger that only repeats an old answer still isn't doing as it's told.
+  if number <= @last_answered { return }
+  @last_answered = number
+  @quiet_since = none
   if @latest?.number == number { @delivery = :acknowledged }
 }
 
-// Returns the command that's due to be sent, if there is one, and counts it as sent.
-pub fn Bay.dispatch(edit self) -> Command? {
-  if @delivery is not :unsent { return none }
-  @delivery = :sent
+// Brings `is_silent` up to date, and returns whether it changed.
+pub fn Bay.watch(edit self, now: Duration, timeout: Duration) -> Bool {
+  was_silent = @is_silent
+  @is_silent = @quiet_since is some(since) and now - since >= timeout
+  @is_silent != was_silent
+}
+
+// Returns the command that's due to be sent or repeated, if there is one, and counts it as sent.
+pub fn Bay.dispatch(edit self, now: Duration, timeout: Duration) -> Command? {
+  if @delivery is :acknowledged { return none }
+  @quiet_since = @quiet_since else now
+  if @delivery is :sent(at) and now - at < timeout { return none }
+  @delivery = :sent(now)
   @latest
+}
+
+// When `watch` or `dispatch` next has something to do.
+pub fn Bay.next_deadline(self, timeout: Duration) -> Duration? {
+  :sent(at) = @delivery else return none
+  if not @is_silent and @quiet_since is some(since) {
+    min(at, since) + timeout
+  } else {
+    at + timeout
+  }
 }

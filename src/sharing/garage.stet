@@ -30,9 +30,18 @@ pub type Period = Duration where it > 0s
 pub data Timing {
   // How long cars charge, while others wait, before they go to the back of the line.
   turn: Period = 15m,
+  // How long a charger has to answer, before its command is repeated and it's reported as silent.
+  timeout: Period = 30s,
 }
 
-pub data Decision { commands: List<Command> }
+pub data Decision {
+  // At most one for each charger. One that's being repeated keeps its number.
+  commands: List<Command>,
+  // The chargers that have fallen silent since the last decision, and those that have answered
+  // again.
+  went_silent: List<Text>,
+  came_back: List<Text>,
+}
 
 pub type Garage {
   timing: Timing,
@@ -80,6 +89,12 @@ pub fn Garage.decide(edit self, now: Duration) -> Decision fails Refusal {
   if @last_decided is some(last) and now < last { fail Refusal.time_went_back }
   @last_decided = now
 
+  var went_silent = List<Text>(), came_back = List<Text>()
+  for edit bay in @line {
+    if not bay.watch(now, @timing.timeout) { continue }
+    if bay.is_silent { went_silent.push(bay.charger) } else { came_back.push(bay.charger) }
+  }
+
   @line.retain(bay => not bay.is_finished())
   if @turn_began is some(began) and now - began >= @timing.turn {
     rotate(edit @line, now, @timing.turn)
@@ -88,7 +103,7 @@ pub fn Garage.decide(edit self, now: Duration) -> Decision fails Refusal {
 
   @move_toward_shares(now)
   @turn_began = if @is_anyone_waiting() { @turn_began else now } else { none }
-  Decision { commands: dispatch(edit @line) }
+  Decision { commands: dispatch(edit @line, now, @timing.timeout), went_silent, came_back }
 }
 
 spec fn all_suit(commands: [Command], line: [Bay]) -> Bool {
@@ -98,7 +113,11 @@ spec fn all_suit(commands: [Command], line: [Bay]) -> Bool {
 }
 
 // When `decide` next has something to do, if nothing happens after its last call.
-pub fn Garage.next_deadline(self) -> Duration? { @turn_began.map(began => began + @timing.turn) }
+pub fn Garage.next_deadline(self) -> Duration? {
+  var deadlines = @line.filter_map(bay => bay.next_deadline(@timing.timeout))
+  if @turn_began is some(began) { deadlines.push(began + @timing.turn) }
+  deadlines.min()
+}
 
 pub fn Garage.car_at(self, charger: Str) -> Car? { @line[try @place_of(charger)].car }
 
@@ -149,18 +168,21 @@ fn rotate(edit line: List<Bay>, now: Duration, turn: Duration) {
 
 // A reduction needs no room, so it always goes out at once. An increase goes out whole, or waits.
 fn Garage.move_toward_shares(edit self, now: Duration) {
-  var places = List<Size>(), cars = List<Car>()
+  var room = @ledger.supply, places = List<Size>(), cars = List<Car>()
   for place, bay in @line {
     invariant are_at(cars, places, @line)
 
-    if bay.car is some(car) {
+    // A silent charger is left as it is, and the others share what it can't be using.
+    if bay.is_silent {
+      room = room.minus(@ledger.held(bay.charger))
+    } else if bay.car is some(car) {
       places.push(place)
       cars.push(car)
     }
   }
 
   var open = @ledger.free
-  for index, share in shares.divide(@ledger.supply, cars) {
+  for index, share in shares.divide(room, cars) {
     invariant are_at(cars, places, @line)
     invariant open.fits_in(@ledger.free)
 
@@ -180,12 +202,12 @@ spec fn are_at(cars: [Car], places: [Size], line: [Bay]) -> Bool {
     and every index, place in places { place < line.size and line[place].car == cars[index] }
 }
 
-fn dispatch(edit line: List<Bay>) -> List<Command> {
+fn dispatch(edit line: List<Bay>, now: Duration, timeout: Duration) -> List<Command> {
   claim all_suit(result, line)
 
   var commands = List<Command>()
   for edit bay in line {
-    if bay.dispatch() is some(command) { commands.push(command) }
+    if bay.dispatch(now, timeout) is some(command) { commands.push(command) }
   }
 
   commands

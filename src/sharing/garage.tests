@@ -159,3 +159,63 @@ test "time can't go back" {
   expect garage.decide(9s) fails :time_went_back
   expect garage.sends(10s) == "A=16"
 }
+
+// A has acknowledged 20 A and B 12 A. Then C has arrived, and only B has answered its reduction.
+fn garage_awaiting_a() -> Garage {
+  var garage = garage_with(32)
+  garage.arrive("A", car(:l1, 6, 20))
+  garage.arrive("B", car(:l1, 6, 12))
+  expect garage.charging_at(0s) == "AB"
+  garage.arrive("C", car(:l1))
+  expect garage.sends() == "A=11 B=11"
+  garage.answer("B")
+  expect garage.sends() == ""
+  garage
+}
+
+test "a silent charger is reported once, and its command is repeated" {
+  var garage = garage_awaiting_a()
+  expect garage.next_deadline() == 30s
+  expect garage.sends(30s - 1us) == ""
+  first = garage.decide(30s)
+  expect first.went_silent == ["A"]
+  garage.answer("B")
+  expect garage.charging_at(31s) == "ABC"
+  expect garage.next_deadline() == 60s
+  second = garage.decide(60s)
+  expect second.went_silent.is_empty() and second.commands == [first.commands[0]]
+}
+
+test "the others share what a silent charger can't be using, until it answers" {
+  var garage = garage_awaiting_a()
+  expect garage.sends(30s) == "A=11 B=6"
+  garage.answer("B")
+  expect garage.sends(31s) == "C=6"
+  expect garage.committed() == Currents { l1: 32 }
+  garage.answer("A C")
+  decision = garage.decide(40s)
+  expect decision.came_back == ["A"]
+  expect decision.commands.map(command => command.amps) == [11, 10]
+}
+
+test "neither an old answer nor a new command puts off the report" {
+  var garage = garage_awaiting_a()
+  expect garage.acknowledge("A", 1)
+  garage.depart("A")
+  _ = garage.decide(20s)
+  expect garage.next_deadline() == 30s
+  expect garage.decide(30s).went_silent == ["A"]
+}
+
+test "a silent charger is told to stop when its car leaves, and the next car waits for it" {
+  var garage = garage_with(32)
+  garage.arrive("A", car(:l1))
+  expect garage.sends() == "A=32"
+  expect garage.decide(30s).went_silent == ["A"]
+  garage.depart("A")
+  garage.arrive("A", car(:l1, 6, 16))
+  expect garage.sends(40s) == "A=0"
+  expect garage.committed() == Currents { l1: 32 }
+  garage.answer("A")
+  expect garage.sends(50s) == "A=16"
+}
