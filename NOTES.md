@@ -31,3 +31,5 @@
 - An increase is sent whole or not at all. While it waits, it keeps its room from those behind it.
 - A silent charger gets no new limit, except 0 A when its car leaves. A new car there waits until it
   answers. Repeating an old acknowledgment doesn't count as answering.
+- Each time that a silent charger comes back, it gets twice as long before it counts as silent again.
+  That starts afresh once it's empty and has acknowledged 0 A.

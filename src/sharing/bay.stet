@@ -13,6 +13,8 @@ pub type Bay {
   last_answered: Int = 0,
   // While an answer is owed, this is when it was first owed or the charger last answered.
   quiet_since: Duration? = none,
+  // How long it may be quiet before it counts as silent.
+  patience: Duration,
   pub readonly is_silent: Bool = false,
 }
   claim if @latest is some(command) { command.charger == @charger and suits(command, @car) }
@@ -25,7 +27,7 @@ pub spec fn suits(command: Command, car: Car?) -> Bool {
       and here.minimum <= command.amps <= here.maximum)
 }
 
-pub fn Bay.new(charger: Str) -> Bay { Bay { charger, car: none } }
+pub fn Bay.new(charger: Str, patience: Duration) -> Bay { Bay { charger, car: none, patience } }
 
 pub fn Bay.limit(self) -> Amps { @latest?.amps else 0 }
 
@@ -71,9 +73,13 @@ pub fn Bay.note_answer(edit self, number: Int) {
 }
 
 // Brings `is_silent` up to date, and returns whether it changed.
-pub fn Bay.watch(edit self, now: Duration, timeout: Duration) -> Bool {
+pub fn Bay.watch(edit self, now: Duration) -> Bool {
   was_silent = @is_silent
-  @is_silent = @quiet_since is some(since) and now - since >= timeout
+  @is_silent = @quiet_since is some(since) and now - since >= @patience
+
+  // A charger that's only slow mustn't count as silent every time. Two of those could pass the same
+  // current back and forth for ever, while a larger car at the front waited for both to stop.
+  if was_silent and not @is_silent { @patience = @patience * 2 }
   @is_silent != was_silent
 }
 
@@ -90,7 +96,7 @@ pub fn Bay.dispatch(edit self, now: Duration, timeout: Duration) -> Command? {
 pub fn Bay.next_deadline(self, timeout: Duration) -> Duration? {
   :sent(at) = @delivery else return none
   if not @is_silent and @quiet_since is some(since) {
-    min(at, since) + timeout
+    min(at + timeout, since + @patience)
   } else {
     at + timeout
   }

@@ -31,6 +31,7 @@ pub data Timing {
   // How long cars charge, while others wait, before they go to the back of the line.
   turn: Period = 15m,
   // How long a charger has to answer, before its command is repeated and it's reported as silent.
+  // Each time that a silent charger comes back, it gets twice as long before the next report.
   timeout: Period = 30s,
 }
 
@@ -61,7 +62,12 @@ pub fn Garage.new(supply: Currents, timing: Timing = Timing {}) -> Garage {
 // The car joins the back of the line.
 pub fn Garage.arrive(edit self, charger: Str, car: Car) fails Refusal {
   if @car_at(charger) is not none { fail Refusal.occupied }
-  var bay = if @place_of(charger) is some(place) { @line.remove(place) } else { Bay(charger) }
+  var bay = if @place_of(charger) is some(place) {
+    @line.remove(place)
+  } else {
+    Bay(charger, @timing.timeout)
+  }
+
   bay.plug_in(car)
   @line.push(bay)
 }
@@ -91,7 +97,7 @@ pub fn Garage.decide(edit self, now: Duration) -> Decision fails Refusal {
 
   var went_silent = List<Text>(), came_back = List<Text>()
   for edit bay in @line {
-    if not bay.watch(now, @timing.timeout) { continue }
+    if not bay.watch(now) { continue }
     if bay.is_silent { went_silent.push(bay.charger) } else { came_back.push(bay.charger) }
   }
 

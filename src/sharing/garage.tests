@@ -219,3 +219,16 @@ test "a silent charger is told to stop when its car leaves, and the next car wai
   garage.answer("A")
   expect garage.sends(50s) == "A=16"
 }
+
+test "a charger that has come back gets twice as long before it's reported again" {
+  var garage = garage_with(32)
+  garage.arrive("A", car(:l1))
+  expect garage.sends() == "A=32"
+  expect garage.decide(30s).went_silent == ["A"]
+  garage.answer("A")
+  garage.arrive("B", car(:l1))
+  expect garage.sends(40s) == "A=16"
+  expect garage.sends(70s) == "A=16"
+  expect garage.decide(100s - 1us).went_silent.is_empty()
+  expect garage.decide(100s).went_silent == ["A"]
+}
