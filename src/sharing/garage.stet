@@ -44,6 +44,22 @@ pub data Decision {
   came_back: List<Text>,
 }
 
+pub type Activity =
+  | charging
+  | waiting    // for its turn, or for another charger's reduction
+  | too_large  // its minimum is more than the whole supply
+  | empty      // the car has left, and the charger hasn't yet acknowledged that it has stopped
+
+pub data Status {
+  charger: Text,
+  activity: Activity,
+  // The latest limit that it was given.
+  limit: Amps,
+  // What it counts as drawing, which is more than the limit until it acknowledges a reduction.
+  held: Currents,
+  is_silent: Bool,
+}
+
 pub type Garage {
   timing: Timing,
   ledger: Ledger,
@@ -108,7 +124,8 @@ pub fn Garage.decide(edit self, now: Duration) -> Decision fails Refusal {
   }
 
   @move_toward_shares(now)
-  @turn_began = if @is_anyone_waiting() { @turn_began else now } else { none }
+  is_anyone_waiting = @line.any(bay => @activity(bay) is :waiting)
+  @turn_began = if is_anyone_waiting { @turn_began else now } else { none }
   Decision { commands: dispatch(edit @line, now, @timing.timeout), went_silent, came_back }
 }
 
@@ -125,6 +142,17 @@ pub fn Garage.next_deadline(self) -> Duration? {
   deadlines.min()
 }
 
+// The chargers that have a car or may hold current, from the front of the line to the back.
+pub fn Garage.status(self) -> List<Status> {
+  @line.filter(bay => not bay.is_finished()).map(bay => Status {
+    charger: bay.charger,
+    activity: @activity(bay),
+    limit: bay.limit(),
+    held: @ledger.held(bay.charger),
+    is_silent: bay.is_silent,
+  })
+}
+
 pub fn Garage.car_at(self, charger: Str) -> Car? { @line[try @place_of(charger)].car }
 
 // What each phase would carry if every charger drew the most that it may be allowed.
@@ -136,12 +164,11 @@ pub fn Garage.committed(self) -> Currents {
 
 fn Garage.place_of(self, charger: Str) -> Size? { @line.find_where(bay => bay.charger == charger) }
 
-// A car that needs more than the whole supply isn't waiting, since no turn could help it.
-fn Garage.is_anyone_waiting(self) -> Bool {
-  @line.any(bay => bay.limit() == 0 and bay.car is some(car) and @can_supply(car))
+fn Garage.activity(self, bay: Bay) -> Activity {
+  car = bay.car else return :empty
+  if bay.limit() > 0 { return :charging }
+  if car.minimum > @ledger.supply.room_for(car.wiring) { :too_large } else { :waiting }
 }
-
-fn Garage.can_supply(self, car: Car) -> Bool { car.minimum <= @ledger.supply.room_for(car.wiring) }
 
 // Ends a turn. Arrivals join at the back and the front is served first, so every wait comes to an
 // end.

@@ -232,3 +232,26 @@ test "a charger that has come back gets twice as long before it's reported again
   expect garage.decide(100s - 1us).went_silent.is_empty()
   expect garage.decide(100s).went_silent == ["A"]
 }
+
+test "the status says what each charger is doing and what it counts as" {
+  var garage = garage_with(10)
+  garage.arrive("A", car(:l1))
+  garage.arrive("B", car(:l1))
+  garage.arrive("C", car(:l2, 16))
+  garage.arrive("D", car(:l3))
+  expect garage.sends() == "A=10 D=10"
+  garage.answer("A")
+  garage.depart("D")
+  _ = garage.decide(30s)
+  expect garage.status().map(status => status.activity) == [:charging, :waiting, :too_large, :empty]
+  expect garage.status()[3] == Status {
+    charger: "D",
+    activity: :empty,
+    limit: 0,
+    held: Currents { l3: 10 },
+    is_silent: true,
+  }
+
+  garage.answer("D")
+  expect garage.status().map(status => status.charger) == ["A", "B", "C"]
+}
