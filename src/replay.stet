@@ -1,0 +1,100 @@
+// Plays a scenario through a Garage, and prints what happens.
+import ./scenario { Action, Mistake, Scenario, format_time, wiring_name }
+import ./sharing/garage { Activity, Command, Currents, Garage, Refusal }
+
+type Replay {
+  garage: Garage,
+  now: Duration = 0s,
+  // The number of the latest command that each charger was sent.
+  latest: Map<Text, Int> = Map(),
+}
+
+type NothingSent {}
+
+// Stops at the time of the last event, or at an event that's impossible.
+pub fn run(script: Scenario) fails Mistake {
+  var replay = Replay { garage: Garage(script.supply, script.timing) }
+  for event in script.events {
+    replay.advance_to(event.time)
+    replay.apply(event.action) catch e {
+      message: Text = match e {
+        Refusal(refusal) => refusal.message
+        NothingSent(_) => "that charger hasn't been sent a command"
+      }
+
+      fail Mistake { line_number: event.line_number, message }
+    }
+
+    replay.decide()
+    if event.action is :status { replay.print_status() }
+  }
+}
+
+// A deadline at `time` itself is left to the decision that follows the event there.
+fn Replay.advance_to(edit self, time: Duration) {
+  while @garage.next_deadline() is some(deadline) and deadline < time {
+    @now = deadline
+    @decide()
+  }
+
+  @now = time
+}
+
+fn Replay.apply(edit self, action: Action) {
+  match action {
+    :arrive(charger, car) => {
+      @garage.arrive(charger, car)
+      @print(
+        "car arrives at {charger}: {car.minimum} to {car.maximum} A on {wiring_name(car.wiring)}"
+      )
+    }
+    :depart(charger) => {
+      @garage.depart(charger)
+      @print("car leaves {charger}")
+    }
+    :acknowledge(charger, number) => {
+      @acknowledge(charger, number else @latest.get(charger) else fail NothingSent {})
+    }
+    :status => {}
+  }
+}
+
+fn Replay.acknowledge(edit self, charger: Str, number: Int) {
+  note = if @garage.acknowledge(charger, number) { "" } else { " (ignored)" }
+  @print("{charger} acknowledges #{number}{note}")
+}
+
+fn Replay.decide(edit self) {
+  decision = @garage.decide(@now) catch _ { panic("a replay's time never goes back") }
+  for charger in decision.went_silent { @print("{charger} is silent") }
+  for charger in decision.came_back { @print("{charger} is answering again") }
+  for command in decision.commands { @send(command) }
+}
+
+fn Replay.send(edit self, command: Command) {
+  verb = if @latest.get(command.charger) == command.number { "repeat" } else { "send" }
+  @print(
+    "{verb} #{command.number} to {command.charger}: {command.amps} A on {wiring_name(command.wiring)}"
+  )
+  @latest[command.charger] = command.number
+}
+
+fn Replay.print_status(self) {
+  @print("committed {by_phase(@garage.committed())}")
+  for status in @garage.status() {
+    silence = if status.is_silent { ", silent" } else { "" }
+    counts = "limit {status.limit} A, counts as {by_phase(status.held)}"
+    @print("  {status.charger}: {describe(status.activity)}, {counts}{silence}")
+  }
+}
+
+table describe(activity: Activity) -> Str {
+  :charging  => "charging"
+  :waiting   => "waiting"
+  :too_large => "needs more than the supply"
+  :empty     => "no car"
+}
+
+fn by_phase(currents: Currents) -> Text { "{currents.l1}/{currents.l2}/{currents.l3} A" }
+
+fn Replay.print(self, line: Str) { Console.print("{format_time(@now)} {line}") }
