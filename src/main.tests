@@ -56,6 +56,45 @@ test "an answer at the very moment of the timeout is in time" with scenarios {
   expect_replay("supply 9 9 9\n0:00:00 arrive A L1 6 8\n0:00:30 ack A", output)
 }
 
+test "chargers answer by themselves, unless they're muted" with scenarios {
+  input = """
+    supply 10 10 10
+    turn 0:10:00
+    auto-ack 0:00:02
+    0:00:00 arrive A L1 6 32
+    0:01:00 arrive B L1 6 32
+    0:05:00 mute A
+    0:11:10 unmute A
+    0:12:00 status
+    """
+  output = """
+    0:00:00 car arrives at A: 6 to 32 A on L1
+    0:00:00 send #1 to A: 10 A on L1
+    0:00:02 A acknowledges #1
+    0:01:00 car arrives at B: 6 to 32 A on L1
+    0:11:00 send #2 to A: 0 A on L1
+    0:11:30 A is silent
+    0:11:30 repeat #2 to A: 0 A on L1
+    0:11:32 A acknowledges #2
+    0:11:32 A is answering again
+    0:11:32 send #3 to B: 10 A on L1
+    0:11:34 B acknowledges #3
+    0:12:00 committed 10/0/0 A
+    0:12:00   B: charging, limit 10 A, counts as 10/0/0 A
+    0:12:00   A: waiting, limit 0 A, counts as 0/0/0 A
+    """
+  expect_replay(input, output)
+}
+
+test "an automatic answer may take no time, even at the latest time there is" with scenarios {
+  output = """
+    320255973:00:00 car arrives at A: 6 to 8 A on L1
+    320255973:00:00 send #1 to A: 8 A on L1
+    320255973:00:00 A acknowledges #1
+    """
+  expect_replay("supply 9 9 9\nauto-ack 0:00:00\n320255973:00:00 arrive A L1 6 8", output)
+}
+
 test "a mistake exits with 1, and names its line" with scenarios {
   with_tool(() => {
     for (line, message) in [

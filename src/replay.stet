@@ -4,16 +4,22 @@ import ./sharing/garage { Activity, Command, Currents, Garage, Refusal }
 
 type Replay {
   garage: Garage,
+  auto_ack: Duration?,
   now: Duration = 0s,
   // The number of the latest command that each charger was sent.
   latest: Map<Text, Int> = Map(),
+  // The automatic acknowledgments that are on their way. All take as long, so they're in order.
+  answers: Deque<Answer> = Deque(),
+  muted: Set<Text> = Set(),
 }
+
+data Answer { due: Duration, charger: Text, number: Int }
 
 type NothingSent {}
 
 // Stops at the time of the last event, or at an event that's impossible.
 pub fn run(script: Scenario) fails Mistake {
-  var replay = Replay { garage: Garage(script.supply, script.timing) }
+  var replay = Replay { garage: Garage(script.supply, script.timing), auto_ack: script.auto_ack }
   for event in script.events {
     replay.advance_to(event.time)
     replay.apply(event.action) catch e {
@@ -26,18 +32,35 @@ pub fn run(script: Scenario) fails Mistake {
     }
 
     replay.decide()
+    replay.advance_to(event.time)  // An automatic acknowledgment may take no time.
     if event.action is :status { replay.print_status() }
   }
 }
 
 // A deadline at `time` itself is left to the decision that follows the event there.
 fn Replay.advance_to(edit self, time: Duration) {
-  while @garage.next_deadline() is some(deadline) and deadline < time {
-    @now = deadline
+  loop {
+    wake = min(@garage.next_deadline() else time, time)
+    if @answers.first() is some(answer) and answer.due <= wake {
+      @now = answer.due
+      @deliver_answers()
+    } else if wake < time {
+      @now = wake
+    } else {
+      break
+    }
+
     @decide()
   }
 
   @now = time
+}
+
+fn Replay.deliver_answers(edit self) {
+  while @answers.first() is some(answer) and answer.due == @now {
+    if not @muted.has(answer.charger) { @acknowledge(answer.charger, answer.number) }
+    _ = @answers.pop_front()
+  }
 }
 
 fn Replay.apply(edit self, action: Action) {
@@ -55,6 +78,8 @@ fn Replay.apply(edit self, action: Action) {
     :acknowledge(charger, number) => {
       @acknowledge(charger, number else @latest.get(charger) else fail NothingSent {})
     }
+    :mute(charger) => @muted.add(charger)
+    :unmute(charger) => _ = @muted.swap_remove(charger)
     :status => {}
   }
 }
@@ -77,6 +102,13 @@ fn Replay.send(edit self, command: Command) {
     "{verb} #{command.number} to {command.charger}: {command.amps} A on {wiring_name(command.wiring)}"
   )
   @latest[command.charger] = command.number
+  if @auto_ack is some(delay) {
+    @answers.push_back(Answer {
+      due: @now + delay,
+      charger: command.charger,
+      number: command.number,
+    })
+  }
 }
 
 fn Replay.print_status(self) {

@@ -1,21 +1,30 @@
 // Reads a scenario file, which has some settings and then events in order of time.
 import ./sharing/garage { Amps, Car, Currents, Period, Timing, Wiring }
 
-pub data Scenario { supply: Currents, timing: Timing, events: List<Event> }
+pub data Scenario {
+  supply: Currents = Currents {},
+  timing: Timing = Timing {},
+  // If this is set, chargers acknowledge each command by themselves, this long after it's sent.
+  auto_ack: Duration? = none,
+  events: List<Event> = [],
+}
+
 pub data Event { line_number: Int, time: Duration, action: Action }
 
 pub type Action =
   | arrive(charger: Text, car: Car)
   | depart(charger: Text)
   | acknowledge(charger: Text, number: Int?)  // With no number, it's for the latest command.
+  | mute(charger: Text)
+  | unmute(charger: Text)
   | status
 
 pub data Mistake { line_number: Int, message: Text }
 
 table Problem  | message: Str {
   bad_text     | "the line isn't printable UTF-8"
-  bad_setting  | "expected supply L1 L2 L3, turn TIME, timeout TIME, or a time and an event"
-  bad_event    | "expected arrive CHARGER PHASES MIN MAX, depart CHARGER, ack CHARGER [NUMBER] or status"
+  bad_setting  | "expected supply L1 L2 L3, turn TIME, timeout TIME, auto-ack TIME or an event's time"
+  bad_event    | "expected arrive CHARGER PHASES MIN MAX, ack CHARGER [NUMBER], depart, mute or unmute CHARGER, or status"
   bad_time     | "expected a time such as 1:05:00"
   bad_number   | "expected a whole number, with no sign"
   too_large    | "a number is too large"
@@ -38,7 +47,7 @@ pub table wiring_name(wiring: Wiring) -> Str {
 type Draft { scenario: Scenario, settings_given: Set<Text> = Set() }
 
 pub fn parse(input: [u8]) -> Scenario fails Mistake {
-  var draft = Draft { scenario: Scenario { supply: Currents {}, timing: Timing {}, events: [] } }
+  var draft = Draft { scenario: Scenario {} }
   var line_number = 0
   for line in (input.strip_prefix("\u{feff}") else input).split('\n') {
     line_number += 1
@@ -82,6 +91,7 @@ fn Draft.read_setting(edit self, words: [Str]) {
     }
     ["turn", period] => @scenario.timing.turn = parse_period(period)
     ["timeout", period] => @scenario.timing.timeout = parse_period(period)
+    ["auto-ack", delay] => @scenario.auto_ack = parse_time(delay)
     else => fail Problem.bad_setting
   }
 
@@ -98,6 +108,8 @@ fn parse_action(words: [Str]) -> Action {
     ["depart", charger] => :depart(charger)
     ["ack", charger] => :acknowledge(charger, none)
     ["ack", charger, number] => :acknowledge(charger, parse_number(number))
+    ["mute", charger] => :mute(charger)
+    ["unmute", charger] => :unmute(charger)
     ["status"] => :status
     else => fail Problem.bad_event
   }

@@ -3,11 +3,14 @@ const sample = """
   supply 32 25 0
   turn 0:10:00
   timeout 0:00:05  # A comment.
+  auto-ack 0:00:02
 
   0:00:00 arrive A all 6 16
   0:00:00 ack A
   0:01:02 ack A 1
   100:00:00 depart A
+  100:00:00 mute A
+  100:00:00 unmute A
   100:00:00 status
   """
 
@@ -15,14 +18,17 @@ test "reads every kind of line" {
   scenario = parse(sample)
   expect scenario.supply == Currents { l1: 32, l2: 25, l3: 0 }
   expect scenario.timing == Timing { turn: 10m, timeout: 5s }
+  expect scenario.auto_ack == 2s
   expect scenario.events.map(event => event.action) == [
     :arrive("A", Car { wiring: :three_phase, minimum: 6, maximum: 16 }),
     :acknowledge("A", none),
     :acknowledge("A", 1),
     :depart("A"),
+    :mute("A"),
+    :unmute("A"),
     :status,
   ]
-  expect scenario.events[2] == Event { line_number: 8, time: 62s, action: :acknowledge("A", 1) }
+  expect scenario.events[2] == Event { line_number: 9, time: 62s, action: :acknowledge("A", 1) }
 }
 
 test "accepts a file from Windows" {
