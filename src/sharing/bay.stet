@@ -34,7 +34,8 @@ pub fn Bay.limit(self) -> Amps { @latest?.amps else 0 }
 // The car has gone, and the charger holds no current.
 pub fn Bay.is_finished(self) -> Bool { @car is none and @delivery is :acknowledged }
 
-// A car that has only just started hasn't, or a turn could end before it got anything from it.
+// Half a turn of charging counts as a turn. With no such floor, a car that started just before a
+// turn ended would lose its place for nothing.
 pub fn Bay.has_had_turn(self, now: Duration, turn: Duration) -> Bool {
   @charging_since is some(since) and now - since >= turn / 2
 }

@@ -7,14 +7,13 @@ pub module
 
 import ./bay { Bay, suits }
 import ./current
-import ./ledger { Ledger }
+import ./ledger { Ledger, only_adds }
 import ./shares { Share }
-
-pub type Phase = current.Phase
 
 pub type Amps = current.Amps
 pub type Car = current.Car
 pub type Currents = current.Currents
+pub type Phase = current.Phase
 pub type Wiring = current.Wiring
 pub type Command = ledger.Command
 
@@ -69,9 +68,13 @@ pub type Garage {
   turn_began: Duration? = none,
   last_decided: Duration? = none,
 }
+  // Nothing but an acknowledgment frees current: not a departure, a timeout or the end of a turn.
+  claim every pub method except [acknowledge] { only_adds((old self).ledger, @ledger) }
 
 // Every charger is taken to offer nothing until it's sent a limit.
 pub fn Garage.new(supply: Currents, timing: Timing = Timing {}) -> Garage {
+  claim result.ledger.supply == supply
+
   Garage { timing, ledger: Ledger(supply) }
 }
 
@@ -98,6 +101,19 @@ pub fn Garage.depart(edit self, charger: Str) fails Refusal {
 // Call this once the charger is keeping to the command with this number. Returns false, and changes
 // nothing, if the charger has acknowledged a later command, or was never sent this one.
 pub fn Garage.acknowledge(edit self, charger: Str, number: Int) -> Bool {
+  claim @ledger.supply == (old @ledger).supply
+
+  // It only releases that charger's earlier commands, and only if this one was in force there.
+  claim every name: Text {
+    before = (old @ledger).in_force(name)
+    every command in before {
+      @ledger.in_force(name).has(command)
+        or (name == charger
+          and command.number < number
+          and before.any(sent => sent.number == number))
+    }
+  }
+
   if not @ledger.acknowledge(charger, number) { return false }
   if @place_of(charger) is some(place) { @line[place].note_answer(number) }
   true
@@ -218,6 +234,7 @@ fn Garage.move_toward_shares(edit self, now: Duration) {
   for index, share in shares.divide(room, cars) {
     invariant are_at(cars, places, @line)
     invariant open.fits_in(@ledger.free)
+    invariant only_adds(old @ledger, @ledger)
 
     edit bay = @line[places[index]]
     need = @ledger.need(bay.charger, share.car.wiring, share.amps)

@@ -1,5 +1,5 @@
 // Counts the current that has been promised to the chargers. Only this module can make a Command,
-// so no mistake elsewhere can overcommit a phase.
+// so no limit can be sent without being counted.
 import ./current { Amps, Currents, Phase, Wiring }
 
 // A limit to send to a charger. Later commands have higher numbers, and no number is used twice.
@@ -54,6 +54,13 @@ pub type Ledger {
     every command in account.commands { command.number <= @last_number }
   }
 
+// The supply is the same, and every command that was in force still is.
+pub spec fn only_adds(before: Ledger, after: Ledger) -> Bool {
+  after.supply == before.supply and every charger: Text {
+    before.in_force(charger).is_prefix_of(after.in_force(charger))
+  }
+}
+
 pub fn Ledger.new(supply: Currents) -> Ledger {
   claim result.supply == supply and result.free == supply
 
@@ -89,6 +96,7 @@ pub fn Ledger.issue(edit self, charger: Str, wiring: Wiring, amps: Amps) -> Comm
 
   claim @free == (old @free).minus((old self).need(charger, wiring, amps))
   claim @supply == old @supply
+  claim only_adds(old self, self)
 
   command = Command { charger, number: @last_number + 1, wiring, amps }
   commands = @in_force(charger) + [command]
