@@ -1,0 +1,49 @@
+#!/bin/sh
+# Replays a day in a garage of 1,000 chargers, and checks the rules from the printed lines alone.
+set -eu
+
+# A car arrives every 10 seconds until the garage is full, and then one is replaced every 30.
+awk 'function at(t) { return sprintf("%d:%02d:%02d", t / 3600, t / 60 % 60, t % 60) }
+BEGIN {
+  split("L1 L2 L3 all", wirings)
+  print "supply 1500 1400 1600"
+  print "auto-ack 0:00:02"
+  for (n = 0; t < 86400; n++) {
+    charger = "C" n % 1000
+    if (n >= 1000) print at(t), "depart", charger
+    if (n % 97 == 0) print at(t), "mute", charger
+    if (n % 97 == 20) print at(t), "unmute", "C" (n - 20) % 1000
+    print at(t), "arrive", charger, wirings[1 + n % 7 % 4], 6 + n % 5, 16 + n % 17
+    t += n < 1000 ? 10 : 30
+  }
+}' > day
+
+"$PROGRAM" day > out
+
+awk 'function die(why) { print "line " NR ": " why ": " $0; failed = 1; exit 1 }
+# Counts the charger, on each phase, at the highest of the commands that it may be obeying.
+function recount(charger,    phase, i, number, peak) {
+  for (phase = 1; phase <= 3; phase++) {
+    peak = 0
+    for (i = oldest[charger] + 0; i < sent[charger]; i++) {
+      number = numbers[charger, i]
+      if ((wiring[number] == "all" || wiring[number] == "L" phase) && amps[number] > peak)
+        peak = amps[number]
+    }
+    load[phase] += peak - held[charger, phase]
+    held[charger, phase] = peak
+    if (load[phase] > supply[phase]) die("L" phase " is overcommitted")
+  }
+}
+BEGIN { split("1500 1400 1600", supply) }
+$3 == "arrives" { low[$5] = $6; high[$5] = $8; has_charged[$5] = 0 }
+$3 == "leaves" { if (!has_charged[$4 ":"]) die("the car never charged"); departures++ }
+$2 == "send" {
+  if ($6 > 0 && ($6 < low[$5] || $6 > high[$5])) die("the limit is out of range")
+  if ($6 > 0) has_charged[$5] = 1
+  amps[$3] = $6; wiring[$3] = $9
+  place[$3] = sent[$5]++; numbers[$5, place[$3]] = $3
+  recount($5)
+}
+$3 == "acknowledges" && NF == 4 { oldest[$2 ":"] = place[$4]; recount($2 ":") }
+END { if (!failed && departures < 2000) die("the replay stopped early") }' out
