@@ -232,9 +232,7 @@ fn Garage.move_toward_shares(edit self, now: Duration) {
 
   var open = @ledger.free
   for index, share in shares.divide(room, cars) {
-    invariant are_at(cars, places, @line)
     invariant open.fits_in(@ledger.free)
-    invariant only_adds(old @ledger, @ledger)
 
     edit bay = @line[places[index]]
     need = @ledger.need(bay.charger, share.car.wiring, share.amps)

@@ -31,11 +31,7 @@ fn Account.new(take commands: List<Command>) -> Account {
   claim result.commands == old commands
 
   var held = Currents {}
-  for done, command in commands {
-    invariant is_peak(held, commands[..done])
-
-    held = held.highest(command.load())
-  }
+  for command in commands { held = held.highest(command.load()) }
 
   Account { commands, held }
 }

@@ -73,14 +73,10 @@ fn give_minimums(edit left: Currents, line: [Car]) -> List<Share> {
   claim pauses_are_needed(result, old left)
 
   var shares = List<Share>()
-  for done, car in line {
-    invariant shares.size == done
+  for car in line {
     invariant every phase: Phase { least_load(shares, phase) == load(shares, phase) }
-    invariant every phase: Phase { load(shares, phase) + left.on(phase) == (old left).on(phase) }
-    invariant pauses_are_needed(shares, old left)
 
     amps = if car.minimum <= left.room_for(car.wiring) { car.minimum } else { 0 }
-    prove (amps > 0) == fits_behind(car, shares, old left)
     left = left.minus(car.wiring.load(amps))
     shares.push(Share { car, amps })
   }

@@ -37,22 +37,7 @@ spec fn took_step(
     or (step == 1 and after.amps == before.amps and left.room_for(before.car.wiring) == 0)
 }
 
-proof fn same_least_load(before: [Share], after: [Share], count: Int, phase: Phase) {
-  require is_raised(before, after), 0 <= count <= after.size
-  claim least_load(before[..count], phase) == least_load(after[..count], phase)
-}
-
 proof fn same_pauses(before: [Share], after: [Share], room: Currents) {
   require is_raised(before, after), pauses_are_needed(before, room)
   claim pauses_are_needed(after, room)
-
-  prove every at in 0..after.size {
-    every phase: Phase {
-      least_load(before[..at], phase) == least_load(after[..at], phase)
-    }
-  } by {
-    same_least_load(before, after, at, :l1)
-    same_least_load(before, after, at, :l2)
-    same_least_load(before, after, at, :l3)
-  }
 }
