@@ -27,7 +27,8 @@
 
 - A turn's clock starts when a car first has to wait, and stops when none is waiting.
 - A call that comes several turns late ends just one turn.
-- A departure can pause another car in the middle of a turn, if it lets a car ahead of that one fit.
+- A car can be paused in the middle of a turn, if a departure or a silent charger's answer lets a
+  car ahead of it fit, or if a silent charger leaves it no room.
 - An increase is sent whole or not at all. While it waits, it keeps its room from those behind it.
 - A silent charger gets no new limit, except 0 A when its car leaves. A new car there waits until it
   answers. Repeating an old acknowledgment doesn't count as answering.

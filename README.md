@@ -109,7 +109,8 @@ Proved, for every input, of calls that return:
 - No phase is overcommitted, counting each charger at the highest of the last limit that it
   acknowledged and all that it has been given since.
 - Only an acknowledgment frees current, and only from that charger's earlier commands.
-- Every command is for 0 A, or is on the phases and within the range of the car at that charger.
+- Every command is for 0 A, or is on the phases and within the range of a car on record at that
+  charger. That arrivals and departures keep those records right is only tested.
 - In working out the shares, a car is paused exactly when its minimum doesn't fit beside those of
   the charging cars ahead of it. A charging car is at its maximum, or else has a full phase on which
   no car has more than 1 A more spare current than it has.
