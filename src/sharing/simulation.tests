@@ -132,6 +132,15 @@ fn World.expect_turns(self, among: [Text]) {
   }
 }
 
+// Runs `round` several times over, and expects each of these cars to have a turn in every one.
+fn World.expect_turns_to_keep_coming(edit self, among: [Text], round: fn(edit World)) {
+  for _ in 0..4 {
+    @time_charged.clear()
+    round(edit self)
+    @expect_turns(among)
+  }
+}
+
 // No car could be started or given another amp, and empty chargers offer nothing.
 fn World.expect_nothing_idle(self) {
   for name in names {
@@ -164,21 +173,27 @@ test "a faulty network overloads no phase, and all is well once it's mended" (se
   expect [committed.l1, committed.l2, committed.l3] == [world.load(0), world.load(1), world.load(2)]
 }
 
-test "cars that stay have their turns, however busily others come and go" (seed: u32) {
+test "turns keep coming in a garage where nothing else happens" (seed: u32) {
   var world = World(seed, 5s)
   for name in names { world.toggle(name) }
-  world.churn(names[3..], turn * names.size, 30s)
-  world.expect_turns(names[..3])
+  world.expect_turns_to_keep_coming(names, (edit same) => same.run_for(turn * names.size))
+}
+
+test "cars that stay keep having turns, however busily others come and go" (seed: u32) {
+  var world = World(seed, 5s)
+  for name in names { world.toggle(name) }
+  world.expect_turns_to_keep_coming(names[..3], (edit same) => {
+    same.churn(names[3..], turn * names.size, 30s)
+  })
 }
 
 fn expect_turns_with_slow_chargers(seed: Int) {
   var world = World(seed, 60s)
   for name in names { world.toggle(name) }
-  world.run_for(turn * 2 * names.size)
-  world.expect_turns(names)
+  world.expect_turns_to_keep_coming(names, (edit same) => same.run_for(turn * 2 * names.size))
 }
 
-test "chargers that are slower than the timeout keep no car from its turn" (seed: u32) {
+test "chargers that are slower than the timeout keep no car from its turns" (seed: u32) {
   expect_turns_with_slow_chargers(seed)
 }
 
