@@ -1,4 +1,5 @@
 import ./current { Wiring }
+import ./dealing { dealt }
 
 fn car(wiring: Wiring, minimum: Amps, maximum: Amps) -> Car { Car { wiring, minimum, maximum } }
 
@@ -52,30 +53,7 @@ type Small = Int where 0 <= it <= 60
 type Minimum = Int where 1 <= it <= 16
 data SmallCar { wiring: Wiring, minimum: Minimum, range: Small }
 
-// Deals out the minimums, and then goes round the line with one amp at a time.
-fn dealt(room: [Small; 3], cars: [SmallCar]) -> List<Int> {
-  var left: List<Int> = [room[0], room[1], room[2]], amps = List.filled(cars.size, 0)
-  for round in 0..=60 {
-    for at, each_car in cars {
-      phases: List<Int> = if each_car.wiring is :three_phase {
-        [0, 1, 2]
-      } else {
-        [Int(each_car.wiring)]
-      }
-
-      more = if round == 0 { Int(each_car.minimum) } else { 1 }
-      wants_more = round == 0 or (amps[at] > 0 and round <= each_car.range)
-      if wants_more and phases.all(phase => left[phase] >= more) {
-        for phase in phases { left[phase] -= more }
-        amps[at] += more
-      }
-    }
-  }
-
-  amps
-}
-
 test "matches dealing out one amp at a time" (room: [Small; 3], cars: List<SmallCar>) {
   line = cars.map(small => car(small.wiring, small.minimum, small.minimum + small.range))
-  expect amps_for([room[0], room[1], room[2]], line) == dealt(room, cars)
+  expect amps_for([room[0], room[1], room[2]], line) == dealt([room[0], room[1], room[2]], line)
 }

@@ -1,5 +1,6 @@
 // Runs a Garage against pretend chargers, and judges it only by what those chargers offer.
 import random
+import ./dealing { dealt, phases }
 import ./garage { Car, Command, Currents, Garage, Timing, Wiring }
 
 const names: List<Text> = ["A", "B", "C", "D", "E", "F"]
@@ -8,22 +9,23 @@ const turn = 10m
 data Message { due: Duration, command: Command, is_answer: Bool }
 
 // Each charger's messages take its own time. On a faulty network, they're also lost, repeated and
-// reordered.
+// reordered. A charger that's cut off keeps its limit, and no message gets to it or from it.
 type World {
   garage: Garage,
   supply: List<Int>,
   rng: random.Rng,
   delays: Map<Text, Duration>,
   is_faulty: Bool = false,
+  cut_off: Set<Text> = Set(),
   now: Duration = 0s,
   cars: Map<Text, Car> = Map(),
   obeying: Map<Text, Command> = Map(),
+  // What each charger has been sent, from the latest command whose answer got back.
+  may_obey: Map<Text, List<Command>> = Map(),
+  // The chargers whose latest command hasn't been answered, and since when they've owed an answer.
+  owing_since: Map<Text, Duration> = Map(),
   in_flight: List<Message> = [],
   time_charged: Map<Text, Duration> = Map(),
-}
-
-fn phases(wiring: Wiring) -> List<Int> {
-  if wiring is :three_phase { [0, 1, 2] } else { [Int(wiring)] }
 }
 
 fn World.new(seed: Int, longest_delay: Duration) -> World {
@@ -41,6 +43,7 @@ fn World.load(self, phase: Int) -> Int {
 }
 
 fn World.post(edit self, command: Command, is_answer: Bool) {
+  if @cut_off.has(command.charger) { return }
   copies = if @is_faulty { @rng.below(3) } else { 1 }
   for _ in 0..copies {
     delay = @delays[command.charger] + if @is_faulty { 1s * @rng.below(90) } else { 0s }
@@ -55,6 +58,8 @@ fn World.decide(edit self) {
       expect command.wiring == car.wiring and car.minimum <= command.amps <= car.maximum
     }
 
+    @may_obey.get_or_insert(command.charger, []).push_unique(command)
+    _ = @owing_since.get_or_insert(command.charger, @now)
     @post(command, is_answer: false)
   }
 
@@ -64,6 +69,9 @@ fn World.decide(edit self) {
 fn World.deliver(edit self, message: Message) {
   command = message.command
   if message.is_answer {
+    edit sent = @may_obey[command.charger]
+    sent.retain(other => other.number >= command.number)
+    if sent == [command] { _ = @owing_since.swap_remove(command.charger) }
     _ = @garage.acknowledge(command.charger, command.number)
     @decide()
   } else if command.number >= (@obeying.get(command.charger)?.number else 0) {
@@ -101,6 +109,10 @@ fn World.run_for(edit self, span: Duration) {
   }
 }
 
+fn World.settle(edit self) {
+  while not @in_flight.is_empty() { @run_for(1s) }
+}
+
 // A car leaves this charger if there's one there, and otherwise one arrives.
 fn World.toggle(edit self, name: Str) {
   if @cars.swap_remove(name) is none {
@@ -123,10 +135,27 @@ fn World.churn(edit self, among: [Text], span: Duration, longest_gap: Duration) 
   }
 }
 
-// Each of these cars that the supply could charge has charged for half a turn or more.
+fn World.is_dead(self, name: Str) -> Bool { @cut_off.has(name) and @owing_since.has(name) }
+
+// The supply, less the most that each dead charger may be using.
+fn World.room(self) -> List<Int> {
+  var room = copy @supply
+  for name, sent in @may_obey {
+    if not @is_dead(name) { continue }
+    for phase in 0..3 {
+      on_phase = sent.filter(command => phases(command.wiring).has(phase))
+      room[phase] -= on_phase.map(command => command.amps).max() else 0
+    }
+  }
+
+  room
+}
+
+// Each of these cars that there's room for has charged for half a turn or more.
 fn World.expect_turns(self, among: [Text]) {
+  room = @room()
   for name, car in @cars {
-    if among.has(name) and phases(car.wiring).all(phase => car.minimum <= @supply[phase]) {
+    if among.has(name) and phases(car.wiring).all(phase => car.minimum <= room[phase]) {
       expect (@time_charged.get(name) else 0s) >= turn / 2
     }
   }
@@ -167,7 +196,7 @@ test "a faulty network overloads no phase, and all is well once it's mended" (se
   world.run_for(turn * (names.size + 1))
   world.expect_turns(names)
 
-  while not world.in_flight.is_empty() { world.run_for(1s) }
+  world.settle()
   world.expect_nothing_idle()
   committed = world.garage.committed()
   expect [committed.l1, committed.l2, committed.l3] == [world.load(0), world.load(1), world.load(2)]
@@ -200,4 +229,35 @@ test "chargers that are slower than the timeout keep no car from its turns" (see
 // With this seed, a car never charged while slow chargers counted as silent at every command.
 test "slow chargers don't keep passing around the room that a larger car needs" {
   expect_turns_with_slow_chargers(18)
+}
+
+// Unless a charger has been dead for less than `grace`, each dead one is reported, and the others
+// offer exactly their shares of what's left. Only the order of the line is taken from the garage.
+fn World.expect_shares(self, grace: Duration) {
+  if @owing_since.any((_, since) => @now - since < grace) { return }
+  line = @garage.status()
+  for status in line { expect status.is_silent == @is_dead(status.charger) }
+  sharing = line.map(status => status.charger).filter(name => not @is_dead(name))
+  expect sharing.sorted() == @cars.keys().filter(name => not @is_dead(name)).sorted()
+  expect sharing.map(name => @amps(name)) == dealt(@room(), sharing.map(name => @cars[name]))
+}
+
+// Cars come and go, at the dead chargers too, and then those that are left take turns.
+fn World.expect_sharing_around(edit self, dead: [Text], grace: Duration) {
+  @cut_off = Set.of(dead)
+  for _ in 0..60 {
+    if @rng.below(8) == 0 { @toggle(names[@rng.below(names.size)]) }
+    @run_for(1m)
+    @settle()
+    @expect_shares(grace)
+  }
+
+  living = names.filter(name => not dead.has(name))
+  @expect_turns_to_keep_coming(living, (edit same) => same.run_for(turn * names.size))
+}
+
+test "dead chargers cost the others only what they may be using" (seed: u32) {
+  var world = World(seed, 5s)
+  for name in names { world.toggle(name) }
+  world.expect_sharing_around(names[..each(1, 2)], grace: 30s)
 }
