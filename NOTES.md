@@ -11,6 +11,10 @@
 - **What if the next car plugs in before that, and uses other phases?** Nothing that we could send
   would be in time. So each limit names its phases, and we assume that a charger offers current on
   no others.
+- **How long should the others wait for a charger that has dropped out before?** A slow charger looks
+  just like a dead one, so rule 5 wants a long wait and rule 6 a short one. We stop at 15 minutes
+  (`longest_timeout`). Two chargers that take longer than that over every answer can keep a larger
+  car waiting.
 
 ## Rules that must always hold
 
@@ -32,5 +36,5 @@
 - An increase is sent whole or not at all. While it waits, it keeps its room from those behind it.
 - A silent charger gets no new limit, except 0 A when its car leaves. A new car there waits until it
   answers. Repeating an old acknowledgment doesn't count as answering.
-- Each time that a silent charger comes back, it gets twice as long before it counts as silent again.
-  That starts afresh once it's empty and has acknowledged 0 A.
+- Each time that a silent charger comes back, it gets twice as long before it counts as silent again,
+  up to 15 minutes. That starts afresh once a decision finds it empty, with 0 A acknowledged.

@@ -12,6 +12,7 @@ scenario through it. Currents are whole amps.
   it acknowledges that. An increase that needs the room waits. A departure is a reduction to 0 A.
 - **Silence.** A command is repeated every 30 seconds until it's acknowledged. A charger that hasn't
   answered by then is reported as silent. It keeps what it may be using, and the others share the rest.
+  One that has been silent before gets longer to answer, up to 15 minutes (`longest_timeout`).
 
 NOTES.md has the finer rules, and the questions that the spec leaves open.
 

@@ -74,13 +74,14 @@ pub fn Bay.note_answer(edit self, number: Int) {
 }
 
 // Brings `is_silent` up to date, and returns whether it changed.
-pub fn Bay.watch(edit self, now: Duration) -> Bool {
+pub fn Bay.watch(edit self, now: Duration, longest: Duration) -> Bool {
   was_silent = @is_silent
   @is_silent = @quiet_since is some(since) and now - since >= @patience
 
   // A charger that's only slow mustn't count as silent every time. Two of those could pass the same
   // current back and forth for ever, while a larger car at the front waited for both to stop.
-  if was_silent and not @is_silent { @patience = @patience * 2 }
+  // The doubling has to stop, though, since the others also wait that long when a charger dies.
+  if was_silent and not @is_silent { @patience = max(@patience, min(@patience * 2, longest)) }
   @is_silent != was_silent
 }
 

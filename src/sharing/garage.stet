@@ -30,8 +30,10 @@ pub data Timing {
   // How long cars charge, while others wait, before they go to the back of the line.
   turn: Period = 15m,
   // How long a charger has to answer, before its command is repeated and it's reported as silent.
-  // Each time that a silent charger comes back, it gets twice as long before the next report.
   timeout: Period = 30s,
+  // Each time that a silent charger comes back, it gets twice as long before the next report, up to
+  // this. Keep it above the time that your slowest charger takes to answer.
+  longest_timeout: Period = 15m,
 }
 
 pub data Decision {
@@ -129,7 +131,7 @@ pub fn Garage.decide(edit self, now: Duration) -> Decision fails Refusal {
 
   var went_silent = List<Text>(), came_back = List<Text>()
   for edit bay in @line {
-    if not bay.watch(now) { continue }
+    if not bay.watch(now, @timing.longest_timeout) { continue }
     if bay.is_silent { went_silent.push(bay.charger) } else { came_back.push(bay.charger) }
   }
 

@@ -233,6 +233,39 @@ test "a charger that has come back gets twice as long before it's reported again
   expect garage.decide(100s).went_silent == ["A"]
 }
 
+// A's command goes unanswered for two hours, and then A answers it.
+fn Garage.drop_out(edit self, now: Duration) {
+  @arrive("B", car(:l1))
+  expect @sends(now) == "A=19"
+  expect @decide(now + 2h).went_silent == ["A"]
+  @answer("A")
+  @depart("B")
+  expect @charging_at(now + 2h) == "A"
+}
+
+// The wait used to double without end, and here it was over two hours.
+test "however often a charger has dropped out, the others wait 15 minutes for it at most" {
+  var garage = garage_with(38)
+  garage.arrive("A", car(:l1))
+  expect garage.charging_at(0s) == "A"
+  for round in 0..8 { garage.drop_out(2h * round) }
+  garage.arrive("B", car(:l1))
+  expect garage.sends(16h) == "A=19"
+  expect garage.sends(16h + 15m - 1us) == "A=19"
+  expect garage.sends(16h + 15m) == "B=6"
+}
+
+test "a timeout that's above the longest one is kept as it is" {
+  var garage = Garage(Currents { l1: 38 }, Timing { timeout: 1h })
+  garage.arrive("A", car(:l1))
+  expect garage.charging_at(0s) == "A"
+  garage.drop_out(0s)
+  garage.arrive("B", car(:l1))
+  expect garage.sends(2h) == "A=19"
+  expect garage.decide(3h - 1us).went_silent.is_empty()
+  expect garage.decide(3h).went_silent == ["A"]
+}
+
 test "the status says what each charger is doing and what it counts as" {
   var garage = garage_with(10)
   garage.arrive("A", car(:l1))

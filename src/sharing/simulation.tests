@@ -261,3 +261,21 @@ test "dead chargers cost the others only what they may be using" (seed: u32) {
   for name in names { world.toggle(name) }
   world.expect_sharing_around(names[..each(1, 2)], grace: 30s)
 }
+
+type Dropouts = Int where 1 <= it <= 12
+
+test "the others share around a charger that dies after dropping out" (
+  seed: u32,
+  dropouts: Dropouts,
+) {
+  var world = World(seed, 5s)
+  for name in names { world.toggle(name) }
+  for _ in 0..dropouts {
+    world.cut_off = Set.of(names[..1])
+    world.run_for(1m * (1 + world.rng.below(240)))
+    world.cut_off = Set()
+    world.run_for(2m)
+  }
+
+  world.expect_sharing_around(names[..1], grace: 15m)
+}
