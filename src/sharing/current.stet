@@ -58,6 +58,16 @@ pub fn Currents.fits_in(self, room: Currents) -> Bool {
   @l1 <= room.l1 and @l2 <= room.l2 and @l3 <= room.l3
 }
 
+// The same, but only on the phases of this wiring.
+pub fn Currents.fits_on(self, wiring: Wiring, room: Currents) -> Bool {
+  match wiring {
+    :l1 => @l1 <= room.l1
+    :l2 => @l2 <= room.l2
+    :l3 => @l3 <= room.l3
+    :three_phase => @fits_in(room)
+  }
+}
+
 pub fn Currents.minus(self, other: Currents) -> Currents {
   require other.fits_in(self)
 

@@ -232,18 +232,21 @@ fn Garage.move_toward_shares(edit self, now: Duration) {
     }
   }
 
-  var open = @ledger.free
+  free = @ledger.free
+  var wanted = Currents {}
   for index, share in shares.divide(room, cars) {
-    invariant open.fits_in(@ledger.free)
+    invariant free.fits_in(@ledger.free.plus(wanted))
 
     edit bay = @line[places[index]]
-    need = @ledger.need(bay.charger, share.car.wiring, share.amps)
-    if share.amps != bay.limit() and need.fits_in(open) {
+    wanted = wanted.plus(@ledger.need(bay.charger, share.car.wiring, share.amps))
+
+    // An increase that waits holds up all those behind it on the phases that it's short of, or they
+    // could keep taking its room first. That goes even for one that needs no more than its charger
+    // still holds, since that may be the very room that's being waited for.
+    if share.amps < bay.limit()
+        or (share.amps > bay.limit() and wanted.fits_on(share.car.wiring, free)) {
       bay.set_limit(edit @ledger, share.car, share.amps, now)
     }
-
-    // An increase that waits keeps its room too, or those behind it could keep taking that first.
-    open = open.above(need)
   }
 }
 

@@ -58,6 +58,18 @@ test "a three-phase car waits for every phase, and keeps its room on those that 
   expect garage.sends() == "E=15"
 }
 
+test "a charger isn't raised again while a car ahead waits for what it holds" {
+  var garage = garage_with(12)
+  garage.arrive("A", car(:l1))
+  expect garage.sends() == "A=12"
+  garage.arrive("B", car(:l1))
+  garage.depart("A")
+  garage.arrive("A", car(:l1))
+  expect garage.sends() == "A=0"
+  garage.answer("A")
+  expect garage.sends() == "B=6 A=6"
+}
+
 test "a departure frees its current once the charger has stopped" {
   var garage = garage_with(32)
   garage.arrive("A", car(:l1))

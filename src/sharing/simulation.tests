@@ -231,6 +231,32 @@ test "slow chargers don't keep passing around the room that a larger car needs" 
   expect_turns_with_slow_chargers(18)
 }
 
+test "turns keep coming if cars come and go faster than the chargers answer" (seed: u32) {
+  var world = World(seed, 60s)
+  for name in names { world.toggle(name) }
+  world.expect_turns_to_keep_coming(names[..3], (edit same) => {
+    same.churn(names[3..], turn * 2 * names.size, 30s)
+  })
+}
+
+// An answer takes up to 14 minutes, which is within the longest timeout.
+fn expect_turns_with_slowest_chargers(seed: Int) {
+  var world = World(seed, 7m)
+  for name in names { world.toggle(name) }
+  world.run_for(turn * 4 * names.size)
+  world.expect_turns_to_keep_coming(names, (edit same) => same.run_for(turn * 4 * names.size))
+}
+
+test "turns keep coming if an answer can take longer than a turn" (seed: u32) {
+  expect_turns_with_slowest_chargers(seed)
+}
+
+// With this seed, two cars were each raised again before their pauses had been acknowledged, and so
+// a third, at the front, never found room.
+test "slow chargers don't keep taking back the room that a larger car is waiting for" {
+  expect_turns_with_slowest_chargers(949488543)
+}
+
 // Unless a charger has been dead for less than `grace`, each dead one is reported, and the others
 // offer exactly their shares of what's left. Only the order of the line is taken from the garage.
 fn World.expect_shares(self, grace: Duration) {
