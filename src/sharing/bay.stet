@@ -10,7 +10,8 @@ pub type Bay {
   pub readonly latest: Command? = none,
   delivery: Delivery = :acknowledged,
   charging_since: Duration? = none,
-  last_answered: Int = 0,
+  // The numbers of the commands that it has been sent, since the last one that it answered.
+  pub readonly awaited: List<Int> = [],
   // While an answer is owed, this is when it was first owed or the charger last answered.
   quiet_since: Duration? = none,
   // How long it may be quiet before it counts as silent.
@@ -66,9 +67,7 @@ pub fn Bay.set_limit(edit self, edit ledger: Ledger, car: Car, amps: Amps, now: 
 }
 
 pub fn Bay.note_answer(edit self, number: Int) {
-  // A charger that only repeats an old answer still isn't doing as it's told.
-  if number <= @last_answered { return }
-  @last_answered = number
+  @awaited.retain(sent => sent > number)
   @quiet_since = none
   if @latest?.number == number { @delivery = :acknowledged }
 }
@@ -90,8 +89,10 @@ pub fn Bay.dispatch(edit self, now: Duration, timeout: Duration) -> Command? {
   if @delivery is :acknowledged { return none }
   @quiet_since = @quiet_since else now
   if @delivery is :sent(at) and now - at < timeout { return none }
+  command = try @latest
+  @awaited.push_unique(command.number)
   @delivery = :sent(now)
-  @latest
+  command
 }
 
 // When `watch` or `dispatch` next has something to do.

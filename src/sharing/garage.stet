@@ -116,9 +116,14 @@ pub fn Garage.acknowledge(edit self, charger: Str, number: Int) -> Bool {
     }
   }
 
-  if not @ledger.acknowledge(charger, number) { return false }
-  if @place_of(charger) is some(place) { @line[place].note_answer(number) }
-  true
+  // The ledger alone can't judge this, since it counts a command before `decide` has sent it.
+  if @place_of(charger) is some(place) and @line[place].awaited.has(number) {
+    @line[place].note_answer(number)
+    return @ledger.acknowledge(charger, number)
+  }
+
+  // Repeating the last answer is no mistake, but the charger still isn't doing as it's told.
+  @ledger.in_force(charger).first()?.number == number
 }
 
 pub fn Garage.decide(edit self, now: Duration) -> Decision fails Refusal {

@@ -95,6 +95,20 @@ test "the next car at a charger gets a command of its own, and the old limit sti
   expect garage.sends() == "B=32"
 }
 
+test "a command that hasn't been sent can't be acknowledged" {
+  var garage = garage_with(32)
+  garage.arrive("A", car(:l1))
+  expect garage.sends() == "A=32"
+  garage.depart("A")
+  expect not garage.acknowledge("A", 2)
+
+  // The next car's command takes its place, so it never is sent.
+  garage.arrive("A", car(:l2))
+  expect garage.sends() == "A=32"
+  expect not garage.acknowledge("A", 2)
+  expect garage.committed() == Currents { l1: 32, l2: 32 }
+}
+
 test "a charger takes one car at a time" {
   var garage = garage_with(32)
   expect garage.depart("A") fails :no_car
@@ -216,6 +230,18 @@ test "neither an old answer nor a new command puts off the report" {
   garage.depart("A")
   _ = garage.decide(20s)
   expect garage.next_deadline() == 30s
+  expect garage.decide(30s).went_silent == ["A"]
+}
+
+test "an old answer from the last car's time doesn't put off the report either" {
+  var garage = garage_with(32)
+  garage.arrive("A", car(:l1))
+  expect garage.charging_at(0s) == "A"
+  garage.depart("A")
+  expect garage.charging_at(0s) == ""
+  garage.arrive("A", car(:l1))
+  expect garage.sends() == "A=32"
+  expect garage.acknowledge("A", 2)
   expect garage.decide(30s).went_silent == ["A"]
 }
 

@@ -1,0 +1,107 @@
+// Makes calls in any order, sensible or not, and compares the Garage with plain records of the cars
+// that are there and the commands that have been sent.
+import ./dealing { phases }
+import ./garage { Car, Command, Currents, Garage, Timing, Wiring }
+
+// There are few of each, so that calls often name the same charger or command.
+type Charger = a | b | c
+type Number = Int where 0 <= it <= 12
+type Minutes = Int where 0 <= it <= 6
+type Minimum = Int where 6 <= it <= 12
+
+type Call =
+  | arrive(Charger, Wiring, Minimum)
+  | depart(Charger)
+  | answer(Charger)
+  | acknowledge(Charger, Number)
+  | decide(Minutes)
+
+const supply = [20, 16, 11]
+
+type Records {
+  garage: Garage =
+    Garage(Currents { l1: supply[0], l2: supply[1], l3: supply[2] }, Timing { turn: 5m }),
+  now: Duration = 0s,
+  cars: Map<Text, Car> = Map(),
+  // What each charger has been sent, from the latest command that it has acknowledged.
+  may_obey: List<Command> = [],
+}
+
+fn Records.make(edit self, call: Call) {
+  match call {
+    :arrive(charger, wiring, minimum) => {
+      @arrive(charger.name, Car { wiring, minimum, maximum: 14 })
+    }
+    :depart(charger) => @depart(charger.name)
+    :answer(charger) => if @may_obey.last_where(sent => sent.charger == charger.name)
+        is some(last) {
+      @acknowledge(charger.name, last.number)
+    }
+    :acknowledge(charger, number) => @acknowledge(charger.name, number)
+    :decide(minutes) => @decide(@now + 1m * minutes)
+  }
+}
+
+fn Records.arrive(edit self, charger: Str, car: Car) {
+  if @cars.has(charger) {
+    expect @garage.arrive(charger, car) fails :occupied
+    return
+  }
+
+  @garage.arrive(charger, car)
+  @cars[charger] = car
+  expect @garage.status().last()?.charger == charger
+}
+
+fn Records.depart(edit self, charger: Str) {
+  if @cars.swap_remove(charger) is none {
+    expect @garage.depart(charger) fails :no_car
+  } else {
+    @garage.depart(charger)
+  }
+}
+
+fn Records.acknowledge(edit self, charger: Str, number: Int) {
+  was_sent = @may_obey.any(sent => sent.charger == charger and sent.number == number)
+  expect @garage.acknowledge(charger, number) == was_sent
+  if was_sent {
+    @may_obey.retain(sent => sent.charger != charger or sent.number >= number)
+  }
+}
+
+fn Records.decide(edit self, now: Duration) {
+  @now = now
+  for command in @garage.decide(now).commands {
+    if command.amps > 0 {
+      car = @cars[command.charger]
+      expect command.wiring == car.wiring and car.minimum <= command.amps <= car.maximum
+    }
+
+    @may_obey.push_unique(command)
+  }
+}
+
+fn Records.peak(self, charger: Str, phase: Int) -> Int {
+  on_phase = @may_obey.filter(sent => sent.charger == charger and phases(sent.wiring).has(phase))
+  on_phase.map(sent => sent.amps).max() else 0
+}
+
+fn Records.expect_agreement(self) {
+  for charger in Charger.all {
+    expect @garage.car_at(charger.name) == @cars.get(charger.name)
+    expect @garage.status().count(status => status.charger == charger.name) <= 1
+  }
+
+  committed = @garage.committed()
+  for phase, amps in [committed.l1, committed.l2, committed.l3] {
+    expect amps == Charger.all.sum(charger => @peak(charger.name, phase)) and amps <= supply[phase]
+  }
+}
+
+test "whatever is called, a charger counts at the most that it may be obeying" (calls: List<Call>) {
+  var records = Records {}
+  for call in calls {
+    records.make(call)
+    records.expect_agreement()
+  }
+}
