@@ -28,6 +28,15 @@ pub spec fn suits(command: Command, car: Car?) -> Bool {
       and here.minimum <= command.amps <= here.maximum)
 }
 
+// The ledger counts the bay's latest command, and has none for that charger that's later.
+pub spec fn is_counted(bay: Bay, ledger: Ledger) -> Bool {
+  in_force = ledger.in_force(bay.charger)
+  if bay.latest is some(latest) {
+    in_force.has(latest)
+      and every command in in_force { command == latest or command.number < latest.number }
+  }
+}
+
 pub fn Bay.new(charger: Str, patience: Duration) -> Bay { Bay { charger, car: none, patience } }
 
 pub fn Bay.limit(self) -> Amps { @latest?.amps else 0 }

@@ -5,7 +5,7 @@
 // happens first. The library reads no clock: a time is the Duration since any start that you like.
 pub module
 
-import ./bay { Bay, suits }
+import ./bay { Bay, is_counted, suits }
 import ./current
 import ./ledger { Ledger, only_adds }
 import ./shares { Share }
@@ -70,8 +70,15 @@ pub type Garage {
   turn_began: Duration? = none,
   last_decided: Duration? = none,
 }
+  // Each charger has one place in the line.
+  claim @line.all_distinct(bay => bay.charger)
+  claim every bay in @line { is_counted(bay, @ledger) }
   // Nothing but an acknowledgment frees current: not a departure, a timeout or the end of a turn.
-  claim every pub method except [acknowledge] { only_adds((old self).ledger, @ledger) }
+  claim every method except [acknowledge] { only_adds((old self).ledger, @ledger) }
+  // No car appears, changes or is forgotten unless the user says so.
+  claim every method except [arrive, depart] {
+    every charger: Text { @car_at(charger) == (old self).car_at(charger) }
+  }
 
 // Every charger is taken to offer nothing until it's sent a limit.
 pub fn Garage.new(supply: Currents, timing: Timing = Timing {}) -> Garage {
@@ -82,6 +89,12 @@ pub fn Garage.new(supply: Currents, timing: Timing = Timing {}) -> Garage {
 
 // The car joins the back of the line.
 pub fn Garage.arrive(edit self, charger: Str, car: Car) fails Refusal {
+  claim fails == ((old self).car_at(charger) is not none)
+  claim if fails { identical(self, old self) } else { @car_at(charger) == car }
+  claim every other: Text {
+    other == charger or @car_at(other) == (old self).car_at(other)
+  }
+
   if @car_at(charger) is not none { fail Refusal.occupied }
   var bay = if @place_of(charger) is some(place) {
     @line.remove(place)
@@ -95,6 +108,12 @@ pub fn Garage.arrive(edit self, charger: Str, car: Car) fails Refusal {
 
 // The charger is told to stop, and its current is freed once it acknowledges that.
 pub fn Garage.depart(edit self, charger: Str) fails Refusal {
+  claim fails == ((old self).car_at(charger) is none)
+  claim if fails { identical(self, old self) } else { @car_at(charger) is none }
+  claim every other: Text {
+    other == charger or @car_at(other) == (old self).car_at(other)
+  }
+
   place = @place_of(charger) else fail Refusal.no_car
   if @line[place].car is none { fail Refusal.no_car }
   @line[place].unplug(edit @ledger)
@@ -128,34 +147,23 @@ pub fn Garage.acknowledge(edit self, charger: Str, number: Int) -> Bool {
 
 pub fn Garage.decide(edit self, now: Duration) -> Decision fails Refusal {
   // Whatever is sent is nothing, or else within the range of the car that's there now.
-  claim if succeeds { all_suit(result.commands, @line) }
+  claim if succeeds {
+    every command in result.commands { suits(command, @car_at(command.charger)) }
+  }
+
   claim fails == (old @last_decided is some(last) and now < last)
+  claim if fails { identical(self, old self) }
 
   if @last_decided is some(last) and now < last { fail Refusal.time_went_back }
   @last_decided = now
 
-  var went_silent = List<Text>(), came_back = List<Text>()
-  for edit bay in @line {
-    if not bay.watch(now, @timing.longest_timeout) { continue }
-    if bay.is_silent { went_silent.push(bay.charger) } else { came_back.push(bay.charger) }
-  }
-
-  @line.retain(bay => not bay.is_finished())
-  if @turn_began is some(began) and now - began >= @timing.turn {
-    rotate(edit @line, now, @timing.turn)
-    @turn_began = none
-  }
-
+  (went_silent, came_back) = @watch(now)
+  @drop_finished()
+  @end_turn_if_due(now)
   @move_toward_shares(now)
   is_anyone_waiting = @line.any(bay => @activity(bay) is :waiting)
   @turn_began = if is_anyone_waiting { @turn_began else now } else { none }
-  Decision { commands: dispatch(edit @line, now, @timing.timeout), went_silent, came_back }
-}
-
-spec fn all_suit(commands: [Command], line: [Bay]) -> Bool {
-  every command in commands {
-    any bay in line { bay.charger == command.charger and suits(command, bay.car) }
-  }
+  Decision { commands: @dispatch(now), went_silent, came_back }
 }
 
 // When `decide` next has something to do, if nothing happens after its last call.
@@ -193,10 +201,36 @@ fn Garage.activity(self, bay: Bay) -> Activity {
   if car.minimum > @ledger.supply.room_for(car.wiring) { :too_large } else { :waiting }
 }
 
+// Returns the chargers that have gone silent, and those that have come back.
+fn Garage.watch(edit self, now: Duration) -> (List<Text>, List<Text>) {
+  var went_silent = List<Text>(), came_back = List<Text>()
+  for edit bay in @line {
+    if not bay.watch(now, @timing.longest_timeout) { continue }
+    if bay.is_silent { went_silent.push(bay.charger) } else { came_back.push(bay.charger) }
+  }
+
+  (went_silent, came_back)
+}
+
+fn Garage.drop_finished(edit self) { @line.retain(bay => not bay.is_finished()) }
+
+fn Garage.end_turn_if_due(edit self, now: Duration) {
+  if @turn_began is some(began) and now - began >= @timing.turn {
+    rotate(edit @line, now, @timing.turn)
+    @turn_began = none
+  }
+}
+
+spec fn rotated(line: [Bay], now: Duration, turn: Duration) -> [Bay] {
+  line.filter(bay => not bay.has_had_turn(now, turn))
+    + line.filter(bay => bay.has_had_turn(now, turn))
+}
+
 // Ends a turn. Arrivals join at the back and the front is served first, so every wait comes to an
 // end.
 fn rotate(edit line: List<Bay>, now: Duration, turn: Duration) {
   claim line.size == (old line).size
+  claim identical(line, rotated(old line, now, turn))
 
   // A car that's still owed its turn moves up past every car that has had one.
   claim every place, bay in old line {
@@ -207,6 +241,8 @@ fn rotate(edit line: List<Bay>, now: Duration, turn: Duration) {
 
   var owed = List<Bay>(), served = List<Bay>()
   for done, bay in line {
+    invariant identical(owed, line[..done].filter(ahead => not ahead.has_had_turn(now, turn)))
+    invariant identical(served, line[..done].filter(ahead => ahead.has_had_turn(now, turn)))
     invariant owed.size + served.size == done
     invariant owed.size == line[..done].count(ahead => not ahead.has_had_turn(now, turn))
     invariant every place in 0..done {
@@ -240,7 +276,8 @@ fn Garage.move_toward_shares(edit self, now: Duration) {
   free = @ledger.free
   var wanted = Currents {}
   for index, share in shares.divide(room, cars) {
-    invariant free.fits_in(@ledger.free.plus(wanted))
+    invariant every phase: Phase { free.on(phase) <= @ledger.free.on(phase) + wanted.on(phase) }
+    invariant every bay in @line { is_counted(bay, @ledger) }
 
     edit bay = @line[places[index]]
     wanted = wanted.plus(@ledger.need(bay.charger, share.car.wiring, share.amps))
@@ -260,12 +297,14 @@ spec fn are_at(cars: [Car], places: [Size], line: [Bay]) -> Bool {
     and every index, place in places { place < line.size and line[place].car == cars[index] }
 }
 
-fn dispatch(edit line: List<Bay>, now: Duration, timeout: Duration) -> List<Command> {
-  claim all_suit(result, line)
+fn Garage.dispatch(edit self, now: Duration) -> List<Command> {
+  claim every command in result {
+    any bay in @line { bay.latest == command }
+  }
 
   var commands = List<Command>()
-  for edit bay in line {
-    if bay.dispatch(now, timeout) is some(command) { commands.push(command) }
+  for edit bay in @line {
+    if bay.dispatch(now, @timing.timeout) is some(command) { commands.push(command) }
   }
 
   commands
