@@ -19,6 +19,7 @@ pub type Bay {
   pub readonly is_silent: Bool = false,
 }
   claim if @latest is some(command) { command.charger == @charger and suits(command, @car) }
+  claim if @delivery is not :acknowledged { @latest is not none }
 
 // The command is for nothing, or for what the car can use on the phases that it has.
 pub spec fn suits(command: Command, car: Car?) -> Bool {
@@ -28,9 +29,15 @@ pub spec fn suits(command: Command, car: Car?) -> Bool {
       and here.minimum <= command.amps <= here.maximum)
 }
 
-// The ledger counts the bay's latest command, and has none for that charger that's later.
+// The ledger counts the bay's latest command, and has none for that charger that's later. Once that
+// has been acknowledged, it counts no other.
 pub spec fn is_counted(bay: Bay, ledger: Ledger) -> Bool {
   in_force = ledger.in_force(bay.charger)
+  if not bay.owes_answer()
+      and not every command in in_force { command == bay.latest or command.amps == 0 } {
+    return false
+  }
+
   if bay.latest is some(latest) {
     in_force.has(latest)
       and every command in in_force { command == latest or command.number < latest.number }
@@ -40,6 +47,8 @@ pub spec fn is_counted(bay: Bay, ledger: Ledger) -> Bool {
 pub fn Bay.new(charger: Str, patience: Duration) -> Bay { Bay { charger, car: none, patience } }
 
 pub fn Bay.limit(self) -> Amps { @latest?.amps else 0 }
+
+pub fn Bay.owes_answer(self) -> Bool { @delivery is not :acknowledged }
 
 // The car has gone, and the charger holds no current.
 pub fn Bay.is_finished(self) -> Bool { @car is none and @delivery is :acknowledged }

@@ -7,8 +7,10 @@ pub module
 
 import ./bay { Bay, is_counted, suits }
 import ./current
-import ./ledger { Ledger, only_adds }
+import ./ledger { Ledger, only_adds, only_moves }
 import ./shares { Share }
+
+part garage_proofs
 
 pub type Amps = current.Amps
 pub type Car = current.Car
@@ -73,12 +75,23 @@ pub type Garage {
   // Each charger has one place in the line.
   claim @line.all_distinct(bay => bay.charger)
   claim every bay in @line { is_counted(bay, @ledger) }
+  // No current is held for a charger that has left the line.
+  claim every charger: Text {
+    @line.any(bay => bay.charger == charger) or @ledger.held(charger) == Currents {}
+  }
+  claim every phase: Phase {
+    held_by(@line, @ledger, phase) + @ledger.free.on(phase) == @ledger.supply.on(phase)
+  }
   // Nothing but an acknowledgment frees current: not a departure, a timeout or the end of a turn.
   claim every method except [acknowledge] { only_adds((old self).ledger, @ledger) }
   // No car appears, changes or is forgotten unless the user says so.
   claim every method except [arrive, depart] {
     every charger: Text { @car_at(charger) == (old self).car_at(charger) }
   }
+
+spec fn held_by(line: [Bay], ledger: Ledger, phase: Phase) -> Int {
+  line.sum(bay => ledger.held(bay.charger).on(phase))
+}
 
 // Every charger is taken to offer nothing until it's sent a limit.
 pub fn Garage.new(supply: Currents, timing: Timing = Timing {}) -> Garage {
@@ -138,7 +151,9 @@ pub fn Garage.acknowledge(edit self, charger: Str, number: Int) -> Bool {
   // The ledger alone can't judge this, since it counts a command before `decide` has sent it.
   if @place_of(charger) is some(place) and @line[place].awaited.has(number) {
     @line[place].note_answer(number)
-    return @ledger.acknowledge(charger, number)
+    was_in_force = @ledger.acknowledge(charger, number)
+    proof one_charger_moves(old @line, @line, old @ledger, @ledger, place)
+    return was_in_force
   }
 
   // Repeating the last answer is no mistake, but the charger still isn't doing as it's told.
@@ -216,7 +231,14 @@ fn Garage.drop_finished(edit self) { @line.retain(bay => not bay.is_finished()) 
 
 fn Garage.end_turn_if_due(edit self, now: Duration) {
   if @turn_began is some(began) and now - began >= @timing.turn {
+    proof rotation_loses_nobody(@line, now, @timing.turn)
     rotate(edit @line, now, @timing.turn)
+    prove every phase: Phase {
+      held_by(@line, @ledger, phase) == held_by(old @line, @ledger, phase)
+    } by {
+      permutation_sum(@line, old @line, bay => @ledger.held(bay.charger).on(phase))
+    }
+
     @turn_began = none
   }
 }
@@ -278,7 +300,12 @@ fn Garage.move_toward_shares(edit self, now: Duration) {
   for index, share in shares.divide(room, cars) {
     invariant every phase: Phase { free.on(phase) <= @ledger.free.on(phase) + wanted.on(phase) }
     invariant every bay in @line { is_counted(bay, @ledger) }
+    invariant every phase: Phase {
+      held_by(@line, @ledger, phase) + @ledger.free.on(phase) == @ledger.supply.on(phase)
+    }
 
+    spec before = @line
+    spec was = @ledger
     edit bay = @line[places[index]]
     wanted = wanted.plus(@ledger.need(bay.charger, share.car.wiring, share.amps))
 
@@ -288,6 +315,7 @@ fn Garage.move_toward_shares(edit self, now: Duration) {
     if share.amps < bay.limit()
         or (share.amps > bay.limit() and wanted.fits_on(share.car.wiring, free)) {
       bay.set_limit(edit @ledger, share.car, share.amps, now)
+      proof one_charger_moves(before, @line, was, @ledger, places[index])
     }
   }
 }

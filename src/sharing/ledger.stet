@@ -57,6 +57,15 @@ pub spec fn only_adds(before: Ledger, after: Ledger) -> Bool {
   }
 }
 
+// Current has only moved between this charger and what's free.
+pub spec fn only_moves(before: Ledger, after: Ledger, charger: Str) -> Bool {
+  (every other: Text { other == charger or after.held(other) == before.held(other) })
+    and every phase: Phase {
+      after.held(charger).on(phase) + after.free.on(phase)
+        == before.held(charger).on(phase) + before.free.on(phase)
+    }
+}
+
 pub fn Ledger.new(supply: Currents) -> Ledger {
   claim result.supply == supply and result.free == supply
 
@@ -92,7 +101,7 @@ pub fn Ledger.issue(edit self, charger: Str, wiring: Wiring, amps: Amps) -> Comm
 
   claim @free == (old @free).minus((old self).need(charger, wiring, amps))
   claim @supply == old @supply
-  claim only_adds(old self, self)
+  claim only_adds(old self, self) and only_moves(old self, self, charger)
 
   command = Command { charger, number: @last_number + 1, wiring, amps }
   commands = @in_force(charger) + [command]
@@ -116,6 +125,7 @@ pub fn Ledger.acknowledge(edit self, charger: Str, number: Int) -> Bool {
   }
 
   claim @supply == old @supply
+  claim only_moves(old self, self, charger)
 
   if not @in_force(charger).any(command => command.number == number) { return false }
   account = Account(@in_force(charger).filter(command => command.number >= number))
