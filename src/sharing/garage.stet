@@ -10,7 +10,7 @@ import ./current
 import ./ledger { Ledger, only_adds, only_moves }
 import ./shares { Share }
 
-part garage_proofs
+part garage_rules, garage_proofs
 
 pub type Amps = current.Amps
 pub type Car = current.Car
@@ -89,10 +89,6 @@ pub type Garage {
     every charger: Text { @car_at(charger) == (old self).car_at(charger) }
   }
 
-spec fn held_by(line: [Bay], ledger: Ledger, phase: Phase) -> Int {
-  line.sum(bay => ledger.held(bay.charger).on(phase))
-}
-
 // Every charger is taken to offer nothing until it's sent a limit.
 pub fn Garage.new(supply: Currents, timing: Timing = Timing {}) -> Garage {
   claim result.ledger.supply == supply
@@ -166,6 +162,14 @@ pub fn Garage.decide(edit self, now: Duration) -> Decision fails Refusal {
     every command in result.commands { suits(command, @car_at(command.charger)) }
   }
 
+  // The limits are fair shares of all that the silent chargers don't hold, but for increases that
+  // are waiting for a reduction.
+  claim if succeeds {
+    any fair: Plan {
+      is_fair_plan(fair, @line, @ledger) and is_followed(fair, @line, @ledger)
+    }
+  }
+
   claim fails == (old @last_decided is some(last) and now < last)
   claim if fails { identical(self, old self) }
 
@@ -175,10 +179,14 @@ pub fn Garage.decide(edit self, now: Duration) -> Decision fails Refusal {
   (went_silent, came_back) = @watch(now)
   @drop_finished()
   @end_turn_if_due(now)
-  @move_toward_shares(now)
+  plan = @plan()
+  @follow(plan, now)
   is_anyone_waiting = @line.any(bay => @activity(bay) is :waiting)
   @turn_began = if is_anyone_waiting { @turn_began else now } else { none }
-  Decision { commands: @dispatch(now), went_silent, came_back }
+  spec decided = @line
+  commands = @dispatch(now)
+  proof still_followed(plan, decided, @line, @ledger)
+  Decision { commands, went_silent, came_back }
 }
 
 // When `decide` next has something to do, if nothing happens after its last call.
@@ -280,33 +288,80 @@ fn rotate(edit line: List<Bay>, now: Duration, turn: Duration) {
   line = owed + served
 }
 
-// A reduction needs no room, so it always goes out at once. An increase goes out whole, or waits.
-fn Garage.move_toward_shares(edit self, now: Duration) {
-  var room = @ledger.supply, places = List<Size>(), cars = List<Car>()
-  for place, bay in @line {
-    invariant are_at(cars, places, @line)
+// What the cars should get, in the order of the line, out of the room that there is for them.
+data Plan { room: Currents, shares: List<Share> }
 
-    // A silent charger is left as it is, and the others share what it can't be using.
+// A silent charger is left as it is, and the others share what it can't be using.
+fn Garage.plan(self) -> Plan {
+  claim is_fair_plan(result, @line, @ledger)
+
+  var room = @ledger.supply, cars = List<Car>()
+  for done, bay in @line {
+    invariant every phase: Phase {
+      room.on(phase) + held_in_silence(@line[..done], @ledger, phase) == @ledger.supply.on(phase)
+    }
+
+    invariant cars.size == rank(@line, done)
+    invariant every place in 0..done {
+      if takes_a_share(@line[place]) {
+        rank(@line, place) < cars.size and @line[place].car == cars[rank(@line, place)]
+      }
+    }
+
     if bay.is_silent {
       room = room.minus(@ledger.held(bay.charger))
     } else if bay.car is some(car) {
-      places.push(place)
       cars.push(car)
     }
   }
 
+  Plan { room, shares: shares.divide(room, cars) }
+}
+
+// A reduction needs no room, so it always goes out at once. An increase goes out whole, or waits.
+fn Garage.follow(edit self, plan: Plan, now: Duration) {
+  proved require is_fair_plan(plan, @line, @ledger)
+  claim is_fair_plan(plan, @line, @ledger) and is_followed(plan, @line, @ledger)
+
   free = @ledger.free
-  var wanted = Currents {}
-  for index, share in shares.divide(room, cars) {
+  var wanted = Currents {}, next = 0
+  for place in 0..@line.size {
+    invariant same_cars(old @line, @line)
+    invariant next == rank(old @line, place)
+    invariant every later in place..@line.size { identical(@line[later], (old @line)[later]) }
+    invariant every at, bay in @line {
+      if at >= place or bay.is_silent {
+        @ledger.held(bay.charger) == (old @ledger).held(bay.charger)
+      }
+    }
+
     invariant every phase: Phase { free.on(phase) <= @ledger.free.on(phase) + wanted.on(phase) }
     invariant every bay in @line { is_counted(bay, @ledger) }
     invariant every phase: Phase {
       held_by(@line, @ledger, phase) + @ledger.free.on(phase) == @ledger.supply.on(phase)
     }
 
+    invariant every at in 0..place {
+      if takes_a_share(@line[at]) {
+        share = plan.shares[rank(old @line, at)]
+        @line[at].limit() == share.amps
+          or (@line[at].limit() < share.amps and not wanted.fits_on(share.car.wiring, free))
+      }
+    }
+
+    invariant every phase: Phase {
+      (any at in 0..place { is_giving_up(@line[at], @ledger, phase) })
+        or wanted.on(phase) + held_by((old @line)[..place], old @ledger, phase)
+          == shares.load(plan.shares[..next], phase)
+            + held_in_silence((old @line)[..place], old @ledger, phase)
+    }
+
     spec before = @line
     spec was = @ledger
-    edit bay = @line[places[index]]
+    edit bay = @line[place]
+    if bay.is_silent or bay.car is none { continue }
+    share = plan.shares[next]
+    next += 1
     wanted = wanted.plus(@ledger.need(bay.charger, share.car.wiring, share.amps))
 
     // An increase that waits holds up all those behind it on the phases that it's short of, or they
@@ -315,20 +370,19 @@ fn Garage.move_toward_shares(edit self, now: Duration) {
     if share.amps < bay.limit()
         or (share.amps > bay.limit() and wanted.fits_on(share.car.wiring, free)) {
       bay.set_limit(edit @ledger, share.car, share.amps, now)
-      proof one_charger_moves(before, @line, was, @ledger, places[index])
+      proof one_charger_moves(before, @line, was, @ledger, place)
     }
   }
-}
 
-spec fn are_at(cars: [Car], places: [Size], line: [Bay]) -> Bool {
-  cars.size == places.size
-    and every index, place in places { place < line.size and line[place].car == cars[index] }
+  proof same_plan(plan, old @line, @line, old @ledger, @ledger)
 }
 
 fn Garage.dispatch(edit self, now: Duration) -> List<Command> {
   claim every command in result {
     any bay in @line { bay.latest == command }
   }
+
+  claim same_limits(old @line, @line)
 
   var commands = List<Command>()
   for edit bay in @line {

@@ -32,3 +32,44 @@ proof fn rotation_loses_nobody(line: [Bay], now: Duration, turn: Duration) {
     bay => bay.has_had_turn(now, turn),
   )
 }
+
+spec fn same_cars(before: [Bay], after: [Bay]) -> Bool {
+  same_chargers(before, after) and every place, bay in after {
+    bay.car == before[place].car and bay.is_silent == before[place].is_silent
+  }
+}
+
+proof fn same_ranks(before: [Bay], after: [Bay]) {
+  require same_cars(before, after)
+  claim every place in 0..=after.size { rank(after, place) == rank(before, place) }
+}
+
+proof fn same_plan(plan: Plan, before: [Bay], after: [Bay], was: Ledger, now: Ledger) {
+  require same_cars(before, after), is_fair_plan(plan, before, was), now.supply == was.supply
+  require every bay in after {
+    if bay.is_silent { now.held(bay.charger) == was.held(bay.charger) }
+  }
+
+  claim is_fair_plan(plan, after, now)
+  claim every place in 0..=after.size { rank(after, place) == rank(before, place) }
+
+  same_ranks(before, after)
+  prove every phase: Phase {
+    held_in_silence(after, now, phase) == held_in_silence(before, was, phase)
+  }
+}
+
+spec fn same_limits(before: [Bay], after: [Bay]) -> Bool {
+  same_cars(before, after) and every place, bay in after {
+    bay.latest == before[place].latest and bay.owes_answer() == before[place].owes_answer()
+  }
+}
+
+proof fn still_followed(plan: Plan, before: [Bay], after: [Bay], ledger: Ledger) {
+  require same_limits(before, after),
+    is_fair_plan(plan, before, ledger),
+    is_followed(plan, before, ledger)
+  claim is_fair_plan(plan, after, ledger) and is_followed(plan, after, ledger)
+
+  same_plan(plan, before, after, ledger, ledger)
+}

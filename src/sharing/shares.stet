@@ -41,21 +41,29 @@ pub spec fn has_the_most(share: Share, shares: [Share], phase: Phase) -> Bool {
   }
 }
 
-// Returns a share of `room` for each car. Those earlier in `line` come first.
-pub fn divide(room: Currents, line: [Car]) -> List<Share> {
-  claim result.size == line.size
-  claim every at, share in result { share.car == line[at] and share.car.accepts(share.amps) }
-  claim every phase: Phase { load(result, phase) <= room.on(phase) }
-  claim pauses_are_needed(result, room)
-
-  // A charging car that's below its maximum could only get more from a car that has no more.
-  claim every share in result {
+// A charging car that's below its maximum could only get more from a car that has no more.
+pub spec fn spare_is_even(shares: [Share], room: Currents) -> Bool {
+  every share in shares {
     if 0 < share.amps < share.car.maximum {
       any phase: Phase {
-        load(result, phase) == room.on(phase) and has_the_most(share, result, phase)
+        load(shares, phase) == room.on(phase) and has_the_most(share, shares, phase)
       }
     }
   }
+}
+
+pub spec fn is_fair(shares: [Share], room: Currents) -> Bool {
+  (every share in shares { share.car.accepts(share.amps) })
+    and (every phase: Phase { load(shares, phase) <= room.on(phase) })
+    and pauses_are_needed(shares, room)
+    and spare_is_even(shares, room)
+}
+
+// Returns a share of `room` for each car. Those earlier in `line` come first.
+pub fn divide(room: Currents, line: [Car]) -> List<Share> {
+  claim result.size == line.size
+  claim every at, share in result { share.car == line[at] }
+  claim is_fair(result, room)
 
   var left = room
   var shares = give_minimums(edit left, line)

@@ -1,0 +1,54 @@
+// The terms in which garage.stet states its rules. None of them is used by the code.
+part of garage
+
+spec fn held_by(line: [Bay], ledger: Ledger, phase: Phase) -> Int {
+  line.sum(bay => ledger.held(bay.charger).on(phase))
+}
+
+spec fn held_in_silence(line: [Bay], ledger: Ledger, phase: Phase) -> Int {
+  line.sum(bay => if bay.is_silent { ledger.held(bay.charger).on(phase) } else { 0 })
+}
+
+spec fn takes_a_share(bay: Bay) -> Bool { bay.car is not none and not bay.is_silent }
+
+// How many of the cars ahead of this place take a share.
+spec fn rank(line: [Bay], place: Int) -> Int {
+  require 0 <= place <= line.size
+
+  line[..place].count(ahead => takes_a_share(ahead))
+}
+
+// All that the silent chargers don't hold is shared fairly, among just the cars at the others, in
+// the order of the line.
+spec fn is_fair_plan(plan: Plan, line: [Bay], ledger: Ledger) -> Bool {
+  shares.is_fair(plan.shares, plan.room)
+    and (every phase: Phase {
+      plan.room.on(phase) + held_in_silence(line, ledger, phase) == ledger.supply.on(phase)
+    })
+    and plan.shares.size == rank(line, line.size)
+    and every place, bay in line {
+      if takes_a_share(bay) { plan.shares.get(rank(line, place))?.car == bay.car }
+    }
+}
+
+// It isn't silent, and has yet to acknowledge a reduction on this phase.
+spec fn is_giving_up(bay: Bay, ledger: Ledger, phase: Phase) -> Bool {
+  not bay.is_silent
+    and bay.owes_answer()
+    and bay.latest is some(command)
+    and command.load().on(phase) < ledger.held(bay.charger).on(phase)
+}
+
+// Each car's limit is its share, or else is lower while it waits for a reduction on one of its
+// phases.
+spec fn is_followed(plan: Plan, line: [Bay], ledger: Ledger) -> Bool {
+  every place, bay in line {
+    if takes_a_share(bay) {
+      plan.shares.get(rank(line, place)) is some(share)
+        and (bay.limit() == share.amps
+          or (bay.limit() < share.amps and any phase: Phase {
+            share.car.wiring.has(phase) and any other in line { is_giving_up(other, ledger, phase) }
+          }))
+    }
+  }
+}
