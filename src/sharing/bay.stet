@@ -2,13 +2,13 @@
 import ./current { Amps, Car }
 import ./ledger { Command, Ledger }
 
-type Delivery = unsent | sent(at: Duration) | acknowledged
+pub type Delivery = unsent | sent(at: Duration) | acknowledged
 
 pub type Bay {
   pub readonly charger: Text,
   pub readonly car: Car?,
   pub readonly latest: Command? = none,
-  delivery: Delivery = :acknowledged,
+  pub readonly delivery: Delivery = :acknowledged,
   charging_since: Duration? = none,
   // The numbers of the commands that it has been sent, since the last one that it answered.
   pub readonly awaited: List<Int> = [],
@@ -33,15 +33,17 @@ pub spec fn suits(command: Command, car: Car?) -> Bool {
 // has been acknowledged, it counts no other.
 pub spec fn is_counted(bay: Bay, ledger: Ledger) -> Bool {
   in_force = ledger.in_force(bay.charger)
-  if not bay.owes_answer()
-      and not every command in in_force { command == bay.latest or command.amps == 0 } {
-    return false
+  latest = bay.latest else return every command in in_force { command.amps == 0 }
+  in_force.has(latest) and every command in in_force {
+    command == latest or (bay.owes_answer() and command.number < latest.number)
   }
+}
 
-  if bay.latest is some(latest) {
-    in_force.has(latest)
-      and every command in in_force { command == latest or command.number < latest.number }
-  }
+// Answers are awaited only for commands in force, and for the latest just while it's on its way.
+pub spec fn awaits_rightly(bay: Bay, ledger: Ledger) -> Bool {
+  in_force = ledger.in_force(bay.charger)
+  (bay.delivery is :sent(_)) == (bay.latest is some(latest) and bay.awaited.has(latest.number))
+    and every number in bay.awaited { in_force.any(command => command.number == number) }
 }
 
 pub fn Bay.new(charger: Str, patience: Duration) -> Bay { Bay { charger, car: none, patience } }

@@ -5,7 +5,7 @@
 // happens first. The library reads no clock: a time is the Duration since any start that you like.
 pub module
 
-import ./bay { Bay, is_counted, suits }
+import ./bay { Bay, awaits_rightly, is_counted, suits }
 import ./current
 import ./ledger { Ledger, only_adds, only_moves }
 import ./shares { Share }
@@ -71,10 +71,12 @@ pub type Garage {
   // A turn only runs while some car is waiting.
   turn_began: Duration? = none,
   last_decided: Duration? = none,
+  // Every command that `decide` has returned.
+  sent: ProofOnly<List<Command>> = proof_only([]),
 }
   // Each charger has one place in the line.
   claim @line.all_distinct(bay => bay.charger)
-  claim every bay in @line { is_counted(bay, @ledger) }
+  claim every bay in @line { is_counted(bay, @ledger) and awaits_rightly(bay, @ledger) }
   // No current is held for a charger that has left the line.
   claim every charger: Text {
     @line.any(bay => bay.charger == charger) or @ledger.held(charger) == Currents {}
@@ -82,6 +84,8 @@ pub type Garage {
   claim every phase: Phase {
     held_by(@line, @ledger, phase) + @ledger.free.on(phase) == @ledger.supply.on(phase)
   }
+  claim every bay in @line { knows_what_was_sent(bay, @sent) }
+  claim every method except [decide, dispatch] { @sent == old @sent }
   // Nothing but an acknowledgment frees current: not a departure, a timeout or the end of a turn.
   claim every method except [acknowledge] { only_adds((old self).ledger, @ledger) }
   // No car appears, changes or is forgotten unless the user says so.
@@ -91,7 +95,8 @@ pub type Garage {
 
 // Every charger is taken to offer nothing until it's sent a limit.
 pub fn Garage.new(supply: Currents, timing: Timing = Timing {}) -> Garage {
-  claim result.ledger.supply == supply
+  claim result.ledger.supply == supply and result.timing == timing
+  claim result.line.is_empty() and result.sent.size == 0
 
   Garage { timing, ledger: Ledger(supply) }
 }
@@ -144,10 +149,41 @@ pub fn Garage.acknowledge(edit self, charger: Str, number: Int) -> Bool {
     }
   }
 
+  claim if not was_sent(@sent, charger, number) { identical(self, old self) }
+
+  // Once a charger has acknowledged its latest command, it counts at just that limit.
+  claim every bay in old @line {
+    if bay.charger == charger
+        and bay.latest is some(latest)
+        and latest.number == number
+        and bay.delivery is :sent(_) {
+      result and @ledger.held(charger) == latest.load()
+    }
+  }
+
   // The ledger alone can't judge this, since it counts a command before `decide` has sent it.
   if @place_of(charger) is some(place) and @line[place].awaited.has(number) {
     @line[place].note_answer(number)
     was_in_force = @ledger.acknowledge(charger, number)
+    prove was_in_force
+    prove every command in @ledger.in_force(charger) {
+      command.number >= number and (old @ledger).in_force(charger).has(command)
+    }
+
+    prove every command in (old @ledger).in_force(charger) {
+      command.number < number or @ledger.in_force(charger).has(command)
+    }
+
+    prove is_counted(@line[place], @ledger)
+    prove every awaited in @line[place].awaited {
+      awaited > number and (old @line)[place].awaited.has(awaited)
+    }
+
+    prove awaits_rightly(@line[place], @ledger)
+    prove every at, bay in @line {
+      at == place or @ledger.in_force(bay.charger) == (old @ledger).in_force(bay.charger)
+    }
+
     proof one_charger_moves(old @line, @line, old @ledger, @ledger, place)
     return was_in_force
   }
@@ -169,6 +205,16 @@ pub fn Garage.decide(edit self, now: Duration) -> Decision fails Refusal {
       is_fair_plan(fair, @line, @ledger) and is_followed(fair, @line, @ledger)
     }
   }
+
+  // Each charger's limit has gone out, now or before, and nothing else goes out.
+  claim if succeeds { @sent == old @sent + result.commands }
+  claim if succeeds {
+    every bay in @line {
+      if bay.latest is some(latest) { @sent.has(latest) }
+    }
+  }
+
+  claim if succeeds { are_latest(result.commands, @line, @ledger) }
 
   claim fails == (old @last_decided is some(last) and now < last)
   claim if fails { identical(self, old self) }
@@ -336,7 +382,7 @@ fn Garage.follow(edit self, plan: Plan, now: Duration) {
     }
 
     invariant every phase: Phase { free.on(phase) <= @ledger.free.on(phase) + wanted.on(phase) }
-    invariant every bay in @line { is_counted(bay, @ledger) }
+    invariant every bay in @line { is_counted(bay, @ledger) and awaits_rightly(bay, @ledger) }
     invariant every phase: Phase {
       held_by(@line, @ledger, phase) + @ledger.free.on(phase) == @ledger.supply.on(phase)
     }
@@ -378,16 +424,25 @@ fn Garage.follow(edit self, plan: Plan, now: Duration) {
 }
 
 fn Garage.dispatch(edit self, now: Duration) -> List<Command> {
-  claim every command in result {
-    any bay in @line { bay.latest == command }
-  }
+  claim are_latest(result, @line, @ledger)
+  claim @sent == old @sent + result
+  claim every bay in @line { bay.delivery is not :unsent }
 
   claim same_limits(old @line, @line)
 
   var commands = List<Command>()
-  for edit bay in @line {
+  for done, edit bay in @line {
+    invariant commands.all_distinct(command => command.charger)
+    invariant every command in commands {
+      any at in 0..done { @line[at].latest == command }
+    }
+
+    invariant every at in 0..done { @line[at].delivery is not :unsent }
+
     if bay.dispatch(now, @timing.timeout) is some(command) { commands.push(command) }
   }
+
+  @sent = proof_only(@sent + commands)
 
   commands
 }
