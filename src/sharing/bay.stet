@@ -9,7 +9,7 @@ pub type Bay {
   pub readonly car: Car?,
   pub readonly latest: Command? = none,
   pub readonly delivery: Delivery = :acknowledged,
-  charging_since: Duration? = none,
+  pub readonly charging_since: Duration? = none,
   // The numbers of the commands that it has been sent, since the last one that it answered.
   pub readonly awaited: List<Int> = [],
   // While an answer is owed, this is when it was first owed or the charger last answered.
@@ -20,6 +20,7 @@ pub type Bay {
 }
   claim if @latest is some(command) { command.charger == @charger and suits(command, @car) }
   claim if @delivery is not :acknowledged { @latest is not none }
+  claim (@charging_since is not none) == (@latest is some(command) and command.amps > 0)
 
 // The command is for nothing, or for what the car can use on the phases that it has.
 pub spec fn suits(command: Command, car: Car?) -> Bool {

@@ -86,6 +86,18 @@ pub type Garage {
   }
   claim every bay in @line { knows_what_was_sent(bay, @sent) }
   claim every method except [decide, dispatch] { @sent == old @sent }
+  // Only an arrival or a decision changes the order, and only a decision touches the clocks.
+  claim every pub method except [arrive, decide] { order(@line) == order(old @line) }
+  claim every pub method except [decide] {
+    @turn_began == old @turn_began and keeps_charging_times(old @line, @line)
+  }
+  claim every method { @timing == old @timing }
+  // A car that's waiting never loses ground.
+  claim every pub method {
+    every place, bay in old @line {
+      if is_paused(bay) { is_among_first(@line, place + 1, bay.charger) }
+    }
+  }
   // Nothing but an acknowledgment frees current: not a departure, a timeout or the end of a turn.
   claim every method except [acknowledge] { only_adds((old self).ledger, @ledger) }
   // No car appears, changes or is forgotten unless the user says so.
@@ -109,10 +121,16 @@ pub fn Garage.arrive(edit self, charger: Str, car: Car) fails Refusal {
     other == charger or @car_at(other) == (old self).car_at(other)
   }
 
+  claim if succeeds {
+    order(@line) == order(old @line).filter(other => other != charger) + [charger]
+  }
+
   if @car_at(charger) is not none { fail Refusal.occupied }
   var bay = if @place_of(charger) is some(place) {
+    proof without_charger(@line, place)
     @line.remove(place)
   } else {
+    proof filter_all(order(@line), other => other != charger)
     Bay(charger, @timing.timeout)
   }
 
@@ -216,6 +234,27 @@ pub fn Garage.decide(edit self, now: Duration) -> Decision fails Refusal {
 
   claim if succeeds { are_latest(result.commands, @line, @ledger) }
 
+  // When a turn is due to end, those that have had theirs go to the back. Nobody else moves.
+  claim if succeeds { order(@line) == order(next_line(old self, now)) }
+
+  // A turn runs whenever a car is waiting, and nothing starts it afresh before it's due.
+  claim if succeeds {
+    if is_anyone_waiting(@line, @ledger.supply) {
+      @turn_began == if is_turn_over(old self, now) { now } else { (old @turn_began) else now }
+    } else {
+      @turn_began is none
+    }
+  }
+
+  // A car's charging is timed from the decision that started it.
+  claim if succeeds {
+    every bay in @line {
+      any earlier in old @line {
+        earlier.charger == bay.charger and is_timed(earlier, bay, now)
+      }
+    }
+  }
+
   claim fails == (old @last_decided is some(last) and now < last)
   claim if fails { identical(self, old self) }
 
@@ -223,20 +262,32 @@ pub fn Garage.decide(edit self, now: Duration) -> Decision fails Refusal {
   @last_decided = now
 
   (went_silent, came_back) = @watch(now)
+  spec watched = self
   @drop_finished()
+  spec kept = @line
   @end_turn_if_due(now)
+  spec reordered = @line
+  proof same_next_order(old self, watched, now)
+  proof reordering(watched, kept, now)
+  prove every bay in reordered {
+    any earlier in watched.line { identical(earlier, bay) }
+  }
+
   plan = @plan()
   @follow(plan, now)
-  is_anyone_waiting = @line.any(bay => @activity(bay) is :waiting)
-  @turn_began = if is_anyone_waiting { @turn_began else now } else { none }
   spec decided = @line
   commands = @dispatch(now)
   proof still_followed(plan, decided, @line, @ledger)
+  @time_turn(now)
+  prove order(@line) == order(reordered)
+  proof nobody_loses_ground(old self, @line, now)
   Decision { commands, went_silent, came_back }
 }
 
 // When `decide` next has something to do, if nothing happens after its last call.
 pub fn Garage.next_deadline(self) -> Duration? {
+  claim if @turn_began is some(began) { result is some(wake) and wake <= began + @timing.turn }
+
   var deadlines = @line.filter_map(bay => bay.next_deadline(@timing.timeout))
   if @turn_began is some(began) { deadlines.push(began + @timing.turn) }
   deadlines.min()
@@ -272,6 +323,8 @@ fn Garage.activity(self, bay: Bay) -> Activity {
 
 // Returns the chargers that have gone silent, and those that have come back.
 fn Garage.watch(edit self, now: Duration) -> (List<Text>, List<Text>) {
+  claim same_turns(old @line, @line) and @turn_began == old @turn_began
+
   var went_silent = List<Text>(), came_back = List<Text>()
   for edit bay in @line {
     if not bay.watch(now, @timing.longest_timeout) { continue }
@@ -281,9 +334,13 @@ fn Garage.watch(edit self, now: Duration) -> (List<Text>, List<Text>) {
   (went_silent, came_back)
 }
 
-fn Garage.drop_finished(edit self) { @line.retain(bay => not bay.is_finished()) }
-
 fn Garage.end_turn_if_due(edit self, now: Duration) {
+  claim identical(
+    @line,
+    if is_turn_over(old self, now) { rotated(old @line, now, @timing.turn) } else { old @line },
+  )
+  claim @turn_began == if is_turn_over(old self, now) { none } else { old @turn_began }
+
   if @turn_began is some(began) and now - began >= @timing.turn {
     proof rotation_loses_nobody(@line, now, @timing.turn)
     rotate(edit @line, now, @timing.turn)
@@ -295,6 +352,22 @@ fn Garage.end_turn_if_due(edit self, now: Duration) {
 
     @turn_began = none
   }
+}
+
+fn Garage.drop_finished(edit self) {
+  claim identical(@line, (old @line).filter(bay => not bay.is_finished()))
+  claim @turn_began == old @turn_began
+
+  @line.retain(bay => not bay.is_finished())
+}
+
+fn Garage.time_turn(edit self, now: Duration) {
+  claim identical(self, Garage { ..old self, turn_began: @turn_began })
+  claim @turn_began
+    == if is_anyone_waiting(@line, @ledger.supply) { (old @turn_began) else now } else { none }
+
+  is_needed = @line.any(bay => @activity(bay) is :waiting)
+  @turn_began = if is_needed { @turn_began else now } else { none }
 }
 
 spec fn rotated(line: [Bay], now: Duration, turn: Duration) -> [Bay] {
@@ -368,11 +441,14 @@ fn Garage.plan(self) -> Plan {
 fn Garage.follow(edit self, plan: Plan, now: Duration) {
   proved require is_fair_plan(plan, @line, @ledger)
   claim is_fair_plan(plan, @line, @ledger) and is_followed(plan, @line, @ledger)
+  claim same_cars(old @line, @line) and @turn_began == old @turn_began
+  claim every place, bay in @line { is_timed((old @line)[place], bay, now) }
 
   free = @ledger.free
   var wanted = Currents {}, next = 0
   for place in 0..@line.size {
     invariant same_cars(old @line, @line)
+    invariant every at in 0..place { is_timed((old @line)[at], @line[at], now) }
     invariant next == rank(old @line, place)
     invariant every later in place..@line.size { identical(@line[later], (old @line)[later]) }
     invariant every at, bay in @line {
@@ -425,10 +501,13 @@ fn Garage.follow(edit self, plan: Plan, now: Duration) {
 
 fn Garage.dispatch(edit self, now: Duration) -> List<Command> {
   claim are_latest(result, @line, @ledger)
+  claim every command in result { suits(command, @car_at(command.charger)) }
   claim @sent == old @sent + result
   claim every bay in @line { bay.delivery is not :unsent }
 
-  claim same_limits(old @line, @line)
+  claim same_cars(old @line, @line)
+    and same_turns(old @line, @line)
+    and @turn_began == old @turn_began
 
   var commands = List<Command>()
   for done, edit bay in @line {

@@ -59,17 +59,115 @@ proof fn same_plan(plan: Plan, before: [Bay], after: [Bay], was: Ledger, now: Le
   }
 }
 
-spec fn same_limits(before: [Bay], after: [Bay]) -> Bool {
-  same_cars(before, after) and every place, bay in after {
-    bay.latest == before[place].latest and bay.owes_answer() == before[place].owes_answer()
+spec fn same_turns(before: [Bay], after: [Bay]) -> Bool {
+  same_chargers(before, after) and every place, bay in after {
+    bay.car == before[place].car
+      and bay.latest == before[place].latest
+      and bay.owes_answer() == before[place].owes_answer()
+      and bay.charging_since == before[place].charging_since
   }
 }
 
 proof fn still_followed(plan: Plan, before: [Bay], after: [Bay], ledger: Ledger) {
-  require same_limits(before, after),
+  require same_cars(before, after),
+    same_turns(before, after),
     is_fair_plan(plan, before, ledger),
     is_followed(plan, before, ledger)
   claim is_fair_plan(plan, after, ledger) and is_followed(plan, after, ledger)
 
   same_plan(plan, before, after, ledger, ledger)
+}
+
+proof fn without_charger(line: [Bay], place: Int) {
+  require 0 <= place < line.size, line.all_distinct(bay => bay.charger)
+  claim order(line.without(place)) == order(line).filter(other => other != line[place].charger)
+
+  charger = line[place].charger
+  filter_all(order(line[..place]), other => other != charger)
+  filter_all(order(line[place + 1..]), other => other != charger)
+  prove order(line) == order(line[..place]) + [charger] + order(line[place + 1..])
+}
+
+proof fn same_choice(before: [Bay], after: [Bay], f: fn(Bay) -> Bool, g: fn(Bay) -> Bool) {
+  require same_chargers(before, after), every place, bay in after { f(before[place]) == g(bay) }
+  claim order(before.filter(f)) == order(after.filter(g))
+
+  if before.size > 0 {
+    same_choice(before[..before.size - 1], after[..after.size - 1], f, g)
+  }
+}
+
+proof fn same_next_order(before: Garage, after: Garage, now: Duration) {
+  require same_turns(before.line, after.line)
+  require before.turn_began == after.turn_began, before.timing == after.timing
+  claim order(next_line(before, now)) == order(next_line(after, now))
+
+  same_choice(
+    before.line,
+    after.line,
+    bay => keeps_place(before, bay, now),
+    bay => keeps_place(after, bay, now),
+  )
+  same_choice(
+    before.line,
+    after.line,
+    bay => goes_back(before, bay, now),
+    bay => goes_back(after, bay, now),
+  )
+}
+
+proof fn place_in_filter(line: [Bay], place: Int, f: fn(Bay) -> Bool) {
+  require 0 <= place < line.size, f(line[place])
+  claim line[..place].count(f) < line.filter(f).size
+  claim identical(line.filter(f)[line[..place].count(f)], line[place])
+
+  prove identical(line, line[..place] + [line[place]] + line[place + 1..])
+
+  filter_join(line[..place] + [line[place]], line[place + 1..], f)
+}
+
+proof fn nobody_loses_ground(before: Garage, after: [Bay], now: Duration) {
+  require order(after) == order(next_line(before, now))
+  claim every place, bay in before.line {
+    if is_paused(bay) {
+      new_place = before.line[..place].count(ahead => keeps_place(before, ahead, now))
+      new_place <= place and after.get(new_place)?.charger == bay.charger
+    }
+  } by {
+    place_in_filter(before.line, place, ahead => keeps_place(before, ahead, now))
+  }
+}
+
+proof fn filter_twice(line: [Bay], f: fn(Bay) -> Bool, g: fn(Bay) -> Bool, both: fn(Bay) -> Bool) {
+  require every bay in line { both(bay) == (f(bay) and g(bay)) }
+  claim identical(line.filter(f).filter(g), line.filter(both))
+
+  if line.size > 0 { filter_twice(line[..line.size - 1], f, g, both) }
+}
+
+proof fn reordering(garage: Garage, kept: [Bay], now: Duration) {
+  require identical(kept, garage.line.filter(bay => not bay.is_finished()))
+  claim identical(
+    next_line(garage, now),
+    if is_turn_over(garage, now) { rotated(kept, now, garage.timing.turn) } else { kept },
+  )
+
+  turn = garage.timing.turn
+  if is_turn_over(garage, now) {
+    filter_twice(
+      garage.line,
+      bay => not bay.is_finished(),
+      bay => not bay.has_had_turn(now, turn),
+      bay => keeps_place(garage, bay, now),
+    )
+    filter_twice(
+      garage.line,
+      bay => not bay.is_finished(),
+      bay => bay.has_had_turn(now, turn),
+      bay => goes_back(garage, bay, now),
+    )
+  } else {
+    filter_same(garage.line, bay => not bay.is_finished(), bay => keeps_place(garage, bay, now))
+    filter_none(garage.line, bay => goes_back(garage, bay, now))
+  }
 }

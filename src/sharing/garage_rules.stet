@@ -69,3 +69,56 @@ spec fn are_latest(commands: [Command], line: [Bay], ledger: Ledger) -> Bool {
     ledger.in_force(command.charger).has(command) and any bay in line { bay.latest == command }
   }
 }
+
+spec fn order(line: [Bay]) -> [Text] { line.map(bay => bay.charger) }
+
+spec fn is_among_first(line: [Bay], count: Int, charger: Str) -> Bool {
+  any place, bay in line { place < count and bay.charger == charger }
+}
+
+spec fn is_paused(bay: Bay) -> Bool { bay.car is not none and bay.limit() == 0 }
+
+// The supply would be enough for its car, if there were no others.
+spec fn could_charge(bay: Bay, supply: Currents) -> Bool {
+  bay.car is some(car) and every phase: Phase {
+    if car.wiring.has(phase) { car.minimum <= supply.on(phase) }
+  }
+}
+
+spec fn has_lasted(since: Duration?, span: Duration, now: Duration) -> Bool {
+  since is some(start) and start.micros() + span.micros() <= now.micros()
+}
+
+spec fn is_turn_over(garage: Garage, now: Duration) -> Bool {
+  has_lasted(garage.turn_began, garage.timing.turn, now)
+}
+
+spec fn goes_back(garage: Garage, bay: Bay, now: Duration) -> Bool {
+  is_turn_over(garage, now) and has_lasted(bay.charging_since, garage.timing.turn / 2, now)
+}
+
+// A charger leaves the line once it has no car and owes no answer.
+spec fn keeps_place(garage: Garage, bay: Bay, now: Duration) -> Bool {
+  (bay.car is not none or bay.owes_answer()) and not goes_back(garage, bay, now)
+}
+
+spec fn keeps_charging_times(before: [Bay], after: [Bay]) -> Bool {
+  every bay in after {
+    bay.limit() == 0 or any earlier in before {
+      earlier.charger == bay.charger and earlier.charging_since == bay.charging_since
+    }
+  }
+}
+
+spec fn next_line(garage: Garage, now: Duration) -> [Bay] {
+  garage.line.filter(bay => keeps_place(garage, bay, now))
+    + garage.line.filter(bay => goes_back(garage, bay, now))
+}
+
+spec fn is_anyone_waiting(line: [Bay], supply: Currents) -> Bool {
+  any bay in line { is_paused(bay) and could_charge(bay, supply) }
+}
+
+spec fn is_timed(before: Bay, after: Bay, now: Duration) -> Bool {
+  after.limit() == 0 or after.charging_since == (before.charging_since else now)
+}
