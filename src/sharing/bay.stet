@@ -13,13 +13,13 @@ pub type Bay {
   // The numbers of the commands that it has been sent, since the last one that it answered.
   pub readonly awaited: List<Int> = [],
   // While an answer is owed, this is when it was first owed or the charger last answered.
-  quiet_since: Duration? = none,
+  pub readonly quiet_since: Duration? = none,
   // How long it may be quiet before it counts as silent.
-  patience: Duration,
+  pub readonly patience: Duration,
   pub readonly is_silent: Bool = false,
 }
   claim if @latest is some(command) { command.charger == @charger and suits(command, @car) }
-  claim if @delivery is not :acknowledged { @latest is not none }
+  claim if @delivery is not :acknowledged { @latest is not none } else { @quiet_since is none }
   claim (@charging_since is not none) == (@latest is some(command) and command.amps > 0)
 
 // The command is for nothing, or for what the car can use on the phases that it has.

@@ -98,6 +98,9 @@ pub type Garage {
       if is_paused(bay) { is_among_first(@line, place + 1, bay.charger) }
     }
   }
+  // However often a charger has come back, its time to answer stays within these bounds.
+  claim every bay in @line { @timing.timeout <= bay.patience <= longest_wait(@timing) }
+  claim every pub method except [acknowledge, decide] { keeps_quiet_times(old @line, @line) }
   // Nothing but an acknowledgment frees current: not a departure, a timeout or the end of a turn.
   claim every method except [acknowledge] { only_adds((old self).ledger, @ledger) }
   // No car appears, changes or is forgotten unless the user says so.
@@ -179,6 +182,11 @@ pub fn Garage.acknowledge(edit self, charger: Str, number: Int) -> Bool {
     }
   }
 
+  // Only a new answer of its own gives a charger more time.
+  claim every place, bay in old @line {
+    (bay.charger == charger and bay.awaited.has(number)) or identical(@line[place], bay)
+  }
+
   // The ledger alone can't judge this, since it counts a command before `decide` has sent it.
   if @place_of(charger) is some(place) and @line[place].awaited.has(number) {
     @line[place].note_answer(number)
@@ -255,6 +263,26 @@ pub fn Garage.decide(edit self, now: Duration) -> Decision fails Refusal {
     }
   }
 
+  // A charger is silent once it has owed an answer for its time, and is then given no new limit.
+  claim if succeeds {
+    every bay in @line {
+      any earlier in old @line {
+        earlier.charger == bay.charger and is_watched(earlier, bay, now)
+      }
+    }
+  }
+
+  // So none is passed over before the timeout, and none holds the others up past the longest one.
+  claim if succeeds {
+    every bay in @line {
+      if bay.is_silent {
+        has_lasted(bay.quiet_since, @timing.timeout, now)
+      } else {
+        not has_lasted(bay.quiet_since, longest_wait(@timing), now)
+      }
+    }
+  }
+
   claim fails == (old @last_decided is some(last) and now < last)
   claim if fails { identical(self, old self) }
 
@@ -287,6 +315,11 @@ pub fn Garage.decide(edit self, now: Duration) -> Decision fails Refusal {
 // When `decide` next has something to do, if nothing happens after its last call.
 pub fn Garage.next_deadline(self) -> Duration? {
   claim if @turn_began is some(began) { result is some(wake) and wake <= began + @timing.turn }
+  claim every bay in @line {
+    if bay.delivery is :sent(_) and not bay.is_silent and bay.quiet_since is some(since) {
+      result is some(wake) and wake <= since + bay.patience
+    }
+  }
 
   var deadlines = @line.filter_map(bay => bay.next_deadline(@timing.timeout))
   if @turn_began is some(began) { deadlines.push(began + @timing.turn) }
@@ -324,6 +357,11 @@ fn Garage.activity(self, bay: Bay) -> Activity {
 // Returns the chargers that have gone silent, and those that have come back.
 fn Garage.watch(edit self, now: Duration) -> (List<Text>, List<Text>) {
   claim same_turns(old @line, @line) and @turn_began == old @turn_began
+  claim every place, bay in @line {
+    earlier = (old @line)[place]
+    bay.quiet_since == earlier.quiet_since
+      and bay.is_silent == has_lasted(earlier.quiet_since, earlier.patience, now)
+  }
 
   var went_silent = List<Text>(), came_back = List<Text>()
   for edit bay in @line {
@@ -443,12 +481,14 @@ fn Garage.follow(edit self, plan: Plan, now: Duration) {
   claim is_fair_plan(plan, @line, @ledger) and is_followed(plan, @line, @ledger)
   claim same_cars(old @line, @line) and @turn_began == old @turn_began
   claim every place, bay in @line { is_timed((old @line)[place], bay, now) }
+  claim every place, bay in @line { keeps_quiet((old @line)[place], bay) }
 
   free = @ledger.free
   var wanted = Currents {}, next = 0
   for place in 0..@line.size {
     invariant same_cars(old @line, @line)
     invariant every at in 0..place { is_timed((old @line)[at], @line[at], now) }
+    invariant every at, bay in @line { keeps_quiet((old @line)[at], bay) }
     invariant next == rank(old @line, place)
     invariant every later in place..@line.size { identical(@line[later], (old @line)[later]) }
     invariant every at, bay in @line {
@@ -503,6 +543,11 @@ fn Garage.dispatch(edit self, now: Duration) -> List<Command> {
   claim are_latest(result, @line, @ledger)
   claim every command in result { suits(command, @car_at(command.charger)) }
   claim @sent == old @sent + result
+  claim every place, bay in @line {
+    bay.quiet_since
+      == if bay.owes_answer() { (old @line)[place].quiet_since else now } else { none }
+  }
+
   claim every bay in @line { bay.delivery is not :unsent }
 
   claim same_cars(old @line, @line)

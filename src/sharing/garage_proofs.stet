@@ -171,3 +171,7 @@ proof fn reordering(garage: Garage, kept: [Bay], now: Duration) {
     filter_none(garage.line, bay => goes_back(garage, bay, now))
   }
 }
+
+spec fn keeps_quiet(before: Bay, after: Bay) -> Bool {
+  after.quiet_since == before.quiet_since and if after.is_silent { after.latest == before.latest }
+}

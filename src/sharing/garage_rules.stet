@@ -122,3 +122,20 @@ spec fn is_anyone_waiting(line: [Bay], supply: Currents) -> Bool {
 spec fn is_timed(before: Bay, after: Bay, now: Duration) -> Bool {
   after.limit() == 0 or after.charging_since == (before.charging_since else now)
 }
+
+spec fn longest_wait(timing: Timing) -> Duration { max(timing.timeout, timing.longest_timeout) }
+
+spec fn keeps_quiet_times(before: [Bay], after: [Bay]) -> Bool {
+  every earlier in before {
+    any bay in after {
+      bay.charger == earlier.charger and bay.quiet_since == earlier.quiet_since
+    }
+  }
+}
+
+// What a decision makes of one charger's silence. The clock runs for as long as an answer is owed.
+spec fn is_watched(before: Bay, after: Bay, now: Duration) -> Bool {
+  after.quiet_since == (if after.owes_answer() { before.quiet_since else now } else { none })
+    and after.is_silent == has_lasted(before.quiet_since, before.patience, now)
+    and if after.is_silent { after.latest == before.latest }
+}
