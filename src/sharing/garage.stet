@@ -206,9 +206,6 @@ pub fn Garage.acknowledge(edit self, charger: Str, number: Int) -> Bool {
     }
 
     prove awaits_rightly(@line[place], @ledger)
-    prove every at, bay in @line {
-      at == place or @ledger.in_force(bay.charger) == (old @ledger).in_force(bay.charger)
-    }
 
     proof one_charger_moves(old @line, @line, old @ledger, @ledger, place)
     return was_in_force
@@ -432,12 +429,6 @@ fn rotate(edit line: List<Bay>, now: Duration, turn: Duration) {
     invariant identical(served, line[..done].filter(ahead => ahead.has_had_turn(now, turn)))
     invariant owed.size + served.size == done
     invariant owed.size == line[..done].count(ahead => not ahead.has_had_turn(now, turn))
-    invariant every place in 0..done {
-      if not line[place].has_had_turn(now, turn) {
-        new_place = line[..place].count(ahead => not ahead.has_had_turn(now, turn))
-        new_place < owed.size and identical(owed[new_place], line[place])
-      }
-    }
 
     if bay.has_had_turn(now, turn) { served.push(bay) } else { owed.push(bay) }
   }

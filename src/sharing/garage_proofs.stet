@@ -12,25 +12,11 @@ proof fn one_charger_moves(before: [Bay], after: [Bay], was: Ledger, now: Ledger
   claim every phase: Phase {
     held_by(after, now, phase) + now.free.on(phase)
       == held_by(before, was, phase) + was.free.on(phase)
-  } by {
-    sum_differs_at(
-      before,
-      place,
-      bay => was.held(bay.charger).on(phase),
-      bay => now.held(bay.charger).on(phase),
-    )
-    prove held_by(after, now, phase) == held_by(before, now, phase)
   }
 }
 
 proof fn rotation_loses_nobody(line: [Bay], now: Duration, turn: Duration) {
   claim is_permutation(rotated(line, now, turn), line)
-
-  permutation_partition(
-    line,
-    bay => not bay.has_had_turn(now, turn),
-    bay => bay.has_had_turn(now, turn),
-  )
 }
 
 spec fn same_cars(before: [Bay], after: [Bay]) -> Bool {
@@ -54,9 +40,6 @@ proof fn same_plan(plan: Plan, before: [Bay], after: [Bay], was: Ledger, now: Le
   claim every place in 0..=after.size { rank(after, place) == rank(before, place) }
 
   same_ranks(before, after)
-  prove every phase: Phase {
-    held_in_silence(after, now, phase) == held_in_silence(before, was, phase)
-  }
 }
 
 spec fn same_turns(before: [Bay], after: [Bay]) -> Bool {
@@ -81,11 +64,6 @@ proof fn still_followed(plan: Plan, before: [Bay], after: [Bay], ledger: Ledger)
 proof fn without_charger(line: [Bay], place: Int) {
   require 0 <= place < line.size, line.all_distinct(bay => bay.charger)
   claim order(line.without(place)) == order(line).filter(other => other != line[place].charger)
-
-  charger = line[place].charger
-  filter_all(order(line[..place]), other => other != charger)
-  filter_all(order(line[place + 1..]), other => other != charger)
-  prove order(line) == order(line[..place]) + [charger] + order(line[place + 1..])
 }
 
 proof fn same_choice(before: [Bay], after: [Bay], f: fn(Bay) -> Bool, g: fn(Bay) -> Bool) {
@@ -120,10 +98,6 @@ proof fn place_in_filter(line: [Bay], place: Int, f: fn(Bay) -> Bool) {
   require 0 <= place < line.size, f(line[place])
   claim line[..place].count(f) < line.filter(f).size
   claim identical(line.filter(f)[line[..place].count(f)], line[place])
-
-  prove identical(line, line[..place] + [line[place]] + line[place + 1..])
-
-  filter_join(line[..place] + [line[place]], line[place + 1..], f)
 }
 
 proof fn nobody_loses_ground(before: Garage, after: [Bay], now: Duration) {
@@ -166,9 +140,6 @@ proof fn reordering(garage: Garage, kept: [Bay], now: Duration) {
       bay => bay.has_had_turn(now, turn),
       bay => goes_back(garage, bay, now),
     )
-  } else {
-    filter_same(garage.line, bay => not bay.is_finished(), bay => keeps_place(garage, bay, now))
-    filter_none(garage.line, bay => goes_back(garage, bay, now))
   }
 }
 

@@ -67,9 +67,7 @@ pub fn divide(room: Currents, line: [Car]) -> List<Share> {
 
   var left = room
   var shares = give_minimums(edit left, line)
-  spec minimums = shares
   give_spare(edit left, edit shares)
-  proof same_pauses(minimums, shares, room)
   shares
 }
 

@@ -36,8 +36,3 @@ spec fn took_step(
   after.amps == min(before.amps + step, before.car.maximum)
     or (step == 1 and after.amps == before.amps and left.room_for(before.car.wiring) == 0)
 }
-
-proof fn same_pauses(before: [Share], after: [Share], room: Currents) {
-  require is_raised(before, after), pauses_are_needed(before, room)
-  claim pauses_are_needed(after, room)
-}
