@@ -225,7 +225,7 @@ pub fn Garage.decide(edit self, now: Duration) -> Decision fails Refusal {
   // are waiting for a reduction.
   claim if succeeds {
     any fair: Plan {
-      is_fair_plan(fair, @line, @ledger) and is_followed(fair, @line, @ledger)
+      is_fair_plan(fair, @line, @ledger) and is_followed(fair, old @line, @line, @ledger)
     }
   }
 
@@ -302,7 +302,8 @@ pub fn Garage.decide(edit self, now: Duration) -> Decision fails Refusal {
   @follow(plan, now)
   spec decided = @line
   commands = @dispatch(now)
-  proof still_followed(plan, decided, @line, @ledger)
+  proof from_the_start(plan, old @line, reordered, decided, @ledger)
+  proof still_followed(plan, old @line, decided, @line, @ledger)
   @time_turn(now)
   prove order(@line) == order(reordered)
   proof nobody_loses_ground(old self, @line, now)
@@ -469,7 +470,7 @@ fn Garage.plan(self) -> Plan {
 // A reduction needs no room, so it always goes out at once. An increase goes out whole, or waits.
 fn Garage.follow(edit self, plan: Plan, now: Duration) {
   proved require is_fair_plan(plan, @line, @ledger)
-  claim is_fair_plan(plan, @line, @ledger) and is_followed(plan, @line, @ledger)
+  claim is_fair_plan(plan, @line, @ledger) and is_followed(plan, old @line, @line, @ledger)
   claim same_cars(old @line, @line) and @turn_began == old @turn_began
   claim every place, bay in @line { is_timed((old @line)[place], bay, now) }
   claim every place, bay in @line { keeps_quiet((old @line)[place], bay) }
@@ -498,7 +499,8 @@ fn Garage.follow(edit self, plan: Plan, now: Duration) {
       if takes_a_share(@line[at]) {
         share = plan.shares[rank(old @line, at)]
         @line[at].limit() == share.amps
-          or (@line[at].limit() < share.amps and not wanted.fits_on(share.car.wiring, free))
+          or ((old @line)[at].limit() == @line[at].limit() < share.amps
+            and not wanted.fits_on(share.car.wiring, free))
       }
     }
 

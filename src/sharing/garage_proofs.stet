@@ -51,12 +51,18 @@ spec fn same_turns(before: [Bay], after: [Bay]) -> Bool {
   }
 }
 
-proof fn still_followed(plan: Plan, before: [Bay], after: [Bay], ledger: Ledger) {
+proof fn from_the_start(plan: Plan, first: [Bay], reordered: [Bay], line: [Bay], ledger: Ledger) {
+  require is_followed(plan, reordered, line, ledger),
+    every bay in reordered { keeps_limit(first, bay) }
+  claim is_followed(plan, first, line, ledger)
+}
+
+proof fn still_followed(plan: Plan, first: [Bay], before: [Bay], after: [Bay], ledger: Ledger) {
   require same_cars(before, after),
     same_turns(before, after),
     is_fair_plan(plan, before, ledger),
-    is_followed(plan, before, ledger)
-  claim is_fair_plan(plan, after, ledger) and is_followed(plan, after, ledger)
+    is_followed(plan, first, before, ledger)
+  claim is_fair_plan(plan, after, ledger) and is_followed(plan, first, after, ledger)
 
   same_plan(plan, before, after, ledger, ledger)
 }

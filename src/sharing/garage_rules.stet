@@ -40,16 +40,28 @@ spec fn is_giving_up(bay: Bay, ledger: Ledger, phase: Phase) -> Bool {
 }
 
 // Each car's limit is its share, or else is lower while it waits for a reduction on one of its
-// phases.
-spec fn is_followed(plan: Plan, line: [Bay], ledger: Ledger) -> Bool {
+// phases. A car that waits keeps the limit that it had `before`.
+spec fn is_followed(plan: Plan, before: [Bay], line: [Bay], ledger: Ledger) -> Bool {
   every place, bay in line {
     if takes_a_share(bay) {
       plan.shares.get(rank(line, place)) is some(share)
         and (bay.limit() == share.amps
-          or (bay.limit() < share.amps and any phase: Phase {
-            share.car.wiring.has(phase) and any other in line { is_giving_up(other, ledger, phase) }
-          }))
+          or (bay.limit() < share.amps
+            and keeps_limit(before, bay)
+            and is_held_up(share.car, line, ledger)))
     }
+  }
+}
+
+spec fn keeps_limit(before: [Bay], bay: Bay) -> Bool {
+  any earlier in before {
+    earlier.charger == bay.charger and earlier.limit() == bay.limit()
+  }
+}
+
+spec fn is_held_up(car: Car, line: [Bay], ledger: Ledger) -> Bool {
+  any phase: Phase {
+    car.wiring.has(phase) and any bay in line { is_giving_up(bay, ledger, phase) }
   }
 }
 
