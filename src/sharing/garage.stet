@@ -76,6 +76,7 @@ pub type Garage {
 }
   // Each charger has one place in the line.
   claim @line.all_distinct(bay => bay.charger)
+  // The line and the ledger agree on what each charger has been given.
   claim every bay in @line { is_counted(bay, @ledger) and awaits_rightly(bay, @ledger) }
   // No current is held for a charger that has left the line.
   claim every charger: Text {
@@ -84,6 +85,7 @@ pub type Garage {
   claim every phase: Phase {
     held_by(@line, @ledger, phase) + @ledger.free.on(phase) == @ledger.supply.on(phase)
   }
+  // What the bays take for sent is what `decide` has returned.
   claim every bay in @line { knows_what_was_sent(bay, @sent) }
   claim every method except [decide, dispatch] { @sent == old @sent }
   // Only an arrival or a decision changes the order, and only a decision touches the clocks.
@@ -170,6 +172,7 @@ pub fn Garage.acknowledge(edit self, charger: Str, number: Int) -> Bool {
     }
   }
 
+  // A guessed or misdirected number changes nothing.
   claim if not was_sent(@sent, charger, number) { identical(self, old self) }
 
   // Once a charger has acknowledged its latest command, it counts at just that limit.
@@ -191,22 +194,7 @@ pub fn Garage.acknowledge(edit self, charger: Str, number: Int) -> Bool {
   if @place_of(charger) is some(place) and @line[place].awaited.has(number) {
     @line[place].note_answer(number)
     was_in_force = @ledger.acknowledge(charger, number)
-    prove was_in_force
-    prove every command in @ledger.in_force(charger) {
-      command.number >= number and (old @ledger).in_force(charger).has(command)
-    }
-
-    prove every command in (old @ledger).in_force(charger) {
-      command.number < number or @ledger.in_force(charger).has(command)
-    }
-
-    prove is_counted(@line[place], @ledger)
-    prove every awaited in @line[place].awaited {
-      awaited > number and (old @line)[place].awaited.has(awaited)
-    }
-
-    prove awaits_rightly(@line[place], @ledger)
-
+    proof stays_counted((old @line)[place], @line[place], old @ledger, @ledger, number)
     proof one_charger_moves(old @line, @line, old @ledger, @ledger, place)
     return was_in_force
   }
@@ -397,6 +385,7 @@ fn Garage.drop_finished(edit self) {
   @line.retain(bay => not bay.is_finished())
 }
 
+// Starts the turn's clock if a car is waiting, and stops it if none is.
 fn Garage.time_turn(edit self, now: Duration) {
   claim identical(self, Garage { ..old self, turn_began: @turn_began })
   claim @turn_began
@@ -504,6 +493,8 @@ fn Garage.follow(edit self, plan: Plan, now: Duration) {
       }
     }
 
+    // Unless a charger is giving up current, the cars so far want just their shares less what they
+    // held. All of that fits in what was free, so then nobody waits.
     invariant every phase: Phase {
       (any at in 0..place { is_giving_up(@line[at], @ledger, phase) })
         or wanted.on(phase) + held_by((old @line)[..place], old @ledger, phase)

@@ -152,3 +152,24 @@ proof fn reordering(garage: Garage, kept: [Bay], now: Duration) {
 spec fn keeps_quiet(before: Bay, after: Bay) -> Bool {
   after.quiet_since == before.quiet_since and if after.is_silent { after.latest == before.latest }
 }
+
+proof fn stays_counted(before: Bay, after: Bay, was: Ledger, now: Ledger, number: Int) {
+  require is_counted(before, was), awaits_rightly(before, was), before.awaited.has(number)
+  require after.charger == before.charger, after.latest == before.latest
+  require after.awaited == before.awaited.filter(sent => sent > number)
+  require after.delivery
+    == if before.latest?.number == number { :acknowledged } else { before.delivery }
+  require now.in_force(after.charger)
+    == was.in_force(after.charger).filter(command => command.number >= number)
+  claim is_counted(after, now) and awaits_rightly(after, now)
+
+  prove every command in now.in_force(after.charger) {
+    command.number >= number and was.in_force(after.charger).has(command)
+  }
+
+  prove every command in was.in_force(after.charger) {
+    command.number < number or now.in_force(after.charger).has(command)
+  }
+
+  prove every sent in after.awaited { sent > number and before.awaited.has(sent) }
+}
