@@ -35,6 +35,7 @@
   car ahead of it fit, or if a silent charger leaves it no room.
 - An increase is sent whole or not at all. While it waits, it keeps its room from those behind it,
   and none of them is raised on a phase that it's short of.
+- Until a charger counts as silent, it can be given new limits, and increases can wait for it.
 - A silent charger gets no new limit, except 0 A when its car leaves. A new car there waits until it
   answers. Repeating an old acknowledgment doesn't count as answering.
 - Each time that a silent charger comes back, it gets twice as long before it counts as silent again,

@@ -105,25 +105,46 @@ and `decide`, and acknowledge the 0 A command on its behalf.
 
 ## What's proved, and what's only tested
 
-Proved, for every input, of calls that return:
+The rules are numbered as in NOTES.md. Proved, for any calls to a Garage that return:
 
-- No phase is overcommitted, counting each charger at the highest of the last limit that it
-  acknowledged and all that it has been given since.
-- Only an acknowledgment frees current, and only from that charger's earlier commands.
-- Every command is for 0 A, or is on the phases and within the range of a car on record at that
-  charger. That arrivals and departures keep those records right is only tested.
-- In working out the shares, a car is paused exactly when its minimum doesn't fit beside those of
-  the charging cars ahead of it. A charging car is at its maximum, or else has a full phase on which
-  no car has more than 1 A more spare current than it has.
-- When a turn ends, a car that's still owed its turn moves ahead of every car that has had one, and
-  falls behind none.
+- **Safety (1, 2).** No phase is overcommitted, counting each charger at the highest of the last limit
+  that it acknowledged and all that it has been given since. Every command that's sent is counted.
+  Only an acknowledgment frees current, and only from that charger's earlier commands. One for a
+  command that the charger was never sent changes nothing.
+- **Range (3).** Every command is for 0 A, or is on the phases and within the range of the car that's
+  at that charger. Each charger has one place in the line, and its car is the one that last arrived
+  there, until that departs.
+- **Shares (4, 5, 6).** Each decision takes what the silent chargers may be using off the supply,
+  and shares the rest among the cars at the others. A car's share is 0 A exactly when its minimum
+  doesn't fit beside those of the charging cars ahead of it. Any other share is the car's maximum,
+  or else the car has a full phase on which no car has more than 1 A more spare current than it has.
+- **Sending.** After each decision, each of those cars has been sent its share as its limit, or else
+  keeps a lower one. It only does that while a charger that isn't silent has yet to acknowledge a
+  reduction on one of its phases. Once a charger acknowledges its latest command, it counts at just
+  that limit.
+- **Turns (5).** An arrival joins the back. A turn runs whenever a car that the supply could charge
+  is waiting, and the first decision after its time is up ends it. Just the cars that have had a
+  limit above 0 A for the last half turn then go to the back. No call moves a waiting car back.
+- **Silence (6).** A charger counts as silent at the first decision after it has owed an answer for
+  its time, and decisions then give it no new limit. That time is never below `timeout`, and never
+  above the larger of that and `longest_timeout`. Only a new answer of its own restarts the clock.
+- **Deadlines.** After a decision, `next_deadline` is no later than the end of the turn, or than the
+  time at which a charger would count as silent.
 
-Only tested, by examples, a plain model, pretend chargers on a faulty network and a day with 1,000
-chargers:
+The proofs stop at what a Garage returns. They take it that you call `decide` and send its commands,
+and that the chargers behave as listed above. They're also about one call at a time, so they don't
+say that a wait ever ends.
 
-- That the chargers are in the end sent those shares, and that reductions go out at once.
-- That turns end on time, who counts as having had one, and so that every car gets to charge. One
-  can't if its minimum is more than the supply, or than a silent charger leaves of it.
-- Repeats, reports of silence, sharing around a silent charger, and the command.
+Only tested, by examples, plain models, calls in any order, pretend chargers that are slow, dead or on
+a faulty network, and a day with 1,000 chargers:
+
+- That every car's turns keep coming. That includes which increase goes first when several are
+  waiting. A car can't charge if its minimum is more than the supply, or than the silent chargers
+  leave of it, and chargers that are slower than `longest_timeout` can keep it waiting.
+- That odd amps go to the front, and that a charger's time to answer doubles when it comes back.
+- Repeats, the lists of chargers that went silent or came back, `status`, and the command.
 
 Overflow and indexes are checked at run time, where the compiler couldn't rule them out.
+
+The main claims are in garage.stet, ledger.stet and shares.stet. garage_rules.stet defines the terms
+that those in garage.stet use.
