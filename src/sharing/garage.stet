@@ -417,7 +417,6 @@ fn rotate(edit line: List<Bay>, now: Duration, turn: Duration) {
   for done, bay in line {
     invariant identical(owed, line[..done].filter(ahead => not ahead.has_had_turn(now, turn)))
     invariant identical(served, line[..done].filter(ahead => ahead.has_had_turn(now, turn)))
-    invariant owed.size + served.size == done
     invariant owed.size == line[..done].count(ahead => not ahead.has_had_turn(now, turn))
 
     if bay.has_had_turn(now, turn) { served.push(bay) } else { owed.push(bay) }

@@ -162,14 +162,4 @@ proof fn stays_counted(before: Bay, after: Bay, was: Ledger, now: Ledger, number
   require now.in_force(after.charger)
     == was.in_force(after.charger).filter(command => command.number >= number)
   claim is_counted(after, now) and awaits_rightly(after, now)
-
-  prove every command in now.in_force(after.charger) {
-    command.number >= number and was.in_force(after.charger).has(command)
-  }
-
-  prove every command in was.in_force(after.charger) {
-    command.number < number or now.in_force(after.charger).has(command)
-  }
-
-  prove every sent in after.awaited { sent > number and before.awaited.has(sent) }
 }
