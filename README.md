@@ -127,7 +127,7 @@ The rules are numbered as in NOTES.md. Proved, for any calls to a Garage that re
   limit above 0 A for the last half turn then go to the back. No call moves a waiting car back.
 - **Silence (6).** A charger counts as silent at the first decision after it has owed an answer for
   its time, and decisions then give it no new limit. That time is never below `timeout`, and never
-  above the larger of that and `longest_timeout`. Only a new answer of its own restarts the clock.
+  above the larger of that and `longest_timeout`. Only an answer of its own restarts the clock.
 - **Deadlines.** After a decision, `next_deadline` is no later than the end of the turn, or than the
   time at which a charger would count as silent.
 
@@ -141,7 +141,8 @@ a faulty network, and a day with 1,000 chargers:
 - That every car's turns keep coming. That includes which increase goes first when several are
   waiting. A car can't charge if its minimum is more than the supply, or than the silent chargers
   leave of it, and chargers that are slower than `longest_timeout` can keep it waiting.
-- That odd amps go to the front, and that a charger's time to answer doubles when it comes back.
+- That odd amps go to the front, that a charger's time to answer doubles when it comes back, and that
+  repeating an old answer gives it no more.
 - Repeats, the lists of chargers that went silent or came back, `status`, and the command.
 
 Overflow and indexes are checked at run time, where the compiler couldn't rule them out.
