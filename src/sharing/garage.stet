@@ -328,6 +328,7 @@ pub fn Garage.car_at(self, charger: Str) -> Car? { @line[try @place_of(charger)]
 // What each phase would carry if every charger drew the most that it may be allowed.
 pub fn Garage.committed(self) -> Currents {
   claim result.fits_in(@ledger.supply)
+  claim every phase: Phase { result.on(phase) == held_by(@line, @ledger, phase) }
 
   @ledger.supply.minus(@ledger.free)
 }
