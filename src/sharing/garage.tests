@@ -293,6 +293,26 @@ test "however often a charger has dropped out, the others wait 15 minutes for it
   expect garage.sends(16h + 15m) == "B=6"
 }
 
+// A and B each get a new car every half hour, and every answer takes 10 minutes.
+test "slow chargers whose cars keep changing don't keep a larger car waiting" {
+  var garage = garage_with(12), answers = List<(Int, Command)>()
+  for minute in 0..24 * 60 {
+    for (due, command) in answers {
+      if due == minute { _ = garage.acknowledge(command.charger, command.number) }
+    }
+
+    for (charger, start) in [("A", 0), ("B", 15)] {
+      if (minute - start) % 30 == 0 { garage.arrive(charger, car(:l1, 6, 6)) }
+      if (minute - start) % 30 == 20 { garage.depart(charger) }
+    }
+
+    if minute == 16 { garage.arrive("W", car(:l1, 12, 12)) }
+    for command in garage.decide(1m * minute).commands { answers.push((minute + 10, command)) }
+  }
+
+  expect answers.any(((_, command)) => command.charger == "W" and command.amps == 12)
+}
+
 test "a timeout that's above the longest one is kept as it is" {
   var garage = Garage(Currents { l1: 38 }, Timing { timeout: 1h })
   garage.arrive("A", car(:l1))
