@@ -102,6 +102,11 @@ pub type Garage {
   }
   // However often a charger has come back, its time to answer stays within these bounds.
   claim every bay in @line { @timing.timeout <= bay.patience <= longest_wait(@timing) }
+  // While a car waits, that time never gets shorter. It grows at each comeback, so a charger that's
+  // only slow can be taken for dead just a few times in one wait.
+  claim every pub method {
+    if (old @turn_began) is not none { keeps_patience(old @line, @line) }
+  }
   claim every pub method except [acknowledge, decide] { keeps_quiet_times(old @line, @line) }
   // Nothing but an acknowledgment frees current: not a departure, a timeout or the end of a turn.
   claim every method except [acknowledge] { only_adds((old self).ledger, @ledger) }

@@ -137,6 +137,14 @@ spec fn is_timed(before: Bay, after: Bay, now: Duration) -> Bool {
 
 spec fn longest_wait(timing: Timing) -> Duration { max(timing.timeout, timing.longest_timeout) }
 
+spec fn keeps_patience(before: [Bay], after: [Bay]) -> Bool {
+  every earlier in before {
+    any bay in after {
+      bay.charger == earlier.charger and bay.patience >= earlier.patience
+    }
+  }
+}
+
 spec fn keeps_quiet_times(before: [Bay], after: [Bay]) -> Bool {
   every earlier in before {
     any bay in after {

@@ -113,18 +113,22 @@ fn World.settle(edit self) {
   while not @in_flight.is_empty() { @run_for(1s) }
 }
 
+fn World.arrive(edit self, name: Str, car: Car) {
+  @cars[name] = car
+  @garage.arrive(name, car)
+  @decide()
+}
+
 // A car leaves this charger if there's one there, and otherwise one arrives.
 fn World.toggle(edit self, name: Str) {
   if @cars.swap_remove(name) is none {
     minimum = 6 + @rng.below(8)
     car = Car { wiring: Wiring.all[@rng.below(4)], minimum, maximum: minimum + @rng.below(20) }
-    @cars[name] = car
-    @garage.arrive(name, car)
+    @arrive(name, car)
   } else {
     @garage.depart(name)
+    @decide()
   }
-
-  @decide()
 }
 
 fn World.churn(edit self, among: [Text], span: Duration, longest_gap: Duration) {
@@ -255,6 +259,27 @@ test "turns keep coming if an answer can take longer than a turn" (seed: u32) {
 // a third, at the front, never found room.
 test "slow chargers don't keep taking back the room that a larger car is waiting for" {
   expect_turns_with_slowest_chargers(949488543)
+}
+
+// A message takes this many minutes each way, so an answer comes within the longest timeout.
+type Delay = Int where 1 <= it <= 7
+
+// This is the hardest car to find room for, since it needs all of the tightest phase.
+test "a large car keeps having turns, while others come and go at slow chargers" (
+  seed: u32,
+  delay: Delay,
+) {
+  var world = World(seed, 5s)
+  slow = List.filled_by(12, number => "S{number}")
+  for name in slow { world.delays[name] = 1m * delay }
+  longest_gap = 1m * (1 + world.rng.below(5))
+  world.churn(slow, turn * 2, longest_gap)
+
+  tightest = world.supply.min() else panic("a supply has three phases")
+  world.arrive("A", Car { wiring: :three_phase, minimum: tightest, maximum: tightest })
+  world.expect_turns_to_keep_coming(["A"], (edit same) => {
+    same.churn(slow, turn * 3 * slow.size, longest_gap)
+  })
 }
 
 // Unless a charger has been dead for less than `grace`, each dead one is reported, and the others
