@@ -39,4 +39,5 @@
 - A silent charger gets no new limit, except 0 A when its car leaves. A new car there waits until it
   answers. Repeating an old acknowledgment doesn't count as answering.
 - Each time that a silent charger comes back, it gets twice as long before it counts as silent again,
-  up to 15 minutes. That starts afresh once a decision finds it empty, with 0 A acknowledged.
+  up to 15 minutes. That starts afresh once a decision finds it empty, with 0 A acknowledged, and no
+  car waiting.

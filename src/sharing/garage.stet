@@ -300,6 +300,7 @@ pub fn Garage.decide(edit self, now: Duration) -> Decision fails Refusal {
   @time_turn(now)
   prove order(@line) == order(reordered)
   proof nobody_loses_ground(old self, @line, now)
+  proof still_patient(old self, watched.line, reordered, @line)
   Decision { commands, went_silent, came_back }
 }
 
@@ -353,6 +354,7 @@ fn Garage.watch(edit self, now: Duration) -> (List<Text>, List<Text>) {
     earlier = (old @line)[place]
     bay.quiet_since == earlier.quiet_since
       and bay.is_silent == has_lasted(earlier.quiet_since, earlier.patience, now)
+      and bay.patience >= earlier.patience
   }
 
   var went_silent = List<Text>(), came_back = List<Text>()
@@ -384,11 +386,14 @@ fn Garage.end_turn_if_due(edit self, now: Duration) {
   }
 }
 
+// Dropping a charger forgets how slow it is, so that's put off while a car is waiting. Otherwise a
+// slow charger would be taken for dead with each new car, and the wait might never end.
 fn Garage.drop_finished(edit self) {
-  claim identical(@line, (old @line).filter(bay => not bay.is_finished()))
+  claim identical(@line, (old @line).filter(bay => stays_in_line(old self, bay)))
   claim @turn_began == old @turn_began
 
-  @line.retain(bay => not bay.is_finished())
+  is_car_waiting = @turn_began is not none
+  @line.retain(bay => is_car_waiting or not bay.is_finished())
 }
 
 // Starts the turn's clock if a car is waiting, and stops it if none is.
@@ -538,6 +543,7 @@ fn Garage.dispatch(edit self, now: Duration) -> List<Command> {
   }
 
   claim every bay in @line { bay.delivery is not :unsent }
+  claim every place, bay in @line { bay.patience == (old @line)[place].patience }
 
   claim same_cars(old @line, @line)
     and same_turns(old @line, @line)

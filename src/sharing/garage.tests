@@ -313,6 +313,25 @@ test "slow chargers whose cars keep changing don't keep a larger car waiting" {
   expect answers.any(((_, command)) => command.charger == "W" and command.amps == 12)
 }
 
+test "an empty charger's time to answer starts afresh, unless a car is waiting" {
+  is_car_waiting = each(true, false)
+  var garage = Garage(Currents { l1: 38, l2: 6 })
+  garage.arrive("A", car(:l1))
+  expect garage.charging_at(0s) == "A"
+  garage.drop_out(0s)
+  garage.arrive("C", car(:l2))
+  if is_car_waiting { garage.arrive("D", car(:l2)) }
+  garage.depart("A")
+  expect garage.charging_at(2h) == "C"
+  expect garage.status().all(status => status.charger != "A")
+
+  garage.arrive("A", car(:l1))
+  expect garage.sends(2h) == "A=32"
+  patience = if is_car_waiting { 60s } else { 30s }
+  expect garage.decide(2h + patience - 1us).went_silent.is_empty()
+  expect garage.decide(2h + patience).went_silent == ["A"]
+}
+
 test "a timeout that's above the longest one is kept as it is" {
   var garage = Garage(Currents { l1: 38 }, Timing { timeout: 1h })
   garage.arrive("A", car(:l1))

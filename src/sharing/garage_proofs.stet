@@ -126,7 +126,7 @@ proof fn filter_twice(line: [Bay], f: fn(Bay) -> Bool, g: fn(Bay) -> Bool, both:
 }
 
 proof fn reordering(garage: Garage, kept: [Bay], now: Duration) {
-  require identical(kept, garage.line.filter(bay => not bay.is_finished()))
+  require identical(kept, garage.line.filter(bay => stays_in_line(garage, bay)))
   claim identical(
     next_line(garage, now),
     if is_turn_over(garage, now) { rotated(kept, now, garage.timing.turn) } else { kept },
@@ -136,13 +136,13 @@ proof fn reordering(garage: Garage, kept: [Bay], now: Duration) {
   if is_turn_over(garage, now) {
     filter_twice(
       garage.line,
-      bay => not bay.is_finished(),
+      bay => stays_in_line(garage, bay),
       bay => not bay.has_had_turn(now, turn),
       bay => keeps_place(garage, bay, now),
     )
     filter_twice(
       garage.line,
-      bay => not bay.is_finished(),
+      bay => stays_in_line(garage, bay),
       bay => bay.has_had_turn(now, turn),
       bay => goes_back(garage, bay, now),
     )
@@ -150,7 +150,20 @@ proof fn reordering(garage: Garage, kept: [Bay], now: Duration) {
 }
 
 spec fn keeps_quiet(before: Bay, after: Bay) -> Bool {
-  after.quiet_since == before.quiet_since and if after.is_silent { after.latest == before.latest }
+  after.quiet_since == before.quiet_since
+    and after.patience == before.patience
+    and if after.is_silent { after.latest == before.latest }
+}
+
+spec fn no_less_patient(before: [Bay], after: [Bay]) -> Bool {
+  same_chargers(before, after)
+    and every place, bay in after { bay.patience >= before[place].patience }
+}
+
+proof fn still_patient(garage: Garage, watched: [Bay], reordered: [Bay], line: [Bay]) {
+  require no_less_patient(garage.line, watched), no_less_patient(reordered, line)
+  require if garage.turn_began is not none { keeps_patience(watched, reordered) }
+  claim if garage.turn_began is not none { keeps_patience(garage.line, line) }
 }
 
 proof fn stays_counted(before: Bay, after: Bay, was: Ledger, now: Ledger, number: Int) {

@@ -109,9 +109,13 @@ spec fn goes_back(garage: Garage, bay: Bay, now: Duration) -> Bool {
   is_turn_over(garage, now) and has_lasted(bay.charging_since, garage.timing.turn / 2, now)
 }
 
-// A charger leaves the line once it has no car and owes no answer.
+// A charger leaves the line once it has no car and owes no answer, and no turn is running.
+spec fn stays_in_line(garage: Garage, bay: Bay) -> Bool {
+  bay.car is not none or bay.owes_answer() or garage.turn_began is not none
+}
+
 spec fn keeps_place(garage: Garage, bay: Bay, now: Duration) -> Bool {
-  (bay.car is not none or bay.owes_answer()) and not goes_back(garage, bay, now)
+  stays_in_line(garage, bay) and not goes_back(garage, bay, now)
 }
 
 spec fn keeps_charging_times(before: [Bay], after: [Bay]) -> Bool {
