@@ -47,6 +47,23 @@ test "replays a handover, with a mistaken acknowledgment and a silent charger" w
   expect_replay(input, output)
 }
 
+test "a late answer that's written as it's printed frees nothing" with scenarios {
+  input = """
+    supply 32 32 32
+    0:00:00 arrive A L1 6 32
+    0:00:01 arrive B L1 6 32
+    0:00:02 ack A #1
+    """
+  output = """
+    0:00:00 car arrives at A: 6 to 32 A on L1
+    0:00:00 send #1 to A: 32 A on L1
+    0:00:01 car arrives at B: 6 to 32 A on L1
+    0:00:01 send #2 to A: 16 A on L1
+    0:00:02 A acknowledges #1
+    """
+  expect_replay(input, output)
+}
+
 test "an answer at the very moment of the timeout is in time" with scenarios {
   output = """
     0:00:00 car arrives at A: 6 to 8 A on L1
