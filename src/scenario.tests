@@ -39,6 +39,19 @@ test "a time reads back as it's printed" (seconds: u32) {
   expect parse_time(format_time(Duration.from_seconds(seconds))) == Duration.from_seconds(seconds)
 }
 
+fn action_of(event: Str) -> Action { parse("supply 1 1 1\n0:00:00 {event}").events[0].action }
+
+test "an acknowledgment is for the number that it gives, however that's written" (number: Amps) {
+  written =
+    "{each(" ", " #", "\t#", "#")}{number}{each("", "\r", " # Late.", "#2", " #2 is next.")}"
+  expect action_of("ack A{written}") == :acknowledge("A", number)
+}
+
+test "a # starts a comment anywhere else" {
+  expect action_of("ack A {each("#", "# 1", "#late", "##1")}") == :acknowledge("A", none)
+  expect action_of("depart A #1") == :depart("A")
+}
+
 // The problem is on the last of these lines, which follow one for the supply.
 fn expect_problem(lines: Str, problem: Problem) {
   _ = parse("supply 1 1 1\n{lines}") catch mistake {
@@ -55,6 +68,8 @@ test "says what's wrong, and on which line" {
   expect_problem("0:00:00 {each("", "leave A", "arrive A L1 6", "status now")}", :bad_event)
   expect_problem("{each("5", "0:00", "0:60:00", "0:0:00", "0:00:+1")} status", :bad_time)
   expect_problem("0:00:00 arrive A L1 6 {each("-1", "6.5", "+7")}", :bad_number)
+  expect_problem("0:00:00 ack A #1st", :bad_number)
+  expect_problem("0:00:00 ack A #3 goes out now", :bad_event)
   expect_problem("0:00:00 ack A 9223372036854775808", :too_large)
   expect_problem("turn {each("999999999", "9223372036854775807")}:00:00", :too_large)
   expect_problem("0:00:00 arrive A L4 6 32", :bad_wiring)
