@@ -52,8 +52,9 @@ and it prints
     0:20:00   A: charging, limit 8 A, counts as 8/8/8 A
     0:20:00   B: waiting, limit 0 A, counts as 0/0/0 A
 
-Settings come first, and then events in order of time. A time is `H:MM:SS`, and `#` starts a comment.
-The library decides after each event, and the replay stops at the last one.
+Settings come first, and then events in order of time. A time is `H:MM:SS`, and `#` starts a comment,
+except in an `ack`'s number. The library decides after each event, and the replay stops at the last
+one.
 
 | Line | Meaning |
 |-|-|
@@ -62,7 +63,7 @@ The library decides after each event, and the replay stops at the last one.
 | `auto-ack TIME` | Chargers acknowledge each command by themselves, after this long |
 | `TIME arrive CHARGER PHASES MIN MAX` | A car plugs in. PHASES is `L1`, `L2`, `L3` or `all` |
 | `TIME depart CHARGER` | It leaves |
-| `TIME ack CHARGER [NUMBER]` | The charger acknowledges that command, or its latest |
+| `TIME ack CHARGER [NUMBER]` | The charger acknowledges that command, or its latest. NUMBER is `7` or `#7` |
 | `TIME mute CHARGER`, `TIME unmute CHARGER` | Its automatic acknowledgments are lost, or get through again |
 | `TIME status` | Prints each phase's total, and the line from front to back |
 

@@ -63,14 +63,28 @@ pub fn parse(input: [u8]) -> Scenario fails Mistake {
   draft.scenario
 }
 
-fn Draft.read_line(edit self, line_number: Int, line: [u8]) {
-  (code, _comment) = line.cut('#')
+// A # starts a comment, except in `TIME ack CHARGER #7`, since that's how commands are printed.
+fn words_of(line: [u8]) -> List<Str> {
+  (code, rest) = line.cut('#')
+  words = printable_words(code)
+  if words is [_, "ack", _] and rest is some(after) and after is ['0'..='9', ..] {
+    (number, _comment) = after.cut('#')
+    return words + printable_words(number)
+  }
+
+  words
+}
+
+// A charger's name is printed, so it mustn't be able to control the terminal.
+fn printable_words(code: [u8]) -> List<Str> {
   text = code.utf8() else fail Problem.bad_text
   words = text.words().list()
-
-  // A charger's name is printed, so it mustn't be able to control the terminal.
   if words.any(word => word.chars.any(c => c.is_unsafe_to_print())) { fail Problem.bad_text }
+  words
+}
 
+fn Draft.read_line(edit self, line_number: Int, line: [u8]) {
+  words = words_of(line)
   first = words.first() else return
   if not first[0].is_digit() { return @read_setting(words) }
 
