@@ -10,11 +10,19 @@
   sent 0 A, and counts until it acknowledges that.
 - **What if the next car plugs in before that, and uses other phases?** Nothing that we could send
   would be in time. So each limit names its phases, and we assume that a charger offers current on
-  no others.
+  no others. One that can't do that could overload a phase. Either way, the new car may be offered
+  the last car's limit, which can be outside its own range, until the charger gets its 0 A.
 - **How long should the others wait for a charger that has dropped out before?** A slow charger looks
   just like a dead one, so rule 5 wants a long wait and rule 6 a short one. We stop at 15 minutes
-  (`longest_timeout`). Two chargers that take longer than that over every answer can keep a larger
-  car waiting.
+  (`longest_timeout`). Two or more chargers that often take longer than that can keep a larger car
+  waiting all day. Lost messages count as slowness, so a long `timeout` on a bad network does the
+  same. With no such limit the wait would end, but a dead charger could hold the others up for hours.
+- **Has a car had its turn if its charger never answered?** We say yes, since the current was set
+  aside for it. So a car whose charger is offline for its turn goes to the back without charging.
+  Timing turns from the acknowledgment would keep its place.
+- **Does a Garage have to survive a restart?** We say no. A new one counts every charger at 0 A and
+  numbers its commands from 1, so a limit or an answer that's left from the old one could overload a
+  phase. To allow for that, it would have to be saved, or told what each charger was last sent.
 
 ## Rules that must always hold
 

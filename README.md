@@ -100,9 +100,11 @@ Messages may be late, lost, repeated or out of order, but the phases are only sa
 - ignores a command whose number is lower than one that it has already obeyed,
 - and acknowledges a command only once it's keeping to it.
 
-A Garage isn't saved, so stop the chargers, and have them forget its numbers, before you start a new
-one. A dead charger keeps its current for ever. Once you know that it's switched off, call `depart`
-and `decide`, and acknowledge the 0 A command on its behalf.
+A Garage isn't saved. Before you start a new one, stop the chargers, have them forget its numbers,
+and discard any messages that are still on their way.
+
+A dead charger keeps its current for ever. Once you know that it's switched off, call `depart` if it
+has a car, and acknowledge its 0 A command on its behalf when `decide` next sends or repeats that.
 
 ## What's proved, and what's only tested
 
@@ -114,11 +116,12 @@ The rules are numbered as in NOTES.md. Proved, for any calls to a Garage that re
   command that the charger was never sent changes nothing.
 - **Range (3).** Every command is for 0 A, or is on the phases and within the range of the car that's
   at that charger. Each charger has one place in the line, and its car is the one that last arrived
-  there, until that departs.
+  there, until that departs. This is about commands: a car that plugs in before its charger has
+  stopped may be offered the last car's limit.
 - **Shares (4, 5, 6).** Each decision takes what the silent chargers may be using off the supply,
   and shares the rest among the cars at the others. A car's share is 0 A exactly when its minimum
-  doesn't fit beside those of the charging cars ahead of it. Any other share is the car's maximum,
-  or else the car has a full phase on which no car has more than 1 A more spare current than it has.
+  doesn't fit beside those of the charging cars ahead of it. Any other car gets its maximum, unless
+  one of its phases is full and it has the most spare current there, to within 1 A.
 - **Sending.** After each decision, each of those cars has been sent its share as its limit, or else
   keeps a lower one. It only does that while a charger that isn't silent has yet to acknowledge a
   reduction on one of its phases. Once a charger acknowledges its latest command, it counts at just
@@ -128,7 +131,8 @@ The rules are numbered as in NOTES.md. Proved, for any calls to a Garage that re
   limit above 0 A for the last half turn then go to the back. No call moves a waiting car back.
 - **Silence (6).** A charger counts as silent at the first decision after it has owed an answer for
   its time, and decisions then give it no new limit. That time is never below `timeout`, and never
-  above the larger of that and `longest_timeout`. Only an answer of its own restarts the clock.
+  above the larger of that and `longest_timeout`, and it never gets shorter while a car is waiting.
+  Only an answer of its own restarts the clock.
 - **Deadlines.** After a decision, `next_deadline` is no later than the end of the turn, or than the
   time at which a charger would count as silent.
 
@@ -142,8 +146,11 @@ a faulty network, and a day with 1,000 chargers:
 - That every car's turns keep coming. That includes which increase goes first when several are
   waiting. A car can't charge if its minimum is more than the supply, or than the silent chargers
   leave of it, and chargers that are slower than `longest_timeout` can keep it waiting.
-- That odd amps go to the front, that a charger's time to answer doubles when it comes back, and that
+- That an increase doesn't wait for a reduction whose room it doesn't need, that acknowledging a
+  command other than the latest frees anything, and that odd amps go to the front.
+- That a charger's time to answer starts at `timeout` and doubles when it comes back, and that
   repeating an old answer gives it no more.
+- That `next_deadline` is after the last decision, and in time for each repeat.
 - Repeats, the lists of chargers that went silent or came back, `status`, and the command.
 
 Overflow and indexes are checked at run time, where the compiler couldn't rule them out.
