@@ -60,6 +60,7 @@ one.
 |-|-|
 | `supply L1 L2 L3` | Each phase's limit. This is the only line that's required |
 | `turn TIME`, `timeout TIME` | In place of the 15 minutes and the 30 seconds |
+| `longest-timeout TIME` | The longest time to answer that a charger can earn, in place of 15 minutes |
 | `auto-ack TIME` | Chargers acknowledge each command by themselves, after this long |
 | `TIME arrive CHARGER PHASES MIN MAX` | A car plugs in. PHASES is `L1`, `L2`, `L3` or `all` |
 | `TIME depart CHARGER` | It leaves |

@@ -112,10 +112,34 @@ test "an automatic answer may take no time, even at the latest time there is" wi
   expect_replay("supply 9 9 9\nauto-ack 0:00:00\n320255973:00:00 arrive A L1 6 8", output)
 }
 
+// Replays the input, and expects these to be all the lines that have any of the words in them.
+fn expect_lines(input: Str, words: [Str], lines: Str) {
+  with_tool(() => {
+    result = run_command("", input: input)
+    expect result.exit_code == 0
+    expect result.stdout.lines().filter(line => words.any(word => line.contains(word)))
+      == lines.lines()
+  })
+}
+
+test "longest-timeout limits the time that a charger can earn" with scenarios {
+  (setting, time) = each(("longest-timeout 0:00:45", "0:01:45"), ("", "0:02:00"))
+  input = """
+    supply 16 16 16
+    {setting}
+    0:00:00 arrive A L1 6 16
+    0:00:40 ack A
+    0:01:00 depart A
+    0:02:10 status
+    """
+  expect_lines(input, ["is silent"], "0:00:30 A is silent\n{time} A is silent")
+}
+
 test "a mistake exits with 1, and names its line" with scenarios {
   with_tool(() => {
     for (line, message) in [
       ("0:0 status", "expected a time such as 1:05:00"),
+      ("longest-timeout 0:00:00", "a turn or a timeout has to be longer than 0:00:00"),
       ("0:00:00 depart A", "that charger has no car"),
       ("0:00:00 ack A", "that charger hasn't been sent a command"),
     ] {

@@ -23,7 +23,7 @@ pub data Mistake { line_number: Int, message: Text }
 
 table Problem  | message: Str {
   bad_text     | "the line isn't printable UTF-8"
-  bad_setting  | "expected supply L1 L2 L3, turn TIME, timeout TIME, auto-ack TIME or an event's time"
+  bad_setting  | "expected supply L1 L2 L3, turn TIME, timeout TIME, longest-timeout TIME, auto-ack TIME or an event's time"
   bad_event    | "expected arrive CHARGER PHASES MIN MAX, ack CHARGER [NUMBER], depart, mute or unmute CHARGER, or status"
   bad_time     | "expected a time such as 1:05:00"
   bad_number   | "expected a whole number, with no sign"
@@ -105,6 +105,7 @@ fn Draft.read_setting(edit self, words: [Str]) {
     }
     ["turn", period] => @scenario.timing.turn = parse_period(period)
     ["timeout", period] => @scenario.timing.timeout = parse_period(period)
+    ["longest-timeout", period] => @scenario.timing.longest_timeout = parse_period(period)
     ["auto-ack", delay] => @scenario.auto_ack = parse_time(delay)
     else => fail Problem.bad_setting
   }

@@ -3,6 +3,7 @@ const sample = """
   supply 32 25 0
   turn 0:10:00
   timeout 0:00:05  # A comment.
+  longest-timeout 0:00:45
   auto-ack 0:00:02
 
   0:00:00 arrive A all 6 16
@@ -17,7 +18,7 @@ const sample = """
 test "reads every kind of line" {
   scenario = parse(sample)
   expect scenario.supply == Currents { l1: 32, l2: 25, l3: 0 }
-  expect scenario.timing == Timing { turn: 10m, timeout: 5s }
+  expect scenario.timing == Timing { turn: 10m, timeout: 5s, longest_timeout: 45s }
   expect scenario.auto_ack == 2s
   expect scenario.events.map(event => event.action) == [
     :arrive("A", Car { wiring: :three_phase, minimum: 6, maximum: 16 }),
@@ -28,7 +29,7 @@ test "reads every kind of line" {
     :unmute("A"),
     :status,
   ]
-  expect scenario.events[2] == Event { line_number: 9, time: 62s, action: :acknowledge("A", 1) }
+  expect scenario.events[2] == Event { line_number: 10, time: 62s, action: :acknowledge("A", 1) }
 }
 
 test "accepts a file from Windows" {
@@ -74,7 +75,7 @@ test "says what's wrong, and on which line" {
   expect_problem("turn {each("999999999", "9223372036854775807")}:00:00", :too_large)
   expect_problem("0:00:00 arrive A L4 6 32", :bad_wiring)
   expect_problem("0:00:00 arrive A L1 {each("0 32", "7 6")}", :bad_range)
-  expect_problem("timeout 0:00:00", :zero_period)
+  expect_problem("{each("timeout", "longest-timeout")} 0:00:00", :zero_period)
   expect_problem("supply 1 1 1", :repeated)
   expect_problem("0:00:00 status\nturn 0:01:00", :late_setting)
   expect_problem("0:00:01 status\n0:00:00 status", :out_of_order)
