@@ -80,7 +80,7 @@ pub fn Bay.unplug(edit self, edit ledger: Ledger) {
 
 pub fn Bay.set_limit(edit self, edit ledger: Ledger, car: Car, amps: Amps, now: Duration) {
   proved require @car == car and car.accepts(amps)
-  proved require ledger.need(@charger, car.wiring, amps).fits_in(ledger.free)
+  proved require ledger.need(@charger, car.wiring, amps).fits_in(ledger.free())
 
   @latest = ledger.issue(@charger, car.wiring, amps)
   @delivery = :unsent

@@ -8,6 +8,7 @@ type Charger = a | b | c
 type Number = Int where 0 <= it <= 12
 type Minutes = Int where 0 <= it <= 6
 type Minimum = Int where 6 <= it <= 12
+type Limit = Int where 0 <= it <= 24
 
 type Call =
   | arrive(Charger, Wiring, Minimum)
@@ -15,12 +16,15 @@ type Call =
   | answer(Charger)
   | acknowledge(Charger, Number)
   | decide(Minutes)
+  | set_supply(Limit, Limit, Limit)
 
-const supply = [20, 16, 11]
+fn currents(amps: [Int]) -> Currents { Currents { l1: amps[0], l2: amps[1], l3: amps[2] } }
+
+const first_supply: List<Int> = [20, 16, 11]
 
 type Records {
-  garage: Garage =
-    Garage(Currents { l1: supply[0], l2: supply[1], l3: supply[2] }, Timing { turn: 5m }),
+  garage: Garage = Garage(currents(first_supply), Timing { turn: 5m }),
+  supply: List<Int> = first_supply,
   now: Duration = 0s,
   cars: Map<Text, Car> = Map(),
   // What each charger has been sent, from the latest command that it has acknowledged.
@@ -39,6 +43,10 @@ fn Records.make(edit self, call: Call) {
     }
     :acknowledge(charger, number) => @acknowledge(charger.name, number)
     :decide(minutes) => @decide(@now + 1m * minutes)
+    :set_supply(l1, l2, l3) => {
+      @supply = [l1, l2, l3]
+      @garage.set_supply(currents(@supply))
+    }
   }
 }
 
@@ -71,7 +79,12 @@ fn Records.acknowledge(edit self, charger: Str, number: Int) {
 
 fn Records.decide(edit self, now: Duration) {
   @now = now
+  before = @garage.status()
   for command in @garage.decide(now).commands {
+    if before.any(status => status.charger == command.charger and status.limit < command.amps) {
+      expect phases(command.wiring).all(phase => @excess(phase) == 0)
+    }
+
     if command.amps > 0 {
       car = @cars[command.charger]
       expect command.wiring == car.wiring and car.minimum <= command.amps <= car.maximum
@@ -86,22 +99,30 @@ fn Records.peak(self, charger: Str, phase: Int) -> Int {
   on_phase.map(sent => sent.amps).max() else 0
 }
 
+fn Records.total(self, phase: Int) -> Int { Charger.all.sum(charger => @peak(charger.name, phase)) }
+
+fn Records.excess(self, phase: Int) -> Int { max(@total(phase) - @supply[phase], 0) }
+
 fn Records.expect_agreement(self) {
   for charger in Charger.all {
     expect @garage.car_at(charger.name) == @cars.get(charger.name)
     expect @garage.status().count(status => status.charger == charger.name) <= 1
   }
 
-  committed = @garage.committed()
-  for phase, amps in [committed.l1, committed.l2, committed.l3] {
-    expect amps == Charger.all.sum(charger => @peak(charger.name, phase)) and amps <= supply[phase]
-  }
+  expect @garage.supply() == currents(@supply)
+  expect @garage.committed() == currents(List.filled_by(3, phase => @total(phase)))
+  expect @garage.excess() == currents(List.filled_by(3, phase => @excess(phase)))
 }
 
 test "whatever is called, a charger counts at the most that it may be obeying" (calls: List<Call>) {
   var records = Records {}
   for call in calls {
+    before = copy records
     records.make(call)
     records.expect_agreement()
+    for phase in 0..3 {
+      drop = max(before.supply[phase] - records.supply[phase], 0)
+      expect records.excess(phase) <= before.excess(phase) + drop
+    }
   }
 }

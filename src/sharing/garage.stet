@@ -1,13 +1,14 @@
 // Shares a three-phase supply among charging cars.
 //
-// Tell a Garage what has happened, with `arrive`, `depart` and `acknowledge`. Then call `decide`,
-// and send the commands that it returns. Call `decide` again at `next_deadline`, if nothing else
-// happens first. The library reads no clock: a time is the Duration since any start that you like.
+// Tell a Garage what has happened, with `arrive`, `depart`, `acknowledge` and `set_supply`. Then
+// call `decide`, and send the commands that it returns. Call `decide` again at `next_deadline`, if
+// nothing else happens first. The library reads no clock: a time is the Duration since any start
+// that you like.
 pub module
 
 import ./bay { Bay, awaits_rightly, is_counted, suits }
 import ./current
-import ./ledger { Ledger, only_adds, only_moves }
+import ./ledger { Ledger, adds_no_excess, only_adds, only_moves }
 import ./shares { Share }
 
 part garage_rules, garage_proofs
@@ -50,7 +51,7 @@ pub data Decision {
 pub type Activity =
   | charging
   | waiting    // for its turn, or for another charger's reduction
-  | too_large  // its minimum is more than the whole supply
+  | too_large  // its minimum is more than the present supply
   | empty      // the car has left, and the charger hasn't yet acknowledged that it has stopped
 
 pub data Status {
@@ -83,8 +84,10 @@ pub type Garage {
     @line.any(bay => bay.charger == charger) or @ledger.held(charger) == Currents {}
   }
   claim every phase: Phase {
-    held_by(@line, @ledger, phase) + @ledger.free.on(phase) == @ledger.supply.on(phase)
+    held_by(@line, @ledger, phase) == @ledger.committed.on(phase)
   }
+  // Only a change in supply can put a phase over its limit, or further over.
+  claim every method except [set_supply] { adds_no_excess((old self).ledger, @ledger) }
   // What the bays take for sent is what `decide` has returned.
   claim every bay in @line { knows_what_was_sent(bay, @sent) }
   claim every method except [decide, dispatch] { @sent == old @sent }
@@ -121,6 +124,16 @@ pub fn Garage.new(supply: Currents, timing: Timing = Timing {}) -> Garage {
   claim result.line.is_empty() and result.sent.size == 0
 
   Garage { timing, ledger: Ledger(supply) }
+}
+
+// Gives the phases new limits, which the next decision shares. The chargers count at their higher
+// limits until they acknowledge, so a drop can leave a phase over: see `excess`. If you know of a
+// cut in advance, give it early, to leave them time to answer.
+pub fn Garage.set_supply(edit self, supply: Currents) {
+  claim @ledger.supply == supply and @ledger.committed == (old @ledger).committed
+  claim if supply == (old @ledger).supply { identical(self, old self) }
+
+  @ledger.set_supply(supply)
 }
 
 // The car joins the back of the line.
@@ -333,10 +346,25 @@ pub fn Garage.car_at(self, charger: Str) -> Car? { @line[try @place_of(charger)]
 
 // What each phase would carry if every charger drew the most that it may be allowed.
 pub fn Garage.committed(self) -> Currents {
-  claim result.fits_in(@ledger.supply)
   claim every phase: Phase { result.on(phase) == held_by(@line, @ledger, phase) }
 
-  @ledger.supply.minus(@ledger.free)
+  @ledger.committed
+}
+
+// The present limits.
+pub fn Garage.supply(self) -> Currents {
+  claim result == @ledger.supply
+
+  @ledger.supply
+}
+
+// How far each phase is over its limit, which is 0 where it's within it.
+pub fn Garage.excess(self) -> Currents {
+  claim every phase: Phase {
+    result.on(phase) == max(held_by(@line, @ledger, phase) - @ledger.supply.on(phase), 0)
+  }
+
+  @ledger.excess()
 }
 
 fn Garage.place_of(self, charger: Str) -> Size? { @line.find_where(bay => bay.charger == charger) }
@@ -439,14 +467,14 @@ fn rotate(edit line: List<Bay>, now: Duration, turn: Duration) {
 // What the cars should get, in the order of the line, out of the room that there is for them.
 data Plan { room: Currents, shares: List<Share> }
 
-// A silent charger is left as it is, and the others share what it can't be using.
+// A silent charger is left as it is, and the others share what it can't be using, if anything.
 fn Garage.plan(self) -> Plan {
   claim is_fair_plan(result, @line, @ledger)
 
   var room = @ledger.supply, cars = List<Car>()
   for done, bay in @line {
     invariant every phase: Phase {
-      room.on(phase) + held_in_silence(@line[..done], @ledger, phase) == @ledger.supply.on(phase)
+      room.on(phase) == left_by_silent(@line[..done], @ledger, phase)
     }
 
     invariant cars.size == rank(@line, done)
@@ -457,7 +485,7 @@ fn Garage.plan(self) -> Plan {
     }
 
     if bay.is_silent {
-      room = room.minus(@ledger.held(bay.charger))
+      room = room.above(@ledger.held(bay.charger))
     } else if bay.car is some(car) {
       cars.push(car)
     }
@@ -474,7 +502,8 @@ fn Garage.follow(edit self, plan: Plan, now: Duration) {
   claim every place, bay in @line { is_timed((old @line)[place], bay, now) }
   claim every place, bay in @line { keeps_quiet((old @line)[place], bay) }
 
-  free = @ledger.free
+  free = @ledger.free()
+  excess = @ledger.excess()
   var wanted = Currents {}, next = 0
   for place in 0..@line.size {
     invariant same_cars(old @line, @line)
@@ -488,10 +517,14 @@ fn Garage.follow(edit self, plan: Plan, now: Duration) {
       }
     }
 
-    invariant every phase: Phase { free.on(phase) <= @ledger.free.on(phase) + wanted.on(phase) }
+    invariant adds_no_excess(old @ledger, @ledger)
+    invariant every phase: Phase {
+      free.on(phase) <= @ledger.free().on(phase) + wanted.on(phase)
+    }
+
     invariant every bay in @line { is_counted(bay, @ledger) and awaits_rightly(bay, @ledger) }
     invariant every phase: Phase {
-      held_by(@line, @ledger, phase) + @ledger.free.on(phase) == @ledger.supply.on(phase)
+      held_by(@line, @ledger, phase) == @ledger.committed.on(phase)
     }
 
     invariant every at in 0..place {
@@ -499,7 +532,7 @@ fn Garage.follow(edit self, plan: Plan, now: Duration) {
         share = plan.shares[rank(old @line, at)]
         @line[at].limit() == share.amps
           or ((old @line)[at].limit() == @line[at].limit() < share.amps
-            and not wanted.fits_on(share.car.wiring, free))
+            and not may_raise(share.car.wiring, wanted, free, excess))
       }
     }
 
@@ -520,17 +553,22 @@ fn Garage.follow(edit self, plan: Plan, now: Duration) {
     next += 1
     wanted = wanted.plus(@ledger.need(bay.charger, share.car.wiring, share.amps))
 
-    // An increase that waits holds up all those behind it on the phases that it's short of, or they
-    // could keep taking its room first. That goes even for one that needs no more than its charger
-    // still holds, since that may be the very room that's being waited for.
     if share.amps < bay.limit()
-        or (share.amps > bay.limit() and wanted.fits_on(share.car.wiring, free)) {
+        or (share.amps > bay.limit() and may_raise(share.car.wiring, wanted, free, excess)) {
       bay.set_limit(edit @ledger, share.car, share.amps, now)
       proof one_charger_moves(before, @line, was, @ledger, place)
     }
   }
 
   proof same_plan(plan, old @line, @line, old @ledger, @ledger)
+}
+
+// An increase that waits holds up all those behind it on the phases that it's short of, or they
+// could keep taking its room first. So `wanted` is what this one and all those ahead of it need.
+// Even one that needs no more than its charger still holds has to wait for those, and for a phase
+// that's over, since that may be the very room that's being waited for.
+fn may_raise(wiring: Wiring, wanted: Currents, free: Currents, excess: Currents) -> Bool {
+  wanted.fits_on(wiring, free) and excess.fits_on(wiring, Currents {})
 }
 
 fn Garage.dispatch(edit self, now: Duration) -> List<Command> {

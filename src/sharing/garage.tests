@@ -365,3 +365,46 @@ test "the status says what each charger is doing and what it counts as" {
   garage.answer("D")
   expect garage.status().map(status => status.charger) == ["A", "B", "C"]
 }
+
+test "a drop leaves a phase over until the reductions are acknowledged, and a rise is used at once" {
+  var garage = garage_with(32)
+  garage.arrive("A", car(:three_phase))
+  garage.arrive("B", car(:l1))
+  expect garage.charging_at(0s) == "AB"
+  garage.set_supply(Currents { l1: 20, l2: 32, l3: 32 })
+  expect garage.supply() == Currents { l1: 20, l2: 32, l3: 32 }
+  expect garage.sends() == "A=10 B=10"
+  expect garage.excess() == Currents { l1: 12 }
+  garage.answer("A")
+  expect garage.excess() == Currents { l1: 6 }
+  garage.answer("B")
+  expect garage.excess() == Currents {}
+  garage.set_supply(Currents { l1: 32, l2: 32, l3: 32 })
+  expect garage.sends() == "A=16 B=16"
+}
+
+test "on a phase that's over, a charger isn't even raised to what it still counts for" {
+  var garage = garage_with(32)
+  garage.arrive("A", car(:l1))
+  expect garage.charging_at(0s) == "A"
+  garage.set_supply(Currents { l1: 10, l2: 32 })
+  expect garage.sends() == "A=10"
+  garage.set_supply(Currents { l1: 20, l2: 32 })
+  garage.arrive("B", car(:l2))
+  expect garage.sends() == "B=32"
+  garage.answer("A")
+  expect garage.sends() == "A=20"
+}
+
+test "the supply can go from the largest there is to nothing, and back" {
+  most = Int.max_value()
+  var garage = garage_with(most)
+  garage.arrive("A", car(:three_phase, 1, most))
+  expect garage.charging_at(0s) == "A"
+  garage.set_supply(Currents {})
+  expect garage.sends() == "A=0"
+  expect garage.excess() == Currents { l1: most, l2: most, l3: most }
+  expect garage.status()[0].activity == :too_large
+  garage.set_supply(Currents { l1: most, l2: most, l3: most })
+  expect garage.sends() == "A={most}"
+}

@@ -10,8 +10,8 @@ proof fn one_charger_moves(before: [Bay], after: [Bay], was: Ledger, now: Ledger
   require 0 <= place < before.size, same_chargers(before, after)
   require before.all_distinct(bay => bay.charger), only_moves(was, now, before[place].charger)
   claim every phase: Phase {
-    held_by(after, now, phase) + now.free.on(phase)
-      == held_by(before, was, phase) + was.free.on(phase)
+    held_by(after, now, phase) - now.committed.on(phase)
+      == held_by(before, was, phase) - was.committed.on(phase)
   }
 }
 

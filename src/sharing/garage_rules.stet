@@ -9,6 +9,11 @@ spec fn held_in_silence(line: [Bay], ledger: Ledger, phase: Phase) -> Int {
   line.sum(bay => if bay.is_silent { ledger.held(bay.charger).on(phase) } else { 0 })
 }
 
+// What the silent chargers leave of a phase, which may be nothing.
+spec fn left_by_silent(line: [Bay], ledger: Ledger, phase: Phase) -> Int {
+  max(ledger.supply.on(phase) - held_in_silence(line, ledger, phase), 0)
+}
+
 spec fn takes_a_share(bay: Bay) -> Bool { bay.car is not none and not bay.is_silent }
 
 // How many of the cars ahead of this place take a share.
@@ -22,9 +27,7 @@ spec fn rank(line: [Bay], place: Int) -> Int {
 // the order of the line.
 spec fn is_fair_plan(plan: Plan, line: [Bay], ledger: Ledger) -> Bool {
   shares.is_fair(plan.shares, plan.room)
-    and (every phase: Phase {
-      plan.room.on(phase) + held_in_silence(line, ledger, phase) == ledger.supply.on(phase)
-    })
+    and (every phase: Phase { plan.room.on(phase) == left_by_silent(line, ledger, phase) })
     and plan.shares.size == rank(line, line.size)
     and every place, bay in line {
       if takes_a_share(bay) { plan.shares.get(rank(line, place))?.car == bay.car }

@@ -38,39 +38,52 @@ fn Account.new(take commands: List<Command>) -> Account {
 
 pub type Ledger {
   pub readonly supply: Currents,
-  pub readonly free: Currents,
+  // What all the chargers count for. A drop in supply can leave this above it.
+  pub readonly committed: Currents,
   accounts: Map<Text, Account>,
   last_number: Int,
 }
-  // No phase is overcommitted, since `free` can't be negative, and no current goes missing.
   claim every phase: Phase {
-    @accounts.values().sum(account => account.held.on(phase)) + @free.on(phase) == @supply.on(phase)
+    @accounts.values().sum(account => account.held.on(phase)) == @committed.on(phase)
   }
   claim every _, account in @accounts {
     every command in account.commands { command.number <= @last_number }
   }
 
-// The supply is the same, and every command that was in force still is.
+// Every command that was in force still is.
 pub spec fn only_adds(before: Ledger, after: Ledger) -> Bool {
-  after.supply == before.supply and every charger: Text {
+  every charger: Text {
     before.in_force(charger).is_prefix_of(after.in_force(charger))
   }
 }
 
-// Current has only moved between this charger and what's free.
+// The supply is the same. No phase has gone over it, or further over it.
+pub spec fn adds_no_excess(before: Ledger, after: Ledger) -> Bool {
+  after.supply == before.supply and every phase: Phase {
+    after.committed.on(phase) <= max(before.committed.on(phase), before.supply.on(phase))
+  }
+}
+
+// What this charger has taken or given back is the only change.
 pub spec fn only_moves(before: Ledger, after: Ledger, charger: Str) -> Bool {
   (every other: Text { other == charger or after.held(other) == before.held(other) })
     and every phase: Phase {
-      after.held(charger).on(phase) + after.free.on(phase)
-        == before.held(charger).on(phase) + before.free.on(phase)
+      after.committed.on(phase) - after.held(charger).on(phase)
+        == before.committed.on(phase) - before.held(charger).on(phase)
     }
 }
 
 pub fn Ledger.new(supply: Currents) -> Ledger {
-  claim result.supply == supply and result.free == supply
+  claim result.supply == supply and result.committed == Currents {}
 
-  Ledger { supply, free: supply, accounts: Map(), last_number: 0 }
+  Ledger { supply, committed: Currents {}, accounts: Map(), last_number: 0 }
 }
+
+pub fn Ledger.set_supply(edit self, supply: Currents) { @supply = supply }
+
+pub fn Ledger.free(self) -> Currents { @supply.above(@committed) }
+
+pub fn Ledger.excess(self) -> Currents { @committed.above(@supply) }
 
 // The commands that the charger may be obeying, oldest first.
 pub fn Ledger.in_force(self, charger: Str) -> [Command] {
@@ -91,7 +104,7 @@ pub fn Ledger.need(self, charger: Str, wiring: Wiring, amps: Amps) -> Currents {
 
 // An increase counts from now on, since the charger may obey it before it answers.
 pub fn Ledger.issue(edit self, charger: Str, wiring: Wiring, amps: Amps) -> Command {
-  proved require @need(charger, wiring, amps).fits_in(@free)
+  proved require @need(charger, wiring, amps).fits_in(@free())
   claim result.charger == charger and result.wiring == wiring and result.amps == amps
   claim every earlier in (old self).in_force(charger) { earlier.number < result.number }
   claim @in_force(charger) == (old self).in_force(charger) + [result]
@@ -99,14 +112,14 @@ pub fn Ledger.issue(edit self, charger: Str, wiring: Wiring, amps: Amps) -> Comm
     other == charger or @in_force(other) == (old self).in_force(other)
   }
 
-  claim @free == (old @free).minus((old self).need(charger, wiring, amps))
-  claim @supply == old @supply
+  claim @committed == (old @committed).plus((old self).need(charger, wiring, amps))
+  claim adds_no_excess(old self, self)
   claim only_adds(old self, self) and only_moves(old self, self, charger)
 
   command = Command { charger, number: @last_number + 1, wiring, amps }
   commands = @in_force(charger) + [command]
   held = @held(charger).highest(command.load())
-  @free = @free.minus(@need(charger, wiring, amps))
+  @committed = @committed.plus(@need(charger, wiring, amps))
   @accounts[charger] = Account { commands, held }
   @last_number += 1
   command
@@ -124,12 +137,12 @@ pub fn Ledger.acknowledge(edit self, charger: Str, number: Int) -> Bool {
     other == charger or @in_force(other) == (old self).in_force(other)
   }
 
-  claim @supply == old @supply
+  claim @supply == old @supply and @committed.fits_in(old @committed)
   claim only_moves(old self, self, charger)
 
   if not @in_force(charger).any(command => command.number == number) { return false }
   account = Account(@in_force(charger).filter(command => command.number >= number))
-  @free = @free.plus(@held(charger)).minus(account.held)
+  @committed = @committed.minus(@held(charger)).plus(account.held)
   @accounts[charger] = account
   true
 }

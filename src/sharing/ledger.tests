@@ -3,11 +3,11 @@ const supply = Currents { l1: 32, l2: 32, l3: 32 }
 test "an increase counts at once, and a reduction only when it's acknowledged" {
   var ledger = Ledger(supply)
   _ = ledger.issue("A", :l1, 32)
-  expect ledger.free == Currents { l1: 0, l2: 32, l3: 32 }
+  expect ledger.free() == Currents { l1: 0, l2: 32, l3: 32 }
   reduction = ledger.issue("A", :l1, 16)
-  expect ledger.free.l1 == 0
+  expect ledger.free().l1 == 0
   expect ledger.acknowledge("A", reduction.number)
-  expect ledger.free.l1 == 16
+  expect ledger.free().l1 == 16
 }
 
 test "acknowledging the first of two reductions frees only the first" {
@@ -38,7 +38,7 @@ test "an outdated, unknown or misdirected acknowledgment changes nothing" {
   _ = ledger.issue("A", :l1, 0)
   expect not ledger.acknowledge("A", each(outdated.number, for_another.number, 99, -1))
   expect not ledger.acknowledge("C", for_another.number)
-  expect ledger.free == Currents { l1: 0, l2: 26, l3: 32 }
+  expect ledger.free() == Currents { l1: 0, l2: 26, l3: 32 }
 }
 
 test "a charger counts on the last car's phases as well as the next one's" {
