@@ -58,13 +58,14 @@ one.
 
 | Line | Meaning |
 |-|-|
-| `supply L1 L2 L3` | Each phase's limit. This is the only line that's required |
+| `supply L1 L2 L3` | Each phase's limit at the start. This is the only line that's required |
 | `turn TIME`, `timeout TIME` | In place of the 15 minutes and the 30 seconds |
 | `longest-timeout TIME` | The longest time to answer that a charger can earn, in place of 15 minutes |
 | `auto-ack TIME` | Chargers acknowledge each command by themselves, after this long |
 | `TIME arrive CHARGER PHASES MIN MAX` | A car plugs in. PHASES is `L1`, `L2`, `L3` or `all` |
 | `TIME depart CHARGER` | It leaves |
 | `TIME ack CHARGER [NUMBER]` | The charger acknowledges that command, or its latest. NUMBER is `7` or `#7` |
+| `TIME supply L1 L2 L3` | The limits change. The replay then says by how much each phase is over, whenever that changes |
 | `TIME mute CHARGER`, `TIME unmute CHARGER` | Its automatic acknowledgments are lost, or get through again |
 | `TIME status` | Prints each phase's total, and the line from front to back |
 

@@ -135,11 +135,135 @@ test "longest-timeout limits the time that a charger can earn" with scenarios {
   expect_lines(input, ["is silent"], "0:00:30 A is silent\n{time} A is silent")
 }
 
+// Replays the input, and expects these lines from the time that the first of them has.
+fn expect_ending(input: Str, lines: Str) {
+  with_tool(() => {
+    result = run_command("", input: input)
+    expect result.exit_code == 0
+    (time, _) = lines.cut(' ')
+    expect result.stdout.lines().filter(line => line >= time) == lines.lines()
+  })
+}
+
+test "replays a drop in supply, and a rise" with scenarios {
+  input = """
+    supply 32 32 32
+    auto-ack 0:00:02
+    0:00:00 arrive A all 6 32
+    0:01:00 arrive B L1 6 32
+    0:05:00 supply 20 32 32
+    0:10:00 supply 32 32 32
+    """
+  ending = """
+    0:05:00 supply is 20/32/32 A
+    0:05:00 L1 is over by 12 A
+    0:05:00 send #4 to A: 10 A on all
+    0:05:00 send #5 to B: 10 A on L1
+    0:05:02 A acknowledges #4
+    0:05:02 B acknowledges #5
+    0:05:02 L1 is within its limit
+    0:10:00 supply is 32/32/32 A
+    0:10:00 send #6 to A: 16 A on all
+    0:10:00 send #7 to B: 16 A on L1
+    """
+  expect_ending(input, ending)
+}
+
+test "a phase that's over holds up its own arrivals, and no others" with scenarios {
+  input = """
+    supply 16 16 16
+    0:00:00 arrive A L1 6 16
+    0:00:02 ack A
+    0:01:00 supply 12 16 16
+    0:01:05 arrive B L1 6 16
+    0:01:10 arrive C L2 6 16
+    0:01:15 ack A 2
+    0:01:20 ack A 3
+    """
+  ending = """
+    0:01:00 supply is 12/16/16 A
+    0:01:00 L1 is over by 4 A
+    0:01:00 send #2 to A: 12 A on L1
+    0:01:05 car arrives at B: 6 to 16 A on L1
+    0:01:05 send #3 to A: 6 A on L1
+    0:01:10 car arrives at C: 6 to 16 A on L2
+    0:01:10 send #4 to C: 16 A on L2
+    0:01:15 A acknowledges #2
+    0:01:15 L1 is within its limit
+    0:01:20 A acknowledges #3
+    0:01:20 send #5 to B: 6 A on L1
+    """
+  expect_ending(input, ending)
+}
+
+test "whether a car needs more than the supply goes by the present limits" with scenarios {
+  input = """
+    supply 16 16 16
+    auto-ack 0:00:02
+    0:00:00 arrive A all 10 16
+    0:01:00 supply 16 8 16
+    0:02:00 status
+    0:03:00 supply 16 10 16
+    """
+  ending = """
+    0:01:00 supply is 16/8/16 A
+    0:01:00 L2 is over by 8 A
+    0:01:00 send #2 to A: 0 A on all
+    0:01:02 A acknowledges #2
+    0:01:02 L2 is within its limit
+    0:02:00 committed 0/0/0 A
+    0:02:00   A: needs more than the supply, limit 0 A, counts as 0/0/0 A
+    0:03:00 supply is 16/10/16 A
+    0:03:00 send #3 to A: 10 A on all
+    """
+  expect_ending(input, ending)
+}
+
+test "each phase whose excess has changed is reported, in order" with scenarios {
+  input = """
+    supply 16 16 16
+    0:00:00 arrive A all 6 16
+    0:00:01 supply 15 14 13
+    0:00:02 supply 16 14 12
+    """
+  lines = """
+    0:00:01 L1 is over by 1 A
+    0:00:01 L2 is over by 2 A
+    0:00:01 L3 is over by 3 A
+    0:00:02 L1 is within its limit
+    0:00:02 L3 is over by 4 A
+    """
+  expect_lines(input, ["over", "within"], lines)
+}
+
+test "giving the same limits again changes nothing" with scenarios {
+  arrivals = ["A all 6 16", "B L1 6 32", "C L1 6 32"]
+  var evening = "supply 16 16 16\nauto-ack 0:00:02\n"
+  var repeating = copy evening
+  for minute in 0..20 {
+    if arrivals.get(minute) is some(arrival) {
+      evening.add("0:0{minute}:00 arrive {arrival}\n")
+      repeating.add("0:0{minute}:00 arrive {arrival}\n")
+    }
+
+    repeating.add("0:{minute.zero_pad(2)}:30 supply 16 16 16\n")
+  }
+
+  with_tool(() => {
+    plain = run_command("", input: "{evening}0:20:00 status").stdout
+    repeated = run_command("", input: "{repeating}0:20:00 status").stdout
+    expect plain.contains("0:17:00 send #4 to B: 0 A on L1")
+    expect repeated.count("supply is 16/16/16 A") == 20
+    expect repeated.lines().filter(line => not line.contains("supply is")) == plain.lines()
+  })
+}
+
 test "a mistake exits with 1, and names its line" with scenarios {
   with_tool(() => {
     for (line, message) in [
       ("0:0 status", "expected a time such as 1:05:00"),
       ("longest-timeout 0:00:00", "a turn or a timeout has to be longer than 0:00:00"),
+      ("0:00:00 supply 16 -1 16", "expected a whole number, with no sign"),
       ("0:00:00 depart A", "that charger has no car"),
       ("0:00:00 ack A", "that charger hasn't been sent a command"),
     ] {

@@ -1,6 +1,6 @@
 // Plays a scenario through a Garage, and prints what happens.
 import ./scenario { Action, Mistake, Scenario, format_time, wiring_name }
-import ./sharing/garage { Activity, Command, Currents, Garage, Refusal }
+import ./sharing/garage { Activity, Command, Currents, Garage, Phase, Refusal }
 
 type Replay {
   garage: Garage,
@@ -11,6 +11,8 @@ type Replay {
   // The automatic acknowledgments that are on their way. All take as long, so they're in order.
   answers: Deque<Answer> = Deque(),
   muted: Set<Text> = Set(),
+  // How far each phase was over at the last decision.
+  excess: Currents = Currents {},
 }
 
 data Answer { due: Duration, charger: Text, number: Int }
@@ -78,6 +80,10 @@ fn Replay.apply(edit self, action: Action) {
     :acknowledge(charger, number) => {
       @acknowledge(charger, number else @latest.get(charger) else fail NothingSent {})
     }
+    :supply(limits) => {
+      @garage.set_supply(limits)
+      @print("supply is {by_phase(limits)}")
+    }
     :mute(charger) => @muted.add(charger)
     :unmute(charger) => _ = @muted.swap_remove(charger)
     :status => {}
@@ -93,7 +99,18 @@ fn Replay.decide(edit self) {
   decision = @garage.decide(@now) catch _ { panic("a replay's time never goes back") }
   for charger in decision.went_silent { @print("{charger} is silent") }
   for charger in decision.came_back { @print("{charger} is answering again") }
+  @report_excess()
   for command in decision.commands { @send(command) }
+}
+
+fn Replay.report_excess(edit self) {
+  before = replace(edit @excess, @garage.excess())
+  for phase in Phase.all {
+    amps = @excess.on(phase)
+    if amps == before.on(phase) { continue }
+    name = phase.name.upper_ascii()
+    @print(if amps > 0 { "{name} is over by {amps} A" } else { "{name} is within its limit" })
+  }
 }
 
 fn Replay.send(edit self, command: Command) {

@@ -15,6 +15,7 @@ pub type Action =
   | arrive(charger: Text, car: Car)
   | depart(charger: Text)
   | acknowledge(charger: Text, number: Int?)  // With no number, it's for the latest command.
+  | supply(limits: Currents)
   | mute(charger: Text)
   | unmute(charger: Text)
   | status
@@ -24,7 +25,7 @@ pub data Mistake { line_number: Int, message: Text }
 table Problem  | message: Str {
   bad_text     | "the line isn't printable UTF-8"
   bad_setting  | "expected supply L1 L2 L3, turn TIME, timeout TIME, longest-timeout TIME, auto-ack TIME or an event's time"
-  bad_event    | "expected arrive CHARGER PHASES MIN MAX, ack CHARGER [NUMBER], depart, mute or unmute CHARGER, or status"
+  bad_event    | "expected arrive CHARGER PHASES MIN MAX, ack CHARGER [NUMBER], depart, mute or unmute CHARGER, supply L1 L2 L3, or status"
   bad_time     | "expected a time such as 1:05:00"
   bad_number   | "expected a whole number, with no sign"
   too_large    | "a number is too large"
@@ -96,13 +97,7 @@ fn Draft.read_line(edit self, line_number: Int, line: [u8]) {
 
 fn Draft.read_setting(edit self, words: [Str]) {
   match words {
-    ["supply", l1, l2, l3] => {
-      @scenario.supply = Currents {
-        l1: parse_number(l1),
-        l2: parse_number(l2),
-        l3: parse_number(l3),
-      }
-    }
+    ["supply", l1, l2, l3] => @scenario.supply = parse_supply(l1, l2, l3)
     ["turn", period] => @scenario.timing.turn = parse_period(period)
     ["timeout", period] => @scenario.timing.timeout = parse_period(period)
     ["longest-timeout", period] => @scenario.timing.longest_timeout = parse_period(period)
@@ -123,11 +118,16 @@ fn parse_action(words: [Str]) -> Action {
     ["depart", charger] => :depart(charger)
     ["ack", charger] => :acknowledge(charger, none)
     ["ack", charger, number] => :acknowledge(charger, parse_number(number))
+    ["supply", l1, l2, l3] => :supply(parse_supply(l1, l2, l3))
     ["mute", charger] => :mute(charger)
     ["unmute", charger] => :unmute(charger)
     ["status"] => :status
     else => fail Problem.bad_event
   }
+}
+
+fn parse_supply(l1: Str, l2: Str, l3: Str) -> Currents {
+  Currents { l1: parse_number(l1), l2: parse_number(l2), l3: parse_number(l3) }
 }
 
 fn parse_car(phases: Str, minimum: Amps, maximum: Amps) -> Car {

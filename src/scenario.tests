@@ -10,6 +10,7 @@ const sample = """
   0:00:00 ack A
   0:01:02 ack A 1
   100:00:00 depart A
+  100:00:00 supply 0 8 16
   100:00:00 mute A
   100:00:00 unmute A
   100:00:00 status
@@ -25,6 +26,7 @@ test "reads every kind of line" {
     :acknowledge("A", none),
     :acknowledge("A", 1),
     :depart("A"),
+    :supply(Currents { l1: 0, l2: 8, l3: 16 }),
     :mute("A"),
     :unmute("A"),
     :status,
@@ -69,6 +71,9 @@ test "says what's wrong, and on which line" {
   expect_problem("0:00:00 {each("", "leave A", "arrive A L1 6", "status now")}", :bad_event)
   expect_problem("{each("5", "0:00", "0:60:00", "0:0:00", "0:00:+1")} status", :bad_time)
   expect_problem("0:00:00 arrive A L1 6 {each("-1", "6.5", "+7")}", :bad_number)
+  expect_problem("0:00:00 supply {each("16 16", "16 16 16 16")}", :bad_event)
+  expect_problem("0:00:00 supply 16 -1 16", :bad_number)
+  expect_problem("0:00:00 supply 16 16 9223372036854775808", :too_large)
   expect_problem("0:00:00 ack A #1st", :bad_number)
   expect_problem("0:00:00 ack A #3 goes out now", :bad_event)
   expect_problem("0:00:00 ack A 9223372036854775808", :too_large)
@@ -82,5 +87,8 @@ test "says what's wrong, and on which line" {
 }
 
 test "the supply has to come first" {
-  expect parse(each("", "0:00:00 status\nsupply 1 1 1")) fails Mistake { line_number: 1, .. }
+  expect parse(each("", "0:00:00 status\nsupply 1 1 1", "0:00:00 supply 1 1 1")) fails Mistake {
+    line_number: 1,
+    ..,
+  }
 }
