@@ -258,6 +258,39 @@ test "giving the same limits again changes nothing" with scenarios {
   })
 }
 
+test "a charger that has earned a minute gets 30 seconds while its phase is over" with scenarios {
+  input = """
+    supply 32 32 32
+    auto-ack 0:00:02
+    0:00:00 mute A
+    0:00:00 arrive A L1 6 16
+    0:00:00 arrive B L1 6 16
+    0:00:40 unmute A
+    0:02:00 mute A
+    0:05:00 supply 24 32 32
+    0:05:45 status
+    """
+  ending = """
+    0:01:02 A acknowledges #1
+    0:01:02 A is answering again
+    0:05:00 supply is 24/32/32 A
+    0:05:00 L1 is over by 8 A
+    0:05:00 send #3 to A: 12 A on L1
+    0:05:00 send #4 to B: 12 A on L1
+    0:05:02 B acknowledges #4
+    0:05:02 L1 is over by 4 A
+    0:05:30 A is silent
+    0:05:30 repeat #3 to A: 12 A on L1
+    0:05:30 send #5 to B: 8 A on L1
+    0:05:32 B acknowledges #5
+    0:05:32 L1 is within its limit
+    0:05:45 committed 24/0/0 A
+    0:05:45   A: charging, limit 12 A, counts as 16/0/0 A, silent
+    0:05:45   B: charging, limit 8 A, counts as 8/0/0 A
+    """
+  expect_ending(input, ending)
+}
+
 test "a mistake exits with 1, and names its line" with scenarios {
   with_tool(() => {
     for (line, message) in [

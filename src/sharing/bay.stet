@@ -14,7 +14,7 @@ pub type Bay {
   pub readonly awaited: List<Int> = [],
   // While an answer is owed, this is when it was first owed or the charger last answered.
   pub readonly quiet_since: Duration? = none,
-  // How long it may be quiet before it counts as silent.
+  // How long it may be quiet before it counts as silent, unless it counts on a phase that's over.
   pub readonly patience: Duration,
   pub readonly is_silent: Bool = false,
 }
@@ -93,10 +93,23 @@ pub fn Bay.note_answer(edit self, number: Int) {
   if @latest?.number == number { @delivery = :acknowledged }
 }
 
-// Brings `is_silent` up to date, and returns whether it changed.
-pub fn Bay.watch(edit self, now: Duration, longest: Duration) -> Bool {
+// A breaker can't wait for a slow charger, so one that counts on a phase that's over only gets the
+// plain timeout.
+fn Bay.time_to_answer(self, ledger: Ledger, timeout: Duration) -> Duration {
+  if ledger.held(@charger).overlaps(ledger.excess()) { timeout } else { @patience }
+}
+
+// Brings `is_silent` up to date, and returns whether it changed. Only an answer ends a silence.
+pub fn Bay.watch(
+  edit self,
+  ledger: Ledger,
+  now: Duration,
+  timeout: Duration,
+  longest: Duration,
+) -> Bool {
   was_silent = @is_silent
-  @is_silent = @quiet_since is some(since) and now - since >= @patience
+  @is_silent =
+    @quiet_since is some(since) and (was_silent or now - since >= @time_to_answer(ledger, timeout))
 
   // A charger that's only slow mustn't count as silent every time. Two of those could pass the same
   // current back and forth for ever, while a larger car at the front waited for both to stop.
@@ -117,10 +130,10 @@ pub fn Bay.dispatch(edit self, now: Duration, timeout: Duration) -> Command? {
 }
 
 // When `watch` or `dispatch` next has something to do.
-pub fn Bay.next_deadline(self, timeout: Duration) -> Duration? {
+pub fn Bay.next_deadline(self, ledger: Ledger, timeout: Duration) -> Duration? {
   :sent(at) = @delivery else return none
   if not @is_silent and @quiet_since is some(since) {
-    min(at + timeout, since + @patience)
+    min(at + timeout, since + @time_to_answer(ledger, timeout))
   } else {
     at + timeout
   }

@@ -68,6 +68,11 @@ pub fn Currents.fits_on(self, wiring: Wiring, room: Currents) -> Bool {
   }
 }
 
+// Whether there's a phase on which both are above 0.
+pub fn Currents.overlaps(self, other: Currents) -> Bool {
+  min(@l1, other.l1) > 0 or min(@l2, other.l2) > 0 or min(@l3, other.l3) > 0
+}
+
 pub fn Currents.minus(self, other: Currents) -> Currents {
   require other.fits_in(self)
 

@@ -35,7 +35,8 @@ pub data Timing {
   // How long a charger has to answer, before its command is repeated and it's reported as silent.
   timeout: Period = 30s,
   // Each time that a silent charger comes back, it gets twice as long before the next report, up to
-  // this. Keep it above the time that your slowest charger takes to answer.
+  // this. Keep it above the time that your slowest charger takes to answer. One that counts on a
+  // phase that's over gets only `timeout`, whatever it has earned.
   longest_timeout: Period = 15m,
 }
 
@@ -270,7 +271,7 @@ pub fn Garage.decide(edit self, now: Duration) -> Decision fails Refusal {
   claim if succeeds {
     every bay in @line {
       any earlier in old @line {
-        earlier.charger == bay.charger and is_watched(earlier, bay, now)
+        earlier.charger == bay.charger and is_watched(old self, earlier, bay, now)
       }
     }
   }
@@ -322,11 +323,11 @@ pub fn Garage.next_deadline(self) -> Duration? {
   claim if @turn_began is some(began) { result is some(wake) and wake <= began + @timing.turn }
   claim every bay in @line {
     if bay.delivery is :sent(_) and not bay.is_silent and bay.quiet_since is some(since) {
-      result is some(wake) and wake <= since + bay.patience
+      result is some(wake) and wake <= since + time_allowed(self, bay)
     }
   }
 
-  var deadlines = @line.filter_map(bay => bay.next_deadline(@timing.timeout))
+  var deadlines = @line.filter_map(bay => bay.next_deadline(@ledger, @timing.timeout))
   if @turn_began is some(began) { deadlines.push(began + @timing.turn) }
   deadlines.min()
 }
@@ -381,13 +382,13 @@ fn Garage.watch(edit self, now: Duration) -> (List<Text>, List<Text>) {
   claim every place, bay in @line {
     earlier = (old @line)[place]
     bay.quiet_since == earlier.quiet_since
-      and bay.is_silent == has_lasted(earlier.quiet_since, earlier.patience, now)
+      and bay.is_silent == falls_silent(old self, earlier, now)
       and bay.patience >= earlier.patience
   }
 
   var went_silent = List<Text>(), came_back = List<Text>()
   for edit bay in @line {
-    if not bay.watch(now, @timing.longest_timeout) { continue }
+    if not bay.watch(@ledger, now, @timing.timeout, @timing.longest_timeout) { continue }
     if bay.is_silent { went_silent.push(bay.charger) } else { came_back.push(bay.charger) }
   }
 

@@ -408,3 +408,53 @@ test "the supply can go from the largest there is to nothing, and back" {
   garage.set_supply(Currents { l1: most, l2: most, l3: most })
   expect garage.sends() == "A={most}"
 }
+
+// A has 16 A on L1, and has earned 60 seconds to answer. B has 16 A on L2.
+fn garage_with_slow_a() -> Garage {
+  var garage = garage_with(16)
+  garage.arrive("A", car(:l1))
+  expect garage.sends() == "A=16"
+  expect garage.decide(30s).went_silent == ["A"]
+  garage.answer("A")
+  garage.arrive("B", car(:l2))
+  expect garage.charging_at(40s) == "AB"
+  garage
+}
+
+test "a charger gets only the plain timeout if a phase that it counts on is over" {
+  (supply, time) = each((Currents { l1: 15, l2: 16 }, 30s), (Currents { l1: 16, l2: 15 }, 60s))
+  var garage = garage_with_slow_a()
+  garage.arrive("C", car(:l1))
+  expect garage.sends(1m) == "A=8"
+
+  // The repeats now fall at other times than the timeouts, which still run from the first command.
+  garage.depart("A")
+  garage.set_supply(supply)
+  _ = garage.decide(1m + 10s)
+  garage.answer("B")
+  expect garage.next_deadline() == 1m + min(time, 40s)
+  expect garage.decide(1m + time - 1us).went_silent.is_empty()
+  expect garage.decide(1m + time).went_silent == ["A"]
+}
+
+test "a charger that has already owed an answer for the timeout is silent as soon as it's over" {
+  var garage = garage_with_slow_a()
+  garage.depart("A")
+  expect garage.sends(1m) == "A=0"
+  expect garage.decide(1m + 45s).went_silent.is_empty()
+  garage.set_supply(Currents { l1: 15, l2: 16 })
+  expect garage.decide(1m + 45s).went_silent == ["A"]
+}
+
+test "a silence outlasts the excess, and the time that was earned still doubles" {
+  var garage = garage_with_slow_a()
+  garage.set_supply(Currents { l1: 12, l2: 16 })
+  expect garage.sends(1m) == "A=12"
+  expect garage.decide(1m + 30s).went_silent == ["A"]
+  garage.set_supply(Currents { l1: 16, l2: 16 })
+  expect garage.decide(1m + 31s).came_back.is_empty()
+  garage.answer("A")
+  expect garage.decide(2m).came_back == ["A"]
+  expect garage.decide(4m - 1us).went_silent.is_empty()
+  expect garage.decide(4m).went_silent == ["A"]
+}

@@ -160,9 +160,28 @@ spec fn keeps_quiet_times(before: [Bay], after: [Bay]) -> Bool {
   }
 }
 
+spec fn is_over(ledger: Ledger, phase: Phase) -> Bool {
+  ledger.committed.on(phase) > ledger.supply.on(phase)
+}
+
+// A charger has the time that it has earned, unless it counts on a phase that's over.
+spec fn time_allowed(garage: Garage, bay: Bay) -> Duration {
+  is_urgent = any phase: Phase {
+    garage.ledger.held(bay.charger).on(phase) > 0 and is_over(garage.ledger, phase)
+  }
+
+  if is_urgent { garage.timing.timeout } else { bay.patience }
+}
+
+// Its time is up, or it was silent already and hasn't answered since.
+spec fn falls_silent(garage: Garage, bay: Bay, now: Duration) -> Bool {
+  has_lasted(bay.quiet_since, time_allowed(garage, bay), now)
+    or (bay.is_silent and bay.quiet_since is not none)
+}
+
 // What a decision makes of one charger's silence. The clock runs for as long as an answer is owed.
-spec fn is_watched(before: Bay, after: Bay, now: Duration) -> Bool {
+spec fn is_watched(garage: Garage, before: Bay, after: Bay, now: Duration) -> Bool {
   after.quiet_since == (if after.owes_answer() { before.quiet_since else now } else { none })
-    and after.is_silent == has_lasted(before.quiet_since, before.patience, now)
+    and after.is_silent == falls_silent(garage, before, now)
     and if after.is_silent { after.latest == before.latest }
 }
