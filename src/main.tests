@@ -258,6 +258,46 @@ test "giving the same limits again changes nothing" with scenarios {
   })
 }
 
+test "the others make up for a silent charger, until it alone is over the limit" with scenarios {
+  input = """
+    supply 32 32 32
+    auto-ack 0:00:02
+    0:00:00 arrive A L1 6 16
+    0:00:00 arrive B L1 6 16
+    0:01:00 mute A
+    0:05:00 supply 24 32 32
+    0:06:10 supply 10 32 32
+    0:06:30 unmute A
+    0:06:43 mute B
+    """
+  ending = """
+    0:05:00 supply is 24/32/32 A
+    0:05:00 L1 is over by 8 A
+    0:05:00 send #3 to A: 12 A on L1
+    0:05:00 send #4 to B: 12 A on L1
+    0:05:02 B acknowledges #4
+    0:05:02 L1 is over by 4 A
+    0:05:30 A is silent
+    0:05:30 repeat #3 to A: 12 A on L1
+    0:05:30 send #5 to B: 8 A on L1
+    0:05:32 B acknowledges #5
+    0:05:32 L1 is within its limit
+    0:06:00 repeat #3 to A: 12 A on L1
+    0:06:10 supply is 10/32/32 A
+    0:06:10 L1 is over by 14 A
+    0:06:10 send #6 to A: 0 A on L1
+    0:06:10 send #7 to B: 0 A on L1
+    0:06:12 B acknowledges #7
+    0:06:12 L1 is over by 6 A
+    0:06:40 repeat #6 to A: 0 A on L1
+    0:06:42 A acknowledges #6
+    0:06:42 A is answering again
+    0:06:42 L1 is within its limit
+    0:06:42 send #8 to A: 10 A on L1
+    """
+  expect_ending(input, ending)
+}
+
 test "a charger that has earned a minute gets 30 seconds while its phase is over" with scenarios {
   input = """
     supply 32 32 32

@@ -69,12 +69,17 @@ pub fn Bay.plug_in(edit self, car: Car) {
 }
 
 pub fn Bay.unplug(edit self, edit ledger: Ledger) {
+  @stop(edit ledger)
+  @car = none
+}
+
+// Gives it a limit of 0 A, unless it has that already.
+pub fn Bay.stop(edit self, edit ledger: Ledger) {
   if @latest is some(command) and command.amps > 0 {
     @latest = ledger.issue(@charger, command.wiring, 0)
     @delivery = :unsent
   }
 
-  @car = none
   @charging_since = none
 }
 

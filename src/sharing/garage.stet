@@ -267,11 +267,14 @@ pub fn Garage.decide(edit self, now: Duration) -> Decision fails Refusal {
     }
   }
 
-  // A charger is silent once it has owed an answer for its time, and is then given no new limit.
+  // A charger is silent once it has owed an answer for its time, and then keeps its limit, unless
+  // it has to be stopped.
   claim if succeeds {
     every bay in @line {
       any earlier in old @line {
-        earlier.charger == bay.charger and is_watched(old self, earlier, bay, now)
+        earlier.charger == bay.charger
+          and is_watched(old self, earlier, bay, now)
+          and is_left_or_stopped(earlier, bay, @line, @ledger)
       }
     }
   }
@@ -305,6 +308,7 @@ pub fn Garage.decide(edit self, now: Duration) -> Decision fails Refusal {
     any earlier in watched.line { identical(earlier, bay) }
   }
 
+  @stop_silent()
   plan = @plan()
   @follow(plan, now)
   spec decided = @line
@@ -465,19 +469,37 @@ fn rotate(edit line: List<Bay>, now: Duration, turn: Duration) {
   line = owed + served
 }
 
+// What the silent chargers count for between them.
+fn Garage.silent_load(self) -> Currents {
+  claim every phase: Phase { result.on(phase) == held_in_silence(@line, @ledger, phase) }
+
+  var load = Currents {}
+  for bay in @line {
+    if bay.is_silent { load = load.plus(@ledger.held(bay.charger)) }
+  }
+
+  load
+}
+
+// Where the silent chargers alone are over a limit, nothing that the others do can mend it. So
+// they're told to stop, in case they can still hear.
+fn Garage.stop_silent(edit self) {
+  overload = @silent_load().above(@ledger.supply)
+  for edit bay in @line {
+    if bay.is_silent and @ledger.held(bay.charger).overlaps(overload) { bay.stop(edit @ledger) }
+  }
+}
+
 // What the cars should get, in the order of the line, out of the room that there is for them.
 data Plan { room: Currents, shares: List<Share> }
 
-// A silent charger is left as it is, and the others share what it can't be using, if anything.
+// The others share what the silent chargers can't be using, which may be nothing.
 fn Garage.plan(self) -> Plan {
   claim is_fair_plan(result, @line, @ledger)
 
-  var room = @ledger.supply, cars = List<Car>()
+  room = @ledger.supply.above(@silent_load())
+  var cars = List<Car>()
   for done, bay in @line {
-    invariant every phase: Phase {
-      room.on(phase) == left_by_silent(@line[..done], @ledger, phase)
-    }
-
     invariant cars.size == rank(@line, done)
     invariant every place in 0..done {
       if takes_a_share(@line[place]) {
@@ -485,11 +507,7 @@ fn Garage.plan(self) -> Plan {
       }
     }
 
-    if bay.is_silent {
-      room = room.above(@ledger.held(bay.charger))
-    } else if bay.car is some(car) {
-      cars.push(car)
-    }
+    if not bay.is_silent and bay.car is some(car) { cars.push(car) }
   }
 
   Plan { room, shares: shares.divide(room, cars) }

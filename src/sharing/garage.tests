@@ -458,3 +458,32 @@ test "a silence outlasts the excess, and the time that was earned still doubles"
   expect garage.decide(4m - 1us).went_silent.is_empty()
   expect garage.decide(4m).went_silent == ["A"]
 }
+
+test "silent chargers are told to stop, once, where they alone are over the limit" {
+  var garage = garage_with(32)
+  garage.arrive("A", car(:l1, 6, 8))
+  garage.arrive("B", car(:three_phase, 6, 8))
+  garage.arrive("C", car(:l2, 6, 8))
+  expect garage.sends() == "A=8 B=8 C=8"
+  expect garage.decide(30s).went_silent == ["A", "B", "C"]
+  garage.set_supply(Currents { l1: 16, l2: 16, l3: 16 })
+  expect garage.sends(31s) == ""
+  garage.set_supply(Currents { l1: 15, l2: 16, l3: 16 })
+  expect garage.sends(32s) == "A=0 B=0"
+  expect garage.excess() == Currents { l1: 1 }
+  garage.set_supply(Currents { l2: 16, l3: 16 })
+  expect garage.sends(33s) == ""
+  garage.answer("A B")
+  expect garage.committed() == Currents { l2: 8 }
+}
+
+test "a silent charger is stopped for what it holds from its last car, on another phase" {
+  var garage = garage_with(16)
+  garage.arrive("A", car(:l1))
+  expect garage.charging_at(0s) == "A"
+  garage.depart("A")
+  garage.arrive("A", car(:l2))
+  expect garage.sends() == "A=16"
+  garage.set_supply(Currents { l1: 10, l2: 16 })
+  expect garage.sends(30s) == "A=0"
+}

@@ -183,5 +183,18 @@ spec fn falls_silent(garage: Garage, bay: Bay, now: Duration) -> Bool {
 spec fn is_watched(garage: Garage, before: Bay, after: Bay, now: Duration) -> Bool {
   after.quiet_since == (if after.owes_answer() { before.quiet_since else now } else { none })
     and after.is_silent == falls_silent(garage, before, now)
-    and if after.is_silent { after.latest == before.latest }
+}
+
+// It's silent, and counts on a phase where the silent chargers alone count for more than the limit.
+spec fn must_stop(bay: Bay, line: [Bay], ledger: Ledger) -> Bool {
+  bay.is_silent and any phase: Phase {
+    ledger.held(bay.charger).on(phase) > 0
+      and held_in_silence(line, ledger, phase) > ledger.supply.on(phase)
+  }
+}
+
+// A silent charger's only new limit is 0 A, if it must stop and doesn't have that already.
+spec fn is_left_or_stopped(before: Bay, after: Bay, line: [Bay], ledger: Ledger) -> Bool {
+  if before.limit() > 0 and must_stop(after, line, ledger) { return after.limit() == 0 }
+  if after.is_silent { after.latest == before.latest }
 }
