@@ -4,12 +4,17 @@ import ./ledger { Command, Ledger }
 
 pub type Delivery = unsent | sent(at: Duration) | acknowledged
 
+// How a car has fared since it last joined the back of the line, in the time when some car was
+// waiting. It's always kept, but turns only go by it once a change in supply has switched it on.
+pub data Tally { charged: Duration = 0s, paused: Duration = 0s, is_on: Bool = false }
+
 pub type Bay {
   pub readonly charger: Text,
   pub readonly car: Car?,
   pub readonly latest: Command? = none,
   pub readonly delivery: Delivery = :acknowledged,
   pub readonly charging_since: Duration? = none,
+  pub readonly tally: Tally = Tally {},
   // The numbers of the commands that it has been sent, since the last one that it answered.
   pub readonly awaited: List<Int> = [],
   // While an answer is owed, this is when it was first owed or the charger last answered.
@@ -58,19 +63,36 @@ pub fn Bay.is_finished(self) -> Bool { @car is none and @delivery is :acknowledg
 
 // Half a turn of charging counts as a turn. With no such floor, a car that started just before a
 // turn ended would lose its place for nothing.
+//
+// A moving supply may never allow that much in one piece, so a tally adds the pieces up. It asks
+// for no more than the car was paused, or the briefest spells would go to the same cars all night.
 pub fn Bay.has_had_turn(self, now: Duration, turn: Duration) -> Bool {
+  if @tally.is_on {
+    return @tally.charged > 0s and @tally.charged >= min(turn / 2, @tally.paused)
+  }
+
   @charging_since is some(since) and now - since >= turn / 2
 }
+
+pub fn Bay.add_to_tally(edit self, span: Duration) {
+  if @limit() > 0 { @tally.charged += span } else { @tally.paused += span }
+}
+
+pub fn Bay.put_on_tally(edit self) { @tally.is_on = @car is not none }
+
+pub fn Bay.clear_tally(edit self) { @tally = Tally {} }
 
 pub fn Bay.plug_in(edit self, car: Car) {
   require @car is none
 
   @car = car
+  @clear_tally()
 }
 
 pub fn Bay.unplug(edit self, edit ledger: Ledger) {
   @stop(edit ledger)
   @car = none
+  @clear_tally()
 }
 
 // Gives it a limit of 0 A, unless it has that already.

@@ -70,8 +70,11 @@ pub type Garage {
   ledger: Ledger,
   // Those at the front have the first call on the supply.
   line: List<Bay> = [],
-  // A turn only runs while some car is waiting.
+  // As of the last decision.
+  is_car_waiting: Bool = false,
+  // A turn only runs while some car is waiting, unless a change in supply has fixed its end.
   turn_began: Duration? = none,
+  is_turn_fixed: Bool = false,
   last_decided: Duration? = none,
   // Every command that `decide` has returned.
   sent: ProofOnly<List<Command>> = proof_only([]),
@@ -134,7 +137,15 @@ pub fn Garage.set_supply(edit self, supply: Currents) {
   claim @ledger.supply == supply and @ledger.committed == (old @ledger).committed
   claim if supply == (old @ledger).supply { identical(self, old self) }
 
+  if supply == @ledger.supply { return }
   @ledger.set_supply(supply)
+
+  // The change may cut a wait or a spell of charging short. If those were forgotten, no turn might
+  // ever end, and the next dip or spell would find the same cars at the front.
+  if @is_car_waiting {
+    @is_turn_fixed = true
+    for edit bay in @line { bay.put_on_tally() }
+  }
 }
 
 // The car joins the back of the line.
@@ -294,7 +305,7 @@ pub fn Garage.decide(edit self, now: Duration) -> Decision fails Refusal {
   claim if fails { identical(self, old self) }
 
   if @last_decided is some(last) and now < last { fail Refusal.time_went_back }
-  @last_decided = now
+  @advance_to(now)
 
   (went_silent, came_back) = @watch(now)
   spec watched = self
@@ -380,6 +391,15 @@ fn Garage.activity(self, bay: Bay) -> Activity {
   if car.minimum > @ledger.supply.room_for(car.wiring) { :too_large } else { :waiting }
 }
 
+// A car that has just arrived is taken to have been paused since the last decision.
+fn Garage.advance_to(edit self, now: Duration) {
+  if @is_car_waiting and @last_decided is some(last) {
+    for edit bay in @line { bay.add_to_tally(now - last) }
+  }
+
+  @last_decided = now
+}
+
 // Returns the chargers that have gone silent, and those that have come back.
 fn Garage.watch(edit self, now: Duration) -> (List<Text>, List<Text>) {
   claim same_turns(old @line, @line) and @turn_began == old @turn_began
@@ -415,7 +435,12 @@ fn Garage.end_turn_if_due(edit self, now: Duration) {
       permutation_sum(@line, old @line, bay => @ledger.held(bay.charger).on(phase))
     }
 
+    for edit bay in @line {
+      if bay.has_had_turn(now, @timing.turn) { bay.clear_tally() }
+    }
+
     @turn_began = none
+    @is_turn_fixed = false
   }
 }
 
@@ -425,18 +450,17 @@ fn Garage.drop_finished(edit self) {
   claim identical(@line, (old @line).filter(bay => stays_in_line(old self, bay)))
   claim @turn_began == old @turn_began
 
-  is_car_waiting = @turn_began is not none
-  @line.retain(bay => is_car_waiting or not bay.is_finished())
+  @line.retain(bay => @is_car_waiting or not bay.is_finished())
 }
 
-// Starts the turn's clock if a car is waiting, and stops it if none is.
+// Starts the turn's clock if a car is waiting, and stops it if none is and its end isn't fixed.
 fn Garage.time_turn(edit self, now: Duration) {
   claim identical(self, Garage { ..old self, turn_began: @turn_began })
   claim @turn_began
     == if is_anyone_waiting(@line, @ledger.supply) { (old @turn_began) else now } else { none }
 
-  is_needed = @line.any(bay => @activity(bay) is :waiting)
-  @turn_began = if is_needed { @turn_began else now } else { none }
+  @is_car_waiting = @line.any(bay => @activity(bay) is :waiting)
+  @turn_began = if @is_car_waiting or @is_turn_fixed { @turn_began else now } else { none }
 }
 
 spec fn rotated(line: [Bay], now: Duration, turn: Duration) -> [Bay] {
@@ -457,16 +481,24 @@ fn rotate(edit line: List<Bay>, now: Duration, turn: Duration) {
     }
   }
 
-  var owed = List<Bay>(), served = List<Bay>()
+  var owed = List<Bay>(), served = List<Bay>(), tallied = List<Bay>()
   for done, bay in line {
     invariant identical(owed, line[..done].filter(ahead => not ahead.has_had_turn(now, turn)))
     invariant identical(served, line[..done].filter(ahead => ahead.has_had_turn(now, turn)))
     invariant owed.size == line[..done].count(ahead => not ahead.has_had_turn(now, turn))
 
-    if bay.has_had_turn(now, turn) { served.push(bay) } else { owed.push(bay) }
+    if not bay.has_had_turn(now, turn) {
+      owed.push(bay)
+    } else if bay.tally.is_on {
+      tallied.push(bay)
+    } else {
+      served.push(bay)
+    }
   }
 
-  line = owed + served
+  // Cars that always went back together would keep their order, and the last would take every dip.
+  tallied.sort_by(bay => bay.tally.charged)
+  line = owed + served + tallied
 }
 
 // What the silent chargers count for between them.

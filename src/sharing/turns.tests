@@ -1,0 +1,141 @@
+// Moves the supply in patterns that could favor one car, and adds up how long each is paused.
+import ./garage { Amps, Car, Currents, Garage, Wiring }
+
+// Its chargers answer at once. L2 and L3 stay at 6 A.
+type Site { garage: Garage, now: Duration = 0s, paused: Map<Text, Duration> = Map() }
+
+// The cars are on L1, and take just 6 A.
+fn Site.new(chargers: Str) -> Site {
+  var site = Site { garage: Garage(Currents {}) }
+  site.add(chargers, :l1, 6)
+  site
+}
+
+fn Site.add(edit self, chargers: Str, wiring: Wiring, amps: Amps) {
+  for charger in chargers.words() {
+    @garage.arrive(charger, Car { wiring, minimum: amps, maximum: amps })
+    @paused[charger] = 0s
+  }
+}
+
+fn Site.decide(edit self) {
+  loop {
+    commands = @garage.decide(@now).commands
+    if commands.is_empty() { return }
+    for command in commands { expect @garage.acknowledge(command.charger, command.number) }
+  }
+}
+
+// Gives L1 this limit for a while.
+fn Site.hold(edit self, amps: Amps, span: Duration) {
+  @garage.set_supply(Currents { l1: amps, l2: 6, l3: 6 })
+  end = @now + span
+  while @now < end {
+    @decide()
+    next = min(@garage.next_deadline() else end, end)
+    for status in @garage.status() {
+      if status.limit == 0 { @paused[status.charger] += next - @now }
+    }
+
+    @now = next
+  }
+}
+
+fn Site.charging(self) -> Text {
+  @garage.status().filter(status => status.limit > 0).map(status => status.charger).join("")
+}
+
+fn Site.charged(self, charger: Str) -> Duration { @now - @paused[charger] }
+
+test "hourly dips pause each car as much as the others, however short they are" {
+  dip = each(5m, 1s)
+  var site = Site("A B C")
+
+  // These two keep turns ending on the quarter hour, while L1 has room for all.
+  if each(false, true) { site.add("P Q", :l2, 6) }
+  for _ in 0..24 {
+    site.hold(18, 32m)
+    site.hold(12, dip)
+    site.hold(18, 28m - dip)
+  }
+
+  for charger in ["A", "B", "C"] { expect site.paused[charger] == dip * 8 }
+}
+
+test "spells of five minutes in every ten are shared" {
+  var site = Site("A B C")
+  if each(false, true) { site.add("P Q", :l2, 6) }
+  for _ in 0..72 {
+    site.hold(12, 5m)
+    site.hold(0, 5m)
+  }
+
+  for charger in ["A", "B", "C"] { expect site.charged(charger) == 4h }
+}
+
+test "spells that add up to less than half a turn are still shared" {
+  var site = Site("A B")
+  for _ in 0..8 {
+    site.hold(6, 10s)
+    site.hold(0, 1h)
+  }
+
+  expect site.charged("A") == 40s and site.charged("B") == 40s
+}
+
+test "if every other spell or dip is brief, the long ones don't all go to one car" {
+  between = each(0, 12)
+  var site = Site("A B")
+  for _ in 0..12 {
+    for span in [5m, 1s] {
+      site.hold(6, span)
+      site.hold(between, 1h - span)
+    }
+  }
+
+  expect site.paused["A"] == site.paused["B"]
+}
+
+test "dips are shared among cars that always go to the back together" {
+  // The dips come in the small cars' turn, or in the large one's.
+  start = each(2m, 17m)
+  var site = Site("A B C")
+  site.add("W", :l1, 18)
+  for _ in 0..24 {
+    site.hold(18, start)
+    site.hold(12, 5m)
+    site.hold(18, 55m - start)
+  }
+
+  expect site.paused["A"] == site.paused["B"] == site.paused["C"]
+  expect site.charged("W") >= 10h
+}
+
+test "a meter that wavers every few seconds neither hurries the turns nor puts them off" {
+  var site = Site("A B C")
+  for charging in ["AB", "CA", "BC", "AB"] {
+    for tick in 0..180 {
+      site.hold(12 + tick % 2, 5s)
+      expect site.charging() == charging
+    }
+  }
+}
+
+test "a car that a rise starts just before a turn ends has the next one too" {
+  var site = Site("A B C")
+  site.hold(6, 14m)
+  site.hold(12, 1m)
+  site.hold(6, 15m)
+  expect site.charging() == "B"
+  site.hold(6, 15m)
+  expect site.charging() == "C"
+}
+
+test "a turn that the supply changes in ends on time, and the next needs a car to wait" {
+  var site = Site("A B")
+  site.hold(6, 1m)
+  site.hold(12, 1m)
+  expect site.garage.next_deadline() == 15m
+  site.hold(12, 14m)
+  expect site.charging() == "BA" and site.garage.next_deadline() is none
+}
