@@ -5,6 +5,16 @@
 - **While a phase is over, does an answer to an earlier command restart the plain timeout?** We say
   yes, as it does at other times: the charger hasn't failed to answer. So one that runs minutes
   behind a busy meter, but keeps answering, isn't silent, and the others aren't cut to cover for it.
+- **May current be left idle for a large car that the supply keeps shutting out?** We say no, so
+  rule 4 wins over rule 5 here. A smaller car gets the current whenever the large one doesn't fit, and
+  if every spell that it fits in is over before the smaller car's charger answers, it never charges.
+  Say that L1 flips between 12 A and 11 A every 5 seconds, answers take 20 seconds, and the cars need
+  12 A and 6 A. Smoothing the meter's figures avoids that.
+- **May current be left idle for a slow charger that a drop has made silent?** We say no, so rule 6
+  wins over rule 5 here, as it does past `longest_timeout`. If chargers are slower than the plain
+  timeout, and drops keep putting them over before they answer, they can pass the same current among
+  themselves while a larger car waits. We've seen that with answers that take 5 minutes, and L1
+  flipping between 18 A and 12 A every 20 seconds. A `timeout` above the slowest answer avoids it.
 
 ## Rules that must always hold
 

@@ -13,6 +13,8 @@ data Message { due: Duration, command: Command, is_answer: Bool }
 type World {
   garage: Garage,
   supply: List<Int>,
+  // The most that each phase may carry: its limit, or what's left of a higher load since a drop.
+  ceiling: List<Int>,
   rng: random.Rng,
   delays: Map<Text, Duration>,
   is_faulty: Bool = false,
@@ -33,13 +35,22 @@ fn World.new(seed: Int, longest_delay: Duration) -> World {
   supply = List.filled_by(3, _ => 8 + rng.below(30))
   delays = Map.of(names, name => (name, 1s * rng.below(longest_delay.seconds() + 1)))
   garage = Garage(Currents { l1: supply[0], l2: supply[1], l3: supply[2] }, Timing { turn })
-  World { garage, supply, rng, delays }
+  World { garage, supply, ceiling: supply, rng, delays }
 }
 
 fn World.amps(self, name: Str) -> Int { @obeying.get(name)?.amps else 0 }
 
 fn World.load(self, phase: Int) -> Int {
   @obeying.values().sum(command => if phases(command.wiring).has(phase) { command.amps } else { 0 })
+}
+
+// The most that these chargers may be using on a phase.
+fn World.counted(self, chargers: [Text], phase: Int) -> Int {
+  chargers.sum(name => {
+    sent = @may_obey.get(name) else return 0
+    on_phase = sent.filter(command => phases(command.wiring).has(phase))
+    on_phase.map(command => command.amps).max() else 0
+  })
 }
 
 fn World.post(edit self, command: Command, is_answer: Bool) {
@@ -66,6 +77,22 @@ fn World.decide(edit self) {
   expect (@garage.next_deadline() else @now + 1s) > @now
 }
 
+fn World.set_supply(edit self, supply: [Int]) {
+  @supply = copy supply
+  @reset_ceiling()
+  @garage.set_supply(Currents { l1: supply[0], l2: supply[1], l3: supply[2] })
+  @decide()
+}
+
+fn World.reset_ceiling(edit self) {
+  @ceiling = List.filled_by(3, phase => max(@supply[phase], @counted(@may_obey.keys(), phase)))
+}
+
+fn World.excess(self) -> List<Int> {
+  excess = @garage.excess()
+  [excess.l1, excess.l2, excess.l3]
+}
+
 fn World.deliver(edit self, message: Message) {
   command = message.command
   if message.is_answer {
@@ -73,10 +100,12 @@ fn World.deliver(edit self, message: Message) {
     sent.retain(other => other.number >= command.number)
     if sent == [command] { _ = @owing_since.swap_remove(command.charger) }
     _ = @garage.acknowledge(command.charger, command.number)
+    if @ceiling != @supply { @reset_ceiling() }
     @decide()
+    expect @excess() == List.filled_by(3, phase => @ceiling[phase] - @supply[phase])
   } else if command.number >= (@obeying.get(command.charger)?.number else 0) {
     @obeying[command.charger] = command
-    for phase in 0..3 { expect @load(phase) <= @supply[phase] }
+    for phase in 0..3 { expect @load(phase) <= @ceiling[phase] }
     @post(command, is_answer: true)
   }
 }
@@ -141,18 +170,10 @@ fn World.churn(edit self, among: [Text], span: Duration, longest_gap: Duration) 
 
 fn World.is_dead(self, name: Str) -> Bool { @cut_off.has(name) and @owing_since.has(name) }
 
-// The supply, less the most that each dead charger may be using.
+// The supply, less the most that each dead charger may be using, or nothing if that's more.
 fn World.room(self) -> List<Int> {
-  var room = copy @supply
-  for name, sent in @may_obey {
-    if not @is_dead(name) { continue }
-    for phase in 0..3 {
-      on_phase = sent.filter(command => phases(command.wiring).has(phase))
-      room[phase] -= on_phase.map(command => command.amps).max() else 0
-    }
-  }
-
-  room
+  dead = @may_obey.keys().filter(name => @is_dead(name))
+  List.filled_by(3, phase => max(@supply[phase] - @counted(dead, phase), 0))
 }
 
 // Each of these cars that there's room for has charged for half a turn or more.
@@ -329,4 +350,89 @@ test "the others share around a charger that dies after dropping out" (
   }
 
   world.expect_sharing_around(names[..1], grace: 15m)
+}
+
+fn World.random_supply(edit self) -> List<Int> { List.filled_by(3, _ => @rng.below(38)) }
+
+test "a faulty network adds to no excess, and all is well once it and the supply settle" (
+  seed: u32,
+) {
+  var world = World(seed, 5s)
+  world.is_faulty = true
+  for _ in 0..40 {
+    world.set_supply(world.random_supply())
+    world.churn(names, 1s, 2m)
+  }
+
+  world.is_faulty = false
+  world.run_for(5m)
+  world.settle()
+  expect world.excess() == [0, 0, 0]
+  world.expect_shares(grace: 0s)
+  world.expect_turns_to_keep_coming(names, (edit same) => same.run_for(turn * (names.size + 1)))
+}
+
+// A dead charger may only be found out by the second round of reductions, so each can cost a
+// timeout.
+test "the others soon make up for dead chargers after a drop, whatever time those have earned" (
+  seed: u32,
+  dropouts: Dropouts,
+) {
+  var world = World(seed, 5s)
+  for name in names { world.toggle(name) }
+  dead = names[..each(0, 1, 2)]
+  for _ in 0..dropouts {
+    world.cut_off = Set.of(dead)
+    world.set_supply(world.random_supply())
+    world.run_for(20m)
+    world.cut_off = Set()
+    world.run_for(2m)
+  }
+
+  world.cut_off = Set.of(dead)
+  world.set_supply(world.random_supply())
+  world.run_for(30s * dead.size + 10s)
+  for phase, amps in world.excess() {
+    expect amps <= max(world.counted(dead, phase) - world.supply[phase], 0)
+  }
+
+  world.run_for(30m)
+  world.settle()
+  world.expect_shares(grace: 15m)
+}
+
+// The meter goes through the same few limits again and again, each for its own time. The first is
+// the world's own supply. Each car that this has room for has to be offered current in every round.
+fn World.expect_turns_with_meter(edit self, shortest: Duration) {
+  for name in names { @toggle(name) }
+  first = copy @supply
+  supplies = [first] + List.filled_by(1 + @rng.below(3), _ => @random_supply())
+  spans = supplies.map(_ => shortest * (1 + @rng.below(3)))
+  for _ in 0..3 {
+    @time_charged.clear()
+    end = @now + max(turn, spans[0]) * 2 * names.size * supplies.size
+    while @now < end {
+      for at, supply in supplies {
+        @set_supply(supply)
+        @run_for(spans[at])
+      }
+    }
+
+    for name, car in @cars {
+      if phases(car.wiring).all(phase => car.minimum <= first[phase]) {
+        expect (@time_charged.get(name) else 0s) > 0s
+      }
+    }
+  }
+}
+
+test "turns keep coming, whether the meter moves every few seconds or every hour" (seed: u32) {
+  set_time_limit(120s)
+  var world = World(seed, 2s)
+  world.expect_turns_with_meter(each(10s, 5m, 30m))
+}
+
+test "turns keep coming with slow chargers, if the meter leaves them time to answer" (seed: u32) {
+  var world = World(seed, 60s)
+  world.expect_turns_with_meter(each(5m, 30m))
 }
