@@ -1,5 +1,6 @@
 #!/bin/sh
 # Replays a day in a garage of 1,000 chargers, and checks the rules from the printed lines alone.
+# The supply is steady until noon, and then moves every 90 seconds.
 set -eu
 
 # A car arrives every 10 seconds until the garage is full, and then one is replaced every 30.
@@ -10,6 +11,8 @@ BEGIN {
   print "auto-ack 0:00:02"
   for (n = 0; t < 86400; n++) {
     charger = "C" n % 1000
+    if (t >= 43200 && n % 3 == 0)
+      print at(t), "supply", n % 300 ? 1000 + n * 37 % 900 : 0, 1400, 1200 + n * 53 % 700
     if (n >= 1000) print at(t), "depart", charger
     if (n % 97 == 0) print at(t), "mute", charger
     if (n % 97 == 20) print at(t), "unmute", "C" (n - 20) % 1000
@@ -31,11 +34,20 @@ function recount(charger,    phase, i, number, peak) {
         peak = amps[number]
     }
     load[phase] += peak - held[charger, phase]
+    if (peak > held[charger, phase] && excess(phase)) die("L" phase " is overcommitted")
     held[charger, phase] = peak
-    if (load[phase] > supply[phase]) die("L" phase " is overcommitted")
   }
 }
+function excess(phase) { return load[phase] > supply[phase] ? load[phase] - supply[phase] : 0 }
 BEGIN { split("1500 1400 1600", supply) }
+$1 != now {
+  now = $1
+  for (phase = 1; phase <= 3; phase++)
+    if (shown["L" phase] + 0 != excess(phase)) die("the excess shown for L" phase " was wrong")
+}
+$2 == "supply" { split($4, supply, "/") }
+$4 == "over" { shown[$2] = $6; overs++ }
+$4 == "within" { shown[$2] = 0 }
 $3 == "arrives" { low[$5] = $6; high[$5] = $8; has_charged[$5] = 0 }
 $3 == "leaves" { if (!has_charged[$4 ":"]) die("the car never charged"); departures++ }
 $2 == "send" {
@@ -46,4 +58,4 @@ $2 == "send" {
   recount($5)
 }
 $3 == "acknowledges" && NF == 4 { oldest[$2 ":"] = place[$4]; recount($2 ":") }
-END { if (!failed && departures < 2000) die("the replay stopped early") }' out
+END { if (!failed && (departures < 2000 || overs < 100)) die("the replay stopped early") }' out
