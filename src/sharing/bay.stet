@@ -123,7 +123,7 @@ pub fn Bay.note_answer(edit self, number: Int) {
 // A breaker can't wait for a slow charger, so one that counts on a phase that's over only gets the
 // plain timeout.
 fn Bay.time_to_answer(self, ledger: Ledger, timeout: Duration) -> Duration {
-  if ledger.held(@charger).overlaps(ledger.excess()) { timeout } else { @patience }
+  if ledger.counts_on_excess(@charger) { timeout } else { @patience }
 }
 
 // Brings `is_silent` up to date, and returns whether it changed. Only an answer ends a silence.

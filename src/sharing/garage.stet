@@ -516,6 +516,7 @@ fn Garage.silent_load(self) -> Currents {
 // Where the silent chargers alone are over a limit, nothing that the others do can mend it. So
 // they're told to stop, in case they can still hear.
 fn Garage.stop_silent(edit self) {
+  if @ledger.excess() == Currents {} { return }
   overload = @silent_load().above(@ledger.supply)
   for edit bay in @line {
     if bay.is_silent and @ledger.held(bay.charger).overlaps(overload) { bay.stop(edit @ledger) }
@@ -529,9 +530,12 @@ data Plan { room: Currents, shares: List<Share> }
 fn Garage.plan(self) -> Plan {
   claim is_fair_plan(result, @line, @ledger)
 
-  room = @ledger.supply.above(@silent_load())
-  var cars = List<Car>()
+  var room = @ledger.supply, cars = List<Car>()
   for done, bay in @line {
+    invariant every phase: Phase {
+      room.on(phase) == left_by_silent(@line[..done], @ledger, phase)
+    }
+
     invariant cars.size == rank(@line, done)
     invariant every place in 0..done {
       if takes_a_share(@line[place]) {
@@ -539,7 +543,11 @@ fn Garage.plan(self) -> Plan {
       }
     }
 
-    if not bay.is_silent and bay.car is some(car) { cars.push(car) }
+    if bay.is_silent {
+      room = room.above(@ledger.held(bay.charger))
+    } else if bay.car is some(car) {
+      cars.push(car)
+    }
   }
 
   Plan { room, shares: shares.divide(room, cars) }

@@ -97,6 +97,11 @@ pub fn Ledger.held(self, charger: Str) -> Currents {
   @accounts.get(charger)?.held else Currents {}
 }
 
+// Whether the charger counts on a phase that's over.
+pub fn Ledger.counts_on_excess(self, charger: Str) -> Bool {
+  not @committed.fits_in(@supply) and @held(charger).overlaps(@excess())
+}
+
 // How much free current it would take to send the charger this limit.
 pub fn Ledger.need(self, charger: Str, wiring: Wiring, amps: Amps) -> Currents {
   wiring.load(amps).above(@held(charger))
