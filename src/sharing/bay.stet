@@ -25,6 +25,7 @@ pub type Bay {
 }
   claim if @latest is some(command) { command.charger == @charger and suits(command, @car) }
   claim if @delivery is not :acknowledged { @latest is not none } else { @quiet_since is none }
+  claim if @tally.is_on { @car is not none }
   claim (@charging_since is not none) == (@latest is some(command) and command.amps > 0)
 
 // The command is for nothing, or for what the car can use on the phases that it has.
@@ -50,6 +51,10 @@ pub spec fn awaits_rightly(bay: Bay, ledger: Ledger) -> Bool {
   in_force = ledger.in_force(bay.charger)
   (bay.delivery is :sent(_)) == (bay.latest is some(latest) and bay.awaited.has(latest.number))
     and every number in bay.awaited { in_force.any(command => command.number == number) }
+}
+
+pub spec fn same_but_tally(before: Bay, after: Bay) -> Bool {
+  identical(after, Bay { ..before, tally: after.tally })
 }
 
 pub fn Bay.new(charger: Str, patience: Duration) -> Bay { Bay { charger, car: none, patience } }
@@ -91,8 +96,8 @@ pub fn Bay.plug_in(edit self, car: Car) {
 
 pub fn Bay.unplug(edit self, edit ledger: Ledger) {
   @stop(edit ledger)
-  @car = none
   @clear_tally()
+  @car = none
 }
 
 // Gives it a limit of 0 A, unless it has that already.

@@ -6,7 +6,7 @@
 // that you like.
 pub module
 
-import ./bay { Bay, awaits_rightly, is_counted, suits }
+import ./bay { Bay, Tally, awaits_rightly, is_counted, same_but_tally, suits }
 import ./current
 import ./ledger { Ledger, adds_no_excess, only_adds, only_moves }
 import ./shares { Share }
@@ -98,21 +98,31 @@ pub type Garage {
   // Only an arrival or a decision changes the order, and only a decision touches the clocks.
   claim every pub method except [arrive, decide] { order(@line) == order(old @line) }
   claim every pub method except [decide] {
-    @turn_began == old @turn_began and keeps_charging_times(old @line, @line)
+    same_turn(old self, self) and keeps_charging_times(old @line, @line)
+  }
+  claim every pub method except [decide, set_supply] { @is_turn_fixed == old @is_turn_fixed }
+  // Until the supply changes, no turn's end is fixed and no car is on a tally.
+  claim every pub method except [set_supply] {
+    if is_steady(old self) { is_steady(self) }
   }
   claim every method { @timing == old @timing }
-  // A car that's waiting never loses ground.
+  // A car that's waiting never loses ground, unless its tally shows that it has had its turn.
   claim every pub method {
     every place, bay in old @line {
-      if is_paused(bay) { is_among_first(@line, place + 1, bay.charger) }
+      if is_owed_turn(bay, @timing.turn) { is_among_first(@line, place + 1, bay.charger) }
     }
   }
   // However often a charger has come back, its time to answer stays within these bounds.
   claim every bay in @line { @timing.timeout <= bay.patience <= longest_wait(@timing) }
+  claim every bay in @line {
+    if bay.is_silent and bay.quiet_since is not none {
+      @last_decided is some(last) and has_lasted(bay.quiet_since, @timing.timeout, last)
+    }
+  }
   // While a car waits, that time never gets shorter. It grows at each comeback, so a charger that's
   // only slow can be taken for dead just a few times in one wait.
   claim every pub method {
-    if (old @turn_began) is not none { keeps_patience(old @line, @line) }
+    if old @is_car_waiting { keeps_patience(old @line, @line) }
   }
   claim every pub method except [acknowledge, decide] { keeps_quiet_times(old @line, @line) }
   // Nothing but an acknowledgment frees current: not a departure, a timeout or the end of a turn.
@@ -125,7 +135,7 @@ pub type Garage {
 // Every charger is taken to offer nothing until it's sent a limit.
 pub fn Garage.new(supply: Currents, timing: Timing = Timing {}) -> Garage {
   claim result.ledger.supply == supply and result.timing == timing
-  claim result.line.is_empty() and result.sent.size == 0
+  claim result.line.is_empty() and result.sent.size == 0 and is_steady(result)
 
   Garage { timing, ledger: Ledger(supply) }
 }
@@ -136,6 +146,15 @@ pub fn Garage.new(supply: Currents, timing: Timing = Timing {}) -> Garage {
 pub fn Garage.set_supply(edit self, supply: Currents) {
   claim @ledger.supply == supply and @ledger.committed == (old @ledger).committed
   claim if supply == (old @ledger).supply { identical(self, old self) }
+
+  // A change during a wait fixes the end of the turn, and puts every car on a tally.
+  spec is_during_wait = supply != (old @ledger).supply and old @is_car_waiting
+  claim @is_turn_fixed == (is_during_wait or old @is_turn_fixed)
+  claim every place, bay in @line {
+    earlier = (old @line)[place]
+    is_on = if is_during_wait { bay.car is not none } else { earlier.tally.is_on }
+    same_but_tally(earlier, bay) and bay.tally == Tally { ..earlier.tally, is_on }
+  }
 
   if supply == @ledger.supply { return }
   @ledger.set_supply(supply)
@@ -247,6 +266,23 @@ pub fn Garage.decide(edit self, now: Duration) -> Decision fails Refusal {
     }
   }
 
+  // So once those that answer do as they've been told, a phase is within its limit, or else they
+  // draw nothing from it.
+  claim if succeeds {
+    every phase: Phase {
+      told_to_draw(@line, phase) <= left_by_silent(@line, @ledger, phase)
+    }
+  }
+
+  // Nobody's limit is raised on a phase that's over.
+  claim if succeeds {
+    every bay in @line {
+      any earlier in old @line {
+        earlier.charger == bay.charger and is_not_raised_if_over(earlier, bay, old @ledger)
+      }
+    }
+  }
+
   // Each charger's limit has gone out, now or before, and nothing else goes out.
   claim if succeeds { @sent == old @sent + result.commands }
   claim if succeeds {
@@ -258,11 +294,17 @@ pub fn Garage.decide(edit self, now: Duration) -> Decision fails Refusal {
   claim if succeeds { are_latest(result.commands, @line, @ledger) }
 
   // When a turn is due to end, those that have had theirs go to the back. Nobody else moves.
-  claim if succeeds { order(@line) == order(next_line(old self, now)) }
+  claim if succeeds { is_next_order(old self, now, order(@line)) }
 
-  // A turn runs whenever a car is waiting, and nothing starts it afresh before it's due.
+  // A turn runs whenever a car is waiting or its end is fixed, and nothing starts it afresh before
+  // it's due.
+  claim if succeeds { @is_car_waiting == is_anyone_waiting(@line, @ledger.supply) }
   claim if succeeds {
-    if is_anyone_waiting(@line, @ledger.supply) {
+    @is_turn_fixed == (old @is_turn_fixed and not is_turn_over(old self, now))
+  }
+
+  claim if succeeds {
+    if @is_car_waiting or @is_turn_fixed {
       @turn_began == if is_turn_over(old self, now) { now } else { (old @turn_began) else now }
     } else {
       @turn_began is none
@@ -274,6 +316,15 @@ pub fn Garage.decide(edit self, now: Duration) -> Decision fails Refusal {
     every bay in @line {
       any earlier in old @line {
         earlier.charger == bay.charger and is_timed(earlier, bay, now)
+      }
+    }
+  }
+
+  // A tally counts all the time that some car was waiting, until its own car goes to the back.
+  claim if succeeds {
+    every bay in @line {
+      any earlier in old @line {
+        earlier.charger == bay.charger and bay.tally == next_tally(old self, earlier, now)
       }
     }
   }
@@ -292,13 +343,7 @@ pub fn Garage.decide(edit self, now: Duration) -> Decision fails Refusal {
 
   // So none is passed over before the timeout, and none holds the others up past the longest one.
   claim if succeeds {
-    every bay in @line {
-      if bay.is_silent {
-        has_lasted(bay.quiet_since, @timing.timeout, now)
-      } else {
-        not has_lasted(bay.quiet_since, longest_wait(@timing), now)
-      }
-    }
+    every bay in @line { is_silent_in_time(bay, @timing, now) }
   }
 
   claim fails == (old @last_decided is some(last) and now < last)
@@ -310,24 +355,36 @@ pub fn Garage.decide(edit self, now: Duration) -> Decision fails Refusal {
   (went_silent, came_back) = @watch(now)
   spec watched = self
   @drop_finished()
-  spec kept = @line
+  spec kept = self
   @end_turn_if_due(now)
   spec reordered = @line
-  proof same_next_order(old self, watched, now)
-  proof reordering(watched, kept, now)
-  prove every bay in reordered {
-    any earlier in watched.line { identical(earlier, bay) }
-  }
+  proof same_next_order(old self, watched, now, order(reordered))
+  proof reordering(watched, kept, now, order(reordered))
+  proof ready_to_plan(old self, watched, kept, reordered, now)
 
   @stop_silent()
+  spec stopped = self
   plan = @plan()
   @follow(plan, now)
   spec decided = @line
   commands = @dispatch(now)
-  proof from_the_start(plan, old @line, reordered, decided, @ledger)
+  proof from_the_start(plan, old @line, stopped.line, decided, @ledger)
   proof still_followed(plan, old @line, decided, @line, @ledger)
+  proof all_decided(
+    reordered,
+    stopped.line,
+    decided,
+    @line,
+    old @ledger,
+    stopped.ledger,
+    @ledger,
+    now,
+  )
+  proof each_accounted_for(old self, reordered, @line, @ledger, now)
+  proof silent_in_time(old self, @line, now)
   @time_turn(now)
   prove order(@line) == order(reordered)
+  proof within_plan(plan, old @line, @line, @ledger)
   proof nobody_loses_ground(old self, @line, now)
   proof still_patient(old self, watched.line, reordered, @line)
   Decision { commands, went_silent, came_back }
@@ -368,11 +425,7 @@ pub fn Garage.committed(self) -> Currents {
 }
 
 // The present limits.
-pub fn Garage.supply(self) -> Currents {
-  claim result == @ledger.supply
-
-  @ledger.supply
-}
+pub fn Garage.supply(self) -> Currents { @ledger.supply }
 
 // How far each phase is over its limit, which is 0 where it's within it.
 pub fn Garage.excess(self) -> Currents {
@@ -393,6 +446,13 @@ fn Garage.activity(self, bay: Bay) -> Activity {
 
 // A car that has just arrived is taken to have been paused since the last decision.
 fn Garage.advance_to(edit self, now: Duration) {
+  proved require if @last_decided is some(last) { last <= now }
+  claim identical(self, Garage { ..old self, line: @line, last_decided: now })
+  claim same_chargers(old @line, @line) and every place, bay in @line {
+    earlier = (old @line)[place]
+    same_but_tally(earlier, bay) and bay.tally == tally_at(old self, earlier, now)
+  }
+
   if @is_car_waiting and @last_decided is some(last) {
     for edit bay in @line { bay.add_to_tally(now - last) }
   }
@@ -402,7 +462,8 @@ fn Garage.advance_to(edit self, now: Duration) {
 
 // Returns the chargers that have gone silent, and those that have come back.
 fn Garage.watch(edit self, now: Duration) -> (List<Text>, List<Text>) {
-  claim same_turns(old @line, @line) and @turn_began == old @turn_began
+  proved require @last_decided == now
+  claim same_turns(old @line, @line) and identical(self, Garage { ..old self, line: @line })
   claim every place, bay in @line {
     earlier = (old @line)[place]
     bay.quiet_since == earlier.quiet_since
@@ -420,25 +481,25 @@ fn Garage.watch(edit self, now: Duration) -> (List<Text>, List<Text>) {
 }
 
 fn Garage.end_turn_if_due(edit self, now: Duration) {
-  claim identical(
-    @line,
-    if is_turn_over(old self, now) { rotated(old @line, now, @timing.turn) } else { old @line },
-  )
+  proved require @last_decided == now and every bay in @line { stays_in_line(self, bay) }
+  claim is_next_order(old self, now, order(@line))
+  claim every bay in @line {
+    any earlier in old @line {
+      same_but_tally(earlier, bay) and bay.tally == next_tally(old self, earlier, now)
+    }
+  }
+
+  claim every earlier in old @line {
+    any bay in @line { same_but_tally(earlier, bay) }
+  }
+
   claim @turn_began == if is_turn_over(old self, now) { none } else { old @turn_began }
+  claim @is_turn_fixed == (old @is_turn_fixed and not is_turn_over(old self, now))
+  claim identical(@ledger, old @ledger) and @last_decided == now
 
   if @turn_began is some(began) and now - began >= @timing.turn {
-    proof rotation_loses_nobody(@line, now, @timing.turn)
-    rotate(edit @line, now, @timing.turn)
-    prove every phase: Phase {
-      held_by(@line, @ledger, phase) == held_by(old @line, @ledger, phase)
-    } by {
-      permutation_sum(@line, old @line, bay => @ledger.held(bay.charger).on(phase))
-    }
-
-    for edit bay in @line {
-      if bay.has_had_turn(now, @timing.turn) { bay.clear_tally() }
-    }
-
+    @rotate(now)
+    @clear_tallies(now)
     @turn_began = none
     @is_turn_fixed = false
   }
@@ -448,46 +509,56 @@ fn Garage.end_turn_if_due(edit self, now: Duration) {
 // slow charger would be taken for dead with each new car, and the wait might never end.
 fn Garage.drop_finished(edit self) {
   claim identical(@line, (old @line).filter(bay => stays_in_line(old self, bay)))
-  claim @turn_began == old @turn_began
+  claim identical(self, Garage { ..old self, line: @line })
 
   @line.retain(bay => @is_car_waiting or not bay.is_finished())
 }
 
 // Starts the turn's clock if a car is waiting, and stops it if none is and its end isn't fixed.
 fn Garage.time_turn(edit self, now: Duration) {
-  claim identical(self, Garage { ..old self, turn_began: @turn_began })
+  claim identical(self, Garage {
+    ..old self,
+    turn_began: @turn_began,
+    is_car_waiting: @is_car_waiting,
+  })
+
+  claim @is_car_waiting == is_anyone_waiting(@line, @ledger.supply)
   claim @turn_began
-    == if is_anyone_waiting(@line, @ledger.supply) { (old @turn_began) else now } else { none }
+    == if @is_car_waiting or @is_turn_fixed { (old @turn_began) else now } else { none }
 
   @is_car_waiting = @line.any(bay => @activity(bay) is :waiting)
   @turn_began = if @is_car_waiting or @is_turn_fixed { @turn_began else now } else { none }
 }
 
-spec fn rotated(line: [Bay], now: Duration, turn: Duration) -> [Bay] {
-  line.filter(bay => not bay.has_had_turn(now, turn))
-    + line.filter(bay => bay.has_had_turn(now, turn))
-}
-
 // Ends a turn. Arrivals join at the back and the front is served first, so every wait comes to an
 // end.
-fn rotate(edit line: List<Bay>, now: Duration, turn: Duration) {
-  claim line.size == (old line).size
-  claim identical(line, rotated(old line, now, turn))
+fn Garage.rotate(edit self, now: Duration) {
+  proved require @last_decided == now and every bay in @line { stays_in_line(self, bay) }
+  proved require is_turn_over(self, now)
+  claim identical(self, Garage { ..old self, line: @line }) and is_permutation(@line, old @line)
+  claim is_next_order(old self, now, order(@line))
 
-  // A car that's still owed its turn moves up past every car that has had one.
-  claim every place, bay in old line {
-    if not bay.has_had_turn(now, turn) {
-      identical(line[(old line)[..place].count(ahead => not ahead.has_had_turn(now, turn))], bay)
+  // Of those that go back by their tallies, none is ahead of one that has charged less.
+  claim every place, bay in @line {
+    if goes_back_by_tally(old self, bay, now) {
+      every later in place..@line.size { bay.tally.charged <= @line[later].tally.charged }
     }
   }
 
   var owed = List<Bay>(), served = List<Bay>(), tallied = List<Bay>()
-  for done, bay in line {
-    invariant identical(owed, line[..done].filter(ahead => not ahead.has_had_turn(now, turn)))
-    invariant identical(served, line[..done].filter(ahead => ahead.has_had_turn(now, turn)))
-    invariant owed.size == line[..done].count(ahead => not ahead.has_had_turn(now, turn))
+  for done, bay in @line {
+    invariant identical(owed, @line[..done].filter(ahead => keeps_place(old self, ahead, now)))
+    invariant identical(
+      served,
+      @line[..done].filter(ahead => goes_back_by_clock(old self, ahead, now)),
+    )
+    invariant identical(
+      tallied,
+      @line[..done].filter(ahead => goes_back_by_tally(old self, ahead, now)),
+    )
+    invariant is_permutation(owed + served + tallied, @line[..done])
 
-    if not bay.has_had_turn(now, turn) {
+    if not bay.has_had_turn(now, @timing.turn) {
       owed.push(bay)
     } else if bay.tally.is_on {
       tallied.push(bay)
@@ -497,8 +568,31 @@ fn rotate(edit line: List<Bay>, now: Duration, turn: Duration) {
   }
 
   // Cars that always went back together would keep their order, and the last would take every dip.
+  spec unsorted = tallied
   tallied.sort_by(bay => bay.tally.charged)
-  line = owed + served + tallied
+  proof joined_order(owed, served, tallied, unsorted)
+  @line = owed + served + tallied
+  prove is_permutation(@line, old @line)
+  prove every phase: Phase {
+    held_by(@line, @ledger, phase) == held_by(old @line, @ledger, phase)
+  } by {
+    permutation_sum(@line, old @line, bay => @ledger.held(bay.charger).on(phase))
+  }
+}
+
+// Those that have had their turn start afresh.
+fn Garage.clear_tallies(edit self, now: Duration) {
+  claim identical(self, Garage { ..old self, line: @line })
+  claim same_chargers(old @line, @line) and every place, bay in @line {
+    earlier = (old @line)[place]
+    same_but_tally(earlier, bay)
+      and bay.tally
+        == if earlier.has_had_turn(now, @timing.turn) { Tally {} } else { earlier.tally }
+  }
+
+  for edit bay in @line {
+    if bay.has_had_turn(now, @timing.turn) { bay.clear_tally() }
+  }
 }
 
 // What the silent chargers count for between them.
@@ -516,9 +610,22 @@ fn Garage.silent_load(self) -> Currents {
 // Where the silent chargers alone are over a limit, nothing that the others do can mend it. So
 // they're told to stop, in case they can still hear.
 fn Garage.stop_silent(edit self) {
+  claim identical(self, Garage { ..old self, line: @line, ledger: @ledger })
+  claim holds_the_same(old @ledger, @ledger) and same_cars(old @line, @line)
+  claim every place, bay in @line {
+    is_stopped_if((old @line)[place], bay, must_stop(bay, old @line, old @ledger))
+  }
+
   if @ledger.excess() == Currents {} { return }
   overload = @silent_load().above(@ledger.supply)
-  for edit bay in @line {
+  for done, edit bay in @line {
+    invariant holds_the_same(old @ledger, @ledger) and only_adds(old @ledger, @ledger)
+    invariant same_cars(old @line, @line)
+    invariant every each in @line { is_counted(each, @ledger) and awaits_rightly(each, @ledger) }
+    invariant every at in 0..done {
+      is_stopped_if((old @line)[at], @line[at], must_stop(@line[at], old @line, old @ledger))
+    }
+
     if bay.is_silent and @ledger.held(bay.charger).overlaps(overload) { bay.stop(edit @ledger) }
   }
 }
@@ -557,7 +664,13 @@ fn Garage.plan(self) -> Plan {
 fn Garage.follow(edit self, plan: Plan, now: Duration) {
   proved require is_fair_plan(plan, @line, @ledger)
   claim is_fair_plan(plan, @line, @ledger) and is_followed(plan, old @line, @line, @ledger)
-  claim same_cars(old @line, @line) and @turn_began == old @turn_began
+  claim same_cars(old @line, @line)
+  claim identical(self, Garage { ..old self, line: @line, ledger: @ledger })
+  claim every bay in @line {
+    if bay.is_silent { @ledger.held(bay.charger) == (old @ledger).held(bay.charger) }
+  }
+
+  claim every place, bay in @line { is_not_raised_if_over((old @line)[place], bay, old @ledger) }
   claim every place, bay in @line { is_timed((old @line)[place], bay, now) }
   claim every place, bay in @line { keeps_quiet((old @line)[place], bay) }
 
@@ -568,6 +681,7 @@ fn Garage.follow(edit self, plan: Plan, now: Duration) {
     invariant same_cars(old @line, @line)
     invariant every at in 0..place { is_timed((old @line)[at], @line[at], now) }
     invariant every at, bay in @line { keeps_quiet((old @line)[at], bay) }
+    invariant every at, bay in @line { is_not_raised_if_over((old @line)[at], bay, old @ledger) }
     invariant next == rank(old @line, place)
     invariant every later in place..@line.size { identical(@line[later], (old @line)[later]) }
     invariant every at, bay in @line {
@@ -612,10 +726,31 @@ fn Garage.follow(edit self, plan: Plan, now: Duration) {
     next += 1
     wanted = wanted.plus(@ledger.need(bay.charger, share.car.wiring, share.amps))
 
+    prove every phase: Phase {
+      held_by((old @line)[..place + 1], old @ledger, phase)
+          == held_by((old @line)[..place], old @ledger, phase)
+            + was.held(before[place].charger).on(phase)
+        and held_in_silence((old @line)[..place + 1], old @ledger, phase)
+          == held_in_silence((old @line)[..place], old @ledger, phase)
+        and shares.load(plan.shares[..next], phase)
+          == shares.load(plan.shares[..next - 1], phase)
+            + share.car.wiring.load(share.amps).on(phase)
+    }
+
     if share.amps < bay.limit()
         or (share.amps > bay.limit() and may_raise(share.car.wiring, wanted, free, excess)) {
       bay.set_limit(edit @ledger, share.car, share.amps, now)
       proof one_charger_moves(before, @line, was, @ledger, place)
+    }
+
+    prove every at in 0..place {
+      identical(@line[at], before[at])
+        and @ledger.held(before[at].charger) == was.held(before[at].charger)
+    }
+
+    prove every phase: Phase {
+      is_giving_up(@line[place], @ledger, phase)
+        or was.held(before[place].charger).on(phase) <= share.car.wiring.load(share.amps).on(phase)
     }
   }
 
@@ -631,6 +766,10 @@ fn may_raise(wiring: Wiring, wanted: Currents, free: Currents, excess: Currents)
 }
 
 fn Garage.dispatch(edit self, now: Duration) -> List<Command> {
+  proved require every bay in @line {
+    if bay.is_silent { bay.quiet_since is not none }
+  }
+
   claim are_latest(result, @line, @ledger)
   claim every command in result { suits(command, @car_at(command.charger)) }
   claim @sent == old @sent + result
@@ -642,9 +781,8 @@ fn Garage.dispatch(edit self, now: Duration) -> List<Command> {
   claim every bay in @line { bay.delivery is not :unsent }
   claim every place, bay in @line { bay.patience == (old @line)[place].patience }
 
-  claim same_cars(old @line, @line)
-    and same_turns(old @line, @line)
-    and @turn_began == old @turn_began
+  claim same_cars(old @line, @line) and same_turns(old @line, @line)
+  claim identical(self, Garage { ..old self, line: @line, sent: @sent })
 
   var commands = List<Command>()
   for done, edit bay in @line {

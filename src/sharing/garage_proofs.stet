@@ -15,8 +15,18 @@ proof fn one_charger_moves(before: [Bay], after: [Bay], was: Ledger, now: Ledger
   }
 }
 
-proof fn rotation_loses_nobody(line: [Bay], now: Duration, turn: Duration) {
-  claim is_permutation(rotated(line, now, turn), line)
+proof fn joined_order(first: [Bay], second: [Bay], sorted: [Bay], third: [Bay]) {
+  require is_permutation(sorted, third)
+  claim is_permutation(first + second + sorted, first + second + third)
+  claim ends_in_any_order(
+    order(first + second + sorted),
+    order(first) + order(second),
+    order(third),
+  )
+
+  permutation_map(sorted, third, bay => bay.charger)
+  prove order(first + second + sorted) == order(first) + order(second) + order(sorted)
+  prove order(first + second + sorted)[first.size + second.size..] == order(sorted)
 }
 
 spec fn same_cars(before: [Bay], after: [Bay]) -> Bool {
@@ -48,12 +58,15 @@ spec fn same_turns(before: [Bay], after: [Bay]) -> Bool {
       and bay.latest == before[place].latest
       and bay.owes_answer() == before[place].owes_answer()
       and bay.charging_since == before[place].charging_since
+      and bay.tally == before[place].tally
   }
 }
 
 proof fn from_the_start(plan: Plan, first: [Bay], reordered: [Bay], line: [Bay], ledger: Ledger) {
   require is_followed(plan, reordered, line, ledger),
-    every bay in reordered { keeps_limit(first, bay) }
+    same_cars(reordered, line),
+    line.all_distinct(bay => bay.charger),
+    every bay in reordered { bay.is_silent or keeps_limit(first, bay) }
   claim is_followed(plan, first, line, ledger)
 }
 
@@ -81,10 +94,16 @@ proof fn same_choice(before: [Bay], after: [Bay], f: fn(Bay) -> Bool, g: fn(Bay)
   }
 }
 
-proof fn same_next_order(before: Garage, after: Garage, now: Duration) {
-  require same_turns(before.line, after.line)
-  require before.turn_began == after.turn_began, before.timing == after.timing
-  claim order(next_line(before, now)) == order(next_line(after, now))
+proof fn same_next_order(before: Garage, after: Garage, now: Duration, chargers: [Text]) {
+  require same_chargers(before.line, after.line),
+    every place, bay in after.line {
+      earlier = before.line[place]
+      stays_in_line(after, bay) == stays_in_line(before, earlier)
+        and goes_back_by_clock(after, bay, now) == goes_back_by_clock(before, earlier, now)
+        and goes_back_by_tally(after, bay, now) == goes_back_by_tally(before, earlier, now)
+    }
+
+  claim is_next_order(before, now, chargers) == is_next_order(after, now, chargers)
 
   same_choice(
     before.line,
@@ -95,8 +114,14 @@ proof fn same_next_order(before: Garage, after: Garage, now: Duration) {
   same_choice(
     before.line,
     after.line,
-    bay => goes_back(before, bay, now),
-    bay => goes_back(after, bay, now),
+    bay => goes_back_by_clock(before, bay, now),
+    bay => goes_back_by_clock(after, bay, now),
+  )
+  same_choice(
+    before.line,
+    after.line,
+    bay => goes_back_by_tally(before, bay, now),
+    bay => goes_back_by_tally(after, bay, now),
   )
 }
 
@@ -107,9 +132,10 @@ proof fn place_in_filter(line: [Bay], place: Int, f: fn(Bay) -> Bool) {
 }
 
 proof fn nobody_loses_ground(before: Garage, after: [Bay], now: Duration) {
-  require order(after) == order(next_line(before, now))
+  require is_next_order(before, now, order(after))
+  require if before.last_decided is some(last) { last <= now }
   claim every place, bay in before.line {
-    if is_paused(bay) {
+    if is_owed_turn(bay, before.timing.turn) {
       new_place = before.line[..place].count(ahead => keeps_place(before, ahead, now))
       new_place <= place and after.get(new_place)?.charger == bay.charger
     }
@@ -125,33 +151,228 @@ proof fn filter_twice(line: [Bay], f: fn(Bay) -> Bool, g: fn(Bay) -> Bool, both:
   if line.size > 0 { filter_twice(line[..line.size - 1], f, g, both) }
 }
 
-proof fn reordering(garage: Garage, kept: [Bay], now: Duration) {
-  require identical(kept, garage.line.filter(bay => stays_in_line(garage, bay)))
-  claim identical(
-    next_line(garage, now),
-    if is_turn_over(garage, now) { rotated(kept, now, garage.timing.turn) } else { kept },
-  )
+proof fn reordering(garage: Garage, kept: Garage, now: Duration, chargers: [Text]) {
+  require identical(kept.line, garage.line.filter(bay => stays_in_line(garage, bay)))
+  require same_turn(garage, kept), kept.timing == garage.timing
+  require kept.last_decided == garage.last_decided
+  claim is_next_order(garage, now, chargers) == is_next_order(kept, now, chargers)
 
-  turn = garage.timing.turn
-  if is_turn_over(garage, now) {
-    filter_twice(
-      garage.line,
-      bay => stays_in_line(garage, bay),
-      bay => not bay.has_had_turn(now, turn),
-      bay => keeps_place(garage, bay, now),
-    )
-    filter_twice(
-      garage.line,
-      bay => stays_in_line(garage, bay),
-      bay => bay.has_had_turn(now, turn),
-      bay => goes_back(garage, bay, now),
-    )
+  filter_twice(
+    garage.line,
+    bay => stays_in_line(garage, bay),
+    bay => keeps_place(kept, bay, now),
+    bay => keeps_place(garage, bay, now),
+  )
+  filter_twice(
+    garage.line,
+    bay => stays_in_line(garage, bay),
+    bay => goes_back_by_clock(kept, bay, now),
+    bay => goes_back_by_clock(garage, bay, now),
+  )
+  filter_twice(
+    garage.line,
+    bay => stays_in_line(garage, bay),
+    bay => goes_back_by_tally(kept, bay, now),
+    bay => goes_back_by_tally(garage, bay, now),
+  )
+}
+
+// What a decision has made of a bay, before it gives any new limits.
+spec fn is_ready_to_plan(garage: Garage, before: Bay, after: Bay, now: Duration) -> Bool {
+  after.charger == before.charger
+    and after.car == before.car
+    and after.latest == before.latest
+    and after.charging_since == before.charging_since
+    and after.quiet_since == before.quiet_since
+    and after.is_silent == falls_silent(garage, before, now)
+}
+
+proof fn ready_to_plan(first: Garage, watched: Garage, kept: Garage, line: [Bay], now: Duration) {
+  require same_chargers(first.line, watched.line),
+    every place, bay in watched.line {
+      is_ready_to_plan(first, first.line[place], bay, now)
+        and next_tally(watched, bay, now) == next_tally(first, first.line[place], now)
+    }
+
+  require identical(kept.line, watched.line.filter(bay => stays_in_line(watched, bay)))
+  require same_turn(watched, kept), kept.timing == watched.timing
+  require kept.last_decided == watched.last_decided
+  require every bay in line {
+    any earlier in kept.line {
+      same_but_tally(earlier, bay) and bay.tally == next_tally(kept, earlier, now)
+    }
   }
+
+  claim all_ready_to_plan(first, line, now)
+}
+
+spec fn all_ready_to_plan(first: Garage, line: [Bay], now: Duration) -> Bool {
+  every bay in line {
+    any earlier in first.line {
+      is_ready_to_plan(first, earlier, bay, now) and bay.tally == next_tally(first, earlier, now)
+    }
+  }
+}
+
+// What the rest of the decision makes of it.
+spec fn is_decided(
+  ready: Bay,
+  bay: Bay,
+  line: [Bay],
+  was: Ledger,
+  ledger: Ledger,
+  now: Duration,
+) -> Bool {
+  bay.tally == ready.tally
+    and bay.patience == ready.patience
+    and bay.quiet_since == (if bay.owes_answer() { ready.quiet_since else now } else { none })
+    and (if bay.is_silent { bay.owes_answer() })
+    and is_timed(ready, bay, now)
+    and is_left_or_stopped(ready, bay, line, ledger)
+    and is_not_raised_if_over(ready, bay, was)
+}
+
+proof fn all_decided(
+  ready: [Bay],
+  stopped: [Bay],
+  followed: [Bay],
+  line: [Bay],
+  was: Ledger,
+  between: Ledger,
+  ledger: Ledger,
+  now: Duration,
+) {
+  require same_cars(ready, stopped), same_cars(stopped, followed), same_cars(followed, line)
+  require same_turns(followed, line), holds_the_same(was, between), ledger.supply == was.supply
+  require every bay in ready {
+    if bay.is_silent { bay.quiet_since is not none }
+  }
+
+  require every bay in followed {
+    if bay.is_silent {
+      bay.owes_answer() and ledger.held(bay.charger) == between.held(bay.charger)
+    }
+  }
+
+  require every place, bay in stopped {
+    is_stopped_if(ready[place], bay, must_stop(bay, ready, was))
+  }
+
+  require every place, bay in followed {
+    is_timed(stopped[place], bay, now)
+      and keeps_quiet(stopped[place], bay)
+      and is_not_raised_if_over(stopped[place], bay, between)
+  }
+
+  require every place, bay in line {
+    bay.patience == followed[place].patience
+      and bay.quiet_since
+        == if bay.owes_answer() { followed[place].quiet_since else now } else { none }
+  }
+
+  claim same_cars(ready, line)
+  claim every place, bay in line { is_decided(ready[place], bay, line, was, ledger, now) }
+
+  same_silence(ready, line, was, ledger)
+  prove every place, bay in line {
+    must_stop(bay, line, ledger) == must_stop(stopped[place], ready, was)
+  }
+}
+
+proof fn each_accounted_for(
+  first: Garage,
+  ready: [Bay],
+  line: [Bay],
+  ledger: Ledger,
+  now: Duration,
+) {
+  require all_ready_to_plan(first, ready, now), same_cars(ready, line)
+  require every place, bay in line {
+    is_decided(ready[place], bay, line, first.ledger, ledger, now)
+  }
+
+  claim every bay in line {
+    any earlier in first.line {
+      earlier.charger == bay.charger
+        and earlier.car == bay.car
+        and bay.tally == next_tally(first, earlier, now)
+        and is_timed(earlier, bay, now)
+        and is_watched(first, earlier, bay, now)
+        and is_left_or_stopped(earlier, bay, line, ledger)
+        and is_not_raised_if_over(earlier, bay, first.ledger)
+    }
+  }
+}
+
+proof fn silent_in_time(first: Garage, line: [Bay], now: Duration) {
+  require if first.last_decided is some(last) { last <= now }
+  require every bay in line {
+    any earlier in first.line { is_watched(first, earlier, bay, now) }
+  }
+
+  require every bay in line {
+    if bay.is_silent { bay.owes_answer() }
+  }
+
+  claim every bay in line { is_silent_in_time(bay, first.timing, now) }
+}
+
+spec fn holds_the_same(before: Ledger, after: Ledger) -> Bool {
+  after.supply == before.supply
+    and after.committed == before.committed
+    and every charger: Text { after.held(charger) == before.held(charger) }
+}
+
+spec fn is_stopped_if(before: Bay, after: Bay, must: Bool) -> Bool {
+  if not must or before.limit() == 0 { return identical(after, before) }
+  after.limit() == 0
+    and after.delivery is :unsent
+    and after.awaited == before.awaited
+    and after.quiet_since == before.quiet_since
+    and after.patience == before.patience
+    and after.tally == before.tally
+}
+
+proof fn same_silence(before: [Bay], after: [Bay], was: Ledger, now: Ledger) {
+  require same_cars(before, after),
+    every bay in after {
+      if bay.is_silent { now.held(bay.charger) == was.held(bay.charger) }
+    }
+
+  claim every phase: Phase {
+    held_in_silence(after, now, phase) == held_in_silence(before, was, phase)
+  }
+}
+
+proof fn within_plan(plan: Plan, before: [Bay], line: [Bay], ledger: Ledger) {
+  require is_fair_plan(plan, line, ledger), is_followed(plan, before, line, ledger)
+  claim every phase: Phase {
+    told_to_draw(line, phase) <= left_by_silent(line, ledger, phase)
+  } by {
+    within_shares(plan, before, line, ledger, phase, line.size)
+  }
+}
+
+proof fn within_shares(
+  plan: Plan,
+  before: [Bay],
+  line: [Bay],
+  ledger: Ledger,
+  phase: Phase,
+  done: Int,
+) {
+  require 0 <= done <= line.size
+  require is_fair_plan(plan, line, ledger), is_followed(plan, before, line, ledger)
+  claim rank(line, done) <= plan.shares.size
+  claim told_to_draw(line[..done], phase) <= shares.load(plan.shares[..rank(line, done)], phase)
+
+  if done > 0 { within_shares(plan, before, line, ledger, phase, done - 1) }
 }
 
 spec fn keeps_quiet(before: Bay, after: Bay) -> Bool {
   after.quiet_since == before.quiet_since
     and after.patience == before.patience
+    and after.tally == before.tally
     and if after.is_silent { after.latest == before.latest }
 }
 
@@ -162,8 +383,8 @@ spec fn no_less_patient(before: [Bay], after: [Bay]) -> Bool {
 
 proof fn still_patient(garage: Garage, watched: [Bay], reordered: [Bay], line: [Bay]) {
   require no_less_patient(garage.line, watched), no_less_patient(reordered, line)
-  require if garage.turn_began is not none { keeps_patience(watched, reordered) }
-  claim if garage.turn_began is not none { keeps_patience(garage.line, line) }
+  require if garage.is_car_waiting { keeps_patience(watched, reordered) }
+  claim if garage.is_car_waiting { keeps_patience(garage.line, line) }
 }
 
 proof fn stays_counted(before: Bay, after: Bay, was: Ledger, now: Ledger, number: Int) {

@@ -68,6 +68,21 @@ spec fn is_held_up(car: Car, line: [Bay], ledger: Ledger) -> Bool {
   }
 }
 
+spec fn limit_on(bay: Bay, phase: Phase) -> Int {
+  if bay.latest is some(command) and command.wiring.has(phase) { command.amps } else { 0 }
+}
+
+// What the chargers that aren't silent may draw from a phase, once they obey their latest commands.
+spec fn told_to_draw(line: [Bay], phase: Phase) -> Int {
+  line.sum(bay => if bay.is_silent { 0 } else { limit_on(bay, phase) })
+}
+
+spec fn is_not_raised_if_over(before: Bay, after: Bay, ledger: Ledger) -> Bool {
+  every phase: Phase {
+    if is_over(ledger, phase) { limit_on(after, phase) <= limit_on(before, phase) }
+  }
+}
+
 spec fn was_sent(sent: [Command], charger: Str, number: Int) -> Bool {
   any command in sent { command.charger == charger and command.number == number }
 }
@@ -108,13 +123,56 @@ spec fn is_turn_over(garage: Garage, now: Duration) -> Bool {
   has_lasted(garage.turn_began, garage.timing.turn, now)
 }
 
-spec fn goes_back(garage: Garage, bay: Bay, now: Duration) -> Bool {
-  is_turn_over(garage, now) and has_lasted(bay.charging_since, garage.timing.turn / 2, now)
+spec fn same_turn(before: Garage, after: Garage) -> Bool {
+  after.turn_began == before.turn_began and after.is_car_waiting == before.is_car_waiting
 }
 
-// A charger leaves the line once it has no car and owes no answer, and no turn is running.
+spec fn is_steady(garage: Garage) -> Bool {
+  not garage.is_turn_fixed and every bay in garage.line { not bay.tally.is_on }
+}
+
+// The bay's tally, with the time since the last decision added if a car was waiting then.
+spec fn tally_at(garage: Garage, bay: Bay, now: Duration) -> Tally {
+  last = garage.last_decided else return bay.tally
+  if not garage.is_car_waiting { return bay.tally }
+  if bay.limit() == 0 {
+    return Tally { ..bay.tally, paused: bay.tally.paused + (now - last) }
+  }
+
+  Tally { ..bay.tally, charged: bay.tally.charged + (now - last) }
+}
+
+spec fn shows_turn(tally: Tally, turn: Duration) -> Bool {
+  tally.is_on
+    and tally.charged > 0s
+    and (tally.charged >= turn / 2 or tally.charged >= tally.paused)
+}
+
+spec fn is_owed_turn(bay: Bay, turn: Duration) -> Bool {
+  is_paused(bay) and not shows_turn(bay.tally, turn)
+}
+
+spec fn goes_back_by_clock(garage: Garage, bay: Bay, now: Duration) -> Bool {
+  is_turn_over(garage, now)
+    and not bay.tally.is_on
+    and has_lasted(bay.charging_since, garage.timing.turn / 2, now)
+}
+
+spec fn goes_back_by_tally(garage: Garage, bay: Bay, now: Duration) -> Bool {
+  is_turn_over(garage, now) and shows_turn(tally_at(garage, bay, now), garage.timing.turn)
+}
+
+spec fn goes_back(garage: Garage, bay: Bay, now: Duration) -> Bool {
+  goes_back_by_clock(garage, bay, now) or goes_back_by_tally(garage, bay, now)
+}
+
+spec fn next_tally(garage: Garage, bay: Bay, now: Duration) -> Tally {
+  if goes_back(garage, bay, now) { Tally {} } else { tally_at(garage, bay, now) }
+}
+
+// A charger leaves the line once it has no car and owes no answer, and no car is waiting.
 spec fn stays_in_line(garage: Garage, bay: Bay) -> Bool {
-  bay.car is not none or bay.owes_answer() or garage.turn_began is not none
+  bay.car is not none or bay.owes_answer() or garage.is_car_waiting
 }
 
 spec fn keeps_place(garage: Garage, bay: Bay, now: Duration) -> Bool {
@@ -129,9 +187,19 @@ spec fn keeps_charging_times(before: [Bay], after: [Bay]) -> Bool {
   }
 }
 
-spec fn next_line(garage: Garage, now: Duration) -> [Bay] {
-  garage.line.filter(bay => keeps_place(garage, bay, now))
-    + garage.line.filter(bay => goes_back(garage, bay, now))
+// Those that keep their places come first, and then those that go back by the clock, both in the
+// order that they had. Those that go back by their tallies come last.
+spec fn is_next_order(garage: Garage, now: Duration, chargers: [Text]) -> Bool {
+  ends_in_any_order(
+    chargers,
+    order(garage.line.filter(bay => keeps_place(garage, bay, now)))
+      + order(garage.line.filter(bay => goes_back_by_clock(garage, bay, now))),
+    order(garage.line.filter(bay => goes_back_by_tally(garage, bay, now))),
+  )
+}
+
+spec fn ends_in_any_order(chargers: [Text], front: [Text], back: [Text]) -> Bool {
+  front.is_prefix_of(chargers) and is_permutation(chargers[front.size..], back)
 }
 
 spec fn is_anyone_waiting(line: [Bay], supply: Currents) -> Bool {
@@ -143,6 +211,14 @@ spec fn is_timed(before: Bay, after: Bay, now: Duration) -> Bool {
 }
 
 spec fn longest_wait(timing: Timing) -> Duration { max(timing.timeout, timing.longest_timeout) }
+
+spec fn is_silent_in_time(bay: Bay, timing: Timing, now: Duration) -> Bool {
+  if bay.is_silent {
+    has_lasted(bay.quiet_since, timing.timeout, now)
+  } else {
+    not has_lasted(bay.quiet_since, longest_wait(timing), now)
+  }
+}
 
 spec fn keeps_patience(before: [Bay], after: [Bay]) -> Bool {
   every earlier in before {
