@@ -383,7 +383,6 @@ pub fn Garage.decide(edit self, now: Duration) -> Decision fails Refusal {
   proof each_accounted_for(old self, reordered, @line, @ledger, now)
   proof silent_in_time(old self, @line, now)
   @time_turn(now)
-  prove order(@line) == order(reordered)
   proof within_plan(plan, old @line, @line, @ledger)
   proof nobody_loses_ground(old self, @line, now)
   proof still_patient(old self, watched.line, reordered, @line)

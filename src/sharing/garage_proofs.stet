@@ -24,9 +24,7 @@ proof fn joined_order(first: [Bay], second: [Bay], sorted: [Bay], third: [Bay]) 
     order(third),
   )
 
-  permutation_map(sorted, third, bay => bay.charger)
   prove order(first + second + sorted) == order(first) + order(second) + order(sorted)
-  prove order(first + second + sorted)[first.size + second.size..] == order(sorted)
 }
 
 spec fn same_cars(before: [Bay], after: [Bay]) -> Bool {
@@ -274,9 +272,6 @@ proof fn all_decided(
   claim every place, bay in line { is_decided(ready[place], bay, line, was, ledger, now) }
 
   same_silence(ready, line, was, ledger)
-  prove every place, bay in line {
-    must_stop(bay, line, ledger) == must_stop(stopped[place], ready, was)
-  }
 }
 
 proof fn each_accounted_for(
