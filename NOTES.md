@@ -54,7 +54,7 @@ Turns:
   then. So the next dip or spell finds the line in a new order.
 - Such a change also puts each car that's there *on a tally*, until it next goes to the back. The
   tally is its time charging and its time paused since it last joined the back, counting only the
-  time when some car was waiting.
+  time when some car was waiting. An arrival counts as paused since the decision before it.
 - A car on a tally has had its turn once it has charged at all, and either for half a turn or for as
   long as it was paused. It goes to the back when a turn ends, even if it's paused just then. Those
   on a tally go behind any others, and the one that has charged longest goes last.
@@ -70,8 +70,8 @@ Silence:
   a phase where the silent chargers alone count for more than the limit. A new car there waits until
   it answers. Repeating an old acknowledgment doesn't count as answering.
 - Each time that a silent charger comes back, it gets twice as long before it counts as silent again,
-  up to 15 minutes. That starts afresh once a decision finds it empty, with 0 A acknowledged, and no
-  car waiting.
+  up to `longest_timeout`. That starts afresh once a decision finds it empty, with 0 A acknowledged,
+  and no car waiting.
 - While it counts on a phase that's over, it gets only the plain timeout, from when it began to owe
   an answer. It keeps the time that it has earned, and once it's silent it stays so until it answers.
 - Two or more chargers that often take longer than `longest_timeout` can keep a larger car waiting

@@ -7,14 +7,18 @@ scenario through it. Currents are whole amps.
   minimum if that fits, and is otherwise paused. What's left is split evenly among those that are
   charging, as far as their maximums and phases allow. Odd amps go to the front.
 - **Turns.** While any car is waiting, a turn ends every 15 minutes. Cars that have been charging for
-  half a turn or more then go to the back.
+  half a turn or more then go to the back. If the supply changes during a wait, each car's charging is
+  added up across the dips and spells, so that those are shared out too.
 - **Acknowledgments.** A reduction is sent at once, but the charger counts at its higher limit until
   it acknowledges that. An increase that needs the room waits. A departure is a reduction to 0 A.
 - **Silence.** A command is repeated every 30 seconds until it's acknowledged. A charger that hasn't
   answered by then is reported as silent. It keeps what it may be using, and the others share the rest.
   One that has been silent before gets longer to answer, up to 15 minutes (`longest_timeout`).
+- **Supply.** The limits can change at any time, and the next decision shares the new ones. A drop can
+  leave a phase *over* until its chargers acknowledge. Nobody is raised there meanwhile, and they get
+  only the 30 seconds. If the silent ones alone are over the limit, they're sent 0 A.
 
-NOTES.md has the finer rules, and the questions that the spec leaves open.
+NOTES.md has the finer rules, the known limits, and the questions that the spec leaves open.
 
 ## The command
 
@@ -92,9 +96,15 @@ fn main() {
 }
 ```
 
-Call `decide` with the time after any arrivals, departures or acknowledgments, and again at
-`next_deadline()`. It also returns the chargers that have gone silent or come back, and `status()`
-describes them all.
+Call `decide` with the time after any arrivals, departures, acknowledgments or changes of supply, and
+again at `next_deadline()`. It also returns the chargers that have gone silent or come back, and
+`status()` describes them all.
+
+`set_supply` takes three new limits, and never refuses them. `supply()` returns the present ones, and
+`excess()` how many amps each phase is over, so that you can raise an alarm. **If you know of a cut in
+advance, give it early,** to leave the chargers time to answer. Until they do, they may still draw what
+they had. It takes one round of answers, and up to one `timeout` more for each charger that fails to
+answer. A dead charger can keep a phase over for good.
 
 Messages may be late, lost, repeated or out of order, but the phases are only safe if each charger:
 
@@ -112,29 +122,35 @@ has a car, and acknowledge its 0 A command on its behalf when `decide` next send
 
 The rules are numbered as in NOTES.md. Proved, for any calls to a Garage that return:
 
-- **Safety (1, 2).** No phase is overcommitted, counting each charger at the highest of the last limit
-  that it acknowledged and all that it has been given since. Every command that's sent is counted.
+- **Safety (1, 2, 7).** Only a drop in supply puts a phase over, or further over, counting each charger
+  at the highest of the last limit that it acknowledged and all that it has been given since. `excess`
+  is exactly what they count for above the limit, and no limit is raised on a phase that's over.
+  Giving the same limits again leaves a Garage as it was. Every command that's sent is counted.
   Only an acknowledgment frees current, and only from that charger's earlier commands. One for a
   command that the charger was never sent changes nothing.
 - **Range (3).** Every command is for 0 A, or is on the phases and within the range of the car that's
   at that charger. Each charger has one place in the line, and its car is the one that last arrived
   there, until that departs. This is about commands: a car that plugs in before its charger has
   stopped may be offered the last car's limit.
-- **Shares (4, 5, 6).** Each decision takes what the silent chargers may be using off the supply,
-  and shares the rest among the cars at the others. A car's share is 0 A exactly when its minimum
-  doesn't fit beside those of the charging cars ahead of it. Any other car gets its maximum, unless
-  one of its phases is full and it has the most spare current there, to within 1 A.
-- **Sending.** After each decision, each of those cars has been sent its share as its limit, or else
+- **Shares (4, 5, 6).** Each decision takes what the silent chargers may be using off the present
+  supply, and shares any rest among the cars at the others. A car's share is 0 A exactly when its
+  minimum doesn't fit beside those of the charging cars ahead of it. Any other car gets its maximum,
+  unless one of its phases is full and it has the most spare current there, to within 1 A.
+- **Sending (7).** After each decision, each of those cars has been sent its share as its limit, or else
   keeps a lower one. It only does that while a charger that isn't silent has yet to acknowledge a
-  reduction on one of its phases. Once a charger acknowledges its latest command, it counts at just
-  that limit.
+  reduction on one of its phases. So the limits that those chargers have been sent always fit in what
+  the silent ones leave. Once a charger acknowledges its latest command, it counts at just that limit.
 - **Turns (5).** An arrival joins the back. A turn runs whenever a car that the supply could charge
-  is waiting, and the first decision after its time is up ends it. Just the cars that have had a
-  limit above 0 A for the last half turn then go to the back. No call moves a waiting car back.
-- **Silence (6).** A charger counts as silent at the first decision after it has owed an answer for
-  its time, and decisions then give it no new limit. That time is never below `timeout`, and never
-  above the larger of that and `longest_timeout`, and it never gets shorter while a car is waiting.
-  Only an answer of its own restarts the clock.
+  is waiting, or the supply has changed during its wait, and the first decision after its time is up
+  ends it. Just the cars that have had their turn then go to the back. For a car on a tally, that's as
+  NOTES.md says, and any other has had a limit above 0 A for the last half turn. No call moves a
+  waiting car back unless its tally shows a turn, and no car is on a tally until the supply changes.
+- **Silence (6, 7).** A charger counts as silent from the first decision after it has owed an answer
+  for its time, until it answers. That time is `timeout` while it counts on a phase that's over. The
+  time that it has earned is never below `timeout`, and never above the larger of that and
+  `longest_timeout`, and it never gets shorter while a car is waiting. Only an answer of its own
+  restarts the clock. Decisions give a silent charger no new limit but 0 A, and give it that just when
+  it counts on a phase that the silent ones alone are over, and its limit isn't 0 A already.
 - **Deadlines.** After a decision, `next_deadline` is no later than the end of the turn, or than the
   time at which a charger would count as silent.
 
@@ -143,11 +159,15 @@ and that the chargers behave as listed above. They're also about one call at a t
 say that a wait ever ends.
 
 Only tested, by examples, plain models, calls in any order, pretend chargers that are slow, dead or on
-a faulty network, and a day with 1,000 chargers:
+a faulty network, meters that move in many patterns, and a day with 1,000 chargers:
 
 - That every car's turns keep coming. That includes which increase goes first when several are
   waiting. A car can't charge if its minimum is more than the supply, or than the silent chargers
-  leave of it, and chargers that are slower than `longest_timeout` can keep it waiting.
+  leave of it. Chargers that are slower than `longest_timeout` can keep it waiting, and so can a supply
+  that moves faster than they answer, in the two ways at the top of NOTES.md.
+- That dips and spells are shared out evenly, and that the car that has charged longest on its tally
+  ends up last.
+- How long a phase stays over, when chargers fail to answer one after another.
 - That an increase doesn't wait for a reduction whose room it doesn't need, that acknowledging a
   command other than the latest frees anything, and that odd amps go to the front.
 - That a charger's time to answer starts at `timeout` and doubles when it comes back, and that
