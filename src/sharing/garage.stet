@@ -100,7 +100,9 @@ pub type Garage {
   claim every pub method except [decide] {
     same_turn(old self, self) and keeps_charging_times(old @line, @line)
   }
-  claim every pub method except [decide, set_supply] { @is_turn_fixed == old @is_turn_fixed }
+  claim every pub method except [decide, set_supply] {
+    @is_turn_fixed == old @is_turn_fixed and keeps_tallies(old self, self)
+  }
   // Until the supply changes, no turn's end is fixed and no car is on a tally.
   claim every pub method except [set_supply] {
     if is_steady(old self) { is_steady(self) }

@@ -179,6 +179,20 @@ spec fn keeps_place(garage: Garage, bay: Bay, now: Duration) -> Bool {
   stays_in_line(garage, bay) and not goes_back(garage, bay, now)
 }
 
+// A car that was there already has the tally that it had, and a new one has a blank one.
+spec fn keeps_tallies(before: Garage, after: Garage) -> Bool {
+  every bay in after.line {
+    bay.car is none
+      or if before.car_at(bay.charger) is none {
+        bay.tally == Tally {}
+      } else {
+        any earlier in before.line {
+          earlier.charger == bay.charger and earlier.tally == bay.tally
+        }
+      }
+  }
+}
+
 spec fn keeps_charging_times(before: [Bay], after: [Bay]) -> Bool {
   every bay in after {
     bay.limit() == 0 or any earlier in before {
@@ -231,7 +245,9 @@ spec fn keeps_patience(before: [Bay], after: [Bay]) -> Bool {
 spec fn keeps_quiet_times(before: [Bay], after: [Bay]) -> Bool {
   every earlier in before {
     any bay in after {
-      bay.charger == earlier.charger and bay.quiet_since == earlier.quiet_since
+      bay.charger == earlier.charger
+        and bay.quiet_since == earlier.quiet_since
+        and bay.is_silent == earlier.is_silent
     }
   }
 }
