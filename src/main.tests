@@ -1,5 +1,6 @@
 // These tests run the real main on a simulated machine.
 import server/scenarios { CommandResult, run_command }
+import ./scenario { format_time }
 
 fn with_tool(scene: fn()) { scenarios.run(main, autostart: false, scene) }
 
@@ -329,6 +330,135 @@ test "a charger that has earned a minute gets 30 seconds while its phase is over
     0:05:45   B: charging, limit 8 A, counts as 8/0/0 A
     """
   expect_ending(input, ending)
+}
+
+// Ten hours in a garage whose chargers answer in two seconds.
+type Night { amps: Int, events: List<(Duration, Text)> = [] }
+
+// A limit that the replay printed.
+data Sent { time: Duration, charger: Text, amps: Int }
+
+fn Night.arrive(edit self, chargers: Str, car: Str, time: Duration = 0s) {
+  for charger in chargers.words() { @events.push((time, "arrive {charger} {car}")) }
+}
+
+// L1 drops to `low` for `span` at a time. The gaps, from start to start, repeat until morning.
+fn Night.dip(edit self, low: Int, span: Duration, first: Duration, gaps: [Duration]) {
+  var start = first, count = 0
+  while start < 10h {
+    @events.push((start, "supply {low} {@amps} {@amps}"))
+    @events.push((start + span, "supply {@amps} {@amps} {@amps}"))
+    start += gaps[count % gaps.size]
+    count += 1
+  }
+}
+
+fn Night.replay(self) -> List<Sent> {
+  var input = "supply {@amps} {@amps} {@amps}\nauto-ack 0:00:02\n", sent = List<Sent>()
+  for (time, event) in @events.sorted_by(event => event.0) {
+    input.add("{format_time(time)} {event}\n")
+  }
+
+  with_tool(() => {
+    result = run_command("", input: "{input}10:00:00 status")
+    expect result.exit_code == 0
+    for line in result.stdout.lines() {
+      [clock, "send", _, _, charger, amps, ..] = line.words().list() else continue
+      [hours, minutes, seconds] = clock.split(':').map(number) else panic("no time in {line}")
+      time = 1h * hours + 1m * minutes + 1s * seconds
+      sent.push(Sent { time, charger: charger.trim_suffix(":"), amps: number(amps) })
+    }
+  })
+
+  sent
+}
+
+fn number(word: Str) -> Int { word.to_int() else panic("{word} isn't a number") }
+
+// For how long the latest limit that the charger was sent is 0 A, or it has been sent none.
+fn paused(sent: [Sent], charger: Str, from: Duration = 0s, until: Duration = 10h) -> Duration {
+  var total = 0s, since = from, amps = 0
+  for limit in sent.filter(limit => limit.charger == charger and limit.time < until) {
+    time = max(limit.time, from)
+    if amps == 0 { total += time - since }
+    since = time
+    amps = limit.amps
+  }
+
+  if amps == 0 { total + (until - since) } else { total }
+}
+
+fn expect_even_pauses(sent: [Sent], chargers: Str, from: Duration = 0s) {
+  times = chargers.words().map(charger => paused(sent, charger, from)).sorted()
+  expect times[times.size - 1] - times[0] <= 45m
+}
+
+fn night_with_pump() -> Night {
+  var night = Night { amps: 16 }
+  night.arrive("A B C", "L1 6 16")
+  night.dip(10, 1m, first: 5m, gaps: [10m])
+  night
+}
+
+test "three cars share the waiting, when a pump runs for one minute in ten" with scenarios {
+  expect_even_pauses(night_with_pump().replay(), "A B C")
+}
+
+test "six cars share the waiting, when the dips are irregular" with scenarios {
+  var night = Night { amps: 32 }
+  night.arrive("A B C D E F", "all 6 16")
+  night.dip(22, 30s, first: 4m, gaps: [7m, 11m, 4m])
+  expect_even_pauses(night.replay(), "A B C D E F")
+}
+
+test "eleven cars share the waiting, and none is paused in every dip" with scenarios {
+  chargers = "A B C D E F G H I J K"
+  var night = Night { amps: 63 }
+  night.arrive(chargers, "all 6 16")
+  night.dip(57, 5m, first: 20m, gaps: [30m])
+  sent = night.replay()
+  expect_even_pauses(sent, chargers)
+  starts = List.filled_by(20, dip => 20m + 30m * dip)
+  for charger in chargers.words() {
+    expect starts.any(start => paused(sent, charger, start, start + 5m) == 0s)
+  }
+}
+
+test "cars share the waiting, whatever their maximums and times of arrival" with scenarios {
+  var night = Night { amps: 32 }
+  for at, charger in ["A", "B", "C", "D", "E", "F"] {
+    night.arrive(charger, if at % 2 == 0 { "all 6 16" } else { "all 6 32" }, 12m * at)
+  }
+
+  night.dip(22, 20s, first: 2m, gaps: [5m])
+  expect_even_pauses(night.replay(), "A B C D E F", from: 1h)
+}
+
+test "alike cars share the waiting, and a larger one still gets its turns" with scenarios {
+  var night = Night { amps: 32 }
+  night.arrive("A B C D E F", "L1 6 16")
+  night.arrive("G", "L1 13 32")
+  night.dip(22, 20s, first: 2m, gaps: [5m])
+  sent = night.replay()
+  expect_even_pauses(sent, "A B C D E F")
+  expect 10h - paused(sent, "G") >= 2h
+}
+
+test "an arrival waits at the back, and isn't owed the hours before it came" with scenarios {
+  var night = night_with_pump()
+  night.arrive("D", "L1 6 16", 5h)
+  sent = night.replay()
+  expect paused(sent, "D", 5h, 5h + 15m) == 15m
+  expect_even_pauses(sent, "A B C D", from: 5h)
+}
+
+test "on a steady supply, the pause goes round in order" with scenarios {
+  var night = Night { amps: 16 }
+  night.arrive("A B C", "L1 6 16")
+  sent = night.replay()
+  expect ["A", "B", "C"].map(charger => (paused(sent, charger) + 30s) / 1m) == [195, 195, 210]
+  pauses = sent.filter(limit => limit.amps == 0).map(limit => (limit.time, limit.charger))
+  expect pauses == List.filled_by(40, turn => (15m * (turn + 1), Text(["B", "A", "C"][turn % 3])))
 }
 
 test "a mistake exits with 1, and names its line" with scenarios {
