@@ -436,3 +436,85 @@ test "turns keep coming with slow chargers, if the meter leaves them time to ans
   var world = World(seed, 60s)
   world.expect_turns_with_meter(each(5m, 30m))
 }
+
+// Fills the empty chargers with cars of these kinds, whose maximums differ.
+fn World.fill(edit self, kinds: [(Wiring, Int)]) {
+  for name in names.filter(name => not @cars.has(name)) {
+    (wiring, minimum) = kinds[@rng.below(kinds.size)]
+    @arrive(name, Car { wiring, minimum, maximum: minimum + @rng.below(20) })
+  }
+}
+
+// A few limits, each of which lasts for up to ten times `shortest`. The first is the present one.
+fn World.random_meter(edit self, shortest: Duration) -> List<(List<Int>, Duration)> {
+  first = copy @supply
+  supplies = [first] + List.filled_by(1 + @rng.below(3), _ => @random_supply())
+  supplies.map(supply => (supply, shortest * (1 + @rng.below(10))))
+}
+
+// How much longer each car has charged than each one that has its phases and its minimum.
+fn World.gaps(self) -> List<Duration> {
+  var gaps = List<Duration>()
+  for name, car in @cars {
+    for other, like in @cars {
+      if car.wiring == like.wiring and car.minimum == like.minimum {
+        gaps.push((@time_charged.get(name) else 0s) - (@time_charged.get(other) else 0s))
+      }
+    }
+  }
+
+  gaps
+}
+
+// Goes round the meter's limits. No gap may grow by more than three turns, from any earlier time.
+fn World.expect_even_charging(edit self, meter: [(List<Int>, Duration)], span: Duration) {
+  var lowest = @gaps()
+  end = @now + span
+  while @now < end {
+    for (supply, lasts) in meter {
+      @set_supply(supply)
+      change = @now + lasts
+      while @now < change {
+        @run_for(min(change - @now, turn / 4))
+        for at, gap in @gaps() {
+          lowest[at] = min(lowest[at], gap)
+          expect gap - lowest[at] <= turn * 3
+        }
+      }
+    }
+  }
+}
+
+fn World.random_kinds(edit self) -> List<(Wiring, Int)> {
+  List.filled_by(1 + @rng.below(3), _ => (Wiring.all[@rng.below(4)], 6 + @rng.below(8)))
+}
+
+test "alike cars charge for as long as each other, however the supply moves" (seed: u32) {
+  set_time_limit(120s)
+  (shortest, turns) = each((1s, 20), (40s, 100), (5m, 200))
+  var world = World(seed, 2s)
+  world.fill(world.random_kinds())
+  world.expect_even_charging(world.random_meter(shortest), turn * turns)
+}
+
+test "alike cars charge for as long as each other, whatever happened before" (seed: u32) {
+  set_time_limit(120s)
+  var world = World(seed, 2s)
+  kinds = world.random_kinds()
+  meter = world.random_meter(40s)
+  for _ in 0..3 {
+    // For some hours, one charger is cut off while cars come and go at the others.
+    world.fill(kinds)
+    world.cut_off = Set.of(names[..1])
+    for _ in 0..10 {
+      world.set_supply(world.random_supply())
+      world.toggle(names[1 + world.rng.below(names.size - 1)])
+      world.run_for(1m * world.rng.below(40))
+      world.fill(kinds)
+    }
+
+    world.cut_off = Set()
+    world.run_for(1m)
+    world.expect_even_charging(meter, turn * 40)
+  }
+}
