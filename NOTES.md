@@ -31,6 +31,9 @@
 7. If the chargers that answer can bring a phase back within its limit, they're told to at once, and
    again within one plain timeout if another fails to answer. The excess that I'm shown is exactly
    what the chargers count for above the limit.
+8. While the same cars stay and their chargers answer promptly, my car charges for as long as any
+   *alike* car, to within three turns, however the supply moves. Cars are alike if they have the same
+   phases and the same minimum.
 
 ## Other rules that a user would notice
 
@@ -62,6 +65,19 @@ Turns:
 - A call that comes several turns late ends just one turn.
 - A car can be paused in the middle of a turn, if the supply drops, if a rise, a departure or a
   silent charger's answer lets a car ahead of it fit, or if a silent charger leaves it no room.
+
+Alike cars, once the supply has ever changed:
+
+- Each car has a *lead*: how much longer it has had a limit above 0 A than the alike car that has had
+  least, since that change.
+- When a turn ends, the line first moves as above. Then alike cars trade places, so that the smallest
+  leads come first. Leads are compared to the nearest fifth of a turn, and ties keep their order. So a
+  car that's behind can have several turns in a row, or every brief spell, until it has caught up.
+- A tally stays with its place in the line, so trading makes no difference to any other car's turns.
+- An arrival starts level with the alike car that has the greatest lead. If a turn ends just as it
+  comes, it stays behind all the cars like it.
+- A lead of more than a turn and a quarter is cut to that, so the hours that a car loses to a faulty
+  charger aren't all made up. A car at a silent charger doesn't trade, and no lead is measured from it.
 
 Silence:
 

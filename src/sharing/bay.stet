@@ -15,6 +15,9 @@ pub type Bay {
   pub readonly delivery: Delivery = :acknowledged,
   pub readonly charging_since: Duration? = none,
   pub readonly tally: Tally = Tally {},
+  // How much longer its car has charged than others of its kind: see alike.stet. A car has none
+  // until a decision finds it here, and that the supply has moved.
+  pub readonly lead: Duration? = none,
   // The numbers of the commands that it has been sent, since the last one that it answered.
   pub readonly awaited: List<Int> = [],
   // While an answer is owed, this is when it was first owed or the charger last answered.
@@ -83,6 +86,18 @@ pub fn Bay.add_to_tally(edit self, span: Duration) {
   if @limit() > 0 { @tally.charged += span } else { @tally.paused += span }
 }
 
+pub fn Bay.add_to_lead(edit self, span: Duration) {
+  if @limit() > 0 and @lead is some(lead) { @lead = lead + span }
+}
+
+pub fn Bay.set_lead(edit self, lead: Duration) { @lead = lead }
+
+pub fn Bay.set_tally(edit self, tally: Tally) {
+  proved require if tally.is_on { @car is not none }
+
+  @tally = tally
+}
+
 pub fn Bay.put_on_tally(edit self) { @tally.is_on = @car is not none }
 
 pub fn Bay.clear_tally(edit self) { @tally = Tally {} }
@@ -92,6 +107,7 @@ pub fn Bay.plug_in(edit self, car: Car) {
 
   @car = car
   @clear_tally()
+  @lead = none
 }
 
 pub fn Bay.unplug(edit self, edit ledger: Ledger) {

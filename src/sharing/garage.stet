@@ -6,6 +6,7 @@
 // that you like.
 pub module
 
+import ./alike
 import ./bay { Bay, Tally, awaits_rightly, is_counted, same_but_tally, suits }
 import ./current
 import ./ledger { Ledger, adds_no_excess, only_adds, only_moves }
@@ -75,6 +76,8 @@ pub type Garage {
   // A turn only runs while some car is waiting, unless a change in supply has fixed its end.
   turn_began: Duration? = none,
   is_turn_fixed: Bool = false,
+  // Until it has, the order of the turns is enough to keep alike cars level.
+  has_supply_moved: Bool = false,
   last_decided: Duration? = none,
   // Every command that `decide` has returned.
   sent: ProofOnly<List<Command>> = proof_only([]),
@@ -160,6 +163,7 @@ pub fn Garage.set_supply(edit self, supply: Currents) {
 
   if supply == @ledger.supply { return }
   @ledger.set_supply(supply)
+  @has_supply_moved = true
 
   // The change may cut a wait or a spell of charging short. If those were forgotten, no turn might
   // ever end, and the next dip or spell would find the same cars at the front.
@@ -358,11 +362,15 @@ pub fn Garage.decide(edit self, now: Duration) -> Decision fails Refusal {
   spec watched = self
   @drop_finished()
   spec kept = self
-  @end_turn_if_due(now)
+  has_turn_ended = @end_turn_if_due(now)
   spec reordered = @line
   proof same_next_order(old self, watched, now, order(reordered))
   proof reordering(watched, kept, now, order(reordered))
   proof ready_to_plan(old self, watched, kept, reordered, now)
+
+  if @has_supply_moved {
+    @keep_level(has_turn_ended, has_one_come_back: not came_back.is_empty())
+  }
 
   @stop_silent()
   spec stopped = self
@@ -455,7 +463,10 @@ fn Garage.advance_to(edit self, now: Duration) {
   }
 
   if @is_car_waiting and @last_decided is some(last) {
-    for edit bay in @line { bay.add_to_tally(now - last) }
+    for edit bay in @line {
+      bay.add_to_tally(now - last)
+      bay.add_to_lead(now - last)
+    }
   }
 
   @last_decided = now
@@ -481,7 +492,8 @@ fn Garage.watch(edit self, now: Duration) -> (List<Text>, List<Text>) {
   (went_silent, came_back)
 }
 
-fn Garage.end_turn_if_due(edit self, now: Duration) {
+// Returns whether it was due.
+fn Garage.end_turn_if_due(edit self, now: Duration) -> Bool {
   proved require @last_decided == now and every bay in @line { stays_in_line(self, bay) }
   claim is_next_order(old self, now, order(@line))
   claim every bay in @line {
@@ -498,11 +510,24 @@ fn Garage.end_turn_if_due(edit self, now: Duration) {
   claim @is_turn_fixed == (old @is_turn_fixed and not is_turn_over(old self, now))
   claim identical(@ledger, old @ledger) and @last_decided == now
 
-  if @turn_began is some(began) and now - began >= @timing.turn {
+  is_due = @turn_began is some(began) and now - began >= @timing.turn
+  if is_due {
     @rotate(now)
     @clear_tallies(now)
     @turn_began = none
     @is_turn_fixed = false
+  }
+
+  is_due
+}
+
+// Alike cars only trade places between turns. Their leads are measured then, and whenever there's
+// another car to compare them with.
+fn Garage.keep_level(edit self, has_turn_ended: Bool, has_one_come_back: Bool) {
+  if has_turn_ended { alike.trade_places(edit @line, @timing.turn) }
+  has_one_arrived = @line.any(bay => bay.car is not none and bay.lead is none)
+  if has_turn_ended or has_one_arrived or has_one_come_back {
+    alike.measure_leads(edit @line, @timing.turn)
   }
 }
 

@@ -518,3 +518,27 @@ test "alike cars charge for as long as each other, whatever happened before" (se
     world.expect_even_charging(meter, turn * 40)
   }
 }
+
+test "a dead charger doesn't unbalance the cars like its own, even once it comes back" {
+  var world = World(0, 2s)
+  world.set_supply([0, 0, 0])
+  world.cut_off = Set.of(names[..1])
+  for name in names[..4] {
+    world.arrive(name, Car { wiring: :l1, minimum: 6, maximum: 6 })
+  }
+
+  // A is told to start and then to stop, so it holds 6 A while it's paused.
+  for amps in [6, 0] {
+    world.set_supply([amps, 0, 0])
+    world.run_for(1m)
+  }
+
+  meter: List<(List<Int>, Duration)> = [([18, 0, 0], 3m), ([12, 0, 0], 40s), ([18, 0, 0], 3m)]
+  car = world.cars.swap_remove("A") else panic("A has a car")
+  world.expect_even_charging(meter, turn * 60)
+
+  world.cars["A"] = car
+  world.cut_off = Set()
+  world.run_for(1m)
+  world.expect_even_charging(meter, turn * 60)
+}

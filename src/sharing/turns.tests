@@ -139,3 +139,59 @@ test "a turn that the supply changes in ends on time, and the next needs a car t
   site.hold(12, 14m)
   expect site.charging() == "BA" and site.garage.next_deadline() is none
 }
+
+test "a car that's behind a like one keeps the current until it has caught up" {
+  var site = Site("A B")
+  site.hold(6, 15m)
+  for _ in 0..3 {
+    site.hold(0, 10m)
+    site.hold(6, 5m)
+    expect site.charging() == "B"
+  }
+
+  // The turn that B's last spell began has ten minutes to run.
+  site.hold(6, 10m + 1s)
+  expect site.charging() == "A"
+}
+
+test "a car that's a few seconds behind doesn't get two turns in a row" {
+  var site = Site("A B")
+  site.hold(6, 15m)
+  site.hold(6, 1m)
+  site.hold(0, 5s)
+  site.hold(6, 14m - 5s)
+  site.hold(6, 1s)
+  expect site.charging() == "A"
+}
+
+test "an arrival waits behind a like car, however long that one has charged" {
+  var site = Site("A B")
+  site.hold(6, 20m)
+  site.add("C", :l1, 6)
+  site.hold(6, 10m)
+  for charging in ["A", "C", "B"] {
+    site.hold(6, 15m)
+    expect site.charging() == charging
+  }
+}
+
+type Limit = Int where 0 <= it <= 24
+type Minutes = Int where 1 <= it <= 20
+type Meter = List<(Limit, Minutes)> where it.size <= 5
+
+// A three-phase B fits just where one on L1 would, but it isn't like A, so they never trade places.
+test "a larger car charges for just as long, whether or not others trade places" (meter: Meter) {
+  var times = List<Duration>()
+  for wiring in [Wiring.l1, :three_phase] {
+    var site = Site("A")
+    site.add("W", :l1, 18)
+    site.add("B", wiring, 6)
+    for _ in 0..12 {
+      for (amps, minutes) in meter + [(18, 2), (6, 4)] { site.hold(amps, 1m * minutes) }
+    }
+
+    times.push(site.charged("W"))
+  }
+
+  expect times[0] == times[1] > 0s
+}
