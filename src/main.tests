@@ -452,6 +452,15 @@ test "an arrival waits at the back, and isn't owed the hours before it came" wit
   expect_even_pauses(sent, "A B C D", from: 5h)
 }
 
+// At each rise, one of A and B can start at once, and the other has to wait for S to answer.
+test "cars share the waiting, even if no wait outlasts a handover" with scenarios {
+  var night = Night { amps: 32 }
+  night.arrive("S", "L1 6 12")
+  night.arrive("A B", "L1 13 13")
+  night.dip(12, 5s, first: 5s, gaps: [10s])
+  expect_even_pauses(night.replay(), "A B")
+}
+
 test "on a steady supply, the pause goes round in order" with scenarios {
   var night = Night { amps: 16 }
   night.arrive("A B C", "L1 6 16")
