@@ -542,3 +542,22 @@ test "a dead charger doesn't unbalance the cars like its own, even once it comes
   world.run_for(1m)
   world.expect_even_charging(meter, turn * 60)
 }
+
+// The meter either has room for all the cars, or is too low for the large ones.
+test "alike cars charge for as long as each other, if they only wait for answers" (seed: u32) {
+  set_time_limit(120s)
+  var world = World(seed, 2s)
+  wiring = Wiring.all[world.rng.below(4)]
+  minimum = 10 + world.rng.below(8)
+  large = names[1..3 + world.rng.below(3)]
+  world.arrive("A", Car { wiring, minimum: 6, maximum: 32 })
+  for name in large {
+    world.arrive(name, Car { wiring, minimum, maximum: minimum })
+  }
+
+  limits = [minimum - 1, 6 + minimum * large.size + world.rng.below(4)]
+  meter = limits.map(amps => (List.filled(3, amps), 1s * (5 + world.rng.below(4))))
+  world.set_supply(meter[1].0)
+  world.run_for(turn * 2)
+  world.expect_even_charging(meter, turn * 40)
+}
