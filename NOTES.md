@@ -53,10 +53,10 @@ Turns:
 
 - A turn's clock starts when a car first has to wait, and stops when none is waiting. A car that
   needs more than the present supply doesn't count as waiting.
-- If the supply changes while a car is waiting, that turn ends on time even if the wait is over by
-  then. So the next dip or spell finds the line in a new order.
-- Such a change also puts each car that's there *on a tally*, until it next goes to the back. The
-  tally is its time charging and its time paused since it last joined the back, counting only the
+- If the supply changes while a car is waiting, or a change makes one wait, that turn ends on time even
+  if the wait is over by then. So the next dip or spell finds the line in a new order.
+- A change during a wait also puts each car that's there *on a tally*, until it next goes to the back.
+  The tally is its time charging and its time paused since it last joined the back, counting only the
   time when some car was waiting. An arrival counts as paused since the decision before it.
 - A car on a tally has had its turn once it has charged at all, and either for half a turn or for as
   long as it was paused. It goes to the back when a turn ends, even if it's paused just then. Those

@@ -73,7 +73,8 @@ pub type Garage {
   line: List<Bay> = [],
   // As of the last decision.
   is_car_waiting: Bool = false,
-  // A turn only runs while some car is waiting, unless a change in supply has fixed its end.
+  // A turn only runs while some car is waiting, unless a change in supply has fixed its end. A
+  // change does that to the turn that's running, or to one that the next decision starts.
   turn_began: Duration? = none,
   is_turn_fixed: Bool = false,
   // Until it has, the order of the turns is enough to keep alike cars level.
@@ -165,10 +166,10 @@ pub fn Garage.set_supply(edit self, supply: Currents) {
   @ledger.set_supply(supply)
   @has_supply_moved = true
 
-  // The change may cut a wait or a spell of charging short. If those were forgotten, no turn might
-  // ever end, and the next dip or spell would find the same cars at the front.
+  // The change may start a brief wait, or cut a wait or a spell of charging short. If those were
+  // forgotten, no turn might ever end, and the next change would find the same cars at the front.
+  @is_turn_fixed = true
   if @is_car_waiting {
-    @is_turn_fixed = true
     for edit bay in @line { bay.put_on_tally() }
   }
 }
@@ -553,7 +554,12 @@ fn Garage.time_turn(edit self, now: Duration) {
     == if @is_car_waiting or @is_turn_fixed { (old @turn_began) else now } else { none }
 
   @is_car_waiting = @line.any(bay => @activity(bay) is :waiting)
-  @turn_began = if @is_car_waiting or @is_turn_fixed { @turn_began else now } else { none }
+  if @is_car_waiting {
+    @turn_began = @turn_began else now
+  } else if not @is_turn_fixed or @turn_began is none {
+    @turn_began = none
+    @is_turn_fixed = false
+  }
 }
 
 // Ends a turn. Arrivals join at the back and the front is served first, so every wait comes to an

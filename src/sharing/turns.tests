@@ -195,3 +195,14 @@ test "a larger car charges for just as long, whether or not others trade places"
 
   expect times[0] == times[1] > 0s
 }
+
+test "a change that makes no car wait doesn't fix the end of a later turn" {
+  var site = Site("A")
+  site.hold(6, 1m)
+  site.add("B", :l1, 6)
+  site.decide()
+  expect site.garage.next_deadline() == 16m
+  site.garage.depart("B")
+  site.decide()
+  expect site.garage.next_deadline() is none
+}
