@@ -2,19 +2,17 @@
 
 ## Open questions about the spec
 
-- **While a phase is over, does an answer to an earlier command restart the plain timeout?** We say
-  yes, as it does at other times: the charger hasn't failed to answer. So one that runs minutes
-  behind a busy meter, but keeps answering, isn't silent, and the others aren't cut to cover for it.
-- **May current be left idle for a large car that the supply keeps shutting out?** We say no, so
-  rule 4 wins over rule 5 here. A smaller car gets the current whenever the large one doesn't fit, and
-  if every spell that it fits in is over before the smaller car's charger answers, it never charges.
-  Say that L1 flips between 12 A and 11 A every 5 seconds, answers take 20 seconds, and the cars need
-  12 A and 6 A. Smoothing the meter's figures avoids that.
-- **May current be left idle for a slow charger that a drop has made silent?** We say no, so rule 6
-  wins over rule 5 here, as it does past `longest_timeout`. If chargers are slower than the plain
-  timeout, and drops keep putting them over before they answer, they can pass the same current among
-  themselves while a larger car waits. We've seen that with answers that take 5 minutes, and L1
-  flipping between 18 A and 12 A every 20 seconds. A `timeout` above the slowest answer avoids it.
+- **May a phase be left partly idle, so that a three-phase car can start while the meter flickers?** We
+  say no, as for a large car below, so rule 4 wins over rules 5 and 8 here. If two phases take turns
+  to drop, faster than the chargers answer, one of them can always be waiting for a reduction. A
+  three-phase car that's paused then can't start for as long as that lasts, while an alike one that's
+  charging carries on. Say that the supply flips between 20/32/32 A and 32/20/32 A every second, answers
+  take 2 seconds, and L1 and L2 each have a car that takes up to 32 A. Smoothing the meter's figures
+  avoids that. So would holding back those two cars' increases for one round of answers.
+- **Should alike cars be kept level on a supply that has never changed?** We say no, since every answer
+  there has to be as before. They get the same number of turns, but if their chargers take different
+  times to answer, one can gain a few seconds in each round. That can pass three turns, and so break
+  rule 8, if the same cars stay for weeks.
 
 ## Rules that must always hold
 
@@ -26,7 +24,7 @@
 4. My car gets as much spare current as the others, unless it's at its maximum or one of its phases
    is full. No current that it could use is left idle.
 5. My car is paused only if there's no room for it. However the supply moves, it's never always the
-   one waiting.
+   one waiting, but for the limits that are stated here.
 6. A charger that has gone silent costs the others only the current that it may be using.
 7. If the chargers that answer can bring a phase back within its limit, they're told to at once, and
    again within one plain timeout if another fails to answer. The excess that I'm shown is exactly
@@ -65,6 +63,10 @@ Turns:
 - A call that comes several turns late ends just one turn.
 - A car can be paused in the middle of a turn, if the supply drops, if a rise, a departure or a
   silent charger's answer lets a car ahead of it fit, or if a silent charger leaves it no room.
+- No current is left idle for a large car that the supply keeps shutting out. A smaller car gets the
+  current whenever the large one doesn't fit, and if every spell that it fits in is over before the
+  smaller car's charger answers, it never charges. Say that L1 flips between 12 A and 11 A every 5
+  seconds, answers take 20 seconds, and the cars need 12 A and 6 A. Smoothing the meter avoids that.
 
 Alike cars, once the supply has ever changed:
 
@@ -90,5 +92,12 @@ Silence:
   and no car waiting.
 - While it counts on a phase that's over, it gets only the plain timeout, from when it began to owe
   an answer. It keeps the time that it has earned, and once it's silent it stays so until it answers.
+- An answer to an earlier command restarts that timeout, as it does at other times. So a charger that
+  runs minutes behind a busy meter, but keeps answering, isn't silent, and the others aren't cut to
+  cover for it.
+- No current is left idle for a slow charger that a drop has made silent. If chargers are slower than
+  the plain timeout, and drops keep putting them over before they answer, they can pass the same
+  current among themselves while a larger car waits. Say that answers take 5 minutes, and L1 flips
+  between 18 A and 12 A every 20 seconds. A `timeout` above the slowest answer avoids that.
 - Two or more chargers that often take longer than `longest_timeout` can keep a larger car waiting
   all day. Lost messages count as slowness, so a long `timeout` on a bad network does the same.

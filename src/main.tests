@@ -461,6 +461,28 @@ test "cars share the waiting, even if no wait outlasts a handover" with scenario
   expect_even_pauses(night.replay(), "A B")
 }
 
+// X or Y always owes an answer, on a phase that's over. To start B sooner, the other would have to
+// be kept below its share of a phase that has room: see the open question in NOTES.md.
+test "no current is left idle for a car that two flickering phases shut out" with scenarios {
+  var night = Night { amps: 32 }
+  night.arrive("X", "L1 6 32")
+  night.arrive("Y", "L2 6 32")
+  night.arrive("A", "all 6 6")
+  night.arrive("B", "all 6 6", 1m)
+  for second in 30..1200 {
+    night.events.push(
+      (1s * second, if second % 2 == 0 { "supply 32 20 32" } else { "supply 20 32 32" })
+    )
+  }
+
+  sent = night.replay()
+  for charger in ["X", "Y"] {
+    expect sent.count(limit => limit.charger == charger and limit.amps == 20) > 500
+  }
+
+  expect 19m < paused(sent, "B") <= 20m + 2s
+}
+
 test "on a steady supply, the pause goes round in order" with scenarios {
   var night = Night { amps: 16 }
   night.arrive("A B C", "L1 6 16")
