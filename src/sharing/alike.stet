@@ -3,8 +3,10 @@
 // Taking turns in order isn't enough for that, since dips can fall in step with the order. So each
 // car has a lead, which is how much longer it has charged than the others of its kind, and those
 // with the least get the kind's best places in the line.
-import ./bay { Bay }
+import ./bay { Bay, same_but_lead, same_but_tally }
 import ./current { Amps, Car, Wiring }
+
+part alike_rules, alike_proofs
 
 // Cars of one kind are alike: wherever one would fit, so would another.
 data Kind { wiring: Wiring, minimum: Amps }
@@ -14,9 +16,40 @@ fn Kind.new(car: Car) -> Kind { Kind { wiring: car.wiring, minimum: car.minimum 
 // Alike cars trade places, so that the smallest leads come first. Each place keeps its kind and its
 // tally, so to a car of another kind, nothing has changed.
 pub fn trade_places(edit line: List<Bay>, turn: Duration) {
+  proved require turn > 0s
+  claim keeps_kinds(old line, line) and is_in_lead_order(line, turn)
+  claim every place, bay in line { bay.tally == (old line)[place].tally }
+  claim is_permutation(line.map(bay => bay.charger), (old line).map(bay => bay.charger))
+  claim every bay in line {
+    any earlier in old line { same_but_tally(earlier, bay) }
+  }
+
+  claim every earlier in old line {
+    any bay in line { same_but_tally(earlier, bay) }
+  }
+
   tallies = line.map(bay => bay.tally)
-  for kind in Set.of(line.filter_map(kind_of)).keys() { sort_kind(edit line, kind, turn) }
+  sort_kinds(edit line, turn)
+  spec sorted = line
   for place, edit bay in line { bay.set_tally(tallies[place]) }
+  prove line.map(bay => bay.charger) == sorted.map(bay => bay.charger)
+  proof permutation_map(sorted, old line, bay => bay.charger)
+}
+
+fn sort_kinds(edit line: List<Bay>, turn: Duration) {
+  proved require turn > 0s
+  claim is_permutation(line, old line) and only_alike_move(old line, line)
+  claim is_in_lead_order(line, turn)
+
+  kinds = Set.of(line.filter_map(kind_of)).keys()
+  for done, kind in kinds {
+    invariant every earlier in kinds[..done] { is_sorted(line, earlier, turn) }
+    invariant is_permutation(line, old line) and only_alike_move(old line, line)
+
+    sort_kind(edit line, kind, turn)
+  }
+
+  proof in_lead_order(line, kinds, turn)
 }
 
 // A silent charger can't be started or paused, so its car isn't compared with any other.
@@ -25,9 +58,28 @@ fn kind_of(bay: Bay) -> Kind? {
 }
 
 fn sort_kind(edit line: List<Bay>, kind: Kind, turn: Duration) {
+  claim is_permutation(line, old line) and only_alike_move(old line, line)
+  claim is_sorted(line, kind, turn)
+  claim every place, bay in line { kind_of(bay) == kind or identical(bay, (old line)[place]) }
+
   sorted = line.filter(bay => kind_of(bay) == kind).sorted_by(bay => fifths(bay.lead, turn))
   var next = 0
   for place in 0..line.size {
+    invariant only_alike_move(old line, line) and is_sorted(line[..place], kind, turn)
+    invariant every at, bay in line { kind_of(bay) == kind or identical(bay, (old line)[at]) }
+    invariant every bay in line[..place] {
+      if kind_of(bay) == kind {
+        next > 0 and fifths(bay.lead, turn) <= fifths(sorted[next - 1].lead, turn)
+      }
+    }
+
+    invariant every later in place..line.size { identical(line[later], (old line)[later]) }
+    invariant next == (old line)[..place].count(bay => kind_of(bay) == kind)
+    invariant is_permutation(
+      line[..place],
+      (old line)[..place].filter(bay => kind_of(bay) != kind) + sorted[..next],
+    )
+
     if kind_of(line[place]) == kind {
       line[place] = sorted[next]
       next += 1
@@ -48,18 +100,34 @@ data Spread { least: Duration, most: Duration }
 
 // Measures each lead afresh, from the least of its kind. An arrival starts level with the most.
 //
-// Prompt chargers never build a lead of a turn and a quarter. Any more than that is forgotten,
-// since making it up would itself favor one car for hours.
+// Trading keeps a lead to about a turn and a fifth, unless a car can't be started or stopped. Any
+// more than a turn and a quarter is forgotten, since making it up would favor one car for hours.
 pub fn measure_leads(edit line: List<Bay>, turn: Duration) {
+  proved require turn > 0s
+  claim is_measured(old line, line, turn)
+  claim every bay in line {
+    if bay.car is not none { bay.lead is some(lead) and lead <= longest_lead(turn) }
+  }
+
+  claim every place, bay in line { same_but_lead((old line)[place], bay) }
+
   var spreads = Map<Kind, Spread>()
-  for bay in line {
+  for done, bay in line {
+    invariant every earlier in line[..done] { is_in_spread(earlier, spreads) }
+    invariant every _, spread in spreads { 0s <= spread.least <= spread.most }
+
     if kind_of(bay) is some(kind) and bay.lead is some(lead) {
       edit spread = spreads.get_or_insert(kind, Spread { least: lead, most: lead })
       spread = Spread { least: min(spread.least, lead), most: max(spread.most, lead) }
     }
   }
 
-  for edit bay in line {
+  for done, edit bay in line {
+    invariant every at in 0..done {
+      same_but_lead((old line)[at], line[at])
+        and is_measured_from(spreads, (old line)[at], line[at], turn)
+    }
+
     car = bay.car else continue
     spread = spreads.get(Kind(car)) else Spread { least: 0s, most: 0s }
     lead = (bay.lead else spread.most) - spread.least

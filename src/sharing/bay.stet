@@ -29,6 +29,7 @@ pub type Bay {
   claim if @latest is some(command) { command.charger == @charger and suits(command, @car) }
   claim if @delivery is not :acknowledged { @latest is not none } else { @quiet_since is none }
   claim if @tally.is_on { @car is not none }
+  claim if @lead is some(lead) { lead >= 0s }
   claim (@charging_since is not none) == (@latest is some(command) and command.amps > 0)
 
 // The command is for nothing, or for what the car can use on the phases that it has.
@@ -60,6 +61,14 @@ pub spec fn same_but_tally(before: Bay, after: Bay) -> Bool {
   identical(after, Bay { ..before, tally: after.tally })
 }
 
+pub spec fn same_but_times(before: Bay, after: Bay) -> Bool {
+  identical(after, Bay { ..before, tally: after.tally, lead: after.lead })
+}
+
+pub spec fn same_but_lead(before: Bay, after: Bay) -> Bool {
+  identical(after, Bay { ..before, lead: after.lead })
+}
+
 pub fn Bay.new(charger: Str, patience: Duration) -> Bay { Bay { charger, car: none, patience } }
 
 pub fn Bay.limit(self) -> Amps { @latest?.amps else 0 }
@@ -87,10 +96,16 @@ pub fn Bay.add_to_tally(edit self, span: Duration) {
 }
 
 pub fn Bay.add_to_lead(edit self, span: Duration) {
+  proved require span >= 0s
+
   if @limit() > 0 and @lead is some(lead) { @lead = lead + span }
 }
 
-pub fn Bay.set_lead(edit self, lead: Duration) { @lead = lead }
+pub fn Bay.set_lead(edit self, lead: Duration) {
+  proved require lead >= 0s
+
+  @lead = lead
+}
 
 pub fn Bay.set_tally(edit self, tally: Tally) {
   proved require if tally.is_on { @car is not none }

@@ -6,8 +6,10 @@
 // that you like.
 pub module
 
-import ./alike
-import ./bay { Bay, Tally, awaits_rightly, is_counted, same_but_tally, suits }
+import ./alike { are_alike, is_in_lead_order, is_measured, keeps_gap, keeps_kinds, longest_lead }
+import ./bay {
+  Bay, Tally, awaits_rightly, is_counted, same_but_lead, same_but_tally, same_but_times, suits,
+}
 import ./current
 import ./ledger { Ledger, adds_no_excess, only_adds, only_moves }
 import ./shares { Share }
@@ -105,17 +107,21 @@ pub type Garage {
     same_turn(old self, self) and keeps_charging_times(old @line, @line)
   }
   claim every pub method except [decide, set_supply] {
-    @is_turn_fixed == old @is_turn_fixed and keeps_tallies(old self, self)
+    @is_turn_fixed == old @is_turn_fixed and keeps_tallies_and_leads(old self, self)
   }
   // Until the supply changes, no turn's end is fixed and no car is on a tally.
   claim every pub method except [set_supply] {
     if is_steady(old self) { is_steady(self) }
   }
+  claim every method except [set_supply] { @has_supply_moved == old @has_supply_moved }
   claim every method { @timing == old @timing }
-  // A car that's waiting never loses ground, unless its tally shows that it has had its turn.
+  // A car that's waiting never loses ground, unless its tally shows that it has had its turn, or it
+  // can trade places with a car like it.
   claim every pub method {
     every place, bay in old @line {
-      if is_owed_turn(bay, @timing.turn) { is_among_first(@line, place + 1, bay.charger) }
+      if is_owed_turn(bay, @timing.turn) and not may_trade(old self, bay) {
+        is_among_first(@line, place + 1, bay.charger)
+      }
     }
   }
   // However often a charger has come back, its time to answer stays within these bounds.
@@ -142,6 +148,7 @@ pub type Garage {
 pub fn Garage.new(supply: Currents, timing: Timing = Timing {}) -> Garage {
   claim result.ledger.supply == supply and result.timing == timing
   claim result.line.is_empty() and result.sent.size == 0 and is_steady(result)
+  claim not result.has_supply_moved
 
   Garage { timing, ledger: Ledger(supply) }
 }
@@ -153,9 +160,11 @@ pub fn Garage.set_supply(edit self, supply: Currents) {
   claim @ledger.supply == supply and @ledger.committed == (old @ledger).committed
   claim if supply == (old @ledger).supply { identical(self, old self) }
 
-  // A change during a wait fixes the end of the turn, and puts every car on a tally.
-  spec is_during_wait = supply != (old @ledger).supply and old @is_car_waiting
-  claim @is_turn_fixed == (is_during_wait or old @is_turn_fixed)
+  // A change fixes the end of the turn. During a wait, it also puts every car on a tally.
+  spec is_change = supply != (old @ledger).supply
+  spec is_during_wait = is_change and old @is_car_waiting
+  claim @is_turn_fixed == (is_change or old @is_turn_fixed)
+  claim @has_supply_moved == (is_change or old @has_supply_moved)
   claim every place, bay in @line {
     earlier = (old @line)[place]
     is_on = if is_during_wait { bay.car is not none } else { earlier.tally.is_on }
@@ -300,14 +309,33 @@ pub fn Garage.decide(edit self, now: Duration) -> Decision fails Refusal {
 
   claim if succeeds { are_latest(result.commands, @line, @ledger) }
 
-  // When a turn is due to end, those that have had theirs go to the back. Nobody else moves.
-  claim if succeeds { is_next_order(old self, now, order(@line)) }
+  // When a turn is due to end, those that have had theirs go to the back. If the supply has ever
+  // moved, alike cars may then trade places, and leave the tallies where they are. Nobody else
+  // moves. A tally counts all the time that some car was waiting, until its car goes to the back.
+  claim if succeeds {
+    any rotated: [Text] {
+      is_next_order(old self, now, rotated) and is_traded(old self, now, rotated, @line)
+    }
+  }
+
+  claim if succeeds and not are_trades_due(old self, now) {
+    is_next_order(old self, now, order(@line))
+  }
+
+  // From the first change in supply, the gaps between alike cars' leads follow their charging.
+  claim if succeeds and @has_supply_moved { are_gaps_counted(old self, now, @line) }
+
+  // After the trades, the alike cars that have charged least are in front.
+  claim if succeeds and are_trades_due(old self, now) { is_in_lead_order(@line, @timing.turn) }
 
   // A turn runs whenever a car is waiting or its end is fixed, and nothing starts it afresh before
   // it's due.
   claim if succeeds { @is_car_waiting == is_anyone_waiting(@line, @ledger.supply) }
   claim if succeeds {
-    @is_turn_fixed == (old @is_turn_fixed and not is_turn_over(old self, now))
+    @is_turn_fixed
+      == (old @is_turn_fixed
+        and not is_turn_over(old self, now)
+        and (@is_car_waiting or old @turn_began is not none))
   }
 
   claim if succeeds {
@@ -323,15 +351,6 @@ pub fn Garage.decide(edit self, now: Duration) -> Decision fails Refusal {
     every bay in @line {
       any earlier in old @line {
         earlier.charger == bay.charger and is_timed(earlier, bay, now)
-      }
-    }
-  }
-
-  // A tally counts all the time that some car was waiting, until its own car goes to the back.
-  claim if succeeds {
-    every bay in @line {
-      any earlier in old @line {
-        earlier.charger == bay.charger and bay.tally == next_tally(old self, earlier, now)
       }
     }
   }
@@ -364,14 +383,13 @@ pub fn Garage.decide(edit self, now: Duration) -> Decision fails Refusal {
   @drop_finished()
   spec kept = self
   has_turn_ended = @end_turn_if_due(now)
+  spec rotated = @line
+  proof same_next_order(old self, watched, now, order(rotated))
+  proof reordering(watched, kept, now, order(rotated))
+  proof ready_to_plan(old self, watched, kept, rotated, now)
+  @keep_level(has_turn_ended, has_one_come_back: not came_back.is_empty())
   spec reordered = @line
-  proof same_next_order(old self, watched, now, order(reordered))
-  proof reordering(watched, kept, now, order(reordered))
-  proof ready_to_plan(old self, watched, kept, reordered, now)
-
-  if @has_supply_moved {
-    @keep_level(has_turn_ended, has_one_come_back: not came_back.is_empty())
-  }
+  proof still_ready(old self, rotated, reordered, now)
 
   @stop_silent()
   spec stopped = self
@@ -395,8 +413,11 @@ pub fn Garage.decide(edit self, now: Duration) -> Decision fails Refusal {
   proof silent_in_time(old self, @line, now)
   @time_turn(now)
   proof within_plan(plan, old @line, @line, @ledger)
-  proof nobody_loses_ground(old self, @line, now)
-  proof still_patient(old self, watched.line, reordered, @line)
+  proof still_traded(old self, rotated, reordered, @line, now)
+  proof gaps_counted(old self, rotated, reordered, @line, now)
+  proof nobody_loses_ground(old self, order(rotated), now)
+  proof no_ground_traded(old self, order(rotated), @line, now)
+  proof still_patient(old self, watched.line, rotated, reordered, @line)
   Decision { commands, went_silent, came_back }
 }
 
@@ -460,7 +481,9 @@ fn Garage.advance_to(edit self, now: Duration) {
   claim identical(self, Garage { ..old self, line: @line, last_decided: now })
   claim same_chargers(old @line, @line) and every place, bay in @line {
     earlier = (old @line)[place]
-    same_but_tally(earlier, bay) and bay.tally == tally_at(old self, earlier, now)
+    same_but_times(earlier, bay)
+      and bay.tally == tally_at(old self, earlier, now)
+      and bay.lead == lead_at(old self, earlier, now)
   }
 
   if @is_car_waiting and @last_decided is some(last) {
@@ -496,6 +519,7 @@ fn Garage.watch(edit self, now: Duration) -> (List<Text>, List<Text>) {
 // Returns whether it was due.
 fn Garage.end_turn_if_due(edit self, now: Duration) -> Bool {
   proved require @last_decided == now and every bay in @line { stays_in_line(self, bay) }
+  claim result == is_turn_over(old self, now)
   claim is_next_order(old self, now, order(@line))
   claim every bay in @line {
     any earlier in old @line {
@@ -525,11 +549,36 @@ fn Garage.end_turn_if_due(edit self, now: Duration) -> Bool {
 // Alike cars only trade places between turns. Their leads are measured then, and whenever there's
 // another car to compare them with.
 fn Garage.keep_level(edit self, has_turn_ended: Bool, has_one_come_back: Bool) {
-  if has_turn_ended { alike.trade_places(edit @line, @timing.turn) }
+  claim identical(self, Garage { ..old self, line: @line })
+  claim is_leveled(old @line, @line, @has_supply_moved and has_turn_ended)
+  claim if @has_supply_moved { keeps_gaps(old @line, @line, @timing.turn) }
+  claim if @has_supply_moved and has_turn_ended { is_in_lead_order(@line, @timing.turn) }
+
+  if not @has_supply_moved { return }
+  if has_turn_ended { @trade_places() }
   has_one_arrived = @line.any(bay => bay.car is not none and bay.lead is none)
-  if has_turn_ended or has_one_arrived or has_one_come_back {
-    alike.measure_leads(edit @line, @timing.turn)
+  if has_turn_ended or has_one_arrived or has_one_come_back { @measure_leads() }
+}
+
+fn Garage.trade_places(edit self) {
+  claim identical(self, Garage { ..old self, line: @line })
+  claim is_leveled(old @line, @line, true) and is_in_lead_order(@line, @timing.turn)
+  claim every bay in @line {
+    any earlier in old @line { same_but_tally(earlier, bay) }
   }
+
+  alike.trade_places(edit @line, @timing.turn)
+  proof same_chargers_held(old @line, @line, @ledger)
+}
+
+fn Garage.measure_leads(edit self) {
+  claim identical(self, Garage { ..old self, line: @line })
+  claim same_chargers(old @line, @line)
+    and every place, bay in @line { same_but_lead((old @line)[place], bay) }
+  claim is_measured(old @line, @line, @timing.turn)
+  claim if is_in_lead_order(old @line, @timing.turn) { is_in_lead_order(@line, @timing.turn) }
+
+  alike.measure_leads(edit @line, @timing.turn)
 }
 
 // Dropping a charger forgets how slow it is, so that's put off while a car is waiting. Otherwise a
@@ -547,9 +596,11 @@ fn Garage.time_turn(edit self, now: Duration) {
     ..old self,
     turn_began: @turn_began,
     is_car_waiting: @is_car_waiting,
+    is_turn_fixed: @is_turn_fixed,
   })
 
   claim @is_car_waiting == is_anyone_waiting(@line, @ledger.supply)
+  claim @is_turn_fixed == (old @is_turn_fixed and (@is_car_waiting or old @turn_began is not none))
   claim @turn_began
     == if @is_car_waiting or @is_turn_fixed { (old @turn_began) else now } else { none }
 

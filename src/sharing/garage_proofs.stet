@@ -57,6 +57,7 @@ spec fn same_turns(before: [Bay], after: [Bay]) -> Bool {
       and bay.owes_answer() == before[place].owes_answer()
       and bay.charging_since == before[place].charging_since
       and bay.tally == before[place].tally
+      and bay.lead == before[place].lead
   }
 }
 
@@ -129,13 +130,13 @@ proof fn place_in_filter(line: [Bay], place: Int, f: fn(Bay) -> Bool) {
   claim identical(line.filter(f)[line[..place].count(f)], line[place])
 }
 
-proof fn nobody_loses_ground(before: Garage, after: [Bay], now: Duration) {
-  require is_next_order(before, now, order(after))
+proof fn nobody_loses_ground(before: Garage, after: [Text], now: Duration) {
+  require is_next_order(before, now, after)
   require if before.last_decided is some(last) { last <= now }
   claim every place, bay in before.line {
     if is_owed_turn(bay, before.timing.turn) {
       new_place = before.line[..place].count(ahead => keeps_place(before, ahead, now))
-      new_place <= place and after.get(new_place)?.charger == bay.charger
+      new_place <= place and new_place < after.size and after[new_place] == bay.charger
     }
   } by {
     place_in_filter(before.line, place, ahead => keeps_place(before, ahead, now))
@@ -190,6 +191,7 @@ proof fn ready_to_plan(first: Garage, watched: Garage, kept: Garage, line: [Bay]
     every place, bay in watched.line {
       is_ready_to_plan(first, first.line[place], bay, now)
         and next_tally(watched, bay, now) == next_tally(first, first.line[place], now)
+        and bay.lead == lead_at(first, first.line[place], now)
     }
 
   require identical(kept.line, watched.line.filter(bay => stays_in_line(watched, bay)))
@@ -201,14 +203,120 @@ proof fn ready_to_plan(first: Garage, watched: Garage, kept: Garage, line: [Bay]
     }
   }
 
+  claim all_ready_to_plan(first, line, now) and all_tallied(first, line, now)
+}
+
+spec fn all_tallied(first: Garage, line: [Bay], now: Duration) -> Bool {
+  every bay in line {
+    any earlier in first.line {
+      earlier.charger == bay.charger
+        and earlier.car == bay.car
+        and bay.tally == next_tally(first, earlier, now)
+        and bay.lead == lead_at(first, earlier, now)
+    }
+  }
+}
+
+// The same bays are there. Each place has its tally, and only alike cars have moved, if any may.
+spec fn is_leveled(before: [Bay], after: [Bay], may_move: Bool) -> Bool {
+  keeps_kinds(before, after)
+    and (may_move or same_chargers(before, after))
+    and (every place, bay in after { bay.tally == before[place].tally })
+    and (every bay in after {
+      any earlier in before { same_but_times(earlier, bay) }
+    })
+    and every earlier in before {
+      any bay in after { same_but_times(earlier, bay) }
+    }
+}
+
+proof fn same_chargers_held(before: [Bay], after: [Bay], ledger: Ledger) {
+  require is_permutation(order(after), order(before)), before.all_distinct(bay => bay.charger)
+  claim after.all_distinct(bay => bay.charger)
+  claim every phase: Phase {
+    held_by(after, ledger, phase) == held_by(before, ledger, phase)
+  } by {
+    permutation_sum(order(after), order(before), charger => ledger.held(charger).on(phase))
+    held_in_order(before, ledger, phase)
+    held_in_order(after, ledger, phase)
+  }
+
+  permutation_distinct(order(after), order(before), charger => charger)
+}
+
+proof fn held_in_order(line: [Bay], ledger: Ledger, phase: Phase) {
+  claim held_by(line, ledger, phase) == order(line).sum(charger => ledger.held(charger).on(phase))
+}
+
+spec fn keeps_gaps(before: [Bay], after: [Bay], turn: Duration) -> Bool {
+  every one in after {
+    every other in after {
+      every ones in before {
+        every others in before {
+          if are_alike(one, other)
+              and ones.charger == one.charger
+              and others.charger == other.charger {
+            keeps_gap(one, other, ones.lead, others.lead, turn)
+          }
+        }
+      }
+    }
+  }
+}
+
+proof fn gaps_counted(first: Garage, rotated: [Bay], leveled: [Bay], line: [Bay], now: Duration) {
+  require all_tallied(first, rotated, now), is_leveled(rotated, leveled, true)
+  require if first.has_supply_moved { keeps_gaps(rotated, leveled, first.timing.turn) }
+  require same_cars(leveled, line), every place, bay in line { bay.lead == leveled[place].lead }
+  claim if first.has_supply_moved { are_gaps_counted(first, now, line) }
+
+  prove if first.has_supply_moved { keeps_gaps(rotated, line, first.timing.turn) }
+  prove every bay in line {
+    every earlier in first.line {
+      if earlier.charger == bay.charger {
+        any between in rotated {
+          between.charger == bay.charger and between.lead == lead_at(first, earlier, now)
+        }
+      }
+    }
+  }
+}
+
+proof fn still_ready(first: Garage, rotated: [Bay], line: [Bay], now: Duration) {
+  require all_ready_to_plan(first, rotated, now), is_leveled(rotated, line, true)
   claim all_ready_to_plan(first, line, now)
+}
+
+proof fn still_traded(first: Garage, rotated: [Bay], leveled: [Bay], line: [Bay], now: Duration) {
+  require all_tallied(first, rotated, now), is_leveled(rotated, leveled, are_trades_due(first, now))
+  require same_cars(leveled, line)
+  require every place, bay in line {
+    bay.tally == leveled[place].tally and bay.lead == leveled[place].lead
+  }
+
+  claim is_traded(first, now, order(rotated), line)
+  claim are_trades_due(first, now) or order(line) == order(rotated)
+  claim if is_in_lead_order(leveled, first.timing.turn) {
+    is_in_lead_order(line, first.timing.turn)
+  }
+}
+
+proof fn no_ground_traded(first: Garage, rotated: [Text], line: [Bay], now: Duration) {
+  require is_traded(first, now, rotated, line)
+  require every bay in line {
+    any earlier in first.line { earlier.charger == bay.charger and earlier.car == bay.car }
+  }
+
+  claim every bay in first.line {
+    every place, charger in rotated {
+      if charger == bay.charger and not may_trade(first, bay) { line[place].charger == charger }
+    }
+  }
 }
 
 spec fn all_ready_to_plan(first: Garage, line: [Bay], now: Duration) -> Bool {
   every bay in line {
-    any earlier in first.line {
-      is_ready_to_plan(first, earlier, bay, now) and bay.tally == next_tally(first, earlier, now)
-    }
+    any earlier in first.line { is_ready_to_plan(first, earlier, bay, now) }
   }
 }
 
@@ -222,6 +330,7 @@ spec fn is_decided(
   now: Duration,
 ) -> Bool {
   bay.tally == ready.tally
+    and bay.lead == ready.lead
     and bay.patience == ready.patience
     and bay.quiet_since == (if bay.owes_answer() { ready.quiet_since else now } else { none })
     and (if bay.is_silent { bay.owes_answer() })
@@ -290,7 +399,6 @@ proof fn each_accounted_for(
     any earlier in first.line {
       earlier.charger == bay.charger
         and earlier.car == bay.car
-        and bay.tally == next_tally(first, earlier, now)
         and is_timed(earlier, bay, now)
         and is_watched(first, earlier, bay, now)
         and is_left_or_stopped(earlier, bay, line, ledger)
@@ -326,6 +434,7 @@ spec fn is_stopped_if(before: Bay, after: Bay, must: Bool) -> Bool {
     and after.quiet_since == before.quiet_since
     and after.patience == before.patience
     and after.tally == before.tally
+    and after.lead == before.lead
 }
 
 proof fn same_silence(before: [Bay], after: [Bay], was: Ledger, now: Ledger) {
@@ -368,6 +477,7 @@ spec fn keeps_quiet(before: Bay, after: Bay) -> Bool {
   after.quiet_since == before.quiet_since
     and after.patience == before.patience
     and after.tally == before.tally
+    and after.lead == before.lead
     and if after.is_silent { after.latest == before.latest }
 }
 
@@ -376,9 +486,16 @@ spec fn no_less_patient(before: [Bay], after: [Bay]) -> Bool {
     and every place, bay in after { bay.patience >= before[place].patience }
 }
 
-proof fn still_patient(garage: Garage, watched: [Bay], reordered: [Bay], line: [Bay]) {
+proof fn still_patient(
+  garage: Garage,
+  watched: [Bay],
+  rotated: [Bay],
+  reordered: [Bay],
+  line: [Bay],
+) {
   require no_less_patient(garage.line, watched), no_less_patient(reordered, line)
-  require if garage.is_car_waiting { keeps_patience(watched, reordered) }
+  require if garage.is_car_waiting { keeps_patience(watched, rotated) }
+  require is_leveled(rotated, reordered, true)
   claim if garage.is_car_waiting { keeps_patience(garage.line, line) }
 }
 

@@ -142,6 +142,16 @@ spec fn tally_at(garage: Garage, bay: Bay, now: Duration) -> Tally {
   Tally { ..bay.tally, charged: bay.tally.charged + (now - last) }
 }
 
+// The bay's lead, with the time since the last decision added if it charged while a car waited.
+spec fn lead_at(garage: Garage, bay: Bay, now: Duration) -> Duration? {
+  lead = try bay.lead
+  if garage.is_car_waiting and bay.limit() > 0 and garage.last_decided is some(last) {
+    lead + (now - last)
+  } else {
+    lead
+  }
+}
+
 spec fn shows_turn(tally: Tally, turn: Duration) -> Bool {
   tally.is_on
     and tally.charged > 0s
@@ -179,15 +189,15 @@ spec fn keeps_place(garage: Garage, bay: Bay, now: Duration) -> Bool {
   stays_in_line(garage, bay) and not goes_back(garage, bay, now)
 }
 
-// A car that was there already has the tally that it had, and a new one has a blank one.
-spec fn keeps_tallies(before: Garage, after: Garage) -> Bool {
+// A car that was there already has the tally and lead that it had, and a new one has neither.
+spec fn keeps_tallies_and_leads(before: Garage, after: Garage) -> Bool {
   every bay in after.line {
     bay.car is none
       or if before.car_at(bay.charger) is none {
-        bay.tally == Tally {}
+        bay.tally == Tally {} and bay.lead is none
       } else {
         any earlier in before.line {
-          earlier.charger == bay.charger and earlier.tally == bay.tally
+          earlier.charger == bay.charger and earlier.tally == bay.tally and earlier.lead == bay.lead
         }
       }
   }
@@ -214,6 +224,57 @@ spec fn is_next_order(garage: Garage, now: Duration, chargers: [Text]) -> Bool {
 
 spec fn ends_in_any_order(chargers: [Text], front: [Text], back: [Text]) -> Bool {
   front.is_prefix_of(chargers) and is_permutation(chargers[front.size..], back)
+}
+
+spec fn are_trades_due(garage: Garage, now: Duration) -> Bool {
+  garage.has_supply_moved and is_turn_over(garage, now)
+}
+
+spec fn have_alike_cars(one: Bay, other: Bay) -> Bool {
+  one.car is some(car)
+    and other.car is some(like)
+    and car.wiring == like.wiring
+    and car.minimum == like.minimum
+}
+
+spec fn may_trade(garage: Garage, bay: Bay) -> Bool {
+  garage.has_supply_moved
+    and any other in garage.line { other.charger != bay.charger and have_alike_cars(bay, other) }
+}
+
+// Each place has the charger that `rotated` puts there, or else one that has traded with it. Either
+// way, it has that charger's tally.
+spec fn is_traded(garage: Garage, now: Duration, rotated: [Text], line: [Bay]) -> Bool {
+  rotated.size == line.size and every place, bay in line {
+    any earlier in garage.line {
+      earlier.charger == rotated[place]
+        and bay.tally == next_tally(garage, earlier, now)
+        and (bay.charger == earlier.charger
+          or (are_trades_due(garage, now) and have_alike_cars(bay, earlier)))
+    }
+  }
+}
+
+spec fn are_gaps_counted(garage: Garage, now: Duration, line: [Bay]) -> Bool {
+  every one in line {
+    every other in line {
+      every ones in garage.line {
+        every others in garage.line {
+          if are_alike(one, other)
+              and ones.charger == one.charger
+              and others.charger == other.charger {
+            keeps_gap(
+              one,
+              other,
+              lead_at(garage, ones, now),
+              lead_at(garage, others, now),
+              garage.timing.turn,
+            )
+          }
+        }
+      }
+    }
+  }
 }
 
 spec fn is_anyone_waiting(line: [Bay], supply: Currents) -> Bool {

@@ -1,0 +1,57 @@
+// The terms and lemmas that the proofs in alike.stet use along the way.
+part of alike
+
+proof fn in_lead_order(line: [Bay], kinds: [Kind], turn: Duration) {
+  require turn > 0s, every kind in kinds { is_sorted(line, kind, turn) }
+  require every bay in line {
+    if kind_of(bay) is some(kind) { kinds.has(kind) }
+  }
+
+  claim is_in_lead_order(line, turn)
+
+  prove every place, bay in line {
+    every later in place..line.size {
+      if are_alike(bay, line[later]) { is_close_or_less(bay.lead, line[later].lead, turn) }
+    }
+  } by {
+    within_a_fifth(bay.lead, line[later].lead, turn)
+  }
+}
+
+proof fn within_a_fifth(one: Duration?, other: Duration?, turn: Duration) {
+  require turn > 0s, (other else 0s) >= 0s
+  claim if fifths(one, turn) <= fifths(other, turn) { is_close_or_less(one, other, turn) }
+}
+
+spec fn is_sorted(line: [Bay], kind: Kind, turn: Duration) -> Bool {
+  every place, bay in line {
+    every later in place..line.size {
+      if kind_of(bay) == kind and kind_of(line[later]) == kind {
+        fifths(bay.lead, turn) <= fifths(line[later].lead, turn)
+      }
+    }
+  }
+}
+
+spec fn only_alike_move(before: [Bay], after: [Bay]) -> Bool {
+  before.size == after.size and every place, bay in after {
+    identical(bay, before[place]) or are_alike(bay, before[place])
+  }
+}
+
+spec fn is_in_spread(bay: Bay, spreads: Map<Kind, Spread>) -> Bool {
+  if kind_of(bay) is some(kind) and bay.lead is some(lead) {
+    spreads.get(kind) is some(spread) and spread.least <= lead <= spread.most
+  }
+}
+
+spec fn is_measured_from(
+  spreads: Map<Kind, Spread>,
+  before: Bay,
+  after: Bay,
+  turn: Duration,
+) -> Bool {
+  car = before.car else return true
+  spread = spreads.get(Kind(car)) else Spread { least: 0s, most: 0s }
+  after.lead == min(max((before.lead else spread.most) - spread.least, 0s), longest_lead(turn))
+}

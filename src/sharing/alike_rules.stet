@@ -1,0 +1,66 @@
+// The terms in which the rules for alike cars are stated. None of them is used by the code.
+part of alike
+
+// Both have cars with the same phases and the same minimum, and neither is silent.
+pub spec fn are_alike(one: Bay, other: Bay) -> Bool {
+  one.car is some(car)
+    and other.car is some(like)
+    and car.wiring == like.wiring
+    and car.minimum == like.minimum
+    and not one.is_silent
+    and not other.is_silent
+}
+
+// Each place has the bay that it had, or one that's like it.
+pub spec fn keeps_kinds(before: [Bay], after: [Bay]) -> Bool {
+  before.size == after.size and every place, bay in after {
+    bay.charger == before[place].charger or are_alike(bay, before[place])
+  }
+}
+
+// No car stands ahead of an alike one whose lead is smaller by over a fifth of a turn. One that has
+// no lead yet stands behind all that have.
+pub spec fn is_in_lead_order(line: [Bay], turn: Duration) -> Bool {
+  every place, bay in line {
+    every later in place..line.size {
+      if are_alike(bay, line[later]) { is_close_or_less(bay.lead, line[later].lead, turn) }
+    }
+  }
+}
+
+pub spec fn is_close_or_less(one: Duration?, other: Duration?, turn: Duration) -> Bool {
+  if other is some(others) {
+    one is some(lead) and lead.micros() - others.micros() <= turn.micros() / 5
+  }
+}
+
+pub spec fn longest_lead(turn: Duration) -> Duration { turn + turn / 4 }
+
+// Alike cars are as far apart as they were, unless the one in front has the longest lead there can
+// be. An arrival isn't behind any of them.
+pub spec fn keeps_gap(
+  one: Bay,
+  other: Bay,
+  was: Duration?,
+  others_was: Duration?,
+  turn: Duration,
+) -> Bool {
+  one.lead is some(lead) and other.lead is some(others) and match (was, others_was) {
+    (none, _) => lead >= others
+    (some(a), some(b)) => if a >= b {
+      0 <= lead.micros() - others.micros() <= a.micros() - b.micros()
+        and (lead - others == a - b or lead == longest_lead(turn))
+    }
+    else => true
+  }
+}
+
+pub spec fn is_measured(before: [Bay], after: [Bay], turn: Duration) -> Bool {
+  before.size == after.size and every place, bay in after {
+    every at, other in after {
+      if are_alike(bay, other) {
+        keeps_gap(bay, other, before[place].lead, before[at].lead, turn)
+      }
+    }
+  }
+}
