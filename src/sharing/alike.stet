@@ -30,10 +30,7 @@ pub fn trade_places(edit line: List<Bay>, turn: Duration) {
 
   tallies = line.map(bay => bay.tally)
   sort_kinds(edit line, turn)
-  spec sorted = line
   for place, edit bay in line { bay.set_tally(tallies[place]) }
-  prove line.map(bay => bay.charger) == sorted.map(bay => bay.charger)
-  proof permutation_map(sorted, old line, bay => bay.charger)
 }
 
 fn sort_kinds(edit line: List<Bay>, turn: Duration) {

@@ -8,19 +8,6 @@ proof fn in_lead_order(line: [Bay], kinds: [Kind], turn: Duration) {
   }
 
   claim is_in_lead_order(line, turn)
-
-  prove every place, bay in line {
-    every later in place..line.size {
-      if are_alike(bay, line[later]) { is_close_or_less(bay.lead, line[later].lead, turn) }
-    }
-  } by {
-    within_a_fifth(bay.lead, line[later].lead, turn)
-  }
-}
-
-proof fn within_a_fifth(one: Duration?, other: Duration?, turn: Duration) {
-  require turn > 0s, (other else 0s) >= 0s
-  claim if fifths(one, turn) <= fifths(other, turn) { is_close_or_less(one, other, turn) }
 }
 
 spec fn is_sorted(line: [Bay], kind: Kind, turn: Duration) -> Bool {

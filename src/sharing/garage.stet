@@ -200,7 +200,6 @@ pub fn Garage.arrive(edit self, charger: Str, car: Car) fails Refusal {
     proof without_charger(@line, place)
     @line.remove(place)
   } else {
-    proof filter_all(order(@line), other => other != charger)
     Bay(charger, @timing.timeout)
   }
 

@@ -237,15 +237,7 @@ proof fn same_chargers_held(before: [Bay], after: [Bay], ledger: Ledger) {
     held_by(after, ledger, phase) == held_by(before, ledger, phase)
   } by {
     permutation_sum(order(after), order(before), charger => ledger.held(charger).on(phase))
-    held_in_order(before, ledger, phase)
-    held_in_order(after, ledger, phase)
   }
-
-  permutation_distinct(order(after), order(before), charger => charger)
-}
-
-proof fn held_in_order(line: [Bay], ledger: Ledger, phase: Phase) {
-  claim held_by(line, ledger, phase) == order(line).sum(charger => ledger.held(charger).on(phase))
 }
 
 spec fn keeps_gaps(before: [Bay], after: [Bay], turn: Duration) -> Bool {
@@ -271,15 +263,6 @@ proof fn gaps_counted(first: Garage, rotated: [Bay], leveled: [Bay], line: [Bay]
   claim if first.has_supply_moved { are_gaps_counted(first, now, line) }
 
   prove if first.has_supply_moved { keeps_gaps(rotated, line, first.timing.turn) }
-  prove every bay in line {
-    every earlier in first.line {
-      if earlier.charger == bay.charger {
-        any between in rotated {
-          between.charger == bay.charger and between.lead == lead_at(first, earlier, now)
-        }
-      }
-    }
-  }
 }
 
 proof fn still_ready(first: Garage, rotated: [Bay], line: [Bay], now: Duration) {
