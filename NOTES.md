@@ -30,8 +30,8 @@
    again within one plain timeout if another fails to answer. The excess that I'm shown is exactly
    what the chargers count for above the limit.
 8. While the same cars stay and their chargers answer promptly, my car charges for as long as any
-   *alike* car, to within three turns, however the supply moves. Cars are alike if they have the same
-   phases and the same minimum.
+   *alike* car, to within three turns, however the supply moves, but for the two questions above. Cars
+   are alike if they have the same phases and the same minimum.
 
 ## Other rules that a user would notice
 

@@ -9,6 +9,9 @@ scenario through it. Currents are whole amps.
 - **Turns.** While any car is waiting, a turn ends every 15 minutes. Cars that have been charging for
   half a turn or more then go to the back. If the supply changes during a wait, each car's charging is
   added up across the dips and spells, so that those are shared out too.
+- **Alike cars.** Cars with the same phases and minimum charge for as long as each other, to within
+  three turns. Once the supply has moved, they trade places in the line at the end of each turn, so
+  that those that have charged least come first. An arrival isn't owed the hours before it came.
 - **Acknowledgments.** A reduction is sent at once, but the charger counts at its higher limit until
   it acknowledges that. An increase that needs the room waits. A departure is a reduction to 0 A.
 - **Silence.** A command is repeated every 30 seconds until it's acknowledged. A charger that hasn't
@@ -141,10 +144,17 @@ The rules are numbered as in NOTES.md. Proved, for any calls to a Garage that re
   reduction on one of its phases. So the limits that those chargers have been sent always fit in what
   the silent ones leave. Once a charger acknowledges its latest command, it counts at just that limit.
 - **Turns (5).** An arrival joins the back. A turn runs whenever a car that the supply could charge
-  is waiting, or the supply has changed during its wait, and the first decision after its time is up
+  is waiting, or a change in supply has fixed its end, and the first decision after its time is up
   ends it. Just the cars that have had their turn then go to the back. For a car on a tally, that's as
   NOTES.md says, and any other has had a limit above 0 A for the last half turn. No call moves a
-  waiting car back unless its tally shows a turn, and no car is on a tally until the supply changes.
+  waiting car back unless its tally shows a turn, or it trades places with an alike car. No car is on a
+  tally until the supply changes.
+- **Alike cars (8).** Only alike cars trade places, only when a turn ends, and never until the supply
+  has changed. Each place keeps its tally. Leaving out those at silent chargers, no car then stands
+  ahead of an alike one whose lead is smaller by over a fifth of a turn. From the first change, the gap
+  between two such cars' leads moves just as their charging does while some car waits, unless a lead is
+  cut to a turn and a quarter. An arrival starts with no less of a lead than any of them. That this
+  keeps them within three turns is only tested.
 - **Silence (6, 7).** A charger counts as silent from the first decision after it has owed an answer
   for its time, until it answers. That time is `timeout` while it counts on a phase that's over. The
   time that it has earned is never below `timeout`, and never above the larger of that and
@@ -164,9 +174,12 @@ a faulty network, meters that move in many patterns, and a day with 1,000 charge
 - That every car's turns keep coming. That includes which increase goes first when several are
   waiting. A car can't charge if its minimum is more than the supply, or than the silent chargers
   leave of it. Chargers that are slower than `longest_timeout` can keep it waiting, and so can a supply
-  that moves faster than they answer, in the two ways at the top of NOTES.md.
-- That dips and spells are shared out evenly, and that the car that has charged longest on its tally
-  ends up last.
+  that moves faster than they answer, in the three ways that NOTES.md gives.
+- That alike cars stay within three turns of each other, but for the two cases at the top of NOTES.md.
+  That includes that cars with about the same lead keep their order, that an arrival starts with no more
+  than the greatest lead, and that trading changes no other car's time.
+- That dips and spells are shared out among other cars, and that the car that has charged longest on
+  its tally goes furthest back, before any trades.
 - How long a phase stays over, when chargers fail to answer one after another.
 - That an increase doesn't wait for a reduction whose room it doesn't need, that acknowledging a
   command other than the latest frees anything, and that odd amps go to the front.
@@ -177,5 +190,5 @@ a faulty network, meters that move in many patterns, and a day with 1,000 charge
 
 Overflow and indexes are checked at run time, where the compiler couldn't rule them out.
 
-The main claims are in garage.stet, ledger.stet and shares.stet. garage_rules.stet defines the terms
-that those in garage.stet use.
+The main claims are in garage.stet, alike.stet, ledger.stet and shares.stet. garage_rules.stet and
+alike_rules.stet define the terms that the first two use.
