@@ -861,6 +861,10 @@ fn Garage.dispatch(edit self, now: Duration) -> List<Command> {
   }
 
   claim every bay in @line { bay.delivery is not :unsent }
+  claim every bay in @line {
+    if bay.latest is some(latest) { @sent.has(latest) }
+  }
+
   claim every place, bay in @line { bay.patience == (old @line)[place].patience }
 
   claim same_cars(old @line, @line) and same_turns(old @line, @line)
