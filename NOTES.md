@@ -2,17 +2,7 @@
 
 ## Open questions about the spec
 
-- **May a phase be left partly idle, so that a three-phase car can start while the meter flickers?** We
-  say no, as for a large car below, so rule 4 wins over rules 5 and 8 here. If two phases take turns
-  to drop, faster than the chargers answer, one of them can always be waiting for a reduction. A
-  three-phase car that's paused then can't start for as long as that lasts, while an alike one that's
-  charging carries on. Say that the supply flips between 20/32/32 A and 32/20/32 A every second, answers
-  take 2 seconds, and L1 and L2 each have a car that takes up to 32 A. Smoothing the meter's figures
-  avoids that. So would holding back those two cars' increases for one round of answers.
-- **Should alike cars be kept level on a supply that has never changed?** We say no, since every answer
-  there has to be as before. They get the same number of turns, but if their chargers take different
-  times to answer, one can gain a few seconds in each round. That can pass three turns, and so break
-  rule 8, if the same cars stay for weeks.
+None.
 
 ## Rules that must always hold
 
@@ -30,8 +20,8 @@
    again within one plain timeout if another fails to answer. The excess that I'm shown is exactly
    what the chargers count for above the limit.
 8. While the same cars stay and their chargers answer promptly, my car charges for as long as any
-   *alike* car, to within three turns, however the supply moves, but for the two questions above. Cars
-   are alike if they have the same phases and the same minimum.
+   *alike* car, to within three turns, however the supply moves, but for the limits that are stated
+   here. Cars are alike if they have the same phases and the same minimum.
 
 ## Other rules that a user would notice
 
@@ -67,6 +57,15 @@ Turns:
   current whenever the large one doesn't fit, and if every spell that it fits in is over before the
   smaller car's charger answers, it never charges. Say that L1 flips between 12 A and 11 A every 5
   seconds, answers take 20 seconds, and the cars need 12 A and 6 A. Smoothing the meter avoids that.
+- No phase is left idle so that a three-phase car can start while the meter flickers. If two phases
+  take turns to drop, faster than the chargers answer, one of them can always be waiting for a
+  reduction. A three-phase car that's paused then can't start for as long as that lasts, while an alike
+  one that's charging carries on. Say that the supply flips between 20/32/32 A and 32/20/32 A every
+  second, answers take 2 seconds, and L1 and L2 each have a car that takes up to 32 A. Smoothing the
+  meter avoids that too.
+- Alike cars aren't kept level on a supply that has never changed. They get the same number of turns,
+  but if their chargers take different times to answer, one can gain a few seconds in each round. That
+  can pass three turns if the same cars stay for weeks.
 
 Alike cars, once the supply has ever changed:
 

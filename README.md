@@ -175,7 +175,7 @@ a faulty network, meters that move in many patterns, and a day with 1,000 charge
   waiting. A car can't charge if its minimum is more than the supply, or than the silent chargers
   leave of it. Chargers that are slower than `longest_timeout` can keep it waiting, and so can a supply
   that moves faster than they answer, in the three ways that NOTES.md gives.
-- That alike cars stay within three turns of each other, but for the two cases at the top of NOTES.md.
+- That alike cars stay within three turns of each other, but for the limits that NOTES.md gives.
   That includes that cars with about the same lead keep their order, that an arrival starts with no more
   than the greatest lead, and that trading changes no other car's time.
 - That dips and spells are shared out among other cars, and that the car that has charged longest on

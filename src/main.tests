@@ -462,7 +462,7 @@ test "cars share the waiting, even if no wait outlasts a handover" with scenario
 }
 
 // X or Y always owes an answer, on a phase that's over. To start B sooner, the other would have to
-// be kept below its share of a phase that has room: see the open question in NOTES.md.
+// be kept below its share of a phase that has room: see the stated limit in NOTES.md.
 test "no current is left idle for a car that two flickering phases shut out" with scenarios {
   var night = Night { amps: 32 }
   night.arrive("X", "L1 6 32")
