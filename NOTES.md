@@ -2,7 +2,10 @@
 
 ## Open questions about the spec
 
-None.
+- **May a car stay below its new minimum for a moment, so that its charger needn't stop?** We say no,
+  since rule 3 forbids it. If a car's limit is below its new minimum, and there's no room for that
+  minimum until another charger answers, it's sent 0 A for that long. Say that two cars have 8 A each
+  of 16 A, and one is given a minimum of 10 A. It keeps its place and its time.
 
 ## Rules that must always hold
 
@@ -21,7 +24,9 @@ None.
    what the chargers count for above the limit.
 8. While the same cars stay and their chargers answer promptly, my car charges for as long as any
    *alike* car, to within three turns, however the supply moves, but for the limits that are stated
-   here. Cars are alike if they have the same phases and the same minimum.
+   here. Cars are alike while they have the same phases and the same minimum.
+9. Changing my car's range never costs it its place in the line, and never gains it one.
+10. Current that my car gives up goes to the cars that can use it.
 
 ## Other rules that a user would notice
 
@@ -80,12 +85,26 @@ Alike cars, once the supply has ever changed:
 - A lead of more than a turn and a quarter is cut to that, so the hours that a car loses to a faulty
   charger aren't all made up. A car at a silent charger doesn't trade, and no lead is measured from it.
 
+A new range:
+
+- A car that's below its new minimum, and whose increase has to wait, is raised to just that minimum
+  meanwhile, if that needn't wait too. That's the only increase that's sent in two parts.
+- A new maximum alone changes nothing about turns or leads.
+- A new minimum can pause a car or end a wait. So if a turn is running, it ends on time, and each car
+  that's charging *keeps its time*: until it next goes to the back, what it charges during turns is
+  added up across any pauses. Half a turn of that counts as its turn, even if it's paused when the turn
+  ends. A car on a tally still goes by the tally.
+- A car with a new minimum starts level with the greatest lead among the cars that it's now alike to.
+  If a turn ends just then, the leads are measured before the trades, so it counts as level in those.
+
 Silence:
 
 - Until a charger counts as silent, it can be given new limits, and increases can wait for it.
-- A silent charger gets no new limit but 0 A. It gets that when its car leaves, or when it counts on
-  a phase where the silent chargers alone count for more than the limit. A new car there waits until
-  it answers. Repeating an old acknowledgment doesn't count as answering.
+- A silent charger's limit is never raised. It gets 0 A when its car leaves, when its limit is below
+  the car's new minimum, or when it counts on a phase where the silent chargers alone count for more
+  than the limit. If its limit is above the car's new maximum, it gets that maximum. It gets no other
+  new limit, and a new car there waits until it answers. Repeating an old acknowledgment doesn't count
+  as answering.
 - Each time that a silent charger comes back, it gets twice as long before it counts as silent again,
   up to `longest_timeout`. That starts afresh once a decision finds it empty, with 0 A acknowledged,
   and no car waiting.
