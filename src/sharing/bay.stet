@@ -26,11 +26,16 @@ pub type Bay {
   pub readonly patience: Duration,
   pub readonly is_silent: Bool = false,
 }
-  claim if @latest is some(command) { command.charger == @charger and suits(command, @car) }
+  // A new range can leave its limit outside it, until the next decision.
+  claim if @latest is some(command) { command.charger == @charger and is_wired_for(command, @car) }
   claim if @delivery is not :acknowledged { @latest is not none } else { @quiet_since is none }
   claim if @tally.is_on { @car is not none }
   claim if @lead is some(lead) { lead >= 0s }
   claim (@charging_since is not none) == (@latest is some(command) and command.amps > 0)
+
+spec fn is_wired_for(command: Command, car: Car?) -> Bool {
+  command.amps == 0 or car?.wiring == command.wiring
+}
 
 // The command is for nothing, or for what the car can use on the phases that it has.
 pub spec fn suits(command: Command, car: Car?) -> Bool {
@@ -123,6 +128,12 @@ pub fn Bay.plug_in(edit self, car: Car) {
   @car = car
   @clear_tally()
   @lead = none
+}
+
+pub fn Bay.set_range(edit self, minimum: Amps, maximum: Amps) {
+  proved require 1 <= minimum <= maximum
+
+  if @car is some(car) { @car = Car { ..car, minimum, maximum } }
 }
 
 pub fn Bay.unplug(edit self, edit ledger: Ledger) {

@@ -1,9 +1,9 @@
 // Shares a three-phase supply among charging cars.
 //
-// Tell a Garage what has happened, with `arrive`, `depart`, `acknowledge` and `set_supply`. Then
-// call `decide`, and send the commands that it returns. Call `decide` again at `next_deadline`, if
-// nothing else happens first. The library reads no clock: a time is the Duration since any start
-// that you like.
+// Tell a Garage what has happened, with `arrive`, `depart`, `set_range`, `acknowledge` and
+// `set_supply`. Then call `decide`, and send the commands that it returns. Call `decide` again at
+// `next_deadline`, if nothing else happens first. The library reads no clock: a time is the
+// Duration since any start that you like.
 pub module
 
 import ./alike { are_alike, is_in_lead_order, is_measured, keeps_gap, keeps_kinds, longest_lead }
@@ -140,7 +140,7 @@ pub type Garage {
   // Nothing but an acknowledgment frees current: not a departure, a timeout or the end of a turn.
   claim every method except [acknowledge] { only_adds((old self).ledger, @ledger) }
   // No car appears, changes or is forgotten unless the user says so.
-  claim every method except [arrive, depart] {
+  claim every method except [arrive, depart, set_range] {
     every charger: Text { @car_at(charger) == (old self).car_at(charger) }
   }
 
@@ -218,6 +218,25 @@ pub fn Garage.depart(edit self, charger: Str) fails Refusal {
   place = @place_of(charger) else fail Refusal.no_car
   if @line[place].car is none { fail Refusal.no_car }
   @line[place].unplug(edit @ledger)
+}
+
+// Gives the car a new minimum and maximum, which the next decision shares the supply by. It keeps
+// its phases, its place in the line and the time that counts toward its turn.
+pub fn Garage.set_range(edit self, charger: Str, minimum: Amps, maximum: Amps) fails Refusal {
+  require 1 <= minimum <= maximum
+  claim fails == ((old self).car_at(charger) is none)
+  claim if (old self).car_at(charger) is some(car) {
+    @car_at(charger) == Car { wiring: car.wiring, minimum, maximum }
+  }
+
+  claim if @car_at(charger) == (old self).car_at(charger) { identical(self, old self) }
+  claim every other: Text {
+    other == charger or @car_at(other) == (old self).car_at(other)
+  }
+
+  place = @place_of(charger) else fail Refusal.no_car
+  if @line[place].car is none { fail Refusal.no_car }
+  @line[place].set_range(minimum, maximum)
 }
 
 // Call this once the charger is keeping to the command with this number. Returns false, and changes

@@ -487,3 +487,40 @@ test "a silent charger is stopped for what it holds from its last car, on anothe
   garage.set_supply(Currents { l1: 10, l2: 16 })
   expect garage.sends(30s) == "A=0"
 }
+
+test "a car gives up current by a new maximum, and takes it back, without stopping" {
+  var garage = garage_with(32)
+  garage.arrive("A", car(:l1))
+  garage.arrive("B", car(:l1))
+  expect garage.charging_at(0s) == "AB"
+  garage.set_range("A", 6, 8)
+  expect garage.car_at("A") == car(:l1, 6, 8)
+  expect garage.sends() == "A=8"
+  garage.answer("A")
+  expect garage.sends() == "B=24"
+  garage.answer("B")
+  garage.set_range("A", 6, 32)
+  expect garage.sends() == "B=16"
+  garage.answer("B")
+  expect garage.sends() == "A=16"
+}
+
+test "a new range is refused if the charger has no car" {
+  var garage = garage_with(32)
+  expect garage.set_range("A", 6, 8) fails :no_car
+  garage.arrive("A", car(:l1))
+  expect garage.sends() == "A=32"
+  garage.depart("A")
+  expect garage.set_range("A", 6, 8) fails :no_car
+  expect garage.car_at("A") is none and garage.sends() == "A=0"
+}
+
+test "a range that's taken back before the next decision sends nothing" {
+  var garage = garage_with(16)
+  garage.arrive("A", car(:l1))
+  expect garage.charging_at(0s) == "A"
+  garage.set_range("A", each(6, 20), 20)
+  garage.set_range("A", 6, 8)
+  garage.set_range("A", 6, 32)
+  expect garage.sends() == ""
+}
