@@ -71,6 +71,7 @@ one.
 | `auto-ack TIME` | Chargers acknowledge each command by themselves, after this long |
 | `TIME arrive CHARGER PHASES MIN MAX` | A car plugs in. PHASES is `L1`, `L2`, `L3` or `all` |
 | `TIME depart CHARGER` | It leaves |
+| `TIME range CHARGER MIN MAX` | It gets a new minimum and maximum, and stays where it is |
 | `TIME ack CHARGER [NUMBER]` | The charger acknowledges that command, or its latest. NUMBER is `7` or `#7` |
 | `TIME supply L1 L2 L3` | The limits change. The replay then says by how much each phase is over, whenever that changes |
 | `TIME mute CHARGER`, `TIME unmute CHARGER` | Its automatic acknowledgments are lost, or get through again |

@@ -332,6 +332,117 @@ test "a charger that has earned a minute gets 30 seconds while its phase is over
   expect_ending(input, ending)
 }
 
+// The cars arrive at 0:00:00, and their chargers answer in two seconds.
+fn opening(amps: Int, cars: [Str]) -> Text {
+  arrivals = cars.map(car => "0:00:00 arrive {car}\n").join("")
+  "supply {amps} {amps} {amps}\nauto-ack 0:00:02\n{arrivals}"
+}
+
+test "a car gives up current and takes it back, and the same range again sends nothing"
+    with scenarios {
+  events = """
+    0:10:00 range A 6 8
+    0:20:00 range A 6 32
+    0:21:00 range A 6 32
+    """
+  ending = """
+    0:10:00 car at A now takes 6 to 8 A
+    0:10:00 send #4 to A: 8 A on L1
+    0:10:02 A acknowledges #4
+    0:10:02 send #5 to B: 24 A on L1
+    0:10:04 B acknowledges #5
+    0:20:00 car at A now takes 6 to 32 A
+    0:20:00 send #6 to B: 16 A on L1
+    0:20:02 B acknowledges #6
+    0:20:02 send #7 to A: 16 A on L1
+    0:20:04 A acknowledges #7
+    0:21:00 car at A now takes 6 to 32 A
+    """
+  expect_ending(opening(32, ["A L1 6 32", "B L1 6 32"]) + events, ending)
+}
+
+test "a higher minimum brings a larger share, on the same phases" with scenarios {
+  events = "0:10:00 range A 10 32\n0:11:00 status"
+  ending = """
+    0:10:00 car at A now takes 10 to 32 A
+    0:10:00 send #4 to B: 14 A on L2
+    0:10:02 B acknowledges #4
+    0:10:02 send #5 to A: 18 A on all
+    0:10:04 A acknowledges #5
+    0:11:00 committed 18/32/18 A
+    0:11:00   A: charging, limit 18 A, counts as 18/18/18 A
+    0:11:00   B: charging, limit 14 A, counts as 0/14/0 A
+    """
+  expect_ending(opening(32, ["A all 6 32", "B L2 6 32"]) + events, ending)
+}
+
+test "new maximums leave the line and the turn as they were" with scenarios {
+  events = "0:05:00 range C 6 7\n0:10:00 range A 6 7\n0:16:00 status"
+  ending = """
+    0:05:00 car at C now takes 6 to 7 A
+    0:10:00 car at A now takes 6 to 7 A
+    0:10:00 send #4 to A: 7 A on L1
+    0:10:02 A acknowledges #4
+    0:10:02 send #5 to B: 9 A on L1
+    0:10:04 B acknowledges #5
+    0:15:00 send #6 to B: 0 A on L1
+    0:15:02 B acknowledges #6
+    0:15:02 send #7 to C: 7 A on L1
+    0:15:04 C acknowledges #7
+    0:16:00 committed 14/0/0 A
+    0:16:00   C: charging, limit 7 A, counts as 7/0/0 A
+    0:16:00   A: charging, limit 7 A, counts as 7/0/0 A
+    0:16:00   B: waiting, limit 0 A, counts as 0/0/0 A
+    """
+  expect_ending(opening(16, ["A L1 6 16", "B L1 6 16", "C L1 6 16"]) + events, ending)
+}
+
+test "a lower minimum lets a waiting car start" with scenarios {
+  events = "0:05:00 range B 6 16\n0:06:00 status"
+  ending = """
+    0:05:00 car at B now takes 6 to 16 A
+    0:05:00 send #2 to A: 8 A on L1
+    0:05:02 A acknowledges #2
+    0:05:02 send #3 to B: 8 A on L1
+    0:05:04 B acknowledges #3
+    0:06:00 committed 16/0/0 A
+    0:06:00   A: charging, limit 8 A, counts as 8/0/0 A
+    0:06:00   B: charging, limit 8 A, counts as 8/0/0 A
+    """
+  expect_ending(opening(16, ["A L1 6 16", "B L1 13 16"]) + events, ending)
+}
+
+test "a car whose new minimum is more than the supply stops, and keeps its place" with scenarios {
+  events = "0:05:00 range A 20 32\n0:06:00 status"
+  ending = """
+    0:05:00 car at A now takes 20 to 32 A
+    0:05:00 send #4 to A: 0 A on L1
+    0:05:02 A acknowledges #4
+    0:05:02 send #5 to B: 16 A on L1
+    0:05:04 B acknowledges #5
+    0:06:00 committed 16/0/0 A
+    0:06:00   A: needs more than the supply, limit 0 A, counts as 0/0/0 A
+    0:06:00   B: charging, limit 16 A, counts as 16/0/0 A
+    """
+  expect_ending(opening(16, ["A L1 6 16", "B L1 6 16"]) + events, ending)
+}
+
+test "a range for no car, or a bad one, exits with 1 and names its line" with scenarios {
+  start = opening(16, ["A L1 6 16", "Y L2 6 16"]) + "0:01:00 depart Y\n"
+  with_tool(() => {
+    for (event, message) in [
+      ("0:01:00 range Z 6 16", "that charger has no car"),
+      ("0:01:00 range Y 6 16", "that charger has no car"),
+      ("0:02:00 range Y 6 16", "that charger has no car"),
+      ("0:01:00 range A 10 8", "the minimum has to be at least 1, and no more than the maximum"),
+      ("0:01:00 range A 0 8", "the minimum has to be at least 1, and no more than the maximum"),
+    ] {
+      result = run_command("", input: start + event)
+      expect result.exit_code == 1 and result.stderr == "chargers: line 6: {message}\n"
+    }
+  })
+}
+
 // Ten hours in a garage whose chargers answer in two seconds.
 type Night { amps: Int, events: List<(Duration, Text)> = [] }
 

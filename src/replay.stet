@@ -77,6 +77,10 @@ fn Replay.apply(edit self, action: Action) {
       @garage.depart(charger)
       @print("car leaves {charger}")
     }
+    :range(charger, minimum, maximum) => {
+      @garage.set_range(charger, minimum, maximum)
+      @print("car at {charger} now takes {minimum} to {maximum} A")
+    }
     :acknowledge(charger, number) => {
       @acknowledge(charger, number else @latest.get(charger) else fail NothingSent {})
     }

@@ -14,6 +14,7 @@ pub data Event { line_number: Int, time: Duration, action: Action }
 pub type Action =
   | arrive(charger: Text, car: Car)
   | depart(charger: Text)
+  | range(charger: Text, minimum: Amps, maximum: Amps)
   | acknowledge(charger: Text, number: Int?)  // With no number, it's for the latest command.
   | supply(limits: Currents)
   | mute(charger: Text)
@@ -26,6 +27,7 @@ table Problem  | message: Str {
   bad_text     | "the line isn't printable UTF-8"
   bad_setting  | "expected supply L1 L2 L3, turn TIME, timeout TIME, longest-timeout TIME, auto-ack TIME or an event's time"
   bad_event    | "expected arrive CHARGER PHASES MIN MAX, ack CHARGER [NUMBER], depart, mute or unmute CHARGER, supply L1 L2 L3, or status"
+  bad_change   | "expected range CHARGER MIN MAX"
   bad_time     | "expected a time such as 1:05:00"
   bad_number   | "expected a whole number, with no sign"
   too_large    | "a number is too large"
@@ -116,6 +118,12 @@ fn parse_action(words: [Str]) -> Action {
       :arrive(charger, parse_car(phases, parse_number(minimum), parse_number(maximum)))
     }
     ["depart", charger] => :depart(charger)
+    ["range", charger, low, high] => {
+      (minimum, maximum) = (parse_number(low), parse_number(high))
+      check_range(minimum, maximum)
+      :range(charger, minimum, maximum)
+    }
+    ["range", ..] => fail Problem.bad_change
     ["ack", charger] => :acknowledge(charger, none)
     ["ack", charger, number] => :acknowledge(charger, parse_number(number))
     ["supply", l1, l2, l3] => :supply(parse_supply(l1, l2, l3))
@@ -133,8 +141,12 @@ fn parse_supply(l1: Str, l2: Str, l3: Str) -> Currents {
 fn parse_car(phases: Str, minimum: Amps, maximum: Amps) -> Car {
   wiring = Wiring.all.first_where(each => wiring_name(each).equals_no_case_ascii(phases))
     else fail Problem.bad_wiring
-  if not 1 <= minimum <= maximum { fail Problem.bad_range }
+  check_range(minimum, maximum)
   Car { wiring, minimum, maximum }
+}
+
+fn check_range(minimum: Amps, maximum: Amps) {
+  if not 1 <= minimum <= maximum { fail Problem.bad_range }
 }
 
 fn is_digits(word: Str) -> Bool {

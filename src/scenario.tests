@@ -9,6 +9,7 @@ const sample = """
   0:00:00 arrive A all 6 16
   0:00:00 ack A
   0:01:02 ack A 1
+  0:02:00 range A 8 10
   100:00:00 depart A
   100:00:00 supply 0 8 16
   100:00:00 mute A
@@ -25,6 +26,7 @@ test "reads every kind of line" {
     :arrive("A", Car { wiring: :three_phase, minimum: 6, maximum: 16 }),
     :acknowledge("A", none),
     :acknowledge("A", 1),
+    :range("A", 8, 10),
     :depart("A"),
     :supply(Currents { l1: 0, l2: 8, l3: 16 }),
     :mute("A"),
@@ -84,6 +86,12 @@ test "says what's wrong, and on which line" {
   expect_problem("supply 1 1 1", :repeated)
   expect_problem("0:00:00 status\nturn 0:01:00", :late_setting)
   expect_problem("0:00:01 status\n0:00:00 status", :out_of_order)
+}
+
+test "says what's wrong with a new range" {
+  expect_problem("0:00:00 range A {each("0 32", "7 6")}", :bad_range)
+  expect_problem("0:00:00 range A {each("-1 6", "6 6.5")}", :bad_number)
+  expect_problem("0:00:00 range {each("", "A 6", "A L1 6 8")}", :bad_change)
 }
 
 test "the supply has to come first" {
