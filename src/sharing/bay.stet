@@ -152,6 +152,19 @@ pub fn Bay.stop(edit self, edit ledger: Ledger) {
   @charging_since = none
 }
 
+// Lowers a limit that a new range has left outside it: to the maximum, or else to 0 A.
+pub fn Bay.cut_to_range(edit self, edit ledger: Ledger) {
+  proved require is_counted(self, ledger)
+
+  car = @car else return
+  if @limit() > car.maximum {
+    @latest = ledger.issue(@charger, car.wiring, car.maximum)
+    @delivery = :unsent
+  } else if @limit() < car.minimum {
+    @stop(edit ledger)
+  }
+}
+
 pub fn Bay.set_limit(edit self, edit ledger: Ledger, car: Car, amps: Amps, now: Duration) {
   proved require @car == car and car.accepts(amps)
   proved require ledger.need(@charger, car.wiring, amps).fits_in(ledger.free())

@@ -8,11 +8,13 @@ type Charger = a | b | c
 type Number = Int where 0 <= it <= 12
 type Minutes = Int where 0 <= it <= 6
 type Minimum = Int where 6 <= it <= 12
+type Spare = Int where 0 <= it <= 8
 type Limit = Int where 0 <= it <= 24
 
 type Call =
   | arrive(Charger, Wiring, Minimum)
   | depart(Charger)
+  | set_range(Charger, Minimum, Spare)
   | answer(Charger)
   | acknowledge(Charger, Number)
   | decide(Minutes)
@@ -37,6 +39,7 @@ fn Records.make(edit self, call: Call) {
       @arrive(charger.name, Car { wiring, minimum, maximum: 14 })
     }
     :depart(charger) => @depart(charger.name)
+    :set_range(charger, minimum, spare) => @set_range(charger.name, minimum, minimum + spare)
     :answer(charger) => if @may_obey.last_where(sent => sent.charger == charger.name)
         is some(last) {
       @acknowledge(charger.name, last.number)
@@ -69,6 +72,18 @@ fn Records.depart(edit self, charger: Str) {
   }
 }
 
+fn Records.set_range(edit self, charger: Str, minimum: Int, maximum: Int) {
+  before = @garage.status().map(status => (status.charger, status.limit))
+  if @cars.get(charger) is some(car) {
+    @garage.set_range(charger, minimum, maximum)
+    @cars[charger] = Car { wiring: car.wiring, minimum, maximum }
+  } else {
+    expect @garage.set_range(charger, minimum, maximum) fails :no_car
+  }
+
+  expect @garage.status().map(status => (status.charger, status.limit)) == before
+}
+
 fn Records.acknowledge(edit self, charger: Str, number: Int) {
   was_sent = @may_obey.any(sent => sent.charger == charger and sent.number == number)
   expect @garage.acknowledge(charger, number) == was_sent
@@ -91,6 +106,12 @@ fn Records.decide(edit self, now: Duration) {
     }
 
     @may_obey.push_unique(command)
+  }
+
+  // No charger is left with a limit from an earlier range.
+  for charger, car in @cars {
+    amps = @may_obey.last_where(sent => sent.charger == charger)?.amps else 0
+    expect amps == 0 or car.minimum <= amps <= car.maximum
   }
 }
 

@@ -409,7 +409,7 @@ pub fn Garage.decide(edit self, now: Duration) -> Decision fails Refusal {
   spec reordered = @line
   proof still_ready(old self, rotated, reordered, now)
 
-  @stop_silent()
+  @cut_silent()
   spec stopped = self
   plan = @plan()
   @follow(plan, now)
@@ -709,16 +709,17 @@ fn Garage.silent_load(self) -> Currents {
 }
 
 // Where the silent chargers alone are over a limit, nothing that the others do can mend it. So
-// they're told to stop, in case they can still hear.
-fn Garage.stop_silent(edit self) {
+// they're told to stop, in case they can still hear. Nor may one go on being sent a limit that's
+// outside its car's new range.
+fn Garage.cut_silent(edit self) {
   claim identical(self, Garage { ..old self, line: @line, ledger: @ledger })
   claim holds_the_same(old @ledger, @ledger) and same_cars(old @line, @line)
   claim every place, bay in @line {
     is_stopped_if((old @line)[place], bay, must_stop(bay, old @line, old @ledger))
   }
 
-  if @ledger.excess() == Currents {} { return }
-  overload = @silent_load().above(@ledger.supply)
+  is_over = @ledger.excess() != Currents {}
+  overload = if is_over { @silent_load().above(@ledger.supply) } else { Currents {} }
   for done, edit bay in @line {
     invariant holds_the_same(old @ledger, @ledger) and only_adds(old @ledger, @ledger)
     invariant same_cars(old @line, @line)
@@ -727,7 +728,12 @@ fn Garage.stop_silent(edit self) {
       is_stopped_if((old @line)[at], @line[at], must_stop(@line[at], old @line, old @ledger))
     }
 
-    if bay.is_silent and @ledger.held(bay.charger).overlaps(overload) { bay.stop(edit @ledger) }
+    if not bay.is_silent { continue }
+    if @ledger.held(bay.charger).overlaps(overload) {
+      bay.stop(edit @ledger)
+    } else {
+      bay.cut_to_range(edit @ledger)
+    }
   }
 }
 
@@ -762,6 +768,7 @@ fn Garage.plan(self) -> Plan {
 }
 
 // A reduction needs no room, so it always goes out at once. An increase goes out whole, or waits.
+// A car that's below its new minimum can't wait where it is, so it gets that minimum or stops.
 fn Garage.follow(edit self, plan: Plan, now: Duration) {
   proved require is_fair_plan(plan, @line, @ledger)
   claim is_fair_plan(plan, @line, @ledger) and is_followed(plan, old @line, @line, @ledger)
@@ -825,6 +832,7 @@ fn Garage.follow(edit self, plan: Plan, now: Duration) {
     if bay.is_silent or bay.car is none { continue }
     share = plan.shares[next]
     next += 1
+    wanted_ahead = wanted
     wanted = wanted.plus(@ledger.need(bay.charger, share.car.wiring, share.amps))
 
     prove every phase: Phase {
@@ -841,6 +849,12 @@ fn Garage.follow(edit self, plan: Plan, now: Duration) {
     if share.amps < bay.limit()
         or (share.amps > bay.limit() and may_raise(share.car.wiring, wanted, free, excess)) {
       bay.set_limit(edit @ledger, share.car, share.amps, now)
+      proof one_charger_moves(before, @line, was, @ledger, place)
+    } else if 0 < bay.limit() < share.car.minimum {
+      Car { wiring, minimum, .. } = share.car
+      least = wanted_ahead.plus(@ledger.need(bay.charger, wiring, minimum))
+      amps = if may_raise(wiring, least, free, excess) { minimum } else { 0 }
+      bay.set_limit(edit @ledger, share.car, amps, now)
       proof one_charger_moves(before, @line, was, @ledger, place)
     }
 

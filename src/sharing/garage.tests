@@ -524,3 +524,60 @@ test "a range that's taken back before the next decision sends nothing" {
   garage.set_range("A", 6, 32)
   expect garage.sends() == ""
 }
+
+test "a car that's below its new minimum is raised at once, if there's room for its share" {
+  var garage = garage_with(32)
+  garage.arrive("A", car(:l1, 6, 8))
+  expect garage.charging_at(0s) == "A"
+  garage.set_range("A", 10, 16)
+  expect garage.sends() == "A=16"
+}
+
+test "a car that's below its new minimum gets just that, while the rest of its share waits" {
+  var garage = garage_with(32)
+  garage.arrive("A", car(:l1, 6, 8))
+  garage.arrive("B", car(:l1, 6, 22))
+  expect garage.charging_at(0s) == "AB"
+  garage.set_range("A", 10, 32)
+  expect garage.sends() == "A=10 B=14"
+  garage.answer("B")
+  expect garage.sends() == "A=18"
+}
+
+test "a car that's below its new minimum stops, while there's no room for that" {
+  var garage = garage_with(16)
+  garage.arrive("A", car(:l1))
+  garage.arrive("B", car(:l1))
+  expect garage.charging_at(0s) == "AB"
+  garage.set_range("A", 10, 32)
+  expect garage.sends() == "A=0 B=6"
+  garage.answer("B")
+  expect garage.sends() == "A=10"
+}
+
+test "a new minimum doesn't take the room that a car ahead is waiting for" {
+  var garage = garage_with(32)
+  garage.arrive("A", car(:l1, 6, 6))
+  garage.arrive("B", car(:l1, 6, 6))
+  garage.arrive("C", car(:l1, 6, 18))
+  expect garage.charging_at(0s) == "ABC"
+  garage.set_range("A", 6, 10)
+  garage.set_range("B", 8, 8)
+  expect garage.sends() == "B=0 C=14"
+  garage.answer("C")
+  expect garage.sends() == "A=10 B=8"
+}
+
+test "a silent charger's limit is cut to a new range, and it counts as before until it answers" {
+  (minimum, maximum, sent) = each((6, 8, "A=8"), (20, 32, "A=0"), (16, 16, ""), (6, 32, ""))
+  var garage = garage_with(32)
+  garage.arrive("A", car(:l1, 6, 16))
+  garage.arrive("B", car(:l1))
+  expect garage.sends() == "A=16 B=16"
+  garage.answer("B")
+  expect garage.decide(30s).went_silent == ["A"]
+  garage.set_range("A", minimum, maximum)
+  expect garage.sends(40s) == sent
+  expect garage.sends(70s) == if sent == "" { "A=16" } else { sent }
+  expect garage.committed() == Currents { l1: 32 }
+}
