@@ -6,7 +6,13 @@ pub type Delivery = unsent | sent(at: Duration) | acknowledged
 
 // How a car has fared since it last joined the back of the line, in the time when some car was
 // waiting. It's always kept, but turns only go by it once a change in supply has switched it on.
-pub data Tally { charged: Duration = 0s, paused: Duration = 0s, is_on: Bool = false }
+pub data Tally {
+  charged: Duration = 0s,
+  paused: Duration = 0s,
+  is_on: Bool = false,
+  // Once a new minimum may have interrupted the car, this is how long it has charged during turns.
+  kept: Duration? = none,
+}
 
 pub type Bay {
   pub readonly charger: Text,
@@ -93,11 +99,23 @@ pub fn Bay.has_had_turn(self, now: Duration, turn: Duration) -> Bool {
     return @tally.charged > 0s and @tally.charged >= min(turn / 2, @tally.paused)
   }
 
-  @charging_since is some(since) and now - since >= turn / 2
+  (@charging_since is some(since) and now - since >= turn / 2)
+    or (@tally.kept is some(kept) and kept >= turn / 2)
 }
 
 pub fn Bay.add_to_tally(edit self, span: Duration) {
   if @limit() > 0 { @tally.charged += span } else { @tally.paused += span }
+}
+
+// Starts to add up the car's charging, so that a pause won't lose what it has had of this turn.
+pub fn Bay.keep_time(edit self, turn_began: Duration, now: Duration) {
+  if @charging_since is some(since) {
+    @tally.kept = @tally.kept else (now - max(since, turn_began))
+  }
+}
+
+pub fn Bay.add_to_kept_time(edit self, span: Duration) {
+  if @limit() > 0 and @tally.kept is some(kept) { @tally.kept = kept + span }
 }
 
 pub fn Bay.add_to_lead(edit self, span: Duration) {

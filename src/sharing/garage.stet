@@ -76,7 +76,8 @@ pub type Garage {
   // As of the last decision.
   is_car_waiting: Bool = false,
   // A turn only runs while some car is waiting, unless a change in supply has fixed its end. A
-  // change does that to the turn that's running, or to one that the next decision starts.
+  // change does that to the turn that's running, or to one that the next decision starts. A new
+  // minimum does it too, but only to one that's running.
   turn_began: Duration? = none,
   is_turn_fixed: Bool = false,
   // Until it has, the order of the turns is enough to keep alike cars level.
@@ -235,8 +236,16 @@ pub fn Garage.set_range(edit self, charger: Str, minimum: Amps, maximum: Amps) f
   }
 
   place = @place_of(charger) else fail Refusal.no_car
-  if @line[place].car is none { fail Refusal.no_car }
+  car = @line[place].car else fail Refusal.no_car
   @line[place].set_range(minimum, maximum)
+  if minimum == car.minimum { return }
+
+  // It may pause this car or another, or end the wait. If that restarted their clocks or the
+  // turn's, a car could stay at the front for ever by changing its minimum.
+  if @turn_began is some(began) and @last_decided is some(last) {
+    @is_turn_fixed = true
+    for edit bay in @line { bay.keep_time(began, last) }
+  }
 }
 
 // Call this once the charger is keeping to the command with this number. Returns false, and changes
@@ -504,10 +513,13 @@ fn Garage.advance_to(edit self, now: Duration) {
       and bay.lead == lead_at(old self, earlier, now)
   }
 
-  if @is_car_waiting and @last_decided is some(last) {
+  if @turn_began is not none and @last_decided is some(last) {
     for edit bay in @line {
-      bay.add_to_tally(now - last)
-      bay.add_to_lead(now - last)
+      bay.add_to_kept_time(now - last)
+      if @is_car_waiting {
+        bay.add_to_tally(now - last)
+        bay.add_to_lead(now - last)
+      }
     }
   }
 

@@ -1,4 +1,5 @@
-// Moves the supply in patterns that could favor one car, and adds up how long each is paused.
+// Moves the supply, and the cars' ranges, in patterns that could favor one car, and adds up how
+// long each is paused.
 import ./garage { Amps, Car, Currents, Garage, Wiring }
 
 // Its chargers answer at once. L2 and L3 stay at 6 A.
@@ -205,4 +206,86 @@ test "a change that makes no car wait doesn't fix the end of a later turn" {
   site.garage.depart("B")
   site.decide()
   expect site.garage.next_deadline() is none
+}
+
+// The supply starts at this limit, so holding it there is no change. The cars take up to 32 A.
+fn Site.steady(amps: Amps, minimums: [Amps]) -> Site {
+  var site = Site { garage: Garage(Currents { l1: amps, l2: 6, l3: 6 }) }
+  for at, minimum in minimums {
+    charger = ["A", "B", "C", "D"][at]
+    site.garage.arrive(charger, Car { wiring: :l1, minimum, maximum: 32 })
+    site.paused[charger] = 0s
+  }
+
+  site
+}
+
+fn Site.line(self) -> Text { @garage.status().map(status => status.charger).join("") }
+
+test "a car that stops for a moment for its new minimum goes to the back just as it would have" {
+  time = each(1m, 14m, 15m - 1us, 15m)
+  var site = Site.steady(16, [6, 6, 6])
+  site.hold(16, time)
+  site.garage.set_range(each("A", "B"), 10, 32)
+  site.hold(16, 16m - time)
+  expect site.line() == "CAB"
+}
+
+test "a car that its new minimum has paused goes to the back only if it had half a turn" {
+  (time, line) = each((450s - 1us, "BCA"), (450s, "CAB"))
+  var site = Site.steady(16, [6, 6, 13])
+  site.hold(16, time)
+  site.garage.set_range("B", 12, 32)
+  site.hold(16, 16m - time)
+  expect site.line() == line
+}
+
+test "a car that its new minimum pauses doesn't lose a turn for what it charged before" {
+  var site = Site.steady(16, [6, 6])
+  site.hold(16, 3h)
+  site.garage.set_range("B", 12, 32)
+  site.hold(16, 1m)
+  site.garage.set_range("A", 7, 32)
+  site.hold(16, 15m)
+  expect site.charging() == "B"
+}
+
+test "a turn ends on time, even if a new minimum has ended the wait for a while" {
+  var site = Site.steady(16, [10, 10])
+  site.hold(16, 10m)
+  site.garage.set_range("A", 20, 32)
+  site.hold(16, 1m)
+  site.garage.set_range("A", 10, 32)
+  site.hold(16, 4m)
+  expect site.charging() == "A"
+  site.hold(16, 1s)
+  expect site.charging() == "B"
+}
+
+test "a car can't hold on to the front, or keep others there, by changing its minimum" {
+  (fits, too_large) = each((5m - 1s, 1s), (1s, 5m - 1s), (7m, 7m))
+  var site = Site.steady(16, List.filled(each(2, 3), 10))
+  while site.now < 6h {
+    site.hold(16, fits)
+    site.garage.set_range("A", 20, 32)
+    site.hold(16, too_large)
+    site.garage.set_range("A", 10, 32)
+  }
+
+  for charger in site.paused.keys()[1..] { expect site.charged(charger) >= 90m }
+}
+
+type Maximums = List<(Minutes, Limit)> where it.size <= 12
+
+test "new maximums change nothing about the turns" (maximums: Maximums) {
+  dip = each(16, 12)
+  var plain = Site.steady(16, [6, 6, 6, 9]), changing = copy plain
+  for at, (minutes, spare) in maximums {
+    (charger, minimum) = [("A", 6), ("B", 6), ("C", 6), ("D", 9)][at % 4]
+    changing.garage.set_range(charger, minimum, minimum + spare)
+    amps = if at % 3 == 1 { dip } else { 16 }
+    plain.hold(amps, 1m * minutes)
+    changing.hold(amps, 1m * minutes)
+    expect changing.line() == plain.line() and changing.paused == plain.paused
+  }
 }
