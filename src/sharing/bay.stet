@@ -22,7 +22,7 @@ pub type Bay {
   pub readonly charging_since: Duration? = none,
   pub readonly tally: Tally = Tally {},
   // How much longer its car has charged than others of its kind: see alike.stet. A car has none
-  // until a decision finds it here, and that the supply has moved.
+  // until a decision finds it here with its present minimum, and that the supply has moved.
   pub readonly lead: Duration? = none,
   // The numbers of the commands that it has been sent, since the last one that it answered.
   pub readonly awaited: List<Int> = [],
@@ -151,7 +151,9 @@ pub fn Bay.plug_in(edit self, car: Car) {
 pub fn Bay.set_range(edit self, minimum: Amps, maximum: Amps) {
   proved require 1 <= minimum <= maximum
 
-  if @car is some(car) { @car = Car { ..car, minimum, maximum } }
+  car = @car else return
+  @car = Car { ..car, minimum, maximum }
+  if minimum != car.minimum { @lead = none }
 }
 
 pub fn Bay.unplug(edit self, edit ledger: Ledger) {

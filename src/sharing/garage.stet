@@ -82,6 +82,8 @@ pub type Garage {
   is_turn_fixed: Bool = false,
   // Until it has, the order of the turns is enough to keep alike cars level.
   has_supply_moved: Bool = false,
+  // Some car has been given a new minimum since the last decision.
+  has_new_minimum: Bool = false,
   last_decided: Duration? = none,
   // Every command that `decide` has returned.
   sent: ProofOnly<List<Command>> = proof_only([]),
@@ -239,6 +241,7 @@ pub fn Garage.set_range(edit self, charger: Str, minimum: Amps, maximum: Amps) f
   car = @line[place].car else fail Refusal.no_car
   @line[place].set_range(minimum, maximum)
   if minimum == car.minimum { return }
+  @has_new_minimum = true
 
   // It may pause this car or another, or end the wait. If that restarted their clocks or the
   // turn's, a car could stay at the front for ever by changing its minimum.
@@ -584,7 +587,17 @@ fn Garage.keep_level(edit self, has_turn_ended: Bool, has_one_come_back: Bool) {
   claim if @has_supply_moved { keeps_gaps(old @line, @line, @timing.turn) }
   claim if @has_supply_moved and has_turn_ended { is_in_lead_order(@line, @timing.turn) }
 
+  has_new_minimum = replace(edit @has_new_minimum, false)
   if not @has_supply_moved { return }
+
+  // A car with no lead is traded to the back of its kind. That suits an arrival, but it mustn't
+  // cost a car with a new minimum its place.
+  if has_new_minimum {
+    @measure_leads()
+    if has_turn_ended { @trade_places() }
+    return
+  }
+
   if has_turn_ended { @trade_places() }
   has_one_arrived = @line.any(bay => bay.car is not none and bay.lead is none)
   if has_turn_ended or has_one_arrived or has_one_come_back { @measure_leads() }

@@ -289,3 +289,35 @@ test "new maximums change nothing about the turns" (maximums: Maximums) {
     expect changing.line() == plain.line() and changing.paused == plain.paused
   }
 }
+
+test "a car with a new minimum starts level with the greatest lead of those now like it" {
+  var site = Site("A B")
+  site.add("C", :l1, 7)
+  site.hold(6, 25m)
+  site.garage.set_range("C", 6, 6)
+
+  // C has never charged and stands ahead of A, but counts as having had as much.
+  site.hold(6, 5m + 1s)
+  expect site.line() == "CAB"
+  site.hold(6, 15m)
+  expect site.line() == "ABC"
+}
+
+test "a car with a new minimum doesn't trade ahead of one that has charged less than the most" {
+  var site = Site("A B")
+  site.add("C", :l1, 7)
+  site.hold(6, 10m)
+  site.garage.set_range("C", 6, 6)
+  site.hold(0, 10m)
+  site.hold(6, 1m)
+  expect site.line() == "BCA"
+}
+
+test "a new minimum costs no place, even if a turn ends just then" {
+  var site = Site("A B")
+  site.add("C", :l1, 7)
+  site.hold(6, 15m)
+  site.garage.set_range("C", 6, 6)
+  site.hold(6, 1s)
+  expect site.line() == "BCA"
+}
