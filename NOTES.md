@@ -6,6 +6,9 @@
   since rule 3 forbids it. If a car's limit is below its new minimum, and there's no room for that
   minimum until another charger answers, it's sent 0 A for that long. Say that two cars have 8 A each
   of 16 A, and one is given a minimum of 10 A. It keeps its place and its time.
+- **Should a new minimum start the leads, on a supply that has never changed?** We say yes, for rule 8.
+  Otherwise one car whose minimum keeps moving can put two others, which are alike, three hours apart
+  in a night. So alike cars may trade places at the end of any later turn, as after a change in supply.
 
 ## Rules that must always hold
 
@@ -68,11 +71,11 @@ Turns:
   one that's charging carries on. Say that the supply flips between 20/32/32 A and 32/20/32 A every
   second, answers take 2 seconds, and L1 and L2 each have a car that takes up to 32 A. Smoothing the
   meter avoids that too.
-- Alike cars aren't kept level on a supply that has never changed. They get the same number of turns,
-  but if their chargers take different times to answer, one can gain a few seconds in each round. That
-  can pass three turns if the same cars stay for weeks.
+- Alike cars aren't kept level while neither the supply nor a minimum has ever changed. They get the
+  same number of turns, but if their chargers take different times to answer, one can gain a few
+  seconds in each round. That can pass three turns if the same cars stay for weeks.
 
-Alike cars, once the supply has ever changed:
+Alike cars, once the supply or any car's minimum has ever changed:
 
 - Each car has a *lead*: how much longer it has had a limit above 0 A than the alike car that has had
   least, since that change.

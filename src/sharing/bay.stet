@@ -22,7 +22,7 @@ pub type Bay {
   pub readonly charging_since: Duration? = none,
   pub readonly tally: Tally = Tally {},
   // How much longer its car has charged than others of its kind: see alike.stet. A car has none
-  // until a decision finds it here with its present minimum, and that the supply has moved.
+  // until a decision finds it here with its present minimum, and that leads are being counted.
   pub readonly lead: Duration? = none,
   // The numbers of the commands that it has been sent, since the last one that it answered.
   pub readonly awaited: List<Int> = [],

@@ -80,8 +80,8 @@ pub type Garage {
   // minimum does it too, but only to one that's running.
   turn_began: Duration? = none,
   is_turn_fixed: Bool = false,
-  // Until it has, the order of the turns is enough to keep alike cars level.
-  has_supply_moved: Bool = false,
+  // Until the supply or a minimum changes, the order of the turns keeps alike cars level.
+  counts_leads: Bool = false,
   // Some car has been given a new minimum since the last decision.
   has_new_minimum: Bool = false,
   last_decided: Duration? = none,
@@ -116,7 +116,7 @@ pub type Garage {
   claim every pub method except [set_supply] {
     if is_steady(old self) { is_steady(self) }
   }
-  claim every method except [set_supply] { @has_supply_moved == old @has_supply_moved }
+  claim every method except [set_supply] { @counts_leads == old @counts_leads }
   claim every method { @timing == old @timing }
   // A car that's waiting never loses ground, unless its tally shows that it has had its turn, or it
   // can trade places with a car like it.
@@ -151,7 +151,7 @@ pub type Garage {
 pub fn Garage.new(supply: Currents, timing: Timing = Timing {}) -> Garage {
   claim result.ledger.supply == supply and result.timing == timing
   claim result.line.is_empty() and result.sent.size == 0 and is_steady(result)
-  claim not result.has_supply_moved
+  claim not result.counts_leads
 
   Garage { timing, ledger: Ledger(supply) }
 }
@@ -167,7 +167,7 @@ pub fn Garage.set_supply(edit self, supply: Currents) {
   spec is_change = supply != (old @ledger).supply
   spec is_during_wait = is_change and old @is_car_waiting
   claim @is_turn_fixed == (is_change or old @is_turn_fixed)
-  claim @has_supply_moved == (is_change or old @has_supply_moved)
+  claim @counts_leads == (is_change or old @counts_leads)
   claim every place, bay in @line {
     earlier = (old @line)[place]
     is_on = if is_during_wait { bay.car is not none } else { earlier.tally.is_on }
@@ -176,7 +176,7 @@ pub fn Garage.set_supply(edit self, supply: Currents) {
 
   if supply == @ledger.supply { return }
   @ledger.set_supply(supply)
-  @has_supply_moved = true
+  @counts_leads = true
 
   // The change may start a brief wait, or cut a wait or a spell of charging short. If those were
   // forgotten, no turn might ever end, and the next change would find the same cars at the front.
@@ -242,6 +242,9 @@ pub fn Garage.set_range(edit self, charger: Str, minimum: Amps, maximum: Amps) f
   @line[place].set_range(minimum, maximum)
   if minimum == car.minimum { return }
   @has_new_minimum = true
+
+  // To the other cars, a minimum that moves is like a supply that does.
+  @counts_leads = true
 
   // It may pause this car or another, or end the wait. If that restarted their clocks or the
   // turn's, a car could stay at the front for ever by changing its minimum.
@@ -353,7 +356,7 @@ pub fn Garage.decide(edit self, now: Duration) -> Decision fails Refusal {
   }
 
   // From the first change in supply, the gaps between alike cars' leads follow their charging.
-  claim if succeeds and @has_supply_moved { are_gaps_counted(old self, now, @line) }
+  claim if succeeds and @counts_leads { are_gaps_counted(old self, now, @line) }
 
   // After the trades, the alike cars that have charged least are in front.
   claim if succeeds and are_trades_due(old self, now) { is_in_lead_order(@line, @timing.turn) }
@@ -583,12 +586,12 @@ fn Garage.end_turn_if_due(edit self, now: Duration) -> Bool {
 // another car to compare them with.
 fn Garage.keep_level(edit self, has_turn_ended: Bool, has_one_come_back: Bool) {
   claim identical(self, Garage { ..old self, line: @line })
-  claim is_leveled(old @line, @line, @has_supply_moved and has_turn_ended)
-  claim if @has_supply_moved { keeps_gaps(old @line, @line, @timing.turn) }
-  claim if @has_supply_moved and has_turn_ended { is_in_lead_order(@line, @timing.turn) }
+  claim is_leveled(old @line, @line, @counts_leads and has_turn_ended)
+  claim if @counts_leads { keeps_gaps(old @line, @line, @timing.turn) }
+  claim if @counts_leads and has_turn_ended { is_in_lead_order(@line, @timing.turn) }
 
   has_new_minimum = replace(edit @has_new_minimum, false)
-  if not @has_supply_moved { return }
+  if not @counts_leads { return }
 
   // A car with no lead is traded to the back of its kind. That suits an arrival, but it mustn't
   // cost a car with a new minimum its place.

@@ -258,11 +258,11 @@ spec fn keeps_gaps(before: [Bay], after: [Bay], turn: Duration) -> Bool {
 
 proof fn gaps_counted(first: Garage, rotated: [Bay], leveled: [Bay], line: [Bay], now: Duration) {
   require all_tallied(first, rotated, now), is_leveled(rotated, leveled, true)
-  require if first.has_supply_moved { keeps_gaps(rotated, leveled, first.timing.turn) }
+  require if first.counts_leads { keeps_gaps(rotated, leveled, first.timing.turn) }
   require same_cars(leveled, line), every place, bay in line { bay.lead == leveled[place].lead }
-  claim if first.has_supply_moved { are_gaps_counted(first, now, line) }
+  claim if first.counts_leads { are_gaps_counted(first, now, line) }
 
-  prove if first.has_supply_moved { keeps_gaps(rotated, line, first.timing.turn) }
+  prove if first.counts_leads { keeps_gaps(rotated, line, first.timing.turn) }
 }
 
 proof fn still_ready(first: Garage, rotated: [Bay], line: [Bay], now: Duration) {

@@ -227,7 +227,7 @@ spec fn ends_in_any_order(chargers: [Text], front: [Text], back: [Text]) -> Bool
 }
 
 spec fn are_trades_due(garage: Garage, now: Duration) -> Bool {
-  garage.has_supply_moved and is_turn_over(garage, now)
+  garage.counts_leads and is_turn_over(garage, now)
 }
 
 spec fn have_alike_cars(one: Bay, other: Bay) -> Bool {
@@ -238,7 +238,7 @@ spec fn have_alike_cars(one: Bay, other: Bay) -> Bool {
 }
 
 spec fn may_trade(garage: Garage, bay: Bay) -> Bool {
-  garage.has_supply_moved
+  garage.counts_leads
     and any other in garage.line { other.charger != bay.charger and have_alike_cars(bay, other) }
 }
 

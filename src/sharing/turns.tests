@@ -321,3 +321,16 @@ test "a new minimum costs no place, even if a turn ends just then" {
   site.hold(6, 1s)
   expect site.line() == "BCA"
 }
+
+// Without leads, A and C were three hours apart by morning.
+test "one car's moving minimum doesn't unbalance the others, though the supply is steady" {
+  var site = Site.steady(25, [6, 6, 6])
+  while site.now < 10h {
+    for (minimum, span) in [(16, 5m), (6, 1m), (13, 10m)] {
+      site.garage.set_range("B", minimum, 32)
+      site.hold(25, span)
+    }
+  }
+
+  expect -45m <= site.charged("A") - site.charged("C") <= 45m
+}
