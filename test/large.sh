@@ -1,6 +1,7 @@
 #!/bin/sh
 # Replays a day in a garage of 1,000 chargers, and checks the rules from the printed lines alone.
-# The supply is steady until noon, and then moves every 90 seconds.
+# The supply is steady until noon, and then moves every 90 seconds. From 6:00, some car gets a new
+# range every minute.
 set -eu
 
 # A car arrives every 10 seconds until the garage is full, and then one is replaced every 30.
@@ -13,6 +14,8 @@ BEGIN {
     charger = "C" n % 1000
     if (t >= 43200 && n % 3 == 0)
       print at(t), "supply", n % 300 ? 1000 + n * 37 % 900 : 0, 1400, 1200 + n * 53 % 700
+    if (t >= 21600 && n % 2 == 0)
+      print at(t), "range", "C" n * 7 % 1000, 6 + n % 9, 14 + n % 13
     if (n >= 1000) print at(t), "depart", charger
     if (n % 97 == 0) print at(t), "mute", charger
     if (n % 97 == 20) print at(t), "unmute", "C" (n - 20) % 1000
@@ -49,13 +52,16 @@ $2 == "supply" { split($4, supply, "/") }
 $4 == "over" { shown[$2] = $6; overs++ }
 $4 == "within" { shown[$2] = 0 }
 $3 == "arrives" { low[$5] = $6; high[$5] = $8; has_charged[$5] = 0 }
+$6 == "takes" { low[$4 ":"] = $7; high[$4 ":"] = $9; ranges++ }
 $3 == "leaves" { if (!has_charged[$4 ":"]) die("the car never charged"); departures++ }
+($2 == "send" || $2 == "repeat") && $6 > 0 && ($6 < low[$5] || $6 > high[$5]) {
+  die("the limit is out of range")
+}
 $2 == "send" {
-  if ($6 > 0 && ($6 < low[$5] || $6 > high[$5])) die("the limit is out of range")
   if ($6 > 0) has_charged[$5] = 1
   amps[$3] = $6; wiring[$3] = $9
   place[$3] = sent[$5]++; numbers[$5, place[$3]] = $3
   recount($5)
 }
 $3 == "acknowledges" && NF == 4 { oldest[$2 ":"] = place[$4]; recount($2 ":") }
-END { if (!failed && (departures < 2000 || overs < 100)) die("the replay stopped early") }' out
+END { if (!failed && (departures < 2000 || overs < 100 || ranges < 1000)) die("the replay stopped early") }' out

@@ -453,10 +453,11 @@ fn World.random_meter(edit self, shortest: Duration) -> List<(List<Int>, Duratio
 }
 
 // How much longer each car has charged than each one that has its phases and its minimum.
-fn World.gaps(self) -> List<Duration> {
+fn World.gaps(self, among: [Text] = names) -> List<Duration> {
   var gaps = List<Duration>()
   for name, car in @cars {
     for other, like in @cars {
+      if not among.has(name) or not among.has(other) { continue }
       if car.wiring == like.wiring and car.minimum == like.minimum {
         gaps.push((@time_charged.get(name) else 0s) - (@time_charged.get(other) else 0s))
       }
@@ -560,4 +561,84 @@ test "alike cars charge for as long as each other, if they only wait for answers
   world.set_supply(meter[1].0)
   world.run_for(turn * 2)
   world.expect_even_charging(meter, turn * 40)
+}
+
+fn World.set_range(edit self, name: Str, minimum: Int, maximum: Int) {
+  edit car = @cars.get(name) else return
+  car = Car { wiring: car.wiring, minimum, maximum }
+  line = @garage.status().map(status => status.charger)
+  @garage.set_range(name, minimum, maximum)
+  expect @garage.status().map(status => status.charger) == line
+  @decide()
+}
+
+// Some of these minimums are more than the supply.
+fn World.change_ranges(edit self, among: [Text], span: Duration, longest_gap: Duration) {
+  end = @now + span
+  while @now < end {
+    minimum = 6 + @rng.below(20)
+    @set_range(among[@rng.below(among.size)], minimum, minimum + @rng.below(10))
+    @run_for(1s * @rng.below(longest_gap.seconds() + 1))
+  }
+}
+
+test "the shares follow new ranges, even around a dead charger" (seed: u32) {
+  var world = World(seed, 5s)
+  for name in names { world.toggle(name) }
+  world.settle()
+  world.cut_off = Set.of(names[..each(0, 1)])
+  for _ in 0..30 {
+    world.change_ranges(names, 1s, 3s)
+    world.run_for(1m)
+    world.settle()
+    world.expect_shares(grace: 30s)
+  }
+}
+
+test "new ranges overload no phase on a faulty network, and all is well once it's mended" (
+  seed: u32,
+) {
+  var world = World(seed, 5s)
+  world.is_faulty = true
+  for _ in 0..10 {
+    world.churn(names, 1m, 30s)
+    world.change_ranges(names, 3m, 1m)
+    if world.rng.below(3) == 0 { world.set_supply(world.random_supply()) }
+  }
+
+  world.is_faulty = false
+  world.run_for(5m)
+  world.settle()
+  world.expect_shares(grace: 0s)
+}
+
+test "cars keep having turns, however often others change their ranges" (seed: u32) {
+  set_time_limit(120s)
+  longest_gap = each(20s, 8m)
+  var world = World(seed, 2s)
+  for name in names { world.toggle(name) }
+  world.expect_turns_to_keep_coming(names[3..], (edit same) => {
+    same.change_ranges(names[..3], turn * 2 * names.size, longest_gap)
+  })
+}
+
+// A's minimum goes round a few values, which may make it like the others for a while.
+test "alike cars charge for as long as each other, however another car's minimum moves" (
+  seed: u32,
+) {
+  set_time_limit(120s)
+  var world = World(seed, 2s)
+  world.fill(world.random_kinds())
+  steps = List.filled_by(3, _ => (6 + world.rng.below(20), 10s * (1 + world.rng.below(60))))
+  var lowest = world.gaps(among: names[1..])
+  while world.now < turn * 60 {
+    for (minimum, lasts) in steps {
+      world.set_range("A", minimum, 32)
+      world.run_for(lasts)
+      for at, gap in world.gaps(among: names[1..]) {
+        lowest[at] = min(lowest[at], gap)
+        expect gap - lowest[at] <= turn * 3
+      }
+    }
+  }
 }
