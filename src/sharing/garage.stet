@@ -82,7 +82,8 @@ pub type Garage {
   is_turn_fixed: Bool = false,
   // Until the supply or a minimum changes, the order of the turns keeps alike cars level.
   counts_leads: Bool = false,
-  // Some car has been given a new minimum since the last decision.
+  // Since the last decision, some car has been given a new range, or one with a new minimum.
+  has_new_range: Bool = false,
   has_new_minimum: Bool = false,
   last_decided: Duration? = none,
   // Every command that `decide` has returned.
@@ -239,7 +240,9 @@ pub fn Garage.set_range(edit self, charger: Str, minimum: Amps, maximum: Amps) f
 
   place = @place_of(charger) else fail Refusal.no_car
   car = @line[place].car else fail Refusal.no_car
+  if minimum == car.minimum and maximum == car.maximum { return }
   @line[place].set_range(minimum, maximum)
+  @has_new_range = true
   if minimum == car.minimum { return }
   @has_new_minimum = true
 
@@ -428,6 +431,8 @@ pub fn Garage.decide(edit self, now: Duration) -> Decision fails Refusal {
   spec stopped = self
   plan = @plan()
   @follow(plan, now)
+  @has_new_range = false
+  @has_new_minimum = false
   spec decided = @line
   commands = @dispatch(now)
   proof from_the_start(plan, old @line, stopped.line, decided, @ledger)
@@ -590,12 +595,11 @@ fn Garage.keep_level(edit self, has_turn_ended: Bool, has_one_come_back: Bool) {
   claim if @counts_leads { keeps_gaps(old @line, @line, @timing.turn) }
   claim if @counts_leads and has_turn_ended { is_in_lead_order(@line, @timing.turn) }
 
-  has_new_minimum = replace(edit @has_new_minimum, false)
   if not @counts_leads { return }
 
   // A car with no lead is traded to the back of its kind. That suits an arrival, but it mustn't
   // cost a car with a new minimum its place.
-  if has_new_minimum {
+  if @has_new_minimum {
     @measure_leads()
     if has_turn_ended { @trade_places() }
     return
@@ -746,8 +750,8 @@ fn Garage.cut_silent(edit self) {
     is_stopped_if((old @line)[place], bay, must_stop(bay, old @line, old @ledger))
   }
 
-  is_over = @ledger.excess() != Currents {}
-  overload = if is_over { @silent_load().above(@ledger.supply) } else { Currents {} }
+  if @ledger.excess() == Currents {} and not @has_new_range { return }
+  overload = @silent_load().above(@ledger.supply)
   for done, edit bay in @line {
     invariant holds_the_same(old @ledger, @ledger) and only_adds(old @ledger, @ledger)
     invariant same_cars(old @line, @line)
