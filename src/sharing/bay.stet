@@ -35,7 +35,7 @@ pub type Bay {
   // A new range can leave its limit outside it, until the next decision.
   claim if @latest is some(command) { command.charger == @charger and is_wired_for(command, @car) }
   claim if @delivery is not :acknowledged { @latest is not none } else { @quiet_since is none }
-  claim if @tally.is_on { @car is not none }
+  claim if @tally.is_on or @tally.kept is not none { @car is not none }
   claim if @lead is some(lead) { lead >= 0s }
   claim (@charging_since is not none) == (@latest is some(command) and command.amps > 0)
 
@@ -49,6 +49,10 @@ pub spec fn suits(command: Command, car: Car?) -> Bool {
     or (car is some(here)
       and command.wiring == here.wiring
       and here.minimum <= command.amps <= here.maximum)
+}
+
+pub spec fn is_in_range(bay: Bay) -> Bool {
+  if bay.latest is some(command) { suits(command, bay.car) }
 }
 
 // The ledger counts the bay's latest command, and has none for that charger that's later. Once that
@@ -74,6 +78,10 @@ pub spec fn same_but_tally(before: Bay, after: Bay) -> Bool {
 
 pub spec fn same_but_times(before: Bay, after: Bay) -> Bool {
   identical(after, Bay { ..before, tally: after.tally, lead: after.lead })
+}
+
+pub spec fn same_but_car_and_times(before: Bay, after: Bay) -> Bool {
+  identical(after, Bay { ..before, car: after.car, tally: after.tally, lead: after.lead })
 }
 
 pub spec fn same_but_lead(before: Bay, after: Bay) -> Bool {
@@ -131,7 +139,7 @@ pub fn Bay.set_lead(edit self, lead: Duration) {
 }
 
 pub fn Bay.set_tally(edit self, tally: Tally) {
-  proved require if tally.is_on { @car is not none }
+  proved require if tally.is_on or tally.kept is not none { @car is not none }
 
   @tally = tally
 }

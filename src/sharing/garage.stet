@@ -8,7 +8,8 @@ pub module
 
 import ./alike { are_alike, is_in_lead_order, is_measured, keeps_gap, keeps_kinds, longest_lead }
 import ./bay {
-  Bay, Tally, awaits_rightly, is_counted, same_but_lead, same_but_tally, same_but_times, suits,
+  Bay, Tally, awaits_rightly, is_counted, is_in_range, same_but_car_and_times, same_but_lead,
+  same_but_tally, same_but_times, suits,
 }
 import ./current
 import ./ledger { Ledger, adds_no_excess, only_adds, only_moves }
@@ -93,6 +94,8 @@ pub type Garage {
   claim @line.all_distinct(bay => bay.charger)
   // The line and the ledger agree on what each charger has been given.
   claim every bay in @line { is_counted(bay, @ledger) and awaits_rightly(bay, @ledger) }
+  // Only a new range puts a limit outside its car's range, and only until the next decision.
+  claim @has_new_range or every bay in @line { is_in_range(bay) }
   // No current is held for a charger that has left the line.
   claim every charger: Text {
     @line.any(bay => bay.charger == charger) or @ledger.held(charger) == Currents {}
@@ -110,14 +113,15 @@ pub type Garage {
   claim every pub method except [decide] {
     same_turn(old self, self) and keeps_charging_times(old @line, @line)
   }
-  claim every pub method except [decide, set_supply] {
+  claim every pub method except [decide, set_supply, set_range] {
     @is_turn_fixed == old @is_turn_fixed and keeps_tallies_and_leads(old self, self)
   }
-  // Until the supply changes, no turn's end is fixed and no car is on a tally.
-  claim every pub method except [set_supply] {
+  // Until the supply or a minimum changes, no turn's end is fixed, and no car is on a tally or
+  // keeps its time.
+  claim every pub method except [set_supply, set_range] {
     if is_steady(old self) { is_steady(self) }
   }
-  claim every method except [set_supply] { @counts_leads == old @counts_leads }
+  claim every method except [set_supply, set_range] { @counts_leads == old @counts_leads }
   claim every method { @timing == old @timing }
   // A car that's waiting never loses ground, unless its tally shows that it has had its turn, or it
   // can trade places with a car like it.
@@ -238,6 +242,23 @@ pub fn Garage.set_range(edit self, charger: Str, minimum: Amps, maximum: Amps) f
     other == charger or @car_at(other) == (old self).car_at(other)
   }
 
+  // No car moves in the line, and no limit or clock is touched.
+  claim identical(@ledger, old @ledger) and same_chargers(old @line, @line)
+  claim every place, bay in @line { same_but_car_and_times((old @line)[place], bay) }
+
+  // A new maximum alone changes nothing about turns or leads. A new minimum has the car's lead
+  // measured afresh. If a turn is running, it ends on time, and the charging cars keep their time.
+  spec is_new_minimum = (old self).car_at(charger) is some(car) and car.minimum != minimum
+  claim @counts_leads == (is_new_minimum or old @counts_leads)
+  claim @has_new_minimum == (is_new_minimum or old @has_new_minimum)
+  claim @is_turn_fixed == (old @is_turn_fixed or (is_new_minimum and is_turn_running(old self)))
+  claim every place, bay in @line {
+    earlier = (old @line)[place]
+    kept = if is_new_minimum { time_to_keep(old self, earlier) } else { earlier.tally.kept }
+    bay.tally == Tally { ..earlier.tally, kept }
+      and bay.lead == if is_new_minimum and bay.charger == charger { none } else { earlier.lead }
+  }
+
   place = @place_of(charger) else fail Refusal.no_car
   car = @line[place].car else fail Refusal.no_car
   if minimum == car.minimum and maximum == car.maximum { return }
@@ -310,6 +331,11 @@ pub fn Garage.decide(edit self, now: Duration) -> Decision fails Refusal {
     every command in result.commands { suits(command, @car_at(command.charger)) }
   }
 
+  // No charger is left with a limit from an earlier range, even if it's silent or has to wait.
+  claim if succeeds {
+    every bay in @line { is_in_range(bay) }
+  }
+
   // The limits are fair shares of all that the silent chargers don't hold, but for increases that
   // are waiting for a reduction.
   claim if succeeds {
@@ -345,8 +371,8 @@ pub fn Garage.decide(edit self, now: Duration) -> Decision fails Refusal {
 
   claim if succeeds { are_latest(result.commands, @line, @ledger) }
 
-  // When a turn is due to end, those that have had theirs go to the back. If the supply has ever
-  // moved, alike cars may then trade places, and leave the tallies where they are. Nobody else
+  // When a turn is due to end, those that have had theirs go to the back. If leads are being
+  // counted, alike cars may then trade places, and leave the tallies where they are. Nobody else
   // moves. A tally counts all the time that some car was waiting, until its car goes to the back.
   claim if succeeds {
     any rotated: [Text] {
@@ -358,7 +384,8 @@ pub fn Garage.decide(edit self, now: Duration) -> Decision fails Refusal {
     is_next_order(old self, now, order(@line))
   }
 
-  // From the first change in supply, the gaps between alike cars' leads follow their charging.
+  // From the first change in supply or in a minimum, the gaps between alike cars' leads follow
+  // their charging.
   claim if succeeds and @counts_leads { are_gaps_counted(old self, now, @line) }
 
   // After the trades, the alike cars that have charged least are in front.
@@ -392,7 +419,7 @@ pub fn Garage.decide(edit self, now: Duration) -> Decision fails Refusal {
   }
 
   // A charger is silent once it has owed an answer for its time, and then keeps its limit, unless
-  // it has to be stopped.
+  // it has to be stopped or that's outside a new range.
   claim if succeeds {
     every bay in @line {
       any earlier in old @line {
@@ -747,7 +774,11 @@ fn Garage.cut_silent(edit self) {
   claim identical(self, Garage { ..old self, line: @line, ledger: @ledger })
   claim holds_the_same(old @ledger, @ledger) and same_cars(old @line, @line)
   claim every place, bay in @line {
-    is_stopped_if((old @line)[place], bay, must_stop(bay, old @line, old @ledger))
+    is_cut((old @line)[place], bay, must_stop(bay, old @line, old @ledger))
+  }
+
+  claim every bay in @line {
+    if bay.is_silent { is_in_range(bay) }
   }
 
   if @ledger.excess() == Currents {} and not @has_new_range { return }
@@ -757,7 +788,7 @@ fn Garage.cut_silent(edit self) {
     invariant same_cars(old @line, @line)
     invariant every each in @line { is_counted(each, @ledger) and awaits_rightly(each, @ledger) }
     invariant every at in 0..done {
-      is_stopped_if((old @line)[at], @line[at], must_stop(@line[at], old @line, old @ledger))
+      is_cut((old @line)[at], @line[at], must_stop(@line[at], old @line, old @ledger))
     }
 
     if not bay.is_silent { continue }
@@ -813,6 +844,7 @@ fn Garage.follow(edit self, plan: Plan, now: Duration) {
   claim every place, bay in @line { is_not_raised_if_over((old @line)[place], bay, old @ledger) }
   claim every place, bay in @line { is_timed((old @line)[place], bay, now) }
   claim every place, bay in @line { keeps_quiet((old @line)[place], bay) }
+  claim every bay in @line { bay.is_silent or is_in_range(bay) }
 
   free = @ledger.free()
   excess = @ledger.excess()
@@ -844,7 +876,8 @@ fn Garage.follow(edit self, plan: Plan, now: Duration) {
       if takes_a_share(@line[at]) {
         share = plan.shares[rank(old @line, at)]
         @line[at].limit() == share.amps
-          or ((old @line)[at].limit() == @line[at].limit() < share.amps
+          or (@line[at].limit() < share.amps
+            and may_wait_at((old @line)[at].limit(), @line[at].limit(), share.car)
             and not may_raise(share.car.wiring, wanted, free, excess))
       }
     }
@@ -917,6 +950,7 @@ fn Garage.dispatch(edit self, now: Duration) -> List<Command> {
     if bay.is_silent { bay.quiet_since is not none }
   }
 
+  proved require not @has_new_range
   claim are_latest(result, @line, @ledger)
   claim every command in result { suits(command, @car_at(command.charger)) }
   claim @sent == old @sent + result

@@ -61,6 +61,12 @@ spec fn same_turns(before: [Bay], after: [Bay]) -> Bool {
   }
 }
 
+spec fn keeps_limit(before: [Bay], bay: Bay) -> Bool {
+  any earlier in before {
+    earlier.charger == bay.charger and earlier.limit() == bay.limit()
+  }
+}
+
 proof fn from_the_start(plan: Plan, first: [Bay], reordered: [Bay], line: [Bay], ledger: Ledger) {
   require is_followed(plan, reordered, line, ledger),
     same_cars(reordered, line),
@@ -344,9 +350,7 @@ proof fn all_decided(
     }
   }
 
-  require every place, bay in stopped {
-    is_stopped_if(ready[place], bay, must_stop(bay, ready, was))
-  }
+  require every place, bay in stopped { is_cut(ready[place], bay, must_stop(bay, ready, was)) }
 
   require every place, bay in followed {
     is_timed(stopped[place], bay, now)
@@ -409,9 +413,11 @@ spec fn holds_the_same(before: Ledger, after: Ledger) -> Bool {
     and every charger: Text { after.held(charger) == before.held(charger) }
 }
 
-spec fn is_stopped_if(before: Bay, after: Bay, must: Bool) -> Bool {
-  if not must or before.limit() == 0 { return identical(after, before) }
-  after.limit() == 0
+spec fn is_cut(before: Bay, after: Bay, must: Bool) -> Bool {
+  is_left = if must { before.limit() == 0 } else { not before.is_silent or is_in_range(before) }
+  if is_left { return identical(after, before) }
+  after.limit() == (if must { 0 } else { cut_limit(before) })
+    and (after.limit() == 0 or after.charging_since == before.charging_since)
     and after.delivery is :unsent
     and after.awaited == before.awaited
     and after.quiet_since == before.quiet_since

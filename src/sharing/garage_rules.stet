@@ -43,23 +43,27 @@ spec fn is_giving_up(bay: Bay, ledger: Ledger, phase: Phase) -> Bool {
 }
 
 // Each car's limit is its share, or else is lower while it waits for a reduction on one of its
-// phases. A car that waits keeps the limit that it had `before`.
+// phases. A car that waits keeps the limit that it had `before`, unless that's below its minimum.
 spec fn is_followed(plan: Plan, before: [Bay], line: [Bay], ledger: Ledger) -> Bool {
   every place, bay in line {
     if takes_a_share(bay) {
       plan.shares.get(rank(line, place)) is some(share)
         and (bay.limit() == share.amps
           or (bay.limit() < share.amps
-            and keeps_limit(before, bay)
+            and waits_rightly(before, bay, share.car)
             and is_held_up(share.car, line, ledger)))
     }
   }
 }
 
-spec fn keeps_limit(before: [Bay], bay: Bay) -> Bool {
+spec fn waits_rightly(before: [Bay], bay: Bay, car: Car) -> Bool {
   any earlier in before {
-    earlier.charger == bay.charger and earlier.limit() == bay.limit()
+    earlier.charger == bay.charger and may_wait_at(earlier.limit(), bay.limit(), car)
   }
+}
+
+spec fn may_wait_at(was: Int, limit: Int, car: Car) -> Bool {
+  if 0 < was < car.minimum { limit == 0 or limit == car.minimum } else { limit == was }
 }
 
 spec fn is_held_up(car: Car, line: [Bay], ledger: Ledger) -> Bool {
@@ -128,23 +132,45 @@ spec fn same_turn(before: Garage, after: Garage) -> Bool {
 }
 
 spec fn is_steady(garage: Garage) -> Bool {
-  not garage.is_turn_fixed and every bay in garage.line { not bay.tally.is_on }
+  not garage.is_turn_fixed
+    and every bay in garage.line { not bay.tally.is_on and bay.tally.kept is none }
 }
 
-// The bay's tally, with the time since the last decision added if a car was waiting then.
+spec fn is_turn_running(garage: Garage) -> Bool {
+  garage.turn_began is not none and garage.last_decided is not none
+}
+
+// The time that the car keeps already, or else all that it had charged of this turn in one piece,
+// by the last decision.
+spec fn time_to_keep(garage: Garage, bay: Bay) -> Duration? {
+  if bay.tally.kept is not none { return bay.tally.kept }
+  last = try garage.last_decided
+  min(last - (try garage.turn_began), last - (try bay.charging_since))
+}
+
+// The bay's tally, with the time since the last decision added if a car was waiting then. For the
+// time that it keeps, it's enough that a turn was running, as one always is during a wait.
 spec fn tally_at(garage: Garage, bay: Bay, now: Duration) -> Tally {
   last = garage.last_decided else return bay.tally
-  if not garage.is_car_waiting { return bay.tally }
+  if garage.turn_began is none { return bay.tally }
+  kept: Duration? = if bay.limit() > 0 and bay.tally.kept is some(time) {
+    time + (now - last)
+  } else {
+    bay.tally.kept
+  }
+
+  if not garage.is_car_waiting { return Tally { ..bay.tally, kept } }
   if bay.limit() == 0 {
     return Tally { ..bay.tally, paused: bay.tally.paused + (now - last) }
   }
 
-  Tally { ..bay.tally, charged: bay.tally.charged + (now - last) }
+  Tally { ..bay.tally, charged: bay.tally.charged + (now - last), kept }
 }
 
 // The bay's lead, with the time since the last decision added if it charged while a car waited.
 spec fn lead_at(garage: Garage, bay: Bay, now: Duration) -> Duration? {
   lead = try bay.lead
+  if garage.turn_began is none { return lead }
   if garage.is_car_waiting and bay.limit() > 0 and garage.last_decided is some(last) {
     lead + (now - last)
   } else {
@@ -158,14 +184,19 @@ spec fn shows_turn(tally: Tally, turn: Duration) -> Bool {
     and (tally.charged >= turn / 2 or tally.charged >= tally.paused)
 }
 
+spec fn has_kept_turn(tally: Tally, turn: Duration) -> Bool {
+  not tally.is_on and tally.kept is some(time) and time >= turn / 2
+}
+
 spec fn is_owed_turn(bay: Bay, turn: Duration) -> Bool {
-  is_paused(bay) and not shows_turn(bay.tally, turn)
+  is_paused(bay) and not shows_turn(bay.tally, turn) and not has_kept_turn(bay.tally, turn)
 }
 
 spec fn goes_back_by_clock(garage: Garage, bay: Bay, now: Duration) -> Bool {
   is_turn_over(garage, now)
     and not bay.tally.is_on
-    and has_lasted(bay.charging_since, garage.timing.turn / 2, now)
+    and (has_lasted(bay.charging_since, garage.timing.turn / 2, now)
+      or has_kept_turn(tally_at(garage, bay, now), garage.timing.turn))
 }
 
 spec fn goes_back_by_tally(garage: Garage, bay: Bay, now: Duration) -> Bool {
@@ -346,8 +377,24 @@ spec fn must_stop(bay: Bay, line: [Bay], ledger: Ledger) -> Bool {
   }
 }
 
-// A silent charger's only new limit is 0 A, if it must stop and doesn't have that already.
+// The highest limit within the car's range that's no higher than the one that it has.
+spec fn cut_limit(bay: Bay) -> Int {
+  if bay.car is some(car) and bay.limit() >= car.minimum {
+    min(bay.limit(), car.maximum)
+  } else {
+    0
+  }
+}
+
+// A silent charger gets 0 A if it must stop and doesn't have that already. Otherwise it only gets a
+// new limit if the one that it has is outside a new range.
 spec fn is_left_or_stopped(before: Bay, after: Bay, line: [Bay], ledger: Ledger) -> Bool {
   if before.limit() > 0 and must_stop(after, line, ledger) { return after.limit() == 0 }
-  if after.is_silent { after.latest == before.latest }
+  if after.is_silent {
+    if is_in_range(before) {
+      after.latest == before.latest
+    } else {
+      after.limit() == cut_limit(before)
+    }
+  }
 }
