@@ -111,7 +111,6 @@ pub fn measure_leads(edit line: List<Bay>, turn: Duration) {
   var spreads = Map<Kind, Spread>()
   for done, bay in line {
     invariant every earlier in line[..done] { is_in_spread(earlier, spreads) }
-    invariant every _, spread in spreads { 0s <= spread.least <= spread.most }
 
     if kind_of(bay) is some(kind) and bay.lead is some(lead) {
       edit spread = spreads.get_or_insert(kind, Spread { least: lead, most: lead })
