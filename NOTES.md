@@ -99,6 +99,8 @@ A new range:
   ends. A car on a tally still goes by the tally.
 - A car with a new minimum starts level with the greatest lead among the cars that it's now alike to.
   If a turn ends just then, the leads are measured before the trades, so it counts as level in those.
+- A paused car that gets new minimums in two different turns, with no charging in between, doesn't trade
+  places until it has charged during a turn. Otherwise it could be traded back in every turn.
 
 Silence:
 

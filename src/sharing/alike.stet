@@ -38,7 +38,7 @@ fn sort_kinds(edit line: List<Bay>, turn: Duration) {
   claim is_permutation(line, old line) and only_alike_move(old line, line)
   claim is_in_lead_order(line, turn)
 
-  kinds = Set.of(line.filter_map(kind_of)).keys()
+  kinds = Set.of(line.filter_map(traded_as)).keys()
   for done, kind in kinds {
     invariant every earlier in kinds[..done] { is_sorted(line, earlier, turn) }
     invariant is_permutation(line, old line) and only_alike_move(old line, line)
@@ -54,30 +54,34 @@ fn kind_of(bay: Bay) -> Kind? {
   if bay.is_silent { none } else { Kind(try bay.car) }
 }
 
+fn traded_as(bay: Bay) -> Kind? {
+  if bay.sits_out_trades() { none } else { kind_of(bay) }
+}
+
 fn sort_kind(edit line: List<Bay>, kind: Kind, turn: Duration) {
   claim is_permutation(line, old line) and only_alike_move(old line, line)
   claim is_sorted(line, kind, turn)
-  claim every place, bay in line { kind_of(bay) == kind or identical(bay, (old line)[place]) }
+  claim every place, bay in line { traded_as(bay) == kind or identical(bay, (old line)[place]) }
 
-  sorted = line.filter(bay => kind_of(bay) == kind).sorted_by(bay => fifths(bay.lead, turn))
+  sorted = line.filter(bay => traded_as(bay) == kind).sorted_by(bay => fifths(bay.lead, turn))
   var next = 0
   for place in 0..line.size {
     invariant only_alike_move(old line, line) and is_sorted(line[..place], kind, turn)
-    invariant every at, bay in line { kind_of(bay) == kind or identical(bay, (old line)[at]) }
+    invariant every at, bay in line { traded_as(bay) == kind or identical(bay, (old line)[at]) }
     invariant every bay in line[..place] {
-      if kind_of(bay) == kind {
+      if traded_as(bay) == kind {
         next > 0 and fifths(bay.lead, turn) <= fifths(sorted[next - 1].lead, turn)
       }
     }
 
     invariant every later in place..line.size { identical(line[later], (old line)[later]) }
-    invariant next == (old line)[..place].count(bay => kind_of(bay) == kind)
+    invariant next == (old line)[..place].count(bay => traded_as(bay) == kind)
     invariant is_permutation(
       line[..place],
-      (old line)[..place].filter(bay => kind_of(bay) != kind) + sorted[..next],
+      (old line)[..place].filter(bay => traded_as(bay) != kind) + sorted[..next],
     )
 
-    if kind_of(line[place]) == kind {
+    if traded_as(line[place]) == kind {
       line[place] = sorted[next]
       next += 1
     }

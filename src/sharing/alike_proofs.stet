@@ -4,7 +4,7 @@ part of alike
 proof fn in_lead_order(line: [Bay], kinds: [Kind], turn: Duration) {
   require turn > 0s, every kind in kinds { is_sorted(line, kind, turn) }
   require every bay in line {
-    if kind_of(bay) is some(kind) { kinds.has(kind) }
+    if traded_as(bay) is some(kind) { kinds.has(kind) }
   }
 
   claim is_in_lead_order(line, turn)
@@ -13,7 +13,7 @@ proof fn in_lead_order(line: [Bay], kinds: [Kind], turn: Duration) {
 spec fn is_sorted(line: [Bay], kind: Kind, turn: Duration) -> Bool {
   every place, bay in line {
     every later in place..line.size {
-      if kind_of(bay) == kind and kind_of(line[later]) == kind {
+      if traded_as(bay) == kind and traded_as(line[later]) == kind {
         fifths(bay.lead, turn) <= fifths(line[later].lead, turn)
       }
     }

@@ -19,11 +19,15 @@ pub spec fn keeps_kinds(before: [Bay], after: [Bay]) -> Bool {
 }
 
 // No car stands ahead of an alike one whose lead is smaller by over a fifth of a turn. One that has
-// no lead yet stands behind all that have.
+// no lead yet stands behind all that have. This leaves out those that sit out the trades.
 pub spec fn is_in_lead_order(line: [Bay], turn: Duration) -> Bool {
   every place, bay in line {
     every later in place..line.size {
-      if are_alike(bay, line[later]) { is_close_or_less(bay.lead, line[later].lead, turn) }
+      if are_alike(bay, line[later])
+          and not bay.sits_out_trades()
+          and not line[later].sits_out_trades() {
+        is_close_or_less(bay.lead, line[later].lead, turn)
+      }
     }
   }
 }

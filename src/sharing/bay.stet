@@ -14,6 +14,9 @@ pub data Tally {
   kept: Duration? = none,
 }
 
+// The turns in which a paused car has had a new minimum, since it last charged during one.
+pub type NewMinimums = in_no_turn | in_one_turn(began: Duration) | in_several_turns
+
 pub type Bay {
   pub readonly charger: Text,
   pub readonly car: Car?,
@@ -24,6 +27,7 @@ pub type Bay {
   // How much longer its car has charged than others of its kind: see alike.stet. A car has none
   // until a decision finds it here with its present minimum, and that leads are being counted.
   pub readonly lead: Duration? = none,
+  pub readonly new_minimums: NewMinimums = :in_no_turn,
   // The numbers of the commands that it has been sent, since the last one that it answered.
   pub readonly awaited: List<Int> = [],
   // While an answer is owed, this is when it was first owed or the charger last answered.
@@ -77,11 +81,22 @@ pub spec fn same_but_tally(before: Bay, after: Bay) -> Bool {
 }
 
 pub spec fn same_but_times(before: Bay, after: Bay) -> Bool {
-  identical(after, Bay { ..before, tally: after.tally, lead: after.lead })
+  identical(after, Bay {
+    ..before,
+    tally: after.tally,
+    lead: after.lead,
+    new_minimums: after.new_minimums,
+  })
 }
 
 pub spec fn same_but_car_and_times(before: Bay, after: Bay) -> Bool {
-  identical(after, Bay { ..before, car: after.car, tally: after.tally, lead: after.lead })
+  identical(after, Bay {
+    ..before,
+    car: after.car,
+    tally: after.tally,
+    lead: after.lead,
+    new_minimums: after.new_minimums,
+  })
 }
 
 pub spec fn same_but_lead(before: Bay, after: Bay) -> Bool {
@@ -122,9 +137,24 @@ pub fn Bay.keep_time(edit self, turn_began: Duration, now: Duration) {
   }
 }
 
-pub fn Bay.add_to_kept_time(edit self, span: Duration) {
-  if @limit() > 0 and @tally.kept is some(kept) { @tally.kept = kept + span }
+// This much of a turn has gone by.
+pub fn Bay.count_turn_time(edit self, span: Duration) {
+  if @limit() == 0 { return }
+  if @tally.kept is some(kept) { @tally.kept = kept + span }
+  @new_minimums = :in_no_turn
 }
+
+pub fn Bay.note_new_minimum(edit self, turn_began: Duration) {
+  if @limit() > 0 or @new_minimums == :in_one_turn(turn_began) { return }
+  @new_minimums = if @new_minimums is :in_no_turn {
+    :in_one_turn(turn_began)
+  } else {
+    :in_several_turns
+  }
+}
+
+// Each new minimum gives a car the greatest lead again, so trades could keep it waiting for ever.
+pub fn Bay.sits_out_trades(self) -> Bool { @new_minimums is :in_several_turns }
 
 pub fn Bay.add_to_lead(edit self, span: Duration) {
   proved require span >= 0s
@@ -154,6 +184,7 @@ pub fn Bay.plug_in(edit self, car: Car) {
   @car = car
   @clear_tally()
   @lead = none
+  @new_minimums = :in_no_turn
 }
 
 pub fn Bay.set_range(edit self, minimum: Amps, maximum: Amps) {

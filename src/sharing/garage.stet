@@ -122,9 +122,11 @@ pub type Garage {
     if is_steady(old self) { is_steady(self) }
   }
   claim every method except [set_supply, set_range] { @counts_leads == old @counts_leads }
+  // Only a new minimum has a car sit out the trades.
+  claim every pub method except [set_range] { adds_none_sitting_out(old @line, @line) }
   claim every method { @timing == old @timing }
-  // A car that's waiting never loses ground, unless its tally shows that it has had its turn, or it
-  // can trade places with a car like it.
+  // A car that's waiting never loses ground, unless its tally or the time that it has kept shows
+  // that it has had its turn, or it can trade places with a car like it.
   claim every pub method {
     every place, bay in old @line {
       if is_owed_turn(bay, @timing.turn) and not may_trade(old self, bay) {
@@ -259,6 +261,16 @@ pub fn Garage.set_range(edit self, charger: Str, minimum: Amps, maximum: Amps) f
       and bay.lead == if is_new_minimum and bay.charger == charger { none } else { earlier.lead }
   }
 
+  // A paused car sits out the trades once it has had new minimums in two turns.
+  claim every place, bay in @line {
+    earlier = (old @line)[place]
+    is_noted =
+      is_new_minimum and bay.charger == charger and is_paused(bay) and is_turn_running(old self)
+    bay.sits_out_trades()
+      == (earlier.sits_out_trades()
+        or (is_noted and earlier.new_minimums is :in_one_turn(began) and @turn_began != began))
+  }
+
   place = @place_of(charger) else fail Refusal.no_car
   car = @line[place].car else fail Refusal.no_car
   if minimum == car.minimum and maximum == car.maximum { return }
@@ -275,6 +287,7 @@ pub fn Garage.set_range(edit self, charger: Str, minimum: Amps, maximum: Amps) f
   if @turn_began is some(began) and @last_decided is some(last) {
     @is_turn_fixed = true
     for edit bay in @line { bay.keep_time(began, last) }
+    @line[place].note_new_minimum(began)
   }
 }
 
@@ -549,11 +562,12 @@ fn Garage.advance_to(edit self, now: Duration) {
     same_but_times(earlier, bay)
       and bay.tally == tally_at(old self, earlier, now)
       and bay.lead == lead_at(old self, earlier, now)
+      and (earlier.sits_out_trades() or not bay.sits_out_trades())
   }
 
   if @turn_began is not none and @last_decided is some(last) {
     for edit bay in @line {
-      bay.add_to_kept_time(now - last)
+      bay.count_turn_time(now - last)
       if @is_car_waiting {
         bay.add_to_tally(now - last)
         bay.add_to_lead(now - last)

@@ -58,6 +58,7 @@ spec fn same_turns(before: [Bay], after: [Bay]) -> Bool {
       and bay.charging_since == before[place].charging_since
       and bay.tally == before[place].tally
       and bay.lead == before[place].lead
+      and bay.new_minimums == before[place].new_minimums
   }
 }
 
@@ -190,6 +191,7 @@ spec fn is_ready_to_plan(garage: Garage, before: Bay, after: Bay, now: Duration)
     and after.charging_since == before.charging_since
     and after.quiet_since == before.quiet_since
     and after.is_silent == falls_silent(garage, before, now)
+    and (before.sits_out_trades() or not after.sits_out_trades())
 }
 
 proof fn ready_to_plan(first: Garage, watched: Garage, kept: Garage, line: [Bay], now: Duration) {
@@ -223,16 +225,20 @@ spec fn all_tallied(first: Garage, line: [Bay], now: Duration) -> Bool {
   }
 }
 
+spec fn same_but_tally_and_lead(before: Bay, after: Bay) -> Bool {
+  same_but_times(before, after) and after.new_minimums == before.new_minimums
+}
+
 // The same bays are there. Each place has its tally, and only alike cars have moved, if any may.
 spec fn is_leveled(before: [Bay], after: [Bay], may_move: Bool) -> Bool {
   keeps_kinds(before, after)
     and (may_move or same_chargers(before, after))
     and (every place, bay in after { bay.tally == before[place].tally })
     and (every bay in after {
-      any earlier in before { same_but_times(earlier, bay) }
+      any earlier in before { same_but_tally_and_lead(earlier, bay) }
     })
     and every earlier in before {
-      any bay in after { same_but_times(earlier, bay) }
+      any bay in after { same_but_tally_and_lead(earlier, bay) }
     }
 }
 
@@ -280,7 +286,9 @@ proof fn still_traded(first: Garage, rotated: [Bay], leveled: [Bay], line: [Bay]
   require all_tallied(first, rotated, now), is_leveled(rotated, leveled, are_trades_due(first, now))
   require same_cars(leveled, line)
   require every place, bay in line {
-    bay.tally == leveled[place].tally and bay.lead == leveled[place].lead
+    bay.tally == leveled[place].tally
+      and bay.lead == leveled[place].lead
+      and bay.new_minimums == leveled[place].new_minimums
   }
 
   claim is_traded(first, now, order(rotated), line)
@@ -320,6 +328,7 @@ spec fn is_decided(
 ) -> Bool {
   bay.tally == ready.tally
     and bay.lead == ready.lead
+    and bay.new_minimums == ready.new_minimums
     and bay.patience == ready.patience
     and bay.quiet_since == (if bay.owes_answer() { ready.quiet_since else now } else { none })
     and (if bay.is_silent { bay.owes_answer() })
@@ -392,6 +401,8 @@ proof fn each_accounted_for(
         and is_not_raised_if_over(earlier, bay, first.ledger)
     }
   }
+
+  claim adds_none_sitting_out(first.line, line)
 }
 
 proof fn silent_in_time(first: Garage, line: [Bay], now: Duration) {
@@ -424,6 +435,7 @@ spec fn is_cut(before: Bay, after: Bay, must: Bool) -> Bool {
     and after.patience == before.patience
     and after.tally == before.tally
     and after.lead == before.lead
+    and after.new_minimums == before.new_minimums
 }
 
 proof fn same_silence(before: [Bay], after: [Bay], was: Ledger, now: Ledger) {
@@ -467,6 +479,7 @@ spec fn keeps_quiet(before: Bay, after: Bay) -> Bool {
     and after.patience == before.patience
     and after.tally == before.tally
     and after.lead == before.lead
+    and after.new_minimums == before.new_minimums
     and if after.is_silent { after.latest == before.latest }
 }
 

@@ -268,6 +268,14 @@ spec fn have_alike_cars(one: Bay, other: Bay) -> Bool {
     and car.minimum == like.minimum
 }
 
+spec fn adds_none_sitting_out(before: [Bay], after: [Bay]) -> Bool {
+  every bay in after {
+    if bay.sits_out_trades() {
+      any earlier in before { earlier.charger == bay.charger and earlier.sits_out_trades() }
+    }
+  }
+}
+
 spec fn may_trade(garage: Garage, bay: Bay) -> Bool {
   garage.counts_leads
     and any other in garage.line { other.charger != bay.charger and have_alike_cars(bay, other) }

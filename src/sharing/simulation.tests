@@ -642,3 +642,22 @@ test "alike cars charge for as long as each other, however another car's minimum
     }
   }
 }
+
+test "a car keeps having turns, however often its own minimum changes" (seed: u32) {
+  set_time_limit(120s)
+  var world = World(seed, 2s)
+  world.fill(world.random_kinds())
+  first = copy world.supply
+  world.expect_even_charging(world.random_meter(40s), turn * 3)
+  world.set_supply(first)
+  Car { minimum, maximum, .. } = world.cars["A"]
+  gap = 10s * (1 + world.rng.below(120))
+  world.expect_turns_to_keep_coming(names, (edit same) => {
+    end = same.now + turn * 3 * names.size
+    while same.now < end {
+      same.set_range("A", minimum + 1, maximum + 1)
+      same.set_range("A", minimum, maximum)
+      same.run_for(gap)
+    }
+  })
+}

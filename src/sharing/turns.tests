@@ -334,3 +334,19 @@ test "one car's moving minimum doesn't unbalance the others, though the supply i
 
   expect -45m <= site.charged("A") - site.charged("C") <= 45m
 }
+
+// A dip leaves A and B half a turn apart, so one of them always has less than the greatest lead.
+test "a car whose minimum changes in every turn isn't always the one waiting" {
+  var site = Site("A B C")
+  site.hold(6, 8m)
+  site.hold(0, 7m)
+  for _ in 0..24 {
+    site.hold(6, 14m)
+    site.garage.set_range("C", 7, 7)
+    site.garage.set_range("C", 6, 6)
+    site.hold(6, 1m)
+  }
+
+  expect site.charged("C") >= 1h
+  expect -45m <= site.charged("A") - site.charged("B") <= 45m
+}
