@@ -10,8 +10,8 @@ scenario through it. Currents are whole amps.
   half a turn or more then go to the back. If the supply changes during a wait, each car's charging is
   added up across the dips and spells, so that those are shared out too.
 - **Alike cars.** Cars with the same phases and minimum charge for as long as each other, to within
-  three turns. Once the supply has moved, they trade places in the line at the end of each turn, so
-  that those that have charged least come first. An arrival isn't owed the hours before it came.
+  three turns. Once the supply or a minimum has moved, they trade places in the line at the end of each
+  turn, so that those that have charged least come first. An arrival isn't owed the hours before it came.
 - **Acknowledgments.** A reduction is sent at once, but the charger counts at its higher limit until
   it acknowledges that. An increase that needs the room waits. A departure is a reduction to 0 A.
 - **Silence.** A command is repeated every 30 seconds until it's acknowledged. A charger that hasn't
@@ -20,6 +20,9 @@ scenario through it. Currents are whole amps.
 - **Supply.** The limits can change at any time, and the next decision shares the new ones. A drop can
   leave a phase *over* until its chargers acknowledge. Nobody is raised there meanwhile, and they get
   only the 30 seconds. If the silent ones alone are over the limit, they're sent 0 A.
+- **Ranges.** A car can be given a new minimum and maximum at any time, and the next decision shares by
+  them. It keeps its place in the line and the time that counts toward its turn. If it's below its new
+  minimum, and there's no room for that until another charger answers, it stops for that long.
 
 NOTES.md has the finer rules, the known limits, and the questions that the spec leaves open.
 
@@ -100,9 +103,12 @@ fn main() {
 }
 ```
 
-Call `decide` with the time after any arrivals, departures, acknowledgments or changes of supply, and
-again at `next_deadline()`. It also returns the chargers that have gone silent or come back, and
-`status()` describes them all.
+Call `decide` with the time after any arrivals, departures, acknowledgments or changes of range or
+supply, and again at `next_deadline()`. It also returns the chargers that have gone silent or come back,
+and `status()` describes them all.
+
+`set_range(charger, minimum, maximum)` gives a car a new range. It fails with `no_car`, as `depart` does,
+if the charger has none. As in a `Car`, the minimum has to be from 1 to the maximum, or the call panics.
 
 `set_supply` takes three new limits, and never refuses them. `supply()` returns the present ones, and
 `excess()` how many amps each phase is over, so that you can raise an alarm. **If you know of a cut in
@@ -133,35 +139,45 @@ The rules are numbered as in NOTES.md. Proved, for any calls to a Garage that re
   Only an acknowledgment frees current, and only from that charger's earlier commands. One for a
   command that the charger was never sent changes nothing.
 - **Range (3).** Every command is for 0 A, or is on the phases and within the range of the car that's
-  at that charger. Each charger has one place in the line, and its car is the one that last arrived
-  there, until that departs. This is about commands: a car that plugs in before its charger has
-  stopped may be offered the last car's limit.
-- **Shares (4, 5, 6).** Each decision takes what the silent chargers may be using off the present
+  at that charger. After each decision, so is every charger's latest command. Each charger has one
+  place in the line, and its car is the one that last arrived there, with the range that it was last
+  given, until that departs. This is about commands: until a charger obeys, it may still offer a limit
+  from the last car or the last range.
+- **A new range (9, 10).** `set_range` is refused just when the charger has no car. It changes nothing
+  then, or if the range is the same. It moves no car in the line, and touches no limit or clock. With a
+  new maximum alone, it leaves the turn, the tallies and the leads as they were. With a new minimum, a
+  turn that's running ends on time, and the cars that are charging keep their time. The next decision
+  shares by the new range, as below.
+- **Shares (4, 5, 6, 10).** Each decision takes what the silent chargers may be using off the present
   supply, and shares any rest among the cars at the others. A car's share is 0 A exactly when its
   minimum doesn't fit beside those of the charging cars ahead of it. Any other car gets its maximum,
   unless one of its phases is full and it has the most spare current there, to within 1 A.
 - **Sending (7).** After each decision, each of those cars has been sent its share as its limit, or else
-  keeps a lower one. It only does that while a charger that isn't silent has yet to acknowledge a
-  reduction on one of its phases. So the limits that those chargers have been sent always fit in what
-  the silent ones leave. Once a charger acknowledges its latest command, it counts at just that limit.
+  has a lower one: the one that it had, or if that's below a new minimum, that minimum or 0 A. That's
+  only while a charger that isn't silent has yet to acknowledge a reduction on one of its phases. So the
+  limits that those chargers have been sent always fit in what the silent ones leave. Once a charger
+  acknowledges its latest command, it counts at just that limit.
 - **Turns (5).** An arrival joins the back. A turn runs whenever a car that the supply could charge
-  is waiting, or a change in supply has fixed its end, and the first decision after its time is up
-  ends it. Just the cars that have had their turn then go to the back. For a car on a tally, that's as
-  NOTES.md says, and any other has had a limit above 0 A for the last half turn. No call moves a
-  waiting car back unless its tally shows a turn, or it trades places with an alike car. No car is on a
-  tally until the supply changes.
+  is waiting, or a change in supply or in a minimum has fixed its end, and the first decision after its
+  time is up ends it. Just the cars that have had their turn then go to the back. For a car on a tally,
+  that's as NOTES.md says, and any other has had a limit above 0 A for the last half turn, or has kept
+  half a turn. No call moves a waiting car back unless its tally or its kept time shows a turn, or it
+  trades places with an alike car. No car is on a tally or keeps its time until the supply or a minimum
+  changes.
 - **Alike cars (8).** Only alike cars trade places, only when a turn ends, and never until the supply
-  has changed. Each place keeps its tally. Leaving out those at silent chargers, no car then stands
-  ahead of an alike one whose lead is smaller by over a fifth of a turn. From the first change, the gap
-  between two such cars' leads moves just as their charging does while some car waits, unless a lead is
-  cut to a turn and a quarter. An arrival starts with no less of a lead than any of them. That this
-  keeps them within three turns is only tested.
+  or a minimum has changed. Each place keeps its tally. Leaving out those at silent chargers, and those
+  that repeated new minimums have sitting out the trades, no car then stands ahead of an alike one whose
+  lead is smaller by over a fifth of a turn. From the first change, the gap between the leads of two
+  alike cars that aren't silent moves just as their charging does while some car waits, unless a lead is
+  cut to a turn and a quarter. An arrival, or a car with a new minimum, starts with no less of a lead
+  than any of them. That this keeps them within three turns is only tested.
 - **Silence (6, 7).** A charger counts as silent from the first decision after it has owed an answer
   for its time, until it answers. That time is `timeout` while it counts on a phase that's over. The
   time that it has earned is never below `timeout`, and never above the larger of that and
   `longest_timeout`, and it never gets shorter while a car is waiting. Only an answer of its own
-  restarts the clock. Decisions give a silent charger no new limit but 0 A, and give it that just when
-  it counts on a phase that the silent ones alone are over, and its limit isn't 0 A already.
+  restarts the clock. Decisions give a silent charger 0 A if it counts on a phase that the silent ones
+  alone are over, and its limit isn't 0 A already. Otherwise they only cut a limit that's outside a new
+  range, to the maximum if it's above that, and to 0 A if it's below the minimum.
 - **Deadlines.** After a decision, `next_deadline` is no later than the end of the turn, or than the
   time at which a charger would count as silent.
 
@@ -170,7 +186,7 @@ and that the chargers behave as listed above. They're also about one call at a t
 say that a wait ever ends.
 
 Only tested, by examples, plain models, calls in any order, pretend chargers that are slow, dead or on
-a faulty network, meters that move in many patterns, and a day with 1,000 chargers:
+a faulty network, meters and ranges that move in many patterns, and a day with 1,000 chargers:
 
 - That every car's turns keep coming. That includes which increase goes first when several are
   waiting. A car can't charge if its minimum is more than the supply, or than the silent chargers
@@ -179,6 +195,9 @@ a faulty network, meters that move in many patterns, and a day with 1,000 charge
 - That alike cars stay within three turns of each other, but for the limits that NOTES.md gives.
   That includes that cars with about the same lead keep their order, that an arrival starts with no more
   than the greatest lead, and that trading changes no other car's time.
+- That a car with a new minimum starts with no more than the greatest lead, isn't traded back just for
+  changing it as a turn ends, and keeps having turns however often it changes. That it gets its new
+  minimum, and doesn't stop, where there's room for that.
 - That dips and spells are shared out among other cars, and that the car that has charged longest on
   its tally goes furthest back, before any trades.
 - How long a phase stays over, when chargers fail to answer one after another.
