@@ -60,7 +60,8 @@ Turns:
 - A car has had its turn even if its charger never answered, since the current was set aside for it.
 - A call that comes several turns late ends just one turn.
 - A car can be paused in the middle of a turn, if the supply drops, if a rise, a departure or a
-  silent charger's answer lets a car ahead of it fit, or if a silent charger leaves it no room.
+  silent charger's answer lets a car ahead of it fit, or if a silent charger or a new minimum leaves it
+  no room.
 - No current is left idle for a large car that the supply keeps shutting out. A smaller car gets the
   current whenever the large one doesn't fit, and if every spell that it fits in is over before the
   smaller car's charger answers, it never charges. Say that L1 flips between 12 A and 11 A every 5
@@ -99,6 +100,7 @@ A new range:
   ends. A car on a tally still goes by the tally.
 - A car with a new minimum starts level with the greatest lead among the cars that it's now alike to.
   If a turn ends just then, the leads are measured before the trades, so it counts as level in those.
+  So does a car that arrives before the same decision.
 - A paused car that gets new minimums in two different turns, with no charging in between, doesn't trade
   places until it has charged during a turn. Otherwise it could be traded back in every turn.
 
