@@ -130,7 +130,9 @@ has a car, and acknowledge its 0 A command on its behalf when `decide` next send
 
 ## What's proved, and what's only tested
 
-The rules are numbered as in NOTES.md. Proved, for any calls to a Garage that return:
+The rules are numbered as in NOTES.md, which also explains *tallies*, *kept time* and *leads*. A car counts
+as charging while its limit is above 0 A. These parts of the rules are proved, for any calls to a Garage
+that return:
 
 - **Safety (1, 2, 7).** Only a drop in supply puts a phase over, or further over, counting each charger
   at the highest of the last limit that it acknowledged and all that it has been given since. `excess`
@@ -144,40 +146,38 @@ The rules are numbered as in NOTES.md. Proved, for any calls to a Garage that re
   given, until that departs. This is about commands: until a charger obeys, it may still offer a limit
   from the last car or the last range.
 - **A new range (9, 10).** `set_range` is refused just when the charger has no car. It changes nothing
-  then, or if the range is the same. It moves no car in the line, and touches no limit or clock. With a
-  new maximum alone, it leaves the turn, the tallies and the leads as they were. With a new minimum, a
-  turn that's running ends on time, and the cars that are charging keep their time. The next decision
-  shares by the new range, as below.
+  then, or if the range is the same. The call itself moves no car in the line, and touches no limit or
+  clock. A new maximum alone leaves the turn, the tallies and the leads as they were. After a new minimum
+  during a turn, that turn ends on time, and the cars that are charging keep their time. The next decision
+  shares by the new range. That the car still has its place once the turn ends isn't proved: see below.
 - **Shares (4, 5, 6, 10).** Each decision takes what the silent chargers may be using off the present
   supply, and shares any rest among the cars at the others. A car's share is 0 A exactly when its
   minimum doesn't fit beside those of the charging cars ahead of it. Any other car gets its maximum,
   unless one of its phases is full and it has the most spare current there, to within 1 A.
-- **Sending (7).** After each decision, each of those cars has been sent its share as its limit, or else
-  has a lower one: the one that it had, or if that's below a new minimum, that minimum or 0 A. That's
-  only while a charger that isn't silent has yet to acknowledge a reduction on one of its phases. So the
-  limits that those chargers have been sent always fit in what the silent ones leave. Once a charger
-  acknowledges its latest command, it counts at just that limit.
+- **Sending (7).** After each decision, each of those cars has been sent its share, or is waiting for an
+  increase. It waits only while a charger that isn't silent has yet to acknowledge a reduction on one of
+  its phases. Meanwhile it keeps the limit that it had, which may be 0 A. If it was charging below a new
+  minimum, it gets that minimum or 0 A. So these limits always fit in what the silent chargers leave.
+  Once a charger acknowledges its latest command, it counts at just that limit.
 - **Turns (5).** An arrival joins the back. A turn runs whenever a car that the supply could charge
-  is waiting, or a change in supply or in a minimum has fixed its end, and the first decision after its
-  time is up ends it. Just the cars that have had their turn then go to the back. For a car on a tally,
-  that's as NOTES.md says, and any other has had a limit above 0 A for the last half turn, or has kept
-  half a turn. No call moves a waiting car back unless its tally or its kept time shows a turn, or it
-  trades places with an alike car. No car is on a tally or keeps its time until the supply or a minimum
-  changes.
+  is waiting, or a change in supply or in a minimum has fixed its end. The first decision after its
+  time is up ends it, and just the cars that have had their turn go to the back. A car has had its turn
+  if it has charged for the last half turn, or has half a turn of kept time. One on a tally goes by that
+  instead. No call moves a waiting car back, unless it has had its turn or trades places with an alike
+  car. No car is on a tally or keeps its time until the supply or a minimum changes.
 - **Alike cars (8).** Only alike cars trade places, only when a turn ends, and never until the supply
-  or a minimum has changed. Each place keeps its tally. Leaving out those at silent chargers, and those
-  that repeated new minimums have sitting out the trades, no car then stands ahead of an alike one whose
-  lead is smaller by over a fifth of a turn. From the first change, the gap between the leads of two
-  alike cars that aren't silent moves just as their charging does while some car waits, unless a lead is
-  cut to a turn and a quarter. An arrival, or a car with a new minimum, starts with no less of a lead
-  than any of them. That this keeps them within three turns is only tested.
+  or a minimum has changed. Each place keeps its tally. After the trades, no car stands ahead of an alike
+  one whose lead is smaller by over a fifth of a turn, unless one of them is sitting out the trades. While
+  some car waits, the gap between two alike cars' leads follows their charging, unless a lead is cut to a
+  turn and a quarter. An arrival, or a car with a new minimum, starts with at least the greatest lead of
+  the cars like it. These rules for leads apply from the first change, to cars whose chargers aren't silent.
 - **Silence (6, 7).** A charger counts as silent from the first decision after it has owed an answer
-  for its time, until it answers. That time is `timeout` while it counts on a phase that's over. The
-  time that it has earned is never below `timeout`, and never above the larger of that and
-  `longest_timeout`, and it never gets shorter while a car is waiting. Only an answer of its own
-  restarts the clock. Decisions give a silent charger 0 A if it counts on a phase that the silent ones
-  alone are over, and its limit isn't 0 A already. Otherwise they only cut a limit that's outside a new
-  range, to the maximum if it's above that, and to 0 A if it's below the minimum.
+  for its time. Nothing but an answer of its own ends that, or restarts the clock. Its time is `timeout`
+  while it counts on a phase that's over, and otherwise the time that it has earned. That's never below
+  `timeout`, never above the larger of that and `longest_timeout`, and never gets shorter while a car is
+  waiting. Decisions give a silent charger 0 A if it counts on a phase that the silent ones alone are
+  over. Otherwise they only cut a limit that's outside a new range: to the maximum if it's above that,
+  and to 0 A if it's below the minimum.
 - **Deadlines.** After a decision, `next_deadline` is no later than the end of the turn, or than the
   time at which a charger would count as silent.
 
@@ -185,19 +185,27 @@ The proofs stop at what a Garage returns. They take it that you call `decide` an
 and that the chargers behave as listed above. They're also about one call at a time, so they don't
 say that a wait ever ends.
 
+**Known to fail after a new minimum.** REVIEWS.md has an input for each:
+
+- A car whose minimum keeps changing should keep having turns (5), but can go all night without one.
+- A new minimum should never cost or gain a car a place (9), but can do either when the turn ends.
+- A car that stops for its new minimum should start once there's room for that, but waits until there's
+  room for its whole share.
+
 Only tested, by examples, plain models, calls in any order, pretend chargers that are slow, dead or on
 a faulty network, meters and ranges that move in many patterns, and a day with 1,000 chargers:
 
 - That every car's turns keep coming. That includes which increase goes first when several are
   waiting. A car can't charge if its minimum is more than the supply, or than the silent chargers
   leave of it. Chargers that are slower than `longest_timeout` can keep it waiting, and so can a supply
-  that moves faster than they answer, in the three ways that NOTES.md gives.
+  that moves faster than they answer, in the three ways that NOTES.md gives. Other cars' maximums that
+  move that fast can hold it up for a whole turn.
 - That alike cars stay within three turns of each other, but for the limits that NOTES.md gives.
   That includes that cars with about the same lead keep their order, that an arrival starts with no more
-  than the greatest lead, and that trading changes no other car's time.
-- That a car with a new minimum starts with no more than the greatest lead, isn't traded back just for
-  changing it as a turn ends, and keeps having turns however often it changes. That it gets its new
-  minimum, and doesn't stop, where there's room for that.
+  than the greatest lead, and that trading changes no other car's time. Cars whose minimums keep changing
+  together can end up hours apart.
+- That a car with a new minimum starts with no more than the greatest lead. That it gets its new minimum,
+  and doesn't stop, where there's room for that which no car ahead is waiting for.
 - That dips and spells are shared out among other cars, and that the car that has charged longest on
   its tally goes furthest back, before any trades.
 - How long a phase stays over, when chargers fail to answer one after another.
@@ -207,6 +215,9 @@ a faulty network, meters and ranges that move in many patterns, and a day with 1
   repeating an old answer gives it no more.
 - That `next_deadline` is after the last decision, and in time for each repeat.
 - Repeats, the lists of chargers that went silent or came back, `status`, and the command.
+
+Neither proved nor tested: that an answer to an earlier command restarts a charger's clock, and that a car
+stops sitting out the trades once it has charged.
 
 Overflow and indexes are checked at run time, where the compiler couldn't rule them out.
 
