@@ -618,6 +618,14 @@ test "a mistake exits with 1, and names its line" with scenarios {
   })
 }
 
+test "the mistake for an unknown event lists range too" with scenarios {
+  with_tool(() => {
+    result = run_command("", input: "supply 9 9 9\n0:00:01 rnge A 6 8")
+    expect result.exit_code == 1 and result.stderr.starts_with("chargers: line 2: expected ")
+    expect result.stderr.contains("range CHARGER MIN MAX")
+  })
+}
+
 test "a file that can't be read exits with 2" with scenarios {
   with_tool(() => {
     expect run_command("x")
