@@ -88,6 +88,23 @@ test "says what's wrong, and on which line" {
   expect_problem("0:00:01 status\n0:00:00 status", :out_of_order)
 }
 
+// A new kind of event won't compile until it has a row here.
+table keyword(action: Action) -> Str {
+  :arrive(_, _)      => "arrive"
+  :depart(_)         => "depart"
+  :range(_, _, _)    => "range"
+  :acknowledge(_, _) => "ack"
+  :supply(_)         => "supply"
+  :mute(_)           => "mute"
+  :unmute(_)         => "unmute"
+  :status            => "status"
+}
+
+test "the mistake for an unknown event lists every kind of event" {
+  listed = Problem.bad_event.message.words().map(word => word.trim_suffix(","))
+  for event in parse(sample).events { expect listed.has(keyword(event.action)) }
+}
+
 test "says what's wrong with a new range" {
   expect_problem("0:00:00 range A {each("0 32", "7 6")}", :bad_range)
   expect_problem("0:00:00 range A {each("-1 6", "6 6.5")}", :bad_number)
