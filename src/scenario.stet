@@ -26,7 +26,7 @@ pub data Mistake { line_number: Int, message: Text }
 table Problem  | message: Str {
   bad_text     | "the line isn't printable UTF-8"
   bad_setting  | "expected supply L1 L2 L3, turn TIME, timeout TIME, longest-timeout TIME, auto-ack TIME or an event's time"
-  bad_event    | "expected arrive CHARGER PHASES MIN MAX, ack CHARGER [NUMBER], depart, mute or unmute CHARGER, supply L1 L2 L3, or status"
+  bad_event    | "expected arrive CHARGER PHASES MIN MAX, range CHARGER MIN MAX, ack CHARGER [NUMBER], depart, mute or unmute CHARGER, supply L1 L2 L3, or status"
   bad_change   | "expected range CHARGER MIN MAX"
   bad_time     | "expected a time such as 1:05:00"
   bad_number   | "expected a whole number, with no sign"
