@@ -603,6 +603,19 @@ test "on a steady supply, the pause goes round in order" with scenarios {
   expect pauses == List.filled_by(40, turn => (15m * (turn + 1), Text(["B", "A", "C"][turn % 3])))
 }
 
+test "a wobble on one phase doesn't keep a three-phase car from starting" with scenarios {
+  set_time_limit(120s)
+  var night = Night { amps: 32 }
+  night.arrive("A", "L1 6 32")
+  night.arrive("B", "L2 6 32")
+  night.arrive("X", "all 6 32", 61s)
+  night.dip(30, 1s, first: 11s, gaps: [2s])
+  sent = night.replay()
+  expect sent.first_where(limit => limit.charger == "X")
+    == Sent { time: 63s, charger: "X", amps: 15 }
+  expect sent.all(limit => limit.amps > 0)
+}
+
 test "a mistake exits with 1, and names its line" with scenarios {
   with_tool(() => {
     for (line, message) in [

@@ -555,6 +555,34 @@ test "a car that's below its new minimum stops, while there's no room for that" 
   expect garage.sends() == "A=10"
 }
 
+test "a car that stopped for its new minimum starts again as soon as that's free" {
+  var garage = garage_with(32)
+  garage.arrive("A", car(:l1, 6, 6))
+  garage.arrive("B", car(:l1))
+  garage.arrive("C", car(:l1))
+  expect garage.charging_at(0s) == "ABC"
+  garage.set_range("A", 8, 32)
+  expect garage.sends() == "A=0 B=10 C=10"
+  garage.answer("A B")
+  expect garage.sends() == "A=9"
+  garage.answer("C")
+  expect garage.sends() == "A=12"
+}
+
+test "a car that's paused or below its minimum takes what's free, and then waits for all the rest" {
+  is_paused = each(true, false)
+  var garage = garage_with(48)
+  garage.arrive("A", if is_paused { car(:l1, 50, 50) } else { car(:l1, 3, 3) })
+  for charger in ["B", "C", "D"] { garage.arrive(charger, car(:l1, 6, 13)) }
+  _ = garage.charging_at(0s)
+  garage.set_range("A", 6, 32)
+  expect garage.sends() == "A=9 B=12 C=12 D=12"
+  garage.answer("B C")
+  expect garage.sends() == ""
+  garage.answer("D")
+  expect garage.sends() == "A=12"
+}
+
 test "a new minimum doesn't take the room that a car ahead is waiting for" {
   var garage = garage_with(32)
   garage.arrive("A", car(:l1, 6, 6))
