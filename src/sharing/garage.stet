@@ -350,10 +350,12 @@ pub fn Garage.decide(edit self, now: Duration) -> Decision fails Refusal {
   }
 
   // The limits are fair shares of all that the silent chargers don't hold, but for increases that
-  // are waiting for a reduction.
+  // are waiting for a reduction. No car with a share stays paused while its minimum is free.
   claim if succeeds {
     any fair: Plan {
-      is_fair_plan(fair, @line, @ledger) and is_followed(fair, old @line, @line, @ledger)
+      is_fair_plan(fair, @line, @ledger)
+        and is_followed(fair, old @line, @line, @ledger)
+        and are_started(fair, old @line, @line, old @ledger)
     }
   }
 
@@ -849,6 +851,7 @@ fn Garage.plan(self) -> Plan {
 fn Garage.follow(edit self, plan: Plan, now: Duration) {
   proved require is_fair_plan(plan, @line, @ledger)
   claim is_fair_plan(plan, @line, @ledger) and is_followed(plan, old @line, @line, @ledger)
+  claim are_started(plan, old @line, @line, old @ledger)
   claim same_cars(old @line, @line)
   claim identical(self, Garage { ..old self, line: @line, ledger: @ledger })
   claim every bay in @line {

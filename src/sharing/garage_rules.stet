@@ -72,6 +72,58 @@ spec fn is_held_up(car: Car, line: [Bay], ledger: Ledger) -> Bool {
   }
 }
 
+// How much more of a phase this limit takes than the charger counts for already.
+spec fn extra(ledger: Ledger, charger: Str, car: Car, amps: Int, phase: Phase) -> Int {
+  if car.wiring.has(phase) { max(amps - ledger.held(charger).on(phase), 0) } else { 0 }
+}
+
+// The room on a phase that's kept for the shares of the cars ahead of this place.
+spec fn kept_ahead(plan: Plan, line: [Bay], ledger: Ledger, place: Int, phase: Phase) -> Int {
+  require 0 <= place <= line.size
+
+  if place == 0 { return 0 }
+  bay = line[place - 1]
+  further = kept_ahead(plan, line, ledger, place - 1, phase)
+  if takes_a_share(bay) and plan.shares.get(rank(line, place - 1)) is some(share) {
+    further + extra(ledger, bay.charger, share.car, share.amps, phase)
+  } else {
+    further
+  }
+}
+
+// The supply has room for this limit, beside all that's committed or kept for the cars ahead.
+spec fn is_free_for(plan: Plan, line: [Bay], ledger: Ledger, place: Int, amps: Int) -> Bool {
+  require 0 <= place < line.size
+
+  line[place].car is some(car) and every phase: Phase {
+    taken = ledger.committed.on(phase) + kept_ahead(plan, line, ledger, place, phase)
+    if car.wiring.has(phase) {
+      taken + extra(ledger, line[place].charger, car, amps, phase) <= ledger.supply.on(phase)
+    }
+  }
+}
+
+// The car has as much of its share as `ledger` had free for it, or 0 A if that's below its minimum.
+spec fn has_what_was_free(plan: Plan, line: [Bay], ledger: Ledger, place: Int, limit: Int) -> Bool {
+  require 0 <= place < line.size
+
+  plan.shares.get(rank(line, place)) is some(share)
+    and (limit == 0 or is_free_for(plan, line, ledger, place, limit))
+    and (limit == share.amps
+      or not is_free_for(plan, line, ledger, place, max(limit + 1, share.car.minimum)))
+}
+
+// That goes for each car that was paused `before`, or was below its minimum.
+spec fn are_started(plan: Plan, before: [Bay], line: [Bay], was: Ledger) -> Bool {
+  every place, bay in line {
+    if not bay.is_silent and bay.car is some(car) {
+      has_what_was_free(plan, line, was, place, bay.limit()) or any earlier in before {
+        earlier.charger == bay.charger and earlier.limit() >= car.minimum
+      }
+    }
+  }
+}
+
 spec fn limit_on(bay: Bay, phase: Phase) -> Int {
   if bay.latest is some(command) and command.wiring.has(phase) { command.amps } else { 0 }
 }

@@ -437,6 +437,27 @@ test "turns keep coming with slow chargers, if the meter leaves them time to ans
   world.expect_turns_with_meter(each(5m, 30m))
 }
 
+// Every reading has room for all the minimums. An increase ahead may hold the car up for one turn.
+test "an arrival starts, though one phase wobbles faster than the chargers answer" (seed: u32) {
+  set_time_limit(120s)
+  var world = World(seed, 3s)
+  var supply = List.filled(3, 24 + world.rng.below(14))
+  (phase, high) = (world.rng.below(3), supply[0])
+  low = high - 1 - world.rng.below(6)
+  world.set_supply(supply)
+  for at, wiring in Wiring.all {
+    world.arrive(names[at], Car { wiring, minimum: 6 + world.rng.below(3), maximum: 32 })
+    end = world.now + if wiring is :three_phase { turn + 1m } else { 20s }
+    while world.now < end {
+      supply[phase] = if supply[phase] == high { low } else { high }
+      world.set_supply(supply)
+      world.run_for(1s)
+    }
+  }
+
+  for name, _ in world.cars { expect world.amps(name) > 0 }
+}
+
 // Fills the empty chargers with cars of these kinds, whose maximums differ.
 fn World.fill(edit self, kinds: [(Wiring, Int)]) {
   for name in names.filter(name => not @cars.has(name)) {
