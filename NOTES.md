@@ -2,10 +2,6 @@
 
 ## Open questions about the spec
 
-- **May a car stay below its new minimum for a moment, so that its charger needn't stop?** We say no,
-  since rule 3 forbids it. If a car's limit is below its new minimum, and there's no room for that
-  minimum until another charger answers, it's sent 0 A for that long. Say that two cars have 8 A each
-  of 16 A, and one is given a minimum of 10 A. It keeps its place and its time.
 - **Should a new minimum start the leads, on a supply that has never changed?** We say yes, for rule 8.
   Otherwise one car whose minimum keeps moving can put two others, which are alike, three hours apart
   in a night. So alike cars may trade places at the end of any later turn, as after a change in supply.
@@ -37,8 +33,11 @@ Sharing:
 
 - It's the spare current that's shared evenly, in amps per phase. On 32 A, cars with minimums of 6 A
   and 10 A get 14 A and 18 A, and a three-phase car gets three times the power of a single-phase one.
-- An increase is sent whole or not at all. While it waits, it keeps its room from those behind it,
-  and none of them is raised on a phase that it's short of.
+- While an increase waits, it keeps its room from those behind it, and none of them is raised on a
+  phase that it's short of.
+- A car that's paused or below its new minimum, and whose share has to wait, gets as much of it as is
+  free meanwhile, if that's at least its minimum. Any other increase is sent whole or not at all, and so
+  is the rest of that one.
 - A car that plugs in before its charger has stopped may be offered the last car's limit, which can
   be outside its own range. If it uses other phases, a charger that doesn't keep to the phases that a
   limit names could overload one.
@@ -91,8 +90,8 @@ Alike cars, once the supply or any car's minimum has ever changed:
 
 A new range:
 
-- A car that's below its new minimum, and whose increase has to wait, is raised to just that minimum
-  meanwhile, if that needn't wait too. That's the only increase that's sent in two parts.
+- A car that's below its new minimum is sent 0 A until there's room for that minimum. Say that two cars
+  have 8 A each of 16 A, and one is given a minimum of 10 A. It keeps its place and its time.
 - A new maximum alone changes nothing about turns or leads.
 - A new minimum can pause a car or end a wait. So if a turn is running, it ends on time, and each car
   that's charging *keeps its time*: until it next goes to the back, what it charges during turns is

@@ -847,7 +847,8 @@ fn Garage.plan(self) -> Plan {
 }
 
 // A reduction needs no room, so it always goes out at once. An increase goes out whole, or waits.
-// A car that's below its new minimum can't wait where it is, so it gets that minimum or stops.
+// But a whole share may never be free at once, so a car that's paused or below its new minimum gets
+// what it can meanwhile.
 fn Garage.follow(edit self, plan: Plan, now: Duration) {
   proved require is_fair_plan(plan, @line, @ledger)
   claim is_fair_plan(plan, @line, @ledger) and is_followed(plan, old @line, @line, @ledger)
@@ -932,12 +933,12 @@ fn Garage.follow(edit self, plan: Plan, now: Duration) {
         or (share.amps > bay.limit() and may_raise(share.car.wiring, wanted, free, excess)) {
       bay.set_limit(edit @ledger, share.car, share.amps, now)
       proof one_charger_moves(before, @line, was, @ledger, place)
-    } else if 0 < bay.limit() < share.car.minimum {
-      Car { wiring, minimum, .. } = share.car
-      least = wanted_ahead.plus(@ledger.need(bay.charger, wiring, minimum))
-      amps = if may_raise(wiring, least, free, excess) { minimum } else { 0 }
-      bay.set_limit(edit @ledger, share.car, amps, now)
-      proof one_charger_moves(before, @line, was, @ledger, place)
+    } else if bay.limit() < share.car.minimum <= share.amps {
+      amps = free_part(share, @ledger.held(bay.charger), wanted_ahead, free, excess)
+      if amps != bay.limit() {
+        bay.set_limit(edit @ledger, share.car, amps, now)
+        proof one_charger_moves(before, @line, was, @ledger, place)
+      }
     }
 
     prove every at in 0..place {
@@ -960,6 +961,20 @@ fn Garage.follow(edit self, plan: Plan, now: Duration) {
 // that's over, since that may be the very room that's being waited for.
 fn may_raise(wiring: Wiring, wanted: Currents, free: Currents, excess: Currents) -> Bool {
   wanted.fits_on(wiring, free) and excess.fits_on(wiring, Currents {})
+}
+
+// As much of the share as its charger holds or the increases ahead leave free, or 0 A if the car
+// couldn't use that.
+fn free_part(
+  share: Share,
+  held: Currents,
+  wanted_ahead: Currents,
+  free: Currents,
+  excess: Currents,
+) -> Amps {
+  if not may_raise(share.car.wiring, wanted_ahead, free, excess) { return 0 }
+  room = free.above(wanted_ahead).plus(held).room_for(share.car.wiring)
+  if room < share.car.minimum { 0 } else { min(room, share.amps) }
 }
 
 fn Garage.dispatch(edit self, now: Duration) -> List<Command> {

@@ -274,7 +274,8 @@ test "a charger that has come back gets twice as long before it's reported again
 // A's command goes unanswered for two hours, and then A answers it.
 fn Garage.drop_out(edit self, now: Duration) {
   @arrive("B", car(:l1))
-  expect @sends(now) == "A=19"
+  expect @sends(now) == "A=19 B=6"
+  @answer("B")
   expect @decide(now + 2h).went_silent == ["A"]
   @answer("A")
   @depart("B")
@@ -287,9 +288,11 @@ test "however often a charger has dropped out, the others wait 15 minutes for it
   garage.arrive("A", car(:l1))
   expect garage.charging_at(0s) == "A"
   for round in 0..8 { garage.drop_out(2h * round) }
-  garage.arrive("B", car(:l1))
-  expect garage.sends(16h) == "A=19"
-  expect garage.sends(16h + 15m - 1us) == "A=19"
+  garage.arrive("B", car(:l1, 5, 5))
+  expect garage.charging_at(16h) == "AB"
+  garage.set_range("B", 5, 32)
+  expect garage.sends(16h) == "A=20"
+  expect garage.sends(16h + 15m - 1us) == "A=20"
   expect garage.sends(16h + 15m) == "B=6"
 }
 
@@ -338,7 +341,8 @@ test "a timeout that's above the longest one is kept as it is" {
   expect garage.charging_at(0s) == "A"
   garage.drop_out(0s)
   garage.arrive("B", car(:l1))
-  expect garage.sends(2h) == "A=19"
+  expect garage.sends(2h) == "A=19 B=6"
+  garage.answer("B")
   expect garage.decide(3h - 1us).went_silent.is_empty()
   expect garage.decide(3h).went_silent == ["A"]
 }

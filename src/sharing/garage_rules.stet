@@ -63,7 +63,7 @@ spec fn waits_rightly(before: [Bay], bay: Bay, car: Car) -> Bool {
 }
 
 spec fn may_wait_at(was: Int, limit: Int, car: Car) -> Bool {
-  if 0 < was < car.minimum { limit == 0 or limit == car.minimum } else { limit == was }
+  if was < car.minimum { limit == 0 or limit >= car.minimum } else { limit == was }
 }
 
 spec fn is_held_up(car: Car, line: [Bay], ledger: Ledger) -> Bool {
