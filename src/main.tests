@@ -464,6 +464,14 @@ fn Night.dip(edit self, low: Int, span: Duration, first: Duration, gaps: [Durati
   }
 }
 
+fn Night.repeat(edit self, event: Str, first: Duration, gap: Duration) {
+  var time = first
+  while time < 10h {
+    @events.push((time, event))
+    time += gap
+  }
+}
+
 fn Night.replay(self) -> List<Sent> {
   var input = "supply {@amps} {@amps} {@amps}\nauto-ack 0:00:02\n", sent = List<Sent>()
   for (time, event) in @events.sorted_by(event => event.0) {
@@ -498,6 +506,8 @@ fn paused(sent: [Sent], charger: Str, from: Duration = 0s, until: Duration = 10h
 
   if amps == 0 { total + (until - since) } else { total }
 }
+
+fn charged(sent: [Sent], charger: Str) -> Duration { 10h - paused(sent, charger) }
 
 fn expect_even_pauses(sent: [Sent], chargers: Str, from: Duration = 0s) {
   times = chargers.words().map(charger => paused(sent, charger, from)).sorted()
@@ -552,7 +562,7 @@ test "alike cars share the waiting, and a larger one still gets its turns" with 
   night.dip(22, 20s, first: 2m, gaps: [5m])
   sent = night.replay()
   expect_even_pauses(sent, "A B C D E F")
-  expect 10h - paused(sent, "G") >= 2h
+  expect charged(sent, "G") >= 2h
 }
 
 test "an arrival waits at the back, and isn't owed the hours before it came" with scenarios {
@@ -614,6 +624,29 @@ test "a wobble on one phase doesn't keep a three-phase car from starting" with s
   expect sent.first_where(limit => limit.charger == "X")
     == Sent { time: 63s, charger: "X", amps: 15 }
   expect sent.all(limit => limit.amps > 0)
+}
+
+test "on a steady supply, two parked cars take turns to be paused for a visitor" with scenarios {
+  var night = Night { amps: 16 }
+  night.arrive("A B", "L1 6 16")
+  night.repeat("arrive V L1 6 16", first: 1m, gap: 30m)
+  night.repeat("depart V", first: 30m, gap: 30m)
+  sent = night.replay()
+  expect_even_pauses(sent, "A B")
+  expect charged(sent, "V") >= 4h
+}
+
+fn night_with_room_for_one() -> Night {
+  var night = Night { amps: 10 }
+  night.arrive("A B C D", "L1 6 16")
+  night
+}
+
+test "a faulty charger doesn't cost the same neighbor every time" with scenarios {
+  var night = night_with_room_for_one()
+  night.repeat("mute A", first: 14m, gap: 1h)
+  night.repeat("unmute A", first: 21m + 30s, gap: 1h)
+  expect_even_pauses(night.replay(), "B C D")
 }
 
 test "a mistake exits with 1, and names its line" with scenarios {
