@@ -488,7 +488,15 @@ fn World.gaps(self, among: [Text] = names) -> List<Duration> {
   gaps
 }
 
-// Goes round the meter's limits. No gap may grow by more than three turns, from any earlier time.
+// No gap may grow by more than three turns, from any earlier time.
+fn World.expect_level(self, edit lowest: List<Duration>, among: [Text] = names) {
+  for at, gap in @gaps(among) {
+    lowest[at] = min(lowest[at], gap)
+    expect gap - lowest[at] <= turn * 3
+  }
+}
+
+// Goes round the meter's limits.
 fn World.expect_even_charging(edit self, meter: [(List<Int>, Duration)], span: Duration) {
   var lowest = @gaps()
   end = @now + span
@@ -498,10 +506,7 @@ fn World.expect_even_charging(edit self, meter: [(List<Int>, Duration)], span: D
       change = @now + lasts
       while @now < change {
         @run_for(min(change - @now, turn / 4))
-        for at, gap in @gaps() {
-          lowest[at] = min(lowest[at], gap)
-          expect gap - lowest[at] <= turn * 3
-        }
+        @expect_level(edit lowest)
       }
     }
   }
@@ -538,6 +543,31 @@ test "alike cars charge for as long as each other, whatever happened before" (se
     world.cut_off = Set()
     world.run_for(1m)
     world.expect_even_charging(meter, turn * 40)
+  }
+}
+
+// The same few steps come round again and again, so whatever favors one car adds up.
+test "alike cars stay level on a steady supply, while others come and go or drop out" (seed: u32) {
+  set_time_limit(120s)
+  has_dropouts = each(false, true)
+  var world = World(seed, 2s)
+  world.fill(world.random_kinds())
+  cars = copy world.cars
+  steps = List.filled_by(5, _ => (names[3 + world.rng.below(3)], 20s * world.rng.below(60)))
+  var lowest = world.gaps(among: names[..3])
+  for _ in 0..30 {
+    for (name, lasts) in steps {
+      if has_dropouts and name == "F" {
+        world.cut_off = if world.cut_off.has(name) { Set() } else { Set.of([name]) }
+      } else if world.cars.has(name) {
+        world.toggle(name)
+      } else {
+        world.arrive(name, cars[name])
+      }
+
+      world.run_for(lasts)
+      world.expect_level(edit lowest, among: names[..3])
+    }
   }
 }
 
@@ -656,10 +686,7 @@ test "alike cars charge for as long as each other, however another car's minimum
     for (minimum, lasts) in steps {
       world.set_range("A", minimum, 32)
       world.run_for(lasts)
-      for at, gap in world.gaps(among: names[1..]) {
-        lowest[at] = min(lowest[at], gap)
-        expect gap - lowest[at] <= turn * 3
-      }
+      world.expect_level(edit lowest, among: names[1..])
     }
   }
 }
