@@ -2,9 +2,7 @@
 
 ## Open questions about the spec
 
-- **Should a new minimum start the leads, on a supply that has never changed?** We say yes, for rule 8.
-  Otherwise one car whose minimum keeps moving can put two others, which are alike, three hours apart
-  in a night. So alike cars may trade places at the end of any later turn, as after a change in supply.
+None.
 
 ## Rules that must always hold
 
@@ -21,9 +19,9 @@
 7. If the chargers that answer can bring a phase back within its limit, they're told to at once, and
    again within one plain timeout if another fails to answer. The excess that I'm shown is exactly
    what the chargers count for above the limit.
-8. While the same cars stay and their chargers answer promptly, my car charges for as long as any
-   *alike* car, to within three turns, however the supply moves, but for the limits that are stated
-   here. Cars are alike while they have the same phases and the same minimum.
+8. While chargers answer promptly, my car charges for as long as any *alike* car that stays with it, to
+   within three turns, whoever else comes and goes and however the supply moves, but for the limits that
+   are stated here. Cars are alike while they have the same phases and the same minimum.
 9. Changing my car's range never costs it its place in the line, and never gains it one.
 10. Current that my car gives up goes to the cars that can use it.
 
@@ -71,14 +69,11 @@ Turns:
   one that's charging carries on. Say that the supply flips between 20/32/32 A and 32/20/32 A every
   second, answers take 2 seconds, and L1 and L2 each have a car that takes up to 32 A. Smoothing the
   meter avoids that too.
-- Alike cars aren't kept level while neither the supply nor a minimum has ever changed. They get the
-  same number of turns, but if their chargers take different times to answer, one can gain a few
-  seconds in each round. That can pass three turns if the same cars stay for weeks.
 
-Alike cars, once the supply or any car's minimum has ever changed:
+Alike cars:
 
 - Each car has a *lead*: how much longer it has had a limit above 0 A than the alike car that has had
-  least, since that change.
+  least.
 - When a turn ends, the line first moves as above. Then alike cars trade places, so that the smallest
   leads come first. Leads are compared to the nearest fifth of a turn, and ties keep their order. So a
   car that's behind can have several turns in a row, or every brief spell, until it has caught up.

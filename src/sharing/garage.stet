@@ -81,8 +81,6 @@ pub type Garage {
   // minimum does it too, but only to one that's running.
   turn_began: Duration? = none,
   is_turn_fixed: Bool = false,
-  // Until the supply or a minimum changes, the order of the turns keeps alike cars level.
-  counts_leads: Bool = false,
   // Since the last decision, some car has been given a new range, or one with a new minimum.
   has_new_range: Bool = false,
   has_new_minimum: Bool = false,
@@ -121,7 +119,6 @@ pub type Garage {
   claim every pub method except [set_supply, set_range] {
     if is_steady(old self) { is_steady(self) }
   }
-  claim every method except [set_supply, set_range] { @counts_leads == old @counts_leads }
   // Only a new minimum has a car sit out the trades.
   claim every pub method except [set_range] { adds_none_sitting_out(old @line, @line) }
   claim every method { @timing == old @timing }
@@ -158,7 +155,6 @@ pub type Garage {
 pub fn Garage.new(supply: Currents, timing: Timing = Timing {}) -> Garage {
   claim result.ledger.supply == supply and result.timing == timing
   claim result.line.is_empty() and result.sent.size == 0 and is_steady(result)
-  claim not result.counts_leads
 
   Garage { timing, ledger: Ledger(supply) }
 }
@@ -174,7 +170,6 @@ pub fn Garage.set_supply(edit self, supply: Currents) {
   spec is_change = supply != (old @ledger).supply
   spec is_during_wait = is_change and old @is_car_waiting
   claim @is_turn_fixed == (is_change or old @is_turn_fixed)
-  claim @counts_leads == (is_change or old @counts_leads)
   claim every place, bay in @line {
     earlier = (old @line)[place]
     is_on = if is_during_wait { bay.car is not none } else { earlier.tally.is_on }
@@ -183,7 +178,6 @@ pub fn Garage.set_supply(edit self, supply: Currents) {
 
   if supply == @ledger.supply { return }
   @ledger.set_supply(supply)
-  @counts_leads = true
 
   // The change may start a brief wait, or cut a wait or a spell of charging short. If those were
   // forgotten, no turn might ever end, and the next change would find the same cars at the front.
@@ -251,7 +245,6 @@ pub fn Garage.set_range(edit self, charger: Str, minimum: Amps, maximum: Amps) f
   // A new maximum alone changes nothing about turns or leads. A new minimum has the car's lead
   // measured afresh. If a turn is running, it ends on time, and the charging cars keep their time.
   spec is_new_minimum = (old self).car_at(charger) is some(car) and car.minimum != minimum
-  claim @counts_leads == (is_new_minimum or old @counts_leads)
   claim @has_new_minimum == (is_new_minimum or old @has_new_minimum)
   claim @is_turn_fixed == (old @is_turn_fixed or (is_new_minimum and is_turn_running(old self)))
   claim every place, bay in @line {
@@ -278,9 +271,6 @@ pub fn Garage.set_range(edit self, charger: Str, minimum: Amps, maximum: Amps) f
   @has_new_range = true
   if minimum == car.minimum { return }
   @has_new_minimum = true
-
-  // To the other cars, a minimum that moves is like a supply that does.
-  @counts_leads = true
 
   // It may pause this car or another, or end the wait. If that restarted their clocks or the
   // turn's, a car could stay at the front for ever by changing its minimum.
@@ -386,25 +376,24 @@ pub fn Garage.decide(edit self, now: Duration) -> Decision fails Refusal {
 
   claim if succeeds { are_latest(result.commands, @line, @ledger) }
 
-  // When a turn is due to end, those that have had theirs go to the back. If leads are being
-  // counted, alike cars may then trade places, and leave the tallies where they are. Nobody else
-  // moves. A tally counts all the time that some car was waiting, until its car goes to the back.
+  // When a turn is due to end, those that have had theirs go to the back. Alike cars may then trade
+  // places, and leave the tallies where they are. Nobody else moves. A tally counts all the time
+  // that some car was waiting, until its car goes to the back.
   claim if succeeds {
     any rotated: [Text] {
       is_next_order(old self, now, rotated) and is_traded(old self, now, rotated, @line)
     }
   }
 
-  claim if succeeds and not are_trades_due(old self, now) {
+  claim if succeeds and not is_turn_over(old self, now) {
     is_next_order(old self, now, order(@line))
   }
 
-  // From the first change in supply or in a minimum, the gaps between alike cars' leads follow
-  // their charging.
-  claim if succeeds and @counts_leads { are_gaps_counted(old self, now, @line) }
+  // The gaps between alike cars' leads follow their charging.
+  claim if succeeds { are_gaps_counted(old self, now, @line) }
 
   // After the trades, the alike cars that have charged least are in front.
-  claim if succeeds and are_trades_due(old self, now) { is_in_lead_order(@line, @timing.turn) }
+  claim if succeeds and is_turn_over(old self, now) { is_in_lead_order(@line, @timing.turn) }
 
   // A turn runs whenever a car is waiting or its end is fixed, and nothing starts it afresh before
   // it's due.
@@ -634,11 +623,9 @@ fn Garage.end_turn_if_due(edit self, now: Duration) -> Bool {
 // another car to compare them with.
 fn Garage.keep_level(edit self, has_turn_ended: Bool, has_one_come_back: Bool) {
   claim identical(self, Garage { ..old self, line: @line })
-  claim is_leveled(old @line, @line, @counts_leads and has_turn_ended)
-  claim if @counts_leads { keeps_gaps(old @line, @line, @timing.turn) }
-  claim if @counts_leads and has_turn_ended { is_in_lead_order(@line, @timing.turn) }
-
-  if not @counts_leads { return }
+  claim is_leveled(old @line, @line, has_turn_ended)
+  claim keeps_gaps(old @line, @line, @timing.turn)
+  claim if has_turn_ended { is_in_lead_order(@line, @timing.turn) }
 
   // A car with no lead is traded to the back of its kind. That suits an arrival, but it mustn't
   // cost a car with a new minimum its place.

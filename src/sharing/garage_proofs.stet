@@ -270,11 +270,11 @@ spec fn keeps_gaps(before: [Bay], after: [Bay], turn: Duration) -> Bool {
 
 proof fn gaps_counted(first: Garage, rotated: [Bay], leveled: [Bay], line: [Bay], now: Duration) {
   require all_tallied(first, rotated, now), is_leveled(rotated, leveled, true)
-  require if first.counts_leads { keeps_gaps(rotated, leveled, first.timing.turn) }
+  require keeps_gaps(rotated, leveled, first.timing.turn)
   require same_cars(leveled, line), every place, bay in line { bay.lead == leveled[place].lead }
-  claim if first.counts_leads { are_gaps_counted(first, now, line) }
+  claim are_gaps_counted(first, now, line)
 
-  prove if first.counts_leads { keeps_gaps(rotated, line, first.timing.turn) }
+  prove keeps_gaps(rotated, line, first.timing.turn)
 }
 
 proof fn still_ready(first: Garage, rotated: [Bay], line: [Bay], now: Duration) {
@@ -283,7 +283,7 @@ proof fn still_ready(first: Garage, rotated: [Bay], line: [Bay], now: Duration) 
 }
 
 proof fn still_traded(first: Garage, rotated: [Bay], leveled: [Bay], line: [Bay], now: Duration) {
-  require all_tallied(first, rotated, now), is_leveled(rotated, leveled, are_trades_due(first, now))
+  require all_tallied(first, rotated, now), is_leveled(rotated, leveled, is_turn_over(first, now))
   require same_cars(leveled, line)
   require every place, bay in line {
     bay.tally == leveled[place].tally
@@ -292,7 +292,7 @@ proof fn still_traded(first: Garage, rotated: [Bay], leveled: [Bay], line: [Bay]
   }
 
   claim is_traded(first, now, order(rotated), line)
-  claim are_trades_due(first, now) or order(line) == order(rotated)
+  claim is_turn_over(first, now) or order(line) == order(rotated)
   claim if is_in_lead_order(leveled, first.timing.turn) {
     is_in_lead_order(line, first.timing.turn)
   }

@@ -309,10 +309,6 @@ spec fn ends_in_any_order(chargers: [Text], front: [Text], back: [Text]) -> Bool
   front.is_prefix_of(chargers) and is_permutation(chargers[front.size..], back)
 }
 
-spec fn are_trades_due(garage: Garage, now: Duration) -> Bool {
-  garage.counts_leads and is_turn_over(garage, now)
-}
-
 spec fn have_alike_cars(one: Bay, other: Bay) -> Bool {
   one.car is some(car)
     and other.car is some(like)
@@ -329,8 +325,7 @@ spec fn adds_none_sitting_out(before: [Bay], after: [Bay]) -> Bool {
 }
 
 spec fn may_trade(garage: Garage, bay: Bay) -> Bool {
-  garage.counts_leads
-    and any other in garage.line { other.charger != bay.charger and have_alike_cars(bay, other) }
+  any other in garage.line { other.charger != bay.charger and have_alike_cars(bay, other) }
 }
 
 // Each place has the charger that `rotated` puts there, or else one that has traded with it. Either
@@ -341,7 +336,7 @@ spec fn is_traded(garage: Garage, now: Duration, rotated: [Text], line: [Bay]) -
       earlier.charger == rotated[place]
         and bay.tally == next_tally(garage, earlier, now)
         and (bay.charger == earlier.charger
-          or (are_trades_due(garage, now) and have_alike_cars(bay, earlier)))
+          or (is_turn_over(garage, now) and have_alike_cars(bay, earlier)))
     }
   }
 }
