@@ -474,7 +474,7 @@ fn Night.repeat(edit self, event: Str, first: Duration, gap: Duration) {
 
 fn Night.replay(self) -> List<Sent> {
   var input = "supply {@amps} {@amps} {@amps}\nauto-ack 0:00:02\n", sent = List<Sent>()
-  for (time, event) in @events.sorted_by(event => event.0) {
+  for (time, event) in @events.filter(event => event.0 <= 10h).sorted_by(event => event.0) {
     input.add("{format_time(time)} {event}\n")
   }
 
@@ -636,6 +636,15 @@ test "on a steady supply, two parked cars take turns to be paused for a visitor"
   expect charged(sent, "V") >= 4h
 }
 
+test "the car that was paused for a visitor doesn't also take the dip that follows" with scenarios {
+  var night = Night { amps: 16 }
+  night.arrive("A B", "L1 6 16")
+  night.repeat("arrive V L1 6 16", first: 1m, gap: 90m)
+  night.repeat("depart V", first: 30m, gap: 90m)
+  night.dip(10, 33m, first: 32m, gaps: [90m])
+  expect_even_pauses(night.replay(), "A B")
+}
+
 fn night_with_room_for_one() -> Night {
   var night = Night { amps: 10 }
   night.arrive("A B C D", "L1 6 16")
@@ -647,6 +656,17 @@ test "a faulty charger doesn't cost the same neighbor every time" with scenarios
   night.repeat("mute A", first: 14m, gap: 1h)
   night.repeat("unmute A", first: 21m + 30s, gap: 1h)
   expect_even_pauses(night.replay(), "B C D")
+}
+
+test "a charger that comes back doesn't wipe out what the others owe each other" with scenarios {
+  var night = Night { amps: 35 }
+  night.arrive("A", "L1 6 32")
+  night.arrive("B U", "L1 6 16")
+  night.arrive("C", "L1 6 32")
+  night.dip(24, 12m + 17s, first: 9s, gaps: [30m])
+  night.repeat("mute U", first: 25m + 27s, gap: 30m)
+  night.repeat("unmute U", first: 39m + 53s, gap: 30m)
+  expect_even_pauses(night.replay(), "A B C")
 }
 
 test "a mistake exits with 1, and names its line" with scenarios {
