@@ -81,6 +81,8 @@ pub type Garage {
   // minimum does it too, but only to one that's running.
   turn_began: Duration? = none,
   is_turn_fixed: Bool = false,
+  // Whether the supply or a minimum has ever changed.
+  has_moved: Bool = false,
   // Since the last decision, some car has been given a new range, or one with a new minimum.
   has_new_range: Bool = false,
   has_new_minimum: Bool = false,
@@ -119,6 +121,7 @@ pub type Garage {
   claim every pub method except [set_supply, set_range] {
     if is_steady(old self) { is_steady(self) }
   }
+  claim every method except [set_supply, set_range] { @has_moved == old @has_moved }
   // Only a new minimum has a car sit out the trades.
   claim every pub method except [set_range] { adds_none_sitting_out(old @line, @line) }
   claim every method { @timing == old @timing }
@@ -170,6 +173,7 @@ pub fn Garage.set_supply(edit self, supply: Currents) {
   spec is_change = supply != (old @ledger).supply
   spec is_during_wait = is_change and old @is_car_waiting
   claim @is_turn_fixed == (is_change or old @is_turn_fixed)
+  claim @has_moved == (is_change or old @has_moved)
   claim every place, bay in @line {
     earlier = (old @line)[place]
     is_on = if is_during_wait { bay.car is not none } else { earlier.tally.is_on }
@@ -178,6 +182,7 @@ pub fn Garage.set_supply(edit self, supply: Currents) {
 
   if supply == @ledger.supply { return }
   @ledger.set_supply(supply)
+  @has_moved = true
 
   // The change may start a brief wait, or cut a wait or a spell of charging short. If those were
   // forgotten, no turn might ever end, and the next change would find the same cars at the front.
@@ -245,6 +250,7 @@ pub fn Garage.set_range(edit self, charger: Str, minimum: Amps, maximum: Amps) f
   // A new maximum alone changes nothing about turns or leads. A new minimum has the car's lead
   // measured afresh. If a turn is running, it ends on time, and the charging cars keep their time.
   spec is_new_minimum = (old self).car_at(charger) is some(car) and car.minimum != minimum
+  claim @has_moved == (is_new_minimum or old @has_moved)
   claim @has_new_minimum == (is_new_minimum or old @has_new_minimum)
   claim @is_turn_fixed == (old @is_turn_fixed or (is_new_minimum and is_turn_running(old self)))
   claim every place, bay in @line {
@@ -271,6 +277,7 @@ pub fn Garage.set_range(edit self, charger: Str, minimum: Amps, maximum: Amps) f
   @has_new_range = true
   if minimum == car.minimum { return }
   @has_new_minimum = true
+  @has_moved = true
 
   // It may pause this car or another, or end the wait. If that restarted their clocks or the
   // turn's, a car could stay at the front for ever by changing its minimum.
@@ -394,6 +401,11 @@ pub fn Garage.decide(edit self, now: Duration) -> Decision fails Refusal {
 
   // After the trades, the alike cars that have charged least are in front.
   claim if succeeds and is_turn_over(old self, now) { is_in_lead_order(@line, @timing.turn) }
+
+  // Where a dip or a new minimum may come, no turn's clock stops until they are.
+  claim if succeeds and @has_moved and old @turn_began is not none and @turn_began is none {
+    is_in_lead_order(@line, @timing.turn)
+  }
 
   // A turn runs whenever a car is waiting or its end is fixed, and nothing starts it afresh before
   // it's due.

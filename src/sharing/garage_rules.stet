@@ -184,7 +184,8 @@ spec fn same_turn(before: Garage, after: Garage) -> Bool {
 }
 
 spec fn is_steady(garage: Garage) -> Bool {
-  not garage.is_turn_fixed
+  not garage.has_moved
+    and not garage.is_turn_fixed
     and every bay in garage.line { not bay.tally.is_on and bay.tally.kept is none }
 }
 

@@ -547,13 +547,16 @@ test "alike cars charge for as long as each other, whatever happened before" (se
 }
 
 // The same few steps come round again and again, so whatever favors one car adds up.
-test "alike cars stay level on a steady supply, while others come and go or drop out" (seed: u32) {
+test "alike cars stay level while others come and go or drop out, with or without dips" (
+  seed: u32,
+) {
   set_time_limit(120s)
-  has_dropouts = each(false, true)
+  (has_dropouts, has_dips) = (each(false, true), each(false, true))
   var world = World(seed, 2s)
   world.fill(world.random_kinds())
   cars = copy world.cars
   steps = List.filled_by(5, _ => (names[3 + world.rng.below(3)], 20s * world.rng.below(60)))
+  meter = world.random_meter(2m)
   var lowest = world.gaps(among: names[..3])
   for _ in 0..30 {
     for (name, lasts) in steps {
@@ -565,6 +568,13 @@ test "alike cars stay level on a steady supply, while others come and go or drop
         world.arrive(name, cars[name])
       }
 
+      world.run_for(lasts)
+      world.expect_level(edit lowest, among: names[..3])
+    }
+
+    if not has_dips { continue }
+    for (supply, lasts) in meter.reversed() {
+      world.set_supply(supply)
       world.run_for(lasts)
       world.expect_level(edit lowest, among: names[..3])
     }
