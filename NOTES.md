@@ -48,6 +48,8 @@ Turns:
   needs more than the present supply doesn't count as waiting.
 - If the supply changes while a car is waiting, or a change makes one wait, that turn ends on time even
   if the wait is over by then. So the next dip or spell finds the line in a new order.
+- Once the supply or a minimum has ever changed, a turn also ends on time if its wait ends with a car
+  ahead of an alike one whose lead is smaller by over a fifth of a turn, as it may after a departure.
 - A change during a wait also puts each car that's there *on a tally*, until it next goes to the back.
   The tally is its time charging and its time paused since it last joined the back, counting only the
   time when some car was waiting. An arrival counts as paused since the decision before it.

@@ -97,6 +97,23 @@ fn fifths(lead: Duration?, turn: Duration) -> Int {
   (time.micros() + fifth / 2) / fifth
 }
 
+// Whether some car stands ahead of an alike one whose lead is smaller by over a fifth of a turn.
+pub fn is_out_of_order(line: [Bay], turn: Duration) -> Bool {
+  proved require turn > 0s
+  claim result == not is_in_lead_order(line, turn)
+
+  var greatest = Map<Kind, Int>()
+  for bay in line {
+    kind = traded_as(bay) else continue
+    lead = bay.lead?.micros() else Int.max_value()
+    edit most = greatest.get_or_insert(kind, lead)
+    if most - lead > turn.micros() / 5 { return true }
+    most = max(most, lead)
+  }
+
+  false
+}
+
 data Spread { least: Duration, most: Duration }
 
 // Measures each lead afresh, from the least of its kind. An arrival starts level with the most.

@@ -78,7 +78,8 @@ pub type Garage {
   is_car_waiting: Bool = false,
   // A turn only runs while some car is waiting, unless a change in supply has fixed its end. A
   // change does that to the turn that's running, or to one that the next decision starts. A new
-  // minimum does it too, but only to one that's running.
+  // minimum does it too, but only to one that's running. After either has ever happened, so does a
+  // wait that ends with alike cars out of order.
   turn_began: Duration? = none,
   is_turn_fixed: Bool = false,
   // Whether the supply or a minimum has ever changed.
@@ -412,9 +413,12 @@ pub fn Garage.decide(edit self, now: Duration) -> Decision fails Refusal {
   claim if succeeds { @is_car_waiting == is_anyone_waiting(@line, @ledger.supply) }
   claim if succeeds {
     @is_turn_fixed
-      == (old @is_turn_fixed
-        and not is_turn_over(old self, now)
-        and (@is_car_waiting or old @turn_began is not none))
+      == (not is_turn_over(old self, now)
+        and if old @turn_began is none {
+          old @is_turn_fixed and @is_car_waiting
+        } else {
+          old @is_turn_fixed or needs_trades(self)
+        })
   }
 
   claim if succeeds {
@@ -692,16 +696,21 @@ fn Garage.time_turn(edit self, now: Duration) {
   })
 
   claim @is_car_waiting == is_anyone_waiting(@line, @ledger.supply)
-  claim @is_turn_fixed == (old @is_turn_fixed and (@is_car_waiting or old @turn_began is not none))
+  claim @is_turn_fixed
+    == ((old @is_turn_fixed and (@is_car_waiting or old @turn_began is not none))
+      or (old @turn_began is not none and needs_trades(self)))
   claim @turn_began
     == if @is_car_waiting or @is_turn_fixed { (old @turn_began) else now } else { none }
 
   @is_car_waiting = @line.any(bay => @activity(bay) is :waiting)
   if @is_car_waiting {
     @turn_began = @turn_began else now
-  } else if not @is_turn_fixed or @turn_began is none {
-    @turn_began = none
+  } else if @turn_began is none {
     @is_turn_fixed = false
+  } else if not @is_turn_fixed {
+    // Without the trades at its end, the next dip would pause the car that has just waited.
+    @is_turn_fixed = @has_moved and alike.is_out_of_order(@line, @timing.turn)
+    if not @is_turn_fixed { @turn_began = none }
   }
 }
 

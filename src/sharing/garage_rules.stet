@@ -310,6 +310,13 @@ spec fn ends_in_any_order(chargers: [Text], front: [Text], back: [Text]) -> Bool
   front.is_prefix_of(chargers) and is_permutation(chargers[front.size..], back)
 }
 
+// No car is waiting, but a dip or a new minimum could pause one that's already behind.
+spec fn needs_trades(garage: Garage) -> Bool {
+  garage.has_moved
+    and not garage.is_car_waiting
+    and not is_in_lead_order(garage.line, garage.timing.turn)
+}
+
 spec fn have_alike_cars(one: Bay, other: Bay) -> Bool {
   one.car is some(car)
     and other.car is some(like)
