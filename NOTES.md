@@ -84,6 +84,10 @@ Alike cars:
   comes, it stays behind all the cars like it.
 - A lead of more than a turn and a quarter is cut to that, so the hours that a car loses to a faulty
   charger aren't all made up. A car at a silent charger doesn't trade, and no lead is measured from it.
+  When it comes back, it counts as at most that far behind any other, so the gaps between the others stay.
+- A charger that keeps failing to answer can hold up one car's start for all the time that it has earned,
+  while an alike car charges on. That can put two sound cars over three turns apart. A shorter
+  `longest_timeout` makes it rare.
 
 A new range:
 

@@ -116,6 +116,36 @@ pub fn is_out_of_order(line: [Bay], turn: Duration) -> Bool {
 
 data Spread { least: Duration, most: Duration }
 
+fn spreads_of(line: [Bay]) -> Map<Kind, Spread> {
+  claim every bay in line { is_in_spread(bay, result) }
+
+  var spreads = Map<Kind, Spread>()
+  for done, bay in line {
+    invariant every earlier in line[..done] { is_in_spread(earlier, spreads) }
+
+    if kind_of(bay) is some(kind) and bay.lead is some(lead) {
+      edit spread = spreads.get_or_insert(kind, Spread { least: lead, most: lead })
+      spread = Spread { least: min(spread.least, lead), most: max(spread.most, lead) }
+    }
+  }
+
+  spreads
+}
+
+// A car whose charger was silent may have fallen far behind. If the others' leads were measured
+// from it, they'd be cut to one figure, and what they owe each other would be lost. So it's first
+// brought to within a turn and a quarter of them all.
+pub fn limit_losses(edit line: List<Bay>, came_back: [Text], turn: Duration) {
+  claim keeps_other_leads(old line, line, came_back)
+
+  spreads = spreads_of(line)
+  for edit bay in line {
+    if came_back.has(bay.charger) and kind_of(bay) is some(kind) and bay.lead is some(lead) {
+      bay.set_lead(max(lead, spreads[kind].most - (turn + turn / 4)))
+    }
+  }
+}
+
 // Measures each lead afresh, from the least of its kind. An arrival starts level with the most.
 //
 // Trading keeps a lead to about a turn and a fifth, unless a car can't be started or stopped. Any
@@ -129,16 +159,7 @@ pub fn measure_leads(edit line: List<Bay>, turn: Duration) {
 
   claim every place, bay in line { same_but_lead((old line)[place], bay) }
 
-  var spreads = Map<Kind, Spread>()
-  for done, bay in line {
-    invariant every earlier in line[..done] { is_in_spread(earlier, spreads) }
-
-    if kind_of(bay) is some(kind) and bay.lead is some(lead) {
-      edit spread = spreads.get_or_insert(kind, Spread { least: lead, most: lead })
-      spread = Spread { least: min(spread.least, lead), most: max(spread.most, lead) }
-    }
-  }
-
+  spreads = spreads_of(line)
   for done, edit bay in line {
     invariant every at in 0..done {
       same_but_lead((old line)[at], line[at])

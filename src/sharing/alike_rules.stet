@@ -68,3 +68,11 @@ pub spec fn is_measured(before: [Bay], after: [Bay], turn: Duration) -> Bool {
     }
   }
 }
+
+// Nothing differs but the leads of the cars at these chargers.
+pub spec fn keeps_other_leads(before: [Bay], after: [Bay], chargers: [Text]) -> Bool {
+  before.size == after.size and every place, bay in after {
+    same_but_lead(before[place], bay)
+      and (chargers.has(bay.charger) or bay.lead == before[place].lead)
+  }
+}

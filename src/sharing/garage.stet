@@ -6,7 +6,9 @@
 // Duration since any start that you like.
 pub module
 
-import ./alike { are_alike, is_in_lead_order, is_measured, keeps_gap, keeps_kinds, longest_lead }
+import ./alike {
+  are_alike, is_in_lead_order, is_measured, keeps_gap, keeps_kinds, keeps_other_leads, longest_lead,
+}
 import ./bay {
   Bay, Tally, awaits_rightly, is_counted, is_in_range, same_but_car_and_times, same_but_lead,
   same_but_tally, same_but_times, suits,
@@ -470,7 +472,7 @@ pub fn Garage.decide(edit self, now: Duration) -> Decision fails Refusal {
   proof same_next_order(old self, watched, now, order(rotated))
   proof reordering(watched, kept, now, order(rotated))
   proof ready_to_plan(old self, watched, kept, rotated, now)
-  @keep_level(has_turn_ended, has_one_come_back: not came_back.is_empty())
+  @keep_level(has_turn_ended, came_back)
   spec reordered = @line
   proof still_ready(old self, rotated, reordered, now)
 
@@ -499,7 +501,7 @@ pub fn Garage.decide(edit self, now: Duration) -> Decision fails Refusal {
   @time_turn(now)
   proof within_plan(plan, old @line, @line, @ledger)
   proof still_traded(old self, rotated, reordered, @line, now)
-  proof gaps_counted(old self, rotated, reordered, @line, now)
+  proof gaps_counted(old self, rotated, reordered, @line, came_back, now)
   proof nobody_loses_ground(old self, order(rotated), now)
   proof no_ground_traded(old self, order(rotated), @line, now)
   proof still_patient(old self, watched.line, rotated, reordered, @line)
@@ -596,8 +598,12 @@ fn Garage.watch(edit self, now: Duration) -> (List<Text>, List<Text>) {
       and bay.patience >= earlier.patience
   }
 
+  claim were_silent(old @line, result.1)
+
   var went_silent = List<Text>(), came_back = List<Text>()
   for edit bay in @line {
+    invariant were_silent(old @line, came_back)
+
     if not bay.watch(@ledger, now, @timing.timeout, @timing.longest_timeout) { continue }
     if bay.is_silent { went_silent.push(bay.charger) } else { came_back.push(bay.charger) }
   }
@@ -637,11 +643,13 @@ fn Garage.end_turn_if_due(edit self, now: Duration) -> Bool {
 
 // Alike cars only trade places between turns. Their leads are measured then, and whenever there's
 // another car to compare them with.
-fn Garage.keep_level(edit self, has_turn_ended: Bool, has_one_come_back: Bool) {
+fn Garage.keep_level(edit self, has_turn_ended: Bool, came_back: [Text]) {
   claim identical(self, Garage { ..old self, line: @line })
   claim is_leveled(old @line, @line, has_turn_ended)
-  claim keeps_gaps(old @line, @line, @timing.turn)
+  claim keeps_gaps(old @line, @line, came_back, @timing.turn)
   claim if has_turn_ended { is_in_lead_order(@line, @timing.turn) }
+
+  if not came_back.is_empty() { @limit_losses(came_back) }
 
   // A car with no lead is traded to the back of its kind. That suits an arrival, but it mustn't
   // cost a car with a new minimum its place.
@@ -653,7 +661,7 @@ fn Garage.keep_level(edit self, has_turn_ended: Bool, has_one_come_back: Bool) {
 
   if has_turn_ended { @trade_places() }
   has_one_arrived = @line.any(bay => bay.car is not none and bay.lead is none)
-  if has_turn_ended or has_one_arrived or has_one_come_back { @measure_leads() }
+  if has_turn_ended or has_one_arrived or not came_back.is_empty() { @measure_leads() }
 }
 
 fn Garage.trade_places(edit self) {
@@ -665,6 +673,13 @@ fn Garage.trade_places(edit self) {
 
   alike.trade_places(edit @line, @timing.turn)
   proof same_chargers_held(old @line, @line, @ledger)
+}
+
+fn Garage.limit_losses(edit self, came_back: [Text]) {
+  claim identical(self, Garage { ..old self, line: @line })
+  claim same_chargers(old @line, @line) and keeps_other_leads(old @line, @line, came_back)
+
+  alike.limit_losses(edit @line, came_back, @timing.turn)
 }
 
 fn Garage.measure_leads(edit self) {

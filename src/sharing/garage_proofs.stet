@@ -252,12 +252,18 @@ proof fn same_chargers_held(before: [Bay], after: [Bay], ledger: Ledger) {
   }
 }
 
-spec fn keeps_gaps(before: [Bay], after: [Bay], turn: Duration) -> Bool {
+spec fn were_silent(line: [Bay], chargers: [Text]) -> Bool {
+  every bay in line { bay.is_silent or not chargers.has(bay.charger) }
+}
+
+spec fn keeps_gaps(before: [Bay], after: [Bay], came_back: [Text], turn: Duration) -> Bool {
   every one in after {
     every other in after {
       every ones in before {
         every others in before {
           if are_alike(one, other)
+              and not came_back.has(one.charger)
+              and not came_back.has(other.charger)
               and ones.charger == one.charger
               and others.charger == other.charger {
             keeps_gap(one, other, ones.lead, others.lead, turn)
@@ -268,13 +274,21 @@ spec fn keeps_gaps(before: [Bay], after: [Bay], turn: Duration) -> Bool {
   }
 }
 
-proof fn gaps_counted(first: Garage, rotated: [Bay], leveled: [Bay], line: [Bay], now: Duration) {
+proof fn gaps_counted(
+  first: Garage,
+  rotated: [Bay],
+  leveled: [Bay],
+  line: [Bay],
+  came_back: [Text],
+  now: Duration,
+) {
+  require were_silent(first.line, came_back)
   require all_tallied(first, rotated, now), is_leveled(rotated, leveled, true)
-  require keeps_gaps(rotated, leveled, first.timing.turn)
+  require keeps_gaps(rotated, leveled, came_back, first.timing.turn)
   require same_cars(leveled, line), every place, bay in line { bay.lead == leveled[place].lead }
   claim are_gaps_counted(first, now, line)
 
-  prove keeps_gaps(rotated, line, first.timing.turn)
+  prove keeps_gaps(rotated, line, came_back, first.timing.turn)
 }
 
 proof fn still_ready(first: Garage, rotated: [Bay], line: [Bay], now: Duration) {

@@ -355,6 +355,8 @@ spec fn are_gaps_counted(garage: Garage, now: Duration, line: [Bay]) -> Bool {
       every ones in garage.line {
         every others in garage.line {
           if are_alike(one, other)
+              and not ones.is_silent
+              and not others.is_silent
               and ones.charger == one.charger
               and others.charger == other.charger {
             keeps_gap(

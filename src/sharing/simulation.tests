@@ -553,6 +553,9 @@ test "alike cars stay level while others come and go or drop out, with or withou
   set_time_limit(120s)
   (has_dropouts, has_dips) = (each(false, true), each(false, true))
   var world = World(seed, 2s)
+
+  // Otherwise a charger could hold up a start for over a turn: see the stated limit in NOTES.md.
+  world.garage = Garage(world.garage.supply(), Timing { turn, longest_timeout: 30s })
   world.fill(world.random_kinds())
   cars = copy world.cars
   steps = List.filled_by(5, _ => (names[3 + world.rng.below(3)], 20s * world.rng.below(60)))
