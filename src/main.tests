@@ -669,6 +669,39 @@ test "a charger that comes back doesn't wipe out what the others owe each other"
   expect_even_pauses(night.replay(), "A B C")
 }
 
+test "a car whose minimum drops for five seconds in ten minutes keeps its turns" with scenarios {
+  var night = night_with_room_for_one()
+  night.repeat("range B 4 16", first: 4m, gap: 10m)
+  night.repeat("range B 6 16", first: 4m + 5s, gap: 10m)
+  sent = night.replay()
+  for charger in "A B C D".words() { expect charged(sent, charger) >= 105m }
+}
+
+test "a car whose minimum alternates in each turn keeps its turns" with scenarios {
+  var night = Night { amps: 13 }
+  night.arrive("A B C X", "L1 6 16")
+  night.repeat("range X 13 16", first: 10m, gap: 30m)
+  night.repeat("range X 6 16", first: 25m, gap: 30m)
+  sent = night.replay()
+  for charger in "A B C X".words() { expect charged(sent, charger) >= 150m }
+}
+
+test "a new minimum doesn't cost a car its place when the turn ends" with scenarios {
+  start = opening(10, ["A L1 6 16", "B L1 6 16", "C L1 6 16", "D L1 6 16"])
+  events = "0:01:00 range B 7 16\n0:14:00 range B 6 16\n0:16:00 status"
+  ending = """
+    0:15:02 A acknowledges #2
+    0:15:02 send #3 to B: 10 A on L1
+    0:15:04 B acknowledges #3
+    0:16:00 committed 10/0/0 A
+    0:16:00   B: charging, limit 10 A, counts as 10/0/0 A
+    0:16:00   C: waiting, limit 0 A, counts as 0/0/0 A
+    0:16:00   D: waiting, limit 0 A, counts as 0/0/0 A
+    0:16:00   A: waiting, limit 0 A, counts as 0/0/0 A
+    """
+  expect_ending(start + events, ending)
+}
+
 test "a mistake exits with 1, and names its line" with scenarios {
   with_tool(() => {
     for (line, message) in [
