@@ -250,8 +250,11 @@ pub fn Garage.set_range(edit self, charger: Str, minimum: Amps, maximum: Amps) f
   claim identical(@ledger, old @ledger) and same_chargers(old @line, @line)
   claim every place, bay in @line { same_but_car_and_times((old @line)[place], bay) }
 
-  // A new maximum alone changes nothing about turns or leads. A new minimum has the car's lead
-  // measured afresh. If a turn is running, it ends on time, and the charging cars keep their time.
+  // Trades go by the leads, so a range that changed one could move a car when the turn ends.
+  claim every place, bay in @line { bay.lead == (old @line)[place].lead }
+
+  // A new maximum alone changes nothing about turns. After a new minimum, a turn that's running
+  // ends on time, and the charging cars keep their time.
   spec is_new_minimum = (old self).car_at(charger) is some(car) and car.minimum != minimum
   claim @has_moved == (is_new_minimum or old @has_moved)
   claim @has_new_minimum == (is_new_minimum or old @has_new_minimum)
@@ -260,7 +263,6 @@ pub fn Garage.set_range(edit self, charger: Str, minimum: Amps, maximum: Amps) f
     earlier = (old @line)[place]
     kept = if is_new_minimum { time_to_keep(old self, earlier) } else { earlier.tally.kept }
     bay.tally == Tally { ..earlier.tally, kept }
-      and bay.lead == if is_new_minimum and bay.charger == charger { none } else { earlier.lead }
   }
 
   // A paused car sits out the trades once it has had new minimums in two turns.

@@ -722,3 +722,24 @@ test "a car keeps having turns, however often its own minimum changes" (seed: u3
     }
   })
 }
+
+// Each of A's minimums fits in the supply, and may make it like the others for a while.
+test "every car keeps having turns, while one's minimum goes round a few values" (seed: u32) {
+  set_time_limit(120s)
+  var world = World(seed, 2s)
+  kinds = world.random_kinds()
+  world.fill(kinds)
+  tightest = world.supply.min() else panic("a supply has three phases")
+  minimums = [min(kinds[0].1, tightest), 1 + world.rng.below(tightest), 1 + world.rng.below(6)]
+  steps =
+    minimums.map(minimum => (minimum, [5s, 1m, 5m][world.rng.below(3)] * (1 + world.rng.below(3))))
+  world.expect_turns_to_keep_coming(names, (edit same) => {
+    end = same.now + turn * 3 * names.size
+    while same.now < end {
+      for (minimum, lasts) in steps {
+        same.set_range("A", minimum, 40)
+        same.run_for(lasts)
+      }
+    }
+  })
+}

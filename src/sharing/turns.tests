@@ -350,3 +350,41 @@ test "a car whose minimum changes in every turn isn't always the one waiting" {
   expect site.charged("C") >= 1h
   expect -45m <= site.charged("A") - site.charged("B") <= 45m
 }
+
+// A minimum of 5 A fits just where one of 6 A does, on these limits.
+type Room = Int where 0 <= it <= 3
+type Spells = List<(Room, Minutes)> where it.size <= 12
+
+test "a car with a new minimum stands where it would have, until it has had its turn" (
+  before: Spells,
+  after: Spells,
+) {
+  var plain = Site.steady(6, [6, 5, 6, 6])
+  for (cars, minutes) in [(1, 1)] + before { plain.hold(6 * cars, 1m * minutes) }
+  var changing = copy plain
+  changing.garage.set_range("B", 6, 32)
+  for (cars, minutes) in after {
+    for _ in 0..minutes {
+      was_charging = plain.charging().contains("B")
+      place = plain.line().find('B') else panic("B stays")
+      plain.hold(6 * cars, 1m)
+      changing.hold(6 * cars, 1m)
+      expect changing.line().find('B') == plain.line().find('B')
+      if was_charging or not plain.line()[..place + 1].contains("B") { return }
+    }
+  }
+}
+
+test "a new minimum that's taken back within the turn moves nobody, either way" (spells: Spells) {
+  var plain = Site.steady(6, [6, 6, 6, 6]), changing = copy plain
+  for at, (cars, minutes) in spells {
+    plain.hold(6 * cars, 1m * minutes - 2s)
+    changing.hold(6 * cars, 1m * minutes - 2s)
+    for minimum in [5, 6] {
+      changing.garage.set_range(["A", "B"][at % 2], minimum, 32)
+      plain.hold(6 * cars, 1s)
+      changing.hold(6 * cars, 1s)
+      expect changing.line() == plain.line() and changing.paused == plain.paused
+    }
+  }
+}
