@@ -22,7 +22,8 @@ None.
 8. While chargers answer promptly, my car charges for as long as any *alike* car that stays with it, to
    within three turns, whoever else comes and goes and however the supply moves, but for the limits that
    are stated here. Cars are alike while they have the same phases and the same minimum.
-9. Changing my car's range never costs it its place in the line, and never gains it one.
+9. However often I change my car's range, it keeps having turns. That never itself moves it in the line,
+   either way, at once or when a turn ends.
 10. Current that my car gives up goes to the cars that can use it.
 
 ## Other rules that a user would notice
@@ -98,11 +99,12 @@ A new range:
   that's charging *keeps its time*: until it next goes to the back, what it charges during turns is
   added up across any pauses. Half a turn of that counts as its turn, even if it's paused when the turn
   ends. A car on a tally still goes by the tally.
-- A car with a new minimum starts level with the greatest lead among the cars that it's now alike to.
-  If a turn ends just then, the leads are measured before the trades, so it counts as level in those.
-  So does a car that arrives before the same decision.
-- A paused car that gets new minimums in two different turns, with no charging in between, doesn't trade
-  places until it has charged during a turn. Otherwise it could be traded back in every turn.
+- A new minimum leaves the car's lead alone, and it's still counted against the cars that were like it. So
+  if the old minimum is back when the turn ends, the car trades as it would have, though it counts as at
+  most a turn and a quarter behind any other.
+- Otherwise the car *sits out* the trades, up to and including those that follow its next turn. It then
+  starts level with the next alike car behind it, or with the greatest lead if there's none.
+- Cars whose minimums keep changing together needn't stay level.
 
 Silence:
 

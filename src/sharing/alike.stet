@@ -3,15 +3,19 @@
 // Taking turns in order isn't enough for that, since dips can fall in step with the order. So each
 // car has a lead, which is how much longer it has charged than the others of its kind, and those
 // with the least get the kind's best places in the line.
-import ./bay { Bay, same_but_lead, same_but_tally }
-import ./current { Amps, Car, Wiring }
+import ./bay { Bay, same_but_lead, same_but_standing, same_but_tally }
+import ./current { Amps, Wiring }
 
 part alike_rules, alike_proofs
 
 // Cars of one kind are alike: wherever one would fit, so would another.
 data Kind { wiring: Wiring, minimum: Amps }
 
-fn Kind.new(car: Car) -> Kind { Kind { wiring: car.wiring, minimum: car.minimum } }
+// The kind that the car's lead is counted in, which a new minimum doesn't change by itself.
+fn counted_as(bay: Bay) -> Kind? {
+  car = try bay.car
+  Kind { wiring: car.wiring, minimum: bay.former_minimum else car.minimum }
+}
 
 // Alike cars trade places, so that the smallest leads come first. Each place keeps its kind and its
 // tally, so to a car of another kind, nothing has changed.
@@ -51,7 +55,7 @@ fn sort_kinds(edit line: List<Bay>, turn: Duration) {
 
 // A silent charger can't be started or paused, so its car isn't compared with any other.
 fn kind_of(bay: Bay) -> Kind? {
-  if bay.is_silent { none } else { Kind(try bay.car) }
+  if bay.is_silent { none } else { counted_as(bay) }
 }
 
 fn traded_as(bay: Bay) -> Kind? {
@@ -132,16 +136,41 @@ fn spreads_of(line: [Bay]) -> Map<Kind, Spread> {
   spreads
 }
 
-// A car whose charger was silent may have fallen far behind. If the others' leads were measured
-// from it, they'd be cut to one figure, and what they owe each other would be lost. So it's first
-// brought to within a turn and a quarter of them all.
+// A car may have fallen far behind while its charger was silent, or it had another minimum. If the
+// others' leads were measured from it, they'd be cut to one figure, and what they owe each other
+// would be lost. So it's first brought to within a turn and a quarter of them all.
 pub fn limit_losses(edit line: List<Bay>, came_back: [Text], turn: Duration) {
   claim keeps_other_leads(old line, line, came_back)
 
   spreads = spreads_of(line)
   for edit bay in line {
-    if came_back.has(bay.charger) and kind_of(bay) is some(kind) and bay.lead is some(lead) {
+    was_away = bay.former_minimum is not none or came_back.has(bay.charger)
+    if was_away and kind_of(bay) is some(kind) and bay.lead is some(lead) {
       bay.set_lead(max(lead, spreads[kind].most - (turn + turn / 4)))
+    }
+  }
+}
+
+// After the trades, a car that has taken its new minimum back just carries on. One that has had its
+// turn with a new minimum starts level with the next alike car behind it, so that no trade is due.
+// If there's none, it's measured as an arrival is.
+pub fn join_new_kinds(edit line: List<Bay>, served: Set<Text>, turn: Duration) {
+  proved require turn > 0s and is_in_lead_order(line, turn)
+  claim is_in_lead_order(line, turn)
+  claim line.size == (old line).size
+  claim every place, bay in line { has_joined((old line)[place], bay, served) }
+
+  for place in 0..line.size {
+    invariant is_in_lead_order(line, turn) and line.size == (old line).size
+    invariant every at in 0..place { has_joined((old line)[at], line[at], served) }
+    invariant every later in place..line.size { identical(line[later], (old line)[later]) }
+
+    if not line[place].sits_out_trades() {
+      line[place].join_kind(line[place].lead)
+    } else if served.has(line[place].charger) and line[place].car is some(car) {
+      kind = Kind { wiring: car.wiring, minimum: car.minimum }
+      lead = line[place + 1..].first_where(bay => traded_as(bay) == kind)?.lead
+      line[place].join_kind(lead)
     }
   }
 }
@@ -166,8 +195,8 @@ pub fn measure_leads(edit line: List<Bay>, turn: Duration) {
         and is_measured_from(spreads, (old line)[at], line[at], turn)
     }
 
-    car = bay.car else continue
-    spread = spreads.get(Kind(car)) else Spread { least: 0s, most: 0s }
+    kind = counted_as(bay) else continue
+    spread = spreads.get(kind) else Spread { least: 0s, most: 0s }
     lead = (bay.lead else spread.most) - spread.least
     bay.set_lead(lead.clamp(0s, turn + turn / 4))
   }

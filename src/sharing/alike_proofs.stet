@@ -38,7 +38,7 @@ spec fn is_measured_from(
   after: Bay,
   turn: Duration,
 ) -> Bool {
-  car = before.car else return true
-  spread = spreads.get(Kind(car)) else Spread { least: 0s, most: 0s }
+  kind = counted_as(before) else return true
+  spread = spreads.get(kind) else Spread { least: 0s, most: 0s }
   after.lead == min(max((before.lead else spread.most) - spread.least, 0s), longest_lead(turn))
 }

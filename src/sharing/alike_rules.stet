@@ -1,7 +1,8 @@
 // The terms in which the rules for alike cars are stated. None of them is used by the code.
 part of alike
 
-// Both have cars with the same phases and the same minimum, and neither is silent.
+// Both have cars with the same phases and the same minimum, and neither is silent or sits out the
+// trades.
 pub spec fn are_alike(one: Bay, other: Bay) -> Bool {
   one.car is some(car)
     and other.car is some(like)
@@ -9,6 +10,8 @@ pub spec fn are_alike(one: Bay, other: Bay) -> Bool {
     and car.minimum == like.minimum
     and not one.is_silent
     and not other.is_silent
+    and not one.sits_out_trades()
+    and not other.sits_out_trades()
 }
 
 // Each place has the bay that it had, or one that's like it.
@@ -19,15 +22,11 @@ pub spec fn keeps_kinds(before: [Bay], after: [Bay]) -> Bool {
 }
 
 // No car stands ahead of an alike one whose lead is smaller by over a fifth of a turn. One that has
-// no lead yet stands behind all that have. This leaves out those that sit out the trades.
+// no lead yet stands behind all that have.
 pub spec fn is_in_lead_order(line: [Bay], turn: Duration) -> Bool {
   every place, bay in line {
     every later in place..line.size {
-      if are_alike(bay, line[later])
-          and not bay.sits_out_trades()
-          and not line[later].sits_out_trades() {
-        is_close_or_less(bay.lead, line[later].lead, turn)
-      }
+      if are_alike(bay, line[later]) { is_close_or_less(bay.lead, line[later].lead, turn) }
     }
   }
 }
@@ -69,10 +68,20 @@ pub spec fn is_measured(before: [Bay], after: [Bay], turn: Duration) -> Bool {
   }
 }
 
-// Nothing differs but the leads of the cars at these chargers.
+// Nothing differs but the leads of the cars at these chargers, and of those with a new minimum.
 pub spec fn keeps_other_leads(before: [Bay], after: [Bay], chargers: [Text]) -> Bool {
   before.size == after.size and every place, bay in after {
     same_but_lead(before[place], bay)
-      and (chargers.has(bay.charger) or bay.lead == before[place].lead)
+      and (chargers.has(bay.charger)
+        or bay.former_minimum is not none
+        or bay.lead == before[place].lead)
   }
+}
+
+// A car sits out the trades until it has had its turn, and only gets another lead then.
+pub spec fn has_joined(before: Bay, after: Bay, served: Set<Text>) -> Bool {
+  same_but_standing(before, after)
+    and after.tally == before.tally
+    and after.sits_out_trades() == (before.sits_out_trades() and not served.has(before.charger))
+    and (after.lead == before.lead or (before.sits_out_trades() and not after.sits_out_trades()))
 }

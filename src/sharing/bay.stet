@@ -14,9 +14,6 @@ pub data Tally {
   kept: Duration? = none,
 }
 
-// The turns in which a paused car has had a new minimum, since it last charged during one.
-pub type NewMinimums = in_no_turn | in_one_turn(began: Duration) | in_several_turns
-
 pub type Bay {
   pub readonly charger: Text,
   pub readonly car: Car?,
@@ -25,9 +22,10 @@ pub type Bay {
   pub readonly charging_since: Duration? = none,
   pub readonly tally: Tally = Tally {},
   // How much longer its car has charged than others of its kind: see alike.stet. A car has none
-  // until a decision finds it here with its present minimum, and that leads are being counted.
+  // until a decision finds it here.
   pub readonly lead: Duration? = none,
-  pub readonly new_minimums: NewMinimums = :in_no_turn,
+  // After a new minimum, the one that its lead is still counted for, until `join_new_kinds`.
+  pub readonly former_minimum: Amps? = none,
   // The numbers of the commands that it has been sent, since the last one that it answered.
   pub readonly awaited: List<Int> = [],
   // While an answer is owed, this is when it was first owed or the charger last answered.
@@ -81,22 +79,26 @@ pub spec fn same_but_tally(before: Bay, after: Bay) -> Bool {
 }
 
 pub spec fn same_but_times(before: Bay, after: Bay) -> Bool {
-  identical(after, Bay {
-    ..before,
-    tally: after.tally,
-    lead: after.lead,
-    new_minimums: after.new_minimums,
-  })
+  identical(after, Bay { ..before, tally: after.tally, lead: after.lead })
 }
 
-pub spec fn same_but_car_and_times(before: Bay, after: Bay) -> Bool {
+pub spec fn same_but_range_and_tally(before: Bay, after: Bay) -> Bool {
   identical(after, Bay {
     ..before,
     car: after.car,
     tally: after.tally,
-    lead: after.lead,
-    new_minimums: after.new_minimums,
+    former_minimum: after.former_minimum,
   })
+}
+
+// It may also have forgotten a former minimum.
+pub spec fn same_but_standing(before: Bay, after: Bay) -> Bool {
+  identical(after, Bay {
+    ..before,
+    tally: after.tally,
+    lead: after.lead,
+    former_minimum: after.former_minimum,
+  }) and (after.former_minimum is none or after.former_minimum == before.former_minimum)
 }
 
 pub spec fn same_but_lead(before: Bay, after: Bay) -> Bool {
@@ -139,22 +141,21 @@ pub fn Bay.keep_time(edit self, turn_began: Duration, now: Duration) {
 
 // This much of a turn has gone by.
 pub fn Bay.count_turn_time(edit self, span: Duration) {
-  if @limit() == 0 { return }
-  if @tally.kept is some(kept) { @tally.kept = kept + span }
-  @new_minimums = :in_no_turn
+  if @limit() > 0 and @tally.kept is some(kept) { @tally.kept = kept + span }
 }
 
-pub fn Bay.note_new_minimum(edit self, turn_began: Duration) {
-  if @limit() > 0 or @new_minimums == :in_one_turn(turn_began) { return }
-  @new_minimums = if @new_minimums is :in_no_turn {
-    :in_one_turn(turn_began)
-  } else {
-    :in_several_turns
-  }
+// Its lead is over cars that it's no longer like, so it can't be compared with those that it is.
+pub fn Bay.sits_out_trades(self) -> Bool {
+  @car is some(car) and @former_minimum is some(former) and former != car.minimum
 }
 
-// Each new minimum gives a car the greatest lead again, so trades could keep it waiting for ever.
-pub fn Bay.sits_out_trades(self) -> Bool { @new_minimums is :in_several_turns }
+// From now on, it has this lead over the cars with its present minimum.
+pub fn Bay.join_kind(edit self, lead: Duration?) {
+  proved require if lead is some(time) { time >= 0s }
+
+  @lead = lead
+  @former_minimum = none
+}
 
 pub fn Bay.add_to_lead(edit self, span: Duration) {
   proved require span >= 0s
@@ -184,7 +185,7 @@ pub fn Bay.plug_in(edit self, car: Car) {
   @car = car
   @clear_tally()
   @lead = none
-  @new_minimums = :in_no_turn
+  @former_minimum = none
 }
 
 pub fn Bay.set_range(edit self, minimum: Amps, maximum: Amps) {
@@ -192,7 +193,9 @@ pub fn Bay.set_range(edit self, minimum: Amps, maximum: Amps) {
 
   car = @car else return
   @car = Car { ..car, minimum, maximum }
-  if minimum != car.minimum { @lead = none }
+  if minimum != car.minimum and @lead is not none {
+    @former_minimum = @former_minimum else car.minimum
+  }
 }
 
 pub fn Bay.unplug(edit self, edit ledger: Ledger) {

@@ -7,11 +7,12 @@
 pub module
 
 import ./alike {
-  are_alike, is_in_lead_order, is_measured, keeps_gap, keeps_kinds, keeps_other_leads, longest_lead,
+  are_alike, has_joined, is_in_lead_order, is_measured, keeps_gap, keeps_kinds, keeps_other_leads,
+  longest_lead,
 }
 import ./bay {
-  Bay, Tally, awaits_rightly, is_counted, is_in_range, same_but_car_and_times, same_but_lead,
-  same_but_tally, same_but_times, suits,
+  Bay, Tally, awaits_rightly, is_counted, is_in_range, same_but_lead, same_but_range_and_tally,
+  same_but_standing, same_but_tally, same_but_times, suits,
 }
 import ./current
 import ./ledger { Ledger, adds_no_excess, only_adds, only_moves }
@@ -86,9 +87,8 @@ pub type Garage {
   is_turn_fixed: Bool = false,
   // Whether the supply or a minimum has ever changed.
   has_moved: Bool = false,
-  // Since the last decision, some car has been given a new range, or one with a new minimum.
+  // Since the last decision, some car has been given a new range.
   has_new_range: Bool = false,
-  has_new_minimum: Bool = false,
   last_decided: Duration? = none,
   // Every command that `decide` has returned.
   sent: ProofOnly<List<Command>> = proof_only([]),
@@ -248,7 +248,7 @@ pub fn Garage.set_range(edit self, charger: Str, minimum: Amps, maximum: Amps) f
 
   // No car moves in the line, and no limit or clock is touched.
   claim identical(@ledger, old @ledger) and same_chargers(old @line, @line)
-  claim every place, bay in @line { same_but_car_and_times((old @line)[place], bay) }
+  claim every place, bay in @line { same_but_range_and_tally((old @line)[place], bay) }
 
   // Trades go by the leads, so a range that changed one could move a car when the turn ends.
   claim every place, bay in @line { bay.lead == (old @line)[place].lead }
@@ -257,7 +257,6 @@ pub fn Garage.set_range(edit self, charger: Str, minimum: Amps, maximum: Amps) f
   // ends on time, and the charging cars keep their time.
   spec is_new_minimum = (old self).car_at(charger) is some(car) and car.minimum != minimum
   claim @has_moved == (is_new_minimum or old @has_moved)
-  claim @has_new_minimum == (is_new_minimum or old @has_new_minimum)
   claim @is_turn_fixed == (old @is_turn_fixed or (is_new_minimum and is_turn_running(old self)))
   claim every place, bay in @line {
     earlier = (old @line)[place]
@@ -265,14 +264,16 @@ pub fn Garage.set_range(edit self, charger: Str, minimum: Amps, maximum: Amps) f
     bay.tally == Tally { ..earlier.tally, kept }
   }
 
-  // A paused car sits out the trades once it has had new minimums in two turns.
+  // A car sits out the trades just while it lacks the minimum that its lead is counted for.
   claim every place, bay in @line {
     earlier = (old @line)[place]
-    is_noted =
-      is_new_minimum and bay.charger == charger and is_paused(bay) and is_turn_running(old self)
+    counted = earlier.former_minimum else earlier.car?.minimum
     bay.sits_out_trades()
-      == (earlier.sits_out_trades()
-        or (is_noted and earlier.new_minimums is :in_one_turn(began) and @turn_began != began))
+      == if is_new_minimum and bay.charger == charger and bay.lead is not none {
+        counted != minimum
+      } else {
+        earlier.sits_out_trades()
+      }
   }
 
   place = @place_of(charger) else fail Refusal.no_car
@@ -281,7 +282,6 @@ pub fn Garage.set_range(edit self, charger: Str, minimum: Amps, maximum: Amps) f
   @line[place].set_range(minimum, maximum)
   @has_new_range = true
   if minimum == car.minimum { return }
-  @has_new_minimum = true
   @has_moved = true
 
   // It may pause this car or another, or end the wait. If that restarted their clocks or the
@@ -289,7 +289,6 @@ pub fn Garage.set_range(edit self, charger: Str, minimum: Amps, maximum: Amps) f
   if @turn_began is some(began) and @last_decided is some(last) {
     @is_turn_fixed = true
     for edit bay in @line { bay.keep_time(began, last) }
-    @line[place].note_new_minimum(began)
   }
 }
 
@@ -389,8 +388,8 @@ pub fn Garage.decide(edit self, now: Duration) -> Decision fails Refusal {
   claim if succeeds { are_latest(result.commands, @line, @ledger) }
 
   // When a turn is due to end, those that have had theirs go to the back. Alike cars may then trade
-  // places, and leave the tallies where they are. Nobody else moves. A tally counts all the time
-  // that some car was waiting, until its car goes to the back.
+  // places, unless they sit that out, and leave the tallies where they are. Nobody else moves. A
+  // tally counts all the time that some car was waiting, until its car goes to the back.
   claim if succeeds {
     any rotated: [Text] {
       is_next_order(old self, now, rotated) and is_traded(old self, now, rotated, @line)
@@ -469,12 +468,12 @@ pub fn Garage.decide(edit self, now: Duration) -> Decision fails Refusal {
   spec watched = self
   @drop_finished()
   spec kept = self
-  has_turn_ended = @end_turn_if_due(now)
+  served = @end_turn_if_due(now)
   spec rotated = @line
   proof same_next_order(old self, watched, now, order(rotated))
   proof reordering(watched, kept, now, order(rotated))
   proof ready_to_plan(old self, watched, kept, rotated, now)
-  @keep_level(has_turn_ended, came_back)
+  @keep_level(served, came_back)
   spec reordered = @line
   proof still_ready(old self, rotated, reordered, now)
 
@@ -483,7 +482,6 @@ pub fn Garage.decide(edit self, now: Duration) -> Decision fails Refusal {
   plan = @plan()
   @follow(plan, now)
   @has_new_range = false
-  @has_new_minimum = false
   spec decided = @line
   commands = @dispatch(now)
   proof from_the_start(plan, old @line, stopped.line, decided, @ledger)
@@ -573,7 +571,6 @@ fn Garage.advance_to(edit self, now: Duration) {
     same_but_times(earlier, bay)
       and bay.tally == tally_at(old self, earlier, now)
       and bay.lead == lead_at(old self, earlier, now)
-      and (earlier.sits_out_trades() or not bay.sits_out_trades())
   }
 
   if @turn_began is not none and @last_decided is some(last) {
@@ -613,10 +610,10 @@ fn Garage.watch(edit self, now: Duration) -> (List<Text>, List<Text>) {
   (went_silent, came_back)
 }
 
-// Returns whether it was due.
-fn Garage.end_turn_if_due(edit self, now: Duration) -> Bool {
+// If it was due, returns the chargers whose cars have had their turn.
+fn Garage.end_turn_if_due(edit self, now: Duration) -> Set<Text>? {
   proved require @last_decided == now and every bay in @line { stays_in_line(self, bay) }
-  claim result == is_turn_over(old self, now)
+  claim (result is not none) == is_turn_over(old self, now)
   claim is_next_order(old self, now, order(@line))
   claim every bay in @line {
     any earlier in old @line {
@@ -633,37 +630,32 @@ fn Garage.end_turn_if_due(edit self, now: Duration) -> Bool {
   claim identical(@ledger, old @ledger) and @last_decided == now
 
   is_due = @turn_began is some(began) and now - began >= @timing.turn
-  if is_due {
-    @rotate(now)
-    @clear_tallies(now)
-    @turn_began = none
-    @is_turn_fixed = false
-  }
-
-  is_due
+  if not is_due { return none }
+  served = @line.filter(bay => bay.has_had_turn(now, @timing.turn)).map(bay => bay.charger)
+  @rotate(now)
+  @clear_tallies(now)
+  @turn_began = none
+  @is_turn_fixed = false
+  Set.of(served)
 }
 
 // Alike cars only trade places between turns. Their leads are measured then, and whenever there's
 // another car to compare them with.
-fn Garage.keep_level(edit self, has_turn_ended: Bool, came_back: [Text]) {
+fn Garage.keep_level(edit self, served: Set<Text>?, came_back: [Text]) {
   claim identical(self, Garage { ..old self, line: @line })
-  claim is_leveled(old @line, @line, has_turn_ended)
+  claim is_leveled(old @line, @line, served is not none)
   claim keeps_gaps(old @line, @line, came_back, @timing.turn)
-  claim if has_turn_ended { is_in_lead_order(@line, @timing.turn) }
+  claim if served is not none { is_in_lead_order(@line, @timing.turn) }
 
-  if not came_back.is_empty() { @limit_losses(came_back) }
-
-  // A car with no lead is traded to the back of its kind. That suits an arrival, but it mustn't
-  // cost a car with a new minimum its place.
-  if @has_new_minimum {
-    @measure_leads()
-    if has_turn_ended { @trade_places() }
-    return
+  has_one_arrived = @line.any(bay => bay.car is not none and bay.lead is none)
+  if served is none and not has_one_arrived and came_back.is_empty() { return }
+  @limit_losses(came_back)
+  if served is some(chargers) {
+    @trade_places()
+    @join_new_kinds(chargers)
   }
 
-  if has_turn_ended { @trade_places() }
-  has_one_arrived = @line.any(bay => bay.car is not none and bay.lead is none)
-  if has_turn_ended or has_one_arrived or not came_back.is_empty() { @measure_leads() }
+  @measure_leads()
 }
 
 fn Garage.trade_places(edit self) {
@@ -675,6 +667,16 @@ fn Garage.trade_places(edit self) {
 
   alike.trade_places(edit @line, @timing.turn)
   proof same_chargers_held(old @line, @line, @ledger)
+}
+
+fn Garage.join_new_kinds(edit self, served: Set<Text>) {
+  proved require is_in_lead_order(@line, @timing.turn)
+  claim identical(self, Garage { ..old self, line: @line })
+  claim is_in_lead_order(@line, @timing.turn)
+  claim same_chargers(old @line, @line)
+    and every place, bay in @line { has_joined((old @line)[place], bay, served) }
+
+  alike.join_new_kinds(edit @line, served, @timing.turn)
 }
 
 fn Garage.limit_losses(edit self, came_back: [Text]) {

@@ -333,7 +333,8 @@ spec fn adds_none_sitting_out(before: [Bay], after: [Bay]) -> Bool {
 }
 
 spec fn may_trade(garage: Garage, bay: Bay) -> Bool {
-  any other in garage.line { other.charger != bay.charger and have_alike_cars(bay, other) }
+  not bay.sits_out_trades()
+    and any other in garage.line { other.charger != bay.charger and have_alike_cars(bay, other) }
 }
 
 // Each place has the charger that `rotated` puts there, or else one that has traded with it. Either
@@ -344,7 +345,9 @@ spec fn is_traded(garage: Garage, now: Duration, rotated: [Text], line: [Bay]) -
       earlier.charger == rotated[place]
         and bay.tally == next_tally(garage, earlier, now)
         and (bay.charger == earlier.charger
-          or (is_turn_over(garage, now) and have_alike_cars(bay, earlier)))
+          or (is_turn_over(garage, now)
+            and have_alike_cars(bay, earlier)
+            and not earlier.sits_out_trades()))
     }
   }
 }
@@ -357,6 +360,8 @@ spec fn are_gaps_counted(garage: Garage, now: Duration, line: [Bay]) -> Bool {
           if are_alike(one, other)
               and not ones.is_silent
               and not others.is_silent
+              and ones.former_minimum is none
+              and others.former_minimum is none
               and ones.charger == one.charger
               and others.charger == other.charger {
             keeps_gap(

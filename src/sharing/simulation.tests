@@ -704,6 +704,19 @@ test "alike cars charge for as long as each other, however another car's minimum
   }
 }
 
+test "a car stays level with those that its new minimum makes it like" (seed: u32) {
+  set_time_limit(120s)
+  var world = World(seed, 2s)
+  kinds = world.random_kinds()
+  (wiring, minimum) = kinds[0]
+  world.arrive("A", Car { wiring, minimum: minimum + 1, maximum: 32 })
+  world.fill(kinds)
+  meter = world.random_meter(40s)
+  world.expect_even_charging(meter, turn * world.rng.below(6))
+  world.set_range("A", minimum, 32)
+  world.expect_even_charging(meter, turn * 100)
+}
+
 test "a car keeps having turns, however often its own minimum changes" (seed: u32) {
   set_time_limit(120s)
   var world = World(seed, 2s)

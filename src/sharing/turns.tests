@@ -290,20 +290,20 @@ test "new maximums change nothing about the turns" (maximums: Maximums) {
   }
 }
 
-test "a car with a new minimum starts level with the greatest lead of those now like it" {
+test "a car with a new minimum has its turn in order, and then just the one" {
   var site = Site("A B")
   site.add("C", :l1, 7)
   site.hold(6, 25m)
   site.garage.set_range("C", 6, 6)
 
-  // C has never charged and stands ahead of A, but counts as having had as much.
+  // C has never charged and stands ahead of A, but isn't owed the time before it was like A.
   site.hold(6, 5m + 1s)
   expect site.line() == "CAB"
   site.hold(6, 15m)
   expect site.line() == "ABC"
 }
 
-test "a car with a new minimum doesn't trade ahead of one that has charged less than the most" {
+test "a car with a new minimum doesn't trade ahead of those that are now like it" {
   var site = Site("A B")
   site.add("C", :l1, 7)
   site.hold(6, 10m)
