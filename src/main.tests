@@ -702,6 +702,28 @@ test "a new minimum doesn't cost a car its place when the turn ends" with scenar
   expect_ending(start + events, ending)
 }
 
+fn night_with_room_for_either() -> Night {
+  var night = Night { amps: 16 }
+  night.arrive("A", "all 12 16")
+  night.arrive("B", "L2 6 16")
+  night
+}
+
+test "a meter that keeps time with the answers doesn't stop a car that always fits" with scenarios {
+  set_time_limit(120s)
+  var night = night_with_room_for_either()
+  night.dip(11, 2s, first: 1m, gaps: [4s])
+  expect charged(night.replay(), "B") >= 3h
+}
+
+test "a minimum that keeps time with the answers doesn't stop the other car" with scenarios {
+  set_time_limit(120s)
+  var night = night_with_room_for_either()
+  night.repeat("range A 20 32", first: 1m, gap: 4s)
+  night.repeat("range A 12 16", first: 1m + 2s, gap: 4s)
+  expect charged(night.replay(), "B") >= 3h
+}
+
 test "a mistake exits with 1, and names its line" with scenarios {
   with_tool(() => {
     for (line, message) in [
