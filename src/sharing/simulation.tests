@@ -756,3 +756,39 @@ test "every car keeps having turns, while one's minimum goes round a few values"
     }
   })
 }
+
+// The large cars keep being shut out, at about the pace of the answers, by one phase or by their
+// own minimums. Each spell lasts for an answer's time, or a second more or less.
+test "a car that always fits keeps having turns, however larger ones are shut out" (seed: u32) {
+  set_time_limit(120s)
+  is_meter = each(true, false)
+  var world = World(seed, 0s)
+  delay = 1s * (2 + world.rng.below(12))
+  for name in names { world.delays[name] = delay }
+  spans = List.filled_by(2, _ => delay * 2 + 1s * (world.rng.below(3) - 1))
+  (phase, large) = (world.rng.below(3), names[..1 + world.rng.below(2)])
+  world.set_supply([16, 16, 16])
+  for name in large {
+    world.arrive(name, Car { wiring: :three_phase, minimum: 12, maximum: 16 })
+  }
+
+  world.arrive("C", Car { wiring: Wiring.all[world.rng.below(4)], minimum: 6, maximum: 16 })
+  world.expect_turns_to_keep_coming(["C"], (edit same) => {
+    end = same.now + turn * 2 * (large.size + 1)
+    while same.now < end {
+      for at, span in spans {
+        if is_meter {
+          same.set_supply(List.filled_by(3, other => if other == phase {
+            [11, 16][at]
+          } else {
+            16
+          }))
+        } else {
+          for name in large { same.set_range(name, [17, 12][at], 32) }
+        }
+
+        same.run_for(span)
+      }
+    }
+  })
+}
