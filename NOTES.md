@@ -57,6 +57,10 @@ Turns:
 - A car on a tally has had its turn once it has charged at all, and either for half a turn or for as
   long as it was paused. It goes to the back when a turn ends, even if it's paused just then. Those
   on a tally go behind any others, and the one that has charged longest goes last.
+- A car has the *first call* if it fits in what the silent chargers leave, and no car ahead of it on any of
+  its phases does. Such a car is *shut out* by a drop during a wait that leaves it too large, or by a new
+  minimum during a turn that does so or is above the limit that it's charging at. Ten shut-outs since it last
+  joined the back count as its turn, however little it has charged.
 - A car has had its turn even if its charger never answered, since the current was set aside for it.
 - A call that comes several turns late ends just one turn.
 - A car can be paused in the middle of a turn, if the supply drops, if a rise, a departure or a
@@ -104,6 +108,7 @@ A new range:
   most a turn and a quarter behind any other.
 - Otherwise the car *sits out* the trades, up to and including those that follow its next turn. It then
   starts level with the next alike car behind it, or with the greatest lead if there's none.
+- So does a car whose own minimum makes its tenth shut-out, or a later one, even if the old one comes back.
 - Cars whose minimums keep changing together needn't stay level.
 
 Silence:

@@ -724,6 +724,27 @@ test "a minimum that keeps time with the answers doesn't stop the other car" wit
   expect charged(night.replay(), "B") >= 3h
 }
 
+// Each time, both cars are started on what they still hold, and then stopped to make room for 12 A.
+test "a minimum that flips faster than the answers doesn't stop the other car" with scenarios {
+  set_time_limit(120s)
+  var night = Night { amps: 16 }
+  night.arrive("A B", "L1 6 16")
+  night.repeat("range A 6 16", first: 1m, gap: 1s)
+  night.repeat("range A 12 16", first: 1m, gap: 1s)
+  expect charged(night.replay(), "B") >= 3h
+}
+
+// A never charges, so it would always have the least lead.
+test "a car that its minimum keeps shutting out doesn't use up a like car's turns" with scenarios {
+  set_time_limit(120s)
+  var night = night_with_room_for_either()
+  night.arrive("C", "all 12 16")
+  night.repeat("range A 20 32", first: 1m, gap: 4s)
+  night.repeat("range A 12 16", first: 1m + 2s, gap: 4s)
+  sent = night.replay()
+  expect charged(sent, "B") >= 3h and charged(sent, "C") >= 3h
+}
+
 test "a mistake exits with 1, and names its line" with scenarios {
   with_tool(() => {
     for (line, message) in [

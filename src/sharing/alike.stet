@@ -14,7 +14,7 @@ data Kind { wiring: Wiring, minimum: Amps }
 // The kind that the car's lead is counted in, which a new minimum doesn't change by itself.
 fn counted_as(bay: Bay) -> Kind? {
   car = try bay.car
-  Kind { wiring: car.wiring, minimum: bay.former_minimum else car.minimum }
+  Kind { wiring: car.wiring, minimum: bay.former?.minimum else car.minimum }
 }
 
 // Alike cars trade places, so that the smallest leads come first. Each place keeps its kind and its
@@ -144,7 +144,7 @@ pub fn limit_losses(edit line: List<Bay>, came_back: [Text], turn: Duration) {
 
   spreads = spreads_of(line)
   for edit bay in line {
-    was_away = bay.former_minimum is not none or came_back.has(bay.charger)
+    was_away = bay.former is not none or came_back.has(bay.charger)
     if was_away and kind_of(bay) is some(kind) and bay.lead is some(lead) {
       bay.set_lead(max(lead, spreads[kind].most - (turn + turn / 4)))
     }

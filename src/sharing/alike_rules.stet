@@ -72,9 +72,7 @@ pub spec fn is_measured(before: [Bay], after: [Bay], turn: Duration) -> Bool {
 pub spec fn keeps_other_leads(before: [Bay], after: [Bay], chargers: [Text]) -> Bool {
   before.size == after.size and every place, bay in after {
     same_but_lead(before[place], bay)
-      and (chargers.has(bay.charger)
-        or bay.former_minimum is not none
-        or bay.lead == before[place].lead)
+      and (chargers.has(bay.charger) or bay.former is not none or bay.lead == before[place].lead)
   }
 }
 

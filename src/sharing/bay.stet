@@ -1,5 +1,5 @@
 // One charger, the car at it, and what has become of the last command that it was given.
-import ./current { Amps, Car }
+import ./current { Amps, Car, Currents }
 import ./ledger { Command, Ledger }
 
 pub type Delivery = unsent | sent(at: Duration) | acknowledged
@@ -12,7 +12,17 @@ pub data Tally {
   is_on: Bool = false,
   // Once a new minimum may have interrupted the car, this is how long it has charged during turns.
   kept: Duration? = none,
+  // How often a change has taken its room or its limit away, while it had the first call.
+  shut_outs: Int = 0,
 }
+
+// This many count as a turn. Ten spells of 45 seconds make half the default turn anyway, so it only
+// matters where the spells are about as short as the answers.
+const shut_outs_per_turn = 10
+
+// What a new minimum leaves behind: the one that the car's lead is still counted for. The lead is
+// void once the car has used up a turn by shutting itself out, since it doesn't show that turn.
+pub data Former { minimum: Amps, is_void: Bool = false }
 
 pub type Bay {
   pub readonly charger: Text,
@@ -24,8 +34,8 @@ pub type Bay {
   // How much longer its car has charged than others of its kind: see alike.stet. A car has none
   // until a decision finds it here.
   pub readonly lead: Duration? = none,
-  // After a new minimum, the one that its lead is still counted for, until `join_new_kinds`.
-  pub readonly former_minimum: Amps? = none,
+  // It has this from a new minimum until `join_new_kinds`.
+  pub readonly former: Former? = none,
   // The numbers of the commands that it has been sent, since the last one that it answered.
   pub readonly awaited: List<Int> = [],
   // While an answer is owed, this is when it was first owed or the charger last answered.
@@ -37,7 +47,7 @@ pub type Bay {
   // A new range can leave its limit outside it, until the next decision.
   claim if @latest is some(command) { command.charger == @charger and is_wired_for(command, @car) }
   claim if @delivery is not :acknowledged { @latest is not none } else { @quiet_since is none }
-  claim if @tally.is_on or @tally.kept is not none { @car is not none }
+  claim if @tally.is_on or @tally.kept is not none or @tally.shut_outs > 0 { @car is not none }
   claim if @lead is some(lead) { lead >= 0s }
   claim (@charging_since is not none) == (@latest is some(command) and command.amps > 0)
 
@@ -83,22 +93,13 @@ pub spec fn same_but_times(before: Bay, after: Bay) -> Bool {
 }
 
 pub spec fn same_but_range_and_tally(before: Bay, after: Bay) -> Bool {
-  identical(after, Bay {
-    ..before,
-    car: after.car,
-    tally: after.tally,
-    former_minimum: after.former_minimum,
-  })
+  identical(after, Bay { ..before, car: after.car, tally: after.tally, former: after.former })
 }
 
 // It may also have forgotten a former minimum.
 pub spec fn same_but_standing(before: Bay, after: Bay) -> Bool {
-  identical(after, Bay {
-    ..before,
-    tally: after.tally,
-    lead: after.lead,
-    former_minimum: after.former_minimum,
-  }) and (after.former_minimum is none or after.former_minimum == before.former_minimum)
+  identical(after, Bay { ..before, tally: after.tally, lead: after.lead, former: after.former })
+    and (after.former is none or after.former == before.former)
 }
 
 pub spec fn same_but_lead(before: Bay, after: Bay) -> Bool {
@@ -119,7 +120,11 @@ pub fn Bay.is_finished(self) -> Bool { @car is none and @delivery is :acknowledg
 //
 // A moving supply may never allow that much in one piece, so a tally adds the pieces up. It asks
 // for no more than the car was paused, or the briefest spells would go to the same cars all night.
+//
+// A car that keeps being shut out may never charge at all, while each of its spells stops the cars
+// behind it. So it has to make way in the end.
 pub fn Bay.has_had_turn(self, now: Duration, turn: Duration) -> Bool {
+  if @tally.shut_outs >= shut_outs_per_turn { return true }
   if @tally.is_on {
     return @tally.charged > 0s and @tally.charged >= min(turn / 2, @tally.paused)
   }
@@ -130,6 +135,27 @@ pub fn Bay.has_had_turn(self, now: Duration, turn: Duration) -> Bool {
 
 pub fn Bay.add_to_tally(edit self, span: Duration) {
   if @limit() > 0 { @tally.charged += span } else { @tally.paused += span }
+}
+
+// Whether it could be given a share of this room, if there were no other cars.
+pub fn Bay.fits_in(self, room: Currents) -> Bool {
+  not @is_silent and @car is some(car) and car.minimum <= room.room_for(car.wiring)
+}
+
+pub fn Bay.count_shut_out(edit self) {
+  proved require @car is not none
+
+  @tally.shut_outs += 1
+}
+
+// If it kept its lead, it would be traded into the turns of the cars like it, and use those up too.
+pub fn Bay.count_own_shut_out(edit self) {
+  proved require @car is not none
+
+  @count_shut_out()
+  if @tally.shut_outs >= shut_outs_per_turn and edit @former is some(former) {
+    former.is_void = true
+  }
 }
 
 // Starts to add up the car's charging, so that a pause won't lose what it has had of this turn.
@@ -144,9 +170,11 @@ pub fn Bay.count_turn_time(edit self, span: Duration) {
   if @limit() > 0 and @tally.kept is some(kept) { @tally.kept = kept + span }
 }
 
-// Its lead is over cars that it's no longer like, so it can't be compared with those that it is.
+// Its lead is void or is over cars that it's no longer like, so it can't be compared.
 pub fn Bay.sits_out_trades(self) -> Bool {
-  @car is some(car) and @former_minimum is some(former) and former != car.minimum
+  @car is some(car)
+    and @former is some(former)
+    and (former.is_void or former.minimum != car.minimum)
 }
 
 // From now on, it has this lead over the cars with its present minimum.
@@ -154,7 +182,7 @@ pub fn Bay.join_kind(edit self, lead: Duration?) {
   proved require if lead is some(time) { time >= 0s }
 
   @lead = lead
-  @former_minimum = none
+  @former = none
 }
 
 pub fn Bay.add_to_lead(edit self, span: Duration) {
@@ -170,7 +198,9 @@ pub fn Bay.set_lead(edit self, lead: Duration) {
 }
 
 pub fn Bay.set_tally(edit self, tally: Tally) {
-  proved require if tally.is_on or tally.kept is not none { @car is not none }
+  proved require if tally.is_on or tally.kept is not none or tally.shut_outs > 0 {
+    @car is not none
+  }
 
   @tally = tally
 }
@@ -185,7 +215,7 @@ pub fn Bay.plug_in(edit self, car: Car) {
   @car = car
   @clear_tally()
   @lead = none
-  @former_minimum = none
+  @former = none
 }
 
 pub fn Bay.set_range(edit self, minimum: Amps, maximum: Amps) {
@@ -194,7 +224,7 @@ pub fn Bay.set_range(edit self, minimum: Amps, maximum: Amps) {
   car = @car else return
   @car = Car { ..car, minimum, maximum }
   if minimum != car.minimum and @lead is not none {
-    @former_minimum = @former_minimum else car.minimum
+    @former = @former else Former { minimum: car.minimum }
   }
 }
 

@@ -119,8 +119,8 @@ pub type Garage {
   claim every pub method except [decide, set_supply, set_range] {
     @is_turn_fixed == old @is_turn_fixed and keeps_tallies_and_leads(old self, self)
   }
-  // Until the supply or a minimum changes, no turn's end is fixed, and no car is on a tally or
-  // keeps its time.
+  // Until the supply or a minimum changes, no turn's end is fixed, and no car is on a tally,
+  // keeps its time or is shut out.
   claim every pub method except [set_supply, set_range] {
     if is_steady(old self) { is_steady(self) }
   }
@@ -172,7 +172,8 @@ pub fn Garage.set_supply(edit self, supply: Currents) {
   claim @ledger.supply == supply and @ledger.committed == (old @ledger).committed
   claim if supply == (old @ledger).supply { identical(self, old self) }
 
-  // A change fixes the end of the turn. During a wait, it also puts every car on a tally.
+  // A change fixes the end of the turn. During a wait, it also puts every car on a tally, and
+  // counts against those that it shuts out.
   spec is_change = supply != (old @ledger).supply
   spec is_during_wait = is_change and old @is_car_waiting
   claim @is_turn_fixed == (is_change or old @is_turn_fixed)
@@ -180,10 +181,16 @@ pub fn Garage.set_supply(edit self, supply: Currents) {
   claim every place, bay in @line {
     earlier = (old @line)[place]
     is_on = if is_during_wait { bay.car is not none } else { earlier.tally.is_on }
-    same_but_tally(earlier, bay) and bay.tally == Tally { ..earlier.tally, is_on }
+    is_shut_out = is_during_wait
+      and has_first_call(old @line, old @ledger, place)
+      and not fits(earlier, old @line, @ledger)
+    same_but_tally(earlier, bay)
+      and bay.tally == Tally { ..earlier.tally, is_on, shut_outs: bay.tally.shut_outs }
+      and bay.tally.shut_outs == earlier.tally.shut_outs + if is_shut_out { 1 } else { 0 }
   }
 
   if supply == @ledger.supply { return }
+  first_calls = @first_calls()
   @ledger.set_supply(supply)
   @has_moved = true
 
@@ -191,7 +198,11 @@ pub fn Garage.set_supply(edit self, supply: Currents) {
   // forgotten, no turn might ever end, and the next change would find the same cars at the front.
   @is_turn_fixed = true
   if @is_car_waiting {
-    for edit bay in @line { bay.put_on_tally() }
+    room = @room()
+    for place, edit bay in @line {
+      bay.put_on_tally()
+      if first_calls.has(place) and not bay.fits_in(room) { bay.count_shut_out() }
+    }
   }
 }
 
@@ -261,24 +272,27 @@ pub fn Garage.set_range(edit self, charger: Str, minimum: Amps, maximum: Amps) f
   claim every place, bay in @line {
     earlier = (old @line)[place]
     kept = if is_new_minimum { time_to_keep(old self, earlier) } else { earlier.tally.kept }
-    bay.tally == Tally { ..earlier.tally, kept }
+    bay.tally == Tally { ..earlier.tally, kept, shut_outs: bay.tally.shut_outs }
   }
 
-  // A car sits out the trades just while it lacks the minimum that its lead is counted for.
+  // A car with the first call is shut out by a minimum that's above its limit, or that doesn't fit.
+  // It sits out the trades after ten of those, or while it lacks the minimum that its lead is for.
   claim every place, bay in @line {
     earlier = (old @line)[place]
-    counted = earlier.former_minimum else earlier.car?.minimum
-    bay.sits_out_trades()
-      == if is_new_minimum and bay.charger == charger and bay.lead is not none {
-        counted != minimum
-      } else {
-        earlier.sits_out_trades()
-      }
+    is_changed = is_new_minimum and bay.charger == charger
+    is_shut_out = is_changed
+      and is_turn_running(old self)
+      and has_first_call(old @line, @ledger, place)
+      and (0 < bay.limit() < minimum or not fits(bay, old @line, @ledger))
+    bay.tally.shut_outs == earlier.tally.shut_outs + (if is_shut_out { 1 } else { 0 })
+      and is_former_noted(earlier, bay, is_changed, is_shut_out)
   }
 
   place = @place_of(charger) else fail Refusal.no_car
   car = @line[place].car else fail Refusal.no_car
   if minimum == car.minimum and maximum == car.maximum { return }
+  had_first_call = @first_calls().has(place)
+  room = @room()
   @line[place].set_range(minimum, maximum)
   @has_new_range = true
   if minimum == car.minimum { return }
@@ -289,6 +303,9 @@ pub fn Garage.set_range(edit self, charger: Str, minimum: Amps, maximum: Amps) f
   if @turn_began is some(began) and @last_decided is some(last) {
     @is_turn_fixed = true
     for edit bay in @line { bay.keep_time(began, last) }
+    if had_first_call and (0 < @line[place].limit() < minimum or not @line[place].fits_in(room)) {
+      @line[place].count_own_shut_out()
+    }
   }
 }
 
@@ -562,6 +579,24 @@ fn Garage.activity(self, bay: Bay) -> Activity {
   if car.minimum > @ledger.supply.room_for(car.wiring) { :too_large } else { :waiting }
 }
 
+// The places of the cars that fit in what the silent chargers leave, with no car ahead that also
+// fits and shares a phase. Only these are having their turn, however the room moves.
+fn Garage.first_calls(self) -> List<Size> {
+  claim every place in 0..@line.size { result.has(place) == has_first_call(@line, @ledger, place) }
+
+  room = @room()
+  var places = List<Size>(), taken = Currents {}
+  for place, bay in @line {
+    if bay.fits_in(room) and bay.car is some(car) {
+      load = car.wiring.load(car.minimum)
+      if not load.overlaps(taken) { places.push(place) }
+      taken = taken.highest(load)
+    }
+  }
+
+  places
+}
+
 // A car that has just arrived is taken to have been paused since the last decision.
 fn Garage.advance_to(edit self, now: Duration) {
   proved require if @last_decided is some(last) { last <= now }
@@ -808,6 +843,13 @@ fn Garage.silent_load(self) -> Currents {
   }
 
   load
+}
+
+// What they leave of the supply.
+fn Garage.room(self) -> Currents {
+  claim every phase: Phase { result.on(phase) == left_by_silent(@line, @ledger, phase) }
+
+  @ledger.supply.above(@silent_load())
 }
 
 // Where the silent chargers alone are over a limit, nothing that the others do can mend it. So

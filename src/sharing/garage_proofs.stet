@@ -58,7 +58,7 @@ spec fn same_turns(before: [Bay], after: [Bay]) -> Bool {
       and bay.charging_since == before[place].charging_since
       and bay.tally == before[place].tally
       and bay.lead == before[place].lead
-      and bay.former_minimum == before[place].former_minimum
+      and bay.former == before[place].former
   }
 }
 
@@ -200,7 +200,7 @@ proof fn ready_to_plan(first: Garage, watched: Garage, kept: Garage, line: [Bay]
       is_ready_to_plan(first, first.line[place], bay, now)
         and next_tally(watched, bay, now) == next_tally(first, first.line[place], now)
         and bay.lead == lead_at(first, first.line[place], now)
-        and bay.former_minimum == first.line[place].former_minimum
+        and bay.former == first.line[place].former
     }
 
   require identical(kept.line, watched.line.filter(bay => stays_in_line(watched, bay)))
@@ -220,7 +220,7 @@ spec fn all_tallied(first: Garage, line: [Bay], now: Duration) -> Bool {
     any earlier in first.line {
       earlier.charger == bay.charger
         and earlier.car == bay.car
-        and earlier.former_minimum == bay.former_minimum
+        and earlier.former == bay.former
         and bay.tally == next_tally(first, earlier, now)
         and bay.lead == lead_at(first, earlier, now)
     }
@@ -262,8 +262,8 @@ spec fn keeps_gaps(before: [Bay], after: [Bay], came_back: [Text], turn: Duratio
           if are_alike(one, other)
               and not came_back.has(one.charger)
               and not came_back.has(other.charger)
-              and ones.former_minimum is none
-              and others.former_minimum is none
+              and ones.former is none
+              and others.former is none
               and ones.charger == one.charger
               and others.charger == other.charger {
             keeps_gap(one, other, ones.lead, others.lead, turn)
@@ -302,7 +302,7 @@ proof fn still_traded(first: Garage, rotated: [Bay], leveled: [Bay], line: [Bay]
   require every place, bay in line {
     bay.tally == leveled[place].tally
       and bay.lead == leveled[place].lead
-      and bay.former_minimum == leveled[place].former_minimum
+      and bay.former == leveled[place].former
   }
 
   claim is_traded(first, now, order(rotated), line)
@@ -342,7 +342,7 @@ spec fn is_decided(
 ) -> Bool {
   bay.tally == ready.tally
     and bay.lead == ready.lead
-    and bay.former_minimum == ready.former_minimum
+    and bay.former == ready.former
     and bay.patience == ready.patience
     and bay.quiet_since == (if bay.owes_answer() { ready.quiet_since else now } else { none })
     and (if bay.is_silent { bay.owes_answer() })
@@ -449,7 +449,7 @@ spec fn is_cut(before: Bay, after: Bay, must: Bool) -> Bool {
     and after.patience == before.patience
     and after.tally == before.tally
     and after.lead == before.lead
-    and after.former_minimum == before.former_minimum
+    and after.former == before.former
 }
 
 proof fn same_silence(before: [Bay], after: [Bay], was: Ledger, now: Ledger) {
@@ -493,7 +493,7 @@ spec fn keeps_quiet(before: Bay, after: Bay) -> Bool {
     and after.patience == before.patience
     and after.tally == before.tally
     and after.lead == before.lead
-    and after.former_minimum == before.former_minimum
+    and after.former == before.former
     and if after.is_silent { after.latest == before.latest }
 }
 

@@ -184,9 +184,9 @@ spec fn same_turn(before: Garage, after: Garage) -> Bool {
 }
 
 spec fn is_steady(garage: Garage) -> Bool {
-  not garage.has_moved
-    and not garage.is_turn_fixed
-    and every bay in garage.line { not bay.tally.is_on and bay.tally.kept is none }
+  not garage.has_moved and not garage.is_turn_fixed and every bay in garage.line {
+    not bay.tally.is_on and bay.tally.kept is none and bay.tally.shut_outs == 0
+  }
 }
 
 spec fn is_turn_running(garage: Garage) -> Bool {
@@ -231,14 +231,52 @@ spec fn lead_at(garage: Garage, bay: Bay, now: Duration) -> Duration? {
   }
 }
 
+spec fn draws_from(bay: Bay, phase: Phase) -> Bool {
+  bay.car is some(car) and car.wiring.has(phase)
+}
+
+// It isn't silent, and the silent chargers leave enough for its car.
+spec fn fits(bay: Bay, line: [Bay], ledger: Ledger) -> Bool {
+  not bay.is_silent and bay.car is some(car) and every phase: Phase {
+    if car.wiring.has(phase) { car.minimum <= left_by_silent(line, ledger, phase) }
+  }
+}
+
+// It fits, and no car ahead of it on any of its phases does.
+spec fn has_first_call(line: [Bay], ledger: Ledger, place: Int) -> Bool {
+  require 0 <= place < line.size
+
+  fits(line[place], line, ledger) and every phase: Phase {
+    if draws_from(line[place], phase) {
+      every at in 0..place {
+        not (draws_from(line[at], phase) and fits(line[at], line, ledger))
+      }
+    }
+  }
+}
+
+// A car with a lead remembers the minimum that it's counted for, and whether it's void.
+spec fn is_former_noted(before: Bay, after: Bay, is_changed: Bool, is_shut_out: Bool) -> Bool {
+  if not is_changed or (before.lead is none and before.former is none) {
+    return after.former == before.former
+  }
+
+  after.former is some(former)
+    and former.minimum == (before.former?.minimum else before.car?.minimum)
+    and former.is_void
+      == (before.former?.is_void == true or (is_shut_out and is_often_shut_out(after.tally)))
+}
+
+spec fn is_often_shut_out(tally: Tally) -> Bool { tally.shut_outs >= 10 }
+
 spec fn shows_turn(tally: Tally, turn: Duration) -> Bool {
   tally.is_on
-    and tally.charged > 0s
-    and (tally.charged >= turn / 2 or tally.charged >= tally.paused)
+    and (is_often_shut_out(tally)
+      or (tally.charged > 0s and (tally.charged >= turn / 2 or tally.charged >= tally.paused)))
 }
 
 spec fn has_kept_turn(tally: Tally, turn: Duration) -> Bool {
-  not tally.is_on and tally.kept is some(time) and time >= turn / 2
+  not tally.is_on and (is_often_shut_out(tally) or (tally.kept is some(time) and time >= turn / 2))
 }
 
 spec fn is_owed_turn(bay: Bay, turn: Duration) -> Bool {
@@ -360,8 +398,8 @@ spec fn are_gaps_counted(garage: Garage, now: Duration, line: [Bay]) -> Bool {
           if are_alike(one, other)
               and not ones.is_silent
               and not others.is_silent
-              and ones.former_minimum is none
-              and others.former_minimum is none
+              and ones.former is none
+              and others.former is none
               and ones.charger == one.charger
               and others.charger == other.charger {
             keeps_gap(

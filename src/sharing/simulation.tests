@@ -773,8 +773,14 @@ test "a car that always fits keeps having turns, however larger ones are shut ou
   }
 
   world.arrive("C", Car { wiring: Wiring.all[world.rng.below(4)], minimum: 6, maximum: 16 })
-  world.expect_turns_to_keep_coming(["C"], (edit same) => {
-    end = same.now + turn * 2 * (large.size + 1)
+
+  // D is like the large cars whenever they fit.
+  if not is_meter {
+    world.arrive("D", Car { wiring: :three_phase, minimum: 12, maximum: 16 })
+  }
+
+  world.expect_turns_to_keep_coming(["C", "D"], (edit same) => {
+    end = same.now + turn * 2 * same.cars.size
     while same.now < end {
       for at, span in spans {
         if is_meter {

@@ -275,6 +275,32 @@ test "a car can't hold on to the front, or keep others there, by changing its mi
   for charger in site.paused.keys()[1..] { expect site.charged(charger) >= 90m }
 }
 
+test "the tenth shut-out at the front counts as a turn, with no time charged" {
+  (shut_outs, line) = each((9, "WA"), (10, "AW"))
+  var site = Site("")
+  site.add("W", :l1, 12)
+  site.add("A", :l1, 6)
+  for _ in 0..shut_outs {
+    site.garage.set_supply(Currents { l1: 12 })
+    site.decide()
+    site.hold(6, 1s)
+  }
+
+  site.hold(0, 15m)
+  expect site.line() == line
+}
+
+// Each rise starts W beside the car in front, and each dip is too low for it.
+test "a car that's shut out further back still comes to the front" {
+  var site = Site("A B C D")
+  site.add("W", :l1, 12)
+  while site.now < 5h {
+    for (amps, span) in [(36, 1s), (6, 1s), (12, 58s)] { site.hold(amps, span) }
+  }
+
+  expect site.charged("W") >= 1h
+}
+
 type Maximums = List<(Minutes, Limit)> where it.size <= 12
 
 test "new maximums change nothing about the turns" (maximums: Maximums) {
