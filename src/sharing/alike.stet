@@ -107,11 +107,23 @@ pub fn is_out_of_order(line: [Bay], turn: Duration) -> Bool {
   claim result == not is_in_lead_order(line, turn)
 
   var greatest = Map<Kind, Int>()
-  for bay in line {
+  for done, bay in line {
+    invariant is_in_lead_order(line[..done], turn)
+    invariant every earlier in line[..done] { is_within(earlier, greatest) }
+    invariant every kind, most in greatest {
+      any at in 0..done {
+        traded_as(line[at]) == kind and lead_micros(line[at]) == most
+      }
+    }
+
     kind = traded_as(bay) else continue
     lead = bay.lead?.micros() else Int.max_value()
     edit most = greatest.get_or_insert(kind, lead)
-    if most - lead > turn.micros() / 5 { return true }
+    if most - lead > turn.micros() / 5 {
+      proof out_of_order(line, done, most, turn)
+      return true
+    }
+
     most = max(most, lead)
   }
 

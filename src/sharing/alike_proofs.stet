@@ -26,6 +26,24 @@ spec fn only_alike_move(before: [Bay], after: [Bay]) -> Bool {
   }
 }
 
+spec fn lead_micros(bay: Bay) -> Int { bay.lead?.micros() else Int.max_value() }
+
+proof fn out_of_order(line: [Bay], place: Int, most: Int, turn: Duration) {
+  require 0 <= place < line.size, turn > 0s, traded_as(line[place]) is not none
+  require most - lead_micros(line[place]) > turn.micros() / 5
+  require any at in 0..place {
+    traded_as(line[at]) == traded_as(line[place]) and lead_micros(line[at]) == most
+  }
+
+  claim not is_in_lead_order(line, turn)
+}
+
+spec fn is_within(bay: Bay, greatest: Map<Kind, Int>) -> Bool {
+  if traded_as(bay) is some(kind) {
+    greatest.get(kind) is some(most) and lead_micros(bay) <= most
+  }
+}
+
 spec fn is_in_spread(bay: Bay, spreads: Map<Kind, Spread>) -> Bool {
   if kind_of(bay) is some(kind) and bay.lead is some(lead) {
     spreads.get(kind) is some(spread) and spread.least <= lead <= spread.most

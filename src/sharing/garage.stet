@@ -200,6 +200,14 @@ pub fn Garage.set_supply(edit self, supply: Currents) {
   if @is_car_waiting {
     room = @room()
     for place, edit bay in @line {
+      invariant every at in 0..place {
+        is_tallied(
+          (old @line)[at],
+          @line[at],
+          first_calls.has(at) and not (old @line)[at].fits_in(room),
+        )
+      }
+
       bay.put_on_tally()
       if first_calls.has(place) and not bay.fits_in(room) { bay.count_shut_out() }
     }
@@ -302,10 +310,11 @@ pub fn Garage.set_range(edit self, charger: Str, minimum: Amps, maximum: Amps) f
   // turn's, a car could stay at the front for ever by changing its minimum.
   if @turn_began is some(began) and @last_decided is some(last) {
     @is_turn_fixed = true
-    for edit bay in @line { bay.keep_time(began, last) }
     if had_first_call and (0 < @line[place].limit() < minimum or not @line[place].fits_in(room)) {
       @line[place].count_own_shut_out()
     }
+
+    @keep_times(began, last)
   }
 }
 
@@ -503,6 +512,7 @@ pub fn Garage.decide(edit self, now: Duration) -> Decision fails Refusal {
   commands = @dispatch(now)
   proof from_the_start(plan, old @line, stopped.line, decided, @ledger)
   proof still_followed(plan, old @line, decided, @line, @ledger)
+  proof still_started(plan, old @line, stopped.line, decided, @line, old @ledger, stopped.ledger)
   proof all_decided(
     reordered,
     stopped.line,
@@ -516,6 +526,7 @@ pub fn Garage.decide(edit self, now: Duration) -> Decision fails Refusal {
   proof each_accounted_for(old self, reordered, @line, @ledger, now)
   proof silent_in_time(old self, @line, now)
   @time_turn(now)
+  proof some_plan(plan, old @line, @line, old @ledger, @ledger)
   proof within_plan(plan, old @line, @line, @ledger)
   proof still_traded(old self, rotated, reordered, @line, now)
   proof gaps_counted(old self, rotated, reordered, @line, came_back, now)
@@ -579,6 +590,18 @@ fn Garage.activity(self, bay: Bay) -> Activity {
   if car.minimum > @ledger.supply.room_for(car.wiring) { :too_large } else { :waiting }
 }
 
+fn Garage.keep_times(edit self, began: Duration, last: Duration) {
+  proved require @turn_began == began and @last_decided == last
+  claim identical(self, Garage { ..old self, line: @line })
+  claim same_chargers(old @line, @line) and every place, bay in @line {
+    earlier = (old @line)[place]
+    same_but_tally(earlier, bay)
+      and bay.tally == Tally { ..earlier.tally, kept: time_to_keep(old self, earlier) }
+  }
+
+  for edit bay in @line { bay.keep_time(began, last) }
+}
+
 // The places of the cars that fit in what the silent chargers leave, with no car ahead that also
 // fits and shares a phase. Only these are having their turn, however the room moves.
 fn Garage.first_calls(self) -> List<Size> {
@@ -587,6 +610,13 @@ fn Garage.first_calls(self) -> List<Size> {
   room = @room()
   var places = List<Size>(), taken = Currents {}
   for place, bay in @line {
+    invariant every at in places { at < place }
+    invariant every at in 0..place { places.has(at) == has_first_call(@line, @ledger, at) }
+    invariant every phase: Phase {
+      (taken.on(phase) > 0) == is_taken(@line, @ledger, place, phase)
+    }
+
+    prove bay.fits_in(room) == fits(bay, @line, @ledger)
     if bay.fits_in(room) and bay.car is some(car) {
       load = car.wiring.load(car.minimum)
       if not load.overlaps(taken) { places.push(place) }
@@ -942,6 +972,14 @@ fn Garage.follow(edit self, plan: Plan, now: Duration) {
     invariant every at, bay in @line { keeps_quiet((old @line)[at], bay) }
     invariant every at, bay in @line { is_not_raised_if_over((old @line)[at], bay, old @ledger) }
     invariant next == rank(old @line, place)
+    invariant every phase: Phase {
+      wanted.on(phase) == kept_ahead(plan, old @line, old @ledger, place, phase)
+    }
+
+    invariant every at in 0..place {
+      is_started(plan, old @line, old @ledger, at, @line[at].limit())
+    }
+
     invariant every later in place..@line.size { identical(@line[later], (old @line)[later]) }
     invariant every at, bay in @line {
       if at >= place or bay.is_silent {
@@ -1010,6 +1048,15 @@ fn Garage.follow(edit self, plan: Plan, now: Duration) {
       }
     }
 
+    proof started_here(
+      plan,
+      old @line,
+      old @ledger,
+      place,
+      wanted_ahead,
+      wanted,
+      @line[place].limit(),
+    )
     prove every at in 0..place {
       identical(@line[at], before[at])
         and @ledger.held(before[at].charger) == was.held(before[at].charger)
@@ -1021,7 +1068,15 @@ fn Garage.follow(edit self, plan: Plan, now: Duration) {
     }
   }
 
+  prove every phase: Phase {
+    (any bay in @line { is_giving_up(bay, @ledger, phase) })
+      or shares.load(plan.shares, phase) == 0
+      or (wanted.on(phase) <= free.on(phase) and excess.on(phase) == 0)
+  }
+
   proof same_plan(plan, old @line, @line, old @ledger, @ledger)
+  proof all_followed(plan, old @line, @line, @ledger, wanted, free, excess)
+  proof all_started(plan, old @line, @line, old @ledger)
 }
 
 // An increase that waits holds up all those behind it on the phases that it's short of, or they

@@ -86,6 +86,180 @@ proof fn still_followed(plan: Plan, first: [Bay], before: [Bay], after: [Bay], l
   same_plan(plan, before, after, ledger, ledger)
 }
 
+// The car at this place of the line as it was has what was free, if it had less than its minimum.
+spec fn is_started(plan: Plan, line: [Bay], ledger: Ledger, place: Int, limit: Int) -> Bool {
+  opaque
+
+  require 0 <= place < line.size
+
+  if not line[place].is_silent and line[place].car is some(car) {
+    line[place].limit() >= car.minimum or has_what_was_free(plan, line, ledger, place, limit)
+  }
+}
+
+proof fn started_here(
+  plan: Plan,
+  line: [Bay],
+  ledger: Ledger,
+  place: Int,
+  ahead: Currents,
+  wanted: Currents,
+  limit: Int,
+) {
+  require 0 <= place < line.size, takes_a_share(line[place])
+  require every phase: Phase {
+    ahead.on(phase) == kept_ahead(plan, line, ledger, place, phase)
+  }
+
+  require plan.shares.get(rank(line, place)) is some(share)
+    and share.car == line[place].car
+    and share.car.accepts(share.amps)
+    and wanted == ahead.plus(ledger.need(line[place].charger, share.car.wiring, share.amps))
+    and (line[place].limit() >= share.car.minimum
+      or limit
+        == if share.amps == 0
+            or may_raise(share.car.wiring, wanted, ledger.free(), ledger.excess()) {
+              share.amps
+            } else {
+              free_part(
+                share,
+                ledger.held(line[place].charger),
+                ahead,
+                ledger.free(),
+                ledger.excess(),
+              )
+            })
+
+  claim is_started(plan, line, ledger, place, limit)
+  claim every phase: Phase {
+    wanted.on(phase) == kept_ahead(plan, line, ledger, place + 1, phase)
+  }
+}
+
+proof fn same_kept_ahead(
+  plan: Plan,
+  before: [Bay],
+  after: [Bay],
+  was: Ledger,
+  now: Ledger,
+  place: Int,
+) {
+  require 0 <= place <= after.size, same_cars(before, after), holds_the_same(was, now)
+  claim rank(after, place) == rank(before, place)
+  claim every phase: Phase {
+    kept_ahead(plan, after, now, place, phase) == kept_ahead(plan, before, was, place, phase)
+  }
+
+  if place > 0 { same_kept_ahead(plan, before, after, was, now, place - 1) }
+}
+
+proof fn same_was_free(
+  plan: Plan,
+  before: [Bay],
+  after: [Bay],
+  was: Ledger,
+  now: Ledger,
+  place: Int,
+  limit: Int,
+) {
+  require 0 <= place < after.size, same_cars(before, after), holds_the_same(was, now)
+  claim has_what_was_free(plan, after, now, place, limit)
+    == has_what_was_free(plan, before, was, place, limit)
+
+  same_kept_ahead(plan, before, after, was, now, place)
+}
+
+proof fn all_followed(
+  plan: Plan,
+  before: [Bay],
+  line: [Bay],
+  ledger: Ledger,
+  wanted: Currents,
+  free: Currents,
+  excess: Currents,
+) {
+  require same_cars(before, line), is_fair_plan(plan, line, ledger)
+  require every phase: Phase {
+    (any bay in line { is_giving_up(bay, ledger, phase) })
+      or shares.load(plan.shares, phase) == 0
+      or (wanted.on(phase) <= free.on(phase) and excess.on(phase) == 0)
+  }
+
+  require every at, bay in line {
+    if takes_a_share(bay) {
+      plan.shares.get(rank(before, at)) is some(share)
+        and (bay.limit() == share.amps
+          or (bay.limit() < share.amps
+            and may_wait_at(before[at].limit(), bay.limit(), share.car)
+            and not may_raise(share.car.wiring, wanted, free, excess)))
+    }
+  }
+
+  claim is_followed(plan, before, line, ledger)
+
+  same_ranks(before, line)
+  prove every share in plan.shares {
+    if share.amps > 0 and not may_raise(share.car.wiring, wanted, free, excess) {
+      is_held_up(share.car, line, ledger)
+    }
+  }
+}
+
+proof fn all_started(plan: Plan, before: [Bay], line: [Bay], was: Ledger) {
+  require same_cars(before, line)
+  require every place, bay in line { is_started(plan, before, was, place, bay.limit()) }
+  claim are_started(plan, before, line, was)
+
+  prove every place, bay in line {
+    has_what_was_free(plan, line, was, place, bay.limit())
+      == has_what_was_free(plan, before, was, place, bay.limit())
+  } by {
+    same_was_free(plan, before, line, was, was, place, bay.limit())
+  }
+}
+
+proof fn still_started(
+  plan: Plan,
+  first: [Bay],
+  reordered: [Bay],
+  followed: [Bay],
+  line: [Bay],
+  was: Ledger,
+  between: Ledger,
+) {
+  require are_started(plan, reordered, followed, between), holds_the_same(was, between)
+  require same_cars(reordered, followed), same_cars(followed, line), same_turns(followed, line)
+  require followed.all_distinct(bay => bay.charger)
+  require every bay in reordered { bay.is_silent or keeps_limit(first, bay) }
+  claim are_started(plan, first, line, was)
+
+  prove every place, bay in line {
+    has_what_was_free(plan, line, was, place, bay.limit())
+      == has_what_was_free(plan, followed, between, place, followed[place].limit())
+  } by {
+    same_was_free(plan, followed, line, between, was, place, bay.limit())
+  }
+}
+
+proof fn some_plan(plan: Plan, before: [Bay], line: [Bay], was: Ledger, ledger: Ledger) {
+  require is_fair_plan(plan, line, ledger), is_followed(plan, before, line, ledger)
+  require are_started(plan, before, line, was)
+  claim any fair: Plan {
+    is_fair_plan(fair, line, ledger)
+      and is_followed(fair, before, line, ledger)
+      and are_started(fair, before, line, was)
+  }
+}
+
+// What a change in supply during a wait makes of a bay.
+spec fn is_tallied(before: Bay, after: Bay, is_shut_out: Bool) -> Bool {
+  same_but_tally(before, after)
+    and after.tally.is_on == (before.car is not none)
+    and after.tally.shut_outs == before.tally.shut_outs + (if is_shut_out { 1 } else { 0 })
+    and after.tally
+      == Tally { ..before.tally, is_on: after.tally.is_on, shut_outs: after.tally.shut_outs }
+}
+
 proof fn without_charger(line: [Bay], place: Int) {
   require 0 <= place < line.size, line.all_distinct(bay => bay.charger)
   claim order(line.without(place)) == order(line).filter(other => other != line[place].charger)

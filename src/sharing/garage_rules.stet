@@ -242,16 +242,18 @@ spec fn fits(bay: Bay, line: [Bay], ledger: Ledger) -> Bool {
   }
 }
 
-// It fits, and no car ahead of it on any of its phases does.
+// Some car ahead of this place fits, and draws from the phase.
+spec fn is_taken(line: [Bay], ledger: Ledger, place: Int, phase: Phase) -> Bool {
+  require 0 <= place <= line.size
+
+  any at in 0..place { draws_from(line[at], phase) and fits(line[at], line, ledger) }
+}
+
 spec fn has_first_call(line: [Bay], ledger: Ledger, place: Int) -> Bool {
   require 0 <= place < line.size
 
   fits(line[place], line, ledger) and every phase: Phase {
-    if draws_from(line[place], phase) {
-      every at in 0..place {
-        not (draws_from(line[at], phase) and fits(line[at], line, ledger))
-      }
-    }
+    not (draws_from(line[place], phase) and is_taken(line, ledger, place, phase))
   }
 }
 
