@@ -154,6 +154,8 @@ fn spreads_of(line: [Bay]) -> Map<Kind, Spread> {
 pub fn limit_losses(edit line: List<Bay>, came_back: [Text], turn: Duration) {
   claim keeps_other_leads(old line, line, came_back)
 
+  // No lead is below 0, so this usually saves grouping the cars.
+  if line.all(bay => (bay.lead else 0s) <= turn + turn / 4) { return }
   spreads = spreads_of(line)
   for edit bay in line {
     was_away = bay.former is not none or came_back.has(bay.charger)
