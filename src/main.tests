@@ -669,6 +669,13 @@ test "a charger that comes back doesn't wipe out what the others owe each other"
   expect_even_pauses(night.replay(), "A B C")
 }
 
+test "a car whose new minimum never fits doesn't unbalance those that it was like" with scenarios {
+  var night = night_with_pump()
+  night.arrive("X", "L1 6 16")
+  night.events.push((30s, "range X 20 32"))
+  expect_even_pauses(night.replay(), "A B C")
+}
+
 test "a car whose minimum drops for five seconds in ten minutes keeps its turns" with scenarios {
   var night = night_with_room_for_one()
   night.repeat("range B 4 16", first: 4m, gap: 10m)

@@ -267,6 +267,7 @@ spec fn is_former_noted(before: Bay, after: Bay, is_changed: Bool, is_shut_out: 
     and former.minimum == (before.former?.minimum else before.car?.minimum)
     and former.is_void
       == (before.former?.is_void == true or (is_shut_out and is_often_shut_out(after.tally)))
+    and after.sits_out_trades() == (former.is_void or after.car?.minimum != former.minimum)
 }
 
 spec fn is_often_shut_out(tally: Tally) -> Bool { tally.shut_outs >= 10 }

@@ -290,12 +290,13 @@ test "the tenth shut-out at the front counts as a turn, with no time charged" {
   expect site.line() == line
 }
 
-// Each rise starts W beside the car in front, and each dip is too low for it.
+// A rise can start W beside the cars in front, and each dip is too low for it.
 test "a car that's shut out further back still comes to the front" {
+  rise = each(24, 36)
   var site = Site("A B C D")
   site.add("W", :l1, 12)
   while site.now < 5h {
-    for (amps, span) in [(36, 1s), (6, 1s), (12, 58s)] { site.hold(amps, span) }
+    for (amps, span) in [(rise, 1s), (6, 1s), (12, 58s)] { site.hold(amps, span) }
   }
 
   expect site.charged("W") >= 1h
@@ -337,6 +338,15 @@ test "a car with a new minimum doesn't trade ahead of those that are now like it
   site.hold(0, 10m)
   site.hold(6, 1m)
   expect site.line() == "BCA"
+}
+
+test "a few minutes of charging don't trade a car with a new minimum back, even turns later" {
+  var site = Site.steady(6, [6, 6, 5])
+  site.hold(6, 1m)
+  site.garage.set_range("C", 6, 32)
+  site.hold(6, 33m)
+  site.hold(0, 12m)
+  expect site.line() == "CAB"
 }
 
 test "a new minimum costs no place, even if a turn ends just then" {
