@@ -25,6 +25,7 @@ None.
 9. However often I change my car's range, it keeps having turns. That never itself moves it in the line,
    either way, at once or when a turn ends.
 10. Current that my car gives up goes to the cars that can use it.
+11. My car doesn't stay paused for its whole share while its minimum is free to be given.
 
 ## Other rules that a user would notice
 
@@ -33,7 +34,8 @@ Sharing:
 - It's the spare current that's shared evenly, in amps per phase. On 32 A, cars with minimums of 6 A
   and 10 A get 14 A and 18 A, and a three-phase car gets three times the power of a single-phase one.
 - While an increase waits, it keeps its room from those behind it, and none of them is raised on a
-  phase that it's short of.
+  phase that it's short of. So maximums that move faster than the chargers answer can hold up an arrival
+  for a whole turn.
 - A car that's paused or below its new minimum, and whose share has to wait, gets as much of it as is
   free meanwhile, if that's at least its minimum. Any other increase is sent whole or not at all, and so
   is the rest of that one.
@@ -53,7 +55,8 @@ Turns:
   ahead of an alike one whose lead is smaller by over a fifth of a turn, as it may after a departure.
 - A change during a wait also puts each car that's there *on a tally*, until it next goes to the back.
   The tally is its time charging and its time paused since it last joined the back, counting only the
-  time when some car was waiting. An arrival counts as paused since the decision before it.
+  time when some car was waiting. An arrival counts as paused since the decision before it, so one more
+  decision, such as a status, can change who is next.
 - A car on a tally has had its turn once it has charged at all, and either for half a turn or for as
   long as it was paused. It goes to the back when a turn ends, even if it's paused just then. Those
   on a tally go behind any others, and the one that has charged longest goes last.
@@ -70,12 +73,13 @@ Turns:
   current whenever the large one doesn't fit, and if every spell that it fits in is over before the
   smaller car's charger answers, it never charges. Say that L1 flips between 12 A and 11 A every 5
   seconds, answers take 20 seconds, and the cars need 12 A and 6 A. Smoothing the meter avoids that.
+  A car's own minimum that flips faster than the answers can do the same to it.
 - No phase is left idle so that a three-phase car can start while the meter flickers. If two phases
   take turns to drop, faster than the chargers answer, one of them can always be waiting for a
   reduction. A three-phase car that's paused then can't start for as long as that lasts, while an alike
-  one that's charging carries on. Say that the supply flips between 20/32/32 A and 32/20/32 A every
-  second, answers take 2 seconds, and L1 and L2 each have a car that takes up to 32 A. Smoothing the
-  meter avoids that too.
+  one that's charging carries on. A car behind it that doesn't fit beside it waits too. Say that the supply
+  flips between 20/32/32 A and 32/20/32 A every second, answers take 2 seconds, and L1 and L2 each have a
+  car that takes up to 32 A. Smoothing the meter avoids that too.
 
 Alike cars:
 
@@ -108,7 +112,7 @@ A new range:
   most a turn and a quarter behind any other.
 - Otherwise the car *sits out* the trades, up to and including those that follow its next turn. It then
   starts level with the next alike car behind it, or with the greatest lead if there's none.
-- So does a car whose own minimum makes its tenth shut-out, or a later one, even if the old one comes back.
+- A car whose own minimum makes its tenth shut-out, or a later one, sits out even if the old one comes back.
 - Cars whose minimums keep changing together needn't stay level.
 
 Silence:
@@ -126,7 +130,7 @@ Silence:
   an answer. It keeps the time that it has earned, and once it's silent it stays so until it answers.
 - An answer to an earlier command restarts that timeout, as it does at other times. So a charger that
   runs minutes behind a busy meter, but keeps answering, isn't silent, and the others aren't cut to
-  cover for it.
+  cover for it. It can keep a phase over for as long as it lags.
 - No current is left idle for a slow charger that a drop has made silent. If chargers are slower than
   the plain timeout, and drops keep putting them over before they answer, they can pass the same
   current among themselves while a larger car waits. Say that answers take 5 minutes, and L1 flips

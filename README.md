@@ -8,12 +8,15 @@ scenario through it. Currents are whole amps.
   charging, as far as their maximums and phases allow. Odd amps go to the front.
 - **Turns.** While any car is waiting, a turn ends every 15 minutes. Cars that have been charging for
   half a turn or more then go to the back. If the supply changes during a wait, each car's charging is
-  added up across the dips and spells, so that those are shared out too.
+  added up across the dips and spells, so that those are shared out too. A car at the front that has
+  been shut out ten times, by the supply or its own minimum, also goes to the back, so that one that
+  always fits gets turns.
 - **Alike cars.** Cars with the same phases and minimum charge for as long as each other, to within
-  three turns. Once the supply or a minimum has moved, they trade places in the line at the end of each
-  turn, so that those that have charged least come first. An arrival isn't owed the hours before it came.
+  three turns, whoever else comes and goes. They trade places in the line at the end of each turn, so that
+  those that have charged least come first. An arrival isn't owed the hours before it came.
 - **Acknowledgments.** A reduction is sent at once, but the charger counts at its higher limit until
-  it acknowledges that. An increase that needs the room waits. A departure is a reduction to 0 A.
+  it acknowledges that. An increase that needs the room waits, but a paused car starts meanwhile with as
+  much of its share as is free, if that's at least its minimum. A departure is a reduction to 0 A.
 - **Silence.** A command is repeated every 30 seconds until it's acknowledged. A charger that hasn't
   answered by then is reported as silent. It keeps what it may be using, and the others share the rest.
   One that has been silent before gets longer to answer, up to 15 minutes (`longest_timeout`).
@@ -21,10 +24,18 @@ scenario through it. Currents are whole amps.
   leave a phase *over* until its chargers acknowledge. Nobody is raised there meanwhile, and they get
   only the 30 seconds. If the silent ones alone are over the limit, they're sent 0 A.
 - **Ranges.** A car can be given a new minimum and maximum at any time, and the next decision shares by
-  them. It keeps its place in the line and the time that counts toward its turn. If it's below its new
-  minimum, and there's no room for that until another charger answers, it stops for that long.
+  them. It keeps its place in the line and the time that counts toward its turn, and doesn't trade places
+  with the cars that it's now like until it has had a turn. If it's below its new minimum, and there's no
+  room for that until another charger answers, it stops for that long.
 
-NOTES.md has the finer rules, the known limits, and the questions that the spec leaves open.
+**A flickering meter can still shut out a large car all night,** since nobody can know the next reading.
+Its turn is spent on spells that are too brief to use, and any steady spell in the next turn goes to a
+smaller car. Current goes unused during its turn, so if the flicker lasts, each car behind it gets its own
+turns and may get little else. If two phases drop in turn, faster than the chargers answer, a paused
+three-phase car can't start, and nor can a car behind it that doesn't fit beside it. Smoothing the meter
+avoids all of these.
+
+NOTES.md has the finer rules and the other known limits.
 
 ## The command
 
@@ -130,9 +141,9 @@ has a car, and acknowledge its 0 A command on its behalf when `decide` next send
 
 ## What's proved, and what's only tested
 
-The rules are numbered as in NOTES.md, which also explains *tallies*, *kept time* and *leads*. A car counts
-as charging while its limit is above 0 A. These parts of the rules are proved, for any calls to a Garage
-that return:
+The rules are numbered as in NOTES.md, which also explains *tallies*, *kept time*, *shut-outs* and *leads*.
+A car counts as charging while its limit is above 0 A. These parts of the rules are proved, for any calls
+to a Garage that return:
 
 - **Safety (1, 2, 7).** Only a drop in supply puts a phase over, or further over, counting each charger
   at the highest of the last limit that it acknowledged and all that it has been given since. `excess`
@@ -146,31 +157,35 @@ that return:
   given, until that departs. This is about commands: until a charger obeys, it may still offer a limit
   from the last car or the last range.
 - **A new range (9, 10).** `set_range` is refused just when the charger has no car. It changes nothing
-  then, or if the range is the same. The call itself moves no car in the line, and touches no limit or
-  clock. A new maximum alone leaves the turn, the tallies and the leads as they were. After a new minimum
-  during a turn, that turn ends on time, and the cars that are charging keep their time. The next decision
-  shares by the new range. That the car still has its place once the turn ends isn't proved: see below.
+  then, or if the range is the same. The call itself moves no car in the line, and touches no limit, clock
+  or lead. A new maximum alone leaves the turn and the tallies as they were. After a new minimum during a
+  turn, that turn ends on time, and the cars that are charging keep their time. A minimum other than the one
+  that its lead is counted for has the car sit out the trades, and no trade moves such a car either way. The
+  next decision shares by the new range.
 - **Shares (4, 5, 6, 10).** Each decision takes what the silent chargers may be using off the present
   supply, and shares any rest among the cars at the others. A car's share is 0 A exactly when its
   minimum doesn't fit beside those of the charging cars ahead of it. Any other car gets its maximum,
   unless one of its phases is full and it has the most spare current there, to within 1 A.
-- **Sending (7).** After each decision, each of those cars has been sent its share, or is waiting for an
+- **Sending (7, 11).** After each decision, each of those cars has been sent its share, or is waiting for an
   increase. It waits only while a charger that isn't silent has yet to acknowledge a reduction on one of
-  its phases. Meanwhile it keeps the limit that it had, which may be 0 A. If it was charging below a new
-  minimum, it gets that minimum or 0 A. So these limits always fit in what the silent chargers leave.
+  its phases. Meanwhile it keeps the limit that it had. But if it was paused or below its minimum, it gets as
+  much of its share as is free, beside what's committed and what's kept for the cars ahead, or 0 A if that's
+  below its minimum. So these limits always fit in what the silent chargers leave.
   Once a charger acknowledges its latest command, it counts at just that limit.
 - **Turns (5).** An arrival joins the back. A turn runs whenever a car that the supply could charge
-  is waiting, or a change in supply or in a minimum has fixed its end. The first decision after its
-  time is up ends it, and just the cars that have had their turn go to the back. A car has had its turn
-  if it has charged for the last half turn, or has half a turn of kept time. One on a tally goes by that
-  instead. No call moves a waiting car back, unless it has had its turn or trades places with an alike
-  car. No car is on a tally or keeps its time until the supply or a minimum changes.
-- **Alike cars (8).** Only alike cars trade places, only when a turn ends, and never until the supply
-  or a minimum has changed. Each place keeps its tally. After the trades, no car stands ahead of an alike
-  one whose lead is smaller by over a fifth of a turn, unless one of them is sitting out the trades. While
-  some car waits, the gap between two alike cars' leads follows their charging, unless a lead is cut to a
-  turn and a quarter. An arrival, or a car with a new minimum, starts with at least the greatest lead of
-  the cars like it. These rules for leads apply from the first change, to cars whose chargers aren't silent.
+  is waiting, or its end has been fixed. The first decision after its time is up ends it, and just the
+  cars that have had their turn go to the back. A car has had its turn if it has charged for the last half
+  turn, or has half a turn of kept time. One on a tally goes by that instead. Ten shut-outs also count, and
+  a change adds one just where NOTES.md says. No call moves a waiting car back, unless it has had its turn
+  or trades places with an alike car. No car is on a tally, keeps its time or is shut out until the supply
+  or a minimum changes.
+- **Alike cars (8).** Only alike cars trade places, and only when a turn ends. Each place keeps its tally.
+  After the trades, no car stands ahead of an alike one whose lead is smaller by over a fifth of a turn,
+  unless one of them is silent or sits out the trades. Once the supply or a minimum has changed, no turn's
+  clock stops until that's so. While some car waits, the gap between two alike cars' leads follows their
+  charging, unless a lead is cut to a turn and a quarter. An arrival starts with at least the greatest lead
+  of the cars like it. Those last two rules leave out a car whose charger is silent or has just come back,
+  and one that has had a new minimum in this turn or still sits out.
 - **Silence (6, 7).** A charger counts as silent from the first decision after it has owed an answer
   for its time. Nothing but an answer of its own ends that, or restarts the clock. Its time is `timeout`
   while it counts on a phase that's over, and otherwise the time that it has earned. That's never below
@@ -185,27 +200,21 @@ The proofs stop at what a Garage returns. They take it that you call `decide` an
 and that the chargers behave as listed above. They're also about one call at a time, so they don't
 say that a wait ever ends.
 
-**Known to fail after a new minimum.** REVIEWS.md has an input for each:
-
-- A car whose minimum keeps changing should keep having turns (5), but can go all night without one.
-- A new minimum should never cost or gain a car a place (9), but can do either when the turn ends.
-- A car that stops for its new minimum should start once there's room for that, but waits until there's
-  room for its whole share.
-
 Only tested, by examples, plain models, calls in any order, pretend chargers that are slow, dead or on
 a faulty network, meters and ranges that move in many patterns, and a day with 1,000 chargers:
 
 - That every car's turns keep coming. That includes which increase goes first when several are
   waiting. A car can't charge if its minimum is more than the supply, or than the silent chargers
   leave of it. Chargers that are slower than `longest_timeout` can keep it waiting, and so can a supply
-  that moves faster than they answer, in the three ways that NOTES.md gives. Other cars' maximums that
-  move that fast can hold it up for a whole turn.
+  that moves faster than they answer, in the three ways that NOTES.md gives, or its own minimum if that
+  does. Other cars' maximums that move that fast can hold it up for a whole turn.
+- That a car that fits at every reading keeps having turns, while larger ones are shut out.
 - That alike cars stay within three turns of each other, but for the limits that NOTES.md gives.
   That includes that cars with about the same lead keep their order, that an arrival starts with no more
   than the greatest lead, and that trading changes no other car's time. Cars whose minimums keep changing
   together can end up hours apart.
-- That a car with a new minimum starts with no more than the greatest lead. That it gets its new minimum,
-  and doesn't stop, where there's room for that which no car ahead is waiting for.
+- That a car with a new minimum sits out the trades until it has had its turn, and then stays level with
+  the cars like it. That a new minimum that's taken back within the turn changes no trade.
 - That dips and spells are shared out among other cars, and that the car that has charged longest on
   its tally goes furthest back, before any trades.
 - How long a phase stays over, when chargers fail to answer one after another.
@@ -216,8 +225,7 @@ a faulty network, meters and ranges that move in many patterns, and a day with 1
 - That `next_deadline` is after the last decision, and in time for each repeat.
 - Repeats, the lists of chargers that went silent or came back, `status`, and the command.
 
-Neither proved nor tested: that an answer to an earlier command restarts a charger's clock, and that a car
-stops sitting out the trades once it has charged.
+Neither proved nor tested: that an answer to an earlier command restarts a charger's clock.
 
 Overflow and indexes are checked at run time, where the compiler couldn't rule them out.
 
