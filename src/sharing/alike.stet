@@ -119,10 +119,7 @@ pub fn is_out_of_order(line: [Bay], turn: Duration) -> Bool {
     kind = traded_as(bay) else continue
     lead = bay.lead?.micros() else Int.max_value()
     edit most = greatest.get_or_insert(kind, lead)
-    if most - lead > turn.micros() / 5 {
-      proof out_of_order(line, done, most, turn)
-      return true
-    }
+    if most - lead > turn.micros() / 5 { return true }
 
     most = max(most, lead)
   }
@@ -176,7 +173,6 @@ pub fn join_new_kinds(edit line: List<Bay>, served: Set<Text>, turn: Duration) {
 
   for place in 0..line.size {
     invariant is_in_lead_order(line, turn) and line.size == (old line).size
-    invariant every at in 0..place { has_joined((old line)[at], line[at], served) }
     invariant every later in place..line.size { identical(line[later], (old line)[later]) }
 
     if not line[place].sits_out_trades() {

@@ -28,16 +28,6 @@ spec fn only_alike_move(before: [Bay], after: [Bay]) -> Bool {
 
 spec fn lead_micros(bay: Bay) -> Int { bay.lead?.micros() else Int.max_value() }
 
-proof fn out_of_order(line: [Bay], place: Int, most: Int, turn: Duration) {
-  require 0 <= place < line.size, turn > 0s, traded_as(line[place]) is not none
-  require most - lead_micros(line[place]) > turn.micros() / 5
-  require any at in 0..place {
-    traded_as(line[at]) == traded_as(line[place]) and lead_micros(line[at]) == most
-  }
-
-  claim not is_in_lead_order(line, turn)
-}
-
 spec fn is_within(bay: Bay, greatest: Map<Kind, Int>) -> Bool {
   if traded_as(bay) is some(kind) {
     greatest.get(kind) is some(most) and lead_micros(bay) <= most

@@ -526,7 +526,6 @@ pub fn Garage.decide(edit self, now: Duration) -> Decision fails Refusal {
   proof each_accounted_for(old self, reordered, @line, @ledger, now)
   proof silent_in_time(old self, @line, now)
   @time_turn(now)
-  proof some_plan(plan, old @line, @line, old @ledger, @ledger)
   proof within_plan(plan, old @line, @line, @ledger)
   proof still_traded(old self, rotated, reordered, @line, now)
   proof gaps_counted(old self, rotated, reordered, @line, came_back, now)
@@ -666,8 +665,6 @@ fn Garage.watch(edit self, now: Duration) -> (List<Text>, List<Text>) {
 
   var went_silent = List<Text>(), came_back = List<Text>()
   for edit bay in @line {
-    invariant were_silent(old @line, came_back)
-
     if not bay.watch(@ledger, now, @timing.timeout, @timing.longest_timeout) { continue }
     if bay.is_silent { went_silent.push(bay.charger) } else { came_back.push(bay.charger) }
   }

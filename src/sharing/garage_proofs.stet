@@ -241,16 +241,6 @@ proof fn still_started(
   }
 }
 
-proof fn some_plan(plan: Plan, before: [Bay], line: [Bay], was: Ledger, ledger: Ledger) {
-  require is_fair_plan(plan, line, ledger), is_followed(plan, before, line, ledger)
-  require are_started(plan, before, line, was)
-  claim any fair: Plan {
-    is_fair_plan(fair, line, ledger)
-      and is_followed(fair, before, line, ledger)
-      and are_started(fair, before, line, was)
-  }
-}
-
 // What a change in supply during a wait makes of a bay.
 spec fn is_tallied(before: Bay, after: Bay, is_shut_out: Bool) -> Bool {
   same_but_tally(before, after)
