@@ -717,7 +717,10 @@ fn Garage.keep_level(edit self, served: Set<Text>?, came_back: [Text]) {
     @join_new_kinds(chargers)
   }
 
+  // Without this step, the proof needs the longer search.
+  spec unmeasured = @line
   @measure_leads()
+  proof gaps_kept(old @line, unmeasured, @line, came_back, @timing.turn)
 }
 
 fn Garage.trade_places(edit self) {

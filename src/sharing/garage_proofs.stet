@@ -438,6 +438,19 @@ spec fn keeps_gaps(before: [Bay], after: [Bay], came_back: [Text], turn: Duratio
   }
 }
 
+proof fn gaps_kept(first: [Bay], before: [Bay], after: [Bay], came_back: [Text], turn: Duration) {
+  require first.all_distinct(bay => bay.charger), same_chargers(before, after)
+  require is_measured(before, after, turn)
+  require every bay in before {
+    any earlier in first {
+      earlier.charger == bay.charger
+        and (earlier.lead == bay.lead or earlier.former is not none or came_back.has(bay.charger))
+    }
+  }
+
+  claim keeps_gaps(first, after, came_back, turn)
+}
+
 proof fn gaps_counted(
   first: Garage,
   rotated: [Bay],
