@@ -391,24 +391,43 @@ test "a car whose minimum changes in every turn isn't always the one waiting" {
 type Room = Int where 0 <= it <= 3
 type Spells = List<(Room, Minutes)> where it.size <= 12
 
-test "a car with a new minimum stands where it would have, until it has had its turn" (
-  before: Spells,
-  after: Spells,
-) {
-  var plain = Site.steady(6, [6, 5, 6, 6])
-  for (cars, minutes) in [(1, 1)] + before { plain.hold(6 * cars, 1m * minutes) }
+// B can only have had its turn if it has charged since it last moved back.
+fn expect_same_place(before: [(Room, Minutes)], after: [(Room, Minutes)]) {
+  var plain = Site.steady(6, [6, 5, 6, 6]), has_charged = false
+  for (cars, minutes) in [(1, 1)] + before {
+    for _ in 0..minutes {
+      place = plain.place_of_b()
+      plain.hold(6 * cars, 1m)
+      has_charged = (has_charged and plain.place_of_b() <= place) or plain.charging().contains("B")
+    }
+  }
+
   var changing = copy plain
   changing.garage.set_range("B", 6, 32)
   for (cars, minutes) in after {
     for _ in 0..minutes {
-      was_charging = plain.charging().contains("B")
-      place = plain.line().find('B') else panic("B stays")
+      is_turn_over = plain.garage.next_deadline() == plain.now
       plain.hold(6 * cars, 1m)
       changing.hold(6 * cars, 1m)
-      expect changing.line().find('B') == plain.line().find('B')
-      if was_charging or not plain.line()[..place + 1].contains("B") { return }
+      expect changing.place_of_b() == plain.place_of_b()
+      if is_turn_over and has_charged { return }
+      has_charged = has_charged or plain.charging().contains("B")
     }
   }
+}
+
+fn Site.place_of_b(self) -> Int { @line().find('B') else panic("B stays") }
+
+test "a car with a new minimum stands where it would have, until it has had its turn" (
+  before: Spells,
+  after: Spells,
+) {
+  expect_same_place(before, after)
+}
+
+// B goes back with the two cars ahead of it, and lands on the place that it had.
+test "a car with a new minimum can have its turn and not move" {
+  expect_same_place([(0, 14), (3, 10), (2, 3), (0, 2), (3, 18), (3, 5), (0, 3)], [(1, 5), (0, 15)])
 }
 
 test "a new minimum that's taken back within the turn moves nobody, either way" (spells: Spells) {
