@@ -22,8 +22,9 @@ None.
 8. While chargers answer promptly, my car charges for as long as any *alike* car that stays with it, to
    within three turns, whoever else comes and goes and however the supply moves, but for the limits that
    are stated here. Cars are alike while they have the same phases and the same minimum.
-9. However often I change my car's range, it keeps having turns. That never itself moves it in the line,
-   either way, at once or when a turn ends.
+9. However often I change my car's range, it keeps having turns, and the change never itself moves it in
+   the line, either way, at once or when a turn ends. The exception is a minimum that flips faster than the
+   chargers answer. My car can then get almost nothing, and ten such stops use up its turn.
 10. Current that my car gives up goes to the cars that can use it.
 11. My car doesn't stay paused for its whole share while its minimum is free to be given.
 
