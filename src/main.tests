@@ -35,6 +35,8 @@ fn expect_ending(input: Str, lines: Str) {
   expect output_of(input).lines().filter(line => line >= time) == lines.lines()
 }
 
+// ---- Arrivals and acknowledgments ----
+
 test "replays a handover, with a mistaken acknowledgment and a silent charger" with scenarios {
   input = """
     supply 32 32 32
@@ -90,15 +92,6 @@ test "a late answer that's written as it's printed frees nothing" with scenarios
   expect_replay(input, output)
 }
 
-test "an answer at the very moment of the timeout is in time" with scenarios {
-  output = """
-    0:00:00 car arrives at A: 6 to 8 A on L1
-    0:00:00 send #1 to A: 8 A on L1
-    0:00:30 A acknowledges #1
-    """
-  expect_replay("supply 9 9 9\n0:00:00 arrive A L1 6 8\n0:00:30 ack A", output)
-}
-
 test "chargers answer by themselves, unless they're muted" with scenarios {
   input = """
     supply 10 10 10
@@ -138,6 +131,17 @@ test "an automatic answer may take no time, even at the latest time there is" wi
   expect_replay("supply 9 9 9\nauto-ack 0:00:00\n320255973:00:00 arrive A L1 6 8", output)
 }
 
+// ---- Silent chargers ----
+
+test "an answer at the very moment of the timeout is in time" with scenarios {
+  output = """
+    0:00:00 car arrives at A: 6 to 8 A on L1
+    0:00:00 send #1 to A: 8 A on L1
+    0:00:30 A acknowledges #1
+    """
+  expect_replay("supply 9 9 9\n0:00:00 arrive A L1 6 8\n0:00:30 ack A", output)
+}
+
 test "longest-timeout limits the time that a charger can earn" with scenarios {
   (setting, time) = each(("longest-timeout 0:00:45", "0:01:45"), ("", "0:02:00"))
   input = """
@@ -150,6 +154,8 @@ test "longest-timeout limits the time that a charger can earn" with scenarios {
     """
   expect_lines(input, ["is silent"], "0:00:30 A is silent\n{time} A is silent")
 }
+
+// ---- Changes in supply ----
 
 test "replays a drop in supply, and a rise" with scenarios {
   input = """
@@ -337,6 +343,8 @@ test "a charger that has earned a minute gets 30 seconds while its phase is over
   expect_ending(input, ending)
 }
 
+// ---- New ranges ----
+
 test "a car gives up current and takes it back, and the same range again sends nothing"
     with scenarios {
   events = """
@@ -426,22 +434,6 @@ test "a car whose new minimum is more than the supply stops, and keeps its place
   expect_ending(opening(16, ["A L1 6 16", "B L1 6 16"]) + events, ending)
 }
 
-test "a range for no car, or a bad one, exits with 1 and names its line" with scenarios {
-  start = opening(16, ["A L1 6 16", "Y L2 6 16"]) + "0:01:00 depart Y\n"
-  with_tool(() => {
-    for (event, message) in [
-      ("0:01:00 range Z 6 16", "that charger has no car"),
-      ("0:01:00 range Y 6 16", "that charger has no car"),
-      ("0:02:00 range Y 6 16", "that charger has no car"),
-      ("0:01:00 range A 10 8", "the minimum has to be at least 1, and no more than the maximum"),
-      ("0:01:00 range A 0 8", "the minimum has to be at least 1, and no more than the maximum"),
-    ] {
-      result = run_command("", input: start + event)
-      expect result.exit_code == 1 and result.stderr == "chargers: line 6: {message}\n"
-    }
-  })
-}
-
 test "a new minimum doesn't cost a car its place when the turn ends" with scenarios {
   start = opening(10, ["A L1 6 16", "B L1 6 16", "C L1 6 16", "D L1 6 16"])
   events = "0:01:00 range B 7 16\n0:14:00 range B 6 16\n0:16:00 status"
@@ -458,6 +450,8 @@ test "a new minimum doesn't cost a car its place when the turn ends" with scenar
   expect_ending(start + events, ending)
 }
 
+// ---- Mistakes ----
+
 test "a mistake exits with 1, and names its line" with scenarios {
   with_tool(() => {
     for (line, message) in [
@@ -469,6 +463,22 @@ test "a mistake exits with 1, and names its line" with scenarios {
     ] {
       expect run_command("-", input: "supply 9 9 9\n{line}\n")
         == CommandResult { exit_code: 1, stderr: "chargers: line 2: {message}\n" }
+    }
+  })
+}
+
+test "a range for no car, or a bad one, exits with 1 and names its line" with scenarios {
+  start = opening(16, ["A L1 6 16", "Y L2 6 16"]) + "0:01:00 depart Y\n"
+  with_tool(() => {
+    for (event, message) in [
+      ("0:01:00 range Z 6 16", "that charger has no car"),
+      ("0:01:00 range Y 6 16", "that charger has no car"),
+      ("0:02:00 range Y 6 16", "that charger has no car"),
+      ("0:01:00 range A 10 8", "the minimum has to be at least 1, and no more than the maximum"),
+      ("0:01:00 range A 0 8", "the minimum has to be at least 1, and no more than the maximum"),
+    ] {
+      result = run_command("", input: start + event)
+      expect result.exit_code == 1 and result.stderr == "chargers: line 6: {message}\n"
     }
   })
 }
