@@ -223,9 +223,8 @@ a faulty network, meters and ranges that move in many patterns, and a day with 1
 - That a charger's time to answer starts at `timeout` and doubles when it comes back, and that
   repeating an old answer gives it no more.
 - That `next_deadline` is after the last decision, and in time for each repeat.
+- That an answer to an earlier command restarts a charger's clock.
 - Repeats, the lists of chargers that went silent or came back, `status`, and the command.
-
-Neither proved nor tested: that an answer to an earlier command restarts a charger's clock.
 
 Overflow and indexes are checked at run time, where the compiler couldn't rule them out.
 

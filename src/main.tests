@@ -75,6 +75,15 @@ test "replays a handover, with a mistaken acknowledgment and a silent charger" w
   expect_replay(input, output)
 }
 
+test "phases may be written in either case, but a charger's name keeps its case" with scenarios {
+  input = """
+    supply 16 16 16
+    0:00:00 arrive A l2 6 8
+    0:00:00 arrive a ALL 6 8
+    """
+  expect_lines(input, ["send"], "0:00:00 send #1 to A: 8 A on L2\n0:00:00 send #2 to a: 8 A on all")
+}
+
 test "a late answer that's written as it's printed frees nothing" with scenarios {
   input = """
     supply 32 32 32
@@ -90,6 +99,18 @@ test "a late answer that's written as it's printed frees nothing" with scenarios
     0:00:02 A acknowledges #1
     """
   expect_replay(input, output)
+}
+
+test "a repeated answer is no mistake, but an outdated one is marked" with scenarios {
+  input = """
+    supply 32 32 32
+    0:00:00 arrive A L1 6 32
+    0:00:01 arrive B L1 6 32
+    0:00:02 ack A 2
+    0:00:03 ack A 2
+    0:00:04 ack A 1
+    """
+  expect_ending(input, "0:00:03 A acknowledges #2\n0:00:04 A acknowledges #1 (ignored)")
 }
 
 test "chargers answer by themselves, unless they're muted" with scenarios {
@@ -142,6 +163,27 @@ test "an answer at the very moment of the timeout is in time" with scenarios {
   expect_replay("supply 9 9 9\n0:00:00 arrive A L1 6 8\n0:00:30 ack A", output)
 }
 
+test "an answer to an earlier command restarts a charger's clock" with scenarios {
+  input = """
+    supply 32 32 32
+    0:00:00 arrive A L1 6 32
+    0:00:05 arrive B L1 6 32
+    0:00:20 ack A 1
+    0:00:55 status
+    """
+  ending = """
+    0:00:05 car arrives at B: 6 to 32 A on L1
+    0:00:05 send #2 to A: 16 A on L1
+    0:00:20 A acknowledges #1
+    0:00:35 repeat #2 to A: 16 A on L1
+    0:00:50 A is silent
+    0:00:55 committed 32/0/0 A
+    0:00:55   A: charging, limit 16 A, counts as 32/0/0 A, silent
+    0:00:55   B: waiting, limit 0 A, counts as 0/0/0 A
+    """
+  expect_ending(input, ending)
+}
+
 test "longest-timeout limits the time that a charger can earn" with scenarios {
   (setting, time) = each(("longest-timeout 0:00:45", "0:01:45"), ("", "0:02:00"))
   input = """
@@ -153,6 +195,42 @@ test "longest-timeout limits the time that a charger can earn" with scenarios {
     0:02:10 status
     """
   expect_lines(input, ["is silent"], "0:00:30 A is silent\n{time} A is silent")
+}
+
+// When the turn ends at 0:30:00, B has charged for about 8 minutes to A's 15, so it carries on.
+test "a car whose charger was briefly silent keeps what it's owed" with scenarios {
+  events = """
+    0:14:00 mute B
+    0:16:00 unmute B
+    0:23:00 supply 0 0 0
+    0:29:50 supply 10 10 10
+    0:31:00 status
+    """
+  lines = """
+    0:15:32 B is silent
+    0:16:04 B is answering again
+    0:31:00   B: charging, limit 10 A, counts as 10/0/0 A
+    0:31:00   A: waiting, limit 0 A, counts as 0/0/0 A
+    """
+  input = opening(10, ["A L1 6 16", "B L1 6 16"]) + events
+  expect_lines(input, ["silent", "answering", "counts as"], lines)
+}
+
+test "a dead charger is freed by hand" with scenarios {
+  events = """
+    0:00:00 mute A
+    0:00:00 arrive A all 6 32
+    0:02:00 depart A
+    0:03:00 arrive B L1 6 16
+    0:04:10 ack A
+    """
+  ending = """
+    0:04:10 A acknowledges #2
+    0:04:10 A is answering again
+    0:04:10 send #3 to B: 16 A on L1
+    """
+  expect_ending(opening(32) + events, ending)
+  expect_lines(opening(32) + events, ["to B"], "0:04:10 send #3 to B: 16 A on L1")
 }
 
 // ---- Changes in supply ----
@@ -464,6 +542,25 @@ test "a mistake exits with 1, and names its line" with scenarios {
       expect run_command("-", input: "supply 9 9 9\n{line}\n")
         == CommandResult { exit_code: 1, stderr: "chargers: line 2: {message}\n" }
     }
+  })
+}
+
+test "an impossible event stops the replay where it comes" with scenarios {
+  input = "supply 16 16 16\n0:00:00 arrive A L1 6 8\n0:00:05 depart B"
+  with_tool(() => {
+    expect run_command("", input: input) == CommandResult {
+      exit_code: 1,
+      stdout: "0:00:00 car arrives at A: 6 to 8 A on L1\n0:00:00 send #1 to A: 8 A on L1\n",
+      stderr: "chargers: line 3: that charger has no car\n",
+    }
+  })
+}
+
+test "a line that can't be read stops the replay before it starts" with scenarios {
+  with_tool(() => {
+    result = run_command("", input: "supply 16 16 16\n0:00:00 arrive A L1 6 8\n0:00:05 depart")
+    expect result.exit_code == 1 and result.stdout == ""
+    expect result.stderr.starts_with("chargers: line 3: expected ")
   })
 }
 
