@@ -1,3 +1,5 @@
+// Makes a few calls to a Garage, and checks each answer.
+
 fn garage_with(amps: Amps) -> Garage { Garage(Currents { l1: amps, l2: amps, l3: amps }) }
 
 fn car(wiring: Wiring, minimum: Amps = 6, maximum: Amps = 32) -> Car {
@@ -16,6 +18,112 @@ fn Garage.answer(edit self, chargers: Str) {
     expect @acknowledge(charger, latest.number)
   }
 }
+
+// Decides until there's nothing more to send, with every charger answering at once.
+pub fn settle(edit garage: Garage, now: Duration) fails Refusal {
+  loop {
+    commands = garage.decide(now).commands
+    if commands.is_empty() { return }
+    for command in commands { expect garage.acknowledge(command.charger, command.number) }
+  }
+}
+
+// Settles, and returns the names of the chargers that are charging, in alphabetical order.
+fn Garage.charging_at(edit self, now: Duration) -> Text {
+  settle(edit self, now)
+  @line.filter(bay => bay.limit() > 0).map(bay => bay.charger).sorted().join("")
+}
+
+// A's command goes unanswered for two hours, and then A answers it.
+fn Garage.drop_out(edit self, now: Duration) {
+  @arrive("B", car(:l1))
+  expect @sends(now) == "A=19 B=6"
+  @answer("B")
+  expect @decide(now + 2h).went_silent == ["A"]
+  @answer("A")
+  @depart("B")
+  expect @charging_at(now + 2h) == "A"
+}
+
+// A has acknowledged 20 A and B 12 A. Then C has arrived, and only B has answered its reduction.
+fn garage_awaiting_a() -> Garage {
+  var garage = garage_with(32)
+  garage.arrive("A", car(:l1, 6, 20))
+  garage.arrive("B", car(:l1, 6, 12))
+  expect garage.charging_at(0s) == "AB"
+  garage.arrive("C", car(:l1))
+  expect garage.sends() == "A=11 B=11"
+  garage.answer("B")
+  expect garage.sends() == ""
+  garage
+}
+
+// A has 16 A on L1, and has earned 60 seconds to answer. B has 16 A on L2.
+fn garage_with_slow_a() -> Garage {
+  var garage = garage_with(16)
+  garage.arrive("A", car(:l1))
+  expect garage.sends() == "A=16"
+  expect garage.decide(30s).went_silent == ["A"]
+  garage.answer("A")
+  garage.arrive("B", car(:l2))
+  expect garage.charging_at(40s) == "AB"
+  garage
+}
+
+// ---- Refusals and the status ----
+
+test "a charger takes one car at a time" {
+  var garage = garage_with(32)
+  expect garage.depart("A") fails :no_car
+  garage.arrive("A", car(:l1))
+  expect garage.arrive("A", car(:l2)) fails :occupied
+  expect garage.car_at("A") == car(:l1)
+  garage.depart("A")
+  expect garage.depart("A") fails :no_car
+}
+
+test "a new range is refused if the charger has no car" {
+  var garage = garage_with(32)
+  expect garage.set_range("A", 6, 8) fails :no_car
+  garage.arrive("A", car(:l1))
+  expect garage.sends() == "A=32"
+  garage.depart("A")
+  expect garage.set_range("A", 6, 8) fails :no_car
+  expect garage.car_at("A") is none and garage.sends() == "A=0"
+}
+
+test "time can't go back" {
+  var garage = garage_with(16)
+  expect garage.sends(10s) == ""
+  garage.arrive("A", car(:l1))
+  expect garage.decide(9s) fails :time_went_back
+  expect garage.sends(10s) == "A=16"
+}
+
+test "the status says what each charger is doing and what it counts as" {
+  var garage = garage_with(10)
+  garage.arrive("A", car(:l1))
+  garage.arrive("B", car(:l1))
+  garage.arrive("C", car(:l2, 16))
+  garage.arrive("D", car(:l3))
+  expect garage.sends() == "A=10 D=10"
+  garage.answer("A")
+  garage.depart("D")
+  _ = garage.decide(30s)
+  expect garage.status().map(status => status.activity) == [:charging, :waiting, :too_large, :empty]
+  expect garage.status()[3] == Status {
+    charger: "D",
+    activity: :empty,
+    limit: 0,
+    held: Currents { l3: 10 },
+    is_silent: true,
+  }
+
+  garage.answer("D")
+  expect garage.status().map(status => status.charger) == ["A", "B", "C"]
+}
+
+// ---- Increases that wait for reductions ----
 
 test "an increase waits for the reduction that makes room for it" {
   var garage = garage_with(32)
@@ -109,26 +217,7 @@ test "a command that hasn't been sent can't be acknowledged" {
   expect garage.committed() == Currents { l1: 32, l2: 32 }
 }
 
-test "a charger takes one car at a time" {
-  var garage = garage_with(32)
-  expect garage.depart("A") fails :no_car
-  garage.arrive("A", car(:l1))
-  expect garage.arrive("A", car(:l2)) fails :occupied
-  expect garage.car_at("A") == car(:l1)
-  garage.depart("A")
-  expect garage.depart("A") fails :no_car
-}
-
-// Decides, with every charger answering at once, and returns the names of those that are charging.
-fn Garage.charging_at(edit self, now: Duration) -> Text {
-  loop {
-    commands = @decide(now).commands
-    if commands.is_empty() { break }
-    for command in commands { expect @acknowledge(command.charger, command.number) }
-  }
-
-  @line.filter(bay => bay.limit() > 0).map(bay => bay.charger).sorted().join("")
-}
+// ---- Turns on a steady supply. turns.tests has those on a moving one ----
 
 test "the pause moves to another car at the end of each turn" {
   var garage = garage_with(12)
@@ -178,26 +267,7 @@ test "a car that needs more than the supply holds nobody up" {
   expect garage.next_deadline() is none
 }
 
-test "time can't go back" {
-  var garage = garage_with(16)
-  expect garage.sends(10s) == ""
-  garage.arrive("A", car(:l1))
-  expect garage.decide(9s) fails :time_went_back
-  expect garage.sends(10s) == "A=16"
-}
-
-// A has acknowledged 20 A and B 12 A. Then C has arrived, and only B has answered its reduction.
-fn garage_awaiting_a() -> Garage {
-  var garage = garage_with(32)
-  garage.arrive("A", car(:l1, 6, 20))
-  garage.arrive("B", car(:l1, 6, 12))
-  expect garage.charging_at(0s) == "AB"
-  garage.arrive("C", car(:l1))
-  expect garage.sends() == "A=11 B=11"
-  garage.answer("B")
-  expect garage.sends() == ""
-  garage
-}
+// ---- Silent chargers ----
 
 test "a silent charger is reported once, and its command is repeated" {
   var garage = garage_awaiting_a()
@@ -258,6 +328,8 @@ test "a silent charger is told to stop when its car leaves, and the next car wai
   expect garage.sends(50s) == "A=16"
 }
 
+// ---- The time that a charger earns by coming back ----
+
 test "a charger that has come back gets twice as long before it's reported again" {
   var garage = garage_with(32)
   garage.arrive("A", car(:l1))
@@ -269,17 +341,6 @@ test "a charger that has come back gets twice as long before it's reported again
   expect garage.sends(70s) == "A=16"
   expect garage.decide(100s - 1us).went_silent.is_empty()
   expect garage.decide(100s).went_silent == ["A"]
-}
-
-// A's command goes unanswered for two hours, and then A answers it.
-fn Garage.drop_out(edit self, now: Duration) {
-  @arrive("B", car(:l1))
-  expect @sends(now) == "A=19 B=6"
-  @answer("B")
-  expect @decide(now + 2h).went_silent == ["A"]
-  @answer("A")
-  @depart("B")
-  expect @charging_at(now + 2h) == "A"
 }
 
 // The wait used to double without end, and here it was over two hours.
@@ -347,28 +408,7 @@ test "a timeout that's above the longest one is kept as it is" {
   expect garage.decide(3h).went_silent == ["A"]
 }
 
-test "the status says what each charger is doing and what it counts as" {
-  var garage = garage_with(10)
-  garage.arrive("A", car(:l1))
-  garage.arrive("B", car(:l1))
-  garage.arrive("C", car(:l2, 16))
-  garage.arrive("D", car(:l3))
-  expect garage.sends() == "A=10 D=10"
-  garage.answer("A")
-  garage.depart("D")
-  _ = garage.decide(30s)
-  expect garage.status().map(status => status.activity) == [:charging, :waiting, :too_large, :empty]
-  expect garage.status()[3] == Status {
-    charger: "D",
-    activity: :empty,
-    limit: 0,
-    held: Currents { l3: 10 },
-    is_silent: true,
-  }
-
-  garage.answer("D")
-  expect garage.status().map(status => status.charger) == ["A", "B", "C"]
-}
+// ---- Changes in supply ----
 
 test "a drop leaves a phase over until the reductions are acknowledged, and a rise is used at once" {
   var garage = garage_with(32)
@@ -413,17 +453,7 @@ test "the supply can go from the largest there is to nothing, and back" {
   expect garage.sends() == "A={most}"
 }
 
-// A has 16 A on L1, and has earned 60 seconds to answer. B has 16 A on L2.
-fn garage_with_slow_a() -> Garage {
-  var garage = garage_with(16)
-  garage.arrive("A", car(:l1))
-  expect garage.sends() == "A=16"
-  expect garage.decide(30s).went_silent == ["A"]
-  garage.answer("A")
-  garage.arrive("B", car(:l2))
-  expect garage.charging_at(40s) == "AB"
-  garage
-}
+// ---- Silent chargers on a phase that's over ----
 
 test "a charger gets only the plain timeout if a phase that it counts on is over" {
   (supply, time) = each((Currents { l1: 15, l2: 16 }, 30s), (Currents { l1: 16, l2: 15 }, 60s))
@@ -492,6 +522,8 @@ test "a silent charger is stopped for what it holds from its last car, on anothe
   expect garage.sends(30s) == "A=0"
 }
 
+// ---- New ranges ----
+
 test "a car gives up current by a new maximum, and takes it back, without stopping" {
   var garage = garage_with(32)
   garage.arrive("A", car(:l1))
@@ -507,16 +539,6 @@ test "a car gives up current by a new maximum, and takes it back, without stoppi
   expect garage.sends() == "B=16"
   garage.answer("B")
   expect garage.sends() == "A=16"
-}
-
-test "a new range is refused if the charger has no car" {
-  var garage = garage_with(32)
-  expect garage.set_range("A", 6, 8) fails :no_car
-  garage.arrive("A", car(:l1))
-  expect garage.sends() == "A=32"
-  garage.depart("A")
-  expect garage.set_range("A", 6, 8) fails :no_car
-  expect garage.car_at("A") is none and garage.sends() == "A=0"
 }
 
 test "a range that's taken back before the next decision sends nothing" {
@@ -537,7 +559,7 @@ test "a car that's below its new minimum is raised at once, if there's room for 
   expect garage.sends() == "A=16"
 }
 
-test "a car that's below its new minimum gets just that, while the rest of its share waits" {
+test "a car that's below its new minimum gets what's free, while the rest of its share waits" {
   var garage = garage_with(32)
   garage.arrive("A", car(:l1, 6, 8))
   garage.arrive("B", car(:l1, 6, 22))

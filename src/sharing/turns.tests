@@ -1,14 +1,27 @@
 // Moves the supply, and the cars' ranges, in patterns that could favor one car, and adds up how
 // long each is paused.
-import ./garage { Amps, Car, Currents, Garage, Wiring }
+import ./garage { Amps, Car, Currents, Garage, Wiring, settle }
 
-// Its chargers answer at once. L2 and L3 stay at 6 A.
+// Its chargers answer at once. `hold` moves L1, and keeps L2 and L3 at 6 A.
 type Site { garage: Garage, now: Duration = 0s, paused: Map<Text, Duration> = Map() }
 
-// The cars are on L1, and take just 6 A.
+// The supply starts at 0 A, so the first `hold` counts as a change in supply. For a supply that has
+// never changed, use `Site.steady`. The cars are on L1, and take just 6 A.
 fn Site.new(chargers: Str) -> Site {
   var site = Site { garage: Garage(Currents {}) }
   site.add(chargers, :l1, 6)
+  site
+}
+
+// The supply starts at this limit, so holding it there is no change. The cars take up to 32 A.
+fn Site.steady(amps: Amps, minimums: [Amps]) -> Site {
+  var site = Site { garage: Garage(Currents { l1: amps, l2: 6, l3: 6 }) }
+  for at, minimum in minimums {
+    charger = ["A", "B", "C", "D"][at]
+    site.garage.arrive(charger, Car { wiring: :l1, minimum, maximum: 32 })
+    site.paused[charger] = 0s
+  }
+
   site
 }
 
@@ -19,13 +32,7 @@ fn Site.add(edit self, chargers: Str, wiring: Wiring, amps: Amps) {
   }
 }
 
-fn Site.decide(edit self) {
-  loop {
-    commands = @garage.decide(@now).commands
-    if commands.is_empty() { return }
-    for command in commands { expect @garage.acknowledge(command.charger, command.number) }
-  }
-}
+fn Site.decide(edit self) { settle(edit @garage, @now) }
 
 // Gives L1 this limit for a while.
 fn Site.hold(edit self, amps: Amps, span: Duration) {
@@ -42,11 +49,93 @@ fn Site.hold(edit self, amps: Amps, span: Duration) {
   }
 }
 
+fn Site.line(self) -> Text { @garage.status().map(status => status.charger).join("") }
+
+fn Site.place_of_b(self) -> Int { @line().find('B') else panic("B stays") }
+
 fn Site.charging(self) -> Text {
   @garage.status().filter(status => status.limit > 0).map(status => status.charger).join("")
 }
 
 fn Site.charged(self, charger: Str) -> Duration { @now - @paused[charger] }
+
+type Limit = Int where 0 <= it <= 24
+type Minutes = Int where 1 <= it <= 20
+type Meter = List<(Limit, Minutes)> where it.size <= 5
+type Maximums = List<(Minutes, Limit)> where it.size <= 12
+
+// A minimum of 5 A fits just where one of 6 A does, on these limits.
+type Room = Int where 0 <= it <= 3
+type Spells = List<(Room, Minutes)> where it.size <= 12
+
+// B can only have had its turn if it has charged since it last moved back.
+fn expect_same_place(before: [(Room, Minutes)], after: [(Room, Minutes)]) {
+  var plain = Site.steady(6, [6, 5, 6, 6]), has_charged = false
+  for (cars, minutes) in [(1, 1)] + before {
+    for _ in 0..minutes {
+      place = plain.place_of_b()
+      plain.hold(6 * cars, 1m)
+      has_charged = (has_charged and plain.place_of_b() <= place) or plain.charging().contains("B")
+    }
+  }
+
+  var changing = copy plain
+  changing.garage.set_range("B", 6, 32)
+  for (cars, minutes) in after {
+    for _ in 0..minutes {
+      is_turn_over = plain.garage.next_deadline() == plain.now
+      plain.hold(6 * cars, 1m)
+      changing.hold(6 * cars, 1m)
+      expect changing.place_of_b() == plain.place_of_b()
+      if is_turn_over and has_charged { return }
+      has_charged = has_charged or plain.charging().contains("B")
+    }
+  }
+}
+
+// ---- When a turn ends ----
+
+test "a meter that wavers every few seconds neither hurries the turns nor puts them off" {
+  var site = Site("A B C")
+  for charging in ["AB", "CA", "BC", "AB"] {
+    for tick in 0..180 {
+      site.hold(12 + tick % 2, 5s)
+      expect site.charging() == charging
+    }
+  }
+}
+
+test "a car that a rise starts just before a turn ends has the next one too" {
+  var site = Site("A B C")
+  site.hold(6, 14m)
+  site.hold(12, 1m)
+  site.hold(6, 15m)
+  expect site.charging() == "B"
+  site.hold(6, 15m)
+  expect site.charging() == "C"
+}
+
+test "a turn that the supply changes in ends on time, and the next needs a car to wait" {
+  var site = Site("A B")
+  site.hold(6, 1m)
+  site.hold(12, 1m)
+  expect site.garage.next_deadline() == 15m
+  site.hold(12, 14m)
+  expect site.charging() == "BA" and site.garage.next_deadline() is none
+}
+
+test "a change that makes no car wait doesn't fix the end of a later turn" {
+  var site = Site("A")
+  site.hold(6, 1m)
+  site.add("B", :l1, 6)
+  site.decide()
+  expect site.garage.next_deadline() == 16m
+  site.garage.depart("B")
+  site.decide()
+  expect site.garage.next_deadline() is none
+}
+
+// ---- Dips and spells ----
 
 test "hourly dips pause each car as much as the others, however short they are" {
   dip = each(5m, 1s)
@@ -112,34 +201,36 @@ test "dips are shared among cars that always go to the back together" {
   expect site.charged("W") >= 10h
 }
 
-test "a meter that wavers every few seconds neither hurries the turns nor puts them off" {
-  var site = Site("A B C")
-  for charging in ["AB", "CA", "BC", "AB"] {
-    for tick in 0..180 {
-      site.hold(12 + tick % 2, 5s)
-      expect site.charging() == charging
-    }
+// ---- Shut-outs ----
+
+test "the tenth shut-out at the front counts as a turn, with no time charged" {
+  (shut_outs, line) = each((9, "WA"), (10, "AW"))
+  var site = Site("")
+  site.add("W", :l1, 12)
+  site.add("A", :l1, 6)
+  for _ in 0..shut_outs {
+    site.garage.set_supply(Currents { l1: 12 })
+    site.decide()
+    site.hold(6, 1s)
   }
+
+  site.hold(0, 15m)
+  expect site.line() == line
 }
 
-test "a car that a rise starts just before a turn ends has the next one too" {
-  var site = Site("A B C")
-  site.hold(6, 14m)
-  site.hold(12, 1m)
-  site.hold(6, 15m)
-  expect site.charging() == "B"
-  site.hold(6, 15m)
-  expect site.charging() == "C"
+// A rise can start W beside the cars in front, and each dip is too low for it.
+test "a car that's shut out further back still comes to the front" {
+  rise = each(24, 36)
+  var site = Site("A B C D")
+  site.add("W", :l1, 12)
+  while site.now < 5h {
+    for (amps, span) in [(rise, 1s), (6, 1s), (12, 58s)] { site.hold(amps, span) }
+  }
+
+  expect site.charged("W") >= 1h
 }
 
-test "a turn that the supply changes in ends on time, and the next needs a car to wait" {
-  var site = Site("A B")
-  site.hold(6, 1m)
-  site.hold(12, 1m)
-  expect site.garage.next_deadline() == 15m
-  site.hold(12, 14m)
-  expect site.charging() == "BA" and site.garage.next_deadline() is none
-}
+// ---- Trades between alike cars ----
 
 test "a car that's behind a like one keeps the current until it has caught up" {
   var site = Site("A B")
@@ -176,10 +267,6 @@ test "an arrival waits behind a like car, however long that one has charged" {
   }
 }
 
-type Limit = Int where 0 <= it <= 24
-type Minutes = Int where 1 <= it <= 20
-type Meter = List<(Limit, Minutes)> where it.size <= 5
-
 // A three-phase B fits just where one on L1 would, but it isn't like A, so they never trade places.
 test "a larger car charges for just as long, whether or not others trade places" (meter: Meter) {
   var times = List<Duration>()
@@ -197,30 +284,20 @@ test "a larger car charges for just as long, whether or not others trade places"
   expect times[0] == times[1] > 0s
 }
 
-test "a change that makes no car wait doesn't fix the end of a later turn" {
-  var site = Site("A")
-  site.hold(6, 1m)
-  site.add("B", :l1, 6)
-  site.decide()
-  expect site.garage.next_deadline() == 16m
-  site.garage.depart("B")
-  site.decide()
-  expect site.garage.next_deadline() is none
-}
+// ---- New ranges and turns ----
 
-// The supply starts at this limit, so holding it there is no change. The cars take up to 32 A.
-fn Site.steady(amps: Amps, minimums: [Amps]) -> Site {
-  var site = Site { garage: Garage(Currents { l1: amps, l2: 6, l3: 6 }) }
-  for at, minimum in minimums {
-    charger = ["A", "B", "C", "D"][at]
-    site.garage.arrive(charger, Car { wiring: :l1, minimum, maximum: 32 })
-    site.paused[charger] = 0s
+test "new maximums change nothing about the turns" (maximums: Maximums) {
+  dip = each(16, 12)
+  var plain = Site.steady(16, [6, 6, 6, 9]), changing = copy plain
+  for at, (minutes, spare) in maximums {
+    (charger, minimum) = [("A", 6), ("B", 6), ("C", 6), ("D", 9)][at % 4]
+    changing.garage.set_range(charger, minimum, minimum + spare)
+    amps = if at % 3 == 1 { dip } else { 16 }
+    plain.hold(amps, 1m * minutes)
+    changing.hold(amps, 1m * minutes)
+    expect changing.line() == plain.line() and changing.paused == plain.paused
   }
-
-  site
 }
-
-fn Site.line(self) -> Text { @garage.status().map(status => status.charger).join("") }
 
 test "a car that stops for a moment for its new minimum goes to the back just as it would have" {
   time = each(1m, 14m, 15m - 1us, 15m)
@@ -275,47 +352,23 @@ test "a car can't hold on to the front, or keep others there, by changing its mi
   for charger in site.paused.keys()[1..] { expect site.charged(charger) >= 90m }
 }
 
-test "the tenth shut-out at the front counts as a turn, with no time charged" {
-  (shut_outs, line) = each((9, "WA"), (10, "AW"))
-  var site = Site("")
-  site.add("W", :l1, 12)
-  site.add("A", :l1, 6)
-  for _ in 0..shut_outs {
-    site.garage.set_supply(Currents { l1: 12 })
-    site.decide()
-    site.hold(6, 1s)
+// A dip leaves A and B half a turn apart, so one of them always has less than the greatest lead.
+test "a car whose minimum changes in every turn isn't always the one waiting" {
+  var site = Site("A B C")
+  site.hold(6, 8m)
+  site.hold(0, 7m)
+  for _ in 0..24 {
+    site.hold(6, 14m)
+    site.garage.set_range("C", 7, 7)
+    site.garage.set_range("C", 6, 6)
+    site.hold(6, 1m)
   }
 
-  site.hold(0, 15m)
-  expect site.line() == line
+  expect site.charged("C") >= 1h
+  expect -45m <= site.charged("A") - site.charged("B") <= 45m
 }
 
-// A rise can start W beside the cars in front, and each dip is too low for it.
-test "a car that's shut out further back still comes to the front" {
-  rise = each(24, 36)
-  var site = Site("A B C D")
-  site.add("W", :l1, 12)
-  while site.now < 5h {
-    for (amps, span) in [(rise, 1s), (6, 1s), (12, 58s)] { site.hold(amps, span) }
-  }
-
-  expect site.charged("W") >= 1h
-}
-
-type Maximums = List<(Minutes, Limit)> where it.size <= 12
-
-test "new maximums change nothing about the turns" (maximums: Maximums) {
-  dip = each(16, 12)
-  var plain = Site.steady(16, [6, 6, 6, 9]), changing = copy plain
-  for at, (minutes, spare) in maximums {
-    (charger, minimum) = [("A", 6), ("B", 6), ("C", 6), ("D", 9)][at % 4]
-    changing.garage.set_range(charger, minimum, minimum + spare)
-    amps = if at % 3 == 1 { dip } else { 16 }
-    plain.hold(amps, 1m * minutes)
-    changing.hold(amps, 1m * minutes)
-    expect changing.line() == plain.line() and changing.paused == plain.paused
-  }
-}
+// ---- New minimums and trades ----
 
 test "a car with a new minimum has its turn in order, and then just the one" {
   var site = Site("A B")
@@ -358,66 +411,6 @@ test "a new minimum costs no place, even if a turn ends just then" {
   expect site.line() == "BCA"
 }
 
-// Without leads, A and C were three hours apart by morning.
-test "one car's moving minimum doesn't unbalance the others, though the supply is steady" {
-  var site = Site.steady(25, [6, 6, 6])
-  while site.now < 10h {
-    for (minimum, span) in [(16, 5m), (6, 1m), (13, 10m)] {
-      site.garage.set_range("B", minimum, 32)
-      site.hold(25, span)
-    }
-  }
-
-  expect -45m <= site.charged("A") - site.charged("C") <= 45m
-}
-
-// A dip leaves A and B half a turn apart, so one of them always has less than the greatest lead.
-test "a car whose minimum changes in every turn isn't always the one waiting" {
-  var site = Site("A B C")
-  site.hold(6, 8m)
-  site.hold(0, 7m)
-  for _ in 0..24 {
-    site.hold(6, 14m)
-    site.garage.set_range("C", 7, 7)
-    site.garage.set_range("C", 6, 6)
-    site.hold(6, 1m)
-  }
-
-  expect site.charged("C") >= 1h
-  expect -45m <= site.charged("A") - site.charged("B") <= 45m
-}
-
-// A minimum of 5 A fits just where one of 6 A does, on these limits.
-type Room = Int where 0 <= it <= 3
-type Spells = List<(Room, Minutes)> where it.size <= 12
-
-// B can only have had its turn if it has charged since it last moved back.
-fn expect_same_place(before: [(Room, Minutes)], after: [(Room, Minutes)]) {
-  var plain = Site.steady(6, [6, 5, 6, 6]), has_charged = false
-  for (cars, minutes) in [(1, 1)] + before {
-    for _ in 0..minutes {
-      place = plain.place_of_b()
-      plain.hold(6 * cars, 1m)
-      has_charged = (has_charged and plain.place_of_b() <= place) or plain.charging().contains("B")
-    }
-  }
-
-  var changing = copy plain
-  changing.garage.set_range("B", 6, 32)
-  for (cars, minutes) in after {
-    for _ in 0..minutes {
-      is_turn_over = plain.garage.next_deadline() == plain.now
-      plain.hold(6 * cars, 1m)
-      changing.hold(6 * cars, 1m)
-      expect changing.place_of_b() == plain.place_of_b()
-      if is_turn_over and has_charged { return }
-      has_charged = has_charged or plain.charging().contains("B")
-    }
-  }
-}
-
-fn Site.place_of_b(self) -> Int { @line().find('B') else panic("B stays") }
-
 test "a car with a new minimum stands where it would have, until it has had its turn" (
   before: Spells,
   after: Spells,
@@ -442,4 +435,17 @@ test "a new minimum that's taken back within the turn moves nobody, either way" 
       expect changing.line() == plain.line() and changing.paused == plain.paused
     }
   }
+}
+
+// Without leads, A and C were three hours apart by morning.
+test "one car's moving minimum doesn't unbalance the others, though the supply is steady" {
+  var site = Site.steady(25, [6, 6, 6])
+  while site.now < 10h {
+    for (minimum, span) in [(16, 5m), (6, 1m), (13, 10m)] {
+      site.garage.set_range("B", minimum, 32)
+      site.hold(25, span)
+    }
+  }
+
+  expect -45m <= site.charged("A") - site.charged("C") <= 45m
 }
