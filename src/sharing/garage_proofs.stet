@@ -414,10 +414,6 @@ proof fn same_chargers_held(before: [Bay], after: [Bay], ledger: Ledger) {
   }
 }
 
-spec fn were_silent(line: [Bay], chargers: [Text]) -> Bool {
-  every bay in line { bay.is_silent or not chargers.has(bay.charger) }
-}
-
 spec fn keeps_gaps(before: [Bay], after: [Bay], came_back: [Text], turn: Duration) -> Bool {
   every one in after {
     every other in after {
@@ -596,48 +592,10 @@ proof fn each_accounted_for(
   claim adds_none_sitting_out(first.line, line)
 }
 
-proof fn silent_in_time(first: Garage, line: [Bay], now: Duration) {
-  require if first.last_decided is some(last) { last <= now }
-  require every bay in line {
-    any earlier in first.line { is_watched(first, earlier, bay, now) }
-  }
-
-  require every bay in line {
-    if bay.is_silent { bay.owes_answer() }
-  }
-
-  claim every bay in line { is_silent_in_time(bay, first.timing, now) }
-}
-
 spec fn holds_the_same(before: Ledger, after: Ledger) -> Bool {
   after.supply == before.supply
     and after.committed == before.committed
     and every charger: Text { after.held(charger) == before.held(charger) }
-}
-
-spec fn is_cut(before: Bay, after: Bay, must: Bool) -> Bool {
-  is_left = if must { before.limit() == 0 } else { not before.is_silent or is_in_range(before) }
-  if is_left { return identical(after, before) }
-  after.limit() == (if must { 0 } else { cut_limit(before) })
-    and (after.limit() == 0 or after.charging_since == before.charging_since)
-    and after.delivery is :unsent
-    and after.awaited == before.awaited
-    and after.quiet_since == before.quiet_since
-    and after.patience == before.patience
-    and after.tally == before.tally
-    and after.lead == before.lead
-    and after.former == before.former
-}
-
-proof fn same_silence(before: [Bay], after: [Bay], was: Ledger, now: Ledger) {
-  require same_cars(before, after),
-    every bay in after {
-      if bay.is_silent { now.held(bay.charger) == was.held(bay.charger) }
-    }
-
-  claim every phase: Phase {
-    held_in_silence(after, now, phase) == held_in_silence(before, was, phase)
-  }
 }
 
 proof fn within_plan(plan: Plan, before: [Bay], line: [Bay], ledger: Ledger) {
@@ -672,24 +630,6 @@ spec fn keeps_quiet(before: Bay, after: Bay) -> Bool {
     and after.lead == before.lead
     and after.former == before.former
     and if after.is_silent { after.latest == before.latest }
-}
-
-spec fn no_less_patient(before: [Bay], after: [Bay]) -> Bool {
-  same_chargers(before, after)
-    and every place, bay in after { bay.patience >= before[place].patience }
-}
-
-proof fn still_patient(
-  garage: Garage,
-  watched: [Bay],
-  rotated: [Bay],
-  reordered: [Bay],
-  line: [Bay],
-) {
-  require no_less_patient(garage.line, watched), no_less_patient(reordered, line)
-  require if garage.is_car_waiting { keeps_patience(watched, rotated) }
-  require is_leveled(rotated, reordered, true)
-  claim if garage.is_car_waiting { keeps_patience(garage.line, line) }
 }
 
 proof fn stays_counted(before: Bay, after: Bay, was: Ledger, now: Ledger, number: Int) {
