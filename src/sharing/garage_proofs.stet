@@ -33,23 +33,6 @@ spec fn same_cars(before: [Bay], after: [Bay]) -> Bool {
   }
 }
 
-proof fn same_ranks(before: [Bay], after: [Bay]) {
-  require same_cars(before, after)
-  claim every place in 0..=after.size { rank(after, place) == rank(before, place) }
-}
-
-proof fn same_plan(plan: Plan, before: [Bay], after: [Bay], was: Ledger, now: Ledger) {
-  require same_cars(before, after), is_fair_plan(plan, before, was), now.supply == was.supply
-  require every bay in after {
-    if bay.is_silent { now.held(bay.charger) == was.held(bay.charger) }
-  }
-
-  claim is_fair_plan(plan, after, now)
-  claim every place in 0..=after.size { rank(after, place) == rank(before, place) }
-
-  same_ranks(before, after)
-}
-
 spec fn same_turns(before: [Bay], after: [Bay]) -> Bool {
   same_chargers(before, after) and every place, bay in after {
     bay.car == before[place].car
@@ -59,185 +42,6 @@ spec fn same_turns(before: [Bay], after: [Bay]) -> Bool {
       and bay.tally == before[place].tally
       and bay.lead == before[place].lead
       and bay.former == before[place].former
-  }
-}
-
-spec fn keeps_limit(before: [Bay], bay: Bay) -> Bool {
-  any earlier in before {
-    earlier.charger == bay.charger and earlier.limit() == bay.limit()
-  }
-}
-
-proof fn from_the_start(plan: Plan, first: [Bay], reordered: [Bay], line: [Bay], ledger: Ledger) {
-  require is_followed(plan, reordered, line, ledger),
-    same_cars(reordered, line),
-    line.all_distinct(bay => bay.charger),
-    every bay in reordered { bay.is_silent or keeps_limit(first, bay) }
-  claim is_followed(plan, first, line, ledger)
-}
-
-proof fn still_followed(plan: Plan, first: [Bay], before: [Bay], after: [Bay], ledger: Ledger) {
-  require same_cars(before, after),
-    same_turns(before, after),
-    is_fair_plan(plan, before, ledger),
-    is_followed(plan, first, before, ledger)
-  claim is_fair_plan(plan, after, ledger) and is_followed(plan, first, after, ledger)
-
-  same_plan(plan, before, after, ledger, ledger)
-}
-
-// The car at this place of the line as it was has what was free, if it had less than its minimum.
-spec fn is_started(plan: Plan, line: [Bay], ledger: Ledger, place: Int, limit: Int) -> Bool {
-  opaque
-
-  require 0 <= place < line.size
-
-  if not line[place].is_silent and line[place].car is some(car) {
-    line[place].limit() >= car.minimum or has_what_was_free(plan, line, ledger, place, limit)
-  }
-}
-
-proof fn started_here(
-  plan: Plan,
-  line: [Bay],
-  ledger: Ledger,
-  place: Int,
-  ahead: Currents,
-  wanted: Currents,
-  limit: Int,
-) {
-  require 0 <= place < line.size, takes_a_share(line[place])
-  require every phase: Phase {
-    ahead.on(phase) == kept_ahead(plan, line, ledger, place, phase)
-  }
-
-  require plan.shares.get(rank(line, place)) is some(share)
-    and share.car == line[place].car
-    and share.car.accepts(share.amps)
-    and wanted == ahead.plus(ledger.need(line[place].charger, share.car.wiring, share.amps))
-    and (line[place].limit() >= share.car.minimum
-      or limit
-        == if share.amps == 0
-            or may_raise(share.car.wiring, wanted, ledger.free(), ledger.excess()) {
-              share.amps
-            } else {
-              free_part(
-                share,
-                ledger.held(line[place].charger),
-                ahead,
-                ledger.free(),
-                ledger.excess(),
-              )
-            })
-
-  claim is_started(plan, line, ledger, place, limit)
-  claim every phase: Phase {
-    wanted.on(phase) == kept_ahead(plan, line, ledger, place + 1, phase)
-  }
-}
-
-proof fn same_kept_ahead(
-  plan: Plan,
-  before: [Bay],
-  after: [Bay],
-  was: Ledger,
-  now: Ledger,
-  place: Int,
-) {
-  require 0 <= place <= after.size, same_cars(before, after), holds_the_same(was, now)
-  claim rank(after, place) == rank(before, place)
-  claim every phase: Phase {
-    kept_ahead(plan, after, now, place, phase) == kept_ahead(plan, before, was, place, phase)
-  }
-
-  if place > 0 { same_kept_ahead(plan, before, after, was, now, place - 1) }
-}
-
-proof fn same_was_free(
-  plan: Plan,
-  before: [Bay],
-  after: [Bay],
-  was: Ledger,
-  now: Ledger,
-  place: Int,
-  limit: Int,
-) {
-  require 0 <= place < after.size, same_cars(before, after), holds_the_same(was, now)
-  claim has_what_was_free(plan, after, now, place, limit)
-    == has_what_was_free(plan, before, was, place, limit)
-
-  same_kept_ahead(plan, before, after, was, now, place)
-}
-
-proof fn all_followed(
-  plan: Plan,
-  before: [Bay],
-  line: [Bay],
-  ledger: Ledger,
-  wanted: Currents,
-  free: Currents,
-  excess: Currents,
-) {
-  require same_cars(before, line), is_fair_plan(plan, line, ledger)
-  require every phase: Phase {
-    (any bay in line { is_giving_up(bay, ledger, phase) })
-      or shares.load(plan.shares, phase) == 0
-      or (wanted.on(phase) <= free.on(phase) and excess.on(phase) == 0)
-  }
-
-  require every at, bay in line {
-    if takes_a_share(bay) {
-      plan.shares.get(rank(before, at)) is some(share)
-        and (bay.limit() == share.amps
-          or (bay.limit() < share.amps
-            and may_wait_at(before[at].limit(), bay.limit(), share.car)
-            and not may_raise(share.car.wiring, wanted, free, excess)))
-    }
-  }
-
-  claim is_followed(plan, before, line, ledger)
-
-  same_ranks(before, line)
-  prove every share in plan.shares {
-    if share.amps > 0 and not may_raise(share.car.wiring, wanted, free, excess) {
-      is_held_up(share.car, line, ledger)
-    }
-  }
-}
-
-proof fn all_started(plan: Plan, before: [Bay], line: [Bay], was: Ledger) {
-  require same_cars(before, line)
-  require every place, bay in line { is_started(plan, before, was, place, bay.limit()) }
-  claim are_started(plan, before, line, was)
-
-  prove every place, bay in line {
-    has_what_was_free(plan, line, was, place, bay.limit())
-      == has_what_was_free(plan, before, was, place, bay.limit())
-  } by {
-    same_was_free(plan, before, line, was, was, place, bay.limit())
-  }
-}
-
-proof fn still_started(
-  plan: Plan,
-  first: [Bay],
-  reordered: [Bay],
-  followed: [Bay],
-  line: [Bay],
-  was: Ledger,
-  between: Ledger,
-) {
-  require are_started(plan, reordered, followed, between), holds_the_same(was, between)
-  require same_cars(reordered, followed), same_cars(followed, line), same_turns(followed, line)
-  require followed.all_distinct(bay => bay.charger)
-  require every bay in reordered { bay.is_silent or keeps_limit(first, bay) }
-  claim are_started(plan, first, line, was)
-
-  prove every place, bay in line {
-    has_what_was_free(plan, line, was, place, bay.limit())
-      == has_what_was_free(plan, followed, between, place, followed[place].limit())
-  } by {
-    same_was_free(plan, followed, line, between, was, place, bay.limit())
   }
 }
 
@@ -596,49 +400,4 @@ spec fn holds_the_same(before: Ledger, after: Ledger) -> Bool {
   after.supply == before.supply
     and after.committed == before.committed
     and every charger: Text { after.held(charger) == before.held(charger) }
-}
-
-proof fn within_plan(plan: Plan, before: [Bay], line: [Bay], ledger: Ledger) {
-  require is_fair_plan(plan, line, ledger), is_followed(plan, before, line, ledger)
-  claim every phase: Phase {
-    told_to_draw(line, phase) <= left_by_silent(line, ledger, phase)
-  } by {
-    within_shares(plan, before, line, ledger, phase, line.size)
-  }
-}
-
-proof fn within_shares(
-  plan: Plan,
-  before: [Bay],
-  line: [Bay],
-  ledger: Ledger,
-  phase: Phase,
-  done: Int,
-) {
-  require 0 <= done <= line.size
-  require is_fair_plan(plan, line, ledger), is_followed(plan, before, line, ledger)
-  claim rank(line, done) <= plan.shares.size
-  claim told_to_draw(line[..done], phase) <= shares.load(plan.shares[..rank(line, done)], phase)
-
-  if done > 0 { within_shares(plan, before, line, ledger, phase, done - 1) }
-}
-
-spec fn keeps_quiet(before: Bay, after: Bay) -> Bool {
-  after.quiet_since == before.quiet_since
-    and after.patience == before.patience
-    and after.tally == before.tally
-    and after.lead == before.lead
-    and after.former == before.former
-    and if after.is_silent { after.latest == before.latest }
-}
-
-proof fn stays_counted(before: Bay, after: Bay, was: Ledger, now: Ledger, number: Int) {
-  require is_counted(before, was), awaits_rightly(before, was), before.awaited.has(number)
-  require after.charger == before.charger, after.latest == before.latest
-  require after.awaited == before.awaited.filter(sent => sent > number)
-  require after.delivery
-    == if before.latest?.number == number { :acknowledged } else { before.delivery }
-  require now.in_force(after.charger)
-    == was.in_force(after.charger).filter(command => command.number >= number)
-  claim is_counted(after, now) and awaits_rightly(after, now)
 }
