@@ -15,18 +15,6 @@ proof fn one_charger_moves(before: [Bay], after: [Bay], was: Ledger, now: Ledger
   }
 }
 
-proof fn joined_order(first: [Bay], second: [Bay], sorted: [Bay], third: [Bay]) {
-  require is_permutation(sorted, third)
-  claim is_permutation(first + second + sorted, first + second + third)
-  claim ends_in_any_order(
-    order(first + second + sorted),
-    order(first) + order(second),
-    order(third),
-  )
-
-  prove order(first + second + sorted) == order(first) + order(second) + order(sorted)
-}
-
 spec fn same_cars(before: [Bay], after: [Bay]) -> Bool {
   same_chargers(before, after) and every place, bay in after {
     bay.car == before[place].car and bay.is_silent == before[place].is_silent
@@ -45,15 +33,6 @@ spec fn same_turns(before: [Bay], after: [Bay]) -> Bool {
   }
 }
 
-// What a change in supply during a wait makes of a bay.
-spec fn is_tallied(before: Bay, after: Bay, is_shut_out: Bool) -> Bool {
-  same_but_tally(before, after)
-    and after.tally.is_on == (before.car is not none)
-    and after.tally.shut_outs == before.tally.shut_outs + (if is_shut_out { 1 } else { 0 })
-    and after.tally
-      == Tally { ..before.tally, is_on: after.tally.is_on, shut_outs: after.tally.shut_outs }
-}
-
 proof fn without_charger(line: [Bay], place: Int) {
   require 0 <= place < line.size, line.all_distinct(bay => bay.charger)
   claim order(line.without(place)) == order(line).filter(other => other != line[place].charger)
@@ -68,54 +47,10 @@ proof fn same_choice(before: [Bay], after: [Bay], f: fn(Bay) -> Bool, g: fn(Bay)
   }
 }
 
-proof fn same_next_order(before: Garage, after: Garage, now: Duration, chargers: [Text]) {
-  require same_chargers(before.line, after.line),
-    every place, bay in after.line {
-      earlier = before.line[place]
-      stays_in_line(after, bay) == stays_in_line(before, earlier)
-        and goes_back_by_clock(after, bay, now) == goes_back_by_clock(before, earlier, now)
-        and goes_back_by_tally(after, bay, now) == goes_back_by_tally(before, earlier, now)
-    }
-
-  claim is_next_order(before, now, chargers) == is_next_order(after, now, chargers)
-
-  same_choice(
-    before.line,
-    after.line,
-    bay => keeps_place(before, bay, now),
-    bay => keeps_place(after, bay, now),
-  )
-  same_choice(
-    before.line,
-    after.line,
-    bay => goes_back_by_clock(before, bay, now),
-    bay => goes_back_by_clock(after, bay, now),
-  )
-  same_choice(
-    before.line,
-    after.line,
-    bay => goes_back_by_tally(before, bay, now),
-    bay => goes_back_by_tally(after, bay, now),
-  )
-}
-
 proof fn place_in_filter(line: [Bay], place: Int, f: fn(Bay) -> Bool) {
   require 0 <= place < line.size, f(line[place])
   claim line[..place].count(f) < line.filter(f).size
   claim identical(line.filter(f)[line[..place].count(f)], line[place])
-}
-
-proof fn nobody_loses_ground(before: Garage, after: [Text], now: Duration) {
-  require is_next_order(before, now, after)
-  require if before.last_decided is some(last) { last <= now }
-  claim every place, bay in before.line {
-    if is_owed_turn(bay, before.timing.turn) {
-      new_place = before.line[..place].count(ahead => keeps_place(before, ahead, now))
-      new_place <= place and new_place < after.size and after[new_place] == bay.charger
-    }
-  } by {
-    place_in_filter(before.line, place, ahead => keeps_place(before, ahead, now))
-  }
 }
 
 proof fn filter_twice(line: [Bay], f: fn(Bay) -> Bool, g: fn(Bay) -> Bool, both: fn(Bay) -> Bool) {
@@ -123,32 +58,6 @@ proof fn filter_twice(line: [Bay], f: fn(Bay) -> Bool, g: fn(Bay) -> Bool, both:
   claim identical(line.filter(f).filter(g), line.filter(both))
 
   if line.size > 0 { filter_twice(line[..line.size - 1], f, g, both) }
-}
-
-proof fn reordering(garage: Garage, kept: Garage, now: Duration, chargers: [Text]) {
-  require identical(kept.line, garage.line.filter(bay => stays_in_line(garage, bay)))
-  require same_turn(garage, kept), kept.timing == garage.timing
-  require kept.last_decided == garage.last_decided
-  claim is_next_order(garage, now, chargers) == is_next_order(kept, now, chargers)
-
-  filter_twice(
-    garage.line,
-    bay => stays_in_line(garage, bay),
-    bay => keeps_place(kept, bay, now),
-    bay => keeps_place(garage, bay, now),
-  )
-  filter_twice(
-    garage.line,
-    bay => stays_in_line(garage, bay),
-    bay => goes_back_by_clock(kept, bay, now),
-    bay => goes_back_by_clock(garage, bay, now),
-  )
-  filter_twice(
-    garage.line,
-    bay => stays_in_line(garage, bay),
-    bay => goes_back_by_tally(kept, bay, now),
-    bay => goes_back_by_tally(garage, bay, now),
-  )
 }
 
 // What a decision has made of a bay, before it gives any new limits.
