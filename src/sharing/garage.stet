@@ -18,11 +18,12 @@ import ./current
 import ./ledger { Ledger, adds_no_excess, only_adds, only_moves }
 import ./shares { Share }
 
-part garage_steps/turns, garage_steps/silence, garage_steps/planning, garage_steps/sending
-part garage_rules/turns, garage_rules/silence, garage_rules/planning, garage_rules/sending
-part garage_rules
-part garage_proofs/turns, garage_proofs/silence, garage_proofs/planning, garage_proofs/sending
-part garage_proofs
+part garage_steps/line, garage_steps/turns, garage_steps/trades, garage_steps/silence
+part garage_steps/planning, garage_steps/sending
+part garage_rules/line, garage_rules/turns, garage_rules/trades, garage_rules/silence
+part garage_rules/planning, garage_rules/sending
+part garage_proofs/deciding, garage_proofs/line, garage_proofs/turns, garage_proofs/trades
+part garage_proofs/silence, garage_proofs/planning, garage_proofs/sending
 
 pub type Amps = current.Amps
 pub type Car = current.Car
@@ -583,81 +584,4 @@ pub fn Garage.excess(self) -> Currents {
   }
 
   @ledger.excess()
-}
-
-fn Garage.place_of(self, charger: Str) -> Size? { @line.find_where(bay => bay.charger == charger) }
-
-fn Garage.activity(self, bay: Bay) -> Activity {
-  car = bay.car else return :empty
-  if bay.limit() > 0 { return :charging }
-  if car.minimum > @ledger.supply.room_for(car.wiring) { :too_large } else { :waiting }
-}
-
-// Alike cars only trade places between turns. Their leads are measured then, and whenever there's
-// another car to compare them with.
-fn Garage.keep_level(edit self, served: Set<Text>?, came_back: [Text]) {
-  claim identical(self, Garage { ..old self, line: @line })
-  claim is_leveled(old @line, @line, served is not none)
-  claim keeps_gaps(old @line, @line, came_back, @timing.turn)
-  claim if served is not none { is_in_lead_order(@line, @timing.turn) }
-
-  has_one_arrived = @line.any(bay => bay.car is not none and bay.lead is none)
-  if served is none and not has_one_arrived and came_back.is_empty() { return }
-  @limit_losses(came_back)
-  if served is some(chargers) {
-    @trade_places()
-    @join_new_kinds(chargers)
-  }
-
-  // Without this step, the proof needs the longer search.
-  spec unmeasured = @line
-  @measure_leads()
-  proof gaps_kept(old @line, unmeasured, @line, came_back, @timing.turn)
-}
-
-fn Garage.trade_places(edit self) {
-  claim identical(self, Garage { ..old self, line: @line })
-  claim is_leveled(old @line, @line, true) and is_in_lead_order(@line, @timing.turn)
-  claim every bay in @line {
-    any earlier in old @line { same_but_tally(earlier, bay) }
-  }
-
-  alike.trade_places(edit @line, @timing.turn)
-  proof same_chargers_held(old @line, @line, @ledger)
-}
-
-fn Garage.join_new_kinds(edit self, served: Set<Text>) {
-  proved require is_in_lead_order(@line, @timing.turn)
-  claim identical(self, Garage { ..old self, line: @line })
-  claim is_in_lead_order(@line, @timing.turn)
-  claim same_chargers(old @line, @line)
-    and every place, bay in @line { has_joined((old @line)[place], bay, served) }
-
-  alike.join_new_kinds(edit @line, served, @timing.turn)
-}
-
-fn Garage.limit_losses(edit self, came_back: [Text]) {
-  claim identical(self, Garage { ..old self, line: @line })
-  claim same_chargers(old @line, @line) and keeps_other_leads(old @line, @line, came_back)
-
-  alike.limit_losses(edit @line, came_back, @timing.turn)
-}
-
-fn Garage.measure_leads(edit self) {
-  claim identical(self, Garage { ..old self, line: @line })
-  claim same_chargers(old @line, @line)
-    and every place, bay in @line { same_but_lead((old @line)[place], bay) }
-  claim is_measured(old @line, @line, @timing.turn)
-  claim if is_in_lead_order(old @line, @timing.turn) { is_in_lead_order(@line, @timing.turn) }
-
-  alike.measure_leads(edit @line, @timing.turn)
-}
-
-// Dropping a charger forgets how slow it is, so that's put off while a car is waiting. Otherwise a
-// slow charger would be taken for dead with each new car, and the wait might never end.
-fn Garage.drop_finished(edit self) {
-  claim identical(@line, (old @line).filter(bay => stays_in_line(old self, bay)))
-  claim identical(self, Garage { ..old self, line: @line })
-
-  @line.retain(bay => @is_car_waiting or not bay.is_finished())
 }

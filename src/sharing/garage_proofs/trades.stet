@@ -1,0 +1,98 @@
+// The terms and lemmas that a Garage's proofs about alike cars use along the way.
+part of garage
+
+// ---- Leads ----
+
+spec fn keeps_gaps(before: [Bay], after: [Bay], came_back: [Text], turn: Duration) -> Bool {
+  every one in after {
+    every other in after {
+      every ones in before {
+        every others in before {
+          if are_alike(one, other)
+              and not came_back.has(one.charger)
+              and not came_back.has(other.charger)
+              and ones.former is none
+              and others.former is none
+              and ones.charger == one.charger
+              and others.charger == other.charger {
+            keeps_gap(one, other, ones.lead, others.lead, turn)
+          }
+        }
+      }
+    }
+  }
+}
+
+proof fn gaps_kept(first: [Bay], before: [Bay], after: [Bay], came_back: [Text], turn: Duration) {
+  require first.all_distinct(bay => bay.charger), same_chargers(before, after)
+  require is_measured(before, after, turn)
+  require every bay in before {
+    any earlier in first {
+      earlier.charger == bay.charger
+        and (earlier.lead == bay.lead or earlier.former is not none or came_back.has(bay.charger))
+    }
+  }
+
+  claim keeps_gaps(first, after, came_back, turn)
+}
+
+proof fn gaps_counted(
+  first: Garage,
+  rotated: [Bay],
+  leveled: [Bay],
+  line: [Bay],
+  came_back: [Text],
+  now: Duration,
+) {
+  require were_silent(first.line, came_back)
+  require all_tallied(first, rotated, now), is_leveled(rotated, leveled, true)
+  require keeps_gaps(rotated, leveled, came_back, first.timing.turn)
+  require same_cars(leveled, line), every place, bay in line { bay.lead == leveled[place].lead }
+  claim are_gaps_counted(first, now, line)
+
+  prove keeps_gaps(rotated, line, came_back, first.timing.turn)
+}
+
+// ---- Trades ----
+
+// The same bays are there. Each place has its tally, and only alike cars have moved, if any may.
+spec fn is_leveled(before: [Bay], after: [Bay], may_move: Bool) -> Bool {
+  keeps_kinds(before, after)
+    and (may_move or same_chargers(before, after))
+    and (every place, bay in after { bay.tally == before[place].tally })
+    and (every bay in after {
+      any earlier in before { same_but_standing(earlier, bay) }
+    })
+    and every earlier in before {
+      any bay in after { same_but_standing(earlier, bay) }
+    }
+}
+
+proof fn still_traded(first: Garage, rotated: [Bay], leveled: [Bay], line: [Bay], now: Duration) {
+  require all_tallied(first, rotated, now), is_leveled(rotated, leveled, is_turn_over(first, now))
+  require same_cars(leveled, line)
+  require every place, bay in line {
+    bay.tally == leveled[place].tally
+      and bay.lead == leveled[place].lead
+      and bay.former == leveled[place].former
+  }
+
+  claim is_traded(first, now, order(rotated), line)
+  claim is_turn_over(first, now) or order(line) == order(rotated)
+  claim if is_in_lead_order(leveled, first.timing.turn) {
+    is_in_lead_order(line, first.timing.turn)
+  }
+}
+
+proof fn no_ground_traded(first: Garage, rotated: [Text], line: [Bay], now: Duration) {
+  require is_traded(first, now, rotated, line)
+  require every bay in line {
+    any earlier in first.line { earlier.charger == bay.charger and earlier.car == bay.car }
+  }
+
+  claim every bay in first.line {
+    every place, charger in rotated {
+      if charger == bay.charger and not may_trade(first, bay) { line[place].charger == charger }
+    }
+  }
+}
