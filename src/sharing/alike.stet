@@ -3,7 +3,7 @@
 // Taking turns in order isn't enough for that, since dips can fall in step with the order. So each
 // car has a lead, which is how much longer it has charged than the others of its kind, and those
 // with the least get the kind's best places in the line.
-import ./bay { Bay, same_but_lead, same_but_standing, same_but_tally }
+import ./bay { Bay, same_but_lead, same_but_standing, same_but_progress }
 import ./current { Amps, Wiring }
 
 part alike_rules, alike_proofs
@@ -18,23 +18,23 @@ fn counted_as(bay: Bay) -> Kind? {
 }
 
 // Alike cars trade places, so that the smallest leads come first. Each place keeps its kind and its
-// tally, so to a car of another kind, nothing has changed.
+// progress, so to a car of another kind, nothing has changed.
 pub fn trade_places(edit line: List<Bay>, turn: Duration) {
   proved require turn > 0s
   claim keeps_kinds(old line, line) and is_in_lead_order(line, turn)
-  claim every place, bay in line { bay.tally == (old line)[place].tally }
+  claim every place, bay in line { bay.progress == (old line)[place].progress }
   claim is_permutation(line.map(bay => bay.charger), (old line).map(bay => bay.charger))
   claim every bay in line {
-    any earlier in old line { same_but_tally(earlier, bay) }
+    any earlier in old line { same_but_progress(earlier, bay) }
   }
 
   claim every earlier in old line {
-    any bay in line { same_but_tally(earlier, bay) }
+    any bay in line { same_but_progress(earlier, bay) }
   }
 
-  tallies = line.map(bay => bay.tally)
+  progress = line.map(bay => bay.progress)
   sort_kinds(edit line, turn)
-  for place, edit bay in line { bay.set_tally(tallies[place]) }
+  for place, edit bay in line { bay.set_progress(progress[place]) }
 }
 
 fn sort_kinds(edit line: List<Bay>, turn: Duration) {

@@ -79,7 +79,7 @@ pub spec fn keeps_other_leads(before: [Bay], after: [Bay], chargers: [Text]) -> 
 // A car sits out the trades until it has had its turn, and only gets another lead then.
 pub spec fn has_joined(before: Bay, after: Bay, served: Set<Text>) -> Bool {
   same_but_standing(before, after)
-    and after.tally == before.tally
+    and after.progress == before.progress
     and after.sits_out_trades() == (before.sits_out_trades() and not served.has(before.charger))
     and (after.lead == before.lead or (before.sits_out_trades() and not after.sits_out_trades()))
 }

@@ -2,17 +2,22 @@
 import ./current { Amps, Car, Currents }
 import ./ledger { Command, Ledger }
 
+part bay_rules
+
 pub type Delivery = unsent | sent(at: Duration) | acknowledged
 
-// How a car has fared since it last joined the back of the line, in the time when some car was
-// waiting. It's always kept, but turns only go by it once a change in supply has switched it on.
-pub data Tally {
+// What counts toward a car's turn, since it last joined the back of the line: see `has_had_turn`.
+pub data Progress {
+  // Its tally, which counts the time when some car was waiting. That's always added up, but turns
+  // only go by it once a change in supply has put the car on a tally.
   charged: Duration = 0s,
   paused: Duration = 0s,
-  is_on: Bool = false,
+  is_on_tally: Bool = false,
   // Once a new minimum may have interrupted the car, this is how long it has charged during turns.
+  // It only counts while the car isn't on a tally.
   kept: Duration? = none,
-  // How often a change has taken its room or its limit away, while it had the first call.
+  // How often a change has taken its room or its limit away, while it had the first call. These
+  // count whether or not it's on a tally.
   shut_outs: Int = 0,
 }
 
@@ -30,7 +35,7 @@ pub type Bay {
   pub readonly latest: Command? = none,
   pub readonly delivery: Delivery = :acknowledged,
   pub readonly charging_since: Duration? = none,
-  pub readonly tally: Tally = Tally {},
+  pub readonly progress: Progress = Progress {},
   // How much longer its car has charged than others of its kind: see alike.stet. A car has none
   // until a decision finds it here.
   pub readonly lead: Duration? = none,
@@ -47,64 +52,11 @@ pub type Bay {
   // A new range can leave its limit outside it, until the next decision.
   claim if @latest is some(command) { command.charger == @charger and is_wired_for(command, @car) }
   claim if @delivery is not :acknowledged { @latest is not none } else { @quiet_since is none }
-  claim if @tally.is_on or @tally.kept is not none or @tally.shut_outs > 0 { @car is not none }
+  claim if @progress.is_on_tally or @progress.kept is not none or @progress.shut_outs > 0 {
+    @car is not none
+  }
   claim if @lead is some(lead) { lead >= 0s }
   claim (@charging_since is not none) == (@latest is some(command) and command.amps > 0)
-
-spec fn is_wired_for(command: Command, car: Car?) -> Bool {
-  command.amps == 0 or car?.wiring == command.wiring
-}
-
-// The command is for nothing, or for what the car can use on the phases that it has.
-pub spec fn suits(command: Command, car: Car?) -> Bool {
-  command.amps == 0
-    or (car is some(here)
-      and command.wiring == here.wiring
-      and here.minimum <= command.amps <= here.maximum)
-}
-
-pub spec fn is_in_range(bay: Bay) -> Bool {
-  if bay.latest is some(command) { suits(command, bay.car) }
-}
-
-// The ledger counts the bay's latest command, and has none for that charger that's later. Once that
-// has been acknowledged, it counts no other.
-pub spec fn is_counted(bay: Bay, ledger: Ledger) -> Bool {
-  in_force = ledger.in_force(bay.charger)
-  latest = bay.latest else return every command in in_force { command.amps == 0 }
-  in_force.has(latest) and every command in in_force {
-    command == latest or (bay.owes_answer() and command.number < latest.number)
-  }
-}
-
-// Answers are awaited only for commands in force, and for the latest just while it's on its way.
-pub spec fn awaits_rightly(bay: Bay, ledger: Ledger) -> Bool {
-  in_force = ledger.in_force(bay.charger)
-  (bay.delivery is :sent(_)) == (bay.latest is some(latest) and bay.awaited.has(latest.number))
-    and every number in bay.awaited { in_force.any(command => command.number == number) }
-}
-
-pub spec fn same_but_tally(before: Bay, after: Bay) -> Bool {
-  identical(after, Bay { ..before, tally: after.tally })
-}
-
-pub spec fn same_but_times(before: Bay, after: Bay) -> Bool {
-  identical(after, Bay { ..before, tally: after.tally, lead: after.lead })
-}
-
-pub spec fn same_but_range_and_tally(before: Bay, after: Bay) -> Bool {
-  identical(after, Bay { ..before, car: after.car, tally: after.tally, former: after.former })
-}
-
-// It may also have forgotten a former minimum.
-pub spec fn same_but_standing(before: Bay, after: Bay) -> Bool {
-  identical(after, Bay { ..before, tally: after.tally, lead: after.lead, former: after.former })
-    and (after.former is none or after.former == before.former)
-}
-
-pub spec fn same_but_lead(before: Bay, after: Bay) -> Bool {
-  identical(after, Bay { ..before, lead: after.lead })
-}
 
 pub fn Bay.new(charger: Str, patience: Duration) -> Bay { Bay { charger, car: none, patience } }
 
@@ -124,17 +76,17 @@ pub fn Bay.is_finished(self) -> Bool { @car is none and @delivery is :acknowledg
 // A car that keeps being shut out may never charge at all, while each of its spells stops the cars
 // behind it. So it has to make way in the end.
 pub fn Bay.has_had_turn(self, now: Duration, turn: Duration) -> Bool {
-  if @tally.shut_outs >= shut_outs_per_turn { return true }
-  if @tally.is_on {
-    return @tally.charged > 0s and @tally.charged >= min(turn / 2, @tally.paused)
+  if @progress.shut_outs >= shut_outs_per_turn { return true }
+  if @progress.is_on_tally {
+    return @progress.charged > 0s and @progress.charged >= min(turn / 2, @progress.paused)
   }
 
   (@charging_since is some(since) and now - since >= turn / 2)
-    or (@tally.kept is some(kept) and kept >= turn / 2)
+    or (@progress.kept is some(kept) and kept >= turn / 2)
 }
 
 pub fn Bay.add_to_tally(edit self, span: Duration) {
-  if @limit() > 0 { @tally.charged += span } else { @tally.paused += span }
+  if @limit() > 0 { @progress.charged += span } else { @progress.paused += span }
 }
 
 // Whether it could be given a share of this room, if there were no other cars.
@@ -145,7 +97,7 @@ pub fn Bay.fits_in(self, room: Currents) -> Bool {
 pub fn Bay.count_shut_out(edit self) {
   proved require @car is not none
 
-  @tally.shut_outs += 1
+  @progress.shut_outs += 1
 }
 
 // If it kept its lead, it would be traded into the turns of the cars like it, and use those up too.
@@ -153,7 +105,7 @@ pub fn Bay.count_own_shut_out(edit self) {
   proved require @car is not none
 
   @count_shut_out()
-  if @tally.shut_outs >= shut_outs_per_turn and edit @former is some(former) {
+  if @progress.shut_outs >= shut_outs_per_turn and edit @former is some(former) {
     former.is_void = true
   }
 }
@@ -161,13 +113,13 @@ pub fn Bay.count_own_shut_out(edit self) {
 // Starts to add up the car's charging, so that a pause won't lose what it has had of this turn.
 pub fn Bay.keep_time(edit self, turn_began: Duration, now: Duration) {
   if @charging_since is some(since) {
-    @tally.kept = @tally.kept else (now - max(since, turn_began))
+    @progress.kept = @progress.kept else (now - max(since, turn_began))
   }
 }
 
 // This much of a turn has gone by.
 pub fn Bay.count_turn_time(edit self, span: Duration) {
-  if @limit() > 0 and @tally.kept is some(kept) { @tally.kept = kept + span }
+  if @limit() > 0 and @progress.kept is some(kept) { @progress.kept = kept + span }
 }
 
 // Its lead is void or is over cars that it's no longer like, so it can't be compared.
@@ -197,23 +149,23 @@ pub fn Bay.set_lead(edit self, lead: Duration) {
   @lead = lead
 }
 
-pub fn Bay.set_tally(edit self, tally: Tally) {
-  proved require if tally.is_on or tally.kept is not none or tally.shut_outs > 0 {
+pub fn Bay.set_progress(edit self, progress: Progress) {
+  proved require if progress.is_on_tally or progress.kept is not none or progress.shut_outs > 0 {
     @car is not none
   }
 
-  @tally = tally
+  @progress = progress
 }
 
-pub fn Bay.put_on_tally(edit self) { @tally.is_on = @car is not none }
+pub fn Bay.put_on_tally(edit self) { @progress.is_on_tally = @car is not none }
 
-pub fn Bay.clear_tally(edit self) { @tally = Tally {} }
+pub fn Bay.clear_progress(edit self) { @progress = Progress {} }
 
 pub fn Bay.plug_in(edit self, car: Car) {
   require @car is none
 
   @car = car
-  @clear_tally()
+  @clear_progress()
   @lead = none
   @former = none
 }
@@ -230,7 +182,7 @@ pub fn Bay.set_range(edit self, minimum: Amps, maximum: Amps) {
 
 pub fn Bay.unplug(edit self, edit ledger: Ledger) {
   @stop(edit ledger)
-  @clear_tally()
+  @clear_progress()
   @car = none
 }
 

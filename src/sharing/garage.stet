@@ -11,8 +11,9 @@ import ./alike {
   longest_lead,
 }
 import ./bay {
-  Bay, Tally, awaits_rightly, is_counted, is_in_range, same_but_lead, same_but_range_and_tally,
-  same_but_standing, same_but_tally, same_but_times, suits,
+  Bay, Progress, awaits_rightly, is_counted, is_in_range, same_but_lead,
+  same_but_car_progress_and_former, same_but_standing, same_but_progress,
+  same_but_progress_and_lead, suits,
 }
 import ./current
 import ./ledger { Ledger, adds_no_excess, only_adds, only_moves }
@@ -122,7 +123,7 @@ pub type Garage {
     same_turn(old self, self) and keeps_charging_times(old @line, @line)
   }
   claim every pub method except [decide, set_supply, set_range] {
-    @is_turn_fixed == old @is_turn_fixed and keeps_tallies_and_leads(old self, self)
+    @is_turn_fixed == old @is_turn_fixed and keeps_progress_and_leads(old self, self)
   }
   // Until the supply or a minimum changes, no turn's end is fixed, and no car is on a tally,
   // keeps its time or is shut out.
@@ -133,8 +134,8 @@ pub type Garage {
   // Only a new minimum has a car sit out the trades.
   claim every pub method except [set_range] { adds_none_sitting_out(old @line, @line) }
   claim every method { @timing == old @timing }
-  // A car that's waiting never loses ground, unless its tally or the time that it has kept shows
-  // that it has had its turn, or it can trade places with a car like it.
+  // A car that's waiting never loses ground, unless its progress shows that it has had its turn, or
+  // it can trade places with a car like it.
   claim every pub method {
     every place, bay in old @line {
       if is_owed_turn(bay, @timing.turn) and not may_trade(old self, bay) {
@@ -185,13 +186,14 @@ pub fn Garage.set_supply(edit self, supply: Currents) {
   claim @has_moved == (is_change or old @has_moved)
   claim every place, bay in @line {
     earlier = (old @line)[place]
-    is_on = if is_during_wait { bay.car is not none } else { earlier.tally.is_on }
+    is_on_tally = if is_during_wait { bay.car is not none } else { earlier.progress.is_on_tally }
     is_shut_out = is_during_wait
       and has_first_call(old @line, old @ledger, place)
       and not fits(earlier, old @line, @ledger)
-    same_but_tally(earlier, bay)
-      and bay.tally == Tally { ..earlier.tally, is_on, shut_outs: bay.tally.shut_outs }
-      and bay.tally.shut_outs == earlier.tally.shut_outs + if is_shut_out { 1 } else { 0 }
+    same_but_progress(earlier, bay)
+      and bay.progress
+        == Progress { ..earlier.progress, is_on_tally, shut_outs: bay.progress.shut_outs }
+      and bay.progress.shut_outs == earlier.progress.shut_outs + if is_shut_out { 1 } else { 0 }
   }
 
   if supply == @ledger.supply { return }
@@ -272,7 +274,7 @@ pub fn Garage.set_range(edit self, charger: Str, minimum: Amps, maximum: Amps) f
 
   // No car moves in the line, and no limit or clock is touched.
   claim identical(@ledger, old @ledger) and same_chargers(old @line, @line)
-  claim every place, bay in @line { same_but_range_and_tally((old @line)[place], bay) }
+  claim every place, bay in @line { same_but_car_progress_and_former((old @line)[place], bay) }
 
   // Trades go by the leads, so a range that changed one could move a car when the turn ends.
   claim every place, bay in @line { bay.lead == (old @line)[place].lead }
@@ -284,8 +286,8 @@ pub fn Garage.set_range(edit self, charger: Str, minimum: Amps, maximum: Amps) f
   claim @is_turn_fixed == (old @is_turn_fixed or (is_new_minimum and is_turn_running(old self)))
   claim every place, bay in @line {
     earlier = (old @line)[place]
-    kept = if is_new_minimum { time_to_keep(old self, earlier) } else { earlier.tally.kept }
-    bay.tally == Tally { ..earlier.tally, kept, shut_outs: bay.tally.shut_outs }
+    kept = if is_new_minimum { time_to_keep(old self, earlier) } else { earlier.progress.kept }
+    bay.progress == Progress { ..earlier.progress, kept, shut_outs: bay.progress.shut_outs }
   }
 
   // A car with the first call is shut out by a minimum that's above its limit, or that doesn't fit.
@@ -297,7 +299,7 @@ pub fn Garage.set_range(edit self, charger: Str, minimum: Amps, maximum: Amps) f
       and is_turn_running(old self)
       and has_first_call(old @line, @ledger, place)
       and (0 < bay.limit() < minimum or not fits(bay, old @line, @ledger))
-    bay.tally.shut_outs == earlier.tally.shut_outs + (if is_shut_out { 1 } else { 0 })
+    bay.progress.shut_outs == earlier.progress.shut_outs + (if is_shut_out { 1 } else { 0 })
       and is_former_noted(earlier, bay, is_changed, is_shut_out)
   }
 
@@ -419,7 +421,7 @@ pub fn Garage.decide(edit self, now: Duration) -> Decision fails Refusal {
   claim if succeeds { are_latest(result.commands, @line, @ledger) }
 
   // When a turn is due to end, those that have had theirs go to the back. Alike cars may then trade
-  // places, unless they sit that out, and leave the tallies where they are. Nobody else moves. A
+  // places, unless they sit that out, and each place keeps its progress. Nobody else moves. A
   // tally counts all the time that some car was waiting, until its car goes to the back.
   claim if succeeds {
     any rotated: [Text] {

@@ -26,7 +26,7 @@ spec fn all_tallied(first: Garage, line: [Bay], now: Duration) -> Bool {
       earlier.charger == bay.charger
         and earlier.car == bay.car
         and earlier.former == bay.former
-        and bay.tally == next_tally(first, earlier, now)
+        and bay.progress == next_progress(first, earlier, now)
         and bay.lead == lead_at(first, earlier, now)
     }
   }
@@ -36,7 +36,7 @@ proof fn ready_to_plan(first: Garage, watched: Garage, kept: Garage, line: [Bay]
   require same_chargers(first.line, watched.line),
     every place, bay in watched.line {
       is_ready_to_plan(first, first.line[place], bay, now)
-        and next_tally(watched, bay, now) == next_tally(first, first.line[place], now)
+        and next_progress(watched, bay, now) == next_progress(first, first.line[place], now)
         and bay.lead == lead_at(first, first.line[place], now)
         and bay.former == first.line[place].former
     }
@@ -46,7 +46,7 @@ proof fn ready_to_plan(first: Garage, watched: Garage, kept: Garage, line: [Bay]
   require kept.last_decided == watched.last_decided
   require every bay in line {
     any earlier in kept.line {
-      same_but_tally(earlier, bay) and bay.tally == next_tally(kept, earlier, now)
+      same_but_progress(earlier, bay) and bay.progress == next_progress(kept, earlier, now)
     }
   }
 
@@ -69,7 +69,7 @@ spec fn is_decided(
   ledger: Ledger,
   now: Duration,
 ) -> Bool {
-  bay.tally == ready.tally
+  bay.progress == ready.progress
     and bay.lead == ready.lead
     and bay.former == ready.former
     and bay.patience == ready.patience

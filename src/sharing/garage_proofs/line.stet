@@ -19,7 +19,7 @@ spec fn same_turns(before: [Bay], after: [Bay]) -> Bool {
       and bay.latest == before[place].latest
       and bay.owes_answer() == before[place].owes_answer()
       and bay.charging_since == before[place].charging_since
-      and bay.tally == before[place].tally
+      and bay.progress == before[place].progress
       and bay.lead == before[place].lead
       and bay.former == before[place].former
   }

@@ -25,7 +25,7 @@ proof fn same_plan(plan: Plan, before: [Bay], after: [Bay], was: Ledger, now: Le
 spec fn keeps_quiet(before: Bay, after: Bay) -> Bool {
   after.quiet_since == before.quiet_since
     and after.patience == before.patience
-    and after.tally == before.tally
+    and after.progress == before.progress
     and after.lead == before.lead
     and after.former == before.former
     and if after.is_silent { after.latest == before.latest }

@@ -49,7 +49,7 @@ spec fn is_cut(before: Bay, after: Bay, must: Bool) -> Bool {
     and after.awaited == before.awaited
     and after.quiet_since == before.quiet_since
     and after.patience == before.patience
-    and after.tally == before.tally
+    and after.progress == before.progress
     and after.lead == before.lead
     and after.former == before.former
 }

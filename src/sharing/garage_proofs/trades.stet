@@ -55,11 +55,11 @@ proof fn gaps_counted(
 
 // ---- Trades ----
 
-// The same bays are there. Each place has its tally, and only alike cars have moved, if any may.
+// The same bays are there. Each place has its progress, and only alike cars have moved, if any may.
 spec fn is_leveled(before: [Bay], after: [Bay], may_move: Bool) -> Bool {
   keeps_kinds(before, after)
     and (may_move or same_chargers(before, after))
-    and (every place, bay in after { bay.tally == before[place].tally })
+    and (every place, bay in after { bay.progress == before[place].progress })
     and (every bay in after {
       any earlier in before { same_but_standing(earlier, bay) }
     })
@@ -72,7 +72,7 @@ proof fn still_traded(first: Garage, rotated: [Bay], leveled: [Bay], line: [Bay]
   require all_tallied(first, rotated, now), is_leveled(rotated, leveled, is_turn_over(first, now))
   require same_cars(leveled, line)
   require every place, bay in line {
-    bay.tally == leveled[place].tally
+    bay.progress == leveled[place].progress
       and bay.lead == leveled[place].lead
       and bay.former == leveled[place].former
   }

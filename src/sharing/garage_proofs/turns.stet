@@ -5,11 +5,14 @@ part of garage
 
 // What a change in supply during a wait makes of a bay.
 spec fn is_tallied(before: Bay, after: Bay, is_shut_out: Bool) -> Bool {
-  same_but_tally(before, after)
-    and after.tally.is_on == (before.car is not none)
-    and after.tally.shut_outs == before.tally.shut_outs + (if is_shut_out { 1 } else { 0 })
-    and after.tally
-      == Tally { ..before.tally, is_on: after.tally.is_on, shut_outs: after.tally.shut_outs }
+  same_but_progress(before, after)
+    and after.progress.is_on_tally == (before.car is not none)
+    and after.progress.shut_outs == before.progress.shut_outs + (if is_shut_out { 1 } else { 0 })
+    and after.progress == Progress {
+      ..before.progress,
+      is_on_tally: after.progress.is_on_tally,
+      shut_outs: after.progress.shut_outs,
+    }
 }
 
 // ---- The line after a turn ----

@@ -52,7 +52,7 @@ spec fn is_former_noted(before: Bay, after: Bay, is_changed: Bool, is_shut_out: 
   after.former is some(former)
     and former.minimum == (before.former?.minimum else before.car?.minimum)
     and former.is_void
-      == (before.former?.is_void == true or (is_shut_out and is_often_shut_out(after.tally)))
+      == (before.former?.is_void == true or (is_shut_out and is_often_shut_out(after.progress)))
     and after.sits_out_trades() == (former.is_void or after.car?.minimum != former.minimum)
 }
 
@@ -86,12 +86,12 @@ spec fn needs_trades(garage: Garage) -> Bool {
 }
 
 // Each place has the charger that `rotated` puts there, or else one that has traded with it. Either
-// way, it has that charger's tally.
+// way, it has that charger's progress.
 spec fn is_traded(garage: Garage, now: Duration, rotated: [Text], line: [Bay]) -> Bool {
   rotated.size == line.size and every place, bay in line {
     any earlier in garage.line {
       earlier.charger == rotated[place]
-        and bay.tally == next_tally(garage, earlier, now)
+        and bay.progress == next_progress(garage, earlier, now)
         and (bay.charger == earlier.charger
           or (is_turn_over(garage, now)
             and have_alike_cars(bay, earlier)

@@ -30,7 +30,7 @@ spec fn same_turn(before: Garage, after: Garage) -> Bool {
 
 spec fn is_steady(garage: Garage) -> Bool {
   not garage.has_moved and not garage.is_turn_fixed and every bay in garage.line {
-    not bay.tally.is_on and bay.tally.kept is none and bay.tally.shut_outs == 0
+    not bay.progress.is_on_tally and bay.progress.kept is none and bay.progress.shut_outs == 0
   }
 }
 
@@ -51,39 +51,41 @@ spec fn keeps_charging_times(before: [Bay], after: [Bay]) -> Bool {
 // The time that the car keeps already, or else all that it had charged of this turn in one piece,
 // by the last decision.
 spec fn time_to_keep(garage: Garage, bay: Bay) -> Duration? {
-  if bay.tally.kept is not none { return bay.tally.kept }
+  if bay.progress.kept is not none { return bay.progress.kept }
   last = try garage.last_decided
   min(last - (try garage.turn_began), last - (try bay.charging_since))
 }
 
-// The bay's tally, with the time since the last decision added if a car was waiting then. For the
-// time that it keeps, it's enough that a turn was running, as one always is during a wait.
-spec fn tally_at(garage: Garage, bay: Bay, now: Duration) -> Tally {
-  last = garage.last_decided else return bay.tally
-  if garage.turn_began is none { return bay.tally }
-  kept: Duration? = if bay.limit() > 0 and bay.tally.kept is some(time) {
+// The bay's progress, with the time since the last decision added if a car was waiting then. For
+// the time that it keeps, it's enough that a turn was running, as one always is during a wait.
+spec fn progress_at(garage: Garage, bay: Bay, now: Duration) -> Progress {
+  last = garage.last_decided else return bay.progress
+  if garage.turn_began is none { return bay.progress }
+  kept: Duration? = if bay.limit() > 0 and bay.progress.kept is some(time) {
     time + (now - last)
   } else {
-    bay.tally.kept
+    bay.progress.kept
   }
 
-  if not garage.is_car_waiting { return Tally { ..bay.tally, kept } }
+  if not garage.is_car_waiting { return Progress { ..bay.progress, kept } }
   if bay.limit() == 0 {
-    return Tally { ..bay.tally, paused: bay.tally.paused + (now - last) }
+    return Progress { ..bay.progress, paused: bay.progress.paused + (now - last) }
   }
 
-  Tally { ..bay.tally, charged: bay.tally.charged + (now - last), kept }
+  Progress { ..bay.progress, charged: bay.progress.charged + (now - last), kept }
 }
 
-// A car that was there already has the tally and lead that it had, and a new one has neither.
-spec fn keeps_tallies_and_leads(before: Garage, after: Garage) -> Bool {
+// A car that was there already has the progress and lead that it had, and a new one has neither.
+spec fn keeps_progress_and_leads(before: Garage, after: Garage) -> Bool {
   every bay in after.line {
     bay.car is none
       or if before.car_at(bay.charger) is none {
-        bay.tally == Tally {} and bay.lead is none
+        bay.progress == Progress {} and bay.lead is none
       } else {
         any earlier in before.line {
-          earlier.charger == bay.charger and earlier.tally == bay.tally and earlier.lead == bay.lead
+          earlier.charger == bay.charger
+            and earlier.progress == bay.progress
+            and earlier.lead == bay.lead
         }
       }
   }
@@ -119,33 +121,35 @@ spec fn has_first_call(line: [Bay], ledger: Ledger, place: Int) -> Bool {
 
 // ---- Who has had a turn ----
 
-spec fn is_often_shut_out(tally: Tally) -> Bool { tally.shut_outs >= 10 }
+spec fn is_often_shut_out(progress: Progress) -> Bool { progress.shut_outs >= 10 }
 
-spec fn shows_turn(tally: Tally, turn: Duration) -> Bool {
-  tally.is_on
-    and (is_often_shut_out(tally)
-      or (tally.charged > 0s and (tally.charged >= turn / 2 or tally.charged >= tally.paused)))
+spec fn shows_turn(progress: Progress, turn: Duration) -> Bool {
+  progress.is_on_tally
+    and (is_often_shut_out(progress)
+      or (progress.charged > 0s
+        and (progress.charged >= turn / 2 or progress.charged >= progress.paused)))
 }
 
-spec fn has_kept_turn(tally: Tally, turn: Duration) -> Bool {
-  not tally.is_on and (is_often_shut_out(tally) or (tally.kept is some(time) and time >= turn / 2))
+spec fn has_kept_turn(progress: Progress, turn: Duration) -> Bool {
+  not progress.is_on_tally
+    and (is_often_shut_out(progress) or (progress.kept is some(time) and time >= turn / 2))
 }
 
 spec fn is_owed_turn(bay: Bay, turn: Duration) -> Bool {
-  is_paused(bay) and not shows_turn(bay.tally, turn) and not has_kept_turn(bay.tally, turn)
+  is_paused(bay) and not shows_turn(bay.progress, turn) and not has_kept_turn(bay.progress, turn)
 }
 
 // ---- The line after a turn ----
 
 spec fn goes_back_by_clock(garage: Garage, bay: Bay, now: Duration) -> Bool {
   is_turn_over(garage, now)
-    and not bay.tally.is_on
+    and not bay.progress.is_on_tally
     and (has_lasted(bay.charging_since, garage.timing.turn / 2, now)
-      or has_kept_turn(tally_at(garage, bay, now), garage.timing.turn))
+      or has_kept_turn(progress_at(garage, bay, now), garage.timing.turn))
 }
 
 spec fn goes_back_by_tally(garage: Garage, bay: Bay, now: Duration) -> Bool {
-  is_turn_over(garage, now) and shows_turn(tally_at(garage, bay, now), garage.timing.turn)
+  is_turn_over(garage, now) and shows_turn(progress_at(garage, bay, now), garage.timing.turn)
 }
 
 spec fn goes_back(garage: Garage, bay: Bay, now: Duration) -> Bool {
@@ -156,8 +160,8 @@ spec fn keeps_place(garage: Garage, bay: Bay, now: Duration) -> Bool {
   stays_in_line(garage, bay) and not goes_back(garage, bay, now)
 }
 
-spec fn next_tally(garage: Garage, bay: Bay, now: Duration) -> Tally {
-  if goes_back(garage, bay, now) { Tally {} } else { tally_at(garage, bay, now) }
+spec fn next_progress(garage: Garage, bay: Bay, now: Duration) -> Progress {
+  if goes_back(garage, bay, now) { Progress {} } else { progress_at(garage, bay, now) }
 }
 
 spec fn ends_in_any_order(chargers: [Text], front: [Text], back: [Text]) -> Bool {

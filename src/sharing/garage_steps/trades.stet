@@ -27,7 +27,7 @@ fn Garage.trade_places(edit self) {
   claim identical(self, Garage { ..old self, line: @line })
   claim is_leveled(old @line, @line, true) and is_in_lead_order(@line, @timing.turn)
   claim every bay in @line {
-    any earlier in old @line { same_but_tally(earlier, bay) }
+    any earlier in old @line { same_but_progress(earlier, bay) }
   }
 
   alike.trade_places(edit @line, @timing.turn)

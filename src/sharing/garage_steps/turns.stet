@@ -9,8 +9,8 @@ fn Garage.advance_to(edit self, now: Duration) {
   claim identical(self, Garage { ..old self, line: @line, last_decided: now })
   claim same_chargers(old @line, @line) and every place, bay in @line {
     earlier = (old @line)[place]
-    same_but_times(earlier, bay)
-      and bay.tally == tally_at(old self, earlier, now)
+    same_but_progress_and_lead(earlier, bay)
+      and bay.progress == progress_at(old self, earlier, now)
       and bay.lead == lead_at(old self, earlier, now)
   }
 
@@ -34,12 +34,12 @@ fn Garage.end_turn_if_due(edit self, now: Duration) -> Set<Text>? {
   claim is_next_order(old self, now, order(@line))
   claim every bay in @line {
     any earlier in old @line {
-      same_but_tally(earlier, bay) and bay.tally == next_tally(old self, earlier, now)
+      same_but_progress(earlier, bay) and bay.progress == next_progress(old self, earlier, now)
     }
   }
 
   claim every earlier in old @line {
-    any bay in @line { same_but_tally(earlier, bay) }
+    any bay in @line { same_but_progress(earlier, bay) }
   }
 
   claim @turn_began == if is_turn_over(old self, now) { none } else { old @turn_began }
@@ -50,7 +50,7 @@ fn Garage.end_turn_if_due(edit self, now: Duration) -> Set<Text>? {
   if not is_due { return none }
   served = @line.filter(bay => bay.has_had_turn(now, @timing.turn)).map(bay => bay.charger)
   @rotate(now)
-  @clear_tallies(now)
+  @clear_progress(now)
   @turn_began = none
   @is_turn_fixed = false
   Set.of(served)
@@ -67,7 +67,7 @@ fn Garage.rotate(edit self, now: Duration) {
   // Of those that go back by their tallies, none is ahead of one that has charged less.
   claim every place, bay in @line {
     if goes_back_by_tally(old self, bay, now) {
-      every later in place..@line.size { bay.tally.charged <= @line[later].tally.charged }
+      every later in place..@line.size { bay.progress.charged <= @line[later].progress.charged }
     }
   }
 
@@ -86,7 +86,7 @@ fn Garage.rotate(edit self, now: Duration) {
 
     if not bay.has_had_turn(now, @timing.turn) {
       owed.push(bay)
-    } else if bay.tally.is_on {
+    } else if bay.progress.is_on_tally {
       tallied.push(bay)
     } else {
       served.push(bay)
@@ -95,7 +95,7 @@ fn Garage.rotate(edit self, now: Duration) {
 
   // Cars that always went back together would keep their order, and the last would take every dip.
   spec unsorted = tallied
-  tallied.sort_by(bay => bay.tally.charged)
+  tallied.sort_by(bay => bay.progress.charged)
   proof joined_order(owed, served, tallied, unsorted)
   @line = owed + served + tallied
   prove is_permutation(@line, old @line)
@@ -107,17 +107,17 @@ fn Garage.rotate(edit self, now: Duration) {
 }
 
 // Those that have had their turn start afresh.
-fn Garage.clear_tallies(edit self, now: Duration) {
+fn Garage.clear_progress(edit self, now: Duration) {
   claim identical(self, Garage { ..old self, line: @line })
   claim same_chargers(old @line, @line) and every place, bay in @line {
     earlier = (old @line)[place]
-    same_but_tally(earlier, bay)
-      and bay.tally
-        == if earlier.has_had_turn(now, @timing.turn) { Tally {} } else { earlier.tally }
+    same_but_progress(earlier, bay)
+      and bay.progress
+        == if earlier.has_had_turn(now, @timing.turn) { Progress {} } else { earlier.progress }
   }
 
   for edit bay in @line {
-    if bay.has_had_turn(now, @timing.turn) { bay.clear_tally() }
+    if bay.has_had_turn(now, @timing.turn) { bay.clear_progress() }
   }
 }
 
@@ -181,8 +181,8 @@ fn Garage.keep_times(edit self, began: Duration, last: Duration) {
   claim identical(self, Garage { ..old self, line: @line })
   claim same_chargers(old @line, @line) and every place, bay in @line {
     earlier = (old @line)[place]
-    same_but_tally(earlier, bay)
-      and bay.tally == Tally { ..earlier.tally, kept: time_to_keep(old self, earlier) }
+    same_but_progress(earlier, bay)
+      and bay.progress == Progress { ..earlier.progress, kept: time_to_keep(old self, earlier) }
   }
 
   for edit bay in @line { bay.keep_time(began, last) }
