@@ -481,7 +481,7 @@ pub fn Garage.decide(edit self, now: Duration) -> Decision fails Refusal {
       any earlier in old @line {
         earlier.charger == bay.charger
           and is_watched(old self, earlier, bay, now)
-          and is_left_or_stopped(earlier, bay, @line, @ledger)
+          and is_left_or_cut(earlier, bay, @line, @ledger)
       }
     }
   }
@@ -511,25 +511,16 @@ pub fn Garage.decide(edit self, now: Duration) -> Decision fails Refusal {
   proof still_ready(old self, rotated, reordered, now)
 
   @cut_silent()
-  spec stopped = self
+  spec cut = self
   plan = @plan()
   @follow(plan, now)
   @has_new_range = false
   spec decided = @line
   commands = @dispatch(now)
-  proof from_the_start(plan, old @line, stopped.line, decided, @ledger)
+  proof from_the_start(plan, old @line, cut.line, decided, @ledger)
   proof still_followed(plan, old @line, decided, @line, @ledger)
-  proof still_started(plan, old @line, stopped.line, decided, @line, old @ledger, stopped.ledger)
-  proof all_decided(
-    reordered,
-    stopped.line,
-    decided,
-    @line,
-    old @ledger,
-    stopped.ledger,
-    @ledger,
-    now,
-  )
+  proof still_started(plan, old @line, cut.line, decided, @line, old @ledger, cut.ledger)
+  proof all_decided(reordered, cut.line, decided, @line, old @ledger, cut.ledger, @ledger, now)
   proof each_accounted_for(old self, reordered, @line, @ledger, now)
   proof silent_in_time(old self, @line, now)
   @time_turn(now)

@@ -76,13 +76,13 @@ spec fn is_decided(
     and bay.quiet_since == (if bay.owes_answer() { ready.quiet_since else now } else { none })
     and (if bay.is_silent { bay.owes_answer() })
     and is_timed(ready, bay, now)
-    and is_left_or_stopped(ready, bay, line, ledger)
+    and is_left_or_cut(ready, bay, line, ledger)
     and is_not_raised_if_over(ready, bay, was)
 }
 
 proof fn all_decided(
   ready: [Bay],
-  stopped: [Bay],
+  cut: [Bay],
   followed: [Bay],
   line: [Bay],
   was: Ledger,
@@ -90,7 +90,7 @@ proof fn all_decided(
   ledger: Ledger,
   now: Duration,
 ) {
-  require same_cars(ready, stopped), same_cars(stopped, followed), same_cars(followed, line)
+  require same_cars(ready, cut), same_cars(cut, followed), same_cars(followed, line)
   require same_turns(followed, line), holds_the_same(was, between), ledger.supply == was.supply
   require every bay in ready {
     if bay.is_silent { bay.quiet_since is not none }
@@ -102,12 +102,14 @@ proof fn all_decided(
     }
   }
 
-  require every place, bay in stopped { is_cut(ready[place], bay, must_stop(bay, ready, was)) }
+  require every place, bay in cut {
+    is_cut_as_needed(ready[place], bay, must_stop(bay, ready, was))
+  }
 
   require every place, bay in followed {
-    is_timed(stopped[place], bay, now)
-      and keeps_quiet(stopped[place], bay)
-      and is_not_raised_if_over(stopped[place], bay, between)
+    is_timed(cut[place], bay, now)
+      and keeps_quiet(cut[place], bay)
+      and is_not_raised_if_over(cut[place], bay, between)
   }
 
   require every place, bay in line {
@@ -140,7 +142,7 @@ proof fn each_accounted_for(
         and earlier.car == bay.car
         and is_timed(earlier, bay, now)
         and is_watched(first, earlier, bay, now)
-        and is_left_or_stopped(earlier, bay, line, ledger)
+        and is_left_or_cut(earlier, bay, line, ledger)
         and is_not_raised_if_over(earlier, bay, first.ledger)
     }
   }

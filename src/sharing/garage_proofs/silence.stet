@@ -40,7 +40,7 @@ proof fn still_patient(
 
 // ---- Cutting ----
 
-spec fn is_cut(before: Bay, after: Bay, must: Bool) -> Bool {
+spec fn is_cut_as_needed(before: Bay, after: Bay, must: Bool) -> Bool {
   is_left = if must { before.limit() == 0 } else { not before.is_silent or is_in_range(before) }
   if is_left { return identical(after, before) }
   after.limit() == (if must { 0 } else { cut_limit(before) })

@@ -34,8 +34,8 @@ proof fn same_next_order(before: Garage, after: Garage, now: Duration, chargers:
     every place, bay in after.line {
       earlier = before.line[place]
       stays_in_line(after, bay) == stays_in_line(before, earlier)
-        and goes_back_by_clock(after, bay, now) == goes_back_by_clock(before, earlier, now)
-        and goes_back_by_tally(after, bay, now) == goes_back_by_tally(before, earlier, now)
+        and goes_back_off_tally(after, bay, now) == goes_back_off_tally(before, earlier, now)
+        and goes_back_on_tally(after, bay, now) == goes_back_on_tally(before, earlier, now)
     }
 
   claim is_next_order(before, now, chargers) == is_next_order(after, now, chargers)
@@ -49,14 +49,14 @@ proof fn same_next_order(before: Garage, after: Garage, now: Duration, chargers:
   same_choice(
     before.line,
     after.line,
-    bay => goes_back_by_clock(before, bay, now),
-    bay => goes_back_by_clock(after, bay, now),
+    bay => goes_back_off_tally(before, bay, now),
+    bay => goes_back_off_tally(after, bay, now),
   )
   same_choice(
     before.line,
     after.line,
-    bay => goes_back_by_tally(before, bay, now),
-    bay => goes_back_by_tally(after, bay, now),
+    bay => goes_back_on_tally(before, bay, now),
+    bay => goes_back_on_tally(after, bay, now),
   )
 }
 
@@ -75,14 +75,14 @@ proof fn reordering(garage: Garage, kept: Garage, now: Duration, chargers: [Text
   filter_twice(
     garage.line,
     bay => stays_in_line(garage, bay),
-    bay => goes_back_by_clock(kept, bay, now),
-    bay => goes_back_by_clock(garage, bay, now),
+    bay => goes_back_off_tally(kept, bay, now),
+    bay => goes_back_off_tally(garage, bay, now),
   )
   filter_twice(
     garage.line,
     bay => stays_in_line(garage, bay),
-    bay => goes_back_by_tally(kept, bay, now),
-    bay => goes_back_by_tally(garage, bay, now),
+    bay => goes_back_on_tally(kept, bay, now),
+    bay => goes_back_on_tally(garage, bay, now),
   )
 }
 

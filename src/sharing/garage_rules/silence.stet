@@ -84,7 +84,7 @@ spec fn cut_limit(bay: Bay) -> Int {
 
 // A silent charger gets 0 A if it must stop and doesn't have that already. Otherwise it only gets a
 // new limit if the one that it has is outside a new range.
-spec fn is_left_or_stopped(before: Bay, after: Bay, line: [Bay], ledger: Ledger) -> Bool {
+spec fn is_left_or_cut(before: Bay, after: Bay, line: [Bay], ledger: Ledger) -> Bool {
   if before.limit() > 0 and must_stop(after, line, ledger) { return after.limit() == 0 }
   if after.is_silent {
     if is_in_range(before) {

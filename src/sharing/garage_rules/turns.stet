@@ -123,37 +123,45 @@ spec fn has_first_call(line: [Bay], ledger: Ledger, place: Int) -> Bool {
 
 spec fn is_often_shut_out(progress: Progress) -> Bool { progress.shut_outs >= 10 }
 
-spec fn shows_turn(progress: Progress, turn: Duration) -> Bool {
-  progress.is_on_tally
-    and (is_often_shut_out(progress)
-      or (progress.charged > 0s
-        and (progress.charged >= turn / 2 or progress.charged >= progress.paused)))
+spec fn tally_shows_turn(progress: Progress, turn: Duration) -> Bool {
+  progress.charged > 0s and (progress.charged >= turn / 2 or progress.charged >= progress.paused)
 }
 
-spec fn has_kept_turn(progress: Progress, turn: Duration) -> Bool {
-  not progress.is_on_tally
-    and (is_often_shut_out(progress) or (progress.kept is some(time) and time >= turn / 2))
+spec fn has_kept_half_turn(progress: Progress, turn: Duration) -> Bool {
+  progress.kept is some(time) and time >= turn / 2
+}
+
+// These are the ways to have had a turn that count even if the car is paused.
+spec fn shows_turn(progress: Progress, turn: Duration) -> Bool {
+  is_often_shut_out(progress)
+    or if progress.is_on_tally {
+      tally_shows_turn(progress, turn)
+    } else {
+      has_kept_half_turn(progress, turn)
+    }
 }
 
 spec fn is_owed_turn(bay: Bay, turn: Duration) -> Bool {
-  is_paused(bay) and not shows_turn(bay.progress, turn) and not has_kept_turn(bay.progress, turn)
+  is_paused(bay) and not shows_turn(bay.progress, turn)
 }
 
 // ---- The line after a turn ----
 
-spec fn goes_back_by_clock(garage: Garage, bay: Bay, now: Duration) -> Bool {
-  is_turn_over(garage, now)
-    and not bay.progress.is_on_tally
-    and (has_lasted(bay.charging_since, garage.timing.turn / 2, now)
-      or has_kept_turn(progress_at(garage, bay, now), garage.timing.turn))
-}
-
-spec fn goes_back_by_tally(garage: Garage, bay: Bay, now: Duration) -> Bool {
-  is_turn_over(garage, now) and shows_turn(progress_at(garage, bay, now), garage.timing.turn)
-}
-
+// The turn is over, and the car's progress shows that it has had its own. For a car that isn't on a
+// tally, it's also enough to have charged for the last half turn.
 spec fn goes_back(garage: Garage, bay: Bay, now: Duration) -> Bool {
-  goes_back_by_clock(garage, bay, now) or goes_back_by_tally(garage, bay, now)
+  is_turn_over(garage, now)
+    and (shows_turn(progress_at(garage, bay, now), garage.timing.turn)
+      or (not bay.progress.is_on_tally
+        and has_lasted(bay.charging_since, garage.timing.turn / 2, now)))
+}
+
+spec fn goes_back_off_tally(garage: Garage, bay: Bay, now: Duration) -> Bool {
+  goes_back(garage, bay, now) and not bay.progress.is_on_tally
+}
+
+spec fn goes_back_on_tally(garage: Garage, bay: Bay, now: Duration) -> Bool {
+  goes_back(garage, bay, now) and bay.progress.is_on_tally
 }
 
 spec fn keeps_place(garage: Garage, bay: Bay, now: Duration) -> Bool {
@@ -168,13 +176,13 @@ spec fn ends_in_any_order(chargers: [Text], front: [Text], back: [Text]) -> Bool
   front.is_prefix_of(chargers) and is_permutation(chargers[front.size..], back)
 }
 
-// Those that keep their places come first, and then those that go back by the clock, both in the
-// order that they had. Those that go back by their tallies come last.
+// Those that keep their places come first, and then those that go back and aren't on a tally, both
+// in the order that they had. Those that go back and are on a tally come last.
 spec fn is_next_order(garage: Garage, now: Duration, chargers: [Text]) -> Bool {
   ends_in_any_order(
     chargers,
     order(garage.line.filter(bay => keeps_place(garage, bay, now)))
-      + order(garage.line.filter(bay => goes_back_by_clock(garage, bay, now))),
-    order(garage.line.filter(bay => goes_back_by_tally(garage, bay, now))),
+      + order(garage.line.filter(bay => goes_back_off_tally(garage, bay, now))),
+    order(garage.line.filter(bay => goes_back_on_tally(garage, bay, now))),
   )
 }

@@ -30,7 +30,7 @@ fn Garage.cut_silent(edit self) {
   claim identical(self, Garage { ..old self, line: @line, ledger: @ledger })
   claim holds_the_same(old @ledger, @ledger) and same_cars(old @line, @line)
   claim every place, bay in @line {
-    is_cut((old @line)[place], bay, must_stop(bay, old @line, old @ledger))
+    is_cut_as_needed((old @line)[place], bay, must_stop(bay, old @line, old @ledger))
   }
 
   claim every bay in @line {
@@ -44,7 +44,7 @@ fn Garage.cut_silent(edit self) {
     invariant same_cars(old @line, @line)
     invariant every each in @line { is_counted(each, @ledger) and awaits_rightly(each, @ledger) }
     invariant every at in 0..done {
-      is_cut((old @line)[at], @line[at], must_stop(@line[at], old @line, old @ledger))
+      is_cut_as_needed((old @line)[at], @line[at], must_stop(@line[at], old @line, old @ledger))
     }
 
     if not bay.is_silent { continue }

@@ -66,7 +66,7 @@ fn Garage.rotate(edit self, now: Duration) {
 
   // Of those that go back by their tallies, none is ahead of one that has charged less.
   claim every place, bay in @line {
-    if goes_back_by_tally(old self, bay, now) {
+    if goes_back_on_tally(old self, bay, now) {
       every later in place..@line.size { bay.progress.charged <= @line[later].progress.charged }
     }
   }
@@ -76,11 +76,11 @@ fn Garage.rotate(edit self, now: Duration) {
     invariant identical(owed, @line[..done].filter(ahead => keeps_place(old self, ahead, now)))
     invariant identical(
       served,
-      @line[..done].filter(ahead => goes_back_by_clock(old self, ahead, now)),
+      @line[..done].filter(ahead => goes_back_off_tally(old self, ahead, now)),
     )
     invariant identical(
       tallied,
-      @line[..done].filter(ahead => goes_back_by_tally(old self, ahead, now)),
+      @line[..done].filter(ahead => goes_back_on_tally(old self, ahead, now)),
     )
     invariant is_permutation(owed + served + tallied, @line[..done])
 
