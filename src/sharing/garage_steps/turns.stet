@@ -48,21 +48,21 @@ fn Garage.end_turn_if_due(edit self, now: Duration) -> Set<Text>? {
 
   is_due = @turn_began is some(began) and now - began >= @timing.turn
   if not is_due { return none }
-  served = @line.filter(bay => bay.has_had_turn(now, @timing.turn)).map(bay => bay.charger)
-  @rotate(now)
-  @clear_progress(now)
+  first_served = @rotate(now)
+  @clear_progress(first_served)
   @turn_began = none
   @is_turn_fixed = false
-  Set.of(served)
+  Set.of(@line[first_served..].map(bay => bay.charger))
 }
 
-// Ends a turn. Arrivals join at the back and the front is served first, so every wait comes to an
-// end.
-fn Garage.rotate(edit self, now: Duration) {
+// Sends the cars that have had their turn to the back, and returns the place where they begin.
+fn Garage.rotate(edit self, now: Duration) -> Size {
   proved require @last_decided == now and every bay in @line { stays_in_line(self, bay) }
   proved require is_turn_over(self, now)
   claim identical(self, Garage { ..old self, line: @line }) and is_permutation(@line, old @line)
   claim is_next_order(old self, now, order(@line))
+  claim result <= @line.size
+  claim every place, bay in @line { (place >= result) == goes_back(old self, bay, now) }
 
   // Of those that go back by their tallies, none is ahead of one that has charged less.
   claim every place, bay in @line {
@@ -97,6 +97,7 @@ fn Garage.rotate(edit self, now: Duration) {
   spec unsorted = tallied
   tallied.sort_by(bay => bay.progress.charged)
   proof joined_order(owed, served, tallied, unsorted)
+  first_served = owed.size
   @line = owed + served + tallied
   prove is_permutation(@line, old @line)
   prove every phase: Phase {
@@ -104,21 +105,21 @@ fn Garage.rotate(edit self, now: Duration) {
   } by {
     permutation_sum(@line, old @line, bay => @ledger.held(bay.charger).on(phase))
   }
+
+  first_served
 }
 
-// Those that have had their turn start afresh.
-fn Garage.clear_progress(edit self, now: Duration) {
+// The cars from this place to the back start afresh.
+fn Garage.clear_progress(edit self, first: Size) {
+  proved require first <= @line.size
   claim identical(self, Garage { ..old self, line: @line })
   claim same_chargers(old @line, @line) and every place, bay in @line {
     earlier = (old @line)[place]
     same_but_progress(earlier, bay)
-      and bay.progress
-        == if earlier.has_had_turn(now, @timing.turn) { Progress {} } else { earlier.progress }
+      and bay.progress == if place >= first { Progress {} } else { earlier.progress }
   }
 
-  for edit bay in @line {
-    if bay.has_had_turn(now, @timing.turn) { bay.clear_progress() }
-  }
+  for place in first..@line.size { @line[place].clear_progress() }
 }
 
 // Starts the turn's clock if a car is waiting, and stops it if none is and its end isn't fixed.
