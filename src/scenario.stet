@@ -23,21 +23,21 @@ pub type Action =
 
 pub data Mistake { line_number: Int, message: Text }
 
-table Problem  | message: Str {
-  bad_text     | "the line isn't printable UTF-8"
-  bad_setting  | "expected supply L1 L2 L3, turn TIME, timeout TIME, longest-timeout TIME, auto-ack TIME or an event's time"
-  bad_event    | "expected arrive CHARGER PHASES MIN MAX, range CHARGER MIN MAX, ack CHARGER [NUMBER], depart, mute or unmute CHARGER, supply L1 L2 L3, or status"
-  bad_change   | "expected range CHARGER MIN MAX"
-  bad_time     | "expected a time such as 1:05:00"
-  bad_number   | "expected a whole number, with no sign"
-  too_large    | "a number is too large"
-  bad_wiring   | "expected the phases to be L1, L2, L3 or all"
-  bad_range    | "the minimum has to be at least 1, and no more than the maximum"
-  zero_period  | "a turn or a timeout has to be longer than 0:00:00"
-  repeated     | "that setting was already given"
-  late_setting | "settings have to come before the events"
-  out_of_order | "the time is before that of the event above"
-  no_supply    | "a scenario needs a line such as supply 32 32 32, before its events"
+table Problem     | message: Str {
+  bad_text        | "the line isn't printable UTF-8"
+  bad_setting     | "expected supply L1 L2 L3, turn TIME, timeout TIME, longest-timeout TIME, auto-ack TIME or an event's time"
+  bad_event       | "expected arrive CHARGER PHASES MIN MAX, range CHARGER MIN MAX, ack CHARGER [NUMBER], depart, mute or unmute CHARGER, supply L1 L2 L3, or status"
+  bad_range_event | "expected range CHARGER MIN MAX"
+  bad_time        | "expected a time such as 1:05:00"
+  bad_number      | "expected a whole number, with no sign"
+  too_large       | "a number is too large"
+  bad_wiring      | "expected the phases to be L1, L2, L3 or all"
+  bad_minimum     | "the minimum has to be at least 1, and no more than the maximum"
+  zero_period     | "a turn or a timeout has to be longer than 0:00:00"
+  repeated        | "that setting was already given"
+  late_setting    | "settings have to come before the events"
+  out_of_order    | "the time is before that of the event above"
+  no_supply       | "a scenario needs a line such as supply 32 32 32, before its events"
 }
 
 pub table wiring_name(wiring: Wiring) -> Str {
@@ -123,7 +123,7 @@ fn parse_action(words: [Str]) -> Action {
       check_range(minimum, maximum)
       :range(charger, minimum, maximum)
     }
-    ["range", ..] => fail Problem.bad_change
+    ["range", ..] => fail Problem.bad_range_event
     ["ack", charger] => :acknowledge(charger, none)
     ["ack", charger, number] => :acknowledge(charger, parse_number(number))
     ["supply", l1, l2, l3] => :supply(parse_supply(l1, l2, l3))
@@ -146,7 +146,7 @@ fn parse_car(phases: Str, minimum: Amps, maximum: Amps) -> Car {
 }
 
 fn check_range(minimum: Amps, maximum: Amps) {
-  if not 1 <= minimum <= maximum { fail Problem.bad_range }
+  if not 1 <= minimum <= maximum { fail Problem.bad_minimum }
 }
 
 fn is_digits(word: Str) -> Bool {

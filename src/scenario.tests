@@ -81,7 +81,7 @@ test "says what's wrong, and on which line" {
   expect_problem("0:00:00 ack A 9223372036854775808", :too_large)
   expect_problem("turn {each("999999999", "9223372036854775807")}:00:00", :too_large)
   expect_problem("0:00:00 arrive A L4 6 32", :bad_wiring)
-  expect_problem("0:00:00 arrive A L1 {each("0 32", "7 6")}", :bad_range)
+  expect_problem("0:00:00 arrive A L1 {each("0 32", "7 6")}", :bad_minimum)
   expect_problem("{each("timeout", "longest-timeout")} 0:00:00", :zero_period)
   expect_problem("supply 1 1 1", :repeated)
   expect_problem("0:00:00 status\nturn 0:01:00", :late_setting)
@@ -106,9 +106,9 @@ test "the mistake for an unknown event lists every kind of event" {
 }
 
 test "says what's wrong with a new range" {
-  expect_problem("0:00:00 range A {each("0 32", "7 6")}", :bad_range)
+  expect_problem("0:00:00 range A {each("0 32", "7 6")}", :bad_minimum)
   expect_problem("0:00:00 range A {each("-1 6", "6 6.5")}", :bad_number)
-  expect_problem("0:00:00 range {each("", "A 6", "A L1 6 8")}", :bad_change)
+  expect_problem("0:00:00 range {each("", "A 6", "A L1 6 8")}", :bad_range_event)
 }
 
 test "the supply has to come first" {

@@ -12,10 +12,25 @@ part alike_rules, alike_proofs
 data Kind { wiring: Wiring, minimum: Amps }
 
 // The kind that the car's lead is counted in, which a new minimum doesn't change by itself.
-fn counted_as(bay: Bay) -> Kind? {
+fn kind_of_lead(bay: Bay) -> Kind? {
   car = try bay.car
   Kind { wiring: car.wiring, minimum: bay.former?.minimum else car.minimum }
 }
+
+// The same, unless its charger is silent. Such a car can't be started or paused, so no other's lead
+// is measured from it.
+fn kind_if_answering(bay: Bay) -> Kind? {
+  if bay.is_silent { none } else { kind_of_lead(bay) }
+}
+
+// The same, unless its charger is silent or it sits out the trades.
+fn kind_if_trading(bay: Bay) -> Kind? {
+  if bay.sits_out_trades() { none } else { kind_if_answering(bay) }
+}
+
+// Trading keeps a lead to about a turn and a fifth, unless a car can't be started or stopped. Any
+// more than a turn and a quarter is forgotten, since making it up would favor one car for hours.
+fn lead_limit(turn: Duration) -> Duration { turn + turn / 4 }
 
 // Alike cars trade places, so that the smallest leads come first. Each place keeps its kind and its
 // progress, so to a car of another kind, nothing has changed.
@@ -42,7 +57,7 @@ fn sort_kinds(edit line: List<Bay>, turn: Duration) {
   claim is_permutation(line, old line) and only_alike_move(old line, line)
   claim is_in_lead_order(line, turn)
 
-  kinds = Set.of(line.filter_map(traded_as)).keys()
+  kinds = Set.of(line.filter_map(kind_if_trading)).keys()
   for done, kind in kinds {
     invariant every earlier in kinds[..done] { is_sorted(line, earlier, turn) }
     invariant is_permutation(line, old line) and only_alike_move(old line, line)
@@ -53,39 +68,35 @@ fn sort_kinds(edit line: List<Bay>, turn: Duration) {
   proof in_lead_order(line, kinds, turn)
 }
 
-// A silent charger can't be started or paused, so its car isn't compared with any other.
-fn kind_of(bay: Bay) -> Kind? {
-  if bay.is_silent { none } else { counted_as(bay) }
-}
-
-fn traded_as(bay: Bay) -> Kind? {
-  if bay.sits_out_trades() { none } else { kind_of(bay) }
-}
-
 fn sort_kind(edit line: List<Bay>, kind: Kind, turn: Duration) {
   claim is_permutation(line, old line) and only_alike_move(old line, line)
   claim is_sorted(line, kind, turn)
-  claim every place, bay in line { traded_as(bay) == kind or identical(bay, (old line)[place]) }
+  claim every place, bay in line {
+    kind_if_trading(bay) == kind or identical(bay, (old line)[place])
+  }
 
-  sorted = line.filter(bay => traded_as(bay) == kind).sorted_by(bay => fifths(bay.lead, turn))
+  sorted = line.filter(bay => kind_if_trading(bay) == kind).sorted_by(bay => fifths(bay.lead, turn))
   var next = 0
   for place in 0..line.size {
     invariant only_alike_move(old line, line) and is_sorted(line[..place], kind, turn)
-    invariant every at, bay in line { traded_as(bay) == kind or identical(bay, (old line)[at]) }
+    invariant every at, bay in line {
+      kind_if_trading(bay) == kind or identical(bay, (old line)[at])
+    }
+
     invariant every bay in line[..place] {
-      if traded_as(bay) == kind {
+      if kind_if_trading(bay) == kind {
         next > 0 and fifths(bay.lead, turn) <= fifths(sorted[next - 1].lead, turn)
       }
     }
 
     invariant every later in place..line.size { identical(line[later], (old line)[later]) }
-    invariant next == (old line)[..place].count(bay => traded_as(bay) == kind)
+    invariant next == (old line)[..place].count(bay => kind_if_trading(bay) == kind)
     invariant is_permutation(
       line[..place],
-      (old line)[..place].filter(bay => traded_as(bay) != kind) + sorted[..next],
+      (old line)[..place].filter(bay => kind_if_trading(bay) != kind) + sorted[..next],
     )
 
-    if traded_as(line[place]) == kind {
+    if kind_if_trading(line[place]) == kind {
       line[place] = sorted[next]
       next += 1
     }
@@ -112,11 +123,11 @@ pub fn is_out_of_order(line: [Bay], turn: Duration) -> Bool {
     invariant every earlier in line[..done] { is_within(earlier, greatest) }
     invariant every kind, most in greatest {
       any at in 0..done {
-        traded_as(line[at]) == kind and lead_micros(line[at]) == most
+        kind_if_trading(line[at]) == kind and lead_micros(line[at]) == most
       }
     }
 
-    kind = traded_as(bay) else continue
+    kind = kind_if_trading(bay) else continue
     lead = bay.lead?.micros() else Int.max_value()
     edit most = greatest.get_or_insert(kind, lead)
     if most - lead > turn.micros() / 5 { return true }
@@ -136,7 +147,7 @@ fn spreads_of(line: [Bay]) -> Map<Kind, Spread> {
   for done, bay in line {
     invariant every earlier in line[..done] { is_in_spread(earlier, spreads) }
 
-    if kind_of(bay) is some(kind) and bay.lead is some(lead) {
+    if kind_if_answering(bay) is some(kind) and bay.lead is some(lead) {
       edit spread = spreads.get_or_insert(kind, Spread { least: lead, most: lead })
       spread = Spread { least: min(spread.least, lead), most: max(spread.most, lead) }
     }
@@ -152,12 +163,12 @@ pub fn limit_losses(edit line: List<Bay>, came_back: [Text], turn: Duration) {
   claim keeps_other_leads(old line, line, came_back)
 
   // No lead is below 0, so this usually saves grouping the cars.
-  if line.all(bay => (bay.lead else 0s) <= turn + turn / 4) { return }
+  if line.all(bay => (bay.lead else 0s) <= lead_limit(turn)) { return }
   spreads = spreads_of(line)
   for edit bay in line {
     was_away = bay.former is not none or came_back.has(bay.charger)
-    if was_away and kind_of(bay) is some(kind) and bay.lead is some(lead) {
-      bay.set_lead(max(lead, spreads[kind].most - (turn + turn / 4)))
+    if was_away and kind_if_answering(bay) is some(kind) and bay.lead is some(lead) {
+      bay.set_lead(max(lead, spreads[kind].most - lead_limit(turn)))
     }
   }
 }
@@ -179,16 +190,13 @@ pub fn join_new_kinds(edit line: List<Bay>, served: Set<Text>, turn: Duration) {
       line[place].join_kind(line[place].lead)
     } else if served.has(line[place].charger) and line[place].car is some(car) {
       kind = Kind { wiring: car.wiring, minimum: car.minimum }
-      lead = line[place + 1..].first_where(bay => traded_as(bay) == kind)?.lead
+      lead = line[place + 1..].first_where(bay => kind_if_trading(bay) == kind)?.lead
       line[place].join_kind(lead)
     }
   }
 }
 
 // Measures each lead afresh, from the least of its kind. An arrival starts level with the most.
-//
-// Trading keeps a lead to about a turn and a fifth, unless a car can't be started or stopped. Any
-// more than a turn and a quarter is forgotten, since making it up would favor one car for hours.
 pub fn measure_leads(edit line: List<Bay>, turn: Duration) {
   proved require turn > 0s
   claim is_measured(old line, line, turn)
@@ -205,9 +213,9 @@ pub fn measure_leads(edit line: List<Bay>, turn: Duration) {
         and is_measured_from(spreads, (old line)[at], line[at], turn)
     }
 
-    kind = counted_as(bay) else continue
+    kind = kind_of_lead(bay) else continue
     spread = spreads.get(kind) else Spread { least: 0s, most: 0s }
     lead = (bay.lead else spread.most) - spread.least
-    bay.set_lead(lead.clamp(0s, turn + turn / 4))
+    bay.set_lead(lead.clamp(0s, lead_limit(turn)))
   }
 }

@@ -4,7 +4,7 @@ part of alike
 proof fn in_lead_order(line: [Bay], kinds: [Kind], turn: Duration) {
   require turn > 0s, every kind in kinds { is_sorted(line, kind, turn) }
   require every bay in line {
-    if traded_as(bay) is some(kind) { kinds.has(kind) }
+    if kind_if_trading(bay) is some(kind) { kinds.has(kind) }
   }
 
   claim is_in_lead_order(line, turn)
@@ -13,7 +13,7 @@ proof fn in_lead_order(line: [Bay], kinds: [Kind], turn: Duration) {
 spec fn is_sorted(line: [Bay], kind: Kind, turn: Duration) -> Bool {
   every place, bay in line {
     every later in place..line.size {
-      if traded_as(bay) == kind and traded_as(line[later]) == kind {
+      if kind_if_trading(bay) == kind and kind_if_trading(line[later]) == kind {
         fifths(bay.lead, turn) <= fifths(line[later].lead, turn)
       }
     }
@@ -29,13 +29,13 @@ spec fn only_alike_move(before: [Bay], after: [Bay]) -> Bool {
 spec fn lead_micros(bay: Bay) -> Int { bay.lead?.micros() else Int.max_value() }
 
 spec fn is_within(bay: Bay, greatest: Map<Kind, Int>) -> Bool {
-  if traded_as(bay) is some(kind) {
+  if kind_if_trading(bay) is some(kind) {
     greatest.get(kind) is some(most) and lead_micros(bay) <= most
   }
 }
 
 spec fn is_in_spread(bay: Bay, spreads: Map<Kind, Spread>) -> Bool {
-  if kind_of(bay) is some(kind) and bay.lead is some(lead) {
+  if kind_if_answering(bay) is some(kind) and bay.lead is some(lead) {
     spreads.get(kind) is some(spread) and spread.least <= lead <= spread.most
   }
 }
@@ -46,7 +46,7 @@ spec fn is_measured_from(
   after: Bay,
   turn: Duration,
 ) -> Bool {
-  kind = counted_as(before) else return true
+  kind = kind_of_lead(before) else return true
   spread = spreads.get(kind) else Spread { least: 0s, most: 0s }
   after.lead == min(max((before.lead else spread.most) - spread.least, 0s), longest_lead(turn))
 }
