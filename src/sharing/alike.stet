@@ -65,7 +65,7 @@ fn sort_kinds(edit line: List<Bay>, turn: Duration) {
     sort_kind(edit line, kind, turn)
   }
 
-  proof in_lead_order(line, kinds, turn)
+  proof sorted_kinds_are_in_lead_order(line, kinds, turn)
 }
 
 fn sort_kind(edit line: List<Bay>, kind: Kind, turn: Duration) {

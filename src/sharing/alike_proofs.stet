@@ -1,7 +1,7 @@
 // The terms and lemmas that the proofs in alike.stet use along the way.
 part of alike
 
-proof fn in_lead_order(line: [Bay], kinds: [Kind], turn: Duration) {
+proof fn sorted_kinds_are_in_lead_order(line: [Bay], kinds: [Kind], turn: Duration) {
   require turn > 0s, every kind in kinds { is_sorted(line, kind, turn) }
   require every bay in line {
     if kind_if_trading(bay) is some(kind) { kinds.has(kind) }
@@ -22,7 +22,7 @@ spec fn is_sorted(line: [Bay], kind: Kind, turn: Duration) -> Bool {
 
 spec fn only_alike_move(before: [Bay], after: [Bay]) -> Bool {
   before.size == after.size and every place, bay in after {
-    identical(bay, before[place]) or are_alike(bay, before[place])
+    identical(bay, before[place]) or can_trade(bay, before[place])
   }
 }
 

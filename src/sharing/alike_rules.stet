@@ -1,13 +1,17 @@
 // The terms in which the rules for alike cars are stated. None of them is used by the code.
 part of alike
 
-// Both have cars with the same phases and the same minimum, and neither is silent or sits out the
-// trades.
-pub spec fn are_alike(one: Bay, other: Bay) -> Bool {
+// Both have cars with the same phases and the same minimum.
+pub spec fn have_alike_cars(one: Bay, other: Bay) -> Bool {
   one.car is some(car)
     and other.car is some(like)
     and car.wiring == like.wiring
     and car.minimum == like.minimum
+}
+
+// Their cars are alike, and neither is silent or sits out the trades.
+pub spec fn can_trade(one: Bay, other: Bay) -> Bool {
+  have_alike_cars(one, other)
     and not one.is_silent
     and not other.is_silent
     and not one.sits_out_trades()
@@ -17,7 +21,7 @@ pub spec fn are_alike(one: Bay, other: Bay) -> Bool {
 // Each place has the bay that it had, or one that's like it.
 pub spec fn keeps_kinds(before: [Bay], after: [Bay]) -> Bool {
   before.size == after.size and every place, bay in after {
-    bay.charger == before[place].charger or are_alike(bay, before[place])
+    bay.charger == before[place].charger or can_trade(bay, before[place])
   }
 }
 
@@ -26,7 +30,7 @@ pub spec fn keeps_kinds(before: [Bay], after: [Bay]) -> Bool {
 pub spec fn is_in_lead_order(line: [Bay], turn: Duration) -> Bool {
   every place, bay in line {
     every later in place..line.size {
-      if are_alike(bay, line[later]) { is_close_or_less(bay.lead, line[later].lead, turn) }
+      if can_trade(bay, line[later]) { is_close_or_less(bay.lead, line[later].lead, turn) }
     }
   }
 }
@@ -41,7 +45,7 @@ pub spec fn longest_lead(turn: Duration) -> Duration { turn + turn / 4 }
 
 // Alike cars are as far apart as they were, unless the one in front has the longest lead there can
 // be. An arrival isn't behind any of them.
-pub spec fn keeps_gap(
+pub spec fn stay_as_far_apart(
   one: Bay,
   other: Bay,
   was: Duration?,
@@ -61,8 +65,8 @@ pub spec fn keeps_gap(
 pub spec fn is_measured(before: [Bay], after: [Bay], turn: Duration) -> Bool {
   before.size == after.size and every place, bay in after {
     every at, other in after {
-      if are_alike(bay, other) {
-        keeps_gap(bay, other, before[place].lead, before[at].lead, turn)
+      if can_trade(bay, other) {
+        stay_as_far_apart(bay, other, before[place].lead, before[at].lead, turn)
       }
     }
   }

@@ -7,8 +7,8 @@
 pub module
 
 import ./alike {
-  are_alike, has_joined, is_in_lead_order, is_measured, keeps_gap, keeps_kinds, keeps_other_leads,
-  longest_lead,
+  can_trade, has_joined, have_alike_cars, is_in_lead_order, is_measured, stay_as_far_apart,
+  keeps_kinds, keeps_other_leads, longest_lead,
 }
 import ./bay {
   Bay, Progress, awaits_rightly, is_counted, is_in_range, same_but_lead,
@@ -120,7 +120,7 @@ pub type Garage {
   // Only an arrival or a decision changes the order, and only a decision touches the clocks.
   claim every pub method except [arrive, decide] { order(@line) == order(old @line) }
   claim every pub method except [decide] {
-    same_turn(old self, self) and keeps_charging_times(old @line, @line)
+    same_turn_clock(old self, self) and keeps_charging_times(old @line, @line)
   }
   claim every pub method except [decide, set_supply, set_range] {
     @is_turn_fixed == old @is_turn_fixed and keeps_progress_and_leads(old self, self)
@@ -138,7 +138,7 @@ pub type Garage {
   // it can trade places with a car like it.
   claim every pub method {
     every place, bay in old @line {
-      if is_owed_turn(bay, @timing.turn) and not may_trade(old self, bay) {
+      if is_owed_turn(bay, @timing.turn) and not has_trading_partner(old self, bay) {
         is_among_first(@line, place + 1, bay.charger)
       }
     }
@@ -208,7 +208,7 @@ pub fn Garage.set_supply(edit self, supply: Currents) {
     room = @room()
     for place, edit bay in @line {
       invariant every at in 0..place {
-        is_tallied(
+        is_put_on_tally(
           (old @line)[at],
           @line[at],
           first_calls.has(at) and not (old @line)[at].fits_in(room),
@@ -235,7 +235,7 @@ pub fn Garage.arrive(edit self, charger: Str, car: Car) fails Refusal {
 
   if @car_at(charger) is not none { fail Refusal.occupied }
   var bay = if @place_of(charger) is some(place) {
-    proof without_charger(@line, place)
+    proof removing_filters_order(@line, place)
     @line.remove(place)
   } else {
     Bay(charger, @timing.timeout)
@@ -363,8 +363,8 @@ pub fn Garage.acknowledge(edit self, charger: Str, number: Int) -> Bool {
   if @place_of(charger) is some(place) and @line[place].awaited.has(number) {
     @line[place].note_answer(number)
     was_in_force = @ledger.acknowledge(charger, number)
-    proof stays_counted((old @line)[place], @line[place], old @ledger, @ledger, number)
-    proof one_charger_moves(old @line, @line, old @ledger, @ledger, place)
+    proof answer_keeps_bay_counted((old @line)[place], @line[place], old @ledger, @ledger, number)
+    proof total_moves_with_one_charger(old @line, @line, old @ledger, @ledger, place)
     return was_in_force
   }
 
@@ -434,7 +434,7 @@ pub fn Garage.decide(edit self, now: Duration) -> Decision fails Refusal {
   }
 
   // The gaps between alike cars' leads follow their charging.
-  claim if succeeds { are_gaps_counted(old self, now, @line) }
+  claim if succeeds { leads_follow_charging(old self, now, @line) }
 
   // After the trades, the alike cars that have charged least are in front.
   claim if succeeds and is_turn_over(old self, now) { is_in_lead_order(@line, @timing.turn) }
@@ -503,12 +503,12 @@ pub fn Garage.decide(edit self, now: Duration) -> Decision fails Refusal {
   spec kept = self
   served = @end_turn_if_due(now)
   spec rotated = @line
-  proof same_next_order(old self, watched, now, order(rotated))
-  proof reordering(watched, kept, now, order(rotated))
-  proof ready_to_plan(old self, watched, kept, rotated, now)
+  proof watching_keeps_next_order(old self, watched, now, order(rotated))
+  proof dropping_keeps_next_order(watched, kept, now, order(rotated))
+  proof rotating_leaves_all_ready(old self, watched, kept, rotated, now)
   @keep_level(served, came_back)
   spec reordered = @line
-  proof still_ready(old self, rotated, reordered, now)
+  proof leveling_leaves_all_ready(old self, rotated, reordered, now)
 
   @cut_silent()
   spec cut = self
@@ -517,19 +517,36 @@ pub fn Garage.decide(edit self, now: Duration) -> Decision fails Refusal {
   @has_new_range = false
   spec decided = @line
   commands = @dispatch(now)
-  proof from_the_start(plan, old @line, cut.line, decided, @ledger)
-  proof still_followed(plan, old @line, decided, @line, @ledger)
-  proof still_started(plan, old @line, cut.line, decided, @line, old @ledger, cut.ledger)
-  proof all_decided(reordered, cut.line, decided, @line, old @ledger, cut.ledger, @ledger, now)
-  proof each_accounted_for(old self, reordered, @line, @ledger, now)
-  proof silent_in_time(old self, @line, now)
+  proof followed_since_first_line(plan, old @line, cut.line, decided, @ledger)
+  proof sending_keeps_plan_followed(plan, old @line, decided, @line, @ledger)
+  proof sending_keeps_cars_started(
+    plan,
+    old @line,
+    cut.line,
+    decided,
+    @line,
+    old @ledger,
+    cut.ledger,
+  )
+  proof limits_decide_each_bay(
+    reordered,
+    cut.line,
+    decided,
+    @line,
+    old @ledger,
+    cut.ledger,
+    @ledger,
+    now,
+  )
+  proof each_bay_follows_the_rules(old self, reordered, @line, @ledger, now)
+  proof watching_is_in_time(old self, @line, now)
   @time_turn(now)
-  proof within_plan(plan, old @line, @line, @ledger)
-  proof still_traded(old self, rotated, reordered, @line, now)
-  proof gaps_counted(old self, rotated, reordered, @line, came_back, now)
-  proof nobody_loses_ground(old self, order(rotated), now)
-  proof no_ground_traded(old self, order(rotated), @line, now)
-  proof still_patient(old self, watched.line, rotated, reordered, @line)
+  proof limits_fit_in_room(plan, old @line, @line, @ledger)
+  proof limits_keep_trades(old self, rotated, reordered, @line, now)
+  proof fair_leveling_follows_charging(old self, rotated, reordered, @line, came_back, now)
+  proof rotating_loses_no_ground(old self, order(rotated), now)
+  proof only_partners_trade(old self, order(rotated), @line, now)
+  proof decision_keeps_patience(old self, watched.line, rotated, reordered, @line)
   Decision { commands, went_silent, came_back }
 }
 

@@ -20,7 +20,7 @@ spec fn all_ready_to_plan(first: Garage, line: [Bay], now: Duration) -> Bool {
   }
 }
 
-spec fn all_tallied(first: Garage, line: [Bay], now: Duration) -> Bool {
+spec fn all_counted_to_now(first: Garage, line: [Bay], now: Duration) -> Bool {
   every bay in line {
     any earlier in first.line {
       earlier.charger == bay.charger
@@ -32,7 +32,13 @@ spec fn all_tallied(first: Garage, line: [Bay], now: Duration) -> Bool {
   }
 }
 
-proof fn ready_to_plan(first: Garage, watched: Garage, kept: Garage, line: [Bay], now: Duration) {
+proof fn rotating_leaves_all_ready(
+  first: Garage,
+  watched: Garage,
+  kept: Garage,
+  line: [Bay],
+  now: Duration,
+) {
   require same_chargers(first.line, watched.line),
     every place, bay in watched.line {
       is_ready_to_plan(first, first.line[place], bay, now)
@@ -42,7 +48,7 @@ proof fn ready_to_plan(first: Garage, watched: Garage, kept: Garage, line: [Bay]
     }
 
   require identical(kept.line, watched.line.filter(bay => stays_in_line(watched, bay)))
-  require same_turn(watched, kept), kept.timing == watched.timing
+  require same_turn_clock(watched, kept), kept.timing == watched.timing
   require kept.last_decided == watched.last_decided
   require every bay in line {
     any earlier in kept.line {
@@ -50,11 +56,11 @@ proof fn ready_to_plan(first: Garage, watched: Garage, kept: Garage, line: [Bay]
     }
   }
 
-  claim all_ready_to_plan(first, line, now) and all_tallied(first, line, now)
+  claim all_ready_to_plan(first, line, now) and all_counted_to_now(first, line, now)
 }
 
-proof fn still_ready(first: Garage, rotated: [Bay], line: [Bay], now: Duration) {
-  require all_ready_to_plan(first, rotated, now), is_leveled(rotated, line, true)
+proof fn leveling_leaves_all_ready(first: Garage, rotated: [Bay], line: [Bay], now: Duration) {
+  require all_ready_to_plan(first, rotated, now), only_leads_and_places_change(rotated, line, true)
   claim all_ready_to_plan(first, line, now)
 }
 
@@ -80,7 +86,7 @@ spec fn is_decided(
     and is_not_raised_if_over(ready, bay, was)
 }
 
-proof fn all_decided(
+proof fn limits_decide_each_bay(
   ready: [Bay],
   cut: [Bay],
   followed: [Bay],
@@ -91,7 +97,9 @@ proof fn all_decided(
   now: Duration,
 ) {
   require same_cars(ready, cut), same_cars(cut, followed), same_cars(followed, line)
-  require same_turns(followed, line), holds_the_same(was, between), ledger.supply == was.supply
+  require same_limits_and_standing(followed, line),
+    holds_the_same(was, between),
+    ledger.supply == was.supply
   require every bay in ready {
     if bay.is_silent { bay.quiet_since is not none }
   }
@@ -108,7 +116,7 @@ proof fn all_decided(
 
   require every place, bay in followed {
     is_timed(cut[place], bay, now)
-      and keeps_quiet(cut[place], bay)
+      and keeps_silence_and_standing(cut[place], bay)
       and is_not_raised_if_over(cut[place], bay, between)
   }
 
@@ -121,10 +129,10 @@ proof fn all_decided(
   claim same_cars(ready, line)
   claim every place, bay in line { is_decided(ready[place], bay, line, was, ledger, now) }
 
-  same_silence(ready, line, was, ledger)
+  silent_load_stays_the_same(ready, line, was, ledger)
 }
 
-proof fn each_accounted_for(
+proof fn each_bay_follows_the_rules(
   first: Garage,
   ready: [Bay],
   line: [Bay],

@@ -13,7 +13,7 @@ spec fn same_cars(before: [Bay], after: [Bay]) -> Bool {
   }
 }
 
-spec fn same_turns(before: [Bay], after: [Bay]) -> Bool {
+spec fn same_limits_and_standing(before: [Bay], after: [Bay]) -> Bool {
   same_chargers(before, after) and every place, bay in after {
     bay.car == before[place].car
       and bay.latest == before[place].latest
@@ -34,7 +34,13 @@ spec fn holds_the_same(before: Ledger, after: Ledger) -> Bool {
 // ---- What the line holds between them ----
 
 // What one charger takes or gives back is all that the line as a whole does.
-proof fn one_charger_moves(before: [Bay], after: [Bay], was: Ledger, now: Ledger, place: Int) {
+proof fn total_moves_with_one_charger(
+  before: [Bay],
+  after: [Bay],
+  was: Ledger,
+  now: Ledger,
+  place: Int,
+) {
   require 0 <= place < before.size, same_chargers(before, after)
   require before.all_distinct(bay => bay.charger), only_moves(was, now, before[place].charger)
   claim every phase: Phase {
@@ -43,7 +49,7 @@ proof fn one_charger_moves(before: [Bay], after: [Bay], was: Ledger, now: Ledger
   }
 }
 
-proof fn same_chargers_held(before: [Bay], after: [Bay], ledger: Ledger) {
+proof fn reordering_keeps_total_held(before: [Bay], after: [Bay], ledger: Ledger) {
   require is_permutation(order(after), order(before)), before.all_distinct(bay => bay.charger)
   claim after.all_distinct(bay => bay.charger)
   claim every phase: Phase {
@@ -55,28 +61,38 @@ proof fn same_chargers_held(before: [Bay], after: [Bay], ledger: Ledger) {
 
 // ---- Picking bays out of the line ----
 
-proof fn without_charger(line: [Bay], place: Int) {
+proof fn removing_filters_order(line: [Bay], place: Int) {
   require 0 <= place < line.size, line.all_distinct(bay => bay.charger)
   claim order(line.without(place)) == order(line).filter(other => other != line[place].charger)
 }
 
-proof fn same_choice(before: [Bay], after: [Bay], f: fn(Bay) -> Bool, g: fn(Bay) -> Bool) {
+proof fn same_choices_give_same_order(
+  before: [Bay],
+  after: [Bay],
+  f: fn(Bay) -> Bool,
+  g: fn(Bay) -> Bool,
+) {
   require same_chargers(before, after), every place, bay in after { f(before[place]) == g(bay) }
   claim order(before.filter(f)) == order(after.filter(g))
 
   if before.size > 0 {
-    same_choice(before[..before.size - 1], after[..after.size - 1], f, g)
+    same_choices_give_same_order(before[..before.size - 1], after[..after.size - 1], f, g)
   }
 }
 
-proof fn filter_twice(line: [Bay], f: fn(Bay) -> Bool, g: fn(Bay) -> Bool, both: fn(Bay) -> Bool) {
+proof fn two_filters_make_one(
+  line: [Bay],
+  f: fn(Bay) -> Bool,
+  g: fn(Bay) -> Bool,
+  both: fn(Bay) -> Bool,
+) {
   require every bay in line { both(bay) == (f(bay) and g(bay)) }
   claim identical(line.filter(f).filter(g), line.filter(both))
 
-  if line.size > 0 { filter_twice(line[..line.size - 1], f, g, both) }
+  if line.size > 0 { two_filters_make_one(line[..line.size - 1], f, g, both) }
 }
 
-proof fn place_in_filter(line: [Bay], place: Int, f: fn(Bay) -> Bool) {
+proof fn filter_keeps_bay_at_its_count(line: [Bay], place: Int, f: fn(Bay) -> Bool) {
   require 0 <= place < line.size, f(line[place])
   claim line[..place].count(f) < line.filter(f).size
   claim identical(line.filter(f)[line[..place].count(f)], line[place])

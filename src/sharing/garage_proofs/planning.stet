@@ -3,12 +3,12 @@ part of garage
 
 // ---- A plan stays fair ----
 
-proof fn same_ranks(before: [Bay], after: [Bay]) {
+proof fn ranks_stay_the_same(before: [Bay], after: [Bay]) {
   require same_cars(before, after)
   claim every place in 0..=after.size { rank(after, place) == rank(before, place) }
 }
 
-proof fn same_plan(plan: Plan, before: [Bay], after: [Bay], was: Ledger, now: Ledger) {
+proof fn plan_stays_fair(plan: Plan, before: [Bay], after: [Bay], was: Ledger, now: Ledger) {
   require same_cars(before, after), is_fair_plan(plan, before, was), now.supply == was.supply
   require every bay in after {
     if bay.is_silent { now.held(bay.charger) == was.held(bay.charger) }
@@ -17,12 +17,12 @@ proof fn same_plan(plan: Plan, before: [Bay], after: [Bay], was: Ledger, now: Le
   claim is_fair_plan(plan, after, now)
   claim every place in 0..=after.size { rank(after, place) == rank(before, place) }
 
-  same_ranks(before, after)
+  ranks_stay_the_same(before, after)
 }
 
 // ---- Each car has its share, or waits for a reduction ----
 
-spec fn keeps_quiet(before: Bay, after: Bay) -> Bool {
+spec fn keeps_silence_and_standing(before: Bay, after: Bay) -> Bool {
   after.quiet_since == before.quiet_since
     and after.patience == before.patience
     and after.progress == before.progress
@@ -31,13 +31,13 @@ spec fn keeps_quiet(before: Bay, after: Bay) -> Bool {
     and if after.is_silent { after.latest == before.latest }
 }
 
-spec fn keeps_limit(before: [Bay], bay: Bay) -> Bool {
+spec fn had_same_limit(before: [Bay], bay: Bay) -> Bool {
   any earlier in before {
     earlier.charger == bay.charger and earlier.limit() == bay.limit()
   }
 }
 
-proof fn all_followed(
+proof fn every_wait_is_for_a_reduction(
   plan: Plan,
   before: [Bay],
   line: [Bay],
@@ -65,7 +65,7 @@ proof fn all_followed(
 
   claim is_followed(plan, before, line, ledger)
 
-  same_ranks(before, line)
+  ranks_stay_the_same(before, line)
   prove every share in plan.shares {
     if share.amps > 0 and not may_raise(share.car.wiring, wanted, free, excess) {
       is_held_up(share.car, line, ledger)
@@ -73,25 +73,37 @@ proof fn all_followed(
   }
 }
 
-proof fn from_the_start(plan: Plan, first: [Bay], reordered: [Bay], line: [Bay], ledger: Ledger) {
+proof fn followed_since_first_line(
+  plan: Plan,
+  first: [Bay],
+  reordered: [Bay],
+  line: [Bay],
+  ledger: Ledger,
+) {
   require is_followed(plan, reordered, line, ledger),
     same_cars(reordered, line),
     line.all_distinct(bay => bay.charger),
-    every bay in reordered { bay.is_silent or keeps_limit(first, bay) }
+    every bay in reordered { bay.is_silent or had_same_limit(first, bay) }
   claim is_followed(plan, first, line, ledger)
 }
 
-proof fn still_followed(plan: Plan, first: [Bay], before: [Bay], after: [Bay], ledger: Ledger) {
+proof fn sending_keeps_plan_followed(
+  plan: Plan,
+  first: [Bay],
+  before: [Bay],
+  after: [Bay],
+  ledger: Ledger,
+) {
   require same_cars(before, after),
-    same_turns(before, after),
+    same_limits_and_standing(before, after),
     is_fair_plan(plan, before, ledger),
     is_followed(plan, first, before, ledger)
   claim is_fair_plan(plan, after, ledger) and is_followed(plan, first, after, ledger)
 
-  same_plan(plan, before, after, ledger, ledger)
+  plan_stays_fair(plan, before, after, ledger, ledger)
 }
 
-proof fn within_shares(
+proof fn limits_fit_in_shares(
   plan: Plan,
   before: [Bay],
   line: [Bay],
@@ -104,15 +116,17 @@ proof fn within_shares(
   claim rank(line, done) <= plan.shares.size
   claim told_to_draw(line[..done], phase) <= shares.load(plan.shares[..rank(line, done)], phase)
 
-  if done > 0 { within_shares(plan, before, line, ledger, phase, done - 1) }
+  if done > 0 {
+    limits_fit_in_shares(plan, before, line, ledger, phase, done - 1)
+  }
 }
 
-proof fn within_plan(plan: Plan, before: [Bay], line: [Bay], ledger: Ledger) {
+proof fn limits_fit_in_room(plan: Plan, before: [Bay], line: [Bay], ledger: Ledger) {
   require is_fair_plan(plan, line, ledger), is_followed(plan, before, line, ledger)
   claim every phase: Phase {
     told_to_draw(line, phase) <= left_by_silent(line, ledger, phase)
   } by {
-    within_shares(plan, before, line, ledger, phase, line.size)
+    limits_fit_in_shares(plan, before, line, ledger, phase, line.size)
   }
 }
 
@@ -129,7 +143,7 @@ spec fn is_started(plan: Plan, line: [Bay], ledger: Ledger, place: Int, limit: I
   }
 }
 
-proof fn started_here(
+proof fn this_car_has_what_was_free(
   plan: Plan,
   line: [Bay],
   ledger: Ledger,
@@ -168,7 +182,7 @@ proof fn started_here(
   }
 }
 
-proof fn same_kept_ahead(
+proof fn room_kept_ahead_stays_the_same(
   plan: Plan,
   before: [Bay],
   after: [Bay],
@@ -182,10 +196,12 @@ proof fn same_kept_ahead(
     kept_ahead(plan, after, now, place, phase) == kept_ahead(plan, before, was, place, phase)
   }
 
-  if place > 0 { same_kept_ahead(plan, before, after, was, now, place - 1) }
+  if place > 0 {
+    room_kept_ahead_stays_the_same(plan, before, after, was, now, place - 1)
+  }
 }
 
-proof fn same_was_free(
+proof fn free_room_stays_the_same(
   plan: Plan,
   before: [Bay],
   after: [Bay],
@@ -198,10 +214,10 @@ proof fn same_was_free(
   claim has_what_was_free(plan, after, now, place, limit)
     == has_what_was_free(plan, before, was, place, limit)
 
-  same_kept_ahead(plan, before, after, was, now, place)
+  room_kept_ahead_stays_the_same(plan, before, after, was, now, place)
 }
 
-proof fn all_started(plan: Plan, before: [Bay], line: [Bay], was: Ledger) {
+proof fn every_paused_car_is_started(plan: Plan, before: [Bay], line: [Bay], was: Ledger) {
   require same_cars(before, line)
   require every place, bay in line { is_started(plan, before, was, place, bay.limit()) }
   claim are_started(plan, before, line, was)
@@ -210,11 +226,11 @@ proof fn all_started(plan: Plan, before: [Bay], line: [Bay], was: Ledger) {
     has_what_was_free(plan, line, was, place, bay.limit())
       == has_what_was_free(plan, before, was, place, bay.limit())
   } by {
-    same_was_free(plan, before, line, was, was, place, bay.limit())
+    free_room_stays_the_same(plan, before, line, was, was, place, bay.limit())
   }
 }
 
-proof fn still_started(
+proof fn sending_keeps_cars_started(
   plan: Plan,
   first: [Bay],
   reordered: [Bay],
@@ -224,15 +240,17 @@ proof fn still_started(
   between: Ledger,
 ) {
   require are_started(plan, reordered, followed, between), holds_the_same(was, between)
-  require same_cars(reordered, followed), same_cars(followed, line), same_turns(followed, line)
+  require same_cars(reordered, followed),
+    same_cars(followed, line),
+    same_limits_and_standing(followed, line)
   require followed.all_distinct(bay => bay.charger)
-  require every bay in reordered { bay.is_silent or keeps_limit(first, bay) }
+  require every bay in reordered { bay.is_silent or had_same_limit(first, bay) }
   claim are_started(plan, first, line, was)
 
   prove every place, bay in line {
     has_what_was_free(plan, line, was, place, bay.limit())
       == has_what_was_free(plan, followed, between, place, followed[place].limit())
   } by {
-    same_was_free(plan, followed, line, between, was, place, bay.limit())
+    free_room_stays_the_same(plan, followed, line, between, was, place, bay.limit())
   }
 }

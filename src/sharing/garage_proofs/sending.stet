@@ -1,7 +1,7 @@
 // The lemma that the proof about acknowledgments uses along the way.
 part of garage
 
-proof fn stays_counted(before: Bay, after: Bay, was: Ledger, now: Ledger, number: Int) {
+proof fn answer_keeps_bay_counted(before: Bay, after: Bay, was: Ledger, now: Ledger, number: Int) {
   require is_counted(before, was), awaits_rightly(before, was), before.awaited.has(number)
   require after.charger == before.charger, after.latest == before.latest
   require after.awaited == before.awaited.filter(sent => sent > number)

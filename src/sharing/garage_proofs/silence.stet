@@ -7,7 +7,7 @@ spec fn were_silent(line: [Bay], chargers: [Text]) -> Bool {
   every bay in line { bay.is_silent or not chargers.has(bay.charger) }
 }
 
-proof fn silent_in_time(first: Garage, line: [Bay], now: Duration) {
+proof fn watching_is_in_time(first: Garage, line: [Bay], now: Duration) {
   require if first.last_decided is some(last) { last <= now }
   require every bay in line {
     any earlier in first.line { is_watched(first, earlier, bay, now) }
@@ -25,7 +25,7 @@ spec fn no_less_patient(before: [Bay], after: [Bay]) -> Bool {
     and every place, bay in after { bay.patience >= before[place].patience }
 }
 
-proof fn still_patient(
+proof fn decision_keeps_patience(
   garage: Garage,
   watched: [Bay],
   rotated: [Bay],
@@ -34,7 +34,7 @@ proof fn still_patient(
 ) {
   require no_less_patient(garage.line, watched), no_less_patient(reordered, line)
   require if garage.is_car_waiting { keeps_patience(watched, rotated) }
-  require is_leveled(rotated, reordered, true)
+  require only_leads_and_places_change(rotated, reordered, true)
   claim if garage.is_car_waiting { keeps_patience(garage.line, line) }
 }
 
@@ -54,7 +54,7 @@ spec fn is_cut_as_needed(before: Bay, after: Bay, must: Bool) -> Bool {
     and after.former == before.former
 }
 
-proof fn same_silence(before: [Bay], after: [Bay], was: Ledger, now: Ledger) {
+proof fn silent_load_stays_the_same(before: [Bay], after: [Bay], was: Ledger, now: Ledger) {
   require same_cars(before, after),
     every bay in after {
       if bay.is_silent { now.held(bay.charger) == was.held(bay.charger) }

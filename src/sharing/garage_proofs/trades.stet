@@ -3,19 +3,19 @@ part of garage
 
 // ---- Leads ----
 
-spec fn keeps_gaps(before: [Bay], after: [Bay], came_back: [Text], turn: Duration) -> Bool {
+spec fn is_leveled_fairly(before: [Bay], after: [Bay], came_back: [Text], turn: Duration) -> Bool {
   every one in after {
     every other in after {
       every ones in before {
         every others in before {
-          if are_alike(one, other)
+          if can_trade(one, other)
               and not came_back.has(one.charger)
               and not came_back.has(other.charger)
               and ones.former is none
               and others.former is none
               and ones.charger == one.charger
               and others.charger == other.charger {
-            keeps_gap(one, other, ones.lead, others.lead, turn)
+            stay_as_far_apart(one, other, ones.lead, others.lead, turn)
           }
         }
       }
@@ -23,7 +23,13 @@ spec fn keeps_gaps(before: [Bay], after: [Bay], came_back: [Text], turn: Duratio
   }
 }
 
-proof fn gaps_kept(first: [Bay], before: [Bay], after: [Bay], came_back: [Text], turn: Duration) {
+proof fn measuring_levels_fairly(
+  first: [Bay],
+  before: [Bay],
+  after: [Bay],
+  came_back: [Text],
+  turn: Duration,
+) {
   require first.all_distinct(bay => bay.charger), same_chargers(before, after)
   require is_measured(before, after, turn)
   require every bay in before {
@@ -33,10 +39,10 @@ proof fn gaps_kept(first: [Bay], before: [Bay], after: [Bay], came_back: [Text],
     }
   }
 
-  claim keeps_gaps(first, after, came_back, turn)
+  claim is_leveled_fairly(first, after, came_back, turn)
 }
 
-proof fn gaps_counted(
+proof fn fair_leveling_follows_charging(
   first: Garage,
   rotated: [Bay],
   leveled: [Bay],
@@ -45,18 +51,19 @@ proof fn gaps_counted(
   now: Duration,
 ) {
   require were_silent(first.line, came_back)
-  require all_tallied(first, rotated, now), is_leveled(rotated, leveled, true)
-  require keeps_gaps(rotated, leveled, came_back, first.timing.turn)
+  require all_counted_to_now(first, rotated, now),
+    only_leads_and_places_change(rotated, leveled, true)
+  require is_leveled_fairly(rotated, leveled, came_back, first.timing.turn)
   require same_cars(leveled, line), every place, bay in line { bay.lead == leveled[place].lead }
-  claim are_gaps_counted(first, now, line)
+  claim leads_follow_charging(first, now, line)
 
-  prove keeps_gaps(rotated, line, came_back, first.timing.turn)
+  prove is_leveled_fairly(rotated, line, came_back, first.timing.turn)
 }
 
 // ---- Trades ----
 
 // The same bays are there. Each place has its progress, and only alike cars have moved, if any may.
-spec fn is_leveled(before: [Bay], after: [Bay], may_move: Bool) -> Bool {
+spec fn only_leads_and_places_change(before: [Bay], after: [Bay], may_move: Bool) -> Bool {
   keeps_kinds(before, after)
     and (may_move or same_chargers(before, after))
     and (every place, bay in after { bay.progress == before[place].progress })
@@ -68,8 +75,15 @@ spec fn is_leveled(before: [Bay], after: [Bay], may_move: Bool) -> Bool {
     }
 }
 
-proof fn still_traded(first: Garage, rotated: [Bay], leveled: [Bay], line: [Bay], now: Duration) {
-  require all_tallied(first, rotated, now), is_leveled(rotated, leveled, is_turn_over(first, now))
+proof fn limits_keep_trades(
+  first: Garage,
+  rotated: [Bay],
+  leveled: [Bay],
+  line: [Bay],
+  now: Duration,
+) {
+  require all_counted_to_now(first, rotated, now),
+    only_leads_and_places_change(rotated, leveled, is_turn_over(first, now))
   require same_cars(leveled, line)
   require every place, bay in line {
     bay.progress == leveled[place].progress
@@ -84,7 +98,7 @@ proof fn still_traded(first: Garage, rotated: [Bay], leveled: [Bay], line: [Bay]
   }
 }
 
-proof fn no_ground_traded(first: Garage, rotated: [Text], line: [Bay], now: Duration) {
+proof fn only_partners_trade(first: Garage, rotated: [Text], line: [Bay], now: Duration) {
   require is_traded(first, now, rotated, line)
   require every bay in line {
     any earlier in first.line { earlier.charger == bay.charger and earlier.car == bay.car }
@@ -92,7 +106,9 @@ proof fn no_ground_traded(first: Garage, rotated: [Text], line: [Bay], now: Dura
 
   claim every bay in first.line {
     every place, charger in rotated {
-      if charger == bay.charger and not may_trade(first, bay) { line[place].charger == charger }
+      if charger == bay.charger and not has_trading_partner(first, bay) {
+        line[place].charger == charger
+      }
     }
   }
 }

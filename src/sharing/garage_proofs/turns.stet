@@ -4,7 +4,7 @@ part of garage
 // ---- A change in supply ----
 
 // What a change in supply during a wait makes of a bay.
-spec fn is_tallied(before: Bay, after: Bay, is_shut_out: Bool) -> Bool {
+spec fn is_put_on_tally(before: Bay, after: Bay, is_shut_out: Bool) -> Bool {
   same_but_progress(before, after)
     and after.progress.is_on_tally == (before.car is not none)
     and after.progress.shut_outs == before.progress.shut_outs + (if is_shut_out { 1 } else { 0 })
@@ -17,7 +17,7 @@ spec fn is_tallied(before: Bay, after: Bay, is_shut_out: Bool) -> Bool {
 
 // ---- The line after a turn ----
 
-proof fn joined_order(first: [Bay], second: [Bay], sorted: [Bay], third: [Bay]) {
+proof fn sorting_only_moves_the_back(first: [Bay], second: [Bay], sorted: [Bay], third: [Bay]) {
   require is_permutation(sorted, third)
   claim is_permutation(first + second + sorted, first + second + third)
   claim ends_in_any_order(
@@ -29,7 +29,7 @@ proof fn joined_order(first: [Bay], second: [Bay], sorted: [Bay], third: [Bay]) 
   prove order(first + second + sorted) == order(first) + order(second) + order(sorted)
 }
 
-proof fn same_next_order(before: Garage, after: Garage, now: Duration, chargers: [Text]) {
+proof fn watching_keeps_next_order(before: Garage, after: Garage, now: Duration, chargers: [Text]) {
   require same_chargers(before.line, after.line),
     every place, bay in after.line {
       earlier = before.line[place]
@@ -40,19 +40,19 @@ proof fn same_next_order(before: Garage, after: Garage, now: Duration, chargers:
 
   claim is_next_order(before, now, chargers) == is_next_order(after, now, chargers)
 
-  same_choice(
+  same_choices_give_same_order(
     before.line,
     after.line,
     bay => keeps_place(before, bay, now),
     bay => keeps_place(after, bay, now),
   )
-  same_choice(
+  same_choices_give_same_order(
     before.line,
     after.line,
     bay => goes_back_off_tally(before, bay, now),
     bay => goes_back_off_tally(after, bay, now),
   )
-  same_choice(
+  same_choices_give_same_order(
     before.line,
     after.line,
     bay => goes_back_on_tally(before, bay, now),
@@ -60,25 +60,25 @@ proof fn same_next_order(before: Garage, after: Garage, now: Duration, chargers:
   )
 }
 
-proof fn reordering(garage: Garage, kept: Garage, now: Duration, chargers: [Text]) {
+proof fn dropping_keeps_next_order(garage: Garage, kept: Garage, now: Duration, chargers: [Text]) {
   require identical(kept.line, garage.line.filter(bay => stays_in_line(garage, bay)))
-  require same_turn(garage, kept), kept.timing == garage.timing
+  require same_turn_clock(garage, kept), kept.timing == garage.timing
   require kept.last_decided == garage.last_decided
   claim is_next_order(garage, now, chargers) == is_next_order(kept, now, chargers)
 
-  filter_twice(
+  two_filters_make_one(
     garage.line,
     bay => stays_in_line(garage, bay),
     bay => keeps_place(kept, bay, now),
     bay => keeps_place(garage, bay, now),
   )
-  filter_twice(
+  two_filters_make_one(
     garage.line,
     bay => stays_in_line(garage, bay),
     bay => goes_back_off_tally(kept, bay, now),
     bay => goes_back_off_tally(garage, bay, now),
   )
-  filter_twice(
+  two_filters_make_one(
     garage.line,
     bay => stays_in_line(garage, bay),
     bay => goes_back_on_tally(kept, bay, now),
@@ -86,7 +86,7 @@ proof fn reordering(garage: Garage, kept: Garage, now: Duration, chargers: [Text
   )
 }
 
-proof fn nobody_loses_ground(before: Garage, after: [Text], now: Duration) {
+proof fn rotating_loses_no_ground(before: Garage, after: [Text], now: Duration) {
   require is_next_order(before, now, after)
   require if before.last_decided is some(last) { last <= now }
   claim every place, bay in before.line {
@@ -95,6 +95,6 @@ proof fn nobody_loses_ground(before: Garage, after: [Text], now: Duration) {
       new_place <= place and new_place < after.size and after[new_place] == bay.charger
     }
   } by {
-    place_in_filter(before.line, place, ahead => keeps_place(before, ahead, now))
+    filter_keeps_bay_at_its_count(before.line, place, ahead => keeps_place(before, ahead, now))
   }
 }

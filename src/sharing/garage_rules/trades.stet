@@ -15,19 +15,19 @@ spec fn lead_at(garage: Garage, bay: Bay, now: Duration) -> Duration? {
   }
 }
 
-spec fn are_gaps_counted(garage: Garage, now: Duration, line: [Bay]) -> Bool {
+spec fn leads_follow_charging(garage: Garage, now: Duration, line: [Bay]) -> Bool {
   every one in line {
     every other in line {
       every ones in garage.line {
         every others in garage.line {
-          if are_alike(one, other)
+          if can_trade(one, other)
               and not ones.is_silent
               and not others.is_silent
               and ones.former is none
               and others.former is none
               and ones.charger == one.charger
               and others.charger == other.charger {
-            keeps_gap(
+            stay_as_far_apart(
               one,
               other,
               lead_at(garage, ones, now),
@@ -66,14 +66,7 @@ spec fn adds_none_sitting_out(before: [Bay], after: [Bay]) -> Bool {
 
 // ---- Trades ----
 
-spec fn have_alike_cars(one: Bay, other: Bay) -> Bool {
-  one.car is some(car)
-    and other.car is some(like)
-    and car.wiring == like.wiring
-    and car.minimum == like.minimum
-}
-
-spec fn may_trade(garage: Garage, bay: Bay) -> Bool {
+spec fn has_trading_partner(garage: Garage, bay: Bay) -> Bool {
   not bay.sits_out_trades()
     and any other in garage.line { other.charger != bay.charger and have_alike_cars(bay, other) }
 }

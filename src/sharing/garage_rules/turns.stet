@@ -24,7 +24,7 @@ spec fn is_turn_over(garage: Garage, now: Duration) -> Bool {
   has_lasted(garage.turn_began, garage.timing.turn, now)
 }
 
-spec fn same_turn(before: Garage, after: Garage) -> Bool {
+spec fn same_turn_clock(before: Garage, after: Garage) -> Bool {
   after.turn_began == before.turn_began and after.is_car_waiting == before.is_car_waiting
 }
 

@@ -46,7 +46,7 @@ fn Garage.follow(edit self, plan: Plan, now: Duration) {
 
   claim every place, bay in @line { is_not_raised_if_over((old @line)[place], bay, old @ledger) }
   claim every place, bay in @line { is_timed((old @line)[place], bay, now) }
-  claim every place, bay in @line { keeps_quiet((old @line)[place], bay) }
+  claim every place, bay in @line { keeps_silence_and_standing((old @line)[place], bay) }
   claim every bay in @line { bay.is_silent or is_in_range(bay) }
 
   free = @ledger.free()
@@ -55,7 +55,7 @@ fn Garage.follow(edit self, plan: Plan, now: Duration) {
   for place in 0..@line.size {
     invariant same_cars(old @line, @line)
     invariant every at in 0..place { is_timed((old @line)[at], @line[at], now) }
-    invariant every at, bay in @line { keeps_quiet((old @line)[at], bay) }
+    invariant every at, bay in @line { keeps_silence_and_standing((old @line)[at], bay) }
     invariant every at, bay in @line { is_not_raised_if_over((old @line)[at], bay, old @ledger) }
     invariant next == rank(old @line, place)
     invariant every phase: Phase {
@@ -125,16 +125,16 @@ fn Garage.follow(edit self, plan: Plan, now: Duration) {
     if share.amps < bay.limit()
         or (share.amps > bay.limit() and may_raise(share.car.wiring, wanted, free, excess)) {
       bay.set_limit(edit @ledger, share.car, share.amps, now)
-      proof one_charger_moves(before, @line, was, @ledger, place)
+      proof total_moves_with_one_charger(before, @line, was, @ledger, place)
     } else if bay.limit() < share.car.minimum <= share.amps {
       amps = free_part(share, @ledger.held(bay.charger), wanted_ahead, free, excess)
       if amps != bay.limit() {
         bay.set_limit(edit @ledger, share.car, amps, now)
-        proof one_charger_moves(before, @line, was, @ledger, place)
+        proof total_moves_with_one_charger(before, @line, was, @ledger, place)
       }
     }
 
-    proof started_here(
+    proof this_car_has_what_was_free(
       plan,
       old @line,
       old @ledger,
@@ -160,9 +160,9 @@ fn Garage.follow(edit self, plan: Plan, now: Duration) {
       or (wanted.on(phase) <= free.on(phase) and excess.on(phase) == 0)
   }
 
-  proof same_plan(plan, old @line, @line, old @ledger, @ledger)
-  proof all_followed(plan, old @line, @line, @ledger, wanted, free, excess)
-  proof all_started(plan, old @line, @line, old @ledger)
+  proof plan_stays_fair(plan, old @line, @line, old @ledger, @ledger)
+  proof every_wait_is_for_a_reduction(plan, old @line, @line, @ledger, wanted, free, excess)
+  proof every_paused_car_is_started(plan, old @line, @line, old @ledger)
 }
 
 // An increase that waits holds up all those behind it on the phases that it's short of, or they

@@ -22,7 +22,7 @@ fn Garage.dispatch(edit self, now: Duration) -> List<Command> {
 
   claim every place, bay in @line { bay.patience == (old @line)[place].patience }
 
-  claim same_cars(old @line, @line) and same_turns(old @line, @line)
+  claim same_cars(old @line, @line) and same_limits_and_standing(old @line, @line)
   claim identical(self, Garage { ..old self, line: @line, sent: @sent })
 
   var commands = List<Command>()

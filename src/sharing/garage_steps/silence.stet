@@ -4,7 +4,8 @@ part of garage
 // Returns the chargers that have gone silent, and those that have come back.
 fn Garage.watch(edit self, now: Duration) -> (List<Text>, List<Text>) {
   proved require @last_decided == now
-  claim same_turns(old @line, @line) and identical(self, Garage { ..old self, line: @line })
+  claim same_limits_and_standing(old @line, @line)
+    and identical(self, Garage { ..old self, line: @line })
   claim every place, bay in @line {
     earlier = (old @line)[place]
     bay.quiet_since == earlier.quiet_since

@@ -5,8 +5,8 @@ part of garage
 // another car to compare them with.
 fn Garage.keep_level(edit self, served: Set<Text>?, came_back: [Text]) {
   claim identical(self, Garage { ..old self, line: @line })
-  claim is_leveled(old @line, @line, served is not none)
-  claim keeps_gaps(old @line, @line, came_back, @timing.turn)
+  claim only_leads_and_places_change(old @line, @line, served is not none)
+  claim is_leveled_fairly(old @line, @line, came_back, @timing.turn)
   claim if served is not none { is_in_lead_order(@line, @timing.turn) }
 
   has_one_arrived = @line.any(bay => bay.car is not none and bay.lead is none)
@@ -20,18 +20,19 @@ fn Garage.keep_level(edit self, served: Set<Text>?, came_back: [Text]) {
   // Without this step, the proof needs the longer search.
   spec unmeasured = @line
   @measure_leads()
-  proof gaps_kept(old @line, unmeasured, @line, came_back, @timing.turn)
+  proof measuring_levels_fairly(old @line, unmeasured, @line, came_back, @timing.turn)
 }
 
 fn Garage.trade_places(edit self) {
   claim identical(self, Garage { ..old self, line: @line })
-  claim is_leveled(old @line, @line, true) and is_in_lead_order(@line, @timing.turn)
+  claim only_leads_and_places_change(old @line, @line, true)
+    and is_in_lead_order(@line, @timing.turn)
   claim every bay in @line {
     any earlier in old @line { same_but_progress(earlier, bay) }
   }
 
   alike.trade_places(edit @line, @timing.turn)
-  proof same_chargers_held(old @line, @line, @ledger)
+  proof reordering_keeps_total_held(old @line, @line, @ledger)
 }
 
 fn Garage.join_new_kinds(edit self, served: Set<Text>) {

@@ -96,7 +96,7 @@ fn Garage.rotate(edit self, now: Duration) -> Size {
   // Cars that always went back together would keep their order, and the last would take every dip.
   spec unsorted = tallied
   tallied.sort_by(bay => bay.progress.charged)
-  proof joined_order(owed, served, tallied, unsorted)
+  proof sorting_only_moves_the_back(owed, served, tallied, unsorted)
   first_served = owed.size
   @line = owed + served + tallied
   prove is_permutation(@line, old @line)
