@@ -19,8 +19,8 @@ import ./current
 import ./ledger { Ledger, adds_no_excess, only_adds, only_moves }
 import ./shares { Share }
 
-part garage_steps/line, garage_steps/turns, garage_steps/trades, garage_steps/silence
-part garage_steps/planning, garage_steps/sending
+part garage_steps/deciding, garage_steps/line, garage_steps/turns, garage_steps/trades
+part garage_steps/silence, garage_steps/planning, garage_steps/sending
 part garage_rules/line, garage_rules/turns, garage_rules/trades, garage_rules/silence
 part garage_rules/planning, garage_rules/sending
 part garage_proofs/deciding, garage_proofs/line, garage_proofs/turns, garage_proofs/trades
@@ -116,7 +116,7 @@ pub type Garage {
   claim every method except [set_supply] { adds_no_excess((old self).ledger, @ledger) }
   // What the bays take for sent is what `decide` has returned.
   claim every bay in @line { knows_what_was_sent(bay, @sent) }
-  claim every method except [decide, dispatch] { @sent == old @sent }
+  claim every method except [decide, give_limits, dispatch] { @sent == old @sent }
   // Only an arrival or a decision changes the order, and only a decision touches the clocks.
   claim every pub method except [arrive, decide] { order(@line) == order(old @line) }
   claim every pub method except [decide] {
@@ -495,58 +495,14 @@ pub fn Garage.decide(edit self, now: Duration) -> Decision fails Refusal {
   claim if fails { identical(self, old self) }
 
   if @last_decided is some(last) and now < last { fail Refusal.time_went_back }
-  @advance_to(now)
-
-  (went_silent, came_back) = @watch(now)
-  spec watched = self
-  @drop_finished()
-  spec kept = self
-  served = @end_turn_if_due(now)
-  spec rotated = @line
-  proof watching_keeps_next_order(old self, watched, now, order(rotated))
-  proof dropping_keeps_next_order(watched, kept, now, order(rotated))
-  proof rotating_leaves_all_ready(old self, watched, kept, rotated, now)
-  @keep_level(served, came_back)
-  spec reordered = @line
-  proof leveling_leaves_all_ready(old self, rotated, reordered, now)
-
-  @cut_silent()
-  spec cut = self
-  plan = @plan()
-  @follow(plan, now)
-  @has_new_range = false
-  spec decided = @line
-  commands = @dispatch(now)
-  proof followed_since_first_line(plan, old @line, cut.line, decided, @ledger)
-  proof sending_keeps_plan_followed(plan, old @line, decided, @line, @ledger)
-  proof sending_keeps_cars_started(
-    plan,
-    old @line,
-    cut.line,
-    decided,
-    @line,
-    old @ledger,
-    cut.ledger,
-  )
-  proof limits_decide_each_bay(
-    reordered,
-    cut.line,
-    decided,
-    @line,
-    old @ledger,
-    cut.ledger,
-    @ledger,
-    now,
-  )
-  proof each_bay_follows_the_rules(old self, reordered, @line, @ledger, now)
-  proof watching_is_in_time(old self, @line, now)
+  (went_silent, came_back) = @arrange_line(now)
+  spec arranged = @line
+  commands = @give_limits(now)
   @time_turn(now)
-  proof limits_fit_in_room(plan, old @line, @line, @ledger)
-  proof limits_keep_trades(old self, rotated, reordered, @line, now)
-  proof fair_leveling_follows_charging(old self, rotated, reordered, @line, came_back, now)
-  proof rotating_loses_no_ground(old self, order(rotated), now)
-  proof only_partners_trade(old self, order(rotated), @line, now)
-  proof decision_keeps_patience(old self, watched.line, rotated, reordered, @line)
+
+  proof limits_keep_arrangement(old self, arranged, @line, now)
+  proof arranging_keeps_plan_followed(old self, arranged, @line, @ledger, now)
+  proof each_bay_follows_the_rules(old self, arranged, @line, @ledger, now)
   Decision { commands, went_silent, came_back }
 }
 

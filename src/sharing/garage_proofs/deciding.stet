@@ -59,9 +59,44 @@ proof fn rotating_leaves_all_ready(
   claim all_ready_to_plan(first, line, now) and all_counted_to_now(first, line, now)
 }
 
-proof fn leveling_leaves_all_ready(first: Garage, rotated: [Bay], line: [Bay], now: Duration) {
-  require all_ready_to_plan(first, rotated, now), only_leads_and_places_change(rotated, line, true)
-  claim all_ready_to_plan(first, line, now)
+// All that `decide` claims about the order of the line, and about the leads.
+spec fn is_arranged(first: Garage, now: Duration, line: [Bay]) -> Bool {
+  (any rotated: [Text] {
+    is_next_order(first, now, rotated) and is_traded(first, now, rotated, line)
+  })
+    and (is_turn_over(first, now) or is_next_order(first, now, order(line)))
+    and (if is_turn_over(first, now) { is_in_lead_order(line, first.timing.turn) })
+    and leads_follow_charging(first, now, line)
+    and (if first.is_car_waiting { keeps_patience(first.line, line) })
+    and every place, bay in first.line {
+      if is_owed_turn(bay, first.timing.turn) and not has_trading_partner(first, bay) {
+        is_among_first(line, place + 1, bay.charger)
+      }
+    }
+}
+
+proof fn leveling_arranges_line(
+  first: Garage,
+  rotated: [Bay],
+  line: [Bay],
+  came_back: [Text],
+  now: Duration,
+) {
+  require if first.last_decided is some(last) { last <= now }
+  require all_ready_to_plan(first, rotated, now), all_counted_to_now(first, rotated, now)
+  require is_next_order(first, now, order(rotated)), were_silent(first.line, came_back)
+  require only_leads_and_places_change(rotated, line, is_turn_over(first, now))
+  require is_leveled_fairly(rotated, line, came_back, first.timing.turn)
+  require if is_turn_over(first, now) { is_in_lead_order(line, first.timing.turn) }
+  require if first.is_car_waiting { keeps_patience(first.line, line) }
+  claim all_ready_to_plan(first, line, now) and is_arranged(first, now, line)
+
+  prove all_ready_to_plan(first, line, now)
+
+  leveling_only_trades(first, rotated, line, now)
+  fair_leveling_follows_charging(first, rotated, line, came_back, now)
+  rotating_loses_no_ground(first, order(rotated), now)
+  only_partners_trade(first, order(rotated), line, now)
 }
 
 // ---- Giving the limits ----
@@ -84,6 +119,19 @@ spec fn is_decided(
     and is_timed(ready, bay, now)
     and is_left_or_cut(ready, bay, line, ledger)
     and is_not_raised_if_over(ready, bay, was)
+}
+
+spec fn all_decided(ready: [Bay], line: [Bay], was: Ledger, ledger: Ledger, now: Duration) -> Bool {
+  same_cars(ready, line)
+    and every place, bay in line { is_decided(ready[place], bay, line, was, ledger, now) }
+}
+
+spec fn follows_a_fair_plan(before: [Bay], line: [Bay], was: Ledger, ledger: Ledger) -> Bool {
+  any fair: Plan {
+    is_fair_plan(fair, line, ledger)
+      and is_followed(fair, before, line, ledger)
+      and are_started(fair, before, line, was)
+  }
 }
 
 proof fn limits_decide_each_bay(
@@ -126,10 +174,49 @@ proof fn limits_decide_each_bay(
         == if bay.owes_answer() { followed[place].quiet_since else now } else { none }
   }
 
-  claim same_cars(ready, line)
-  claim every place, bay in line { is_decided(ready[place], bay, line, was, ledger, now) }
+  claim all_decided(ready, line, was, ledger, now)
 
   silent_load_stays_the_same(ready, line, was, ledger)
+}
+
+// ---- The two halves together ----
+
+proof fn limits_keep_arrangement(first: Garage, arranged: [Bay], line: [Bay], now: Duration) {
+  require is_arranged(first, now, arranged), same_cars(arranged, line)
+  require every place, bay in line {
+    bay.progress == arranged[place].progress
+      and bay.lead == arranged[place].lead
+      and bay.former == arranged[place].former
+      and bay.patience == arranged[place].patience
+  }
+
+  claim is_arranged(first, now, line)
+
+  prove order(line) == order(arranged)
+  prove every rotated: [Text] {
+    if is_traded(first, now, rotated, arranged) { is_traded(first, now, rotated, line) }
+  }
+}
+
+proof fn arranging_keeps_plan_followed(
+  first: Garage,
+  arranged: [Bay],
+  line: [Bay],
+  ledger: Ledger,
+  now: Duration,
+) {
+  require all_ready_to_plan(first, arranged, now)
+  require follows_a_fair_plan(arranged, line, first.ledger, ledger)
+  claim follows_a_fair_plan(first.line, line, first.ledger, ledger)
+
+  prove every bay in arranged { had_same_limit(first.line, bay) }
+  prove every fair: Plan {
+    if is_followed(fair, arranged, line, ledger)
+        and are_started(fair, arranged, line, first.ledger) {
+      is_followed(fair, first.line, line, ledger)
+        and are_started(fair, first.line, line, first.ledger)
+    }
+  }
 }
 
 proof fn each_bay_follows_the_rules(
@@ -139,11 +226,8 @@ proof fn each_bay_follows_the_rules(
   ledger: Ledger,
   now: Duration,
 ) {
-  require all_ready_to_plan(first, ready, now), same_cars(ready, line)
-  require every place, bay in line {
-    is_decided(ready[place], bay, line, first.ledger, ledger, now)
-  }
-
+  require if first.last_decided is some(last) { last <= now }
+  require all_ready_to_plan(first, ready, now), all_decided(ready, line, first.ledger, ledger, now)
   claim every bay in line {
     any earlier in first.line {
       earlier.charger == bay.charger
@@ -156,4 +240,7 @@ proof fn each_bay_follows_the_rules(
   }
 
   claim adds_none_sitting_out(first.line, line)
+  claim every bay in line { is_silent_in_time(bay, first.timing, now) } by {
+    watching_is_in_time(first, line, now)
+  }
 }

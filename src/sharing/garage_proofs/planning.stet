@@ -73,7 +73,7 @@ proof fn every_wait_is_for_a_reduction(
   }
 }
 
-proof fn followed_since_first_line(
+proof fn cutting_keeps_plan_followed(
   plan: Plan,
   first: [Bay],
   reordered: [Bay],

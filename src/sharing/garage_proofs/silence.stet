@@ -25,17 +25,10 @@ spec fn no_less_patient(before: [Bay], after: [Bay]) -> Bool {
     and every place, bay in after { bay.patience >= before[place].patience }
 }
 
-proof fn decision_keeps_patience(
-  garage: Garage,
-  watched: [Bay],
-  rotated: [Bay],
-  reordered: [Bay],
-  line: [Bay],
-) {
-  require no_less_patient(garage.line, watched), no_less_patient(reordered, line)
-  require if garage.is_car_waiting { keeps_patience(watched, rotated) }
-  require only_leads_and_places_change(rotated, reordered, true)
-  claim if garage.is_car_waiting { keeps_patience(garage.line, line) }
+proof fn leveling_keeps_patience(first: Garage, watched: [Bay], rotated: [Bay], line: [Bay]) {
+  require no_less_patient(first.line, watched), only_leads_and_places_change(rotated, line, true)
+  require if first.is_car_waiting { keeps_patience(watched, rotated) }
+  claim if first.is_car_waiting { keeps_patience(first.line, line) }
 }
 
 // ---- Cutting ----

@@ -45,19 +45,14 @@ proof fn measuring_levels_fairly(
 proof fn fair_leveling_follows_charging(
   first: Garage,
   rotated: [Bay],
-  leveled: [Bay],
   line: [Bay],
   came_back: [Text],
   now: Duration,
 ) {
   require were_silent(first.line, came_back)
-  require all_counted_to_now(first, rotated, now),
-    only_leads_and_places_change(rotated, leveled, true)
-  require is_leveled_fairly(rotated, leveled, came_back, first.timing.turn)
-  require same_cars(leveled, line), every place, bay in line { bay.lead == leveled[place].lead }
+  require all_counted_to_now(first, rotated, now), only_leads_and_places_change(rotated, line, true)
+  require is_leveled_fairly(rotated, line, came_back, first.timing.turn)
   claim leads_follow_charging(first, now, line)
-
-  prove is_leveled_fairly(rotated, line, came_back, first.timing.turn)
 }
 
 // ---- Trades ----
@@ -75,27 +70,11 @@ spec fn only_leads_and_places_change(before: [Bay], after: [Bay], may_move: Bool
     }
 }
 
-proof fn limits_keep_trades(
-  first: Garage,
-  rotated: [Bay],
-  leveled: [Bay],
-  line: [Bay],
-  now: Duration,
-) {
-  require all_counted_to_now(first, rotated, now),
-    only_leads_and_places_change(rotated, leveled, is_turn_over(first, now))
-  require same_cars(leveled, line)
-  require every place, bay in line {
-    bay.progress == leveled[place].progress
-      and bay.lead == leveled[place].lead
-      and bay.former == leveled[place].former
-  }
-
+proof fn leveling_only_trades(first: Garage, rotated: [Bay], line: [Bay], now: Duration) {
+  require all_counted_to_now(first, rotated, now)
+  require only_leads_and_places_change(rotated, line, is_turn_over(first, now))
   claim is_traded(first, now, order(rotated), line)
   claim is_turn_over(first, now) or order(line) == order(rotated)
-  claim if is_in_lead_order(leveled, first.timing.turn) {
-    is_in_lead_order(line, first.timing.turn)
-  }
 }
 
 proof fn only_partners_trade(first: Garage, rotated: [Text], line: [Bay], now: Duration) {
