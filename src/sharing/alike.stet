@@ -3,7 +3,7 @@
 // Taking turns in order isn't enough for that, since dips can fall in step with the order. So each
 // car has a lead, which is how much longer it has charged than the others of its kind, and those
 // with the least get the kind's best places in the line.
-import ./bay { Bay, same_but_lead, same_but_standing, same_but_progress }
+import ./bay { Bay, same_but_lead, same_but_standing, same_chargers, same_but_progress }
 import ./current { Amps, Wiring }
 
 part alike_rules, alike_proofs
@@ -32,9 +32,32 @@ fn kind_if_trading(bay: Bay) -> Kind? {
 // more than a turn and a quarter is forgotten, since making it up would favor one car for hours.
 fn lead_limit(turn: Duration) -> Duration { turn + turn / 4 }
 
+// Alike cars only trade places when a turn has ended, and `served` then has the chargers whose cars
+// have had theirs. Leads are measured then, and whenever there's another car to compare them with.
+pub fn keep_level(edit line: List<Bay>, served: Set<Text>?, came_back: [Text], turn: Duration) {
+  proved require turn > 0s and line.all_distinct(bay => bay.charger)
+  claim is_permutation(line.map(bay => bay.charger), (old line).map(bay => bay.charger))
+  claim only_leads_and_places_change(old line, line, served is not none)
+  claim is_leveled_fairly(old line, line, came_back, turn)
+  claim if served is not none { is_in_lead_order(line, turn) }
+
+  has_one_arrived = line.any(bay => bay.car is not none and bay.lead is none)
+  if served is none and not has_one_arrived and came_back.is_empty() { return }
+  limit_losses(edit line, came_back, turn)
+  if served is some(chargers) {
+    trade_places(edit line, turn)
+    join_new_kinds(edit line, chargers, turn)
+  }
+
+  // Without this step, the proof needs the longer search.
+  spec unmeasured = line
+  measure_leads(edit line, turn)
+  proof measuring_levels_fairly(old line, unmeasured, line, came_back, turn)
+}
+
 // Alike cars trade places, so that the smallest leads come first. Each place keeps its kind and its
 // progress, so to a car of another kind, nothing has changed.
-pub fn trade_places(edit line: List<Bay>, turn: Duration) {
+fn trade_places(edit line: List<Bay>, turn: Duration) {
   proved require turn > 0s
   claim keeps_kinds(old line, line) and is_in_lead_order(line, turn)
   claim every place, bay in line { bay.progress == (old line)[place].progress }
@@ -159,7 +182,7 @@ fn spreads_of(line: [Bay]) -> Map<Kind, Spread> {
 // A car may have fallen far behind while its charger was silent, or it had another minimum. If the
 // others' leads were measured from it, they'd be cut to one figure, and what they owe each other
 // would be lost. So it's first brought to within a turn and a quarter of them all.
-pub fn limit_losses(edit line: List<Bay>, came_back: [Text], turn: Duration) {
+fn limit_losses(edit line: List<Bay>, came_back: [Text], turn: Duration) {
   claim keeps_other_leads(old line, line, came_back)
 
   // No lead is below 0, so this usually saves grouping the cars.
@@ -176,7 +199,7 @@ pub fn limit_losses(edit line: List<Bay>, came_back: [Text], turn: Duration) {
 // After the trades, a car that has taken its new minimum back just carries on. One that has had its
 // turn with a new minimum starts level with the next alike car behind it, so that no trade is due.
 // If there's none, it's measured as an arrival is.
-pub fn join_new_kinds(edit line: List<Bay>, served: Set<Text>, turn: Duration) {
+fn join_new_kinds(edit line: List<Bay>, served: Set<Text>, turn: Duration) {
   proved require turn > 0s and is_in_lead_order(line, turn)
   claim is_in_lead_order(line, turn)
   claim line.size == (old line).size
@@ -197,7 +220,7 @@ pub fn join_new_kinds(edit line: List<Bay>, served: Set<Text>, turn: Duration) {
 }
 
 // Measures each lead afresh, from the least of its kind. An arrival starts level with the most.
-pub fn measure_leads(edit line: List<Bay>, turn: Duration) {
+fn measure_leads(edit line: List<Bay>, turn: Duration) {
   proved require turn > 0s
   claim is_measured(old line, line, turn)
   claim every bay in line {
@@ -205,6 +228,7 @@ pub fn measure_leads(edit line: List<Bay>, turn: Duration) {
   }
 
   claim every place, bay in line { same_but_lead((old line)[place], bay) }
+  claim if is_in_lead_order(old line, turn) { is_in_lead_order(line, turn) }
 
   spreads = spreads_of(line)
   for done, edit bay in line {

@@ -50,3 +50,22 @@ spec fn is_measured_from(
   spread = spreads.get(kind) else Spread { least: 0s, most: 0s }
   after.lead == min(max((before.lead else spread.most) - spread.least, 0s), longest_lead(turn))
 }
+
+proof fn measuring_levels_fairly(
+  first: [Bay],
+  before: [Bay],
+  after: [Bay],
+  came_back: [Text],
+  turn: Duration,
+) {
+  require first.all_distinct(bay => bay.charger), same_chargers(before, after)
+  require is_measured(before, after, turn)
+  require every bay in before {
+    any earlier in first {
+      earlier.charger == bay.charger
+        and (earlier.lead == bay.lead or earlier.former is not none or came_back.has(bay.charger))
+    }
+  }
+
+  claim is_leveled_fairly(first, after, came_back, turn)
+}

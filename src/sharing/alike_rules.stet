@@ -87,3 +87,41 @@ pub spec fn has_joined(before: Bay, after: Bay, served: Set<Text>) -> Bool {
     and after.sits_out_trades() == (before.sits_out_trades() and not served.has(before.charger))
     and (after.lead == before.lead or (before.sits_out_trades() and not after.sits_out_trades()))
 }
+
+// The same bays are there. Each place has its progress, and only alike cars have moved, if any may.
+pub spec fn only_leads_and_places_change(before: [Bay], after: [Bay], may_move: Bool) -> Bool {
+  keeps_kinds(before, after)
+    and (may_move or same_chargers(before, after))
+    and (every place, bay in after { bay.progress == before[place].progress })
+    and (every bay in after {
+      any earlier in before { same_but_standing(earlier, bay) }
+    })
+    and every earlier in before {
+      any bay in after { same_but_standing(earlier, bay) }
+    }
+}
+
+pub spec fn is_leveled_fairly(
+  before: [Bay],
+  after: [Bay],
+  came_back: [Text],
+  turn: Duration,
+) -> Bool {
+  every one in after {
+    every other in after {
+      every ones in before {
+        every others in before {
+          if can_trade(one, other)
+              and not came_back.has(one.charger)
+              and not came_back.has(other.charger)
+              and ones.former is none
+              and others.former is none
+              and ones.charger == one.charger
+              and others.charger == other.charger {
+            stay_as_far_apart(one, other, ones.lead, others.lead, turn)
+          }
+        }
+      }
+    }
+  }
+}

@@ -64,3 +64,7 @@ pub spec fn same_but_standing(before: Bay, after: Bay) -> Bool {
     former: after.former,
   }) and (after.former is none or after.former == before.former)
 }
+
+pub spec fn same_chargers(before: [Bay], after: [Bay]) -> Bool {
+  before.size == after.size and every place, bay in after { bay.charger == before[place].charger }
+}

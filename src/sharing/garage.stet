@@ -7,20 +7,19 @@
 pub module
 
 import ./alike {
-  can_trade, has_joined, have_alike_cars, is_in_lead_order, is_measured, stay_as_far_apart,
-  keeps_kinds, keeps_other_leads, longest_lead,
+  can_trade, have_alike_cars, is_in_lead_order, is_leveled_fairly, only_leads_and_places_change,
+  stay_as_far_apart,
 }
 import ./bay {
-  Bay, Progress, awaits_rightly, is_counted, is_in_range, same_but_lead,
-  same_but_car_progress_and_former, same_but_standing, same_but_progress,
-  same_but_progress_and_lead, suits,
+  Bay, Progress, awaits_rightly, is_counted, is_in_range, same_but_car_progress_and_former,
+  same_but_progress, same_but_progress_and_lead, same_chargers, suits,
 }
 import ./current
 import ./ledger { Ledger, adds_no_excess, only_adds, only_moves }
 import ./shares { Share }
 
-part garage_steps/deciding, garage_steps/line, garage_steps/turns, garage_steps/trades
-part garage_steps/silence, garage_steps/planning, garage_steps/sending
+part garage_steps/deciding, garage_steps/line, garage_steps/turns, garage_steps/silence
+part garage_steps/planning, garage_steps/sending
 part garage_rules/line, garage_rules/turns, garage_rules/trades, garage_rules/silence
 part garage_rules/planning, garage_rules/sending
 part garage_proofs/deciding, garage_proofs/line, garage_proofs/turns, garage_proofs/trades

@@ -3,10 +3,6 @@ part of garage
 
 // ---- What a step leaves as it was ----
 
-spec fn same_chargers(before: [Bay], after: [Bay]) -> Bool {
-  before.size == after.size and every place, bay in after { bay.charger == before[place].charger }
-}
-
 spec fn same_cars(before: [Bay], after: [Bay]) -> Bool {
   same_chargers(before, after) and every place, bay in after {
     bay.car == before[place].car and bay.is_silent == before[place].is_silent

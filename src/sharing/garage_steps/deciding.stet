@@ -17,8 +17,9 @@ fn Garage.arrange_line(edit self, now: Duration) -> (List<Text>, List<Text>) {
   spec kept = self
   served = @end_turn_if_due(now)
   spec rotated = @line
-  @keep_level(served, came_back)
+  alike.keep_level(edit @line, served, came_back, @timing.turn)
 
+  proof reordering_keeps_total_held(rotated, @line, @ledger)
   proof watching_keeps_next_order(old self, watched, now, order(rotated))
   proof dropping_keeps_next_order(watched, kept, now, order(rotated))
   proof rotating_leaves_all_ready(old self, watched, kept, rotated, now)
