@@ -184,8 +184,9 @@ to a Garage that return:
   unless one of them is silent or sits out the trades. Once the supply or a minimum has changed, no turn's
   clock stops until that's so. While some car waits, the gap between two alike cars' leads follows their
   charging, unless a lead is cut to a turn and a quarter. An arrival starts with at least the greatest lead
-  of the cars like it. Those last two rules leave out a car whose charger is silent or has just come back,
-  and one that has had a new minimum in this turn or still sits out.
+  of the cars like it. A car whose charger comes back keeps what it's owed, up to a turn and a quarter.
+  Those last three rules leave out a car whose charger is silent, and one that has had a new minimum in
+  this turn or still sits out.
 - **Silence (6, 7).** A charger counts as silent from the first decision after it has owed an answer
   for its time. Nothing but an answer of its own ends that, or restarts the clock. Its time is `timeout`
   while it counts on a phase that's over, and otherwise the time that it has earned. That's never below

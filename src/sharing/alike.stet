@@ -3,7 +3,7 @@
 // Taking turns in order isn't enough for that, since dips can fall in step with the order. So each
 // car has a lead, which is how much longer it has charged than the others of its kind, and those
 // with the least get the kind's best places in the line.
-import ./bay { Bay, same_but_lead, same_but_standing, same_chargers, same_but_progress }
+import ./bay { Bay, order, same_but_lead, same_but_standing, same_chargers, same_but_progress }
 import ./current { Amps, Wiring }
 
 part alike_rules, alike_proofs
@@ -36,7 +36,7 @@ fn lead_limit(turn: Duration) -> Duration { turn + turn / 4 }
 // have had theirs. Leads are measured then, and whenever there's another car to compare them with.
 pub fn keep_level(edit line: List<Bay>, served: Set<Text>?, came_back: [Text], turn: Duration) {
   proved require turn > 0s and line.all_distinct(bay => bay.charger)
-  claim is_permutation(line.map(bay => bay.charger), (old line).map(bay => bay.charger))
+  claim is_permutation(order(line), order(old line))
   claim only_leads_and_places_change(old line, line, served is not none)
   claim is_leveled_fairly(old line, line, came_back, turn)
   claim if served is not none { is_in_lead_order(line, turn) }
@@ -44,14 +44,19 @@ pub fn keep_level(edit line: List<Bay>, served: Set<Text>?, came_back: [Text], t
   has_one_arrived = line.any(bay => bay.car is not none and bay.lead is none)
   if served is none and not has_one_arrived and came_back.is_empty() { return }
   limit_losses(edit line, came_back, turn)
+  spec limited = line
   if served is some(chargers) {
     trade_places(edit line, turn)
+    spec traded = line
     join_new_kinds(edit line, chargers, turn)
+    prove order(line) == order(traded)
   }
 
-  // Without this step, the proof needs the longer search.
   spec unmeasured = line
   measure_leads(edit line, turn)
+
+  // Without these steps, the proof needs the longer search.
+  proof leads_alone_move_nobody(old line, limited, unmeasured, line, served is not none)
   proof measuring_levels_fairly(old line, unmeasured, line, came_back, turn)
 }
 
@@ -61,7 +66,7 @@ fn trade_places(edit line: List<Bay>, turn: Duration) {
   proved require turn > 0s
   claim keeps_kinds(old line, line) and is_in_lead_order(line, turn)
   claim every place, bay in line { bay.progress == (old line)[place].progress }
-  claim is_permutation(line.map(bay => bay.charger), (old line).map(bay => bay.charger))
+  claim is_permutation(order(line), order(old line))
   claim every bay in line {
     any earlier in old line { same_but_progress(earlier, bay) }
   }
@@ -165,10 +170,12 @@ data Spread { least: Duration, most: Duration }
 
 fn spreads_of(line: [Bay]) -> Map<Kind, Spread> {
   claim every bay in line { is_in_spread(bay, result) }
+  claim each_most_is_a_lead(line, result)
 
   var spreads = Map<Kind, Spread>()
   for done, bay in line {
     invariant every earlier in line[..done] { is_in_spread(earlier, spreads) }
+    invariant each_most_is_a_lead(line, spreads)
 
     if kind_if_answering(bay) is some(kind) and bay.lead is some(lead) {
       edit spread = spreads.get_or_insert(kind, Spread { least: lead, most: lead })
@@ -183,11 +190,18 @@ fn spreads_of(line: [Bay]) -> Map<Kind, Spread> {
 // others' leads were measured from it, they'd be cut to one figure, and what they owe each other
 // would be lost. So it's first brought to within a turn and a quarter of them all.
 fn limit_losses(edit line: List<Bay>, came_back: [Text], turn: Duration) {
+  proved require turn > 0s
   claim keeps_other_leads(old line, line, came_back)
+  claim every place, bay in line {
+    if bay.car is not none and bay.former is none and not bay.is_silent {
+      bay.lead == lead_to_measure(old line, (old line)[place], came_back, turn)
+    }
+  }
 
   // No lead is below 0, so this usually saves grouping the cars.
   if line.all(bay => (bay.lead else 0s) <= lead_limit(turn)) { return }
   spreads = spreads_of(line)
+  proof spreads_have_greatest_leads(line, spreads)
   for edit bay in line {
     was_away = bay.former is not none or came_back.has(bay.charger)
     if was_away and kind_if_answering(bay) is some(kind) and bay.lead is some(lead) {

@@ -40,6 +40,21 @@ spec fn is_in_spread(bay: Bay, spreads: Map<Kind, Spread>) -> Bool {
   }
 }
 
+spec fn each_most_is_a_lead(line: [Bay], spreads: Map<Kind, Spread>) -> Bool {
+  every kind, spread in spreads {
+    any bay in line { kind_if_answering(bay) == kind and bay.lead == spread.most }
+  }
+}
+
+proof fn spreads_have_greatest_leads(line: [Bay], spreads: Map<Kind, Spread>) {
+  require each_most_is_a_lead(line, spreads), every bay in line { is_in_spread(bay, spreads) }
+  claim every bay in line {
+    if kind_if_answering(bay) is some(kind) and bay.lead is not none {
+      spreads.get(kind)?.most == greatest_lead(line, bay)
+    }
+  }
+}
+
 spec fn is_measured_from(
   spreads: Map<Kind, Spread>,
   before: Bay,
@@ -60,12 +75,36 @@ proof fn measuring_levels_fairly(
 ) {
   require first.all_distinct(bay => bay.charger), same_chargers(before, after)
   require is_measured(before, after, turn)
+  require every place, bay in after { same_but_lead(before[place], bay) }
   require every bay in before {
     any earlier in first {
       earlier.charger == bay.charger
-        and (earlier.lead == bay.lead or earlier.former is not none or came_back.has(bay.charger))
+        and (bay.lead == lead_to_measure(first, earlier, came_back, turn)
+          or earlier.former is not none
+          or bay.car is none
+          or bay.is_silent)
     }
   }
 
   claim is_leveled_fairly(first, after, came_back, turn)
+}
+
+// The steps before and after the trades change nothing but leads.
+proof fn leads_alone_move_nobody(
+  first: [Bay],
+  limited: [Bay],
+  traded: [Bay],
+  line: [Bay],
+  may_move: Bool,
+) {
+  require first.size == limited.size,
+    every place, bay in limited { same_but_lead(first[place], bay) }
+  require only_leads_and_places_change(limited, traded, may_move),
+    is_permutation(order(traded), order(limited))
+  require traded.size == line.size, every place, bay in line { same_but_lead(traded[place], bay) }
+  claim only_leads_and_places_change(first, line, may_move)
+    and is_permutation(order(line), order(first))
+
+  prove order(limited) == order(first) and order(line) == order(traded)
+  prove only_leads_and_places_change(first, traded, may_move)
 }

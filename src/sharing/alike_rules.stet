@@ -101,6 +101,50 @@ pub spec fn only_leads_and_places_change(before: [Bay], after: [Bay], may_move: 
     }
 }
 
+// The phases and the minimum that their leads are counted for are the same.
+pub spec fn are_counted_together(one: Bay, other: Bay) -> Bool {
+  one.car is some(car)
+    and other.car is some(like)
+    and car.wiring == like.wiring
+    and (one.former?.minimum else car.minimum) == (other.former?.minimum else like.minimum)
+}
+
+// The greatest lead of the cars that are counted with this one, and whose chargers answer.
+pub spec fn greatest_lead(line: [Bay], bay: Bay) -> Duration {
+  opaque
+
+  claim result >= 0s
+  claim every other in line {
+    if are_counted_together(bay, other) and not other.is_silent and other.lead is some(lead) {
+      lead <= result
+    }
+  }
+
+  claim result == 0s or any other in line {
+    are_counted_together(bay, other) and not other.is_silent and other.lead == result
+  }
+
+  together = line.filter(other => are_counted_together(bay, other) and not other.is_silent)
+  together.map(other => other.lead else 0s).max() else 0s
+}
+
+// A car whose charger comes back keeps its lead, and so all that it's owed, unless that puts it
+// more than a turn and a quarter behind the greatest. Then it counts as just that far behind.
+pub spec fn lead_on_return(lead: Duration?, greatest: Duration, turn: Duration) -> Duration? {
+  max(try lead, greatest - longest_lead(turn))
+}
+
+// The lead that a car is measured by, once the chargers in `came_back` have come back.
+pub spec fn lead_to_measure(line: [Bay], bay: Bay, came_back: [Text], turn: Duration) -> Duration? {
+  if came_back.has(bay.charger) {
+    lead_on_return(bay.lead, greatest_lead(line, bay), turn)
+  } else {
+    bay.lead
+  }
+}
+
+// Wherever they now stand, any two cars that can trade and have no former minimum stay as far
+// apart.
 pub spec fn is_leveled_fairly(
   before: [Bay],
   after: [Bay],
@@ -112,13 +156,17 @@ pub spec fn is_leveled_fairly(
       every ones in before {
         every others in before {
           if can_trade(one, other)
-              and not came_back.has(one.charger)
-              and not came_back.has(other.charger)
               and ones.former is none
               and others.former is none
               and ones.charger == one.charger
               and others.charger == other.charger {
-            stay_as_far_apart(one, other, ones.lead, others.lead, turn)
+            stay_as_far_apart(
+              one,
+              other,
+              lead_to_measure(before, ones, came_back, turn),
+              lead_to_measure(before, others, came_back, turn),
+              turn,
+            )
           }
         }
       }

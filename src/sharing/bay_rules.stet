@@ -65,6 +65,8 @@ pub spec fn same_but_standing(before: Bay, after: Bay) -> Bool {
   }) and (after.former is none or after.former == before.former)
 }
 
+pub spec fn order(line: [Bay]) -> [Text] { line.map(bay => bay.charger) }
+
 pub spec fn same_chargers(before: [Bay], after: [Bay]) -> Bool {
   before.size == after.size and every place, bay in after { bay.charger == before[place].charger }
 }

@@ -7,11 +7,11 @@
 pub module
 
 import ./alike {
-  can_trade, have_alike_cars, is_in_lead_order, is_leveled_fairly, only_leads_and_places_change,
-  stay_as_far_apart,
+  are_counted_together, can_trade, greatest_lead, lead_on_return, lead_to_measure, have_alike_cars,
+  is_in_lead_order, is_leveled_fairly, only_leads_and_places_change, stay_as_far_apart,
 }
 import ./bay {
-  Bay, Progress, awaits_rightly, is_counted, is_in_range, same_but_car_progress_and_former,
+  Bay, Progress, awaits_rightly, is_counted, is_in_range, order, same_but_car_progress_and_former,
   same_but_progress, same_but_progress_and_lead, same_chargers, suits,
 }
 import ./current
@@ -432,7 +432,8 @@ pub fn Garage.decide(edit self, now: Duration) -> Decision fails Refusal {
     is_next_order(old self, now, order(@line))
   }
 
-  // The gaps between alike cars' leads follow their charging.
+  // The gaps between alike cars' leads follow their charging. A car whose charger has just come
+  // back keeps what it's owed, up to a turn and a quarter.
   claim if succeeds { leads_follow_charging(old self, now, @line) }
 
   // After the trades, the alike cars that have charged least are in front.

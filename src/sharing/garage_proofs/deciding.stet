@@ -84,7 +84,8 @@ proof fn leveling_arranges_line(
 ) {
   require if first.last_decided is some(last) { last <= now }
   require all_ready_to_plan(first, rotated, now), all_counted_to_now(first, rotated, now)
-  require is_next_order(first, now, order(rotated)), were_silent(first.line, came_back)
+  require keeps_every_car(first.line, rotated)
+  require is_next_order(first, now, order(rotated)), are_coming_back(first, now, came_back)
   require only_leads_and_places_change(rotated, line, is_turn_over(first, now))
   require is_leveled_fairly(rotated, line, came_back, first.timing.turn)
   require if is_turn_over(first, now) { is_in_lead_order(line, first.timing.turn) }

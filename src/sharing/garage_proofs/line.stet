@@ -21,6 +21,12 @@ spec fn same_limits_and_standing(before: [Bay], after: [Bay]) -> Bool {
   }
 }
 
+spec fn keeps_every_car(before: [Bay], after: [Bay]) -> Bool {
+  every earlier in before {
+    earlier.car is none or any bay in after { bay.charger == earlier.charger }
+  }
+}
+
 spec fn holds_the_same(before: Ledger, after: Ledger) -> Bool {
   after.supply == before.supply
     and after.committed == before.committed

@@ -3,8 +3,11 @@ part of garage
 
 // ---- Watching ----
 
-spec fn were_silent(line: [Bay], chargers: [Text]) -> Bool {
-  every bay in line { bay.is_silent or not chargers.has(bay.charger) }
+// These are the chargers that were silent, and that a decision finds answering.
+spec fn are_coming_back(garage: Garage, now: Duration, chargers: [Text]) -> Bool {
+  every bay in garage.line {
+    chargers.has(bay.charger) == (bay.is_silent and not falls_silent(garage, bay, now))
+  }
 }
 
 proof fn watching_is_in_time(first: Garage, line: [Bay], now: Duration) {

@@ -3,6 +3,20 @@ part of garage
 
 // ---- Leads ----
 
+proof fn rotating_keeps_greatest_lead(
+  first: Garage,
+  rotated: [Bay],
+  earlier: Bay,
+  bay: Bay,
+  now: Duration,
+) {
+  require all_ready_to_plan(first, rotated, now), all_counted_to_now(first, rotated, now)
+  require keeps_every_car(first.line, rotated), bay.car == earlier.car, bay.former == earlier.former
+  claim greatest_lead(rotated, bay) == greatest_lead_at(first, earlier, now)
+
+  prove greatest_lead(rotated, bay) <= greatest_lead_at(first, earlier, now)
+}
+
 proof fn fair_leveling_follows_charging(
   first: Garage,
   rotated: [Bay],
@@ -10,10 +24,23 @@ proof fn fair_leveling_follows_charging(
   came_back: [Text],
   now: Duration,
 ) {
-  require were_silent(first.line, came_back)
-  require all_counted_to_now(first, rotated, now), only_leads_and_places_change(rotated, line, true)
+  require are_coming_back(first, now, came_back), keeps_every_car(first.line, rotated)
+  require all_ready_to_plan(first, rotated, now), all_counted_to_now(first, rotated, now)
+  require only_leads_and_places_change(rotated, line, true)
   require is_leveled_fairly(rotated, line, came_back, first.timing.turn)
   claim leads_follow_charging(first, now, line)
+
+  prove every bay in rotated {
+    every earlier in first.line {
+      if earlier.charger == bay.charger and not bay.is_silent {
+        bay.former == earlier.former
+          and lead_to_measure(rotated, bay, came_back, first.timing.turn)
+            == lead_to_measure_at(first, earlier, now)
+      }
+    }
+  } by {
+    rotating_keeps_greatest_lead(first, rotated, earlier, bay, now)
+  }
 }
 
 // ---- Trades ----

@@ -2,8 +2,6 @@
 // code.
 part of garage
 
-spec fn order(line: [Bay]) -> [Text] { line.map(bay => bay.charger) }
-
 spec fn is_among_first(line: [Bay], count: Int, charger: Str) -> Bool {
   any place, bay in line { place < count and bay.charger == charger }
 }

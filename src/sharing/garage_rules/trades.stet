@@ -15,14 +15,46 @@ spec fn lead_at(garage: Garage, bay: Bay, now: Duration) -> Duration? {
   }
 }
 
+// The greatest of those leads, among the cars that are counted with this one and won't be silent.
+spec fn greatest_lead_at(garage: Garage, bay: Bay, now: Duration) -> Duration {
+  opaque
+
+  claim result >= 0s
+  claim every other in garage.line {
+    if are_counted_together(bay, other)
+        and not falls_silent(garage, other, now)
+        and lead_at(garage, other, now) is some(lead) {
+      lead <= result
+    }
+  }
+
+  claim result == 0s or any other in garage.line {
+    are_counted_together(bay, other)
+      and not falls_silent(garage, other, now)
+      and lead_at(garage, other, now) == result
+  }
+
+  answering = garage.line.filter(other => not falls_silent(garage, other, now))
+  together = answering.filter(other => are_counted_together(bay, other))
+  max(together.map(other => lead_at(garage, other, now) else 0s).max() else 0s, 0s)
+}
+
+// The lead that a decision measures a car by, if it finds its charger answering. So one that was
+// silent until now keeps what it's owed, up to a turn and a quarter.
+spec fn lead_to_measure_at(garage: Garage, bay: Bay, now: Duration) -> Duration? {
+  lead = lead_at(garage, bay, now)
+  if not bay.is_silent { return lead }
+  lead_on_return(lead, greatest_lead_at(garage, bay, now), garage.timing.turn)
+}
+
+// Any two cars that can trade after the decision are as far apart as their charging has put them,
+// unless one of them had a former minimum.
 spec fn leads_follow_charging(garage: Garage, now: Duration, line: [Bay]) -> Bool {
   every one in line {
     every other in line {
       every ones in garage.line {
         every others in garage.line {
           if can_trade(one, other)
-              and not ones.is_silent
-              and not others.is_silent
               and ones.former is none
               and others.former is none
               and ones.charger == one.charger
@@ -30,8 +62,8 @@ spec fn leads_follow_charging(garage: Garage, now: Duration, line: [Bay]) -> Boo
             stay_as_far_apart(
               one,
               other,
-              lead_at(garage, ones, now),
-              lead_at(garage, others, now),
+              lead_to_measure_at(garage, ones, now),
+              lead_to_measure_at(garage, others, now),
               garage.timing.turn,
             )
           }

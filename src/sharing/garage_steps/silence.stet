@@ -13,7 +13,7 @@ fn Garage.watch(edit self, now: Duration) -> (List<Text>, List<Text>) {
       and bay.patience >= earlier.patience
   }
 
-  claim were_silent(old @line, result.1)
+  claim are_coming_back(old self, now, result.1)
 
   var went_silent = List<Text>(), came_back = List<Text>()
   for edit bay in @line {
