@@ -8,12 +8,9 @@ data Plan { room: Currents, shares: List<Share> }
 fn Garage.plan(self) -> Plan {
   claim is_fair_plan(result, @line, @ledger)
 
-  var room = @ledger.supply, cars = List<Car>()
+  room = @room()
+  var cars = List<Car>()
   for done, bay in @line {
-    invariant every phase: Phase {
-      room.on(phase) == left_by_silent(@line[..done], @ledger, phase)
-    }
-
     invariant cars.size == rank(@line, done)
     invariant every place in 0..done {
       if takes_a_share(@line[place]) {
@@ -21,11 +18,7 @@ fn Garage.plan(self) -> Plan {
       }
     }
 
-    if bay.is_silent {
-      room = room.above(@ledger.held(bay.charger))
-    } else if bay.car is some(car) {
-      cars.push(car)
-    }
+    if not bay.is_silent and bay.car is some(car) { cars.push(car) }
   }
 
   Plan { room, shares: shares.divide(room, cars) }
