@@ -28,16 +28,12 @@ fn kind_if_trading(bay: Bay) -> Kind? {
   if bay.sits_out_trades() { none } else { kind_if_answering(bay) }
 }
 
-// Trading keeps a lead to about a turn and a fifth, unless a car can't be started or stopped. Any
-// more than a turn and a quarter is forgotten, since making it up would favor one car for hours.
-fn lead_limit(turn: Duration) -> Duration { turn + turn / 4 }
-
 // Alike cars only trade places when a turn has ended, and `served` then has the chargers whose cars
 // have had theirs. Leads are measured then, and whenever there's another car to compare them with.
 pub fn keep_level(edit line: List<Bay>, served: Set<Text>?, came_back: [Text], turn: Duration) {
   proved require turn > 0s and line.all_distinct(bay => bay.charger)
   claim is_permutation(order(line), order(old line))
-  claim only_leads_and_places_change(old line, line, served is not none)
+  claim only_standings_and_places_change(old line, line, served is not none)
   claim is_leveled_fairly(old line, line, came_back, turn)
   claim if served is not none { is_in_lead_order(line, turn) }
 
@@ -59,6 +55,8 @@ pub fn keep_level(edit line: List<Bay>, served: Set<Text>?, came_back: [Text], t
   proof leads_alone_move_nobody(old line, limited, unmeasured, line, served is not none)
   proof measuring_levels_fairly(old line, unmeasured, line, came_back, turn)
 }
+
+// ---- Trades ----
 
 // Alike cars trade places, so that the smallest leads come first. Each place keeps its kind and its
 // progress, so to a car of another kind, nothing has changed.
@@ -140,6 +138,29 @@ fn fifths(lead: Duration?, turn: Duration) -> Int {
   (time.micros() + fifth / 2) / fifth
 }
 
+// After the trades, a car that has taken its new minimum back just carries on. One that has had its
+// turn with a new minimum starts level with the next alike car behind it, so that no trade is due.
+// If there's none, it's measured as an arrival is.
+fn join_new_kinds(edit line: List<Bay>, served: Set<Text>, turn: Duration) {
+  proved require turn > 0s and is_in_lead_order(line, turn)
+  claim is_in_lead_order(line, turn)
+  claim line.size == (old line).size
+  claim every place, bay in line { has_joined((old line)[place], bay, served) }
+
+  for place in 0..line.size {
+    invariant is_in_lead_order(line, turn) and line.size == (old line).size
+    invariant every later in place..line.size { identical(line[later], (old line)[later]) }
+
+    if not line[place].sits_out_trades() {
+      line[place].join_kind(line[place].lead)
+    } else if served.has(line[place].charger) and line[place].car is some(car) {
+      kind = Kind { wiring: car.wiring, minimum: car.minimum }
+      lead = line[place + 1..].first_where(bay => kind_if_trading(bay) == kind)?.lead
+      line[place].join_kind(lead)
+    }
+  }
+}
+
 // Whether some car stands ahead of an alike one whose lead is smaller by over a fifth of a turn.
 pub fn is_out_of_order(line: [Bay], turn: Duration) -> Bool {
   proved require turn > 0s
@@ -165,6 +186,12 @@ pub fn is_out_of_order(line: [Bay], turn: Duration) -> Bool {
 
   false
 }
+
+// ---- Leads ----
+
+// Trading keeps a lead to about a turn and a fifth, unless a car can't be started or stopped. Any
+// more than a turn and a quarter is forgotten, since making it up would favor one car for hours.
+fn lead_limit(turn: Duration) -> Duration { turn + turn / 4 }
 
 data Spread { least: Duration, most: Duration }
 
@@ -206,29 +233,6 @@ fn limit_losses(edit line: List<Bay>, came_back: [Text], turn: Duration) {
     was_away = bay.former is not none or came_back.has(bay.charger)
     if was_away and kind_if_answering(bay) is some(kind) and bay.lead is some(lead) {
       bay.set_lead(max(lead, spreads[kind].most - lead_limit(turn)))
-    }
-  }
-}
-
-// After the trades, a car that has taken its new minimum back just carries on. One that has had its
-// turn with a new minimum starts level with the next alike car behind it, so that no trade is due.
-// If there's none, it's measured as an arrival is.
-fn join_new_kinds(edit line: List<Bay>, served: Set<Text>, turn: Duration) {
-  proved require turn > 0s and is_in_lead_order(line, turn)
-  claim is_in_lead_order(line, turn)
-  claim line.size == (old line).size
-  claim every place, bay in line { has_joined((old line)[place], bay, served) }
-
-  for place in 0..line.size {
-    invariant is_in_lead_order(line, turn) and line.size == (old line).size
-    invariant every later in place..line.size { identical(line[later], (old line)[later]) }
-
-    if not line[place].sits_out_trades() {
-      line[place].join_kind(line[place].lead)
-    } else if served.has(line[place].charger) and line[place].car is some(car) {
-      kind = Kind { wiring: car.wiring, minimum: car.minimum }
-      lead = line[place + 1..].first_where(bay => kind_if_trading(bay) == kind)?.lead
-      line[place].join_kind(lead)
     }
   }
 }

@@ -1,13 +1,12 @@
 // The terms and lemmas that the proofs in alike.stet use along the way.
 part of alike
 
-proof fn sorted_kinds_are_in_lead_order(line: [Bay], kinds: [Kind], turn: Duration) {
-  require turn > 0s, every kind in kinds { is_sorted(line, kind, turn) }
-  require every bay in line {
-    if kind_if_trading(bay) is some(kind) { kinds.has(kind) }
-  }
+// ---- Trades ----
 
-  claim is_in_lead_order(line, turn)
+spec fn only_alike_move(before: [Bay], after: [Bay]) -> Bool {
+  before.size == after.size and every place, bay in after {
+    identical(bay, before[place]) or can_trade(bay, before[place])
+  }
 }
 
 spec fn is_sorted(line: [Bay], kind: Kind, turn: Duration) -> Bool {
@@ -20,10 +19,13 @@ spec fn is_sorted(line: [Bay], kind: Kind, turn: Duration) -> Bool {
   }
 }
 
-spec fn only_alike_move(before: [Bay], after: [Bay]) -> Bool {
-  before.size == after.size and every place, bay in after {
-    identical(bay, before[place]) or can_trade(bay, before[place])
+proof fn sorted_kinds_are_in_lead_order(line: [Bay], kinds: [Kind], turn: Duration) {
+  require turn > 0s, every kind in kinds { is_sorted(line, kind, turn) }
+  require every bay in line {
+    if kind_if_trading(bay) is some(kind) { kinds.has(kind) }
   }
+
+  claim is_in_lead_order(line, turn)
 }
 
 spec fn lead_micros(bay: Bay) -> Int { bay.lead?.micros() else Int.max_value() }
@@ -33,6 +35,28 @@ spec fn is_within(bay: Bay, greatest: Map<Kind, Int>) -> Bool {
     greatest.get(kind) is some(most) and lead_micros(bay) <= most
   }
 }
+
+// The steps before and after the trades change nothing but leads.
+proof fn leads_alone_move_nobody(
+  first: [Bay],
+  limited: [Bay],
+  traded: [Bay],
+  line: [Bay],
+  may_move: Bool,
+) {
+  require first.size == limited.size,
+    every place, bay in limited { same_but_lead(first[place], bay) }
+  require only_standings_and_places_change(limited, traded, may_move),
+    is_permutation(order(traded), order(limited))
+  require traded.size == line.size, every place, bay in line { same_but_lead(traded[place], bay) }
+  claim only_standings_and_places_change(first, line, may_move)
+    and is_permutation(order(line), order(first))
+
+  prove order(limited) == order(first) and order(line) == order(traded)
+  prove only_standings_and_places_change(first, traded, may_move)
+}
+
+// ---- Leads ----
 
 spec fn is_in_spread(bay: Bay, spreads: Map<Kind, Spread>) -> Bool {
   if kind_if_answering(bay) is some(kind) and bay.lead is some(lead) {
@@ -87,24 +111,4 @@ proof fn measuring_levels_fairly(
   }
 
   claim is_leveled_fairly(first, after, came_back, turn)
-}
-
-// The steps before and after the trades change nothing but leads.
-proof fn leads_alone_move_nobody(
-  first: [Bay],
-  limited: [Bay],
-  traded: [Bay],
-  line: [Bay],
-  may_move: Bool,
-) {
-  require first.size == limited.size,
-    every place, bay in limited { same_but_lead(first[place], bay) }
-  require only_leads_and_places_change(limited, traded, may_move),
-    is_permutation(order(traded), order(limited))
-  require traded.size == line.size, every place, bay in line { same_but_lead(traded[place], bay) }
-  claim only_leads_and_places_change(first, line, may_move)
-    and is_permutation(order(line), order(first))
-
-  prove order(limited) == order(first) and order(line) == order(traded)
-  prove only_leads_and_places_change(first, traded, may_move)
 }

@@ -1,6 +1,8 @@
 // The terms in which the rules for alike cars are stated. None of them is used by the code.
 part of alike
 
+// ---- Who may trade, and the order that they end in ----
+
 // Both have cars with the same phases and the same minimum.
 pub spec fn have_alike_cars(one: Bay, other: Bay) -> Bool {
   one.car is some(car)
@@ -19,9 +21,28 @@ pub spec fn can_trade(one: Bay, other: Bay) -> Bool {
 }
 
 // Each place has the bay that it had, or one that's like it.
-pub spec fn keeps_kinds(before: [Bay], after: [Bay]) -> Bool {
+spec fn keeps_kinds(before: [Bay], after: [Bay]) -> Bool {
   before.size == after.size and every place, bay in after {
     bay.charger == before[place].charger or can_trade(bay, before[place])
+  }
+}
+
+// The same bays are there. Each place has its progress, and only alike cars have moved, if any may.
+pub spec fn only_standings_and_places_change(before: [Bay], after: [Bay], may_move: Bool) -> Bool {
+  keeps_kinds(before, after)
+    and (may_move or same_chargers(before, after))
+    and (every place, bay in after { bay.progress == before[place].progress })
+    and (every bay in after {
+      any earlier in before { same_but_standing(earlier, bay) }
+    })
+    and every earlier in before {
+      any bay in after { same_but_standing(earlier, bay) }
+    }
+}
+
+spec fn is_close_or_less(one: Duration?, other: Duration?, turn: Duration) -> Bool {
+  if other is some(others) {
+    one is some(lead) and lead.micros() - others.micros() <= turn.micros() / 5
   }
 }
 
@@ -35,71 +56,17 @@ pub spec fn is_in_lead_order(line: [Bay], turn: Duration) -> Bool {
   }
 }
 
-pub spec fn is_close_or_less(one: Duration?, other: Duration?, turn: Duration) -> Bool {
-  if other is some(others) {
-    one is some(lead) and lead.micros() - others.micros() <= turn.micros() / 5
-  }
-}
-
-pub spec fn longest_lead(turn: Duration) -> Duration { turn + turn / 4 }
-
-// Alike cars are as far apart as they were, unless the one in front has the longest lead there can
-// be. An arrival isn't behind any of them.
-pub spec fn stay_as_far_apart(
-  one: Bay,
-  other: Bay,
-  was: Duration?,
-  others_was: Duration?,
-  turn: Duration,
-) -> Bool {
-  one.lead is some(lead) and other.lead is some(others) and match (was, others_was) {
-    (none, _) => lead >= others
-    (some(a), some(b)) => if a >= b {
-      0 <= lead.micros() - others.micros() <= a.micros() - b.micros()
-        and (lead - others == a - b or lead == longest_lead(turn))
-    }
-    else => true
-  }
-}
-
-pub spec fn is_measured(before: [Bay], after: [Bay], turn: Duration) -> Bool {
-  before.size == after.size and every place, bay in after {
-    every at, other in after {
-      if can_trade(bay, other) {
-        stay_as_far_apart(bay, other, before[place].lead, before[at].lead, turn)
-      }
-    }
-  }
-}
-
-// Nothing differs but the leads of the cars at these chargers, and of those with a new minimum.
-pub spec fn keeps_other_leads(before: [Bay], after: [Bay], chargers: [Text]) -> Bool {
-  before.size == after.size and every place, bay in after {
-    same_but_lead(before[place], bay)
-      and (chargers.has(bay.charger) or bay.former is not none or bay.lead == before[place].lead)
-  }
-}
-
 // A car sits out the trades until it has had its turn, and only gets another lead then.
-pub spec fn has_joined(before: Bay, after: Bay, served: Set<Text>) -> Bool {
+spec fn has_joined(before: Bay, after: Bay, served: Set<Text>) -> Bool {
   same_but_standing(before, after)
     and after.progress == before.progress
     and after.sits_out_trades() == (before.sits_out_trades() and not served.has(before.charger))
     and (after.lead == before.lead or (before.sits_out_trades() and not after.sits_out_trades()))
 }
 
-// The same bays are there. Each place has its progress, and only alike cars have moved, if any may.
-pub spec fn only_leads_and_places_change(before: [Bay], after: [Bay], may_move: Bool) -> Bool {
-  keeps_kinds(before, after)
-    and (may_move or same_chargers(before, after))
-    and (every place, bay in after { bay.progress == before[place].progress })
-    and (every bay in after {
-      any earlier in before { same_but_standing(earlier, bay) }
-    })
-    and every earlier in before {
-      any bay in after { same_but_standing(earlier, bay) }
-    }
-}
+// ---- What a car is owed when its charger comes back ----
+
+spec fn longest_lead(turn: Duration) -> Duration { turn + turn / 4 }
 
 // The phases and the minimum that their leads are counted for are the same.
 pub spec fn are_counted_together(one: Bay, other: Bay) -> Bool {
@@ -140,6 +107,45 @@ pub spec fn lead_to_measure(line: [Bay], bay: Bay, came_back: [Text], turn: Dura
     lead_on_return(bay.lead, greatest_lead(line, bay), turn)
   } else {
     bay.lead
+  }
+}
+
+// Nothing differs but the leads of the cars at these chargers, and of those with a new minimum.
+spec fn keeps_other_leads(before: [Bay], after: [Bay], chargers: [Text]) -> Bool {
+  before.size == after.size and every place, bay in after {
+    same_but_lead(before[place], bay)
+      and (chargers.has(bay.charger) or bay.former is not none or bay.lead == before[place].lead)
+  }
+}
+
+// ---- The gaps between leads ----
+
+// Alike cars are as far apart as they were, unless the one in front has the longest lead there can
+// be. An arrival isn't behind any of them.
+pub spec fn stay_as_far_apart(
+  one: Bay,
+  other: Bay,
+  was: Duration?,
+  others_was: Duration?,
+  turn: Duration,
+) -> Bool {
+  one.lead is some(lead) and other.lead is some(others) and match (was, others_was) {
+    (none, _) => lead >= others
+    (some(a), some(b)) => if a >= b {
+      0 <= lead.micros() - others.micros() <= a.micros() - b.micros()
+        and (lead - others == a - b or lead == longest_lead(turn))
+    }
+    else => true
+  }
+}
+
+spec fn is_measured(before: [Bay], after: [Bay], turn: Duration) -> Bool {
+  before.size == after.size and every place, bay in after {
+    every at, other in after {
+      if can_trade(bay, other) {
+        stay_as_far_apart(bay, other, before[place].lead, before[at].lead, turn)
+      }
+    }
   }
 }
 

@@ -8,7 +8,7 @@ pub module
 
 import ./alike {
   are_counted_together, can_trade, greatest_lead, lead_on_return, lead_to_measure, have_alike_cars,
-  is_in_lead_order, is_leveled_fairly, only_leads_and_places_change, stay_as_far_apart,
+  is_in_lead_order, is_leveled_fairly, only_standings_and_places_change, stay_as_far_apart,
 }
 import ./bay {
   Bay, Progress, awaits_rightly, is_counted, is_in_range, order, same_but_car_progress_and_former,

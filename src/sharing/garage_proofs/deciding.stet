@@ -86,7 +86,7 @@ proof fn leveling_arranges_line(
   require all_ready_to_plan(first, rotated, now), all_counted_to_now(first, rotated, now)
   require keeps_every_car(first.line, rotated)
   require is_next_order(first, now, order(rotated)), are_coming_back(first, now, came_back)
-  require only_leads_and_places_change(rotated, line, is_turn_over(first, now))
+  require only_standings_and_places_change(rotated, line, is_turn_over(first, now))
   require is_leveled_fairly(rotated, line, came_back, first.timing.turn)
   require if is_turn_over(first, now) { is_in_lead_order(line, first.timing.turn) }
   require if first.is_car_waiting { keeps_patience(first.line, line) }
@@ -102,7 +102,7 @@ proof fn leveling_arranges_line(
 
 // ---- Giving the limits ----
 
-// What the rest of the decision makes of it.
+// What the rest of the decision makes of a bay that was ready to plan.
 spec fn is_decided(
   ready: Bay,
   bay: Bay,

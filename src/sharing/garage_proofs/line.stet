@@ -3,12 +3,14 @@ part of garage
 
 // ---- What a step leaves as it was ----
 
+// Each place has the charger and the car that it had, and is as silent as it was.
 spec fn same_cars(before: [Bay], after: [Bay]) -> Bool {
   same_chargers(before, after) and every place, bay in after {
     bay.car == before[place].car and bay.is_silent == before[place].is_silent
   }
 }
 
+// Only the clocks and records of silence and of sending may differ.
 spec fn same_limits_and_standing(before: [Bay], after: [Bay]) -> Bool {
   same_chargers(before, after) and every place, bay in after {
     bay.car == before[place].car

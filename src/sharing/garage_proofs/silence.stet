@@ -29,7 +29,8 @@ spec fn no_less_patient(before: [Bay], after: [Bay]) -> Bool {
 }
 
 proof fn leveling_keeps_patience(first: Garage, watched: [Bay], rotated: [Bay], line: [Bay]) {
-  require no_less_patient(first.line, watched), only_leads_and_places_change(rotated, line, true)
+  require no_less_patient(first.line, watched),
+    only_standings_and_places_change(rotated, line, true)
   require if first.is_car_waiting { keeps_patience(watched, rotated) }
   claim if first.is_car_waiting { keeps_patience(first.line, line) }
 }

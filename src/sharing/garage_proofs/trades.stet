@@ -26,7 +26,7 @@ proof fn fair_leveling_follows_charging(
 ) {
   require are_coming_back(first, now, came_back), keeps_every_car(first.line, rotated)
   require all_ready_to_plan(first, rotated, now), all_counted_to_now(first, rotated, now)
-  require only_leads_and_places_change(rotated, line, true)
+  require only_standings_and_places_change(rotated, line, true)
   require is_leveled_fairly(rotated, line, came_back, first.timing.turn)
   claim leads_follow_charging(first, now, line)
 
@@ -47,7 +47,7 @@ proof fn fair_leveling_follows_charging(
 
 proof fn leveling_only_trades(first: Garage, rotated: [Bay], line: [Bay], now: Duration) {
   require all_counted_to_now(first, rotated, now)
-  require only_leads_and_places_change(rotated, line, is_turn_over(first, now))
+  require only_standings_and_places_change(rotated, line, is_turn_over(first, now))
   claim is_traded(first, now, order(rotated), line)
   claim is_turn_over(first, now) or order(line) == order(rotated)
 }

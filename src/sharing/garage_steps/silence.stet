@@ -57,7 +57,7 @@ fn Garage.cut_silent(edit self) {
   }
 }
 
-// What they leave of the supply.
+// What the silent chargers leave of the supply.
 fn Garage.room(self) -> Currents {
   claim every phase: Phase { result.on(phase) == left_by_silent(@line, @ledger, phase) }
 
