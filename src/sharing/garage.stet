@@ -3,12 +3,18 @@
 // Tell a Garage what has happened, with `arrive`, `depart`, `set_range`, `acknowledge` and
 // `set_supply`. Then call `decide`, and send the commands that it returns. Call `decide` again at
 // `next_deadline`, if nothing else happens first. The library reads no clock: a time is the
-// Duration since any start that you like.
+// Duration since any start that you like. `status`, `car_at`, `committed`, `supply` and `excess`
+// say how things stand.
+//
+// This file has just the calls and what they claim. The steps behind them are in garage_steps/,
+// from deciding.stet on. garage_rules/ defines the claims' terms, and garage_proofs/ has the
+// lemmas.
 pub module
 
 import ./alike {
-  are_counted_together, can_trade, greatest_lead, lead_on_return, lead_to_measure, have_alike_cars,
-  is_in_lead_order, is_leveled_fairly, only_standings_and_places_change, stay_as_far_apart,
+  are_counted_together, can_trade, greatest_lead, have_alike_cars, is_in_lead_order,
+  is_leveled_fairly, lead_on_return, lead_to_measure, only_standings_and_places_change,
+  stay_as_far_apart,
 }
 import ./bay {
   Bay, Progress, awaits_rightly, is_counted, is_in_range, order, same_but_car_progress_and_former,
@@ -170,55 +176,7 @@ pub fn Garage.new(supply: Currents, timing: Timing = Timing {}) -> Garage {
   Garage { timing, ledger: Ledger(supply) }
 }
 
-// Gives the phases new limits, which the next decision shares. The chargers count at their higher
-// limits until they acknowledge, so a drop can leave a phase over: see `excess`. If you know of a
-// cut in advance, give it early, to leave them time to answer.
-pub fn Garage.set_supply(edit self, supply: Currents) {
-  claim @ledger.supply == supply and @ledger.committed == (old @ledger).committed
-  claim if supply == (old @ledger).supply { identical(self, old self) }
-
-  // A change fixes the end of the turn. During a wait, it also puts every car on a tally, and
-  // counts against those that it shuts out.
-  spec is_change = supply != (old @ledger).supply
-  spec is_during_wait = is_change and old @is_car_waiting
-  claim @is_turn_fixed == (is_change or old @is_turn_fixed)
-  claim @has_moved == (is_change or old @has_moved)
-  claim every place, bay in @line {
-    earlier = (old @line)[place]
-    is_on_tally = if is_during_wait { bay.car is not none } else { earlier.progress.is_on_tally }
-    is_shut_out = is_during_wait
-      and has_first_call(old @line, old @ledger, place)
-      and not fits(earlier, old @line, @ledger)
-    same_but_progress(earlier, bay)
-      and bay.progress
-        == Progress { ..earlier.progress, is_on_tally, shut_outs: bay.progress.shut_outs }
-      and bay.progress.shut_outs == earlier.progress.shut_outs + if is_shut_out { 1 } else { 0 }
-  }
-
-  if supply == @ledger.supply { return }
-  first_calls = @first_calls()
-  @ledger.set_supply(supply)
-  @has_moved = true
-
-  // The change may start a brief wait, or cut a wait or a spell of charging short. If those were
-  // forgotten, no turn might ever end, and the next change would find the same cars at the front.
-  @is_turn_fixed = true
-  if @is_car_waiting {
-    room = @room()
-    for place, edit bay in @line {
-      invariant every at in 0..place {
-        is_put_on_tally(
-          (old @line)[at],
-          @line[at],
-          first_calls.has(at) and not (old @line)[at].fits_in(room),
-        )
-      }
-
-      bay.put_on_tally()
-      if first_calls.has(place) and not bay.fits_in(room) { bay.count_shut_out() }
-    }
-  }
-}
+// ---- Saying what has happened ----
 
 // The car joins the back of the line.
 pub fn Garage.arrive(edit self, charger: Str, car: Car) fails Refusal {
@@ -371,6 +329,59 @@ pub fn Garage.acknowledge(edit self, charger: Str, number: Int) -> Bool {
   @ledger.in_force(charger).first()?.number == number
 }
 
+// Gives the phases new limits, which the next decision shares. The chargers count at their higher
+// limits until they acknowledge, so a drop can leave a phase over: see `excess`. If you know of a
+// cut in advance, give it early, to leave them time to answer.
+pub fn Garage.set_supply(edit self, supply: Currents) {
+  claim @ledger.supply == supply and @ledger.committed == (old @ledger).committed
+  claim if supply == (old @ledger).supply { identical(self, old self) }
+
+  // A change fixes the end of the turn. During a wait, it also puts every car on a tally, and
+  // counts against those that it shuts out.
+  spec is_change = supply != (old @ledger).supply
+  spec is_during_wait = is_change and old @is_car_waiting
+  claim @is_turn_fixed == (is_change or old @is_turn_fixed)
+  claim @has_moved == (is_change or old @has_moved)
+  claim every place, bay in @line {
+    earlier = (old @line)[place]
+    is_on_tally = if is_during_wait { bay.car is not none } else { earlier.progress.is_on_tally }
+    is_shut_out = is_during_wait
+      and has_first_call(old @line, old @ledger, place)
+      and not fits(earlier, old @line, @ledger)
+    same_but_progress(earlier, bay)
+      and bay.progress
+        == Progress { ..earlier.progress, is_on_tally, shut_outs: bay.progress.shut_outs }
+      and bay.progress.shut_outs == earlier.progress.shut_outs + if is_shut_out { 1 } else { 0 }
+  }
+
+  if supply == @ledger.supply { return }
+  first_calls = @first_calls()
+  @ledger.set_supply(supply)
+  @has_moved = true
+
+  // The change may start a brief wait, or cut a wait or a spell of charging short. If those were
+  // forgotten, no turn might ever end, and the next change would find the same cars at the front.
+  @is_turn_fixed = true
+  if @is_car_waiting {
+    room = @room()
+    for place, edit bay in @line {
+      invariant every at in 0..place {
+        is_put_on_tally(
+          (old @line)[at],
+          @line[at],
+          first_calls.has(at) and not (old @line)[at].fits_in(room),
+        )
+      }
+
+      bay.put_on_tally()
+      if first_calls.has(place) and not bay.fits_in(room) { bay.count_shut_out() }
+    }
+  }
+}
+
+// ---- Deciding ----
+
+// Works out the limits for this time, and returns the commands that are due to be sent.
 pub fn Garage.decide(edit self, now: Duration) -> Decision fails Refusal {
   // Whatever is sent is nothing, or else within the range of the car that's there now.
   claim if succeeds {
@@ -520,6 +531,8 @@ pub fn Garage.next_deadline(self) -> Duration? {
   deadlines.min()
 }
 
+// ---- Seeing how things stand ----
+
 // The chargers that have a car or may hold current, from the front of the line to the back.
 pub fn Garage.status(self) -> List<Status> {
   @line.filter(bay => not bay.is_finished()).map(bay => Status {
@@ -531,6 +544,7 @@ pub fn Garage.status(self) -> List<Status> {
   })
 }
 
+// The car that's at this charger, with its present range.
 pub fn Garage.car_at(self, charger: Str) -> Car? { @line[try @place_of(charger)].car }
 
 // What each phase would carry if every charger drew the most that it may be allowed.
