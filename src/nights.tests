@@ -207,7 +207,7 @@ test "a meter that keeps time with the answers doesn't stop a car that always fi
 }
 
 // X or Y always owes an answer, on a phase that's over. To start B sooner, the other would have to
-// be kept below its share of a phase that has room: see the stated limit in NOTES.md.
+// be kept below its share of a phase that has room: see the known limit in README.md.
 test "no current is left idle for a car that two flickering phases shut out" with scenarios {
   var night = Night { amps: 32 }
   night.arrive("X", "L1 6 32")

@@ -387,7 +387,7 @@ test "alike cars stay level while others come and go or drop out, with or withou
   (has_dropouts, has_dips) = (each(false, true), each(false, true))
   var world = World(seed, 2s)
 
-  // Otherwise a charger could hold up a start for over a turn: see the stated limit in NOTES.md.
+  // Otherwise a charger could hold up a start for over a turn: see the known limit in README.md.
   world.garage = Garage(world.garage.supply(), Timing { turn, longest_timeout: 30s })
   world.fill(world.random_kinds())
   cars = copy world.cars
