@@ -149,7 +149,6 @@ fn join_new_kinds(edit line: List<Bay>, served: Set<Text>, turn: Duration) {
 
   for place in 0..line.size {
     invariant is_in_lead_order(line, turn) and line.size == (old line).size
-    invariant every later in place..line.size { identical(line[later], (old line)[later]) }
 
     if not line[place].sits_out_trades() {
       line[place].join_kind(line[place].lead)

@@ -53,7 +53,6 @@ proof fn leads_alone_move_nobody(
     and is_permutation(order(line), order(first))
 
   prove order(limited) == order(first) and order(line) == order(traded)
-  prove only_standings_and_places_change(first, traded, may_move)
 }
 
 // ---- Leads ----

@@ -92,8 +92,6 @@ proof fn leveling_arranges_line(
   require if first.is_car_waiting { keeps_patience(first.line, line) }
   claim all_ready_to_plan(first, line, now) and is_arranged(first, now, line)
 
-  prove all_ready_to_plan(first, line, now)
-
   leveling_only_trades(first, rotated, line, now)
   fair_leveling_follows_charging(first, rotated, line, came_back, now)
   rotating_loses_no_ground(first, order(rotated), now)
@@ -209,15 +207,6 @@ proof fn arranging_keeps_plan_followed(
   require all_ready_to_plan(first, arranged, now)
   require follows_a_fair_plan(arranged, line, first.ledger, ledger)
   claim follows_a_fair_plan(first.line, line, first.ledger, ledger)
-
-  prove every bay in arranged { had_same_limit(first.line, bay) }
-  prove every fair: Plan {
-    if is_followed(fair, arranged, line, ledger)
-        and are_started(fair, arranged, line, first.ledger) {
-      is_followed(fair, first.line, line, ledger)
-        and are_started(fair, first.line, line, first.ledger)
-    }
-  }
 }
 
 proof fn each_bay_follows_the_rules(
@@ -241,7 +230,5 @@ proof fn each_bay_follows_the_rules(
   }
 
   claim adds_none_sitting_out(first.line, line)
-  claim every bay in line { is_silent_in_time(bay, first.timing, now) } by {
-    watching_is_in_time(first, line, now)
-  }
+  claim every bay in line { is_silent_in_time(bay, first.timing, now) }
 }

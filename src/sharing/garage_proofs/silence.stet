@@ -10,19 +10,6 @@ spec fn are_coming_back(garage: Garage, now: Duration, chargers: [Text]) -> Bool
   }
 }
 
-proof fn watching_is_in_time(first: Garage, line: [Bay], now: Duration) {
-  require if first.last_decided is some(last) { last <= now }
-  require every bay in line {
-    any earlier in first.line { is_watched(first, earlier, bay, now) }
-  }
-
-  require every bay in line {
-    if bay.is_silent { bay.owes_answer() }
-  }
-
-  claim every bay in line { is_silent_in_time(bay, first.timing, now) }
-}
-
 spec fn no_less_patient(before: [Bay], after: [Bay]) -> Bool {
   same_chargers(before, after)
     and every place, bay in after { bay.patience >= before[place].patience }

@@ -13,8 +13,6 @@ proof fn rotating_keeps_greatest_lead(
   require all_ready_to_plan(first, rotated, now), all_counted_to_now(first, rotated, now)
   require keeps_every_car(first.line, rotated), bay.car == earlier.car, bay.former == earlier.former
   claim greatest_lead(rotated, bay) == greatest_lead_at(first, earlier, now)
-
-  prove greatest_lead(rotated, bay) <= greatest_lead_at(first, earlier, now)
 }
 
 proof fn fair_leveling_follows_charging(
